@@ -1,0 +1,48 @@
+# Notes
+
+## Open questions
+The brief is silent on these. Each has the answer that the app gives today.
+
+- **How recent is "recent"?** The last 4 weeks, today included. Whoever is looking can choose 2, 8 or 12 instead.
+- **Does "counts only once" reach cleanups that were committed to earlier?** Yes. A proposal gets no savings from a spot that a committed cleanup will already remove.
+- **May engineers see the totals and the ranking?** Yes, as the lead does, without names.
+- **Should a total be held back when few people are behind it?** It isn't. So in a very small team, or by watching a total move, someone may guess who logged it.
+- **Who may join?** Only people who are invited, since a stranger could otherwise read about the team's code and skew its figures. One server is one team.
+
+## Rules that must always hold
+### Who may see and do what
+- A visitor sees nothing but the forms for signing in.
+- An engineer logs lost time, reports trouble spots, and sees the team's totals and cleanups.
+- A lead does all that too. Only a lead changes a trouble spot, proposes, commits to or finishes a cleanup, sets the team's time zone, or invites an engineer.
+- An admin is a lead who also gives out roles.
+
+### Entries
+- Only I can add, change or delete my entries. Not even a lead or an admin can.
+- Only I can read my entries and their notes. Everyone else sees totals, without names.
+- The team's totals are exactly the sum of everyone's entries.
+- Nobody logs time for a day that hasn't come, or more than 24 hours for one day.
+- Time is only logged to a trouble spot that's open.
+
+### Trouble spots and cleanups
+- No two trouble spots have the same name.
+- A trouble spot isn't deleted while an entry or a cleanup refers to it.
+- A cleanup costs something, and removes at least one trouble spot.
+- A cleanup goes from proposed to committed to done, or back, one step at a time. It can only be edited or deleted while it's proposed.
+
+### The figures
+- When two chosen cleanups remove the same trouble spot, its savings count only once.
+- A cleanup with no savings shows no payback date, and ranks below every one that has savings.
+- A payback is never shown as sooner than it is.
+- A lead commits to the figures that they saw, for all of the ticked cleanups or for none.
+
+## Other rules that a user would notice
+- Days follow the team's time zone, which is UTC until a lead sets it.
+- A week's savings are the period's losses divided by all of its weeks, even if the log is younger than that. The cleanups screen says so when it is.
+- Weeks to repay are rounded up to a tenth. A payback date is rounded up to a day, and supposes that the work is done today. One that's over ten years away is shown as just that.
+- Of two cleanups that repay equally soon, the one that saves more ranks first.
+- A cost is from 0.1 to 10,000 hours, in tenths.
+- Finishing a cleanup closes its open trouble spots. Undoing that opens them again, unless a cleanup that was finished later removes them too.
+- A lead can also close or reopen a spot by hand. A closed spot keeps its history, and its entries can still be corrected, but it gives an unfinished cleanup no savings.
+- A finished cleanup's savings are what the spots that it closed had cost in the period up to the day it was finished. A spot that's reopened no longer counts.
+- Names of trouble spots that differ only in case or spacing are the same name.
+- When someone's account is disabled, their entries stay in the totals.
