@@ -1,0 +1,22 @@
+// How a trouble spot is described. A form shows the message that follows each `where`.
+import unicode
+
+pub table Kind | label: Str {
+  build        | "Build"
+  tests        | "Tests"
+  code         | "Code"
+  deploys      | "Deploys"
+  tooling      | "Tooling"
+  docs         | "Docs"
+  other        | "Other"
+}
+
+pub type Title = Text
+  where not it.is_blank() and it.char_count() <= 80, "Enter a name of up to 80 characters."
+
+pub type Note = Text where it.char_count() <= 500, "Keep this to 500 characters."
+
+pub data SpotDetails { name: Title, kind: Kind = :code, description: Note = "" }
+
+// Names that differ only in case or spacing look alike on a screen, so they get the same key.
+pub fn name_key(name: Str) -> Text { unicode.name_key(name.words().list().join(" ")) }
