@@ -1,4 +1,10 @@
-// What the screens share.
+// The frames around the screens.
+import avatar { Avatar }
+import icons { Icon }
+import router
+import widgets/dialog
+import widgets/toasts
+import ../../src/account
 import ./sign_in { SignInAgain }
 
 // Goes around every screen.
@@ -6,15 +12,48 @@ pub view Layout(children: view()) {
   <title>"Technical Debt Tolls"</title>
   if Server.session_ended { <SignInAgain/> }
 
-  // Put any header in here too. An invisible screen keeps its typing and its scroll position.
-  <div class.signed-out={Server.session_ended}>
-    <main class="flow narrow">children()</main>
-  </div>
+  // An invisible screen keeps its typing and its scroll position.
+  <div class.signed-out={Server.session_ended}>children()</div>
 
   // The last title wins, and the screen's may be private.
   if Server.session_ended { <title>"Sign in again"</title> }
 }
 
-// An input and its label. If what's typed is refused, Stet puts the reason after the label, inside
-// the div.
-pub view Field(label: Str, ...input) {<div><label>{label} <input .../></label></div>}
+// Goes around the screens that need no account.
+pub view Lobby(children: view()) in Layout {
+  <main class="flow narrow">children()</main>
+}
+
+// Goes around the screens that need an account.
+pub view Shell(children: view()) in Layout {
+  live me = await Server.account.me()
+
+  task live { await Server.follow_changes() }
+
+  <div class="shell">
+    <header>
+      <a class="brand" href="/"><Icon name={icons.traffic_cone}/>"Debt Tolls"</a>
+      <nav>
+        <a href="/" aria-current={if is_at("") { "page" }}>
+          <Icon name={icons.flame}/>"Spots"
+        </a>
+        if @me.is_lead {
+          <a href="/people" aria-current={if is_at("people") { "page" }}>
+            <Icon name={icons.users}/>"Team"
+          </a>
+        }
+      </nav>
+      <div class="row">
+        <a href="/account" class="account-link" aria-label="Your account">
+          <Avatar name={@me.name}/>
+        </a>
+        <button class="ghost" on.click={Server.sign_out("/")}>"Sign out"</button>
+      </div>
+    </header>
+    <main class="flow">children()</main>
+  </div>
+  <dialog.ConfirmDialog/>
+  <toasts.ToastList/>
+}
+
+fn is_at(section: Str) -> Bool { (router.segments().first() else "") == section }

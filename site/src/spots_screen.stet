@@ -1,14 +1,11 @@
 // The team's trouble spots.
 import ../../src/spots
-import ./layout { Layout }
+import ./layout { Shell }
 
-view SpotsScreen() at "/" in Layout {
+view SpotsScreen() at "/" in Shell {
   live known = await Server.spots.list()
 
-  <header>
-    <h1>"Trouble spots"</h1>
-    <button on.click={Server.sign_out("/")}>"Sign out"</button>
-  </header>
+  <h1>"Trouble spots"</h1>
   <ul class="list">
     for spot in @known { <li>{spot.details.name}</li> }
   </ul>
