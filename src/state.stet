@@ -1,5 +1,7 @@
 // What the server saves, and the rules that it follows. Rows are held in memory, and each change is
 // synced to a log on disk before the reply is sent.
+import time { Date }
+import tzdata
 import server/members
 import server/saved_state
 import server/store
@@ -25,6 +27,7 @@ pub type State {
   // By user id. Show these to others, and not email addresses.
   pub names: store.Table<Text, UserName> = store.Table(),
   pub spots: Spots = store.Table(),  // by id
+  pub zone: Text = "UTC",
 }
 
 pub State is store.Tables
@@ -51,12 +54,18 @@ pub State is saved_state.Stored {
   // nothing is saved. To add a rule, copy one of these, and test it in state.tests.
   fn rules(before: State, after: State, edit tx: saved_state.Tx) {
     // A new table won't compile until it's listed here. Give it a rule, or write `name: _`.
-    State { names, spots: _ } = after
+    State { names, spots: _, zone } = after
+    is_lead = tx.role >= Role.lead.rank()
 
     only_own_name = names.all_changes(before.names, (member_id, _, _) => member_id == tx.user_id)
-    tx.guard_rule(
-      "only a lead can set someone else's name",
-      only_own_name or tx.role >= Role.lead.rank(),
-    )
+    tx.guard_rule("only a lead can set someone else's name", only_own_name or is_lead)
+
+    kept_zone = tx.keeps_rule("only a lead sets the time zone", zone == before.zone or is_lead)
+    proved require kept_zone
   }
+}
+
+// The day that it is in `zone` at that moment.
+pub fn date_in(zone: Str, moment: Moment) -> Date {
+  tzdata.load(zone)?.to_local(moment).date else panic("a zone is checked before it's saved")
 }

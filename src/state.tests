@@ -15,3 +15,8 @@ test "only a lead can set someone else's name" {
   expect not is_allowed("bo", current => current.names.put("ann", "Ann"))
   expect is_allowed("bo", Role.lead.rank(), current => current.names.put("ann", "Ann"))
 }
+
+test "only a lead sets the time zone" {
+  expect is_allowed("lee", Role.lead.rank(), current => { current.zone = "Asia/Tokyo" })
+  expect not is_allowed("ann", current => { current.zone = "Asia/Tokyo" })
+}

@@ -4,14 +4,17 @@ import extra/data_table
 import widgets/menus
 import widgets/toasts
 import ../../src/account
+import ../../src/calendar
 import ../../src/people { Person }
 import ../../src/roles { Role }
 import ./form_parts { Field, FormButtons, FormDialog }
 import ./layout { Shell }
+import ./zone_form { ZoneForm }
 
 view PeopleScreen() at "/people" in Shell {
   live everyone = await Server.people.list()
   live me = await Server.account.me()
+  live team_calendar = await Server.calendar.current()
   var is_inviting = false
 
   <title>"Team"</title>
@@ -25,6 +28,7 @@ view PeopleScreen() at "/people" in Shell {
     </button>
   </header>
   <PeopleTable everyone={@everyone} is_admin={@me.is_admin}/>
+  <ZoneForm current={@team_calendar}/>
   if @is_inviting {
     <InviteDialog is_admin={@me.is_admin} on.close={@is_inviting = false}/>
   }
