@@ -1,7 +1,36 @@
 // Who may see and do what. Queries and mutations get their rows from these functions, and don't
 // test the user themselves.
+import calls
 import server/backend { User }
-import ./state { Spots, State }
+import server/private_rows { Private }
+import ../share/details { EntryDetails }
+import ./state { Entry, Spots, State }
 
 // Everyone on the team sees every trouble spot.
 pub fn spots(db: State, _user: User) -> read Spots { db.spots }
+
+// This is the only way for a query to look inside an entry. A role makes no difference to it.
+pub fn read_entry(user: User, stored: Private<Entry>) -> EntryDetails? {
+  claim (result is not none) == (stored.owner == user.id)
+
+  stored.read(private_rows.read_as(user.id))?.details
+}
+
+// Someone else's entry gets the same answer as one that doesn't exist.
+pub fn own_entry(db: State, user: User, id: Str) -> EntryDetails {
+  if db.entries.get((user.id, id)) is some(stored) and read_entry(user, stored) is some(entry) {
+    return entry
+  }
+
+  fail calls.not_found("That entry isn't in your log. It may have been deleted.")
+}
+
+// The user's entries by id, in the order that they were made.
+pub fn own_entries(db: State, user: User) -> Map<Text, EntryDetails> {
+  var found = Map<Text, EntryDetails>()
+  for row in db.entries.all().under(user.id) {
+    if read_entry(user, row.value()) is some(entry) { found[row.key().1] = entry }
+  }
+
+  found
+}

@@ -1,7 +1,7 @@
 // The trouble spots that people lose time to.
 import calls
 import server/backend { Tx, User }
-import ../share/spot_details { SpotDetails, name_key }
+import ../share/details { SpotDetails, name_key }
 import ./access
 import ./state { State }
 

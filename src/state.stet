@@ -1,11 +1,14 @@
-// What the server saves, and the rules that it follows. Rows are held in memory, and each change is
-// synced to a log on disk before the reply is sent.
+// What the server saves. Rows are held in memory, and each change is synced to a log on disk before
+// the reply is sent. rules.stet has the rules that every change must follow.
+part rules
+
 import time { Date }
 import tzdata
 import server/members
+import server/private_rows { Private }
 import server/saved_state
 import server/store
-import ../share/spot_details { SpotDetails, name_key }
+import ../share/details { EntryDetails, SpotDetails, minutes_per_day, name_key }
 import ./roles { Role }
 
 // A form shows the message that follows each `where`.
@@ -23,10 +26,19 @@ pub SpotIndexes is store.Indexes<Text, Spot> {
 
 pub type Spots = store.Table<Text, Spot, store.InMemory, SpotIndexes>
 
+// Time that one person lost. It's saved as a `Private`, whose owner is that person.
+pub data Entry { details: EntryDetails }
+
+// The minutes that the whole team lost, by spot id and day. The team's figures all come from here
+// and never from the entries, so they have no names to give away.
+pub type Totals = store.Table<(Text, Date), Size>
+
 pub type State {
   // By user id. Show these to others, and not email addresses.
   pub names: store.Table<Text, UserName> = store.Table(),
-  pub spots: Spots = store.Table(),  // by id
+  pub spots: Spots = store.Table(),                                        // by id
+  pub entries: store.Table<(Text, Text), Private<Entry>> = store.Table(),  // by owner and id
+  pub totals: Totals = store.Table(),
   pub zone: Text = "UTC",
 }
 
@@ -45,27 +57,28 @@ pub const store_options: saved_state.Options = saved_state.Options {
   },
 }
 
-pub State is saved_state.Stored {
-  keeps_members = true
-  keeps_jobs = true
-  staff_role = Role.lead.rank()  // The lowest rank for an export that takes `Staff`.
-
-  // This runs after every change, whichever mutation, job or sign-up made it. If a rule is broken,
-  // nothing is saved. To add a rule, copy one of these, and test it in state.tests.
-  fn rules(before: State, after: State, edit tx: saved_state.Tx) {
-    // A new table won't compile until it's listed here. Give it a rule, or write `name: _`.
-    State { names, spots: _, zone } = after
-    is_lead = tx.role >= Role.lead.rank()
-
-    only_own_name = names.all_changes(before.names, (member_id, _, _) => member_id == tx.user_id)
-    tx.guard_rule("only a lead can set someone else's name", only_own_name or is_lead)
-
-    kept_zone = tx.keeps_rule("only a lead sets the time zone", zone == before.zone or is_lead)
-    proved require kept_zone
-  }
-}
-
 // The day that it is in `zone` at that moment.
 pub fn date_in(zone: Str, moment: Moment) -> Date {
   tzdata.load(zone)?.to_local(moment).date else panic("a zone is checked before it's saved")
+}
+
+// Entries only change through this function and the next, which keep the totals in step.
+pub fn State.put_entry(edit self, owner: Str, id: Str, entry: EntryDetails) {
+  @remove_entry(owner, id)
+  @entries.insert((owner, id), Private(owner, Entry { details: entry }))
+  @totals.put(total_key(entry), (@totals.get(total_key(entry)) else 0) + entry.minutes)
+}
+
+pub fn State.remove_entry(edit self, owner: Str, id: Str) {
+  entry = look_inside(@entries.get((owner, id)) else return)
+  left = (@totals.get(total_key(entry)) else 0) - entry.minutes
+  if left == 0 { @totals.remove(total_key(entry)) } else { @totals.put(total_key(entry), left) }
+  @entries.remove((owner, id))
+}
+
+fn total_key(entry: EntryDetails) -> (Text, Date) { (entry.spot_id, entry.day) }
+
+// This reads anyone's entry, so a claim in main.stet limits which functions may reach it.
+fn look_inside(stored: Private<Entry>) -> EntryDetails {
+  stored.read(private_rows.read_as(stored.owner))?.details else never
 }

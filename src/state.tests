@@ -1,22 +1,106 @@
-// These tests break each rule in `State.rules` on purpose. The mutations never do, so nothing else
-// would notice if a rule were weakened or removed. The same works for a rule that you add.
+// These tests break each rule in rules.stet on purpose. The mutations never do, so nothing else
+// would notice if a rule were weakened or removed.
+import ../share/details { Minutes }
+import ./calendar { days_ago }
 
-// Returns whether the rules let `user_id` make this edit.
-fn is_allowed(user_id: Str, role: Int = 0, make_edit: fn(edit State)) -> Bool {
-  before = State {}
-  var after = copy before, tx = saved_state.fake_tx(user_id, Moment.epoch(), role)
+// Ann has logged 30 minutes to the build. Nobody has logged any to the docs.
+fn sample_state() -> State {
+  var sample = State {}
+  sample.spots.insert("build", Spot { details: SpotDetails { name: "Build" } })
+  sample.spots.insert("docs", Spot { details: SpotDetails { name: "Docs" } })
+  sample.put_entry("ann", "1", lost(30))
+  sample
+}
+
+fn lost(minutes: Minutes, spot_id: Str = "build", age: Int = 0) -> EntryDetails {
+  EntryDetails { spot_id, day: days_ago(age), minutes }
+}
+
+// Returns the rule that `user_id` would break by this edit, or "". Lee is a lead, and Ada an admin.
+fn broken_rule(user_id: Str, make_edit: fn(edit State), before: State = sample_state()) -> Text {
+  role: Role = match user_id {
+    "lee" => :lead
+    "ada" => :admin
+    else => :engineer
+  }
+
+  var after = copy before
+  var tx = saved_state.fake_tx(user_id, days_ago(0).start_of_day(), role.rank())
   make_edit(edit after)
   saved_state.run_rules(before, after, edit tx)
-  tx.broken_rule is none  // It's an Error, whose text() is the rule's message, or else its name.
+  if tx.broken_rule is some(rule) { "{rule.text()}" } else { "" }
 }
 
 test "only a lead can set someone else's name" {
-  expect is_allowed("ann", current => current.names.put("ann", "Ann"))
-  expect not is_allowed("bo", current => current.names.put("ann", "Ann"))
-  expect is_allowed("bo", Role.lead.rank(), current => current.names.put("ann", "Ann"))
+  expect broken_rule(each("ann", "lee"), db => db.names.put("ann", "Ann")) == ""
+  expect broken_rule("bo", db => db.names.put("ann", "Ann")).contains("someone else's name")
 }
 
 test "only a lead sets the time zone" {
-  expect is_allowed("lee", Role.lead.rank(), current => { current.zone = "Asia/Tokyo" })
-  expect not is_allowed("ann", current => { current.zone = "Asia/Tokyo" })
+  expect broken_rule("lee", db => { db.zone = "Asia/Tokyo" }) == ""
+  expect broken_rule("ann", db => { db.zone = "Asia/Tokyo" }).contains("time zone")
+}
+
+// ## Entries
+
+test "only its owner adds, changes or deletes an entry" {
+  user_id = each("ann", "bo", "lee", "ada")
+  expected = if user_id == "ann" { "" } else { "only its owner adds, changes or deletes an entry" }
+  expect broken_rule(user_id, db => db.put_entry("ann", "2", lost(5))) == expected
+  expect broken_rule(user_id, db => db.put_entry("ann", "1", lost(5))) == expected
+  expect broken_rule(user_id, db => db.remove_entry("ann", "1")) == expected
+}
+
+test "an entry can't be handed to someone else" {
+  as_bos = Private("bo", Entry { details: lost(30) })
+  expect broken_rule("ann", db => db.entries.put(("ann", "1"), as_bos)).contains("only its owner")
+}
+
+test "nobody logs time for a day that hasn't come" {
+  expect broken_rule("ann", db => db.put_entry("ann", "1", lost(5, age: -1)))
+    .contains("hasn't come")
+}
+
+test "nobody logs more than 24 hours for one day" {
+  expect broken_rule("ann", db => db.put_entry("ann", "2", lost(1_411))).contains("24 hours")
+  expect broken_rule("ann", db => db.put_entry("ann", "2", lost(1_410))) == ""
+  expect broken_rule("ann", db => db.put_entry("ann", "2", lost(1_440, age: 1))) == ""
+  expect broken_rule("bo", db => db.put_entry("bo", "2", lost(1_440))) == ""
+}
+
+test "a total can't change apart from its entries" {
+  expect broken_rule("lee", db => db.totals.put(("build", days_ago(0)), 31)).contains("the sum")
+  expect broken_rule("ann", db => db.entries.remove(("ann", "1"))).contains("the sum")
+}
+
+// There are few of each, so that the steps often meet.
+type OneOfThree = Int where 0 <= it <= 2
+
+data Step {
+  owner: OneOfThree,
+  id: OneOfThree,
+  spot: OneOfThree,
+  age: OneOfThree,
+  minutes: Minutes?,
+}
+
+test "after any edits, the totals are the sum of the entries" (steps: List<Step>) {
+  var db = State {}, entries = Map<(Int, Int), EntryDetails>()
+  for step in steps {
+    if step.minutes is some(minutes) {
+      entry = lost(minutes, "{step.spot}", step.age)
+      db.put_entry("{step.owner}", "{step.id}", entry)
+      entries[(step.owner, step.id)] = entry
+    } else {
+      db.remove_entry("{step.owner}", "{step.id}")
+      _ = entries.swap_remove((step.owner, step.id))
+    }
+  }
+
+  var expected = Map<(Text, Date), Size>()
+  for _, entry in entries {
+    expected.get_or_insert((entry.spot_id, entry.day), 0) += entry.minutes
+  }
+
+  expect db.totals.all().to_map() == expected
 }

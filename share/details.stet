@@ -1,4 +1,5 @@
-// How a trouble spot is described. A form shows the message that follows each `where`.
+// What people fill in. A form shows the message that follows each `where`.
+import time { Date }
 import unicode
 
 pub table Kind | label: Str {
@@ -16,7 +17,12 @@ pub type Title = Text
 
 pub type Note = Text where it.char_count() <= 500, "Keep this to 500 characters."
 
+pub const minutes_per_day = 1_440
+
+pub type Minutes = Int where 1 <= it <= minutes_per_day, "Enter from 1 to 1,440 minutes."
+
 pub data SpotDetails { name: Title, kind: Kind = :code, description: Note = "" }
+pub data EntryDetails { spot_id: Text, day: Date, minutes: Minutes, note: Note = "" }
 
 // Names that differ only in case or spacing look alike on a screen, so they get the same key.
 pub fn name_key(name: Str) -> Text { unicode.name_key(name.words().list().join(" ")) }

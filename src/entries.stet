@@ -1,0 +1,69 @@
+// A person's own log of lost time.
+import calls { Edit, Seen }
+import time { Date }
+import server/backend { Now, Tx, User }
+import ../share/details { EntryDetails, Minutes }
+import ./access
+import ./state { State, date_in }
+
+pub data Entry { key id: Text, details: EntryDetails }
+
+// The entries are in order, with the latest first.
+pub data OwnLog { today: Date, entries: List<Entry> }
+
+export query mine(user: User, db: State, now: Now) -> OwnLog {
+  entries = access.own_entries(db, user).map((id, details) => Entry { id, details })
+  OwnLog {
+    today: date_in(db.zone, now),
+    entries: entries.sorted_by(it => it.details.day).reversed(),
+  }
+}
+
+export mutation log(edit db: State, edit tx: Tx, details: EntryDetails) -> Entry {
+  add(edit db, edit tx, details)
+}
+
+// The server picks the day, so this is right even from a page that's been open since yesterday.
+export mutation log_today(edit db: State, edit tx: Tx, spot_id: Text, minutes: Minutes) -> Entry {
+  details = EntryDetails { spot_id, day: date_in(db.zone, tx.now), minutes }
+  add(edit db, edit tx, details)
+}
+
+fn add(edit db: State, edit tx: Tx, details: EntryDetails) -> Entry {
+  check_spot(db, details.spot_id)
+  check_day(db, tx, details.day)
+  id = tx.new_id()
+  db.put_entry(tx.user_id, id, details)
+  Entry { id, details }
+}
+
+export mutation update(
+  user: User,
+  edit db: State,
+  edit tx: Tx,
+  id: Text,
+  change: Edit<EntryDetails>,
+) -> EntryDetails {
+  saved = access.own_entry(db, user, id)
+  details = change.over(saved)
+  if details.spot_id != saved.spot_id { check_spot(db, details.spot_id) }
+  if details.day != saved.day { check_day(db, tx, details.day) }
+  db.put_entry(tx.user_id, id, details)
+  details
+}
+
+export mutation delete(user: User, edit db: State, edit tx: Tx, seen: Seen<Entry>) {
+  id = seen.value.id
+  seen.check_unchanged(Entry { id, details: access.own_entry(db, user, id) })
+  db.remove_entry(tx.user_id, id)
+}
+
+fn check_spot(db: State, spot_id: Str) {
+  if not db.spots.has(spot_id) { fail calls.invalid("That trouble spot has been deleted.") }
+}
+
+fn check_day(db: State, tx: Tx, day: Date) {
+  if day > date_in(db.zone, tx.now) {
+    fail calls.invalid("That day hasn't come yet in the team's time zone, {db.zone}.", field: "day")
+  }
+}

@@ -1,0 +1,102 @@
+// These call the server directly, as anyone could.
+import tasks
+import server/scenarios { TestClient, anonymous, kill, start }
+import ./account { joined, signed_in }
+import ./calendar { days_ago }
+import ./main { play }
+import ./people { invited }
+import ./spots { add_spot }
+
+with scenarios
+
+pub fn log_loss(engineer: TestClient, spot_id: Str, minutes: Minutes, age: Int = 0) -> Entry {
+  engineer.send(Server.entries.log(EntryDetails { spot_id, day: days_ago(age), minutes }))
+}
+
+pub fn logged_minutes(engineer: TestClient) -> List<Int> {
+  engineer.send(Server.entries.mine()).entries.map(entry => entry.details.minutes)
+}
+
+pub fn correct(engineer: TestClient, entry: Entry, details: EntryDetails) {
+  _ = engineer.send(Server.entries.update(entry.id, Edit.of(entry.details, details)))
+}
+
+test "nobody else can see, change or delete an entry, whatever their role" {
+  play(() => {
+    ann = joined("ann")
+    entry = log_loss(ann, add_spot(ann, "Slow build"), 30)
+    for other in [joined("bo"), invited("lee", :lead).0, signed_in("admin")] {
+      expect logged_minutes(other).is_empty()
+      expect correct(other, entry, EntryDetails { ..entry.details, minutes: 1 }) fails e
+        and e.kind is :not_found
+      expect other.send(Server.entries.delete(Seen.of(entry))) fails e and e.kind is :not_found
+    }
+
+    expect log_loss(anonymous(), entry.details.spot_id, 5) fails e and e.kind is :signed_out
+    expect logged_minutes(ann) == [30]
+  })
+}
+
+test "an impossible entry is refused with a reason, whether it's new or edited" {
+  play(() => {
+    ann = joined("ann")
+    build = add_spot(ann, "Slow build")
+    (entry, _) = (log_loss(ann, build, 30), log_loss(ann, build, 1_400))
+    mistakes = [
+      (EntryDetails { ..entry.details, day: days_ago(-1) }, "That day hasn't come yet"),
+      (EntryDetails { ..entry.details, spot_id: "gone" }, "That trouble spot has been deleted."),
+      (EntryDetails { ..entry.details, minutes: 41 }, "more than 24 hours in one day"),
+    ]
+    for (details, reason) in mistakes {
+      expect ann.send(Server.entries.log(details)) fails e and e.message.contains(reason)
+      expect correct(ann, entry, details) fails e and e.message.contains(reason)
+    }
+
+    expect logged_minutes(ann) == [1_400, 30]
+  })
+}
+
+test "a screen that's out of date can't overwrite or delete an entry" {
+  play(() => {
+    ann = joined("ann")
+    seen = log_loss(ann, add_spot(ann, "Slow build"), 30)
+    correct(ann, seen, EntryDetails { ..seen.details, minutes: 45 })
+    expect correct(ann, seen, EntryDetails { ..seen.details, minutes: 5 }) fails e
+      and e.code == "changed_elsewhere"
+    expect ann.send(Server.entries.delete(Seen.of(seen))) fails e and e.code == "changed_elsewhere"
+    expect logged_minutes(ann) == [45]
+  })
+}
+
+test "an entry can still be corrected if a change of zone has put it in tomorrow" {
+  play(() => {
+    lead = signed_in("admin")
+    entry = log_loss(lead, add_spot(lead, "Slow build"), 30)
+    lead.send(Server.calendar.set_zone(Seen.of("UTC"), "Pacific/Honolulu"))
+    correct(lead, entry, EntryDetails { ..entry.details, minutes: 45 })
+    expect lead.send(Server.entries.log_today(entry.details.spot_id, 5)).details.day == days_ago(1)
+    expect logged_minutes(lead) == [45, 5]
+  })
+}
+
+test "entries that race can't overfill a day" {
+  play(() => {
+    ann = joined("ann")
+    logging = Server.entries.log_today(add_spot(ann, "Slow build"), 600)
+    _ = simulate(only: [], () => tasks.map_index(4, _ => ann.post_call(logging)))
+    expect logged_minutes(ann) == [600, 600]
+  })
+}
+
+test "an entry is saved once, even if the server crashes or its disk fails" {
+  play(() => {
+    ann = joined("ann")
+    logging = Server.entries.log_today(add_spot(ann, "Slow build"), 15)
+    same_call = ann.with_header("idempotency-key", "first-entry")
+    _ = simulate(() => same_call.post_call(logging))
+    _ = same_call.send(logging)
+    kill()
+    start([])
+    expect logged_minutes(ann) == [15]
+  })
+}

@@ -1,0 +1,80 @@
+// The rules about saved data. They run after every change, whichever mutation made it, and nothing
+// is saved if one is broken. Where a rule is followed by `proved require`, it's also proved that no
+// mutation ever breaks it.
+part of state
+
+pub State is saved_state.Stored {
+  keeps_members = true
+  keeps_jobs = true
+  staff_role = Role.lead.rank()  // The lowest rank for an export that takes `Staff`.
+
+  fn rules(before: State, after: State, edit tx: saved_state.Tx) {
+    // A new table won't compile until it's listed here.
+    State { names, spots: _, entries: _, totals: _, zone } = after
+    is_lead = tx.role >= Role.lead.rank()
+
+    only_own_name = names.all_changes(before.names, (member_id, _, _) => member_id == tx.user_id)
+    tx.guard_rule("only a lead can set someone else's name", only_own_name or is_lead)
+
+    kept_zone = tx.keeps_rule("only a lead sets the time zone", zone == before.zone or is_lead)
+    proved require kept_zone
+
+    kept_owners = tx.keeps_rule(
+      "only its owner adds, changes or deletes an entry",
+      changes_only_entries_of(tx.user_id, before, after),
+    )
+    proved require kept_owners
+
+    kept_days = tx.keeps_rule(
+      "nobody logs time for a day that hasn't come",
+      logs_only_past_days(tx.now, before, after),
+    )
+    proved require kept_days
+
+    tx.guard_rule(
+      "nobody logs more than 24 hours for one day",
+      overfills_no_day_of(tx.user_id, before, after),
+      message: "That would make more than 24 hours in one day.",
+    )
+  }
+
+  // These are true of all the rows, so a release also tests them on those that it starts with.
+  fn invariants(before: State, after: State, edit checks: saved_state.Checks) {
+    totals_add_up = after.entries.totals_match(
+      before.entries,
+      key: stored => total_key(look_inside(stored)),
+      amount: stored => look_inside(stored).minutes,
+      totals: after.totals,
+      totals_before: before.totals,
+      total: total => total,
+    )
+    checks.guard_rule("the totals are the sum of the entries", totals_add_up)
+  }
+}
+
+// ## Entries
+
+fn changes_only_entries_of(user_id: Str, before: State, after: State) -> Bool {
+  after.entries.all_changes(before.entries, (key, _, new_entry) => {
+    key.0 == user_id and (new_entry is none or new_entry?.owner == user_id)
+  })
+}
+
+fn logs_only_past_days(now: Moment, before: State, after: State) -> Bool {
+  after.entries.all_new_values(
+    before.entries,
+    stored => look_inside(stored).day,
+    day => day <= date_in(after.zone, now),
+  )
+}
+
+fn overfills_no_day_of(user_id: Str, before: State, after: State) -> Bool {
+  after.entries.all_new_values(
+    before.entries,
+    stored => look_inside(stored),
+    entry => {
+      own_entries = after.entries.all().under(user_id).map(row => look_inside(row.value()))
+      own_entries.filter(it => it.day == entry.day).sum(it => it.minutes) <= minutes_per_day
+    },
+  )
+}
