@@ -13,6 +13,7 @@
 .account-link { text-decoration: none }
 .short-form { max-width: 28rem }
 .form-dialog { width: 32rem }
+.field-pair { display: grid; grid-template-columns: 1fr 1fr; gap: 1rem }
 
 .welcome {
   display: grid;

@@ -34,13 +34,10 @@ pub view Shell(children: view()) in Layout {
     <header>
       <a class="brand" href="/"><Icon name={icons.traffic_cone}/>"Debt Tolls"</a>
       <nav>
-        <a href="/" aria-current={if is_at("") { "page" }}>
-          <Icon name={icons.flame}/>"Spots"
-        </a>
+        <NavLink section=""><Icon name={icons.timer}/>"Log time"</NavLink>
+        <NavLink section="spots"><Icon name={icons.flame}/>"Spots"</NavLink>
         if @me.is_lead {
-          <a href="/people" aria-current={if is_at("people") { "page" }}>
-            <Icon name={icons.users}/>"Team"
-          </a>
+          <NavLink section="people"><Icon name={icons.users}/>"Team"</NavLink>
         }
       </nav>
       <div class="row">
@@ -56,4 +53,13 @@ pub view Shell(children: view()) in Layout {
   <toasts.ToastList/>
 }
 
-fn is_at(section: Str) -> Bool { (router.segments().first() else "") == section }
+view NavLink(section: Str, children: view()) {
+  live is_current = (router.segments().first() else "") == section
+
+  <a
+    href={if section.is_empty() { "/" } else { "/{section}" }}
+    aria-current={if @is_current { "page" }}
+  >
+    children()
+  </a>
+}

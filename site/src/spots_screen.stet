@@ -2,7 +2,7 @@
 import ../../src/spots
 import ./layout { Shell }
 
-view SpotsScreen() at "/" in Shell {
+view SpotsScreen() at "/spots" in Shell {
   live known = await Server.spots.list()
 
   <h1>"Trouble spots"</h1>

@@ -1,0 +1,44 @@
+// The forms for an entry.
+import editing { Draft }
+import time { Date }
+import ../../share/details { EntryDetails }
+import ../../src/entries { Entry }
+import ../../src/spots { Spot }
+import ./form_parts { Field, FormButtons, FormDialog }
+
+pub view NewEntryDialog(spot: Spot, today: Date, on.log: Entry, on.close) {
+  var draft = Draft<EntryDetails>.blank().preset((edit new) => {
+    new.spot_id.set(spot.id)
+    new.day.set(today)
+  })
+
+  <FormDialog title="Time lost to {spot.details.name}" on.close={on.close()}>
+    <form
+      edits={edit @draft}
+      key={spot.id}
+      on.submit={
+        entry = await Server.entries.log(form)
+        await on.log(entry)
+        on.close()
+      }
+    >
+      <EntryFields entry={edit @draft}/>
+      <FormButtons accept="Log it" on.cancel={on.close()}/>
+    </form>
+  </FormDialog>
+}
+
+view EntryFields(edit entry: Draft<EntryDetails>) {
+  <div class="field-pair">
+    <Field
+      label="Minutes"
+      value={edit @entry.minutes}
+      inputmode="numeric"
+      required
+      autofocus
+      autocomplete="off"
+    />
+    <Field label="Day" type="date" value={edit @entry.day} required/>
+  </div>
+  <Field label="Private note (optional)" value={edit @entry.note} autocomplete="off"/>
+}

@@ -1,0 +1,24 @@
+// Small views that several screens draw.
+import icons { Icon }
+import ../../share/details { Kind }
+
+pub view KindBadge(kind: Kind) {
+  <span class="badge hue-{Int(kind) + 1}">{kind.label}</span>
+}
+
+// One figure in a <dl>.
+pub view Stat(label: Str, figure: Str, hint: Str = "") {
+  <div>
+    <dt>{label}</dt>
+    <dd>{figure}</dd>
+    if not hint.is_empty() { <dd class="muted">{hint}</dd> }
+  </div>
+}
+
+pub view EmptyState(title: Str, children: view()) {
+  <div class="empty">
+    <Icon name={icons.traffic_cone}/>
+    <h2>{title}</h2>
+    <p>children()</p>
+  </div>
+}
