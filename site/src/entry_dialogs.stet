@@ -28,6 +28,30 @@ pub view NewEntryDialog(spot: Spot, today: Date, on.log: Entry, on.close) {
   </FormDialog>
 }
 
+pub view EditEntryDialog(entry: Entry, known: List<Spot>, on.close) {
+  var draft = Draft.of(entry.details)
+
+  <FormDialog title="Edit an entry" on.close={on.close()}>
+    <form
+      edits={edit @draft}
+      key={entry.id}
+      on.submit={
+        await Server.entries.update(entry.id, form)
+        on.close()
+      }
+    >
+      <label>
+        "Lost to"
+        <select value={edit @draft.spot_id}>
+          for spot in known { <option value={spot.id}>{spot.details.name}</option> }
+        </select>
+      </label>
+      <EntryFields entry={edit @draft}/>
+      <FormButtons accept="Save" on.cancel={on.close()}/>
+    </form>
+  </FormDialog>
+}
+
 view EntryFields(edit entry: Draft<EntryDetails>) {
   <div class="field-pair">
     <Field

@@ -35,6 +35,7 @@ pub view Shell(children: view()) in Layout {
       <a class="brand" href="/"><Icon name={icons.traffic_cone}/>"Debt Tolls"</a>
       <nav>
         <NavLink section=""><Icon name={icons.timer}/>"Log time"</NavLink>
+        <NavLink section="entries"><Icon name={icons.receipt_text}/>"My entries"</NavLink>
         <NavLink section="spots"><Icon name={icons.flame}/>"Spots"</NavLink>
         if @me.is_lead {
           <NavLink section="people"><Icon name={icons.users}/>"Team"</NavLink>
