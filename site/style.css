@@ -15,6 +15,10 @@
 .form-dialog { width: 32rem }
 .field-pair { display: grid; grid-template-columns: 1fr 1fr; gap: 1rem }
 
+/* A name with more about it below, in a table's cell. */
+.described { display: grid; gap: .2rem; padding-block: .35rem; font-weight: 400; overflow-wrap: anywhere }
+.stats dd { overflow-wrap: anywhere }
+
 .welcome {
   display: grid;
   grid-template-columns: repeat(auto-fit, minmax(min(20rem, 100%), 1fr));

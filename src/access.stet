@@ -1,13 +1,18 @@
 // Who may see and do what. Queries and mutations get their rows from these functions, and don't
 // test the user themselves.
 import calls
+import time { Date }
 import server/backend { User }
 import server/private_rows { Private }
 import ../share/details { EntryDetails }
-import ./state { Entry, Spots, State }
+import ./state { Entry, Spots, State, Totals }
 
-// Everyone on the team sees every trouble spot.
-pub fn spots(db: State, _user: User) -> read Spots { db.spots }
+// What everyone on the team may see. Nothing in it says who logged what.
+pub data Team { spots: read Spots, totals: read Totals, today: Date }
+
+pub fn team(db: State, _user: User, now: Moment) -> Team {
+  Team { spots: db.spots, totals: db.totals, today: state.date_in(db.zone, now) }
+}
 
 // This is the only way for a query to look inside an entry. A role makes no difference to it.
 pub fn read_entry(user: User, stored: Private<Entry>) -> EntryDetails? {

@@ -1,6 +1,7 @@
 // Small views that several screens draw.
 import icons { Icon }
 import ../../share/details { Kind }
+import ../../share/period { Weeks, offered_weeks }
 
 pub view KindBadge(kind: Kind) {
   <span class="badge hue-{Int(kind) + 1}">{kind.label}</span>
@@ -20,5 +21,13 @@ pub view EmptyState(title: Str, children: view()) {
     <Icon name={icons.traffic_cone}/>
     <h2>{title}</h2>
     <p>children()</p>
+  </div>
+}
+
+pub view PeriodPicker(edit weeks: Weeks) {
+  <div class="segmented" role="group" aria-label="How far back to look">
+    for choice in offered_weeks {
+      <button aria-pressed={choice == @weeks} on.click={@weeks = choice}>"{choice} weeks"</button>
+    }
   </div>
 }

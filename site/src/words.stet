@@ -1,4 +1,5 @@
 // How figures are written on the screens.
+import ../../share/period { Weeks }
 
 // These are working hours, so they aren't carried into days.
 pub fn duration(minutes: Int) -> Text {
@@ -8,3 +9,13 @@ pub fn duration(minutes: Int) -> Text {
 }
 
 expect [0, 59, 60, 61, 60_030].map(duration) == ["0m", "59m", "1h", "1h 1m", "1,000h 30m"]
+
+// A small loss isn't rounded to nothing, since that would look as if there were no savings.
+pub fn per_week(minutes: Int, weeks: Weeks) -> Text {
+  if 0 < minutes < weeks { "under 1m" } else { duration(rounded(minutes, weeks)) }
+}
+
+expect [0, 3, 4, 5, 6, 240].map(it => per_week(it, 4)) == ["0m", "under 1m", "1m", "1m", "2m", "1h"]
+
+// Divides to the nearest whole number.
+pub fn rounded(amount: Int, divisor: Int) -> Int { (amount + divisor / 2) / divisor }
