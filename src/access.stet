@@ -2,16 +2,21 @@
 // test the user themselves.
 import calls
 import time { Date }
-import server/backend { User }
+import server/backend { Staff, User }
 import server/private_rows { Private }
 import ../share/details { EntryDetails }
-import ./state { Entry, Spots, State, Totals }
+import ./state { Entry, Spot, Spots, State, Totals }
 
 // What everyone on the team may see. Nothing in it says who logged what.
 pub data Team { spots: read Spots, totals: read Totals, today: Date }
 
 pub fn team(db: State, _user: User, now: Moment) -> Team {
   Team { spots: db.spots, totals: db.totals, today: state.date_in(db.zone, now) }
+}
+
+// Only a lead or an admin can be `Staff`.
+pub fn spot_to_change(db: State, _lead: Staff, id: Str) -> Spot {
+  db.spots.get(id) else fail calls.not_found("That trouble spot has been deleted.")
 }
 
 // This is the only way for a query to look inside an entry. A role makes no difference to it.

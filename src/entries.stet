@@ -59,7 +59,10 @@ export mutation delete(user: User, edit db: State, edit tx: Tx, seen: Seen<Entry
 }
 
 fn check_spot(db: State, spot_id: Str) {
-  if not db.spots.has(spot_id) { fail calls.invalid("That trouble spot has been deleted.") }
+  spot = db.spots.get(spot_id) else fail calls.invalid("That trouble spot has been deleted.")
+  if spot.status is not :open {
+    fail calls.invalid("“{spot.details.name}” is closed. If it's back, ask a lead to reopen it.")
+  }
 }
 
 fn check_day(db: State, tx: Tx, day: Date) {

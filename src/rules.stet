@@ -10,7 +10,7 @@ pub State is saved_state.Stored {
 
   fn rules(before: State, after: State, edit tx: saved_state.Tx) {
     // A new table won't compile until it's listed here.
-    State { names, spots: _, entries: _, totals: _, zone } = after
+    State { names, spots, entries: _, totals: _, zone } = after
     is_lead = tx.role >= Role.lead.rank()
 
     only_own_name = names.all_changes(before.names, (member_id, _, _) => member_id == tx.user_id)
@@ -31,11 +31,25 @@ pub State is saved_state.Stored {
     )
     proved require kept_days
 
+    kept_open =
+      tx.keeps_rule("time is only logged to an open spot", logs_only_to_open_spots(before, after))
+    proved require kept_open
+
     tx.guard_rule(
       "nobody logs more than 24 hours for one day",
       overfills_no_day_of(tx.user_id, before, after),
       message: "That would make more than 24 hours in one day.",
     )
+
+    kept_spots = tx.keeps_rule(
+      "only a lead changes a spot",
+      is_lead or spots.all_old_rows(before.spots, _ => false),
+    )
+    proved require kept_spots
+
+    kept_uses =
+      tx.keeps_rule("a spot that's in use isn't deleted", deletes_only_unused_spots(before, after))
+    proved require kept_uses
   }
 
   // These are true of all the rows, so a release also tests them on those that it starts with.
@@ -68,6 +82,14 @@ fn logs_only_past_days(now: Moment, before: State, after: State) -> Bool {
   )
 }
 
+fn logs_only_to_open_spots(before: State, after: State) -> Bool {
+  after.entries.all_new_values(
+    before.entries,
+    stored => look_inside(stored).spot_id,
+    id => after.spots.get(id)?.status == :open,
+  )
+}
+
 fn overfills_no_day_of(user_id: Str, before: State, after: State) -> Bool {
   after.entries.all_new_values(
     before.entries,
@@ -77,4 +99,12 @@ fn overfills_no_day_of(user_id: Str, before: State, after: State) -> Bool {
       own_entries.filter(it => it.day == entry.day).sum(it => it.minutes) <= minutes_per_day
     },
   )
+}
+
+// ## Trouble spots
+
+fn deletes_only_unused_spots(before: State, after: State) -> Bool {
+  after.spots.all_changes(before.spots, (id, _, new_spot) => {
+    new_spot is not none or after.totals.count_under(id) == 0
+  })
 }

@@ -1,14 +1,14 @@
 // The trouble spots that people lose time to.
-import calls
+import calls { Edit, Seen }
 import time { Date }
-import server/backend { Now, Tx, User }
+import server/backend { Now, Staff, Tx, User }
 import ../share/details { SpotDetails, name_key }
 import ../share/period { most_weeks }
 import ./access { Team }
 import ./losses
 import ./state { State }
 
-pub data Spot { key id: Text, details: SpotDetails }
+pub data Spot { key id: Text, details: SpotDetails, is_open: Bool, revision: Int }
 
 // `by_week` has the minutes that the team lost in each of the last `most_weeks`, oldest first.
 pub data Toll { spot: Spot, by_week: List<Size> }
@@ -35,7 +35,9 @@ pub fn by_name(team: Team) -> List<Spot> {
   team.spots.all_by(it => it.name).map(row => shown(row.key(), row.value()))
 }
 
-fn shown(id: Str, saved: state.Spot) -> Spot { Spot { id, details: saved.details } }
+fn shown(id: Str, saved: state.Spot) -> Spot {
+  Spot { id, details: saved.details, is_open: saved.status is :open, revision: saved.revision }
+}
 
 // Anyone on the team may report a spot, so that logging never has to wait for a lead.
 export mutation report(_user: User, edit db: State, edit tx: Tx, details: SpotDetails) -> Text {
@@ -43,6 +45,41 @@ export mutation report(_user: User, edit db: State, edit tx: Tx, details: SpotDe
   check_name_is_free(db, id, details.name)
   db.spots.insert(id, state.Spot { details })
   id
+}
+
+export mutation update(
+  lead: Staff,
+  edit db: State,
+  id: Text,
+  change: Edit<SpotDetails>,
+) -> SpotDetails {
+  saved = access.spot_to_change(db, lead, id)
+  details = change.over(saved.details)
+  check_name_is_free(db, id, details.name)
+  db.spots.put(id, state.Spot { ..saved, details })
+  details
+}
+
+export mutation set_open(lead: Staff, edit db: State, seen: Seen<Spot>, is_open: Bool) {
+  saved = as_seen(db, lead, seen)
+  db.spots.put(seen.value.id, saved.with_status(if is_open { :open } else { :closed }))
+}
+
+export mutation delete(lead: Staff, edit db: State, seen: Seen<Spot>) {
+  _ = as_seen(db, lead, seen)
+  id = seen.value.id
+  if db.totals.count_under(id) > 0 {
+    fail calls.invalid("People have logged time to that spot, so close it instead.")
+  }
+
+  db.spots.remove(id)
+}
+
+// Returns the saved spot, unless it has changed since the lead saw it.
+fn as_seen(db: State, lead: Staff, seen: Seen<Spot>) -> state.Spot {
+  saved = access.spot_to_change(db, lead, seen.value.id)
+  seen.check_unchanged(shown(seen.value.id, saved))
+  saved
 }
 
 fn check_name_is_free(db: State, id: Str, name: Str) {

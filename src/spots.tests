@@ -1,9 +1,14 @@
 import server/scenarios { TestClient }
-import ./account { joined }
+import ./account { joined, signed_in }
+import ./entries { log_loss }
 import ./main { play }
 
 pub fn add_spot(reporter: TestClient, name: Str) -> Text {
   reporter.send(Server.spots.report(SpotDetails { name }))
+}
+
+pub fn seen_spot(viewer: TestClient, id: Str) -> Seen<Spot> {
+  Seen.of(viewer.send(Server.spots.list()).first_where(it => it.id == id) else panic("not listed"))
 }
 
 test "a spot can't be reported twice, however its name is written" with scenarios {
@@ -15,5 +20,28 @@ test "a spot can't be reported twice, however its name is written" with scenario
     }
 
     expect bo.send(Server.spots.list()).map(it => it.details.name) == ["Slow build"]
+  })
+}
+
+test "an engineer can't edit, close or delete a spot, even one that they reported" with scenarios {
+  play(() => {
+    ann = joined("ann")
+    seen = seen_spot(ann, add_spot(ann, "Build"))
+    renaming = Edit.of(seen.value.details, SpotDetails { name: "Mine" })
+    expect ann.send(Server.spots.update(seen.value.id, renaming)) fails e and e.kind is :forbidden
+    expect ann.send(Server.spots.set_open(seen, false)) fails e and e.kind is :forbidden
+    expect ann.send(Server.spots.delete(seen)) fails e and e.kind is :forbidden
+  })
+}
+
+test "a Close that arrives late doesn't undo a newer Reopen" with scenarios {
+  play(() => {
+    lead = signed_in("admin")
+    build = add_spot(lead, "Build")
+    closing = Server.spots.set_open(seen_spot(lead, build), false)
+    lead.send(closing)
+    lead.send(Server.spots.set_open(seen_spot(lead, build), true))
+    expect lead.send(closing) fails e and e.code == "changed_elsewhere"
+    _ = log_loss(lead, build, 5)
   })
 }

@@ -47,3 +47,47 @@ test "when several people log at once, an open screen comes to show all of it" {
     expect becomes_true(15s, () => column(tab, 5) == ["1h"])
   })
 }
+
+test "a lead renames a spot and deletes an unused one, but not one with entries" {
+  play(() => {
+    ann = joined("ann")
+    _ = (log_loss(ann, add_spot(ann, "Build"), 5), add_spot(ann, "Docs"))
+    expect not ann.open_tab("/spots").is_visible("Manage Build")
+    tab = signed_in("admin").open_tab("/spots")
+    tab.click("Manage Docs")
+    tab.click("Edit")
+    tab.type("Name", "build")
+    tab.click("Save")
+    expect tab.is_visible("“Build” is already a trouble spot.")
+    tab.type("Name", "DOCS")
+    tab.click("Save")
+    for name in ["DOCS", "Build"] {
+      tab.click("Manage {name}")
+      tab.click("Delete")
+      tab.click("Delete it")
+    }
+
+    expect tab.has_text(css("body"), "People have logged time to that spot, so close it instead.")
+    expect column(tab, 1) == ["Build"]
+  })
+}
+
+test "someone who is logging to a spot as a lead closes it is told so" {
+  play(() => {
+    ann = joined("ann")
+    _ = add_spot(ann, "Build")
+    (engineer, lead) = (ann.open_tab("/"), signed_in("admin").open_tab("/spots"))
+    engineer.click("Log other time to Build")
+    engineer.type("Minutes", "10")
+    lead.click("Manage Build")
+    lead.click("Close")
+    engineer.click("Log it")
+    expect engineer.is_visible("“Build” is closed. If it's back, ask a lead to reopen it.")
+    expect engineer.count(css(".spot-cards li")) == 0 and lead.is_visible("Closed")
+
+    lead.click("Manage Build")
+    lead.click("Reopen")
+    engineer.click("Log it")
+    expect engineer.is_visible("You lost 10m here today")
+  })
+}

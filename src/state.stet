@@ -15,8 +15,15 @@ import ./roles { Role }
 pub type UserName = Text
   where not it.is_blank() and it.char_count() <= 100, "Enter a name of up to 100 characters."
 
-// Who reported a spot isn't saved, since that would hint at who loses time to it.
-pub data Spot { details: SpotDetails }
+pub type SpotStatus = open | closed
+
+// Who reported a spot isn't in its row, since that would hint at who loses time to it. `revision`
+// counts changes of status, so that a Close that arrives late can't undo a newer Reopen.
+pub data Spot { details: SpotDetails, status: SpotStatus = :open, revision: Int = 0 }
+
+pub fn Spot.with_status(self, status: SpotStatus) -> Spot {
+  Spot { ..self, status, revision: @revision + 1 }
+}
 
 pub data SpotIndexes { name: store.Index<Text> }
 

@@ -61,6 +61,15 @@ test "nobody logs time for a day that hasn't come" {
     .contains("hasn't come")
 }
 
+test "time is only logged to an open spot, though an entry on a closed one can be corrected" {
+  var before = sample_state()
+  close_spot(edit before, "build")
+  spot_id = each("build", "missing")
+  expect broken_rule("ann", db => db.put_entry("ann", "2", lost(5, spot_id)), before)
+    .contains("open spot")
+  expect broken_rule("ann", db => db.put_entry("ann", "1", lost(5)), before) == ""
+}
+
 test "nobody logs more than 24 hours for one day" {
   expect broken_rule("ann", db => db.put_entry("ann", "2", lost(1_411))).contains("24 hours")
   expect broken_rule("ann", db => db.put_entry("ann", "2", lost(1_410))) == ""
@@ -103,4 +112,21 @@ test "after any edits, the totals are the sum of the entries" (steps: List<Step>
   }
 
   expect db.totals.all().to_map() == expected
+}
+
+// ## Trouble spots
+
+fn close_spot(edit db: State, id: Str) {
+  _ = db.spots.update(id, spot => { spot.status = :closed })
+}
+
+test "only a lead changes a spot" {
+  user_id = each("ann", "lee")
+  expected = if user_id == "lee" { "" } else { "only a lead changes a spot" }
+  expect broken_rule(user_id, db => close_spot(edit db, "docs")) == expected
+  expect broken_rule(user_id, db => db.spots.remove("docs")) == expected
+}
+
+test "a spot that has entries isn't deleted" {
+  expect broken_rule("lee", db => db.spots.remove("build")).contains("in use")
 }

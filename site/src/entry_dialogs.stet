@@ -43,7 +43,9 @@ pub view EditEntryDialog(entry: Entry, known: List<Spot>, on.close) {
       <label>
         "Lost to"
         <select value={edit @draft.spot_id}>
-          for spot in known { <option value={spot.id}>{spot.details.name}</option> }
+          for spot in known if spot.is_open or spot.id == entry.details.spot_id {
+            <option value={spot.id}>{spot.details.name}</option>
+          }
         </select>
       </label>
       <EntryFields entry={edit @draft}/>

@@ -17,8 +17,12 @@ const usual_losses: List<Minutes> = [5, 15, 30, 60]
 view LogScreen(edit search: Text = "") at "/" in Shell {
   live known = await Server.spots.list()
   live log = await Server.entries.mine()
-  live found = @known.filter(spot => matches(spot, @search))
+  live open_spots = @known.filter(spot => spot.is_open)
+  live found = @open_spots.filter(spot => matches(spot, @search))
   var is_reporting = false
+
+  // This is a copy, so that the form stays to explain if the spot is closed while it's open.
+  var chosen_spot: Spot? = none
 
   <title>"Log time"</title>
   <header>
@@ -35,7 +39,7 @@ view LogScreen(edit search: Text = "") at "/" in Shell {
     <Stat label="In the last 7 days" figure={lost_in_last(7, @log)}/>
     <Stat label="In the last 4 weeks" figure={lost_in_last(28, @log)}/>
   </dl>
-  if @known.is_empty() {
+  if @open_spots.is_empty() {
     <EmptyState title="No open trouble spots">
       "Report whatever keeps costing you time, such as a slow build or a confusing module."
     </EmptyState>
@@ -45,8 +49,18 @@ view LogScreen(edit search: Text = "") at "/" in Shell {
       <EmptyState title="No spot matches">"If it's a new one, report it."</EmptyState>
     }
     <ul class="spot-cards">
-      for spot in @found { <SpotCard spot={spot} log={@log}/> }
+      for spot in @found {
+        <SpotCard spot={spot} log={@log} on.choose={@chosen_spot = spot}/>
+      }
     </ul>
+  }
+  if @chosen_spot is some(spot) {
+    <NewEntryDialog
+      spot={spot}
+      today={@log.today}
+      on.log={offer_undo(value, spot.details.name)}
+      on.close={@chosen_spot = none}
+    />
   }
   if @is_reporting { <ReportSpotDialog on.close={@is_reporting = false}/> }
 }
@@ -62,12 +76,11 @@ fn lost_in_last(days: Int, log: OwnLog) -> Text {
   words.duration(recent.sum(it => it.details.minutes))
 }
 
-view SpotCard(spot: Spot, log: OwnLog) {
+view SpotCard(spot: Spot, log: OwnLog, on.choose) {
   live name = spot.details.name
   live lost_today = log.entries
     .filter(it => it.details.spot_id == spot.id and it.details.day == log.today)
     .sum(it => it.details.minutes)
-  var is_logging = false
 
   <li class="card">
     <div class="heading"><h2>{@name}</h2><KindBadge kind={spot.details.kind}/></div>
@@ -84,18 +97,10 @@ view SpotCard(spot: Spot, log: OwnLog) {
           "+{words.duration(minutes)}"
         </button>
       }
-      <button class="ghost" aria-label="Log other time to {@name}" on.click={@is_logging = true}>
+      <button class="ghost" aria-label="Log other time to {@name}" on.click={on.choose()}>
         "Other"
       </button>
     </div>
-    if @is_logging {
-      <NewEntryDialog
-        spot={spot}
-        today={log.today}
-        on.log={offer_undo(value, @name)}
-        on.close={@is_logging = false}
-      />
-    }
   </li>
 }
 

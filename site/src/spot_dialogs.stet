@@ -1,7 +1,7 @@
 // The forms for a trouble spot.
 import editing { Draft }
 import ../../share/details { Kind, SpotDetails }
-import ../../src/spots
+import ../../src/spots { Spot }
 import ./form_parts { Field, FormButtons, FormDialog }
 
 pub view ReportSpotDialog(on.close) {
@@ -18,6 +18,24 @@ pub view ReportSpotDialog(on.close) {
     >
       <SpotFields spot={edit @draft}/>
       <FormButtons accept="Add spot" on.cancel={on.close()}/>
+    </form>
+  </FormDialog>
+}
+
+pub view EditSpotDialog(spot: Spot, on.close) {
+  var draft = Draft.of(spot.details)
+
+  <FormDialog title="Edit a trouble spot" on.close={on.close()}>
+    <form
+      edits={edit @draft}
+      key={spot.id}
+      on.submit={
+        await Server.spots.update(spot.id, form)
+        on.close()
+      }
+    >
+      <SpotFields spot={edit @draft}/>
+      <FormButtons accept="Save" on.cancel={on.close()}/>
     </form>
   </FormDialog>
 }

@@ -3,18 +3,22 @@ import fields
 import icons { Icon }
 import extra/data_table
 import ../../share/period { Weeks, most_weeks, usual_weeks }
+import ../../src/account
 import ../../src/spots { Spot, Toll }
 import ./layout { Shell }
 import ./parts { EmptyState, KindBadge, PeriodPicker, Stat }
-import ./spot_dialogs { ReportSpotDialog }
+import ./spot_dialogs { EditSpotDialog, ReportSpotDialog }
+import ./spot_menu { SpotMenu }
 import ./weekly_charts { Sparkline, WeeklyChart }
 import ./words
 
 view SpotsScreen(edit weeks: Weeks = usual_weeks) at "/spots" in Shell {
   live overview = await Server.spots.overview()
+  live me = await Server.account.me()
   live rows = @overview.tolls.map(toll => row_for(toll, @weeks))
   live by_week = List<Size>.filled_by(most_weeks, i => @overview.tolls.sum(toll => toll.by_week[i]))
   var is_reporting = false
+  var edited_id: Text? = none
 
   <title>"Trouble spots"</title>
   <header>
@@ -37,7 +41,10 @@ view SpotsScreen(edit weeks: Weeks = usual_weeks) at "/spots" in Shell {
       <WeeklyChart by_week={@by_week} weeks={@weeks} today={@overview.today}/>
       <figcaption class="muted">"Each bar is the seven days up to its date."</figcaption>
     </figure>
-    <SpotTable rows={@rows} weeks={@weeks}/>
+    <SpotTable rows={@rows} weeks={@weeks} is_lead={@me.is_lead} on.edit={@edited_id = value}/>
+  }
+  if @overview.tolls.first_where(it => it.spot.id == @edited_id) is some(toll) {
+    <EditSpotDialog spot={toll.spot} on.close={@edited_id = none}/>
   }
   if @is_reporting { <ReportSpotDialog on.close={@is_reporting = false}/> }
 }
@@ -73,13 +80,14 @@ view TeamStats(rows: List<Row>, weeks: Weeks) {
   </dl>
 }
 
-view SpotTable(rows: List<Row>, weeks: Weeks) {
+view SpotTable(rows: List<Row>, weeks: Weeks, is_lead: Bool, on.edit: Text) {
   live columns = [
     data_table.column("name", "Trouble spot", cell_class: "wrap"),
     data_table.column("kind", "Kind"),
     data_table.column("trend", "Last {most_weeks} weeks", has_data: false),
     data_table.column("lost", "Lost a week"),
     data_table.column("total", "Lost in all", numeric: true, has_data: false),
+    data_table.actions_column("Actions"),
   ]
   live table = data_table.table(rows, row => row.toll.spot.id, @columns, default_sort: "-lost")
 
@@ -90,7 +98,10 @@ view SpotTable(rows: List<Row>, weeks: Weeks) {
         "kind" => <KindBadge kind={row.toll.spot.details.kind}/>
         "trend" => <Sparkline by_week={row.toll.by_week} weeks={weeks}/>
         "lost" => <b>{words.per_week(row.lost, weeks)}</b>
-        else => "{words.duration(row.lost)}"
+        "total" => "{words.duration(row.lost)}"
+        else => if is_lead {
+          <SpotMenu spot={row.toll.spot} on.edit={on.edit(row.toll.spot.id)}/>
+        }
       }
     }
   </data_table.Table>
@@ -99,7 +110,11 @@ view SpotTable(rows: List<Row>, weeks: Weeks) {
 
 view SpotName(spot: Spot) {
   <div class="described">
-    <b>{spot.details.name}</b>
+    <span>
+      <b>{spot.details.name}</b> if not spot.is_open {
+        " " <span class="badge success">"Closed"</span>
+      }
+    </span>
     if not spot.details.description.is_blank() {
       <small class="muted">{spot.details.description}</small>
     }
