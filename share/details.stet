@@ -21,8 +21,13 @@ pub const minutes_per_day = 1_440
 
 pub type Minutes = Int where 1 <= it <= minutes_per_day, "Enter from 1 to 1,440 minutes."
 
+pub type Tenths = Decimal(1)
+pub type Hours = Tenths where 0.1 <= it <= 10_000.0, "Enter from 0.1 to 10,000 hours."
+pub type SpotIds = List<Text> where it.size >= 1, "Choose at least one trouble spot."
+
 pub data SpotDetails { name: Title, kind: Kind = :code, description: Note = "" }
 pub data EntryDetails { spot_id: Text, day: Date, minutes: Minutes, note: Note = "" }
+pub data CleanupDetails { name: Title, hours: Hours, spot_ids: SpotIds, description: Note = "" }
 
 // Names that differ only in case or spacing look alike on a screen, so they get the same key.
 pub fn name_key(name: Str) -> Text { unicode.name_key(name.words().list().join(" ")) }
