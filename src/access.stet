@@ -5,18 +5,38 @@ import time { Date }
 import server/backend { Staff, User }
 import server/private_rows { Private }
 import ../share/details { EntryDetails }
-import ./state { Entry, Spot, Spots, State, Totals }
+import ./state { Cleanup, CleanupTable, Entry, Spot, SpotTable, Stage, State, Totals }
 
 // What everyone on the team may see. Nothing in it says who logged what.
-pub data Team { spots: read Spots, totals: read Totals, today: Date }
+pub data Team {
+  spots: read SpotTable,
+  totals: read Totals,
+  cleanups: read CleanupTable,
+  today: Date,
+}
 
 pub fn team(db: State, _user: User, now: Moment) -> Team {
-  Team { spots: db.spots, totals: db.totals, today: state.date_in(db.zone, now) }
+  Team {
+    spots: db.spots,
+    totals: db.totals,
+    cleanups: db.cleanups,
+    today: state.date_in(db.zone, now),
+  }
 }
 
 // Only a lead or an admin can be `Staff`.
 pub fn spot_to_change(db: State, _lead: Staff, id: Str) -> Spot {
   db.spots.get(id) else fail calls.not_found("That trouble spot has been deleted.")
+}
+
+// `stage` is the one that the change starts from.
+pub fn cleanup_to_change(db: State, _lead: Staff, id: Str, stage: Stage) -> Cleanup {
+  saved = db.cleanups.get(id) else fail calls.not_found("That cleanup has been deleted.")
+  if saved.stage != stage {
+    fail calls.invalid("“{saved.details.name}” is now {saved.stage.name}, so nothing was changed.")
+  }
+
+  saved
 }
 
 // This is the only way for a query to look inside an entry. A role makes no difference to it.

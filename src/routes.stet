@@ -4,6 +4,7 @@ import server/http
 import ./account
 import ./account_mail
 import ./calendar
+import ./cleanups
 import ./entries
 import ./people
 import ./reset
@@ -21,6 +22,7 @@ pub fn config() -> http.Config {
 pub fn add(edit router: backend.Router) {
   account.add_routes(edit router)
   calendar.add_routes(edit router)
+  cleanups.add_routes(edit router)
   entries.add_routes(edit router)
   people.add_routes(edit router)
   reset.add_routes(edit router)

@@ -10,7 +10,7 @@ pub State is saved_state.Stored {
 
   fn rules(before: State, after: State, edit tx: saved_state.Tx) {
     // A new table won't compile until it's listed here.
-    State { names, spots, entries: _, totals: _, zone } = after
+    State { names, spots, entries: _, totals: _, cleanups, zone } = after
     is_lead = tx.role >= Role.lead.rank()
 
     only_own_name = names.all_changes(before.names, (member_id, _, _) => member_id == tx.user_id)
@@ -50,6 +50,21 @@ pub State is saved_state.Stored {
     kept_uses =
       tx.keeps_rule("a spot that's in use isn't deleted", deletes_only_unused_spots(before, after))
     proved require kept_uses
+
+    kept_cleanups = tx.keeps_rule(
+      "only a lead adds, changes or deletes a cleanup",
+      is_lead or cleanups.all_changes(before.cleanups, (_, _, _) => false),
+    )
+    proved require kept_cleanups
+
+    kept_targets = tx.keeps_rule("a cleanup's spots exist", lists_only_known_spots(before, after))
+    proved require kept_targets
+
+    kept_stages = tx.keeps_rule(
+      "a cleanup moves one stage at a time, and only a proposal is edited or deleted",
+      follows_the_stages(before, after),
+    )
+    proved require kept_stages
   }
 
   // These are true of all the rows, so a release also tests them on those that it starts with.
@@ -105,6 +120,30 @@ fn overfills_no_day_of(user_id: Str, before: State, after: State) -> Bool {
 
 fn deletes_only_unused_spots(before: State, after: State) -> Bool {
   after.spots.all_changes(before.spots, (id, _, new_spot) => {
-    new_spot is not none or after.totals.count_under(id) == 0
+    new_spot is not none or (after.totals.count_under(id) == 0 and not after.has_cleanup_for(id))
   })
+}
+
+// ## Cleanups
+
+fn lists_only_known_spots(before: State, after: State) -> Bool {
+  after.cleanups.all_new_values(
+    before.cleanups,
+    cleanup => cleanup.details.spot_ids,
+    ids => ids.all(id => after.spots.has(id)),
+  )
+}
+
+fn follows_the_stages(before: State, after: State) -> Bool {
+  after.cleanups.all_changes(before.cleanups, (_, was, now) => {
+    may_move(was?.stage, now?.stage, is_edited: was?.details != now?.details)
+  })
+}
+
+// A stage is none before the cleanup is added, and after it's deleted.
+table may_move(start: Stage?, end: Stage?, is_edited: Bool) -> Bool {
+  none or some(:proposed) | none or some(:proposed) | _     => true
+  some(_)                 | some(:committed)        | false => true
+  some(:committed)        | some(_)                 | false => true
+  _                       | _                       | _     => false
 }

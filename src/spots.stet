@@ -72,6 +72,10 @@ export mutation delete(lead: Staff, edit db: State, seen: Seen<Spot>) {
     fail calls.invalid("People have logged time to that spot, so close it instead.")
   }
 
+  if db.has_cleanup_for(id) {
+    fail calls.invalid("A cleanup lists that spot, so it can't be deleted.")
+  }
+
   db.spots.remove(id)
 }
 

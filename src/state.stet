@@ -8,7 +8,7 @@ import server/members
 import server/private_rows { Private }
 import server/saved_state
 import server/store
-import ../share/details { EntryDetails, SpotDetails, minutes_per_day, name_key }
+import ../share/details { CleanupDetails, EntryDetails, SpotDetails, minutes_per_day, name_key }
 import ./roles { Role }
 
 // A form shows the message that follows each `where`.
@@ -31,7 +31,7 @@ pub SpotIndexes is store.Indexes<Text, Spot> {
   fn add_keys(edit self, _id: Text, spot: Spot) { @name.add_unique(name_key(spot.details.name)) }
 }
 
-pub type Spots = store.Table<Text, Spot, store.InMemory, SpotIndexes>
+pub type SpotTable = store.Table<Text, Spot, store.InMemory, SpotIndexes>
 
 // Time that one person lost. It's saved as a `Private`, whose owner is that person.
 pub data Entry { details: EntryDetails }
@@ -40,12 +40,20 @@ pub data Entry { details: EntryDetails }
 // and never from the entries, so they have no names to give away.
 pub type Totals = store.Table<(Text, Date), Size>
 
+pub type Stage = proposed | committed | done
+
+// `since` is when it reached its stage.
+pub data Cleanup { details: CleanupDetails, stage: Stage, since: Moment }
+
+pub type CleanupTable = store.Table<Text, Cleanup>
+
 pub type State {
   // By user id. Show these to others, and not email addresses.
   pub names: store.Table<Text, UserName> = store.Table(),
-  pub spots: Spots = store.Table(),                                        // by id
+  pub spots: SpotTable = store.Table(),                                    // by id
   pub entries: store.Table<(Text, Text), Private<Entry>> = store.Table(),  // by owner and id
   pub totals: Totals = store.Table(),
+  pub cleanups: CleanupTable = store.Table(),  // by id
   pub zone: Text = "UTC",
 }
 
@@ -67,6 +75,10 @@ pub const store_options: saved_state.Options = saved_state.Options {
 // The day that it is in `zone` at that moment.
 pub fn date_in(zone: Str, moment: Moment) -> Date {
   tzdata.load(zone)?.to_local(moment).date else panic("a zone is checked before it's saved")
+}
+
+pub fn State.has_cleanup_for(self, spot_id: Str) -> Bool {
+  @cleanups.all().values().any(cleanup => cleanup.details.spot_ids.has(spot_id))
 }
 
 // Entries only change through this function and the next, which keep the totals in step.

@@ -130,3 +130,48 @@ test "only a lead changes a spot" {
 test "a spot that has entries isn't deleted" {
   expect broken_rule("lee", db => db.spots.remove("build")).contains("in use")
 }
+
+// ## Cleanups
+
+fn rewrite(stage: Stage, name: Str = "Rewrite", spot_id: Str = "docs") -> Cleanup {
+  Cleanup {
+    details: CleanupDetails { name, hours: 8.0, spot_ids: [spot_id] },
+    stage,
+    since: Moment.epoch(),
+  }
+}
+
+fn with_rewrite(stage: Stage) -> State {
+  var sample = sample_state()
+  sample.cleanups.insert("1", rewrite(stage))
+  sample
+}
+
+test "only a lead adds, changes or deletes a cleanup" {
+  (user_id, before) = (each("ann", "lee"), with_rewrite(:proposed))
+  expected = if user_id == "lee" { "" } else { "only a lead adds, changes or deletes a cleanup" }
+  expect broken_rule(user_id, db => db.cleanups.put("2", rewrite(:proposed)), before) == expected
+  expect broken_rule(user_id, db => db.cleanups.put("1", rewrite(:committed)), before) == expected
+  expect broken_rule(user_id, db => db.cleanups.remove("1"), before) == expected
+}
+
+test "a cleanup's spots exist, and aren't deleted" {
+  astray = rewrite(:proposed, spot_id: "missing")
+  expect broken_rule("lee", db => db.cleanups.put("1", astray)).contains("spots exist")
+  expect broken_rule("lee", db => db.spots.remove("docs"), with_rewrite(:done)).contains("in use")
+}
+
+test "a cleanup starts as a proposal, and moves one stage at a time" {
+  (start, end) = (each(Stage.all), each(Stage.all))
+  expect (broken_rule("lee", db => db.cleanups.put("1", rewrite(end))) == "") == (end is :proposed)
+  moving = broken_rule("lee", db => db.cleanups.put("1", rewrite(end)), with_rewrite(start))
+  expect (moving == "") == ((Int(start) - Int(end)).abs() <= 1)
+}
+
+test "only a proposal is edited or deleted" {
+  stage = each(Stage.all)
+  (before, renamed) = (with_rewrite(stage), rewrite(stage, "Renamed"))
+  expect (broken_rule("lee", db => db.cleanups.put("1", renamed), before) == "")
+    == (stage is :proposed)
+  expect (broken_rule("lee", db => db.cleanups.remove("1"), before) == "") == (stage is :proposed)
+}

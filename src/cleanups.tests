@@ -1,0 +1,55 @@
+import server/scenarios { TestClient }
+import ../share/details { Hours, SpotIds }
+import ./account { joined, signed_in }
+import ./main { play }
+import ./spots { add_spot, seen_spot }
+
+with scenarios
+
+pub fn add_cleanup(lead: TestClient, name: Str, hours: Hours, spot_ids: SpotIds) -> Cleanup {
+  lead.send(Server.cleanups.propose(CleanupDetails { name, hours, spot_ids }))
+}
+
+pub fn reprice(lead: TestClient, cleanup: Cleanup, hours: Hours) {
+  change = Edit.of(cleanup.details, CleanupDetails { ..cleanup.details, hours })
+  _ = lead.send(Server.cleanups.update(cleanup.id, change))
+}
+
+test "an engineer can't propose, edit or delete a cleanup" {
+  play(() => {
+    (lead, ann) = (signed_in("admin"), joined("ann"))
+    build = add_spot(ann, "Build")
+    cache = add_cleanup(lead, "Cache", 8.0, [build])
+    expect add_cleanup(ann, "Mine", 1.0, [build]) fails e and e.kind is :forbidden
+    expect reprice(ann, cache, 1.0) fails e and e.kind is :forbidden
+    expect ann.send(Server.cleanups.delete(Seen.of(cache))) fails e and e.kind is :forbidden
+  })
+}
+
+test "a cleanup's spots have to exist, and can't be deleted while it does" {
+  play(() => {
+    lead = signed_in("admin")
+    build = add_spot(lead, "Build")
+    expect add_cleanup(lead, "Cache", 8.0, [build, "gone"]) fails e
+      and e.message.contains("deleted")
+    expect add_cleanup(lead, "Cache", 8.0, [build, build]) fails e
+      and e.message.contains("only once")
+
+    cache = add_cleanup(lead, "Cache", 8.0, [build])
+    deleting = Server.spots.delete(seen_spot(lead, build))
+    expect lead.send(deleting) fails e and e.message.contains("A cleanup lists that spot")
+    lead.send(Server.cleanups.delete(Seen.of(cache)))
+    lead.send(deleting)
+  })
+}
+
+test "a screen that's out of date can't overwrite or delete a cleanup" {
+  play(() => {
+    lead = signed_in("admin")
+    seen = add_cleanup(lead, "Cache", 8.0, [add_spot(lead, "Build")])
+    reprice(lead, seen, 9.0)
+    expect reprice(lead, seen, 2.0) fails e and e.code == "changed_elsewhere"
+    expect lead.send(Server.cleanups.delete(Seen.of(seen))) fails e
+      and e.code == "changed_elsewhere"
+  })
+}
