@@ -13,6 +13,7 @@ test "each route keeps users apart" with scenarios {
     :shared("/_calls/account/join"),
     :shared("/_calls/reset/*"),
     :shared("/_calls/spots/*"),
+    :shared_reply("/_calls/board/show"),
     :shared_input("/_calls/entries/*", "spot_id"),
   ])
 }

@@ -1,7 +1,9 @@
 // Adds up the team's daily totals.
 import time { Date }
+import ../share/payback { Losses }
 import ../share/period { Weeks }
-import ./state { Totals }
+import ./access { Team }
+import ./state { SpotStatus, Totals }
 
 // The minutes lost to a spot in each of the weeks that end with `last_day`, oldest first.
 pub fn by_week(totals: Totals, spot_id: Str, last_day: Date, weeks: Weeks) -> List<Size> {
@@ -12,4 +14,22 @@ pub fn by_week(totals: Totals, spot_id: Str, last_day: Date, weeks: Weeks) -> Li
   }
 
   minutes
+}
+
+// The minutes lost in the weeks that end with `last_day`, at each spot that has this status.
+pub fn at_spots(team: Team, status: SpotStatus, last_day: Date, weeks: Weeks) -> Losses {
+  var found = Losses()
+  for row in team.spots.all() {
+    if row.value().status == status {
+      found[row.key()] = by_week(team.totals, row.key(), last_day, weeks).sum()
+    }
+  }
+
+  found
+}
+
+// The earliest day that anyone has logged time for.
+pub fn first_logged(team: Team) -> Date? {
+  firsts = team.spots.all().keys().flat_map(id => team.totals.all().under(id).limit(1).keys())
+  firsts.map(((_, day)) => day).min()
 }
