@@ -4,6 +4,7 @@ import calls { CallError }
 import site
 import ./layout { Layout }
 import ./account_screen
+import ./cleanups_screen
 import ./entries_screen
 import ./log_screen
 import ./people_screen

@@ -37,6 +37,7 @@ pub view Shell(children: view()) in Layout {
         <NavLink section=""><Icon name={icons.timer}/>"Log time"</NavLink>
         <NavLink section="entries"><Icon name={icons.receipt_text}/>"My entries"</NavLink>
         <NavLink section="spots"><Icon name={icons.flame}/>"Spots"</NavLink>
+        <NavLink section="cleanups"><Icon name={icons.wrench}/>"Cleanups"</NavLink>
         if @me.is_lead {
           <NavLink section="people"><Icon name={icons.users}/>"Team"</NavLink>
         }

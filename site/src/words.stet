@@ -1,4 +1,7 @@
 // How figures are written on the screens.
+import locale
+import time { Date }
+import ../../share/payback { Estimate }
 import ../../share/period { Weeks }
 
 // These are working hours, so they aren't carried into days.
@@ -19,3 +22,19 @@ expect [0, 3, 4, 5, 6, 240].map(it => per_week(it, 4)) == ["0m", "under 1m", "1m
 
 // Divides to the nearest whole number.
 pub fn rounded(amount: Int, divisor: Int) -> Int { (amount + divisor / 2) / divisor }
+
+pub fn payback_time(estimate: Estimate) -> Text {
+  tenths = estimate.payback()?.tenths_of_weeks else return "No savings"
+  if tenths == 10 { return "1 week" }
+  whole = (tenths / 10).with_commas()
+  if tenths % 10 == 0 { "{whole} weeks" } else { "{whole}.{tenths % 10} weeks" }
+}
+
+expect [1, 10, 25, 12_340].map(cost => payback_time(Estimate { cost, saved: 10, weeks: 1 }))
+  == ["0.1 weeks", "1 week", "2.5 weeks", "1,234 weeks"]
+
+// This is none if there are no savings.
+pub fn payback_date(estimate: Estimate, done_on: Date) -> Text? {
+  if estimate.payback() is none { return none }
+  locale.date(estimate.payback_date(done_on) else return "Over ten years away")
+}

@@ -1,0 +1,79 @@
+// A table of cleanups, each with its own figures.
+import fields
+import time { Date }
+import extra/data_table { Column }
+import ../../share/payback { Estimate }
+import ../../src/board { Listed, Target }
+import ./words
+
+// The fields after the first are what the columns sort by.
+pub data Row { listed: Listed, rank: Int, name: Text, cost: Int, saved: Int }
+
+pub Row is fields.Fields
+
+pub fn rows_for(ranked: [Listed]) -> List<Row> {
+  List.filled_by(ranked.size, i => {
+    listed = ranked[i]
+    Row {
+      listed,
+      rank: i + 1,
+      name: listed.cleanup.details.name,
+      cost: listed.estimate.cost,
+      saved: listed.estimate.saved,
+    }
+  })
+}
+
+pub fn columns() -> List<Column> {
+  [
+    data_table.column("name", "Cleanup", cell_class: "wrap"),
+    data_table.column("cost", "Cost"),
+    data_table.column("saved", "Saves a week"),
+    data_table.column("rank", "Pays back in"),
+    data_table.actions_column("Actions"),
+  ]
+}
+
+pub view CleanupTable(table: data_table.table<Row>, today: Date) {
+  <data_table.Table table={table} label="Cleanups">
+    view cell(row, field) {
+      match field {
+        "name" => <CleanupName row={row}/>
+        "cost" => "{words.duration(row.cost)}"
+        "saved" => "{words.per_week(row.saved, row.listed.estimate.weeks)}"
+        "rank" => <PaybackCell estimate={row.listed.estimate} done_on={today}/>
+        else => ""
+      }
+    }
+  </data_table.Table>
+  if table.page_count > 1 { <data_table.Footer table={table}/> }
+}
+
+view CleanupName(row: Row) {
+  live description = row.listed.cleanup.details.description
+
+  <div class="described">
+    <b class="cleanup-name"><span class="rank">"{row.rank}. "</span>{row.name}</b>
+    if not @description.is_blank() { <small class="muted">{@description}</small> }
+    <div class="targets">
+      for target in row.listed.targets { <TargetBadge target={target}/> }
+    </div>
+  </div>
+}
+
+view TargetBadge(target: Target) {
+  <span class="badge">
+    match target.share {
+      :counted => "{target.name}"
+      :taken => <span><s>{target.name}</s>" (already covered)"</span>
+      :closed => <span><s>{target.name}</s>" (closed)"</span>
+    }
+  </span>
+}
+
+view PaybackCell(estimate: Estimate, done_on: Date) {
+  <div class="described payback">
+    <b class.muted={estimate.payback() is none}>{words.payback_time(estimate)}</b>
+    if words.payback_date(estimate, done_on) is some(date) { <small class="muted">{date}</small> }
+  </div>
+}

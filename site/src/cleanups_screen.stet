@@ -1,0 +1,52 @@
+// The cleanups, ranked by how soon each would pay for itself.
+import locale
+import extra/data_table
+import ../../share/period { Weeks, usual_weeks }
+import ../../src/board { Board }
+import ./cleanup_table { CleanupTable }
+import ./layout { Shell }
+import ./parts { EmptyState, PeriodPicker }
+
+view CleanupsScreen(edit weeks: Weeks = usual_weeks) at "/cleanups" in Shell {
+  live shown = await Server.board.show(@weeks)
+
+  <title>"Cleanups"</title>
+  <header>
+    <hgroup>
+      <h1>"Cleanups"</h1>
+      <p>
+        "Ranked by how soon each pays for itself, going by the last {@shown.weeks.with_noun("week", "weeks")} of losses."
+      </p>
+    </hgroup>
+    <PeriodPicker weeks={edit @weeks}/>
+  </header>
+  <YoungLogNotice shown={@shown}/>
+  <Proposals shown={@shown}/>
+}
+
+view YoungLogNotice(shown: Board) {
+  first = shown.first_logged else return
+
+  if shown.today.day_number() - first.day_number() + 1 < 7 * shown.weeks {
+    <p class="alert">
+      "The log only goes back to {locale.date(first)}, so the real savings may be higher than these."
+    </p>
+  }
+}
+
+view Proposals(shown: Board) {
+  live table = data_table.table(
+    cleanup_table.rows_for(shown.proposed),
+    row => row.listed.cleanup.id,
+    cleanup_table.columns(),
+    default_sort: "rank",
+  )
+
+  if shown.proposed.is_empty() {
+    <EmptyState title="No cleanups are proposed">
+      "A lead proposes one, with its cost and the trouble spots that it would remove."
+    </EmptyState>
+  } else {
+    <CleanupTable table={@table} today={shown.today}/>
+  }
+}
