@@ -17,7 +17,14 @@ pub data Target { key id: Text, name: Text, share: Share }
 
 pub data Listed { cleanup: Cleanup, targets: List<Target>, estimate: Estimate }
 
-pub data Board { today: Date, weeks: Weeks, first_logged: Date?, proposed: List<Listed> }
+// The page works out its own estimates from `unclaimed`, as someone types or ticks.
+pub data Board {
+  today: Date,
+  weeks: Weeks,
+  first_logged: Date?,
+  proposed: List<Listed>,
+  unclaimed: Losses,
+}
 
 export query show(user: User, db: State, now: Now, weeks: Weeks) -> Board {
   board_for(access.team(db, user, now), weeks)
@@ -30,6 +37,7 @@ fn board_for(team: Team, weeks: Weeks) -> Board {
     weeks,
     first_logged: losses.first_logged(team),
     proposed: ranking.rank(at_stage(team, :proposed).map(it => listed(team, it, unclaimed, weeks))),
+    unclaimed,
   }
 }
 

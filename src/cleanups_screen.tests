@@ -1,4 +1,4 @@
-import test_tabs { BrowserTab, css }
+import test_tabs { BrowserTab, css, role }
 import server/scenarios
 import ./board { sample_team }
 import ./main { play }
@@ -34,5 +34,48 @@ test "another period changes the ranking, and one that's longer than the log say
     tab.click("8 weeks")
     expect names(tab)[0] == "1. Rewrite" and paybacks(tab)[..2] == ["0.4 weeks", "Mar 4, 2027"]
     expect tab.has_text(css(".alert"), "The log only goes back to Feb 1, 2027")
+  })
+}
+
+fn pick_spot(tab: BrowserTab, name: Str) {
+  tab.type("Trouble spots that it removes", name)
+  tab.click(role(:option, name))
+}
+
+test "a lead proposes a cleanup, is told what's wrong with it, and previews its payback" {
+  play(() => {
+    tab = sample_team().lead.open_tab("/cleanups")
+    tab.click("Propose a cleanup")
+    tab.type("Name", "Upgrade")
+    tab.type("Cost in hours", "0")
+    tab.click("Propose it")
+    expect tab.is_visible("Enter from 0.1 to 10,000 hours.")
+    expect tab.is_visible("Choose at least one trouble spot.")
+    tab.type("Cost in hours", "4.5")
+    pick_spot(tab, "Build")
+    pick_spot(tab, "Tests")
+    expect tab.is_visible("It would save 3h a week, and pay back in 1.5 weeks.")
+    tab.click("Propose it")
+    expect names(tab)[0] == "1. Upgrade" and costs(tab)[0] == "4h 30m"
+  })
+}
+
+test "a lead edits and deletes proposals, and an engineer isn't offered that" {
+  play(() => {
+    team = sample_team()
+    tab = team.lead.open_tab("/cleanups")
+    tab.click("Manage Cache")
+    tab.click("Edit")
+    tab.type("Cost in hours", "10000")
+    tab.click("Save")
+    tab.click("Manage Overhaul")
+    tab.click("Delete")
+    tab.click("Delete it")
+    expect names(tab) == ["1. Deflake", "2. Cache", "3. Rewrite"]
+    expect paybacks(tab)[2..4] == ["5,000 weeks", "Over ten years away"]
+
+    engineer = team.ann.open_tab("/cleanups")
+    expect names(engineer) == names(tab)
+    expect not engineer.is_visible("Propose a cleanup") and not engineer.is_visible("Manage Cache")
   })
 }

@@ -4,6 +4,7 @@ import time { Date }
 import extra/data_table { Column }
 import ../../share/payback { Estimate }
 import ../../src/board { Listed, Target }
+import ./cleanup_actions { CleanupActions }
 import ./words
 
 // The fields after the first are what the columns sort by.
@@ -34,7 +35,7 @@ pub fn columns() -> List<Column> {
   ]
 }
 
-pub view CleanupTable(table: data_table.table<Row>, today: Date) {
+pub view CleanupTable(table: data_table.table<Row>, today: Date, is_lead: Bool, on.edit: Text) {
   <data_table.Table table={table} label="Cleanups">
     view cell(row, field) {
       match field {
@@ -42,7 +43,9 @@ pub view CleanupTable(table: data_table.table<Row>, today: Date) {
         "cost" => "{words.duration(row.cost)}"
         "saved" => "{words.per_week(row.saved, row.listed.estimate.weeks)}"
         "rank" => <PaybackCell estimate={row.listed.estimate} done_on={today}/>
-        else => ""
+        else => if is_lead {
+          <CleanupActions cleanup={row.listed.cleanup} on.edit={on.edit(row.listed.cleanup.id)}/>
+        }
       }
     }
   </data_table.Table>

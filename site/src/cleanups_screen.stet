@@ -1,14 +1,22 @@
 // The cleanups, ranked by how soon each would pay for itself.
+import icons { Icon }
 import locale
 import extra/data_table
 import ../../share/period { Weeks, usual_weeks }
+import ../../src/account
 import ../../src/board { Board }
+import ../../src/spots
+import ./cleanup_dialogs { EditCleanupDialog, ProposeDialog }
 import ./cleanup_table { CleanupTable }
 import ./layout { Shell }
 import ./parts { EmptyState, PeriodPicker }
 
 view CleanupsScreen(edit weeks: Weeks = usual_weeks) at "/cleanups" in Shell {
   live shown = await Server.board.show(@weeks)
+  live known = await Server.spots.list()
+  live me = await Server.account.me()
+  var is_proposing = false
+  var edited_id: Text? = none
 
   <title>"Cleanups"</title>
   <header>
@@ -19,9 +27,28 @@ view CleanupsScreen(edit weeks: Weeks = usual_weeks) at "/cleanups" in Shell {
       </p>
     </hgroup>
     <PeriodPicker weeks={edit @weeks}/>
+    if @me.is_lead {
+      <button on.click={@is_proposing = true}><Icon name={icons.plus}/>"Propose a cleanup"</button>
+    }
   </header>
   <YoungLogNotice shown={@shown}/>
-  <Proposals shown={@shown}/>
+  <Proposals shown={@shown} is_lead={@me.is_lead} on.edit={@edited_id = value}/>
+  if @is_proposing {
+    <ProposeDialog
+      known={@known}
+      shown={@shown}
+      on.propose={@is_proposing = false}
+      on.close={@is_proposing = false}
+    />
+  }
+  if @shown.proposed.first_where(it => it.cleanup.id == @edited_id) is some(listed) {
+    <EditCleanupDialog
+      cleanup={listed.cleanup}
+      known={@known}
+      shown={@shown}
+      on.close={@edited_id = none}
+    />
+  }
 }
 
 view YoungLogNotice(shown: Board) {
@@ -34,7 +61,7 @@ view YoungLogNotice(shown: Board) {
   }
 }
 
-view Proposals(shown: Board) {
+view Proposals(shown: Board, is_lead: Bool, on.edit: Text) {
   live table = data_table.table(
     cleanup_table.rows_for(shown.proposed),
     row => row.listed.cleanup.id,
@@ -47,6 +74,6 @@ view Proposals(shown: Board) {
       "A lead proposes one, with its cost and the trouble spots that it would remove."
     </EmptyState>
   } else {
-    <CleanupTable table={@table} today={shown.today}/>
+    <CleanupTable table={@table} today={shown.today} is_lead={is_lead} on.edit={on.edit(value)}/>
   }
 }
