@@ -53,6 +53,7 @@ fn set_up_users(name: Str) -> Customer {
       "/_calls/people/*",
       "/_calls/calendar/*",
       "/_calls/cleanups/*",
+      "/_calls/plans/*",
       "/_calls/spots/* except /_calls/spots/list /_calls/spots/overview /_calls/spots/report",
     ],
     refused: [(signed_out, "/_calls/account/me"), (clerk, only_for_admins)],

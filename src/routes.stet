@@ -8,6 +8,7 @@ import ./calendar
 import ./cleanups
 import ./entries
 import ./people
+import ./plans
 import ./reset
 import ./spots
 import ./state { database }
@@ -27,6 +28,7 @@ pub fn add(edit router: backend.Router) {
   cleanups.add_routes(edit router)
   entries.add_routes(edit router)
   people.add_routes(edit router)
+  plans.add_routes(edit router)
   reset.add_routes(edit router)
   spots.add_routes(edit router)
   backend.add_sign_out(edit router, database)

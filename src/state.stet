@@ -45,6 +45,10 @@ pub type Stage = proposed | committed | done
 // `since` is when it reached its stage.
 pub data Cleanup { details: CleanupDetails, stage: Stage, since: Moment }
 
+pub fn Cleanup.moved_to(self, stage: Stage, now: Moment) -> Cleanup {
+  Cleanup { ..self, stage, since: now }
+}
+
 pub type CleanupTable = store.Table<Text, Cleanup>
 
 pub type State {

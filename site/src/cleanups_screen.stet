@@ -10,6 +10,7 @@ import ./cleanup_dialogs { EditCleanupDialog, ProposeDialog }
 import ./cleanup_table { CleanupTable }
 import ./layout { Shell }
 import ./parts { EmptyState, PeriodPicker }
+import ./plan_panel { PlanPanel }
 
 view CleanupsScreen(edit weeks: Weeks = usual_weeks) at "/cleanups" in Shell {
   live shown = await Server.board.show(@weeks)
@@ -67,6 +68,7 @@ view Proposals(shown: Board, is_lead: Bool, on.edit: Text) {
     row => row.listed.cleanup.id,
     cleanup_table.columns(),
     default_sort: "rank",
+    selectable: true,
   )
 
   if shown.proposed.is_empty() {
@@ -74,6 +76,22 @@ view Proposals(shown: Board, is_lead: Bool, on.edit: Text) {
       "A lead proposes one, with its cost and the trouble spots that it would remove."
     </EmptyState>
   } else {
-    <CleanupTable table={@table} today={shown.today} is_lead={is_lead} on.edit={on.edit(value)}/>
+    <div class="planner">
+      <div class="stack">
+        <CleanupTable
+          table={@table}
+          today={shown.today}
+          is_lead={is_lead}
+          on.edit={on.edit(value)}
+        />
+        <small class="muted">"Payback dates suppose that the work is done today."</small>
+      </div>
+      <PlanPanel
+        ticked={@table.selected_rows().map(row => row.listed)}
+        shown={shown}
+        is_lead={is_lead}
+        on.clear={@table.clear_selection()}
+      />
+    </div>
   }
 }

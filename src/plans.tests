@@ -1,0 +1,138 @@
+import tasks
+import test_tabs { BrowserTab, css }
+import server/scenarios { TestClient, becomes_true }
+import ./board { ranked, sample_team }
+import ./cleanups { reprice }
+import ./cleanups_screen { names, savings }
+import ./entries { log_loss }
+import ./main { play }
+import ./people { invited }
+
+with scenarios, test_tabs
+
+// The plan that the page would send if these proposals were ticked.
+pub fn plan_of(viewer: TestClient, wanted: [Str]) -> Seen<Plan> {
+  shown = viewer.send(Server.board.show(4))
+  ticked = shown.proposed.map(it => it.cleanup).filter(it => wanted.has(it.details.name))
+  Seen.of(Plan {
+    ticked,
+    estimate: payback.estimate(ticked.map(it => it.details), shown.unclaimed, 4),
+  })
+}
+
+const untouched = "Cache 480, Overhaul 720, Deflake 240, Rewrite 0"
+
+// ## Through the page
+
+fn figures(tab: BrowserTab) -> List<Text> { tab.texts(css(".plan dd")) }
+
+test "ticked cleanups add up, and a spot that two of them remove counts once" {
+  play(() => {
+    tab = sample_team().lead.open_tab("/cleanups")
+    tab.click("Select Cache")
+    tab.click("Select Deflake")
+    expect figures(tab) == ["11h", "3h", "3.7 weeks", "Mar 27, 2027"]
+    expect tab.count(css(".overlap")) == 0
+
+    tab.click("Select Deflake")
+    tab.click("Select Overhaul")
+    expect figures(tab) == ["17h", "3h", "5.7 weeks", "Apr 10, 2027"]
+    expect tab.texts(css(".overlap"))
+      == ["Counted once: Build. Adding up the rows would overstate the savings by 2h a week."]
+
+    // The plot ends at 39h, so the lines cross 17/39 of the way along it and up it.
+    expect tab.is_visible("After 13 weeks, the team is 22h ahead.")
+    expect tab.attribute(css(".plan circle"), "cx") == "113"
+    expect tab.attribute(css(".plan circle"), "cy") == "56"
+
+    tab.click("8 weeks")
+    expect figures(tab) == ["17h", "1h 30m", "11.4 weeks", "May 20, 2027"]
+  })
+}
+
+test "a plan with no savings has no payback date, and an engineer can only try one out" {
+  play(() => {
+    tab = sample_team().ann.open_tab("/cleanups")
+    tab.click("Select Rewrite")
+    expect figures(tab) == ["30m", "0m", "No savings"] and tab.count(css(".plan svg")) == 0
+    expect not tab.is_visible("Commit to this plan")
+  })
+}
+
+test "once a cleanup is committed to, no proposal gets its savings again" {
+  play(() => {
+    tab = sample_team().lead.open_tab("/cleanups")
+    tab.click("Select Cache")
+    tab.click("Commit to this plan")
+    expect tab.is_visible("That costs 5h, and saves 2h a week.")
+    tab.click("Commit")
+    expect names(tab) == ["1. Deflake", "2. Overhaul", "3. Rewrite"] and figures(tab).is_empty()
+    expect savings(tab) == ["1h", "1h", "0m"] and tab.is_visible("Build (already covered)")
+  })
+}
+
+test "if the savings change while a lead is confirming, they're asked to look again" {
+  play(() => {
+    team = sample_team()
+    tab = team.lead.open_tab("/cleanups")
+    tab.click("Select Cache")
+    tab.click("Commit to this plan")
+    _ = log_loss(team.ann, team.build, 120)
+    tab.click("Commit")
+    expect tab.has_text(css("body"), "The savings have changed since you saw them.")
+    expect figures(tab) == ["5h", "2h 30m", "2 weeks", "Mar 15, 2027"]
+    tab.click("Commit to this plan")
+    tab.click("Commit")
+    expect tab.is_visible("Committed to 1 cleanup.")
+  })
+}
+
+test "a plan follows what another lead does to its cleanups" {
+  play(() => {
+    (tab, (lee, _)) = (sample_team().lead.open_tab("/cleanups"), invited("lee", :lead))
+    tab.click("Select Cache")
+    tab.click("Select Overhaul")
+    reprice(lee, plan_of(lee, ["Overhaul"]).value.ticked[0], 2.0)
+    lee.send(Server.plans.commit(plan_of(lee, ["Cache"])))
+    expect becomes_true(15s, () => figures(tab) == ["2h", "1h", "2 weeks", "Mar 15, 2027"])
+  })
+}
+
+// ## Without the page
+
+test "a plan is refused from an engineer, or if it's empty or its figures are made up" {
+  play(() => {
+    team = sample_team()
+    seen = plan_of(team.ann, ["Cache"])
+    expect team.ann.send(Server.plans.commit(seen)) fails e and e.kind is :forbidden
+    expect team.lead.send(Server.plans.commit(plan_of(team.lead, []))) fails e
+      and e.message == "Tick at least one cleanup."
+    forged = Plan { ..seen.value, estimate: Estimate { cost: 1, saved: 480, weeks: 4 } }
+    expect team.lead.send(Server.plans.commit(Seen.of(forged))) fails e
+      and e.code == "changed_elsewhere"
+    expect ranked(team.lead) == untouched
+  })
+}
+
+test "none of a plan is committed to if one of its cleanups has changed" {
+  play(() => {
+    lead = sample_team().lead
+    seen = plan_of(lead, ["Cache", "Deflake"])
+    reprice(lead, seen.value.ticked[1], 600.0)
+    expect lead.send(Server.plans.commit(seen)) fails e and e.code == "changed_elsewhere"
+    expect ranked(lead) == untouched
+  })
+}
+
+test "of two leads who commit at once to the same savings, only one succeeds" {
+  play(() => {
+    leads = [sample_team().lead, invited("lee", :lead).0]
+    seen = [plan_of(leads[0], ["Cache"]), plan_of(leads[1], ["Overhaul"])]
+    simulate(only: [], () => {
+      replies = tasks.map_index(2, i => leads[i].post_call(Server.plans.commit(seen[i])))
+      expect replies.count(reply => reply.status() == 200) == 1
+    })
+
+    expect leads[0].send(Server.board.show(4)).proposed.size == 3
+  })
+}
