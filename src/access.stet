@@ -12,6 +12,7 @@ pub data Team {
   spots: read SpotTable,
   totals: read Totals,
   cleanups: read CleanupTable,
+  zone: Str,
   today: Date,
 }
 
@@ -20,6 +21,7 @@ pub fn team(db: State, _user: User, now: Moment) -> Team {
     spots: db.spots,
     totals: db.totals,
     cleanups: db.cleanups,
+    zone: db.zone,
     today: state.date_in(db.zone, now),
   }
 }

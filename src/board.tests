@@ -8,7 +8,7 @@ import ./spots { add_spot, seen_spot }
 
 with scenarios
 
-pub data Sample { lead: TestClient, ann: TestClient, build: Text, docs: Text }
+pub data Sample { lead: TestClient, ann: TestClient, build: Text, tests: Text, docs: Text }
 
 // In the last four weeks, the team has lost 2h a week to Build, 1h to Tests and nothing to Docs.
 // So Cache repays in 2.5 weeks, Overhaul in 4 and Deflake in 6, and Rewrite never does.
@@ -21,7 +21,7 @@ pub fn sample_team() -> Sample {
   _ = add_cleanup(lead, "Overhaul", 12.0, [build, tests])
   _ = add_cleanup(lead, "Deflake", 6.0, [tests])
   _ = add_cleanup(lead, "Cache", 5.0, [build])
-  Sample { lead, ann, build, docs }
+  Sample { lead, ann, build, tests, docs }
 }
 
 // Each proposal in its order, with the minutes that it would save in four weeks.
@@ -41,7 +41,7 @@ test "the ranking follows the losses as they age" {
 
 test "a corrected entry moves its savings, and a closed spot gives none" {
   play(() => {
-    Sample { lead, ann, build, docs } = sample_team()
+    Sample { lead, ann, build, docs, .. } = sample_team()
     entry = copy ann.send(Server.entries.mine()).entries[0]
     correct(ann, entry, EntryDetails { ..entry.details, spot_id: docs, minutes: 100 })
     expect ranked(lead) == "Rewrite 100, Cache 360, Overhaul 600, Deflake 240"

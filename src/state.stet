@@ -15,7 +15,8 @@ import ./roles { Role }
 pub type UserName = Text
   where not it.is_blank() and it.char_count() <= 100, "Enter a name of up to 100 characters."
 
-pub type SpotStatus = open | closed
+// A spot is `closed` by a lead, or `removed_by` a cleanup that's done.
+pub type SpotStatus = open | closed | removed_by(cleanup_id: Text)
 
 // Who reported a spot isn't in its row, since that would hint at who loses time to it. `revision`
 // counts changes of status, so that a Close that arrives late can't undo a newer Reopen.

@@ -1,5 +1,6 @@
 // A table of cleanups, each with its own figures.
 import fields
+import locale
 import time { Date }
 import extra/data_table { Column }
 import ../../share/payback { Estimate }
@@ -25,6 +26,18 @@ pub fn rows_for(ranked: [Listed]) -> List<Row> {
   })
 }
 
+// The table for the cleanups at one stage. The proposals have their own, since they can be ticked.
+pub view StageTable(ranked: List<Listed>, is_lead: Bool) {
+  live table = data_table.table(
+    rows_for(ranked),
+    row => row.listed.cleanup.id,
+    columns(),
+    default_sort: "rank",
+  )
+
+  <CleanupTable table={@table} is_lead={is_lead}/>
+}
+
 pub fn columns() -> List<Column> {
   [
     data_table.column("name", "Cleanup", cell_class: "wrap"),
@@ -35,14 +48,14 @@ pub fn columns() -> List<Column> {
   ]
 }
 
-pub view CleanupTable(table: data_table.table<Row>, today: Date, is_lead: Bool, on.edit: Text) {
+pub view CleanupTable(table: data_table.table<Row>, is_lead: Bool, on.edit: Text) {
   <data_table.Table table={table} label="Cleanups">
     view cell(row, field) {
       match field {
         "name" => <CleanupName row={row}/>
         "cost" => "{words.duration(row.cost)}"
         "saved" => "{words.per_week(row.saved, row.listed.estimate.weeks)}"
-        "rank" => <PaybackCell estimate={row.listed.estimate} done_on={today}/>
+        "rank" => <PaybackCell estimate={row.listed.estimate} done_on={row.listed.done_on}/>
         else => if is_lead {
           <CleanupActions cleanup={row.listed.cleanup} on.edit={on.edit(row.listed.cleanup.id)}/>
         }
@@ -59,6 +72,9 @@ view CleanupName(row: Row) {
     <b class="cleanup-name"><span class="rank">"{row.rank}. "</span>{row.name}</b>
     if not @description.is_blank() { <small class="muted">{@description}</small> }
     <div class="targets">
+      if row.listed.cleanup.stage is :done {
+        <span class="badge success">"Done {locale.date(row.listed.done_on)}"</span>
+      }
       for target in row.listed.targets { <TargetBadge target={target}/> }
     </div>
   </div>
@@ -69,7 +85,7 @@ view TargetBadge(target: Target) {
     match target.share {
       :counted => "{target.name}"
       :taken => <span><s>{target.name}</s>" (already covered)"</span>
-      :closed => <span><s>{target.name}</s>" (closed)"</span>
+      :closed | :reopened => <span><s>{target.name}</s>" ({target.share.name})"</span>
     }
   </span>
 }

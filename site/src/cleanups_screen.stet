@@ -1,18 +1,21 @@
 // The cleanups, ranked by how soon each would pay for itself.
 import icons { Icon }
 import locale
-import extra/data_table
+import widgets/tabs
 import ../../share/period { Weeks, usual_weeks }
 import ../../src/account
 import ../../src/board { Board }
+import ../../src/cleanups { Stage }
 import ../../src/spots
 import ./cleanup_dialogs { EditCleanupDialog, ProposeDialog }
-import ./cleanup_table { CleanupTable }
 import ./layout { Shell }
-import ./parts { EmptyState, PeriodPicker }
-import ./plan_panel { PlanPanel }
+import ./parts { PeriodPicker }
+import ./stages { Commitments, Finished, Proposals }
 
-view CleanupsScreen(edit weeks: Weeks = usual_weeks) at "/cleanups" in Shell {
+view CleanupsScreen(
+  edit weeks: Weeks = usual_weeks,
+  edit stage: Stage = :proposed,
+) at "/cleanups" in Shell {
   live shown = await Server.board.show(@weeks)
   live known = await Server.spots.list()
   live me = await Server.account.me()
@@ -33,22 +36,48 @@ view CleanupsScreen(edit weeks: Weeks = usual_weeks) at "/cleanups" in Shell {
     }
   </header>
   <YoungLogNotice shown={@shown}/>
-  <Proposals shown={@shown} is_lead={@me.is_lead} on.edit={@edited_id = value}/>
+  <tabs.Tabs
+    id="stages"
+    aria-label="Stages"
+    items={Stage.all}
+    selected={@stage}
+    on.select={@stage = value}
+  >
+    view label(item) { {tab_label(item, @shown)} }
+  </tabs.Tabs>
+  <tabs.Panel id="stages" class="stack">
+    match @stage {
+      :proposed => <Proposals shown={@shown} is_lead={@me.is_lead} on.edit={@edited_id = value}/>
+      :committed => <Commitments shown={@shown} is_lead={@me.is_lead}/>
+      :done => <Finished shown={@shown} is_lead={@me.is_lead}/>
+    }
+  </tabs.Panel>
   if @is_proposing {
     <ProposeDialog
       known={@known}
       shown={@shown}
-      on.propose={@is_proposing = false}
+      on.propose={(@is_proposing, @stage) = (false, :proposed)}
       on.close={@is_proposing = false}
     />
   }
-  if @shown.proposed.first_where(it => it.cleanup.id == @edited_id) is some(listed) {
+
+  // If another lead commits to it meanwhile, the form stays, and says why it can't be saved.
+  if (@shown.proposed + @shown.committed).first_where(it => it.cleanup.id == @edited_id)
+      is some(listed) {
     <EditCleanupDialog
       cleanup={listed.cleanup}
       known={@known}
       shown={@shown}
       on.close={@edited_id = none}
     />
+  }
+}
+
+fn tab_label(stage: Stage, shown: Board) -> Text {
+  match stage {
+    :proposed => "Proposed ({shown.proposed.size})"
+    :committed => "Committed ({shown.committed.size})"
+    :done => "Done ({shown.done.size})"
   }
 }
 
@@ -59,39 +88,5 @@ view YoungLogNotice(shown: Board) {
     <p class="alert">
       "The log only goes back to {locale.date(first)}, so the real savings may be higher than these."
     </p>
-  }
-}
-
-view Proposals(shown: Board, is_lead: Bool, on.edit: Text) {
-  live table = data_table.table(
-    cleanup_table.rows_for(shown.proposed),
-    row => row.listed.cleanup.id,
-    cleanup_table.columns(),
-    default_sort: "rank",
-    selectable: true,
-  )
-
-  if shown.proposed.is_empty() {
-    <EmptyState title="No cleanups are proposed">
-      "A lead proposes one, with its cost and the trouble spots that it would remove."
-    </EmptyState>
-  } else {
-    <div class="planner">
-      <div class="stack">
-        <CleanupTable
-          table={@table}
-          today={shown.today}
-          is_lead={is_lead}
-          on.edit={on.edit(value)}
-        />
-        <small class="muted">"Payback dates suppose that the work is done today."</small>
-      </div>
-      <PlanPanel
-        ticked={@table.selected_rows().map(row => row.listed)}
-        shown={shown}
-        is_lead={is_lead}
-        on.clear={@table.clear_selection()}
-      />
-    </div>
   }
 }

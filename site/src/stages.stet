@@ -1,0 +1,73 @@
+// What the cleanups screen shows for each stage.
+import extra/data_table
+import ../../share/payback { Estimate }
+import ../../src/board { Board }
+import ./cleanup_table { CleanupTable, StageTable }
+import ./parts { EmptyState, Stat }
+import ./plan_panel { PlanPanel }
+import ./words
+
+pub view Proposals(shown: Board, is_lead: Bool, on.edit: Text) {
+  live table = data_table.table(
+    cleanup_table.rows_for(shown.proposed),
+    row => row.listed.cleanup.id,
+    cleanup_table.columns(),
+    default_sort: "rank",
+    selectable: true,
+  )
+
+  if shown.proposed.is_empty() {
+    <EmptyState title="No cleanups are proposed">
+      "A lead proposes one, with its cost and the trouble spots that it would remove."
+    </EmptyState>
+  } else {
+    <div class="planner">
+      <div class="stack">
+        <CleanupTable table={@table} is_lead={is_lead} on.edit={on.edit(value)}/>
+        <small class="muted">"Payback dates suppose that the work is done today."</small>
+      </div>
+      <PlanPanel
+        ticked={@table.selected_rows().map(row => row.listed)}
+        shown={shown}
+        is_lead={is_lead}
+        on.clear={@table.clear_selection()}
+      />
+    </div>
+  }
+}
+
+pub view Commitments(shown: Board, is_lead: Bool) {
+  if shown.committed.is_empty() {
+    <EmptyState title="Nothing is committed to">
+      "A lead ticks some proposals, and commits to them."
+    </EmptyState>
+  } else {
+    <Together total={shown.committed_total}/>
+    <StageTable ranked={shown.committed} is_lead={is_lead}/>
+    <small class="muted">"Payback dates suppose that the work is done today."</small>
+  }
+}
+
+pub view Finished(shown: Board, is_lead: Bool) {
+  if shown.done.is_empty() {
+    <EmptyState title="Nothing is done yet">
+      "Finished cleanups show here, with the time that they've won back."
+    </EmptyState>
+  } else {
+    <Together total={shown.done_total}/>
+    <StageTable ranked={shown.done} is_lead={is_lead}/>
+    <small class="muted">"These savings go by the weeks before each cleanup was done."</small>
+  }
+}
+
+view Together(total: Estimate) {
+  <dl class="stats">
+    <Stat label="Cost in all" figure={words.duration(total.cost)}/>
+    <Stat
+      label="Saves a week"
+      figure={words.per_week(total.saved, total.weeks)}
+      hint="Each spot counts once"
+    />
+    <Stat label="Pays back in" figure={words.payback_time(total)}/>
+  </dl>
+}

@@ -1,0 +1,142 @@
+// What happens to cleanups after a lead has committed to them.
+import calls { Seen }
+import test_tabs { BrowserTab, css }
+import server/scenarios { TestClient, kill, start, wait }
+import ./account { signed_in }
+import ./board { Sample, ranked, sample_team }
+import ./cleanups { Cleanup, reprice }
+import ./cleanups_screen { names, paybacks, savings }
+import ./entries { log_loss }
+import ./main { play }
+import ./plans { plan_of }
+import ./spots { seen_spot }
+
+with scenarios, test_tabs
+
+// Both Cache and Overhaul remove Build.
+fn committed_team() -> Sample {
+  team = sample_team()
+  team.lead.send(Server.plans.commit(plan_of(team.lead, ["Cache", "Overhaul"])))
+  team
+}
+
+fn seen(viewer: TestClient, name: Str) -> Seen<Cleanup> {
+  shown = viewer.send(Server.board.show(4))
+  found = (shown.committed + shown.done).map(it => it.cleanup).filter(it => it.details.name == name)
+  Seen.of(found[0])
+}
+
+fn open_spots(viewer: TestClient) -> List<Text> {
+  viewer.send(Server.spots.list()).filter(it => it.is_open).map(it => it.details.name)
+}
+
+fn totals(tab: BrowserTab) -> List<Text> { tab.texts(css(".stats dt + dd")) }
+
+test "the committed total counts a shared spot once, and a lead can withdraw a cleanup" {
+  play(() => {
+    lead = committed_team().lead
+    tab = lead.open_tab("/cleanups")
+    tab.click("Committed (2)")
+    expect savings(tab) == ["2h", "3h"] and totals(tab) == ["17h", "3h", "5.7 weeks"]
+    expect ranked(lead) == "Rewrite 0, Deflake 0"
+    tab.click("Manage Overhaul")
+    tab.click("Move back to proposed")
+    expect totals(tab) == ["5h", "2h", "2.5 weeks"]
+    expect ranked(lead) == "Deflake 240, Overhaul 240, Rewrite 0"
+  })
+}
+
+test "finishing cleanups closes their spots, and only the first gets a shared spot's savings" {
+  play(() => {
+    team = committed_team()
+    tab = team.lead.open_tab("/cleanups?stage=committed")
+    for name in ["Cache", "Overhaul"] {
+      tab.click("Manage {name}")
+      tab.click("Mark as done")
+      tab.click("It's done")
+    }
+
+    expect tab.is_visible("Nothing is committed to") and open_spots(team.ann) == ["Docs"]
+    expect log_loss(team.ann, team.build, 5) fails e and e.message.contains("is closed")
+    tab.click("Done (2)")
+    expect names(tab) == ["1. Cache", "2. Overhaul"] and savings(tab) == ["2h", "1h"]
+    expect totals(tab) == ["17h", "3h", "5.7 weeks"]
+  })
+}
+
+test "a finished cleanup keeps its figures as time passes, and through a restart" {
+  play(() => {
+    lead = committed_team().lead
+    lead.send(Server.plans.finish(seen(lead, "Cache")))
+    kill()
+    wait(24h * 30)
+    start([])
+    tab = signed_in("admin").open_tab("/cleanups?stage=done")
+    expect tab.is_visible("Done Mar 1, 2027") and paybacks(tab) == ["2.5 weeks", "Mar 19, 2027"]
+    tab.click("Committed (1)")
+    expect paybacks(tab) == ["No savings"] and tab.is_visible("Build (closed)")
+  })
+}
+
+test "a spot that comes back no longer counts for the cleanup that removed it" {
+  play(() => {
+    Sample { lead, build, .. } = committed_team()
+    lead.send(Server.plans.finish(seen(lead, "Overhaul")))
+    lead.send(Server.spots.set_open(seen_spot(lead, build), true))
+    tab = lead.open_tab("/cleanups?stage=done")
+    expect savings(tab) == ["1h"] and tab.is_visible("Build (reopened)")
+  })
+}
+
+test "undoing a finish reopens its spots, unless a later cleanup removed them too" {
+  play(() => {
+    lead = committed_team().lead
+    for name in ["Overhaul", "Cache"] { lead.send(Server.plans.finish(seen(lead, name))) }
+    tab = lead.open_tab("/cleanups?stage=done")
+    tab.click("Manage Overhaul")
+    tab.click("Mark as not done")
+    expect open_spots(lead) == ["Docs", "Tests"] and savings(tab) == ["2h"]
+    lead.send(Server.plans.undo_finish(seen(lead, "Cache")))
+    expect open_spots(lead) == ["Build", "Docs", "Tests"]
+  })
+}
+
+test "undoing a finish doesn't credit an earlier cleanup, or reopen what a lead closed" {
+  play(() => {
+    Sample { lead, build, tests, .. } = committed_team()
+    lead.send(Server.plans.finish(seen(lead, "Cache")))
+    lead.send(Server.spots.set_open(seen_spot(lead, build), true))
+    lead.send(Server.spots.set_open(seen_spot(lead, tests), false))
+    lead.send(Server.plans.finish(seen(lead, "Overhaul")))
+    lead.send(Server.plans.undo_finish(seen(lead, "Overhaul")))
+    expect open_spots(lead) == ["Build", "Docs"]
+  })
+}
+
+test "an engineer can't move a cleanup, and nobody edits or deletes a committed one" {
+  play(() => {
+    Sample { lead, ann, .. } = committed_team()
+    cache = seen(ann, "Cache")
+    for call in [
+      Server.plans.withdraw(cache),
+      Server.plans.finish(cache),
+      Server.plans.undo_finish(cache),
+    ] {
+      expect ann.send(call) fails e and e.kind is :forbidden
+    }
+
+    reason = "“Cache” is now committed, so nothing was changed."
+    expect reprice(lead, cache.value, 1.0) fails e and e.message == reason
+    expect lead.send(Server.cleanups.delete(cache)) fails e and e.message == reason
+  })
+}
+
+test "a Done that arrives late doesn't undo a newer Not done" {
+  play(() => {
+    lead = committed_team().lead
+    finishing = Server.plans.finish(seen(lead, "Cache"))
+    lead.send(finishing)
+    lead.send(Server.plans.undo_finish(seen(lead, "Cache")))
+    expect lead.send(finishing) fails e and e.code == "changed_elsewhere"
+  })
+}
