@@ -5,7 +5,7 @@ import ../share/payback { Estimate }
 import ./access
 import ./board
 import ./cleanups { Cleanup }
-import ./state { CleanupTable, SpotStatus, State }
+import ./state { CleanupTable, SpotStatus, SpotTable, State }
 
 // The cleanups that a lead has ticked, and the combined figures that they were shown.
 pub data Plan { ticked: List<Cleanup>, estimate: Estimate }
@@ -16,7 +16,12 @@ export mutation commit(lead: Staff, edit db: State, edit tx: Tx, seen: Seen<Plan
   if ticked.is_empty() { fail calls.invalid("Tick at least one cleanup.") }
   unclaimed = board.unclaimed_losses(access.team(db, User.of_staff(lead), tx.now), weeks)
 
+  at_first = copy db.cleanups
   for cleanup in ticked {
+    if db.cleanups.get(cleanup.id) != at_first.get(cleanup.id) {
+      fail calls.invalid("Tick each cleanup only once.")
+    }
+
     saved = cleanups.as_seen(db, lead, Seen.of(cleanup), :proposed)
     db.cleanups.put(cleanup.id, saved.moved_to(:committed, tx.now))
   }
@@ -35,22 +40,32 @@ export mutation withdraw(lead: Staff, edit db: State, edit tx: Tx, seen: Seen<Cl
 export mutation finish(lead: Staff, edit db: State, edit tx: Tx, seen: Seen<Cleanup>) {
   (id, saved) = (seen.value.id, cleanups.as_seen(db, lead, seen, :committed))
   db.cleanups.put(id, saved.moved_to(:done, tx.now))
-  for spot_id in saved.details.spot_ids {
-    spot = access.spot_to_change(db, lead, spot_id)
-    if spot.status is :open { db.spots.put(spot_id, spot.with_status(:removed_by(id))) }
-  }
+  replace_status(edit db.spots, saved.details.spot_ids, :open, _ => :removed_by(id))
 }
 
 export mutation undo_finish(lead: Staff, edit db: State, edit tx: Tx, seen: Seen<Cleanup>) {
   (id, saved) = (seen.value.id, cleanups.as_seen(db, lead, seen, :done))
   db.cleanups.put(id, saved.moved_to(:committed, tx.now))
-  for spot_id in saved.details.spot_ids {
-    spot = access.spot_to_change(db, lead, spot_id)
-    if spot.status == :removed_by(id) {
-      db.spots.put(
-        spot_id,
-        spot.with_status(status_if_left_open(db.cleanups, spot_id, saved.since)),
-      )
+  replace_status(edit db.spots, saved.details.spot_ids, :removed_by(id), spot_id => {
+    status_if_left_open(db.cleanups, spot_id, saved.since)
+  })
+}
+
+// Gives a new status to each of these spots that has the `expected` one.
+fn replace_status(
+  edit spots: SpotTable,
+  ids: [Text],
+  expected: SpotStatus,
+  status_for: fn(Text) -> SpotStatus,
+) {
+  for id in ids {
+    // This shows the rules' proof that no spot is deleted.
+    invariant every other: Text {
+      (spots.row(other) is none) == ((old spots).row(other) is none)
+    }
+
+    if spots.get(id) is some(spot) and spot.status == expected {
+      spots.put(id, spot.with_status(status_for(id)))
     }
   }
 }

@@ -110,6 +110,9 @@ test "a plan is refused from an engineer, or if it's empty or its figures are ma
     forged = Plan { ..seen.value, estimate: Estimate { cost: 1, saved: 480, weeks: 4 } }
     expect team.lead.send(Server.plans.commit(Seen.of(forged))) fails e
       and e.code == "changed_elsewhere"
+    doubled = Plan { ..seen.value, ticked: seen.value.ticked + seen.value.ticked }
+    expect team.lead.send(Server.plans.commit(Seen.of(doubled))) fails e
+      and e.message == "Tick each cleanup only once."
     expect ranked(team.lead) == untouched
   })
 }

@@ -109,6 +109,7 @@ action offer_undo(entry: Entry, spot_name: Text) {
 
   news = "Logged {words.duration(entry.details.minutes)} to {spot_name}."
   if await toasts.show_with_button(news, "Undo", kind: :success) {
+    // allow(unchecked-edit): This is the entry as it was logged, which no refresh changes.
     await Server.entries.delete(Seen.of(entry))
   }
 }

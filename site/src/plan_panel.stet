@@ -53,7 +53,7 @@ pub view PlanPanel(ticked: List<Listed>, shown: Board, is_lead: Bool, on.clear) 
 
 fn count(cleanups: Int) -> Text { cleanups.with_noun("cleanup", "cleanups") }
 
-// The question quotes the plan that's then sent, even if the screen changes behind it.
+// Returns whether the lead went ahead.
 fn commit(take plan: Plan) -> Bool {
   Estimate { cost, saved, weeks } = plan.estimate
   detail = "That costs {words.duration(cost)}, and saves {words.per_week(saved, weeks)} a week."
@@ -61,6 +61,7 @@ fn commit(take plan: Plan) -> Bool {
     return false
   }
 
+  // allow(unchecked-edit): This is the copy that the question quoted, which no refresh changes.
   await Server.plans.commit(Seen.of(plan))
   toasts.show("Committed to {count(plan.ticked.size)}.", kind: :success)
   true
