@@ -24,6 +24,22 @@ test "an engineer reports a spot, logs to it with one press, and undoes that" {
   })
 }
 
+test "Undo takes back only the latest entry, and leaving while it's offered raises no alarm" {
+  play(() => {
+    ann = joined("ann")
+    _ = add_spot(ann, "Slow build")
+    tab = ann.open_tab("/")
+    tab.click("Log 5m to Slow build")
+    tab.click("Log 1h to Slow build")
+    tab.click("Undo")
+    tab.click("Log 30m to Slow build")
+    tab.reload()
+    expect tab.browser_messages().is_empty()
+      and not tab.screen().contains("may not have been saved")
+    expect logged_minutes(ann) == [30, 5]
+  })
+}
+
 test "the figures count only one's own entries, up to the edge of each period" {
   play(() => {
     (ann, bo) = (joined("ann"), joined("bo"))

@@ -1,15 +1,14 @@
 // The first screen. Nobody keeps a log that's a chore, so one press logs a loss.
-import calls { Seen }
 import icons { Icon }
 import text_search
-import widgets/toasts
 import ../../share/details { Minutes }
-import ../../src/entries { Entry, OwnLog }
+import ../../src/entries { OwnLog }
 import ../../src/spots { Spot }
 import ./entry_dialogs { NewEntryDialog }
 import ./layout { Shell }
 import ./parts { EmptyState, KindBadge, Stat }
 import ./spot_dialogs { ReportSpotDialog }
+import ./undo_toast { offer_undo }
 import ./words
 
 const usual_losses: List<Minutes> = [5, 15, 30, 60]
@@ -102,14 +101,4 @@ view SpotCard(spot: Spot, log: OwnLog, on.choose) {
       </button>
     </div>
   </li>
-}
-
-action offer_undo(entry: Entry, spot_name: Text) {
-  overlap if running
-
-  news = "Logged {words.duration(entry.details.minutes)} to {spot_name}."
-  if await toasts.show_with_button(news, "Undo", kind: :success) {
-    // allow(unchecked-edit): This is the entry as it was logged, which no refresh changes.
-    await Server.entries.delete(Seen.of(entry))
-  }
 }
