@@ -19,6 +19,18 @@
 .described { display: grid; gap: .2rem; padding-block: .35rem; font-weight: 400; overflow-wrap: anywhere }
 .stats dd { overflow-wrap: anywhere }
 
+.entry-buttons { display: flex; justify-content: end }
+.entry-buttons button { margin-inline: 0 }
+
+@media (width < 40rem) {
+  .stats { grid-template-columns: repeat(3, 1fr); column-gap: 1rem }
+  .stats dt { font-size: .8rem }
+  .stats dt + dd { font-size: 1.25rem }
+
+  /* This keeps them clear of the nav, which is at the bottom on a phone. */
+  .toasts { --toasts-inset: auto 1rem 5rem auto }
+}
+
 .welcome {
   display: grid;
   grid-template-columns: repeat(auto-fit, minmax(min(20rem, 100%), 1fr));

@@ -1,2 +1,2 @@
 .spot-picker { display: grid; gap: .4rem }
-.preview { min-height: 1lh; color: var(--primary-text); font-weight: 600 }
+.preview { min-height: 1lh; font-weight: 600 }

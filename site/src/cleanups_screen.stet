@@ -11,6 +11,7 @@ import ./cleanup_dialogs { EditCleanupDialog, ProposeDialog }
 import ./layout { Shell }
 import ./parts { PeriodPicker }
 import ./stages { Commitments, Finished, Proposals }
+import ./words
 
 view CleanupsScreen(
   edit weeks: Weeks = usual_weeks,
@@ -27,7 +28,7 @@ view CleanupsScreen(
     <hgroup>
       <h1>"Cleanups"</h1>
       <p>
-        "Ranked by how soon each pays for itself, going by the last {@shown.weeks.with_noun("week", "weeks")} of losses."
+        "Ranked by how soon each pays for itself, going by the last {words.week_count(@shown.weeks)} of losses."
       </p>
     </hgroup>
     <PeriodPicker weeks={edit @weeks}/>

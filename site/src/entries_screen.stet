@@ -75,18 +75,20 @@ view EntryButtons(row: Row, on.edit) {
   live summary =
     "{words.duration(row.minutes)} lost to {row.spot} on {locale.date(row.day, :month_and_day)}"
 
-  <button class="ghost icon" aria-label="Edit {@summary}" on.click={on.edit()}>
-    <Icon name={icons.pencil}/>
-  </button>
-  <button
-    class="ghost icon"
-    aria-label="Delete {@summary}"
-    on.click={
-      if await dialog.confirm("Delete the {@summary}?", accept: "Delete", is_destructive: true) {
-        await Server.entries.delete(@decision.seen)
+  <div class="entry-buttons">
+    <button class="ghost icon" aria-label="Edit {@summary}" on.click={on.edit()}>
+      <Icon name={icons.pencil}/>
+    </button>
+    <button
+      class="ghost icon"
+      aria-label="Delete {@summary}"
+      on.click={
+        if await dialog.confirm("Delete the {@summary}?", accept: "Delete", is_destructive: true) {
+          await Server.entries.delete(@decision.seen)
+        }
       }
-    }
-  >
-    <Icon name={icons.trash}/>
-  </button>
+    >
+      <Icon name={icons.trash}/>
+    </button>
+  </div>
 }

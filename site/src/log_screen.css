@@ -1,4 +1,4 @@
-input[type=search] { max-width: 20rem; margin-top: 1.75rem }
+input[type=search] { width: min(100%, 26.3rem); margin-top: 1.75rem }
 
 .spot-cards {
   display: grid;

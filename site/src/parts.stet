@@ -3,6 +3,7 @@ import icons { Icon }
 import ../../share/details { Kind }
 import ../../share/period { Weeks, offered_weeks }
 
+// The look has six hues, so the seventh kind, Other, is left gray.
 pub view KindBadge(kind: Kind) {
   <span class="badge hue-{Int(kind) + 1}">{kind.label}</span>
 }

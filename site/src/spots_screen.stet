@@ -24,7 +24,7 @@ view SpotsScreen(edit weeks: Weeks = usual_weeks) at "/spots" in Shell {
   <header>
     <hgroup>
       <h1>"Trouble spots"</h1>
-      <p>"What the whole team lost in the last {@weeks.with_noun("week", "weeks")}."</p>
+      <p>"What the whole team lost in the last {words.week_count(@weeks)}."</p>
     </hgroup>
     <PeriodPicker weeks={edit @weeks}/>
     <button class="primary" on.click={@is_reporting = true}>
@@ -68,11 +68,11 @@ view TeamStats(rows: List<Row>, weeks: Weeks) {
   live lost = rows.sum(row => row.lost)
 
   <dl class="stats">
-    <Stat label="Lost in all" figure={words.duration(@lost)}/>
+    <Stat label="Lost in {words.week_count(weeks)}" figure={words.duration(@lost)}/>
     <Stat label="Lost a week" figure={words.per_week(@lost, weeks)}/>
     if @lost > 0 and rows.max_by(row => row.lost) is some(worst) {
       <Stat
-        label="The worst spot's share"
+        label="Worst spot's share"
         figure="{words.rounded(worst.lost * 100, @lost)}%"
         hint={worst.name}
       />
@@ -86,7 +86,7 @@ view SpotTable(rows: List<Row>, weeks: Weeks, is_lead: Bool, on.edit: Text) {
     data_table.column("kind", "Kind"),
     data_table.column("trend", "Last {most_weeks} weeks", has_data: false),
     data_table.column("lost", "Lost a week"),
-    data_table.column("total", "Lost in all", numeric: true, has_data: false),
+    data_table.column("total", "In {words.week_count(weeks)}", numeric: true, has_data: false),
     data_table.actions_column("Actions"),
   ]
   live table = data_table.table(rows, row => row.toll.spot.id, @columns, default_sort: "-lost")

@@ -23,6 +23,8 @@ expect [0, 3, 4, 5, 6, 240].map(it => per_week(it, 4)) == ["0m", "under 1m", "1m
 // Divides to the nearest whole number.
 pub fn rounded(amount: Int, divisor: Int) -> Int { (amount + divisor / 2) / divisor }
 
+pub fn week_count(weeks: Weeks) -> Text { weeks.with_noun("week", "weeks") }
+
 pub fn payback_time(estimate: Estimate) -> Text {
   tenths = estimate.payback()?.tenths_of_weeks else return "No savings"
   if tenths == 10 { return "1 week" }

@@ -18,7 +18,7 @@ pub view ZoneForm(current: Calendar) {
       "The team's days follow {option_for(current.zone).label}, where it's {locale.date(current.today, :full)}."
     </p>
     <form
-      class="row"
+      class="row short-form"
       key={current.zone}
       on.submit={await Server.calendar.set_zone(@decision.seen, form)}
     >
