@@ -57,6 +57,10 @@ pub const furthest_days = 3_653
 
 pub fn Estimate.payback_date(self, done_on: Date) -> Date? {
   claim if @saved == 0 { result is none }
+  claim if @payback() is some(soon) and soon.days <= 3_653 and done_on.year < 9_000 {
+    result is not none
+  }
+
   claim if result is some(date) { date.day_number() - done_on.day_number() == @payback()?.days }
 
   wait = try @payback()
