@@ -1,7 +1,10 @@
 import test_tabs { BrowserTab, css, role }
 import server/scenarios
+import ./account { joined }
 import ./board { sample_team }
+import ./entries { log_loss }
 import ./main { play }
+import ./spots { add_spot }
 
 with scenarios, test_tabs
 
@@ -34,6 +37,19 @@ test "another period changes the ranking, and one that's longer than the log say
     tab.click("8 weeks")
     expect names(tab)[0] == "1. Rewrite" and paybacks(tab)[..2] == ["0.4 weeks", "Mar 4, 2027"]
     expect tab.has_text(css(".alert"), "The log only goes back to Feb 1, 2027")
+  })
+}
+
+test "a new team's screen says what's missing, until the log covers the whole period" {
+  play(() => {
+    ann = joined("ann")
+    (build, tab) = (add_spot(ann, "Build"), ann.open_tab("/cleanups"))
+    expect tab.is_visible("No cleanups are proposed")
+    for (age, notices) in [(26, 1), (27, 0)] {
+      _ = log_loss(ann, build, 5, age)
+      tab.reload()
+      expect tab.count(css(".alert")) == notices
+    }
   })
 }
 
@@ -77,5 +93,16 @@ test "a lead edits and deletes proposals, and an engineer isn't offered that" {
     engineer = team.ann.open_tab("/cleanups")
     expect names(engineer) == names(tab)
     expect not engineer.is_visible("Propose a cleanup") and not engineer.is_visible("Manage Cache")
+  })
+}
+
+test "a cleanup loses a spot's savings when a lead takes that off it" {
+  play(() => {
+    tab = sample_team().lead.open_tab("/cleanups")
+    tab.click("Manage Overhaul")
+    tab.click("Edit")
+    tab.click(css(".chip:first-of-type .chip-remove"))
+    tab.click("Save")
+    expect names(tab)[2] == "3. Overhaul" and savings(tab)[2] == "1h"
   })
 }

@@ -1,10 +1,10 @@
 import test_tabs { BrowserTab, css }
 import server/scenarios
 import ../share/details { EntryDetails }
-import ./account { joined }
+import ./account { joined, signed_in }
 import ./entries { correct, log_loss, logged_minutes }
 import ./main { play }
-import ./spots { add_spot }
+import ./spots { add_spot, seen_spot }
 
 with scenarios, test_tabs
 
@@ -47,6 +47,21 @@ test "an edit doesn't overwrite one from another device until the person says so
     tab.click("Save")
     expect logged_minutes(ann) == [20]
     tab.click("Keep mine")
+    tab.click("Save")
+    expect logged_minutes(ann) == [10]
+  })
+}
+
+test "an entry on a closed spot can be corrected, and no other closed spot is offered" {
+  play(() => {
+    (lead, ann) = (signed_in("admin"), joined("ann"))
+    (build, docs, _) = (add_spot(ann, "Build"), add_spot(ann, "Docs"), add_spot(ann, "Tests"))
+    _ = log_loss(ann, build, 5)
+    for id in [build, docs] { lead.send(Server.spots.set_open(seen_spot(lead, id), false)) }
+    tab = ann.open_tab("/entries")
+    tab.click("Edit 5m lost to Build on Mar 1")
+    expect tab.texts(css("dialog option")) == ["Build", "Tests"]
+    tab.type("Minutes", "10")
     tab.click("Save")
     expect logged_minutes(ann) == [10]
   })
