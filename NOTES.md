@@ -41,8 +41,10 @@ The brief is silent on these. Each has the answer that the app gives today.
 - Weeks to repay are rounded up to a tenth. A payback date is rounded up to a day, and supposes that the work is done today. One that's over ten years away is shown as just that.
 - Of two cleanups that repay equally soon, the one that saves more ranks first.
 - A cost is from 0.1 to 10,000 hours, in tenths.
+- If the savings change while a lead is confirming a plan, it's refused, and they look again.
 - Finishing a cleanup closes its open trouble spots. Undoing that opens them again, unless a cleanup that was finished later removes them too.
 - A lead can also close or reopen a spot by hand. A closed spot keeps its history, and its entries can still be corrected, but it gives an unfinished cleanup no savings.
 - A finished cleanup's savings are what the spots that it closed had cost in the period up to the day it was finished. A spot that's reopened no longer counts.
+- Undo is offered for ten seconds, and only for the latest entry. Any entry can be corrected or deleted later.
 - Names of trouble spots that differ only in case or spacing are the same name.
 - When someone's account is disabled, their entries stay in the totals.
