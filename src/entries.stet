@@ -30,6 +30,10 @@ export mutation log_today(edit db: State, edit tx: Tx, spot_id: Text, minutes: M
 }
 
 fn add(edit db: State, edit tx: Tx, details: EntryDetails) -> Entry {
+  // A rule may still refuse it afterward, for making the day too long.
+  claim succeeds == ((old db).spots.row(details.spot_id)?.status == :open and details.day <= date_in(old db.zone, old tx.now))
+  claim if succeeds { db.entry(tx.user_id, result.id) == details }
+
   check_spot(db, details.spot_id)
   check_day(db, tx, details.day)
   id = tx.new_id()
@@ -44,6 +48,8 @@ export mutation update(
   id: Text,
   change: Edit<EntryDetails>,
 ) -> EntryDetails {
+  claim if succeeds { db.entry(tx.user_id, id) == result }
+
   saved = access.own_entry(db, user, id)
   details = change.over(saved)
   if details.spot_id != saved.spot_id { check_spot(db, details.spot_id) }
@@ -53,6 +59,8 @@ export mutation update(
 }
 
 export mutation delete(user: User, edit db: State, edit tx: Tx, seen: Seen<Entry>) {
+  claim if succeeds { db.entry(tx.user_id, seen.value.id) is none }
+
   id = seen.value.id
   seen.check_unchanged(Entry { id, details: access.own_entry(db, user, id) })
   db.remove_entry(tx.user_id, id)

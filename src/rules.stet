@@ -65,6 +65,11 @@ pub State is saved_state.Stored {
       follows_the_stages(before, after),
     )
     proved require kept_stages
+
+    // `invariants` guards this one, and tests it on the rows that a release starts with.
+    if not tx.skips_proof {
+      proved require if before.has_true_totals() { after.has_true_totals() }
+    }
   }
 
   // These are true of all the rows, so a release also tests them on those that it starts with.
@@ -81,7 +86,27 @@ pub State is saved_state.Stored {
   }
 }
 
+pub proof fn new_state_is_valid() { claim State {}.has_true_totals() }
+
 // ## Entries
+
+// Each total is what everyone has logged to that spot for that day.
+pub spec fn State.has_true_totals(self) -> Bool { are_sums_of(@totals, @entries) }
+
+spec fn are_sums_of(totals: Totals, entries: store.Table<(Text, Text), Private<Entry>>) -> Bool {
+  opaque
+
+  every spot_id: Text {
+    every day: Date {
+      (totals.row((spot_id, day)) else 0) == entries.sum(stored => minutes_on(stored, spot_id, day))
+    }
+  }
+}
+
+spec fn minutes_on(stored: Private<Entry>, spot_id: Text, day: Date) -> Int {
+  entry = look_inside(stored)
+  if entry.spot_id == spot_id and entry.day == day { entry.minutes } else { 0 }
+}
 
 fn changes_only_entries_of(user_id: Str, before: State, after: State) -> Bool {
   after.entries.all_changes(before.entries, (key, _, new_entry) => {

@@ -88,16 +88,27 @@ pub fn State.has_cleanup_for(self, spot_id: Str) -> Bool {
 
 // Entries only change through this function and the next, which keep the totals in step.
 pub fn State.put_entry(edit self, owner: Str, id: Str, entry: EntryDetails) {
+  claim @entry(owner, id) == entry and @entries.differs_only_at(old @entries, (owner, id))
+  claim if (old self).has_true_totals() { @has_true_totals() }
+
   @remove_entry(owner, id)
   @entries.insert((owner, id), Private(owner, Entry { details: entry }))
   @totals.put(total_key(entry), (@totals.get(total_key(entry)) else 0) + entry.minutes)
 }
 
 pub fn State.remove_entry(edit self, owner: Str, id: Str) {
+  claim @entry(owner, id) is none and @entries.differs_only_at(old @entries, (owner, id))
+  claim if (old self).has_true_totals() { @has_true_totals() }
+
   entry = look_inside(@entries.get((owner, id)) else return)
   left = (@totals.get(total_key(entry)) else 0) - entry.minutes
   if left == 0 { @totals.remove(total_key(entry)) } else { @totals.put(total_key(entry), left) }
   @entries.remove((owner, id))
+}
+
+// Only a proof can call this.
+pub spec fn State.entry(self, owner: Str, id: Str) -> EntryDetails? {
+  look_inside(try @entries.row((owner, id)))
 }
 
 fn total_key(entry: EntryDetails) -> (Text, Date) { (entry.spot_id, entry.day) }
