@@ -31,7 +31,9 @@ export mutation log_today(edit db: State, edit tx: Tx, spot_id: Text, minutes: M
 
 fn add(edit db: State, edit tx: Tx, details: EntryDetails) -> Entry {
   // A rule may still refuse it afterward, for making the day too long.
-  claim succeeds == ((old db).spots.row(details.spot_id)?.status == :open and details.day <= date_in(old db.zone, old tx.now))
+  claim succeeds
+    == ((old db).spots.row(details.spot_id)?.status == :open
+      and details.day <= date_in(old db.zone, old tx.now))
   claim if succeeds { db.entry(tx.user_id, result.id) == details }
 
   check_spot(db, details.spot_id)

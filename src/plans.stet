@@ -38,12 +38,32 @@ export mutation withdraw(lead: Staff, edit db: State, edit tx: Tx, seen: Seen<Cl
 }
 
 export mutation finish(lead: Staff, edit db: State, edit tx: Tx, seen: Seen<Cleanup>) {
+  claim if (old db).has_true_removers() { db.has_true_removers() }
+
+  // It closes each of the cleanup's spots that was open, and no other.
+  claim if succeeds {
+    every spot_id: Text {
+      was = (old db).spots.row(spot_id)?.status
+      is_removed = was == :open and seen.value.details.spot_ids.has(spot_id)
+      db.spots.row(spot_id)?.status
+        == if is_removed { some(SpotStatus.removed_by(seen.value.id)) } else { was }
+    }
+  }
+
   (id, saved) = (seen.value.id, cleanups.as_seen(db, lead, seen, :committed))
   db.cleanups.put(id, saved.moved_to(:done, tx.now))
   replace_status(edit db.spots, saved.details.spot_ids, :open, _ => :removed_by(id))
 }
 
 export mutation undo_finish(lead: Staff, edit db: State, edit tx: Tx, seen: Seen<Cleanup>) {
+  claim if (old db).has_true_removers() { db.has_true_removers() }
+
+  // It never reopens a spot that a lead or another cleanup closed.
+  claim every spot_id: Text {
+    was = (old db).spots.row(spot_id)?.status
+    was == :removed_by(seen.value.id) or db.spots.row(spot_id)?.status == was
+  }
+
   (id, saved) = (seen.value.id, cleanups.as_seen(db, lead, seen, :done))
   db.cleanups.put(id, saved.moved_to(:committed, tx.now))
   replace_status(edit db.spots, saved.details.spot_ids, :removed_by(id), spot_id => {
@@ -58,10 +78,11 @@ fn replace_status(
   expected: SpotStatus,
   status_for: fn(Text) -> SpotStatus,
 ) {
-  for id in ids {
-    // This shows the rules' proof that no spot is deleted.
+  for at, id in ids {
     invariant every other: Text {
-      (spots.row(other) is none) == ((old spots).row(other) is none)
+      was = (old spots).row(other)?.status
+      is_replaced = was == expected and ids[..at].has(other)
+      spots.row(other)?.status == if is_replaced { some(status_for(other)) } else { was }
     }
 
     if spots.get(id) is some(spot) and spot.status == expected {
@@ -72,6 +93,12 @@ fn replace_status(
 
 // What a spot would be by now, had it stayed open at `moment`.
 fn status_if_left_open(all_cleanups: CleanupTable, spot_id: Str, moment: Moment) -> SpotStatus {
+  claim if result is :removed_by(id) {
+    all_cleanups.row(id) is some(remover)
+      and remover.stage is :done
+      and remover.details.spot_ids.has(spot_id)
+  }
+
   removers = all_cleanups.all().to_list().filter(((_, it)) => {
     it.stage is :done and it.since >= moment and it.details.spot_ids.has(spot_id)
   })

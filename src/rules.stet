@@ -66,9 +66,10 @@ pub State is saved_state.Stored {
     )
     proved require kept_stages
 
-    // `invariants` guards this one, and tests it on the rows that a release starts with.
+    // `invariants` guards these, and tests them on the rows that a release starts with.
     if not tx.skips_proof {
       proved require if before.has_true_totals() { after.has_true_totals() }
+      proved require if before.has_true_removers() { after.has_true_removers() }
     }
   }
 
@@ -83,10 +84,28 @@ pub State is saved_state.Stored {
       total: total => total,
     )
     checks.guard_rule("the totals are the sum of the entries", totals_add_up)
+
+    // Spots and cleanups seldom change, so this looks at every spot when one does, and at a start.
+    is_unchanged = before.spots.size() > 0
+      and after.spots.all_changes(before.spots, (_, _, _) => false)
+      and after.cleanups.all_changes(before.cleanups, (_, _, _) => false)
+    removers_are_true = is_unchanged or are_all_removers_true(after)
+
+    // The proof about a start needs this step.
+    prove if removers_are_true and not is_unchanged { after.has_true_removers() }
+    checks.guard_rule(
+      "a spot is only removed by a cleanup that's done and lists it",
+      removers_are_true,
+    )
+    proved require if before.has_true_removers() and checks.have_passed() {
+      after.has_true_removers()
+    }
   }
 }
 
-pub proof fn new_state_is_valid() { claim State {}.has_true_totals() }
+pub proof fn new_state_is_valid() {
+  claim State {}.has_true_totals() and State {}.has_true_removers()
+}
 
 // ## Entries
 
@@ -147,6 +166,33 @@ fn deletes_only_unused_spots(before: State, after: State) -> Bool {
   after.spots.all_changes(before.spots, (id, _, new_spot) => {
     new_spot is not none or (after.totals.count_under(id) == 0 and not after.has_cleanup_for(id))
   })
+}
+
+// The figures for the cleanups that are done rest on this.
+pub spec fn State.has_true_removers(self) -> Bool {
+  every spot_id: Text { @is_rightly_removed(spot_id) }
+}
+
+spec fn State.is_rightly_removed(self, spot_id: Str) -> Bool {
+  if @spots.row(spot_id) is some(spot) and spot.status is :removed_by(cleanup_id) {
+    @cleanups.row(cleanup_id) is some(cleanup)
+      and cleanup.stage is :done
+      and cleanup.details.spot_ids.has(spot_id)
+  }
+}
+
+fn are_all_removers_true(db: State) -> Bool {
+  claim result == db.has_true_removers()
+
+  db.spots.all().keys().all(id => has_true_remover(db, id))
+}
+
+fn has_true_remover(db: State, spot_id: Str) -> Bool {
+  claim result == db.is_rightly_removed(spot_id)
+
+  some(:removed_by(cleanup_id)) = db.spots.get(spot_id)?.status else return true
+  cleanup = db.cleanups.get(cleanup_id) else return false
+  cleanup.stage is :done and cleanup.details.spot_ids.has(spot_id)
 }
 
 // ## Cleanups

@@ -175,3 +175,25 @@ test "only a proposal is edited or deleted" {
     == (stage is :proposed)
   expect (broken_rule("lee", db => db.cleanups.remove("1"), before) == "") == (stage is :proposed)
 }
+
+fn mark_removed(edit db: State, spot_id: Str, cleanup_id: Str = "1") {
+  _ = db.spots.update(spot_id, spot => { spot.status = :removed_by(cleanup_id) })
+}
+
+const false_remover = "a spot is only removed by a cleanup that's done and lists it"
+
+test "a spot is only removed by a cleanup that's done and lists it" {
+  stage = each(Stage.all)
+  before = with_rewrite(stage)
+  expected = if stage is :done { "" } else { false_remover }
+  expect broken_rule("lee", db => mark_removed(edit db, "docs"), before) == expected
+  expect broken_rule("lee", db => mark_removed(edit db, "build"), before) == false_remover
+  expect broken_rule("lee", db => mark_removed(edit db, "docs", "missing"), before) == false_remover
+}
+
+test "a cleanup stays done while a spot is removed by it" {
+  var before = with_rewrite(:done)
+  mark_removed(edit before, "docs")
+  expect broken_rule("lee", db => db.cleanups.put("1", rewrite(:committed)), before)
+    == false_remover
+}
