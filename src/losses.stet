@@ -3,29 +3,48 @@ import time { Date }
 import ../share/payback { Losses }
 import ../share/period { Weeks }
 import ./access { Team }
-import ./state { SpotStatus, Totals }
+import ./state { SpotStatus, Totals, lost }
 
 // The minutes lost to a spot in each of the weeks that end with `last_day`, oldest first.
 pub fn by_week(totals: Totals, spot_id: Str, last_day: Date, weeks: Weeks) -> List<Size> {
-  first_day = last_day.plus_days(1 - 7 * weeks) else panic("the clock is before the year 0")
-  var minutes = List<Size>.filled(weeks, 0)
-  for row in totals.all().from((spot_id, first_day)).through((spot_id, last_day)) {
-    minutes[(row.key().1.day_number() - first_day.day_number()) / 7] += row.value()
+  claim result.size == weeks
+  claim every week, minutes in result {
+    weeks_ago = weeks - 1 - week
+    minutes == lost(totals, spot_id, last_day.day_number() - 7 * weeks_ago, days: 7)
   }
 
-  minutes
+  List.filled_by(weeks, week => {
+    in_days(totals, spot_id, last_day.day_number() - 7 * (weeks - 1 - week), 7)
+  })
 }
 
 // The minutes lost in the weeks that end with `last_day`, at each spot that has this status.
 pub fn at_spots(team: Team, status: SpotStatus, last_day: Date, weeks: Weeks) -> Losses {
+  claim every id: Text { result.has(id) == (team.spots.row(id)?.status == status) }
+  claim every id, minutes in result {
+    minutes == lost(team.totals, id, last_day.day_number(), days: 7 * weeks)
+  }
+
   var found = Losses()
-  for row in team.spots.all() {
-    if row.value().status == status {
-      found[row.key()] = by_week(team.totals, row.key(), last_day, weeks).sum()
+  for (id, spot) in team.spots.all().to_list() {
+    if spot.status == status {
+      found[id] = in_days(team.totals, id, last_day.day_number(), 7 * weeks)
     }
   }
 
   found
+}
+
+// This asks for each day, since a proof can't tell which rows a walk between two dates gives.
+fn in_days(totals: Totals, spot_id: Str, last: Int, days: Size) -> Size {
+  claim result == lost(totals, spot_id, last, days)
+
+  var minutes = 0
+  for age in 0..days {
+    minutes += totals.get((spot_id, Date.from_day_number(last - age))) else 0
+  }
+
+  minutes
 }
 
 // The earliest day that anyone has logged time for.
