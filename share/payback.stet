@@ -29,7 +29,7 @@ pub fn estimate(chosen: [CleanupDetails], losses: Losses, weeks: Weeks) -> Estim
 
 const minutes_per_tenth = 6
 
-spec fn saved_at(id: Text, chosen: [CleanupDetails], losses: Losses) -> Int {
+pub spec fn saved_at(id: Text, chosen: [CleanupDetails], losses: Losses) -> Int {
   if (any cleanup in chosen { cleanup.spot_ids.has(id) }) { losses.get(id) else 0 } else { 0 }
 }
 

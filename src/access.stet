@@ -16,7 +16,19 @@ pub data Team {
   today: Date,
 }
 
+// Each spot's id, once.
+pub spec fn Team.spot_ids(self) -> [Text] {
+  claim result.all_distinct(id => id)
+  claim every id: Text { result.has(id) == (@spots.row(id) is not none) }
+
+  @spots.entries().map(row => row.0)
+}
+
 pub fn team(db: State, _user: User, now: Moment) -> Team {
+  claim identical(result.spots, db.spots) and identical(result.totals, db.totals)
+  claim identical(result.cleanups, db.cleanups) and result.zone == db.zone
+  claim result.today == state.date_in(db.zone, now)
+
   Team {
     spots: db.spots,
     totals: db.totals,

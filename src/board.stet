@@ -1,4 +1,6 @@
 // The cleanups, each with what it would save and how soon it would repay.
+part figures
+
 import time { Date }
 import server/backend { Now, User }
 import ../share/payback { Estimate, Losses }
@@ -32,22 +34,25 @@ pub data Board {
 }
 
 export query show(user: User, db: State, now: Now, weeks: Weeks) -> Board {
+  claim succeeds and is_true_board(result, access.team(db, user, now), weeks)
+
   board_for(access.team(db, user, now), weeks)
 }
 
 fn board_for(team: Team, weeks: Weeks) -> Board {
+  claim is_true_board(result, team, weeks)
+
   recent = losses.at_spots(team, :open, team.today, weeks)
-  unclaimed = unclaimed_losses(team, weeks)
-  committed = at_stage(team, :committed)
+  unclaimed = less_commitments(team, recent)
   done = at_stage(team, :done).map(it => listed(team, it, ended_losses(team, it, weeks), weeks))
   Board {
     today: team.today,
     weeks,
     first_logged: losses.first_logged(team),
-    proposed: ranking.rank(at_stage(team, :proposed).map(it => listed(team, it, unclaimed, weeks))),
+    proposed: ranked_rows(team, :proposed, unclaimed, weeks),
     unclaimed,
-    committed: ranking.rank(committed.map(it => listed(team, it, recent, weeks))),
-    committed_total: payback.estimate(committed.map(it => it.details), recent, weeks),
+    committed: ranked_rows(team, :committed, recent, weeks),
+    committed_total: committed_total(team, recent, weeks),
     done: ranking.rank(done),
     // A spot is only ever removed by one cleanup, so these can't overlap.
     done_total: Estimate {
@@ -60,10 +65,57 @@ fn board_for(team: Team, weeks: Weeks) -> Board {
 
 // What's left for a proposal to save: the losses at open spots that no committed cleanup removes.
 pub fn unclaimed_losses(team: Team, weeks: Weeks) -> Losses {
+  claim is_unclaimed(result, team, weeks)
+
+  less_commitments(team, losses.at_spots(team, :open, team.today, weeks))
+}
+
+fn less_commitments(team: Team, recent: Losses) -> Losses {
+  claim every id: Text {
+    result.get(id) == if is_claimed(team, id) { none } else { recent.get(id) }
+  }
+
   committed = at_stage(team, :committed)
-  var recent = losses.at_spots(team, :open, team.today, weeks)
-  recent.retain((id, _) => not committed.any(it => it.details.spot_ids.has(id)))
-  recent
+  prove every id: Text {
+    committed.any(it => it.details.spot_ids.has(id)) == is_claimed(team, id)
+  }
+
+  var left = copy recent
+  left.retain((id, _) => not committed.any(it => it.details.spot_ids.has(id)))
+  left
+}
+
+fn committed_total(team: Team, recent: Losses, weeks: Weeks) -> Estimate {
+  claim if is_recent(recent, team, weeks) { is_committed_total(result, team, weeks) }
+
+  together(team, at_stage(team, :committed), recent, weeks)
+}
+
+fn together(team: Team, chosen: [Cleanup], savable: Losses, weeks: Weeks) -> Estimate {
+  claim result.cost == cost_of(chosen) and result.weeks == weeks
+  claim if is_by_spot(savable, team) {
+    result.saved
+      == team.spot_ids().sum(id => if removes(chosen, id) { savable.get(id) else 0 } else { 0 })
+  }
+
+  details = chosen.map(it => it.details)
+  proof sum_over_more_ids(
+    savable.keys(),
+    team.spot_ids(),
+    id => payback.saved_at(id, details, savable),
+  )
+  payback.estimate(details, savable, weeks)
+}
+
+fn ranked_rows(team: Team, stage: Stage, savable: Losses, weeks: Weeks) -> List<Listed> {
+  claim if (stage is :proposed and is_unclaimed(savable, team, weeks))
+      or (stage is :committed and is_recent(savable, team, weeks)) {
+    lists_truly(result, team, stage, weeks)
+  }
+
+  rows = at_stage(team, stage).map(it => listed(team, it, savable, weeks))
+  prove identical(rows.map(row => row.cleanup), all_at(team, stage))
+  ranking.rank(rows)
 }
 
 // What the spots that a finished cleanup removed had been costing until then.
@@ -76,16 +128,22 @@ fn done_on(team: Team, cleanup: Cleanup) -> Date {
 }
 
 fn at_stage(team: Team, stage: Stage) -> List<Cleanup> {
+  claim identical(result, all_at(team, stage))
+
   team.cleanups.all()
-    .map(row => cleanups.shown(row.key(), row.value()))
+    .to_list()
+    .map(row => cleanups.shown(row.0, row.1))
     .filter(it => it.stage == stage)
 }
 
 fn listed(team: Team, cleanup: Cleanup, savable: Losses, weeks: Weeks) -> Listed {
+  claim identical(result.cleanup, cleanup)
+  claim if is_savable_by(savable, team, cleanup, weeks) { is_true_row(result, team, weeks) }
+
   Listed {
     cleanup,
     targets: cleanup.details.spot_ids.map(id => target(team, id, cleanup.stage, savable)),
-    estimate: payback.estimate([cleanup.details], savable, weeks),
+    estimate: together(team, [cleanup], savable, weeks),
     done_on: done_on(team, cleanup),
   }
 }

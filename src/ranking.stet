@@ -4,6 +4,7 @@ import ./board { Listed }
 
 pub fn rank(unranked: [Listed]) -> List<Listed> {
   claim is_permutation(result, unranked)
+  claim is_permutation(result.map(row => row.cleanup), unranked.map(row => row.cleanup))
   claim is_ranked(result)
 
   prove every a in unranked {
