@@ -1,5 +1,6 @@
 // The cleanups, each with what it would save and how soon it would repay.
 part figures
+part figure_lemmas
 
 import time { Date }
 import server/backend { Now, User }
@@ -44,7 +45,7 @@ fn board_for(team: Team, weeks: Weeks) -> Board {
 
   recent = losses.at_spots(team, :open, team.today, weeks)
   unclaimed = less_commitments(team, recent)
-  done = at_stage(team, :done).map(it => listed(team, it, ended_losses(team, it, weeks), weeks))
+  done = done_rows(team, weeks)
   Board {
     today: team.today,
     weeks,
@@ -53,13 +54,8 @@ fn board_for(team: Team, weeks: Weeks) -> Board {
     unclaimed,
     committed: ranked_rows(team, :committed, recent, weeks),
     committed_total: committed_total(team, recent, weeks),
-    done: ranking.rank(done),
-    // A spot is only ever removed by one cleanup, so these can't overlap.
-    done_total: Estimate {
-      cost: done.sum(it => it.estimate.cost),
-      saved: done.sum(it => it.estimate.saved),
-      weeks,
-    },
+    done,
+    done_total: done_total(team, done, weeks),
   }
 }
 
@@ -118,8 +114,31 @@ fn ranked_rows(team: Team, stage: Stage, savable: Losses, weeks: Weeks) -> List<
   ranking.rank(rows)
 }
 
+fn done_rows(team: Team, weeks: Weeks) -> List<Listed> {
+  claim lists_truly(result, team, :done, weeks)
+
+  rows = at_stage(team, :done).map(it => listed(team, it, ended_losses(team, it, weeks), weeks))
+  prove identical(rows.map(row => row.cleanup), all_at(team, :done))
+  ranking.rank(rows)
+}
+
+// A spot is only ever removed by one cleanup, so the rows can just be added up.
+fn done_total(team: Team, done: [Listed], weeks: Weeks) -> Estimate {
+  proved require lists_truly(done, team, :done, weeks)
+  claim is_done_total(result, team, weeks)
+
+  proof done_rows_do_not_overlap(team, done, weeks)
+  Estimate {
+    cost: done.sum(it => it.estimate.cost),
+    saved: done.sum(it => it.estimate.saved),
+    weeks,
+  }
+}
+
 // What the spots that a finished cleanup removed had been costing until then.
 fn ended_losses(team: Team, cleanup: Cleanup, weeks: Weeks) -> Losses {
+  claim if all_at(team, :done).has(cleanup) { is_savable_by(result, team, cleanup, weeks) }
+
   losses.at_spots(team, :removed_by(cleanup.id), done_on(team, cleanup), weeks)
 }
 

@@ -1,4 +1,5 @@
 // What the board's figures have to be, in terms of the saved rows. None of this runs.
+// Each saving is a sum over `team.spot_ids()`, which has every spot once, so none can count twice.
 part of board
 
 // ## One spot
@@ -18,10 +19,25 @@ spec fn unclaimed_loss(team: Team, spot_id: Text, weeks: Weeks) -> Int {
   if is_claimed(team, spot_id) { 0 } else { recent_loss(team, spot_id, weeks) }
 }
 
+spec fn remover(team: Team, spot_id: Text) -> Text? {
+  if team.spots.row(spot_id)?.status is some(:removed_by(id)) { id } else { none }
+}
+
+// What a spot had cost in the weeks up to the day that a cleanup removed it. A rule about the
+// saved rows says that such a cleanup exists, is done and lists the spot.
+spec fn ended_loss(team: Team, spot_id: Text, weeks: Weeks) -> Int {
+  cleanup_id = remover(team, spot_id) else return 0
+  cleanup = team.cleanups.row(cleanup_id) else return 0
+  if cleanup.stage is not :done or not cleanup.details.spot_ids.has(spot_id) { return 0 }
+  day = state.date_if_known(team.zone, cleanup.since) else return 0
+  state.lost(team.totals, spot_id, day.day_number(), days: 7 * weeks)
+}
+
 spec fn savable_at(team: Team, cleanup: Cleanup, spot_id: Text, weeks: Weeks) -> Int {
   match cleanup.stage {
     :proposed => unclaimed_loss(team, spot_id, weeks)
-    else => recent_loss(team, spot_id, weeks)
+    :committed => recent_loss(team, spot_id, weeks)
+    :done => if remover(team, spot_id) == cleanup.id { ended_loss(team, spot_id, weeks) } else { 0 }
   }
 }
 
@@ -34,9 +50,24 @@ pub spec fn is_true_board(shown: Board, team: Team, weeks: Weeks) -> Bool {
     and is_unclaimed(shown.unclaimed, team, weeks)
     and lists_truly(shown.committed, team, :committed, weeks)
     and is_committed_total(shown.committed_total, team, weeks)
+    and lists_truly(shown.done, team, :done, weeks)
+    and is_done_total(shown.done_total, team, weeks)
 }
 
 spec fn all_at(team: Team, stage: Stage) -> [Cleanup] {
+  claim result.all_distinct(it => it.id)
+  claim every it in result {
+    it.stage == stage
+      and team.cleanups.row(it.id) is some(saved)
+      and identical(saved, state.Cleanup { details: it.details, stage, since: it.since })
+  }
+
+  claim every id: Text {
+    if team.cleanups.row(id)?.stage == stage {
+      any it in result { it.id == id }
+    }
+  }
+
   team.cleanups.entries().map(row => cleanups.shown(row.0, row.1)).filter(it => it.stage == stage)
 }
 
@@ -45,17 +76,27 @@ pub spec fn cost_of(chosen: [Cleanup]) -> Int { chosen.sum(it => it.details.hour
 pub spec fn lists_truly(rows: [Listed], team: Team, stage: Stage, weeks: Weeks) -> Bool {
   is_permutation(rows.map(row => row.cleanup), all_at(team, stage))
     and ranking.is_ranked(rows)
-    and every row in rows { is_true_row(row, team, weeks) }
+    and every row in rows { row.cleanup.stage == stage and is_true_row(row, team, weeks) }
 }
 
 spec fn is_true_row(row: Listed, team: Team, weeks: Weeks) -> Bool {
   row.estimate.cost == cost_of([row.cleanup])
     and row.estimate.weeks == weeks
-    and row.estimate.saved == team.spot_ids().sum(id => if row.cleanup.details.spot_ids.has(id) {
-      savable_at(team, row.cleanup, id, weeks)
-    } else {
-      0
-    })
+    and row.estimate.saved == saved_by(team, row.cleanup, weeks)
+    and some(row.done_on)
+      == if row.cleanup.stage is :done {
+        state.date_if_known(team.zone, row.cleanup.since)
+      } else {
+        some(team.today)
+      }
+}
+
+spec fn saved_by(team: Team, cleanup: Cleanup, weeks: Weeks) -> Int {
+  team.spot_ids().sum(id => saved_at(team, cleanup, id, weeks))
+}
+
+spec fn saved_at(team: Team, cleanup: Cleanup, spot_id: Text, weeks: Weeks) -> Int {
+  if cleanup.details.spot_ids.has(spot_id) { savable_at(team, cleanup, spot_id, weeks) } else { 0 }
 }
 
 pub spec fn is_committed_total(total: Estimate, team: Team, weeks: Weeks) -> Bool {
@@ -63,6 +104,12 @@ pub spec fn is_committed_total(total: Estimate, team: Team, weeks: Weeks) -> Boo
     and total.weeks == weeks
     and total.saved == team.spot_ids()
       .sum(id => if is_claimed(team, id) { recent_loss(team, id, weeks) } else { 0 })
+}
+
+spec fn is_done_total(total: Estimate, team: Team, weeks: Weeks) -> Bool {
+  total.cost == cost_of(all_at(team, :done))
+    and total.weeks == weeks
+    and total.saved == team.spot_ids().sum(id => ended_loss(team, id, weeks))
 }
 
 // ## Losses by spot
@@ -83,37 +130,28 @@ pub spec fn is_unclaimed(found: Losses, team: Team, weeks: Weeks) -> Bool {
 
 spec fn is_savable_by(found: Losses, team: Team, cleanup: Cleanup, weeks: Weeks) -> Bool {
   is_by_spot(found, team) and every id: Text {
-    (found.get(id) else 0) == savable_at(team, cleanup, id, weeks)
+    if cleanup.details.spot_ids.has(id) {
+      (found.get(id) else 0) == savable_at(team, cleanup, id, weeks)
+    }
   }
 }
 
-proof fn sum_over_more_ids(few: [Text], many: [Text], amount: fn(Text) -> Int) {
-  require few.all_distinct(id => id), many.all_distinct(id => id)
-  require every id in many { few.has(id) or amount(id) == 0 }
+// ## The harm that mustn't happen
 
-  claim if every id in few { many.has(id) } { few.sum(amount) == many.sum(amount) }
-
-  if every id in few { many.has(id) } {
-    prove every a in few {
-      amount(a) == many.sum(b => if a == b { amount(a) } else { 0 })
-    } by {
-      sum_of_one(many, a, amount(a))
+// A proposal has no payback if each of its spots is closed, or is listed by a committed cleanup.
+pub proof fn covered_work_never_repays(shown: Board, team: Team, weeks: Weeks, at: Int) {
+  require is_true_board(shown, team, weeks), 0 <= at < shown.proposed.size
+  require every spot_id in shown.proposed[at].cleanup.details.spot_ids {
+    team.spots.row(spot_id)?.status != :open or any id: Text {
+      team.cleanups.row(id) is some(other)
+        and other.stage is :committed
+        and other.details.spot_ids.has(spot_id)
     }
-
-    prove every b in many {
-      amount(b) == few.sum(a => if a == b { amount(a) } else { 0 })
-    } by {
-      sum_of_one(few, b, amount(b))
-    }
-
-    sum_by_rows_or_columns(few, many, (a, b) => if a == b { amount(a) } else { 0 }, amount, amount)
   }
-}
 
-proof fn sum_of_one(ids: [Text], one: Text, amount: Int) {
-  require ids.all_distinct(id => id)
+  claim shown.proposed[at].estimate.payback() is none
 
-  claim ids.sum(id => if id == one { amount } else { 0 }) == if ids.has(one) { amount } else { 0 }
-
-  if ids.size > 0 { sum_of_one(ids[..ids.size - 1], one, amount) }
+  cleanup = shown.proposed[at].cleanup
+  prove cleanup.stage is :proposed
+  sum_bounds(team.spot_ids(), id => saved_at(team, cleanup, id, weeks), 0, 0)
 }

@@ -80,7 +80,12 @@ pub const store_options: saved_state.Options = saved_state.Options {
 
 // The day that it is in `zone` at that moment.
 pub fn date_in(zone: Str, moment: Moment) -> Date {
-  tzdata.load(zone)?.to_local(moment).date else panic("a zone is checked before it's saved")
+  date_if_known(zone, moment) else panic("a zone is checked before it's saved")
+}
+
+// A claim that adds things up needs this version, which can't panic.
+pub fn date_if_known(zone: Str, moment: Moment) -> Date? {
+  tzdata.load(zone)?.to_local(moment).date
 }
 
 pub fn State.has_cleanup_for(self, spot_id: Str) -> Bool {
