@@ -59,13 +59,15 @@ fn board_for(team: Team, weeks: Weeks) -> Board {
   }
 }
 
-// What's left for a proposal to save: the losses at open spots that no committed cleanup removes.
-pub fn unclaimed_losses(team: Team, weeks: Weeks) -> Losses {
-  claim is_unclaimed(result, team, weeks)
+// What these proposals would cost and save together.
+pub fn plan_total(team: Team, ticked: [Cleanup], weeks: Weeks) -> Estimate {
+  claim result.weeks == weeks and is_plan_total(result, team, ticked)
 
-  less_commitments(team, losses.at_spots(team, :open, team.today, weeks))
+  recent = losses.at_spots(team, :open, team.today, weeks)
+  together(team, ticked, less_commitments(team, recent), weeks)
 }
 
+// What's left for a proposal to save: the losses at spots that no committed cleanup removes.
 fn less_commitments(team: Team, recent: Losses) -> Losses {
   claim every id: Text {
     result.get(id) == if is_claimed(team, id) { none } else { recent.get(id) }

@@ -6,7 +6,7 @@ part of board
 
 spec fn is_claimed(team: Team, spot_id: Text) -> Bool { removes(all_at(team, :committed), spot_id) }
 
-pub spec fn removes(chosen: [Cleanup], spot_id: Text) -> Bool {
+spec fn removes(chosen: [Cleanup], spot_id: Text) -> Bool {
   any cleanup in chosen { cleanup.details.spot_ids.has(spot_id) }
 }
 
@@ -71,9 +71,9 @@ spec fn all_at(team: Team, stage: Stage) -> [Cleanup] {
   team.cleanups.entries().map(row => cleanups.shown(row.0, row.1)).filter(it => it.stage == stage)
 }
 
-pub spec fn cost_of(chosen: [Cleanup]) -> Int { chosen.sum(it => it.details.hours.units * 6) }
+spec fn cost_of(chosen: [Cleanup]) -> Int { chosen.sum(it => it.details.hours.units * 6) }
 
-pub spec fn lists_truly(rows: [Listed], team: Team, stage: Stage, weeks: Weeks) -> Bool {
+spec fn lists_truly(rows: [Listed], team: Team, stage: Stage, weeks: Weeks) -> Bool {
   is_permutation(rows.map(row => row.cleanup), all_at(team, stage))
     and ranking.is_ranked(rows)
     and every row in rows { row.cleanup.stage == stage and is_true_row(row, team, weeks) }
@@ -99,7 +99,15 @@ spec fn saved_at(team: Team, cleanup: Cleanup, spot_id: Text, weeks: Weeks) -> I
   if cleanup.details.spot_ids.has(spot_id) { savable_at(team, cleanup, spot_id, weeks) } else { 0 }
 }
 
-pub spec fn is_committed_total(total: Estimate, team: Team, weeks: Weeks) -> Bool {
+pub spec fn is_plan_total(total: Estimate, team: Team, ticked: [Cleanup]) -> Bool {
+  total.cost == cost_of(ticked) and total.saved == saved_by_plan(team, ticked, total.weeks)
+}
+
+spec fn saved_by_plan(team: Team, ticked: [Cleanup], weeks: Weeks) -> Int {
+  team.spot_ids().sum(id => if removes(ticked, id) { unclaimed_loss(team, id, weeks) } else { 0 })
+}
+
+spec fn is_committed_total(total: Estimate, team: Team, weeks: Weeks) -> Bool {
   total.cost == cost_of(all_at(team, :committed))
     and total.weeks == weeks
     and total.saved == team.spot_ids()
@@ -123,7 +131,7 @@ spec fn is_recent(found: Losses, team: Team, weeks: Weeks) -> Bool {
     and every id: Text { (found.get(id) else 0) == recent_loss(team, id, weeks) }
 }
 
-pub spec fn is_unclaimed(found: Losses, team: Team, weeks: Weeks) -> Bool {
+spec fn is_unclaimed(found: Losses, team: Team, weeks: Weeks) -> Bool {
   is_by_spot(found, team)
     and every id: Text { (found.get(id) else 0) == unclaimed_loss(team, id, weeks) }
 }
@@ -154,4 +162,12 @@ pub proof fn covered_work_never_repays(shown: Board, team: Team, weeks: Weeks, a
   cleanup = shown.proposed[at].cleanup
   prove cleanup.stage is :proposed
   sum_bounds(team.spot_ids(), id => saved_at(team, cleanup, id, weeks), 0, 0)
+}
+
+// A plan never promises time that's already promised: with the commitments before it, it saves no
+// more than the open spots have cost.
+pub proof fn no_time_is_promised_twice(shown: Board, team: Team, plan: Estimate, ticked: [Cleanup]) {
+  require is_true_board(shown, team, plan.weeks), is_plan_total(plan, team, ticked)
+
+  claim shown.committed_total.saved + plan.saved <= team.spot_ids().sum(id => recent_loss(team, id, plan.weeks))
 }

@@ -2,7 +2,7 @@
 import calls { Seen }
 import server/backend { Staff, Tx, User }
 import ../share/payback { Estimate }
-import ./access
+import ./access { Team }
 import ./board
 import ./cleanups { Cleanup }
 import ./state { CleanupTable, SpotStatus, SpotTable, State }
@@ -10,24 +10,72 @@ import ./state { CleanupTable, SpotStatus, SpotTable, State }
 // The cleanups that a lead has ticked, and the combined figures that they were shown.
 pub data Plan { ticked: List<Cleanup>, estimate: Estimate }
 
-// A refusal saves nothing, so this commits to all of the plan or to none of it.
 export mutation commit(lead: Staff, edit db: State, edit tx: Tx, seen: Seen<Plan>) {
-  (ticked, weeks) = (seen.value.ticked, seen.value.estimate.weeks)
-  if ticked.is_empty() { fail calls.invalid("Tick at least one cleanup.") }
-  unclaimed = board.unclaimed_losses(access.team(db, User.of_staff(lead), tx.now), weeks)
+  spec team = access.team(old db, User.of_staff(lead), old tx.now)
+  claim succeeds == is_current(seen.value, team)
 
-  at_first = copy db.cleanups
-  for cleanup in ticked {
-    if db.cleanups.get(cleanup.id) != at_first.get(cleanup.id) {
-      fail calls.invalid("Tick each cleanup only once.")
+  // It commits to all of the ticked cleanups and no others, or else changes none.
+  claim every id: Text {
+    was = (old db).cleanups.row(id)
+    if succeeds and any it in seen.value.ticked { it.id == id } {
+      db.cleanups.row(id)?.stage == :committed and db.cleanups.row(id)?.details == was?.details
+    } else {
+      identical(db.cleanups.row(id), was)
+    }
+  }
+
+  check_plan(db, lead, tx.now, seen)
+  for at, cleanup in seen.value.ticked {
+    invariant every id: Text {
+      was = (old db).cleanups.row(id)
+      if any it in seen.value.ticked[..at] { it.id == id } {
+        db.cleanups.row(id)?.stage == :committed and db.cleanups.row(id)?.details == was?.details
+      } else {
+        identical(db.cleanups.row(id), was)
+      }
     }
 
-    saved = cleanups.as_seen(db, lead, Seen.of(cleanup), :proposed)
+    saved = db.cleanups.get(cleanup.id) else panic("check_plan has just found it")
     db.cleanups.put(cleanup.id, saved.moved_to(:committed, tx.now))
+  }
+}
+
+// Each cleanup is ticked once and is still the proposal that was shown, and the figures still hold.
+pub spec fn is_current(plan: Plan, team: Team) -> Bool {
+  plan.ticked.size > 0
+    and plan.ticked.all_distinct(it => it.id)
+    and (every it in plan.ticked { is_still_proposed(it, team.cleanups) })
+    and board.is_plan_total(plan.estimate, team, plan.ticked)
+}
+
+spec fn is_still_proposed(shown: Cleanup, all_cleanups: CleanupTable) -> Bool {
+  shown.stage is :proposed
+    and all_cleanups.row(shown.id)
+      == state.Cleanup { details: shown.details, stage: :proposed, since: shown.since }
+}
+
+fn check_plan(db: State, lead: Staff, now: Moment, seen: Seen<Plan>) {
+  claim succeeds == is_current(seen.value, access.team(db, User.of_staff(lead), now))
+
+  team = access.team(db, User.of_staff(lead), now)
+  (ticked, weeks) = (seen.value.ticked, seen.value.estimate.weeks)
+  if ticked.is_empty() { fail calls.invalid("Tick at least one cleanup.") }
+
+  var ids = Set<Text>()
+  for at, cleanup in ticked {
+    invariant every id: Text {
+      ids.has(id) == any it in ticked[..at] { it.id == id }
+    }
+
+    invariant ticked[..at].all_distinct(it => it.id)
+    invariant every it in ticked[..at] { is_still_proposed(it, db.cleanups) }
+
+    if not ids.add(cleanup.id) { fail calls.invalid("Tick each cleanup only once.") }
+    _ = cleanups.as_seen(db, lead, Seen.of(cleanup), :proposed)
   }
 
   seen.check_unchanged(
-    Plan { ticked, estimate: payback.estimate(ticked.map(it => it.details), unclaimed, weeks) },
+    Plan { ticked, estimate: board.plan_total(team, ticked, weeks) },
     message: "The savings have changed since you saw them. Check them, and commit again.",
   )
 }

@@ -1,6 +1,6 @@
 import tasks
 import test_tabs { BrowserTab, css }
-import server/scenarios { TestClient, becomes_true }
+import server/scenarios { TestClient, becomes_true, wait }
 import ./board { ranked, sample_team }
 import ./cleanups { reprice }
 import ./cleanups_screen { names, savings }
@@ -124,6 +124,16 @@ test "none of a plan is committed to if one of its cleanups has changed" {
     reprice(lead, seen.value.ticked[1], 600.0)
     expect lead.send(Server.plans.commit(seen)) fails e and e.code == "changed_elsewhere"
     expect ranked(lead) == untouched
+  })
+}
+
+test "a plan is refused once one of its losses has aged out of the period" {
+  play(() => {
+    lead = sample_team().lead
+    seen = plan_of(lead, ["Cache"])
+    wait(15h)
+    expect lead.send(Server.plans.commit(seen)) fails e and e.code == "changed_elsewhere"
+    lead.send(Server.plans.commit(plan_of(lead, ["Cache"])))
   })
 }
 
