@@ -5,7 +5,7 @@ import time { Date }
 import server/backend { Staff, User }
 import server/private_rows { Private }
 import ../share/details { EntryDetails }
-import ./state { Cleanup, CleanupTable, Entry, Spot, SpotTable, Stage, State, Totals }
+import ./state { Cleanup, CleanupTable, Entry, EntryRow, Spot, SpotTable, Stage, State, Totals }
 
 // What everyone on the team may see. Nothing in it says who logged what.
 pub data Team {
@@ -62,7 +62,7 @@ pub fn read_entry(user: User, stored: Private<Entry>) -> EntryDetails? {
 
 // Someone else's entry gets the same answer as one that doesn't exist.
 pub fn own_entry(db: State, user: User, id: Str) -> EntryDetails {
-  if db.entries.get((user.id, id)) is some(stored) and read_entry(user, stored) is some(entry) {
+  if db.stored_entry(user.id, id) is some(stored) and read_entry(user, stored) is some(entry) {
     return entry
   }
 
@@ -71,9 +71,13 @@ pub fn own_entry(db: State, user: User, id: Str) -> EntryDetails {
 
 // The user's entries by id, in the order that they were made.
 pub fn own_entries(db: State, user: User) -> Map<Text, EntryDetails> {
+  opened(user, db.entries_of(user.id))
+}
+
+fn opened(user: User, rows: [EntryRow]) -> Map<Text, EntryDetails> {
   var found = Map<Text, EntryDetails>()
-  for row in db.entries.all().under(user.id) {
-    if read_entry(user, row.value()) is some(entry) { found[row.key().1] = entry }
+  for ((_, id), stored) in rows {
+    if read_entry(user, stored) is some(entry) { found[id] = entry }
   }
 
   found

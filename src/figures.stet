@@ -166,8 +166,14 @@ pub proof fn covered_work_never_repays(shown: Board, team: Team, weeks: Weeks, a
 
 // A plan never promises time that's already promised: with the commitments before it, it saves no
 // more than the open spots have cost.
-pub proof fn no_time_is_promised_twice(shown: Board, team: Team, plan: Estimate, ticked: [Cleanup]) {
+pub proof fn no_time_is_promised_twice(
+  shown: Board,
+  team: Team,
+  plan: Estimate,
+  ticked: [Cleanup],
+) {
   require is_true_board(shown, team, plan.weeks), is_plan_total(plan, team, ticked)
 
-  claim shown.committed_total.saved + plan.saved <= team.spot_ids().sum(id => recent_loss(team, id, plan.weeks))
+  claim shown.committed_total.saved + plan.saved
+    <= team.spot_ids().sum(id => recent_loss(team, id, plan.weeks))
 }

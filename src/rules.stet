@@ -153,11 +153,17 @@ fn overfills_no_day_of(user_id: Str, before: State, after: State) -> Bool {
   after.entries.all_new_values(
     before.entries,
     stored => look_inside(stored),
-    entry => {
-      own_entries = after.entries.all().under(user_id).map(row => look_inside(row.value()))
-      own_entries.filter(it => it.day == entry.day).sum(it => it.minutes) <= minutes_per_day
-    },
+    entry => not after.is_overfull(user_id, entry.day),
   )
+}
+
+// The caller is told if this is true, so anonymity.stet covers it.
+pub fn State.is_overfull(self, owner: Str, day: Date) -> Bool {
+  minutes_for(day, @entries_of(owner)) > minutes_per_day
+}
+
+fn minutes_for(day: Date, rows: [EntryRow]) -> Int {
+  rows.map(row => look_inside(row.1)).filter(it => it.day == day).sum(it => it.minutes)
 }
 
 // ## Trouble spots

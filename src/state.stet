@@ -37,6 +37,7 @@ pub type SpotTable = store.Table<Text, Spot, store.InMemory, SpotIndexes>
 
 // Time that one person lost. It's saved as a `Private`, whose owner is that person.
 pub data Entry { details: EntryDetails }
+pub type EntryRow = ((Text, Text), Private<Entry>)
 
 // The minutes that the whole team lost, by spot id and day. The team's figures all come from here
 // and never from the entries, so they have no names to give away.
@@ -56,8 +57,10 @@ pub type CleanupTable = store.Table<Text, Cleanup>
 pub type State {
   // By user id. Show these to others, and not email addresses.
   pub names: store.Table<Text, UserName> = store.Table(),
-  pub spots: SpotTable = store.Table(),                                    // by id
-  pub entries: store.Table<(Text, Text), Private<Entry>> = store.Table(),  // by owner and id
+  pub spots: SpotTable = store.Table(),  // by id
+
+  // By owner and id. It isn't `pub`, since even the keys would say who logs how often.
+  entries: store.Table<(Text, Text), Private<Entry>> = store.Table(),
   pub totals: Totals = store.Table(),
   pub cleanups: CleanupTable = store.Table(),  // by id
   pub zone: Text = "UTC",
@@ -90,6 +93,43 @@ pub fn date_if_known(zone: Str, moment: Moment) -> Date? {
 
 pub fn State.has_cleanup_for(self, spot_id: Str) -> Bool {
   @cleanups.all().values().any(cleanup => cleanup.details.spot_ids.has(spot_id))
+}
+
+// Other modules only find entries through this function and the next. A claim in main.stet limits
+// which of them may.
+pub fn State.stored_entry(self, owner: Str, id: Str) -> Private<Entry>? {
+  @entries.get((owner, id))
+}
+
+pub fn State.entries_of(self, owner: Str) -> List<EntryRow> {
+  claim identical(result, @rows_of(owner))
+
+  rows = @entries.all().under(owner).to_list()
+  spec wanted = @rows_of(owner)
+  prove every i in 1..rows.size { rows[i - 1].0 < rows[i].0 }
+  prove every i in 1..wanted.size { wanted[i - 1].0 < wanted[i].0 }
+  prove every row in rows {
+    row.0.0 == owner and identical(@entries.row(row.0), some(row.1))
+  }
+
+  prove every row in rows {
+    any it in wanted { identical(it, row) }
+  }
+
+  prove every row in wanted {
+    any it in rows { it.0 == row.0 }
+  }
+
+  prove every row in wanted {
+    any it in rows { identical(it, row) }
+  }
+
+  proof same_members_sorted(rows, wanted, (a, b) => a.0 < b.0)
+  rows
+}
+
+pub spec fn State.rows_of(self, owner: Str) -> [EntryRow] {
+  @entries.entries().filter(row => row.0.0 == owner)
 }
 
 // Entries only change through this function and the next, which keep the totals in step.
