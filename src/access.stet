@@ -44,8 +44,13 @@ pub fn spot_to_change(db: State, _lead: Staff, id: Str) -> Spot {
 }
 
 // `stage` is the one that the change starts from.
-pub fn cleanup_to_change(db: State, _lead: Staff, id: Str, stage: Stage) -> Cleanup {
-  saved = db.cleanups.get(id) else fail calls.not_found("That cleanup has been deleted.")
+pub fn cleanup_to_change(
+  all_cleanups: CleanupTable,
+  _lead: Staff,
+  id: Str,
+  stage: Stage,
+) -> Cleanup {
+  saved = all_cleanups.get(id) else fail calls.not_found("That cleanup has been deleted.")
   if saved.stage != stage {
     fail calls.invalid("“{saved.details.name}” is now {saved.stage.name}, so nothing was changed.")
   }

@@ -12,8 +12,8 @@ import ./spots { add_spot }
 
 with scenarios
 
-// The proof covers three queries. This plays a scene twice, with the same loss logged by different
-// people, and fails if any route at all then sends an outsider something different.
+// The proofs stop at the exports' results. This plays a scene twice, with the same loss logged by
+// different people, and fails if any route at all then sends an outsider something different.
 test "nothing tells a lead or another engineer who logged a loss, or what its note says" {
   set_time_limit(10m)
   two_worlds.run(play, worlds => {

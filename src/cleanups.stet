@@ -3,7 +3,7 @@ import calls { Edit, Seen }
 import server/backend { Staff, Tx }
 import ../share/details { CleanupDetails }
 import ./access
-import ./state { State }
+import ./state { CleanupTable, State }
 
 pub type Stage = state.Stage
 
@@ -27,7 +27,7 @@ export mutation update(
   id: Text,
   change: Edit<CleanupDetails>,
 ) -> CleanupDetails {
-  saved = access.cleanup_to_change(db, lead, id, :proposed)
+  saved = access.cleanup_to_change(db.cleanups, lead, id, :proposed)
   details = change.over(saved.details)
   check_spots(db, details)
   db.cleanups.put(id, state.Cleanup { ..saved, details })
@@ -35,13 +35,18 @@ export mutation update(
 }
 
 export mutation delete(lead: Staff, edit db: State, seen: Seen<Cleanup>) {
-  _ = as_seen(db, lead, seen, :proposed)
+  _ = as_seen(db.cleanups, lead, seen, :proposed)
   db.cleanups.remove(seen.value.id)
 }
 
 // Returns the saved cleanup, unless it isn't at `stage` or has changed since the lead saw it.
-pub fn as_seen(db: State, lead: Staff, seen: Seen<Cleanup>, stage: Stage) -> state.Cleanup {
-  saved = access.cleanup_to_change(db, lead, seen.value.id, stage)
+pub fn as_seen(
+  all_cleanups: CleanupTable,
+  lead: Staff,
+  seen: Seen<Cleanup>,
+  stage: Stage,
+) -> state.Cleanup {
+  saved = access.cleanup_to_change(all_cleanups, lead, seen.value.id, stage)
   seen.check_unchanged(shown(seen.value.id, saved))
   saved
 }

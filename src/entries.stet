@@ -20,6 +20,10 @@ export query mine(user: User, db: State, now: Now) -> OwnLog {
 }
 
 export mutation log(edit db: State, edit tx: Tx, details: EntryDetails) -> Entry {
+  claim if succeeds {
+    db.entry(tx.user_id, result.id) == details and result.details == details
+  }
+
   add(edit db, edit tx, details)
 }
 

@@ -14,29 +14,33 @@ export mutation commit(lead: Staff, edit db: State, edit tx: Tx, seen: Seen<Plan
   spec team = access.team(old db, User.of_staff(lead), old tx.now)
   claim succeeds == is_current(seen.value, team)
 
-  // It commits to all of the ticked cleanups and no others, or else changes none.
-  claim every id: Text {
-    was = (old db).cleanups.row(id)
-    if succeeds and any it in seen.value.ticked { it.id == id } {
-      db.cleanups.row(id)?.stage == :committed and db.cleanups.row(id)?.details == was?.details
-    } else {
-      identical(db.cleanups.row(id), was)
-    }
+  // It commits to all of the ticked cleanups and no others, or else changes nothing.
+  claim if succeeds {
+    commits_just(seen.value.ticked, old db.cleanups, db.cleanups)
+  } else {
+    identical(db, old db)
   }
 
-  check_plan(db, lead, tx.now, seen)
-  for at, cleanup in seen.value.ticked {
-    invariant every id: Text {
-      was = (old db).cleanups.row(id)
-      if any it in seen.value.ticked[..at] { it.id == id } {
-        db.cleanups.row(id)?.stage == :committed and db.cleanups.row(id)?.details == was?.details
-      } else {
-        identical(db.cleanups.row(id), was)
-      }
-    }
+  check_plan(access.team(db, User.of_staff(lead), tx.now), lead, seen)
+  mark_committed(edit db.cleanups, seen.value.ticked, tx.now)
+}
 
-    saved = db.cleanups.get(cleanup.id) else panic("check_plan has just found it")
-    db.cleanups.put(cleanup.id, saved.moved_to(:committed, tx.now))
+fn mark_committed(edit all_cleanups: CleanupTable, ticked: [Cleanup], now: Moment) {
+  for at, cleanup in ticked {
+    invariant commits_just(ticked[..at], old all_cleanups, all_cleanups)
+
+    saved = all_cleanups.get(cleanup.id) else panic("check_plan has just found it")
+    all_cleanups.put(cleanup.id, saved.moved_to(:committed, now))
+  }
+}
+
+pub spec fn commits_just(ticked: [Cleanup], before: CleanupTable, after: CleanupTable) -> Bool {
+  every id: Text {
+    if any it in ticked { it.id == id } {
+      after.row(id)?.stage == :committed and after.row(id)?.details == before.row(id)?.details
+    } else {
+      identical(after.row(id), before.row(id))
+    }
   }
 }
 
@@ -54,10 +58,9 @@ spec fn is_still_proposed(shown: Cleanup, all_cleanups: CleanupTable) -> Bool {
       == state.Cleanup { details: shown.details, stage: :proposed, since: shown.since }
 }
 
-fn check_plan(db: State, lead: Staff, now: Moment, seen: Seen<Plan>) {
-  claim succeeds == is_current(seen.value, access.team(db, User.of_staff(lead), now))
+fn check_plan(team: Team, lead: Staff, seen: Seen<Plan>) {
+  claim succeeds == is_current(seen.value, team)
 
-  team = access.team(db, User.of_staff(lead), now)
   (ticked, weeks) = (seen.value.ticked, seen.value.estimate.weeks)
   if ticked.is_empty() { fail calls.invalid("Tick at least one cleanup.") }
 
@@ -68,10 +71,10 @@ fn check_plan(db: State, lead: Staff, now: Moment, seen: Seen<Plan>) {
     }
 
     invariant ticked[..at].all_distinct(it => it.id)
-    invariant every it in ticked[..at] { is_still_proposed(it, db.cleanups) }
+    invariant every it in ticked[..at] { is_still_proposed(it, team.cleanups) }
 
     if not ids.add(cleanup.id) { fail calls.invalid("Tick each cleanup only once.") }
-    _ = cleanups.as_seen(db, lead, Seen.of(cleanup), :proposed)
+    _ = cleanups.as_seen(team.cleanups, lead, Seen.of(cleanup), :proposed)
   }
 
   seen.check_unchanged(
@@ -81,7 +84,7 @@ fn check_plan(db: State, lead: Staff, now: Moment, seen: Seen<Plan>) {
 }
 
 export mutation withdraw(lead: Staff, edit db: State, edit tx: Tx, seen: Seen<Cleanup>) {
-  saved = cleanups.as_seen(db, lead, seen, :committed)
+  saved = cleanups.as_seen(db.cleanups, lead, seen, :committed)
   db.cleanups.put(seen.value.id, saved.moved_to(:proposed, tx.now))
 }
 
@@ -98,7 +101,7 @@ export mutation finish(lead: Staff, edit db: State, edit tx: Tx, seen: Seen<Clea
     }
   }
 
-  (id, saved) = (seen.value.id, cleanups.as_seen(db, lead, seen, :committed))
+  (id, saved) = (seen.value.id, cleanups.as_seen(db.cleanups, lead, seen, :committed))
   db.cleanups.put(id, saved.moved_to(:done, tx.now))
   replace_status(edit db.spots, saved.details.spot_ids, :open, _ => :removed_by(id))
 }
@@ -112,7 +115,7 @@ export mutation undo_finish(lead: Staff, edit db: State, edit tx: Tx, seen: Seen
     was == :removed_by(seen.value.id) or db.spots.row(spot_id)?.status == was
   }
 
-  (id, saved) = (seen.value.id, cleanups.as_seen(db, lead, seen, :done))
+  (id, saved) = (seen.value.id, cleanups.as_seen(db.cleanups, lead, seen, :done))
   db.cleanups.put(id, saved.moved_to(:committed, tx.now))
   replace_status(edit db.spots, saved.details.spot_ids, :removed_by(id), spot_id => {
     status_if_left_open(db.cleanups, spot_id, saved.since)

@@ -132,6 +132,31 @@ pub spec fn State.rows_of(self, owner: Str) -> [EntryRow] {
   @entries.entries().filter(row => row.0.0 == owner)
 }
 
+pub spec fn has_same_entries(db: State, other: State, owner: Str) -> Bool {
+  every id: Text {
+    identical(db.entries.row((owner, id)), other.entries.row((owner, id)))
+  }
+}
+
+pub proof fn same_entries_are_same_rows(db: State, other: State, owner: Str) {
+  claim if has_same_entries(db, other, owner) { identical(db.rows_of(owner), other.rows_of(owner)) }
+
+  if has_same_entries(db, other, owner) {
+    (first, second) = (db.rows_of(owner), other.rows_of(owner))
+    prove every row in first { identical(other.entries.row((owner, row.0.1)), some(row.1)) }
+    prove every row in second { identical(db.entries.row((owner, row.0.1)), some(row.1)) }
+    prove every row in first {
+      any it in second { identical(it, row) }
+    }
+
+    prove every row in second {
+      any it in first { identical(it, row) }
+    }
+
+    same_members_sorted(first, second, (a, b) => a.0 < b.0)
+  }
+}
+
 // Entries only change through this function and the next, which keep the totals in step.
 pub fn State.put_entry(edit self, owner: Str, id: Str, entry: EntryDetails) {
   claim @entry(owner, id) == entry and @entries.differs_only_at(old @entries, (owner, id))
@@ -146,10 +171,14 @@ pub fn State.remove_entry(edit self, owner: Str, id: Str) {
   claim @entry(owner, id) is none and @entries.differs_only_at(old @entries, (owner, id))
   claim if (old self).has_true_totals() { @has_true_totals() }
 
-  entry = look_inside(@entries.get((owner, id)) else return)
-  left = (@totals.get(total_key(entry)) else 0) - entry.minutes
-  if left == 0 { @totals.remove(total_key(entry)) } else { @totals.put(total_key(entry), left) }
+  subtract(edit @totals, @entries.get((owner, id)))
   @entries.remove((owner, id))
+}
+
+fn subtract(edit totals: Totals, stored: Private<Entry>?) {
+  entry = look_inside(stored else return)
+  left = (totals.get(total_key(entry)) else 0) - entry.minutes
+  if left == 0 { totals.remove(total_key(entry)) } else { totals.put(total_key(entry), left) }
 }
 
 // Only a proof can call this.
