@@ -30,4 +30,4 @@ pub data EntryDetails { spot_id: Text, day: Date, minutes: Minutes, note: Note =
 pub data CleanupDetails { name: Title, hours: Hours, spot_ids: SpotIds, description: Note = "" }
 
 // Names that differ only in case or spacing look alike on a screen, so they get the same key.
-pub fn name_key(name: Str) -> Text { unicode.name_key(name.words().list().join(" ")) }
+pub fn name_key(name: Str) -> Text { unicode.name_key(unicode.words(name).join(" ")) }

@@ -15,7 +15,13 @@ test "a spot can't be reported twice, however its name is written" with scenario
   play(() => {
     (ann, bo) = (joined("ann"), joined("bo"))
     _ = add_spot(ann, "Slow build")
-    for name in ["Slow build", "slow BUILD", " Slow  build "] {
+    for name in [
+      "Slow build",
+      "slow BUILD",
+      " Slow  build ",
+      "Slow\u{a0}build",
+      "Slow \u{3000}build",
+    ] {
       expect add_spot(bo, name) fails e and e.message == "“Slow build” is already a trouble spot."
     }
 
