@@ -8,7 +8,9 @@ import ./cleanups { add_cleanup }
 import ./entries { correct, log_loss }
 import ./main { play }
 import ./people { invited }
-import ./spots { add_spot }
+import ./plans { plan_of }
+import ./spots { add_spot, seen_spot }
+import ./stages { seen }
 
 with scenarios
 
@@ -19,7 +21,7 @@ test "nothing tells a lead or another engineer who logged a loss, or what its no
   two_worlds.run(play, worlds => {
     (lead, ann, bo, cy) = (signed_in("admin"), joined("ann"), joined("bo"), joined("cy"))
     build = add_spot(lead, "Build")
-    _ = add_cleanup(lead, "Cache", 5.0, [build])
+    for name in ["Cache", "Shard"] { _ = add_cleanup(lead, name, 5.0, [build]) }
     loss = EntryDetails { spot_id: build, day: days_ago(0), minutes: 30 }
     _ = worlds.secretly_either(
       owner: ann,
@@ -28,7 +30,11 @@ test "nothing tells a lead or another engineer who logged a loss, or what its no
       () => bo.post_call(Server.entries.log(loss)),
     )
 
-    // The test can't make up an edit by itself.
+    // The test can't make up these calls by itself, since each has to quote what's saved.
+    expect lead.send(Server.spots.delete(seen_spot(lead, build))) fails e and e.kind is :invalid
+    lead.send(Server.plans.commit(plan_of(lead, ["Cache"])))
+    lead.send(Server.plans.finish(seen(lead, "Cache")))
+    lead.send(Server.plans.undo_finish(seen(lead, "Cache")))
     for outsider in [lead, cy] { correct(outsider, log_loss(outsider, build, 5), loss) }
   })
 }

@@ -53,3 +53,17 @@ test "a screen that's out of date can't overwrite or delete a cleanup" {
       and e.code == "changed_elsewhere"
   })
 }
+
+test "the server refuses a cleanup that costs nothing or removes nothing, whatever the form does" {
+  play(() => {
+    lead = signed_in("admin")
+    build = add_spot(lead, "Build")
+    valid = Server.cleanups.propose(CleanupDetails { name: "Cache", hours: 0.1, spot_ids: [build] })
+    for hours in ["0", "-1", "10000.1"] {
+      expect lead.post(valid.path, valid.body.replace("0.1", hours)).status() == 400
+    }
+
+    expect lead.post(valid.path, valid.body.replace("\"{build}\"", "")).status() == 400
+    expect lead.post(valid.path, valid.body).status() == 200
+  })
+}

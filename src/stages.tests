@@ -20,7 +20,7 @@ fn committed_team() -> Sample {
   team
 }
 
-fn seen(viewer: TestClient, name: Str) -> Seen<Cleanup> {
+pub fn seen(viewer: TestClient, name: Str) -> Seen<Cleanup> {
   shown = viewer.send(Server.board.show(4))
   found = (shown.committed + shown.done).map(it => it.cleanup).filter(it => it.details.name == name)
   Seen.of(found[0])

@@ -127,6 +127,12 @@ test "only a lead changes a spot" {
   expect broken_rule(user_id, db => db.spots.remove("docs")) == expected
 }
 
+test "the table itself refuses a second spot of the same name" {
+  spots = sample_state().spots
+  expect spots.has_conflict("new", Spot { details: SpotDetails { name: " BUILD" } })
+  expect not spots.has_conflict("new", Spot { details: SpotDetails { name: "Builds" } })
+}
+
 test "a spot that has entries isn't deleted" {
   expect broken_rule("lee", db => db.spots.remove("build")).contains("in use")
 }

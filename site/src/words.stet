@@ -1,6 +1,7 @@
 // How figures are written on the screens.
 import locale
 import time { Date }
+import ../../share/details { Tenths }
 import ../../share/payback { Estimate }
 import ../../share/period { Weeks }
 
@@ -34,6 +35,20 @@ pub fn payback_time(estimate: Estimate) -> Text {
 
 expect [1, 10, 25, 12_340].map(cost => payback_time(Estimate { cost, saved: 10, weeks: 1 }))
   == ["0.1 weeks", "1 week", "2.5 weeks", "1,234 weeks"]
+
+test "the weeks that are written are enough to repay the cost, and a tenth fewer aren't" (
+  cost: u16,
+  saved: u16,
+  weeks: Weeks,
+) {
+  written = payback_time(Estimate { cost, saved, weeks })
+  if saved == 0 {
+    expect written == "No savings"
+  } else {
+    tenths = Tenths.read(written.cut(' ').0.replace(",", ""))?.units else panic("not a number")
+    expect (tenths - 1) * saved < Int(cost) * weeks * 10 <= tenths * saved
+  }
+}
 
 // This is none if there are no savings.
 pub fn payback_date(estimate: Estimate, done_on: Date) -> Text? {
