@@ -74,10 +74,6 @@ fn less_commitments(team: Team, recent: Losses) -> Losses {
   }
 
   committed = at_stage(team, :committed)
-  prove every id: Text {
-    committed.any(it => it.details.spot_ids.has(id)) == is_claimed(team, id)
-  }
-
   var left = copy recent
   left.retain((id, _) => not committed.any(it => it.details.spot_ids.has(id)))
   left

@@ -8,18 +8,6 @@ proof fn sum_over_more_ids(few: [Text], many: [Text], amount: fn(Text) -> Int) {
   claim if every id in few { many.has(id) } { few.sum(amount) == many.sum(amount) }
 
   if every id in few { many.has(id) } {
-    prove every a in few {
-      amount(a) == many.sum(b => if a == b { amount(a) } else { 0 })
-    } by {
-      sum_of_one(many, a, amount(a))
-    }
-
-    prove every b in many {
-      amount(b) == few.sum(a => if a == b { amount(a) } else { 0 })
-    } by {
-      sum_of_one(few, b, amount(b))
-    }
-
     sum_by_rows_or_columns(few, many, (a, b) => if a == b { amount(a) } else { 0 }, amount, amount)
   }
 }
@@ -72,7 +60,5 @@ proof fn one_cleanup_gets_a_spot(team: Team, spot_id: Text, weeks: Weeks) {
       it => if it.id == one { loss } else { 0 },
     )
     sum_of_one(done.map(it => it.id), one, loss)
-  } else {
-    sum_bounds(done, it => saved_at(team, it, spot_id, weeks), 0, 0)
   }
 }

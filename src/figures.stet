@@ -160,7 +160,6 @@ pub proof fn covered_work_never_repays(shown: Board, team: Team, weeks: Weeks, a
   claim shown.proposed[at].estimate.payback() is none
 
   cleanup = shown.proposed[at].cleanup
-  prove cleanup.stage is :proposed
   sum_bounds(team.spot_ids(), id => saved_at(team, cleanup, id, weeks), 0, 0)
 }
 

@@ -26,9 +26,7 @@ export mutation commit(lead: Staff, edit db: State, edit tx: Tx, seen: Seen<Plan
 }
 
 fn mark_committed(edit all_cleanups: CleanupTable, ticked: [Cleanup], now: Moment) {
-  for at, cleanup in ticked {
-    invariant commits_just(ticked[..at], old all_cleanups, all_cleanups)
-
+  for cleanup in ticked {
     saved = all_cleanups.get(cleanup.id) else panic("check_plan has just found it")
     all_cleanups.put(cleanup.id, saved.moved_to(:committed, now))
   }

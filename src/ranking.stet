@@ -62,8 +62,11 @@ proof fn weeks_and_days_agree(a: Estimate, b: Estimate) {
   if a.payback() is some(first)
       and b.payback() is some(second)
       and first.tenths_of_weeks < second.tenths_of_weeks {
+    // The first's last day begins before its last tenth of a week ends.
     prove (first.days - 1) * 10 * a.saved < first.tenths_of_weeks * 7 * a.saved
     prove (first.days - 1) * 10 < first.tenths_of_weeks * 7
+
+    // The second's last tenth begins before its last day ends.
     prove (second.tenths_of_weeks - 1) * 7 * b.saved < second.days * 10 * b.saved
     prove (second.tenths_of_weeks - 1) * 7 < second.days * 10
   }

@@ -112,16 +112,8 @@ pub fn State.entries_of(self, owner: Str) -> List<EntryRow> {
     row.0.0 == owner and identical(@entries.row(row.0), some(row.1))
   }
 
-  prove every row in rows {
-    any it in wanted { identical(it, row) }
-  }
-
   prove every row in wanted {
     any it in rows { it.0 == row.0 }
-  }
-
-  prove every row in wanted {
-    any it in rows { identical(it, row) }
   }
 
   proof same_members_sorted(rows, wanted, (a, b) => a.0 < b.0)
@@ -143,8 +135,6 @@ pub proof fn same_entries_are_same_rows(db: State, other: State, owner: Str) {
 
   if has_same_entries(db, other, owner) {
     (first, second) = (db.rows_of(owner), other.rows_of(owner))
-    prove every row in first { identical(other.entries.row((owner, row.0.1)), some(row.1)) }
-    prove every row in second { identical(db.entries.row((owner, row.0.1)), some(row.1)) }
     prove every row in first {
       any it in second { identical(it, row) }
     }
