@@ -1,0 +1,90 @@
+// All the ways to read and change the table of entries.
+part of state
+
+// Other modules only find entries through this function and the next. A claim in main.stet limits
+// which of them may.
+pub fn State.stored_entry(self, owner: Str, id: Str) -> Private<Entry>? {
+  @entries.get((owner, id))
+}
+
+pub fn State.entries_of(self, owner: Str) -> List<EntryRow> {
+  claim identical(result, @rows_of(owner))
+
+  rows = @entries.all().under(owner).to_list()
+  spec wanted = @rows_of(owner)
+  prove every i in 1..rows.size { rows[i - 1].0 < rows[i].0 }
+  prove every i in 1..wanted.size { wanted[i - 1].0 < wanted[i].0 }
+  prove every row in rows {
+    row.0.0 == owner and identical(@entries.row(row.0), some(row.1))
+  }
+
+  prove every row in wanted {
+    any it in rows { it.0 == row.0 }
+  }
+
+  proof same_members_sorted(rows, wanted, (a, b) => a.0 < b.0)
+  rows
+}
+
+pub spec fn State.rows_of(self, owner: Str) -> [EntryRow] {
+  @entries.entries().filter(row => row.0.0 == owner)
+}
+
+pub spec fn has_same_entries(db: State, other: State, owner: Str) -> Bool {
+  every id: Text {
+    identical(db.entries.row((owner, id)), other.entries.row((owner, id)))
+  }
+}
+
+pub proof fn same_entries_are_same_rows(db: State, other: State, owner: Str) {
+  claim if has_same_entries(db, other, owner) { identical(db.rows_of(owner), other.rows_of(owner)) }
+
+  if has_same_entries(db, other, owner) {
+    (first, second) = (db.rows_of(owner), other.rows_of(owner))
+    prove every row in first {
+      any it in second { identical(it, row) }
+    }
+
+    prove every row in second {
+      any it in first { identical(it, row) }
+    }
+
+    same_members_sorted(first, second, (a, b) => a.0 < b.0)
+  }
+}
+
+// Entries only change through this function and the next, which keep the totals in step.
+pub fn State.put_entry(edit self, owner: Str, id: Str, entry: EntryDetails) {
+  claim @entry(owner, id) == entry and @entries.differs_only_at(old @entries, (owner, id))
+  claim if (old self).has_true_totals() { @has_true_totals() }
+
+  @remove_entry(owner, id)
+  @entries.insert((owner, id), Private(owner, Entry { details: entry }))
+  @totals.put(total_key(entry), (@totals.get(total_key(entry)) else 0) + entry.minutes)
+}
+
+pub fn State.remove_entry(edit self, owner: Str, id: Str) {
+  claim @entry(owner, id) is none and @entries.differs_only_at(old @entries, (owner, id))
+  claim if (old self).has_true_totals() { @has_true_totals() }
+
+  subtract(edit @totals, @entries.get((owner, id)))
+  @entries.remove((owner, id))
+}
+
+fn subtract(edit totals: Totals, stored: Private<Entry>?) {
+  entry = look_inside(stored else return)
+  left = (totals.get(total_key(entry)) else 0) - entry.minutes
+  if left == 0 { totals.remove(total_key(entry)) } else { totals.put(total_key(entry), left) }
+}
+
+// Only a proof can call this.
+pub spec fn State.entry(self, owner: Str, id: Str) -> EntryDetails? {
+  look_inside(try @entries.row((owner, id)))
+}
+
+fn total_key(entry: EntryDetails) -> (Text, Date) { (entry.spot_id, entry.day) }
+
+// This reads anyone's entry, so a claim in main.stet limits which functions may reach it.
+fn look_inside(stored: Private<Entry>) -> EntryDetails {
+  stored.read(private_rows.read_as(stored.owner))?.details else never
+}
