@@ -28,6 +28,7 @@ The brief is silent on these. Each has the answer that the app gives today.
 - A trouble spot isn't deleted while an entry or a cleanup refers to it.
 - A cleanup costs something, and removes at least one trouble spot.
 - A cleanup goes from proposed to committed to done, or back, one step at a time. It can only be edited or deleted while it's proposed.
+- A trouble spot is only ever removed by one cleanup, which is done and lists it.
 
 ### The figures
 - When two chosen cleanups remove the same trouble spot, its savings count only once.
@@ -39,7 +40,8 @@ The brief is silent on these. Each has the answer that the app gives today.
 - Days follow the team's time zone, which is UTC until a lead sets it.
 - A week's savings are the period's losses divided by all of its weeks, even if the log is younger than that. The cleanups screen says so when it is.
 - Weeks to repay are rounded up to a tenth. A payback date is rounded up to a day, and supposes that the work is done today. One that's over ten years away is shown as just that.
-- Of two cleanups that repay equally soon, the one that saves more ranks first.
+- Cleanups rank by weeks to repay, and within a tenth of a week by days. Of two that tie on both, the one that saves more ranks first.
+- Done cleanups rank in that way too. Each one's payback date runs from the day it was done, so their dates needn't be in order.
 - A cost is from 0.1 to 10,000 hours, in tenths.
 - If the savings change while a lead is confirming a plan, it's refused, and they look again.
 - Finishing a cleanup closes its open trouble spots. Undoing that opens them again, unless a cleanup that was finished later removes them too.

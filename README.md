@@ -16,30 +16,50 @@ Open http://127.0.0.1:8081 and sign in as that admin. Under Team, set the time z
     stet accept    # after changing a saved type
 
 ## What's proved and what's tested
+The proofs are about calls that return. They trust Stet's store and sign-in, and take "today" as given. Finding it in the team's zone is only tested.
+
 **Proved for every mutation** (src/rules.stet), and checked again on every save:
 - Only its owner adds, changes or deletes an entry.
 - Only a lead or an admin changes a trouble spot, a cleanup or the time zone.
-- Time is only logged to an open spot, and for no day after today. Finding today in the team's zone is only tested.
+- Time is only logged to an open spot, and for no day after today.
 - A cleanup's spots exist, and a spot that has a total or a cleanup isn't deleted. Finding a spot's cleanups is only tested.
 - A cleanup moves one stage at a time, and only a proposal is edited or deleted.
+- The totals stay equal to the sum of the entries.
+- A spot is only ever removed by a cleanup that's done and lists it.
 
-**Proved of the figures** (share/payback.stet and src/ranking.stet):
+The last two are also proved of a new server. Rows that another release saved are checked when this one starts.
+
+**Proved of the board that the server sends** (src/figures.stet, src/periods.stet and src/ranking.stet):
+- A spot's losses are the minutes in everyone's entries for it, on the period's days and no others.
+- Each cleanup is listed once, under its stage, with its cost.
+- A proposal saves the losses at its spots, but nothing from one that's closed or that a committed cleanup removes.
+- A committed cleanup saves the losses at its open spots. A done one saves what the spots that it removed had cost, in the period up to the day it was done.
+- The committed total and the done total each count every cleanup's cost, and a spot's savings once.
+- The ranking goes by weeks to repay, then days, then the larger savings, with those that save nothing last. Among proposals, and among commitments, a later payback date is never above a sooner one.
+
+**Proved of the sums that the page shares** (share/payback.stet):
 - Cleanups together cost the sum of their hours, and save each of their spots' losses exactly once, so never more than was lost.
 - There's a payback just when there are savings, and no payback date without them. A payback is the first day, and the first tenth of a week, by which the savings cover the cost.
-- The ranking has each cleanup once, in order of weeks to repay, with those that save nothing last.
+
+**Proved of single mutations** (src/plans.stet and src/entries.stet):
+- A plan is accepted exactly when it ticks some cleanups, once each, all of them are still the proposals that it quotes, and its figures are today's. It then commits to those and no others, and otherwise changes nothing. That the page sends the figures that it showed is only tested.
+- A plan and the commitments before it never promise more time than the open spots have cost.
+- Finishing a cleanup closes its open spots and no others. Undoing that only affects spots that it removed. Whether each of those reopens or passes to a later cleanup is only tested.
+- An entry for an open spot and a day that has come is saved as it was sent, unless it overfills the day.
 
 **Proved of privacy** (src/anonymity.stet, src/access.stet and src/main.stet):
-- The queries behind the Spots and Cleanups screens give the same answers whatever the entries and people's names are, so long as the totals are the same.
-- A query can only open an entry through one function, which shows it to its owner and nobody else.
+- So long as the totals are the same, other people's entries and names make no difference to the reply or the refusal of any query or mutation about entries, spots, cleanups, plans or the calendar, or to what it saves for the team to see. Nor do they to `account.me`, or to whether your day is over 24 hours. The proof lists these calls, so a new one has to be added to it.
+- Every route, including those for accounts and people, can only look up the entries of the user who called it, and only that user can open them. The compiler checks the first of those. It trusts the few functions in src/entry_table.stet, and the rules.
+- This leaves out timing, and what someone can guess by watching a total move.
 
-**Checked on every save, but not proved:** the totals are the sum of the entries, nobody logs over 24 hours for a day, and no two spots have the same name.
+**Checked on every save, but not proved:** nobody logs over 24 hours for a day, and no two spots have the same name. A cleanup's cost and its having a spot are checked as each request is read.
 
-**Only tested:** which losses go into the figures (the period, closed spots and earlier commitments), that a commitment is to the figures that the lead saw, that finishing a cleanup closes its spots, that no other route hints at who logged what, that allowed changes do get saved, accounts, and all that the page shows.
+**Only tested:** that other allowed changes get saved, the Spots screen's choice of weeks, the labels on a cleanup's spots, the notice of a young log, what a visitor is refused, accounts and roles, and all that the page shows. src/model.tests compares the real server with a plain model on generated steps, and src/anonymity.tests looks for a leak in what every route really sends.
 
 Entries are hidden from the app's users, and not from whoever runs the server. Its files and its log say who made each change.
 
 ## Finding your way
-- src/ is the server. Start at state.stet for the data, rules.stet for its rules and access.stet for who sees what.
+- src/ is the server. Start at state.stet for the data, rules.stet for its rules, access.stet for who sees what and figures.stet for what the figures mean.
 - share/ has what both sides use, including the payback sums.
 - site/src/ is the page, with a file for each screen. The .tests files in src/ drive it against the real server.
 
