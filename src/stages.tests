@@ -46,6 +46,21 @@ test "the committed total counts a shared spot once, and a lead can withdraw a c
   })
 }
 
+test "a cleanup that's already covered gets no savings by being committed to" {
+  play(() => {
+    lead = sample_team().lead
+    for name in ["Overhaul", "Cache"] { lead.send(Server.plans.commit(plan_of(lead, [name]))) }
+    tab = lead.open_tab("/cleanups?stage=committed")
+    expect names(tab) == ["1. Overhaul", "2. Cache"] and savings(tab) == ["3h", "0m"]
+    expect paybacks(tab) == ["4 weeks", "Mar 29, 2027", "No savings"]
+    expect tab.is_visible("Build (already covered)") and totals(tab) == ["17h", "3h", "5.7 weeks"]
+
+    tab.click("Manage Overhaul")
+    tab.click("Move back to proposed")
+    expect savings(tab) == ["2h"]
+  })
+}
+
 test "finishing cleanups closes their spots, and only the first gets a shared spot's savings" {
   play(() => {
     team = committed_team()
