@@ -11,7 +11,7 @@ import ./entries { Entry }
 import ./main { play }
 import ./plans { Plan }
 import ./spots { add_spot, seen_spot }
-import ./board
+import ./board { Listed }
 
 with scenarios
 
@@ -167,11 +167,13 @@ fn Scene.entry(self, id: Str, owner: Person, loss: Loss) -> ModelEntry {
   }
 }
 
-fn Scene.cleanup(self, which: Int) -> Cleanup {
+fn Scene.listed(self, which: Int) -> Listed {
   shown = @lead.send(Server.board.show(weeks))
-  everything = (shown.proposed + shown.committed + shown.done).map(it => it.cleanup)
-  everything.first_where(it => it.details.name == "{which}") else panic("not listed")
+  everything = shown.proposed + shown.committed + shown.done
+  everything.first_where(it => it.cleanup.details.name == "{which}") else panic("not listed")
 }
+
+fn Scene.cleanup(self, which: Int) -> Cleanup { @listed(which).cleanup }
 
 fn Scene.commit(edit self, chosen: [Int]) {
   plan = Plan {
@@ -182,7 +184,11 @@ fn Scene.commit(edit self, chosen: [Int]) {
   call = Server.plans.commit(Seen.of(plan))
   if Set.of(chosen).size == chosen.size
       and chosen.all(it => @model.cleanups[it].stage is :proposed) {
+    // Committing changes the figures of neither these cleanups nor the earlier commitments.
+    promised = @model.at_stage(:committed) + chosen
+    quoted = promised.map(it => @listed(it).estimate)
     @lead.send(call)
+    expect promised.map(it => @listed(it).estimate) == quoted
     for it in chosen { @model.cleanups[it].stage = :committed }
   } else {
     expect @lead.send(call) fails e and e.kind is :invalid
