@@ -4,7 +4,7 @@
 The brief is silent on these. Each has the answer that the app gives today.
 
 - **How recent is "recent"?** The last 4 weeks, today included. Whoever is looking can choose 2, 8 or 12 instead.
-- **Does "counts only once" reach cleanups that were committed to earlier?** Yes. A proposal gets no savings from a spot that a committed cleanup will already remove.
+- **Does "counts only once" reach cleanups that were committed to earlier?** Yes. A proposal gets no savings from a spot that a committed cleanup will already remove, and nor does a later commitment.
 - **May engineers see the totals and the ranking?** Yes, as the lead does, without names.
 - **Should a total be held back when few people are behind it?** It isn't. So in a very small team, or by watching a total move, someone may guess who logged it.
 - **Who may join?** Only people who are invited, since a stranger could otherwise read about the team's code and skew its figures. One server is one team.
@@ -45,6 +45,7 @@ The brief is silent on these. Each has the answer that the app gives today.
 - A cost is from 0.1 to 10,000 hours, in tenths.
 - If the savings change while a lead is confirming a plan, it's refused, and they look again.
 - Finishing a cleanup closes its open trouble spots. Undoing that opens them again, unless a cleanup that was finished later removes them too.
+- A cleanup that's marked as not done counts as the latest commitment.
 - A lead can also close or reopen a spot by hand. A closed spot keeps its history, and its entries can still be corrected, but it gives an unfinished cleanup no savings.
 - A finished cleanup's savings are what the spots that it closed had cost in the period up to the day it was finished. A spot that's reopened no longer counts.
 - Undo is offered for ten seconds, and only for the latest entry. Any entry can be corrected or deleted later.

@@ -33,7 +33,8 @@ The last two are also proved of a new server. Rows that another release saved ar
 - A spot's losses are the minutes in everyone's entries for it, on the period's days and no others.
 - Each cleanup is listed once, under its stage, with its cost.
 - A proposal saves the losses at its spots, but nothing from one that's closed or that a committed cleanup removes.
-- A committed cleanup saves the losses at its open spots. A done one saves what the spots that it removed had cost, in the period up to the day it was done.
+- A committed cleanup saves the losses at its open spots, but nothing from one that an earlier commitment removes. Two that were in one plan each show a spot that they share.
+- A done cleanup saves what the spots that it removed had cost, in the period up to the day it was done.
 - The committed total and the done total each count every cleanup's cost, and a spot's savings once.
 - The ranking goes by weeks to repay, then days, then the larger savings, with those that save nothing last. Among proposals, and among commitments, a later payback date is never above a sooner one.
 

@@ -50,9 +50,9 @@ fn board_for(team: Team, weeks: Weeks) -> Board {
     today: team.today,
     weeks,
     first_logged: losses.first_logged(team),
-    proposed: ranked_rows(team, :proposed, unclaimed, weeks),
+    proposed: proposed_rows(team, unclaimed, weeks),
     unclaimed,
-    committed: ranked_rows(team, :committed, recent, weeks),
+    committed: committed_rows(team, recent, weeks),
     committed_total: committed_total(team, recent, weeks),
     done,
     done_total: done_total(team, done, weeks),
@@ -101,15 +101,37 @@ fn together(team: Team, chosen: [Cleanup], savable: Losses, weeks: Weeks) -> Est
   payback.estimate(details, savable, weeks)
 }
 
-fn ranked_rows(team: Team, stage: Stage, savable: Losses, weeks: Weeks) -> List<Listed> {
-  claim if (stage is :proposed and is_unclaimed(savable, team, weeks))
-      or (stage is :committed and is_recent(savable, team, weeks)) {
-    lists_truly(result, team, stage, weeks)
+fn proposed_rows(team: Team, unclaimed: Losses, weeks: Weeks) -> List<Listed> {
+  claim if is_unclaimed(unclaimed, team, weeks) { lists_truly(result, team, :proposed, weeks) }
+
+  rows = at_stage(team, :proposed).map(it => listed(team, it, unclaimed, weeks))
+  prove identical(rows.map(row => row.cleanup), all_at(team, :proposed))
+  ranking.rank(rows)
+}
+
+fn committed_rows(team: Team, recent: Losses, weeks: Weeks) -> List<Listed> {
+  claim if is_recent(recent, team, weeks) { lists_truly(result, team, :committed, weeks) }
+
+  committed = at_stage(team, :committed)
+  rows = committed.map(it => listed(team, it, left_for(it, committed, recent), weeks))
+  prove identical(rows.map(row => row.cleanup), all_at(team, :committed))
+  ranking.rank(rows)
+}
+
+// What's left for a commitment to save: the losses at its spots that no earlier one removes.
+fn left_for(cleanup: Cleanup, committed: [Cleanup], recent: Losses) -> Losses {
+  claim every id: Text {
+    is_left = cleanup.details.spot_ids.has(id) and not is_claimed_before(cleanup, committed, id)
+    result.get(id) == if is_left { recent.get(id) } else { none }
   }
 
-  rows = at_stage(team, stage).map(it => listed(team, it, savable, weeks))
-  prove identical(rows.map(row => row.cleanup), all_at(team, stage))
-  ranking.rank(rows)
+  var left = Losses()
+  for id in cleanup.details.spot_ids {
+    is_taken = committed.any(it => it.since < cleanup.since and it.details.spot_ids.has(id))
+    if not is_taken and recent.get(id) is some(minutes) { left[id] = minutes }
+  }
+
+  left
 }
 
 fn done_rows(team: Team, weeks: Weeks) -> List<Listed> {

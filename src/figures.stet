@@ -6,6 +6,13 @@ part of board
 
 spec fn is_claimed(team: Team, spot_id: Text) -> Bool { removes(all_at(team, :committed), spot_id) }
 
+// The cleanups of one plan were committed to at the same moment, so none is before another.
+spec fn is_claimed_before(cleanup: Cleanup, committed: [Cleanup], spot_id: Text) -> Bool {
+  any other in committed {
+    other.since < cleanup.since and other.details.spot_ids.has(spot_id)
+  }
+}
+
 spec fn removes(chosen: [Cleanup], spot_id: Text) -> Bool {
   any cleanup in chosen { cleanup.details.spot_ids.has(spot_id) }
 }
@@ -36,6 +43,7 @@ spec fn ended_loss(team: Team, spot_id: Text, weeks: Weeks) -> Int {
 spec fn savable_at(team: Team, cleanup: Cleanup, spot_id: Text, weeks: Weeks) -> Int {
   match cleanup.stage {
     :proposed => unclaimed_loss(team, spot_id, weeks)
+    :committed if is_claimed_before(cleanup, all_at(team, :committed), spot_id) => 0
     :committed => recent_loss(team, spot_id, weeks)
     :done => if remover(team, spot_id) == cleanup.id { ended_loss(team, spot_id, weeks) } else { 0 }
   }
@@ -161,6 +169,19 @@ pub proof fn covered_work_never_repays(shown: Board, team: Team, weeks: Weeks, a
 
   cleanup = shown.proposed[at].cleanup
   sum_bounds(team.spot_ids(), id => saved_at(team, cleanup, id, weeks), 0, 0)
+}
+
+// Two commitments only both show a spot's savings if they were made together, as one plan.
+pub proof fn only_one_plan_gets_a_spot(
+  team: Team,
+  a: Cleanup,
+  b: Cleanup,
+  spot_id: Text,
+  weeks: Weeks,
+) {
+  require all_at(team, :committed).has(a), all_at(team, :committed).has(b), a.since != b.since
+
+  claim saved_at(team, a, spot_id, weeks) == 0 or saved_at(team, b, spot_id, weeks) == 0
 }
 
 // A plan never promises time that's already promised: with the commitments before it, it saves no

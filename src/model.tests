@@ -57,18 +57,18 @@ type Steps = List<Step> where it.size <= 24
 data ModelEntry { id: Text, owner: Person, spot: Int, day: Int, minutes: Minutes }
 type ModelStatus = open | closed | removed_by(Int)
 
-// `done_turn` counts the finishes up to this one's.
+// `turn` counts the changes of stage up to this one's latest.
 data ModelCleanup {
   hours: Hours,
   spots: List<Int>,
   stage: Stage = :proposed,
   done_day: Int = 0,
-  done_turn: Int = 0,
+  turn: Int = 0,
 }
 
 data Model {
   today: Int = 0,
-  finishes: Int = 0,
+  turns: Int = 0,
   entries: List<ModelEntry> = [],
   spots: List<ModelStatus> = [:open, :open, :open],
   cleanups: List<ModelCleanup> = [
@@ -86,10 +86,12 @@ fn Model.lost(self, spot: Int, last_day: Int, days: Int = 14) -> Int {
 fn Model.estimate(self, chosen: [Int], stage: Stage) -> Estimate {
   var saved = 0
   for spot in Set.of(chosen.flat_map(it => @cleanups[it].spots)) {
-    is_covered = @cleanups.any(it => it.stage is :committed and it.spots.has(spot))
+    claimants = @at_stage(:committed).filter(it => @cleanups[it].spots.has(spot))
+    first_turn = claimants.map(it => @cleanups[it].turn).min()
+    is_first = claimants.any(it => chosen.has(it) and @cleanups[it].turn == first_turn)
     saved += match (stage, @spots[spot]) {
-      (:proposed, :open) if not is_covered => @lost(spot, @today)
-      (:committed, :open) => @lost(spot, @today)
+      (:proposed, :open) if claimants.is_empty() => @lost(spot, @today)
+      (:committed, :open) if is_first => @lost(spot, @today)
       (:done, :removed_by(it)) if chosen.has(it) => @lost(spot, @cleanups[it].done_day)
       else => 0
     }
@@ -107,13 +109,20 @@ fn Model.allows(self, entry: ModelEntry, was: ModelEntry?) -> Bool {
     and others.sum(it => it.minutes) + entry.minutes <= 24 * 60
 }
 
+fn Model.commit(edit self, chosen: [Int]) {
+  @turns += 1
+  for it in chosen {
+    @cleanups[it] = ModelCleanup { ..@cleanups[it], stage: :committed, turn: @turns }
+  }
+}
+
 fn Model.finish(edit self, which: Int) {
-  @finishes += 1
+  @turns += 1
   @cleanups[which] = ModelCleanup {
     ..@cleanups[which],
     stage: :done,
     done_day: @today,
-    done_turn: @finishes,
+    turn: @turns,
   }
 
   for spot in @cleanups[which].spots {
@@ -122,11 +131,11 @@ fn Model.finish(edit self, which: Int) {
 }
 
 fn Model.undo_finish(edit self, which: Int) {
-  @cleanups[which].stage = :committed
-  later = @at_stage(:done).filter(it => @cleanups[it].done_turn > @cleanups[which].done_turn)
+  later = @at_stage(:done).filter(it => @cleanups[it].turn > @cleanups[which].turn)
+  @commit([which])
   for spot in 0..3 {
     if @spots[spot] != :removed_by(which) { continue }
-    heir = later.filter(it => @cleanups[it].spots.has(spot)).min_by(it => @cleanups[it].done_turn)
+    heir = later.filter(it => @cleanups[it].spots.has(spot)).min_by(it => @cleanups[it].turn)
     @spots[spot] = if heir is some(it) { :removed_by(it) } else { :open }
   }
 }
@@ -189,7 +198,7 @@ fn Scene.commit(edit self, chosen: [Int]) {
     quoted = promised.map(it => @listed(it).estimate)
     @lead.send(call)
     expect promised.map(it => @listed(it).estimate) == quoted
-    for it in chosen { @model.cleanups[it].stage = :committed }
+    @model.commit(chosen)
   } else {
     expect @lead.send(call) fails e and e.kind is :invalid
   }
