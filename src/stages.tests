@@ -10,6 +10,7 @@ import ./entries { log_loss }
 import ./main { play }
 import ./plans { plan_of }
 import ./spots { seen_spot }
+import ./calendar
 
 with scenarios, test_tabs
 
@@ -90,6 +91,16 @@ test "a finished cleanup keeps its figures as time passes, and through a restart
     expect tab.is_visible("Done Mar 1, 2027") and paybacks(tab) == ["2.5 weeks", "Mar 19, 2027"]
     tab.click("Committed (1)")
     expect paybacks(tab) == ["No savings"] and tab.is_visible("Build (closed)")
+  })
+}
+
+test "a finished cleanup keeps its day and its savings when the team's zone changes" {
+  play(() => {
+    lead = committed_team().lead
+    lead.send(Server.plans.finish(seen(lead, "Cache")))
+    lead.send(Server.calendar.set_zone(Seen.of("UTC"), "Pacific/Honolulu"))
+    tab = lead.open_tab("/cleanups?stage=done")
+    expect savings(tab) == ["2h"] and tab.is_visible("Done Mar 1, 2027")
   })
 }
 
