@@ -47,6 +47,7 @@ type Step =
   | commit_both(OneOfThree, OneOfThree)
   | move_on(OneOfThree)
   | move_back(OneOfThree)
+  | change_zone
   | restart_tomorrow
 
 type Steps = List<Step> where it.size <= 24
@@ -68,6 +69,7 @@ data ModelCleanup {
 
 data Model {
   today: Int = 0,
+  zone: Text = "UTC",
   turns: Int = 0,
   entries: List<ModelEntry> = [],
   spots: List<ModelStatus> = [:open, :open, :open],
@@ -105,7 +107,7 @@ fn Model.allows(self, entry: ModelEntry, was: ModelEntry?) -> Bool {
     @entries.filter(it => it.id != entry.id and it.owner == entry.owner and it.day == entry.day)
   (was is none or was?.owner == entry.owner)
     and (@spots[entry.spot] is :open or was?.spot == entry.spot)
-    and entry.day <= @today
+    and (entry.day <= @today or was?.day == entry.day)
     and others.sum(it => it.minutes) + entry.minutes <= 24 * 60
 }
 
@@ -259,6 +261,13 @@ fn Scene.take_step(edit self, step: Step) {
         @model.undo_finish(which)
       }
     }
+    :change_zone => {
+      // It's always just after 09:00 UTC, when Honolulu is a day behind.
+      (zone, shift) = if @model.zone == "UTC" { ("Pacific/Honolulu", -1) } else { ("UTC", 1) }
+      @lead.send(Server.calendar.set_zone(Seen.of(@model.zone), zone))
+      @model.zone = zone
+      @model.today += shift
+    }
     :restart_tomorrow => {
       kill()
       wait(24h)
@@ -327,6 +336,6 @@ test "the server agrees with the model, in whichever order cleanups are finished
   order: [OneOfThree] = each([0, 1, 2], [0, 2, 1], [1, 0, 2], [1, 2, 0], [2, 0, 1], [2, 1, 0])
   var steps: List<Step> = [:commit_both(0, 1), :move_on(2)]
   for which in order { steps.extend([:move_on(which), :restart_tomorrow]) }
-  steps.extend([:move_back(0), :move_back(1), :move_back(2)])
+  steps.extend([:change_zone, :move_back(0), :move_back(1), :move_back(2)])
   check_steps(steps)
 }
