@@ -37,7 +37,7 @@ The brief is silent on these. Each has the answer that the app gives today.
 - A lead commits to the figures that they saw, for all of the ticked cleanups or for none.
 
 ## Other rules that a user would notice
-- Days follow the team's time zone, which is UTC until a lead sets it.
+- Days follow the team's time zone, which is UTC until a lead sets it. Changing it moves neither an entry's day nor the day that a cleanup was done, unless an early release finished that cleanup and saved no day.
 - A week's savings are the period's losses divided by all of its weeks, even if the log is younger than that. The cleanups screen says so when it is.
 - Weeks to repay are rounded up to a tenth. A payback date is rounded up to a day, and supposes that the work is done today. One that's over ten years away is shown as just that.
 - Cleanups rank by weeks to repay, and within a tenth of a week by days. Of two that tie on both, the one that saves more ranks first.

@@ -45,7 +45,7 @@ The last two are also proved of a new server. Rows that another release saved ar
 **Proved of single mutations** (src/plans.stet and src/entries.stet):
 - A plan is accepted exactly when it ticks some cleanups, once each, all of them are still the proposals that it quotes, and its figures are today's. It then commits to those and no others, and otherwise changes nothing. That the page sends the figures that it showed is only tested.
 - A plan and the commitments before it never promise more time than the open spots have cost.
-- Finishing a cleanup closes its open spots and no others. Undoing that only affects spots that it removed. Whether each of those reopens or passes to a later cleanup is only tested.
+- Finishing a cleanup saves today as its day, which stays fixed while it's done, and closes its open spots and no others. Undoing that only affects spots that it removed. Whether each of those reopens or passes to a later cleanup is only tested.
 - An entry for an open spot and a day that has come is saved as it was sent, unless it overfills the day.
 
 **Proved of privacy** (src/anonymity.stet, src/access.stet and src/main.stet):

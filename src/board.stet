@@ -163,7 +163,10 @@ fn ended_losses(team: Team, cleanup: Cleanup, weeks: Weeks) -> Losses {
 }
 
 fn done_on(team: Team, cleanup: Cleanup) -> Date {
-  if cleanup.stage is :done { state.date_in(team.zone, cleanup.since) } else { team.today }
+  if cleanup.stage is not :done { return team.today }
+
+  // The first releases didn't save the day.
+  team.cleanups.get(cleanup.id)?.done_on else state.date_in(team.zone, cleanup.since)
 }
 
 fn at_stage(team: Team, stage: Stage) -> List<Cleanup> {

@@ -30,13 +30,18 @@ spec fn remover(team: Team, spot_id: Text) -> Text? {
   if team.spots.row(spot_id)?.status is some(:removed_by(id)) { id } else { none }
 }
 
+spec fn day_done(team: Team, cleanup_id: Text, since: Moment) -> Date? {
+  saved = team.cleanups.row(cleanup_id)?.done_on
+  if saved is none { state.date_if_known(team.zone, since) } else { saved }
+}
+
 // What a spot had cost in the weeks up to the day that a cleanup removed it. A rule about the
 // saved rows says that such a cleanup exists, is done and lists the spot.
 spec fn ended_loss(team: Team, spot_id: Text, weeks: Weeks) -> Int {
   cleanup_id = remover(team, spot_id) else return 0
   cleanup = team.cleanups.row(cleanup_id) else return 0
   if cleanup.stage is not :done or not cleanup.details.spot_ids.has(spot_id) { return 0 }
-  day = state.date_if_known(team.zone, cleanup.since) else return 0
+  day = day_done(team, cleanup_id, cleanup.since) else return 0
   state.lost(team.totals, spot_id, day.day_number(), days: 7 * weeks)
 }
 
@@ -67,7 +72,7 @@ spec fn all_at(team: Team, stage: Stage) -> [Cleanup] {
   claim every it in result {
     it.stage == stage
       and team.cleanups.row(it.id) is some(saved)
-      and identical(saved, state.Cleanup { details: it.details, stage, since: it.since })
+      and identical(saved, state.Cleanup { ..saved, details: it.details, stage, since: it.since })
   }
 
   claim every id: Text {
@@ -93,7 +98,7 @@ spec fn is_true_row(row: Listed, team: Team, weeks: Weeks) -> Bool {
     and row.estimate.saved == saved_by(team, row.cleanup, weeks)
     and some(row.done_on)
       == if row.cleanup.stage is :done {
-        state.date_if_known(team.zone, row.cleanup.since)
+        day_done(team, row.cleanup.id, row.cleanup.since)
       } else {
         some(team.today)
       }

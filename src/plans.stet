@@ -52,8 +52,10 @@ pub spec fn is_current(plan: Plan, team: Team) -> Bool {
 
 spec fn is_still_proposed(shown: Cleanup, all_cleanups: CleanupTable) -> Bool {
   shown.stage is :proposed
-    and all_cleanups.row(shown.id)
-      == state.Cleanup { details: shown.details, stage: :proposed, since: shown.since }
+    and all_cleanups.row(shown.id) is some(saved)
+    and saved.stage is :proposed
+    and saved.details == shown.details
+    and saved.since == shown.since
 }
 
 fn check_plan(team: Team, lead: Staff, seen: Seen<Plan>) {
@@ -89,6 +91,13 @@ export mutation withdraw(lead: Staff, edit db: State, edit tx: Tx, seen: Seen<Cl
 export mutation finish(lead: Staff, edit db: State, edit tx: Tx, seen: Seen<Cleanup>) {
   claim if (old db).has_true_removers() { db.has_true_removers() }
 
+  // A rule then keeps its row from changing for as long as it's done.
+  claim if succeeds {
+    db.cleanups.row(seen.value.id) is some(finished)
+      and finished.stage is :done
+      and finished.done_on == state.date_in(old db.zone, old tx.now)
+  }
+
   // It closes each of the cleanup's spots that was open, and no other.
   claim if succeeds {
     every spot_id: Text {
@@ -100,7 +109,7 @@ export mutation finish(lead: Staff, edit db: State, edit tx: Tx, seen: Seen<Clea
   }
 
   (id, saved) = (seen.value.id, cleanups.as_seen(db.cleanups, lead, seen, :committed))
-  db.cleanups.put(id, saved.moved_to(:done, tx.now))
+  db.cleanups.put(id, saved.moved_to(:done, tx.now, done_on: state.date_in(db.zone, tx.now)))
   replace_status(edit db.spots, saved.details.spot_ids, :open, _ => :removed_by(id))
 }
 

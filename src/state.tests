@@ -182,6 +182,12 @@ test "only a proposal is edited or deleted" {
   expect (broken_rule("lee", db => db.cleanups.remove("1"), before) == "") == (stage is :proposed)
 }
 
+test "the day that a cleanup was done doesn't change while it's done" {
+  moved = Cleanup { ..rewrite(:done), done_on: days_ago(1) }
+  expect broken_rule("lee", db => db.cleanups.put("1", moved), with_rewrite(:done))
+    .contains("only a proposal is edited")
+}
+
 fn mark_removed(edit db: State, spot_id: Str, cleanup_id: Str = "1") {
   _ = db.spots.update(spot_id, spot => { spot.status = :removed_by(cleanup_id) })
 }
