@@ -114,6 +114,15 @@ test "a spot that comes back no longer counts for the cleanup that removed it" {
   })
 }
 
+test "closing a spot that a cleanup has removed doesn't take it from that cleanup" {
+  play(() => {
+    Sample { lead, build, .. } = committed_team()
+    lead.send(Server.plans.finish(seen(lead, "Cache")))
+    lead.send(Server.spots.set_open(seen_spot(lead, build), false))
+    expect lead.send(Server.board.show(4)).done_total.saved == 480
+  })
+}
+
 test "undoing a finish reopens its spots, unless a later cleanup removed them too" {
   play(() => {
     lead = committed_team().lead
