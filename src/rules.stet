@@ -51,6 +51,12 @@ pub State is saved_state.Stored {
       tx.keeps_rule("a spot that's in use isn't deleted", deletes_only_unused_spots(before, after))
     proved require kept_uses
 
+    kept_removals = tx.keeps_rule(
+      "a cleanup that's done keeps a spot until that's reopened",
+      keeps_removals(before, after),
+    )
+    proved require kept_removals
+
     kept_cleanups = tx.keeps_rule(
       "only a lead adds, changes or deletes a cleanup",
       is_lead or cleanups.all_changes(before.cleanups, (_, _, _) => false),
@@ -171,6 +177,14 @@ fn minutes_for(day: Date, rows: [EntryRow]) -> Int {
 fn deletes_only_unused_spots(before: State, after: State) -> Bool {
   after.spots.all_changes(before.spots, (id, _, new_spot) => {
     new_spot is not none or (after.totals.count_under(id) == 0 and not after.has_cleanup_for(id))
+  })
+}
+
+fn keeps_removals(before: State, after: State) -> Bool {
+  after.spots.all_changes(before.spots, (_, was, now) => match (was?.status, now?.status) {
+    (some(:removed_by(id)), some(status)) if after.cleanups.get(id)?.stage == :done =>
+      status == :removed_by(id) or status is :open
+    else => true
   })
 }
 

@@ -209,3 +209,18 @@ test "a cleanup stays done while a spot is removed by it" {
   expect broken_rule("lee", db => db.cleanups.put("1", rewrite(:committed)), before)
     == false_remover
 }
+
+test "a cleanup that's done keeps a spot until that's reopened" {
+  var before = with_rewrite(:done)
+  before.cleanups.insert("2", rewrite(:done))
+  mark_removed(edit before, "docs")
+  status: SpotStatus = each(:open, :closed, :removed_by("2"))
+  docs = Spot { details: SpotDetails { name: "Docs" }, status }
+  expected = if status is :open {
+    ""
+  } else {
+    "a cleanup that's done keeps a spot until that's reopened"
+  }
+
+  expect broken_rule("lee", db => db.spots.put("docs", docs), before) == expected
+}
