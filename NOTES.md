@@ -28,7 +28,7 @@ The brief is silent on these. Each has the answer that the app gives today.
 - A trouble spot isn't deleted while an entry or a cleanup refers to it.
 - A cleanup costs something, and removes at least one trouble spot.
 - A cleanup goes from proposed to committed to done, or back, one step at a time. It can only be edited or deleted while it's proposed.
-- A trouble spot is only ever removed by one cleanup, which is done and lists it.
+- A trouble spot is only ever removed by one cleanup, which is done and lists it. That cleanup keeps it until it's reopened, or the cleanup is marked as not done.
 
 ### The figures
 - When two chosen cleanups remove the same trouble spot, its savings count only once.

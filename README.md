@@ -24,6 +24,7 @@ The proofs are about calls that return. They trust Stet's store and sign-in, and
 - Time is only logged to an open spot, and for no day after today.
 - A cleanup's spots exist, and a spot that has a total or a cleanup isn't deleted. Finding a spot's cleanups is only tested.
 - A cleanup moves one stage at a time, and only a proposal is edited or deleted.
+- A cleanup that's done keeps each spot that it removed, until a lead reopens that.
 - The totals stay equal to the sum of the entries.
 - A spot is only ever removed by a cleanup that's done and lists it.
 

@@ -62,6 +62,7 @@ export mutation update(
 
 export mutation set_open(lead: Staff, edit db: State, seen: Seen<Spot>, is_open: Bool) {
   saved = as_seen(db, lead, seen)
+  if is_open == (saved.status is :open) { return }
   db.spots.put(seen.value.id, saved.with_status(if is_open { :open } else { :closed }))
 }
 
