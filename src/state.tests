@@ -133,6 +133,13 @@ test "the table itself refuses a second spot of the same name" {
   expect not spots.has_conflict("new", Spot { details: SpotDetails { name: "Builds" } })
 }
 
+// A release doesn't start on rows that conflict.
+test "the table can hold two names that the first release told apart" {
+  var db = State {}
+  db.spots.insert("1", Spot { details: SpotDetails { name: "Slow build" } })
+  expect not db.spots.has_conflict("2", Spot { details: SpotDetails { name: "Slow\u{a0}build" } })
+}
+
 test "a spot that has entries isn't deleted" {
   expect broken_rule("lee", db => db.spots.remove("build")).contains("in use")
 }
