@@ -140,6 +140,21 @@ test "the table can hold two names that the first release told apart" {
   expect not db.spots.has_conflict("2", Spot { details: SpotDetails { name: "Slow\u{a0}build" } })
 }
 
+test "any two spots that were saved under one name can be loaded, closed and renamed" (
+  details: SpotDetails,
+) {
+  var before = State {}
+  before.spots.insert("1", Spot { details })
+  expect not before.spots.has_conflict("2", Spot { details })
+  before.spots.insert("2", Spot { details })
+  expect broken_rule("lee", db => close_spot(edit db, "2"), before) == ""
+  renamed = Spot {
+    details: SpotDetails { name: if name_key(details.name) == "a" { "B" } else { "A" } },
+  }
+
+  expect broken_rule("lee", db => db.spots.put("2", renamed), before) == ""
+}
+
 test "a spot that has entries isn't deleted" {
   expect broken_rule("lee", db => db.spots.remove("build")).contains("in use")
 }
