@@ -24,7 +24,7 @@ The brief is silent on these. Each has the answer that the app gives today.
 - Time is only logged to a trouble spot that's open.
 
 ### Trouble spots and cleanups
-- No two trouble spots have the same name.
+- No trouble spot is given another's name. Two that an earlier release told apart stay until a lead renames one.
 - A trouble spot isn't deleted while an entry or a cleanup refers to it.
 - A cleanup costs something, and removes at least one trouble spot.
 - A cleanup goes from proposed to committed to done, or back, one step at a time. It can only be edited or deleted while it's proposed.

@@ -23,6 +23,7 @@ The proofs are about calls that return. They trust Stet's store and sign-in, and
 - Only a lead or an admin changes a trouble spot, a cleanup or the time zone.
 - Time is only logged to an open spot, and for no day after today.
 - A cleanup's spots exist, and a spot that has a total or a cleanup isn't deleted. Finding a spot's cleanups is only tested.
+- No spot is given another's name. Which spellings count as the same name is only tested.
 - A cleanup moves one stage at a time, and only a proposal is edited or deleted.
 - A cleanup that's done keeps each spot that it removed, until a lead reopens that.
 - The totals stay equal to the sum of the entries.
@@ -54,7 +55,7 @@ The last two are also proved of a new server. Rows that another release saved ar
 - Every route, including those for accounts and people, can only look up the entries of the user who called it, and only that user can open them. The compiler checks the first of those. It trusts the few functions in src/entry_table.stet, and the rules.
 - This leaves out timing, and what someone can guess by watching a total move.
 
-**Checked on every save, but not proved:** nobody logs over 24 hours for a day, and no two spots have the same name. A cleanup's cost and its having a spot are checked as each request is read.
+**Checked on every save, but not proved:** nobody logs over 24 hours for a day. A cleanup's cost and its having a spot are checked as each request is read.
 
 **Only tested:** that other allowed changes get saved, the Spots screen's choice of weeks, the labels on a cleanup's spots, the notice of a young log, what a visitor is refused, accounts and roles, and all that the page shows. src/model.tests compares the real server with a plain model on generated steps, and src/anonymity.tests looks for a leak in what every route really sends.
 

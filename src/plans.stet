@@ -143,6 +143,8 @@ fn replace_status(
       spots.row(other)?.status == if is_replaced { some(status_for(other)) } else { was }
     }
 
+    invariant every other: Text { spots.row(other)?.details == (old spots).row(other)?.details }
+
     if spots.get(id) is some(spot) and spot.status == expected {
       spots.put(id, spot.with_status(status_for(id)))
     }

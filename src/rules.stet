@@ -47,6 +47,10 @@ pub State is saved_state.Stored {
     )
     proved require kept_spots
 
+    kept_names =
+      tx.keeps_rule("no spot is given another's name", gives_only_free_names(before, after))
+    proved require kept_names
+
     kept_uses =
       tx.keeps_rule("a spot that's in use isn't deleted", deletes_only_unused_spots(before, after))
     proved require kept_uses
@@ -173,6 +177,14 @@ fn minutes_for(day: Date, rows: [EntryRow]) -> Int {
 }
 
 // ## Trouble spots
+
+fn gives_only_free_names(before: State, after: State) -> Bool {
+  after.spots.all_new_values(
+    before.spots,
+    spot => name_key(spot.details.name),
+    key => after.spots.count_by(it => it.name, key) <= 1,
+  )
+}
 
 fn deletes_only_unused_spots(before: State, after: State) -> Bool {
   after.spots.all_changes(before.spots, (id, _, new_spot) => {

@@ -28,10 +28,12 @@ pub fn Spot.with_status(self, status: SpotStatus) -> Spot {
   Spot { ..self, status, revision: @revision + 1 }
 }
 
+// A rule keeps new names apart. If this index were unique, a release that counts more names as the
+// same wouldn't start on the rows that an earlier one saved.
 pub data SpotIndexes { name: store.Index<Text> }
 
 pub SpotIndexes is store.Indexes<Text, Spot> {
-  fn add_keys(edit self, _id: Text, spot: Spot) { @name.add_unique(name_key(spot.details.name)) }
+  fn add_keys(edit self, _id: Text, spot: Spot) { @name.add(name_key(spot.details.name)) }
 }
 
 pub type SpotTable = store.Table<Text, Spot, store.InMemory, SpotIndexes>

@@ -127,10 +127,11 @@ test "only a lead changes a spot" {
   expect broken_rule(user_id, db => db.spots.remove("docs")) == expected
 }
 
-test "the table itself refuses a second spot of the same name" {
-  spots = sample_state().spots
-  expect spots.has_conflict("new", Spot { details: SpotDetails { name: " BUILD" } })
-  expect not spots.has_conflict("new", Spot { details: SpotDetails { name: "Builds" } })
+test "no spot is given another's name, whether it's new or renamed" {
+  (id, name) = (each("new", "docs"), each(" BUILD", "Builds"))
+  expected = if name == "Builds" { "" } else { "no spot is given another's name" }
+  expect broken_rule("lee", db => db.spots.put(id, Spot { details: SpotDetails { name } }))
+    == expected
 }
 
 // A release doesn't start on rows that conflict.
