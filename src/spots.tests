@@ -21,11 +21,19 @@ test "a spot can't be reported twice, however its name is written" with scenario
       " Slow  build ",
       "Slow\u{a0}build",
       "Slow \u{3000}build",
+      "Slow build\u{200b}",
+      "\u{200e}Slow bu\u{ad}ild",
     ] {
       expect add_spot(bo, name) fails e and e.message == "“Slow build” is already a trouble spot."
     }
 
     expect bo.send(Server.spots.list()).map(it => it.details.name) == ["Slow build"]
+  })
+}
+
+test "a spot can't have a name that shows nothing" with scenarios {
+  play(() => {
+    expect add_spot(joined("ann"), "\u{200e}") fails e and e.message == "Enter a name."
   })
 }
 
