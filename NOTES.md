@@ -49,5 +49,5 @@ The brief is silent on these. Each has the answer that the app gives today.
 - A lead can also close or reopen a spot by hand. A closed spot keeps its history, and its entries can still be corrected, but it gives an unfinished cleanup no savings.
 - A finished cleanup's savings are what the spots that it closed had cost in the period up to the day it was finished. A spot that's reopened no longer counts.
 - Undo is offered for ten seconds, and only for the latest entry. Any entry can be corrected or deleted later.
-- Names of trouble spots that differ only in case or spacing are the same name.
+- Names of trouble spots that differ only in case, spacing or invisible characters are the same name.
 - When someone's account is disabled, their entries stay in the totals.

@@ -29,5 +29,14 @@ pub data SpotDetails { name: Title, kind: Kind = :code, description: Note = "" }
 pub data EntryDetails { spot_id: Text, day: Date, minutes: Minutes, note: Note = "" }
 pub data CleanupDetails { name: Title, hours: Hours, spot_ids: SpotIds, description: Note = "" }
 
-// Names that differ only in case or spacing look alike on a screen, so they get the same key.
-pub fn name_key(name: Str) -> Text { unicode.name_key(unicode.words(name).join(" ")) }
+// Names that differ only in case, spacing or invisible characters look alike on a screen, so they
+// get the same key.
+pub fn name_key(name: Str) -> Text {
+  visible = unicode.split_where(name, is_invisible).join("")
+  unicode.name_key(unicode.words(visible).join(" "))
+}
+
+fn is_invisible(character: Char) -> Bool {
+  unicode.is_default_ignorable(character)
+    or (unicode.category(character) is :control and not character.is_space())
+}

@@ -41,7 +41,7 @@ fn shown(id: Str, saved: state.Spot) -> Spot {
 
 // Anyone on the team may report a spot, so that logging never has to wait for a lead.
 export mutation report(_user: User, edit db: State, edit tx: Tx, details: SpotDetails) -> Text {
-  check_name_is_free(db, details.name)
+  check_new_name(db, details.name)
   id = tx.new_id()
   db.spots.insert(id, state.Spot { details })
   id
@@ -55,7 +55,7 @@ export mutation update(
 ) -> SpotDetails {
   saved = access.spot_to_change(db, lead, id)
   details = change.over(saved.details)
-  if name_key(details.name) != name_key(saved.details.name) { check_name_is_free(db, details.name) }
+  if name_key(details.name) != name_key(saved.details.name) { check_new_name(db, details.name) }
   db.spots.put(id, state.Spot { ..saved, details })
   details
 }
@@ -87,8 +87,10 @@ fn as_seen(db: State, lead: Staff, seen: Seen<Spot>) -> state.Spot {
   saved
 }
 
-fn check_name_is_free(db: State, name: Str) {
-  namesakes = db.spots.all_with_key(it => it.name, name_key(name)).values()
+fn check_new_name(db: State, name: Str) {
+  key = name_key(name)
+  if key.is_empty() { fail calls.invalid("Enter a name.", field: "name") }
+  namesakes = db.spots.all_with_key(it => it.name, key).values()
   if namesakes.first() is some(other) {
     fail calls.invalid("“{other.details.name}” is already a trouble spot.", field: "name")
   }
