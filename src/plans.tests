@@ -50,6 +50,17 @@ test "ticked cleanups add up, and a spot that two of them remove counts once" {
   })
 }
 
+test "a plan stays ticked while a lead looks at the commitments" {
+  play(() => {
+    tab = sample_team().lead.open_tab("/cleanups")
+    tab.click("Select Cache")
+    tab.click("Select Deflake")
+    tab.click("Committed (0)")
+    tab.click("Proposed (4)")
+    expect figures(tab) == ["11h", "3h", "3.7 weeks", "Mar 27, 2027"]
+  })
+}
+
 test "a plan with no savings has no payback date, and an engineer can only try one out" {
   play(() => {
     tab = sample_team().ann.open_tab("/cleanups")
