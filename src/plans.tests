@@ -50,13 +50,23 @@ test "ticked cleanups add up, and a spot that two of them remove counts once" {
   })
 }
 
-test "a plan stays ticked while a lead looks at the commitments" {
+// Each is a press that changes what's shown, and one that goes back.
+table Detour | away: Str           | back: Str {
+  committed  | "Committed (0)"     | "Proposed (4)"
+  done       | "Done (0)"          | "Proposed (4)"
+  period     | "12 weeks"          | "4 weeks"
+  order      | "Cost"              | "Pays back in"
+  form       | "Propose a cleanup" | "Cancel"
+}
+
+test "a plan stays ticked whatever else a lead looks at on the screen" {
+  detour = each(Detour.all)
   play(() => {
     tab = sample_team().lead.open_tab("/cleanups")
     tab.click("Select Cache")
     tab.click("Select Deflake")
-    tab.click("Committed (0)")
-    tab.click("Proposed (4)")
+    tab.click(detour.away)
+    tab.click(detour.back)
     expect figures(tab) == ["11h", "3h", "3.7 weeks", "Mar 27, 2027"]
   })
 }
