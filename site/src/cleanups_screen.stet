@@ -1,6 +1,7 @@
 // The cleanups, ranked by how soon each would pay for itself.
 import icons { Icon }
 import locale
+import extra/data_table
 import widgets/tabs
 import ../../share/period { Weeks, usual_weeks }
 import ../../src/account
@@ -8,6 +9,7 @@ import ../../src/board { Board }
 import ../../src/cleanups { Stage }
 import ../../src/spots
 import ./cleanup_dialogs { EditCleanupDialog, ProposeDialog }
+import ./cleanup_table
 import ./layout { Shell }
 import ./parts { PeriodPicker }
 import ./stages { Commitments, Finished, Proposals }
@@ -22,6 +24,15 @@ view CleanupsScreen(
   live me = await Server.account.me()
   var is_proposing = false
   var edited_id: Text? = none
+
+  // This holds the ticks, which have to outlast a look at another stage.
+  live proposals = data_table.table(
+    cleanup_table.rows_for(@shown.proposed),
+    row => row.listed.cleanup.id,
+    cleanup_table.columns(),
+    default_sort: "rank",
+    selectable: true,
+  )
 
   <title>"Cleanups"</title>
   <header>
@@ -48,7 +59,7 @@ view CleanupsScreen(
   </tabs.Tabs>
   <tabs.Panel id="stages" class="stack">
     match @stage {
-      :proposed => <Proposals shown={@shown} is_lead={@me.is_lead} on.edit={@edited_id = value}/>
+      :proposed => <Proposals table={@proposals} shown={@shown} is_lead={@me.is_lead} on.edit={@edited_id = value}/>
       :committed => <Commitments shown={@shown} is_lead={@me.is_lead}/>
       :done => <Finished shown={@shown} is_lead={@me.is_lead}/>
     }

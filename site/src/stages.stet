@@ -2,20 +2,12 @@
 import extra/data_table
 import ../../share/payback { Estimate }
 import ../../src/board { Board }
-import ./cleanup_table { CleanupTable, StageTable }
+import ./cleanup_table { CleanupTable, Row, StageTable }
 import ./parts { EmptyState, Stat }
 import ./plan_panel { PlanPanel }
 import ./words
 
-pub view Proposals(shown: Board, is_lead: Bool, on.edit: Text) {
-  live table = data_table.table(
-    cleanup_table.rows_for(shown.proposed),
-    row => row.listed.cleanup.id,
-    cleanup_table.columns(),
-    default_sort: "rank",
-    selectable: true,
-  )
-
+pub view Proposals(table: data_table.table<Row>, shown: Board, is_lead: Bool, on.edit: Text) {
   if shown.proposed.is_empty() {
     <EmptyState title="No cleanups are proposed">
       "A lead proposes one, with its cost and the trouble spots that it would remove."
@@ -23,14 +15,14 @@ pub view Proposals(shown: Board, is_lead: Bool, on.edit: Text) {
   } else {
     <div class="planner">
       <div class="stack">
-        <CleanupTable table={@table} is_lead={is_lead} on.edit={on.edit(value)}/>
+        <CleanupTable table={table} is_lead={is_lead} on.edit={on.edit(value)}/>
         <small class="muted">"Payback dates suppose that the work is done today."</small>
       </div>
       <PlanPanel
-        ticked={@table.selected_rows().map(row => row.listed)}
+        ticked={table.selected_rows().map(row => row.listed)}
         shown={shown}
         is_lead={is_lead}
-        on.clear={@table.clear_selection()}
+        on.clear={table.clear_selection()}
       />
     </div>
   }
