@@ -166,6 +166,22 @@ test "an engineer can't move a cleanup, and nobody edits or deletes a committed 
   })
 }
 
+test "a lead's form keeps its typing if the cleanup is finished meanwhile" {
+  play(() => {
+    lead = sample_team().lead
+    tab = lead.open_tab("/cleanups")
+    tab.click("Manage Cache")
+    tab.click("Edit")
+    tab.type("Cost in hours", "9")
+    lead.send(Server.plans.commit(plan_of(lead, ["Cache"])))
+    lead.send(Server.plans.finish(seen(lead, "Cache")))
+    wait(5s)
+    tab.click("Save")
+    expect tab.is_visible("“Cache” is now done, so nothing was changed.")
+    expect tab.value("Cost in hours") == "9"
+  })
+}
+
 test "a Done that arrives late doesn't undo a newer Not done" {
   play(() => {
     lead = committed_team().lead
