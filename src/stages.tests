@@ -4,7 +4,7 @@ import test_tabs { BrowserTab, css }
 import server/scenarios { TestClient, kill, start, wait }
 import ./account { signed_in }
 import ./board { Sample, ranked, sample_team }
-import ./cleanups { Cleanup, reprice }
+import ./cleanups { Cleanup, Stage, reprice }
 import ./cleanups_screen { names, paybacks, savings }
 import ./entries { log_loss }
 import ./main { play }
@@ -166,7 +166,8 @@ test "an engineer can't move a cleanup, and nobody edits or deletes a committed 
   })
 }
 
-test "a lead's form keeps its typing if the cleanup is finished meanwhile" {
+test "a lead's form keeps its typing, whichever stage the cleanup reaches meanwhile" {
+  stage = each(Stage.all.filter(it => it is not :proposed))
   play(() => {
     lead = sample_team().lead
     tab = lead.open_tab("/cleanups")
@@ -174,10 +175,10 @@ test "a lead's form keeps its typing if the cleanup is finished meanwhile" {
     tab.click("Edit")
     tab.type("Cost in hours", "9")
     lead.send(Server.plans.commit(plan_of(lead, ["Cache"])))
-    lead.send(Server.plans.finish(seen(lead, "Cache")))
+    if stage is :done { lead.send(Server.plans.finish(seen(lead, "Cache"))) }
     wait(5s)
     tab.click("Save")
-    expect tab.is_visible("“Cache” is now done, so nothing was changed.")
+    expect tab.is_visible("“Cache” is now {stage.name}, so nothing was changed.")
     expect tab.value("Cost in hours") == "9"
   })
 }
