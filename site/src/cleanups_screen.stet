@@ -73,8 +73,8 @@ view CleanupsScreen(
     />
   }
 
-  // If another lead commits to it meanwhile, the form stays, and says why it can't be saved.
-  if (@shown.proposed + @shown.committed).first_where(it => it.cleanup.id == @edited_id)
+  // If another lead moves it on meanwhile, the form stays, and says why it can't be saved.
+  if (@shown.proposed + @shown.committed + @shown.done).first_where(it => it.cleanup.id == @edited_id)
       is some(listed) {
     <EditCleanupDialog
       cleanup={listed.cleanup}
