@@ -6,7 +6,12 @@ The brief is silent on these. Each has the answer that the app gives today.
 - **How recent is "recent"?** The last 4 weeks, today included. Whoever is looking can choose 2, 8 or 12 instead.
 - **Does "counts only once" reach cleanups that were committed to earlier?** Yes. A proposal gets no savings from a spot that a committed cleanup will already remove, and nor does a later commitment.
 - **May engineers see the totals and the ranking?** Yes, as the lead does, without names.
-- **Should a total be held back when few people are behind it?** It isn't. So in a very small team, or by watching a total move, someone may guess who logged it.
+- **Should a total be held back when few people are behind it?** It isn't. So a lead with one engineer can subtract their own entries, and an open screen shows each loss within seconds, to someone who may know who is at work. Totals could instead be rounded, or shown a day late.
+- **Which of two cleanups in one plan gets a spot that they share?** Each one's row shows it, as it did when they were ticked, and only the total counts it once. Giving it to just one would make the rows add up, but would have to pick between them.
+- **How far may an entry on a closed spot be corrected?** Freely, even to a day after the spot closed, and that changes a finished cleanup's savings. Such entries could instead be frozen.
+- **How old may an entry be?** Any age. So a year that's mistyped as 0027 is saved, counts in no period, and hides the notice of a young log for everyone.
+- **Should "Mark as not done" ask first?** It doesn't, and it forgets the day. A cleanup that's finished again goes by the weeks up to the new day, in which its spots may have been closed.
+- **Should one account have a quota?** It has none, since everyone is invited. A script could add spots or entries until the screens are slow.
 - **Who may join?** Only people who are invited, since a stranger could otherwise read about the team's code and skew its figures. One server is one team.
 
 ## Rules that must always hold

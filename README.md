@@ -20,8 +20,8 @@ The proofs are about calls that return. They trust Stet's store and sign-in, and
 
 **Proved for every mutation** (src/rules.stet), and checked again on every save:
 - Only its owner adds, changes or deletes an entry.
-- Only a lead or an admin changes a trouble spot, a cleanup or the time zone.
-- Time is only logged to an open spot, and for no day after today.
+- Only a lead or an admin changes a trouble spot, a cleanup or the time zone. Anyone may add a spot.
+- Time is only logged to an open spot, and for no day after today. An entry that's already on a closed spot can still be given other minutes or another day.
 - A cleanup's spots exist, and a spot that has a total or a cleanup isn't deleted. Finding a spot's cleanups is only tested.
 - No spot is given another's name. Which spellings count as the same name is only tested.
 - A cleanup moves one stage at a time, and only a proposal is edited or deleted.
@@ -76,4 +76,4 @@ For a hosting service, run `stet release --verify --target x86_64-linux-gnu` and
 - STET_BEHIND_PROXY=https says that a proxy in front of it handles TLS. With no proxy, as on a local network, set it to `none`. Passwords and cookies then travel unencrypted.
 - DATA is the folder that it saves in, which has to be on a disk that lasts. After the first start, set DATA_THERE=1, so that it won't start empty if that disk is missing. Back it up with `out/backup --from FOLDER --to NEW_FOLDER`, and never with cp.
 - ADMIN_EMAIL and ADMIN_PASSWORD add an admin. Use an address that's yours, since its mail can reset the password. If no admin can sign in, a new address adds another.
-- SMTP is the mail relay's HOST:PORT, and SMTP_LOGIN is user:password@HOST if it needs a login. MAIL_FROM is the sender's address, and SITE_URL is where a mail's links lead.
+- SMTP is the mail relay's HOST:PORT, and SMTP_LOGIN is user:password@HOST if it needs a login. MAIL_FROM is the sender's address, and SITE_URL is where a mail's links lead. Without these nobody can be invited, since only `stet run` prints mail unasked.
