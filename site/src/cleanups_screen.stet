@@ -59,7 +59,12 @@ view CleanupsScreen(
   </tabs.Tabs>
   <tabs.Panel id="stages" class="stack">
     match @stage {
-      :proposed => <Proposals table={@proposals} shown={@shown} is_lead={@me.is_lead} on.edit={@edited_id = value}/>
+      :proposed => <Proposals
+        table={@proposals}
+        shown={@shown}
+        is_lead={@me.is_lead}
+        on.edit={@edited_id = value}
+      />
       :committed => <Commitments shown={@shown} is_lead={@me.is_lead}/>
       :done => <Finished shown={@shown} is_lead={@me.is_lead}/>
     }
@@ -74,8 +79,9 @@ view CleanupsScreen(
   }
 
   // If another lead moves it on meanwhile, the form stays, and says why it can't be saved.
-  if (@shown.proposed + @shown.committed + @shown.done).first_where(it => it.cleanup.id == @edited_id)
-      is some(listed) {
+  if (@shown.proposed + @shown.committed + @shown.done).first_where(
+    it => it.cleanup.id == @edited_id
+  ) is some(listed) {
     <EditCleanupDialog
       cleanup={listed.cleanup}
       known={@known}
