@@ -70,6 +70,23 @@ for (const server of [full, empty]) server.build = await report(server, "Build")
 const expectUnslowed = (title, step) => expectAsFast(title, round => step(full, round), round => step(empty, round))
 
 await repeat(many, number => log(full, 1 + Math.floor(number / 10)))
+await repeat(many, number => report(full, `Spot ${number}`))
 await expectUnslowed("logging", server => log(server, 0))
+await expectUnslowed("one press and Undo", async server => {
+  await server("entries/delete", { seen: await server("entries/log_today", { spot_id: server.build, minutes: 5 }) })
+})
+await expectUnslowed("reporting a spot", (server, round) => report(server, `Another ${round}`))
+
+// The board has to go through the spots once, as their overview does, and not once for each cleanup.
+const finished = 300
+await repeat(2 * finished, number => {
+  return full("cleanups/propose", { details: { name: `Cleanup ${number}`, hours: 1, spot_ids: [full.build] } })
+})
+const board = () => full("board/show", { weeks: 12 })
+const { proposed } = await board()
+const ticked = proposed.slice(0, finished).map(row => row.cleanup)
+await full("plans/commit", { seen: { ticked, estimate: { ...proposed[0].estimate, cost: 60 * finished } } })
+for (const row of (await board()).committed) await full("plans/finish", { seen: row.cleanup })
+await expectAsFast("the board", board, () => full("spots/overview"))
 
 process.exit()
