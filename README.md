@@ -57,7 +57,7 @@ The last two are also proved of a new server. Rows that another release saved ar
 
 **Checked on every save, but not proved:** nobody logs over 24 hours for a day. A cleanup's cost and its having a spot are checked as each request is read.
 
-**Only tested:** that other allowed changes get saved, the Spots screen's choice of weeks, the labels on a cleanup's spots, the notice of a young log, what a visitor is refused, accounts and roles, and all that the page shows. src/model.tests compares the real server with a plain model on generated steps, and src/anonymity.tests looks for a leak in what every route really sends.
+**Only tested:** that other allowed changes get saved, the Spots screen's choice of weeks, the labels on a cleanup's spots, the notice of a young log, what a visitor is refused, accounts and roles, and all that the page shows. src/model.tests compares the real server with a plain model on generated steps, and src/anonymity.tests looks for a leak in what every route really sends. test/scale.mjs times saves and the board on a full server.
 
 Entries are hidden from the app's users, and not from whoever runs the server. Its files and its log say who made each change.
 

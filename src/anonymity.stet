@@ -77,6 +77,7 @@ pub fn own_log_ignores_others(db: State, other: State, user: User, now: Now, day
   is_alike =
     is_answered_alike(db, other, it => (entries.mine(user, it, now), it.is_overfull(user.id, day)))
   proof state.same_entries_are_same_rows(db, other, user.id)
+  proof state.same_entries_are_same_day(db, other, user.id, day)
   proof_only(if has_same_entries(db, other, user.id) { is_alike })
 }
 

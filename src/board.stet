@@ -43,7 +43,7 @@ export query show(user: User, db: State, now: Now, weeks: Weeks) -> Board {
 fn board_for(team: Team, weeks: Weeks) -> Board {
   claim is_true_board(result, team, weeks)
 
-  recent = losses.at_spots(team, :open, team.today, weeks)
+  recent = recent_losses(team, weeks)
   unclaimed = less_commitments(team, recent)
   done = done_rows(team, weeks)
   Board {
@@ -63,8 +63,14 @@ fn board_for(team: Team, weeks: Weeks) -> Board {
 pub fn plan_total(team: Team, ticked: [Cleanup], weeks: Weeks) -> Estimate {
   claim result.weeks == weeks and is_plan_total(result, team, ticked)
 
-  recent = losses.at_spots(team, :open, team.today, weeks)
+  recent = recent_losses(team, weeks)
   together(team, ticked, less_commitments(team, recent), weeks)
+}
+
+fn recent_losses(team: Team, weeks: Weeks) -> Losses {
+  claim is_recent(result, team, weeks)
+
+  losses.at_spots(team, team.spots.all().keys(), :open, team.today, weeks)
 }
 
 // What's left for a proposal to save: the losses at spots that no committed cleanup removes.
@@ -104,9 +110,19 @@ fn together(team: Team, chosen: [Cleanup], savable: Losses, weeks: Weeks) -> Est
 fn proposed_rows(team: Team, unclaimed: Losses, weeks: Weeks) -> List<Listed> {
   claim if is_unclaimed(unclaimed, team, weeks) { lists_truly(result, team, :proposed, weeks) }
 
-  rows = at_stage(team, :proposed).map(it => listed(team, it, unclaimed, weeks))
+  rows = at_stage(team, :proposed)
+    .map(it => listed(team, it, at_own_spots(team, it, unclaimed, weeks), weeks))
   prove identical(rows.map(row => row.cleanup), all_at(team, :proposed))
   ranking.rank(rows)
+}
+
+// This spares each row a walk through every spot.
+fn at_own_spots(team: Team, proposal: Cleanup, unclaimed: Losses, weeks: Weeks) -> Losses {
+  claim if is_savable_by(unclaimed, team, proposal, weeks) {
+    is_savable_by(result, team, proposal, weeks)
+  }
+
+  left_for(proposal, [], unclaimed)
 }
 
 fn committed_rows(team: Team, recent: Losses, weeks: Weeks) -> List<Listed> {
@@ -159,7 +175,13 @@ fn done_total(team: Team, done: [Listed], weeks: Weeks) -> Estimate {
 fn ended_losses(team: Team, cleanup: Cleanup, weeks: Weeks) -> Losses {
   claim if all_at(team, :done).has(cleanup) { is_savable_by(result, team, cleanup, weeks) }
 
-  losses.at_spots(team, :removed_by(cleanup.id), done_on(team, cleanup), weeks)
+  losses.at_spots(
+    team,
+    cleanup.details.spot_ids,
+    :removed_by(cleanup.id),
+    done_on(team, cleanup),
+    weeks,
+  )
 }
 
 fn done_on(team: Team, cleanup: Cleanup) -> Date {

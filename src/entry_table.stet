@@ -26,6 +26,31 @@ pub fn State.entries_of(self, owner: Str) -> List<EntryRow> {
   rows
 }
 
+// A rule calls this at each save, so it mustn't go through a whole log.
+fn State.entries_on(self, owner: Str, day: Date) -> List<EntryRow> {
+  claim identical(result, @rows_on(owner, day))
+
+  rows = @entries.all_with_key(it => it.owner_and_day, (Text(owner), day)).to_list()
+  spec wanted = @rows_on(owner, day)
+  prove every i in 1..rows.size { rows[i - 1].0 < rows[i].0 }
+  prove every i in 1..wanted.size { wanted[i - 1].0 < wanted[i].0 }
+  prove every row in rows {
+    row.0.0 == owner and identical(@entries.row(row.0), some(row.1))
+  }
+
+  prove every row in wanted {
+    any it in rows { it.0 == row.0 }
+  }
+
+  proof same_members_sorted(rows, wanted, (a, b) => a.0 < b.0)
+  rows
+}
+
+pub spec fn State.rows_on(self, owner: Str, day: Date) -> [EntryRow] {
+  @rows_of(owner)
+    .filter(row => @entries.rows_with(it => it.owner_and_day, (Text(owner), day)).has(row.0))
+}
+
 pub spec fn State.rows_of(self, owner: Str) -> [EntryRow] {
   @entries.entries().filter(row => row.0.0 == owner)
 }
@@ -50,6 +75,26 @@ pub proof fn same_entries_are_same_rows(db: State, other: State, owner: Str) {
     }
 
     same_members_sorted(first, second, (a, b) => a.0 < b.0)
+  }
+}
+
+pub proof fn same_entries_are_same_day(db: State, other: State, owner: Str, day: Date) {
+  claim if has_same_entries(db, other, owner) {
+    identical(db.rows_on(owner, day), other.rows_on(owner, day))
+  }
+
+  same_entries_are_same_rows(db, other, owner)
+  if has_same_entries(db, other, owner) {
+    first = db.entries.rows_with(it => it.owner_and_day, (Text(owner), day))
+    second = other.entries.rows_with(it => it.owner_and_day, (Text(owner), day))
+    prove every id: Text {
+      first.has((Text(owner), id)) == second.has((Text(owner), id))
+    }
+
+    prove every row in db.rows_of(owner) { first.has(row.0) == second.has(row.0) }
+    filter_same(db.rows_of(owner), row => first.has(row.0), row => second.has(row.0))
+    prove identical(db.rows_on(owner, day), db.rows_of(owner).filter(row => first.has(row.0)))
+    prove identical(other.rows_on(owner, day), db.rows_of(owner).filter(row => second.has(row.0)))
   }
 }
 

@@ -18,16 +18,25 @@ pub fn by_week(totals: Totals, spot_id: Str, last_day: Date, weeks: Weeks) -> Li
   })
 }
 
-// The minutes lost in the weeks that end with `last_day`, at each spot that has this status.
-pub fn at_spots(team: Team, status: SpotStatus, last_day: Date, weeks: Weeks) -> Losses {
-  claim every id: Text { result.has(id) == (team.spots.row(id)?.status == status) }
+// The minutes lost in the weeks that end with `last_day`, at each of these spots that has `status`.
+pub fn at_spots(
+  team: Team,
+  ids: [Text],
+  status: SpotStatus,
+  last_day: Date,
+  weeks: Weeks,
+) -> Losses {
+  claim every id: Text {
+    result.has(id) == (ids.has(id) and team.spots.row(id)?.status == status)
+  }
+
   claim every id, minutes in result {
     minutes == lost(team.totals, id, last_day.day_number(), days: 7 * weeks)
   }
 
   var found = Losses()
-  for (id, spot) in team.spots.all().to_list() {
-    if spot.status == status {
+  for id in ids {
+    if team.spots.get(id)?.status == status {
       found[id] = in_days(team.totals, id, last_day.day_number(), 7 * weeks)
     }
   }

@@ -29,7 +29,8 @@ claim never uses private_rows.read_as except [
 
 // No route can even find or count entries, other than those of the user who called it.
 claim never uses state.State.stored_entry except [access.own_entry]
-claim never uses state.State.entries_of except [access.own_entries, state.State.rules]
+claim never uses state.State.entries_of except [access.own_entries]
+claim never uses state.State.is_overfull except [state.State.rules]
 
 fn main() {
   system.private_file_modes()  // so that this machine's other users can't read what it saves

@@ -95,14 +95,17 @@ pub State is saved_state.Stored {
     )
     checks.guard_rule("the totals are the sum of the entries", totals_add_up)
 
-    // Spots and cleanups seldom change, so this looks at every spot when one does, and at a start.
-    is_unchanged = before.spots.size() > 0
-      and after.spots.all_changes(before.spots, (_, _, _) => false)
-      and after.cleanups.all_changes(before.cleanups, (_, _, _) => false)
-    removers_are_true = is_unchanged or are_all_removers_true(after)
+    // Anyone can add a spot, so this only looks at all of them at a start, or if a cleanup changes.
+    has_same_cleanups =
+      before.spots.size() > 0 and after.cleanups.all_changes(before.cleanups, (_, _, _) => false)
+    removers_are_true = if has_same_cleanups {
+      after.spots.all_changes(before.spots, (id, _, _) => has_true_remover(after, id))
+    } else {
+      are_all_removers_true(after)
+    }
 
     // The proof about a start needs this step.
-    prove if removers_are_true and not is_unchanged { after.has_true_removers() }
+    prove if removers_are_true and not has_same_cleanups { after.has_true_removers() }
     checks.guard_rule(
       "a spot is only removed by a cleanup that's done and lists it",
       removers_are_true,
@@ -122,7 +125,7 @@ pub proof fn new_state_is_valid() {
 // Each total is what everyone has logged to that spot for that day.
 pub spec fn State.has_true_totals(self) -> Bool { are_sums_of(@totals, @entries) }
 
-spec fn are_sums_of(totals: Totals, entries: store.Table<(Text, Text), Private<Entry>>) -> Bool {
+spec fn are_sums_of(totals: Totals, entries: EntryTable) -> Bool {
   opaque
 
   every spot_id: Text {
@@ -169,11 +172,7 @@ fn overfills_no_day_of(user_id: Str, before: State, after: State) -> Bool {
 
 // The caller is told if this is true, so anonymity.stet covers it.
 pub fn State.is_overfull(self, owner: Str, day: Date) -> Bool {
-  minutes_for(day, @entries_of(owner)) > minutes_per_day
-}
-
-fn minutes_for(day: Date, rows: [EntryRow]) -> Int {
-  rows.map(row => look_inside(row.1)).filter(it => it.day == day).sum(it => it.minutes)
+  @entries_on(owner, day).sum(row => look_inside(row.1).minutes) > minutes_per_day
 }
 
 // ## Trouble spots

@@ -42,6 +42,16 @@ pub type SpotTable = store.Table<Text, Spot, store.InMemory, SpotIndexes>
 pub data Entry { details: EntryDetails }
 pub type EntryRow = ((Text, Text), Private<Entry>)
 
+data EntryIndexes { owner_and_day: store.Index<(Text, Date)> }
+
+EntryIndexes is store.Indexes<(Text, Text), Private<Entry>> {
+  fn add_keys(edit self, key: (Text, Text), stored: Private<Entry>) {
+    @owner_and_day.add((key.0, stored.read_for_index(@owner_and_day).details.day))
+  }
+}
+
+type EntryTable = store.Table<(Text, Text), Private<Entry>, store.InMemory, EntryIndexes>
+
 // The minutes that the whole team lost, by spot id and day. The team's figures all come from here
 // and never from the entries, so they have no names to give away.
 pub type Totals = store.Table<(Text, Date), Size>
@@ -64,7 +74,7 @@ pub type State {
   pub spots: SpotTable = store.Table(),  // by id
 
   // By owner and id. It isn't `pub`, since even the keys would say who logs how often.
-  entries: store.Table<(Text, Text), Private<Entry>> = store.Table(),
+  entries: EntryTable = store.Table(),
   pub totals: Totals = store.Table(),
   pub cleanups: CleanupTable = store.Table(),  // by id
   pub zone: Text = "UTC",
