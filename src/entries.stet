@@ -20,6 +20,11 @@ export query mine(user: User, db: State, now: Now) -> OwnLog {
 }
 
 export mutation log(edit db: State, edit tx: Tx, details: EntryDetails) -> Entry {
+  claim if (old db).spots.row(details.spot_id)?.status == :open
+      and details.day <= date_in(old db.zone, old tx.now) {
+    succeeds
+  }
+
   claim if succeeds {
     db.entry(tx.user_id, result.id) == details and result.details == details
   }
@@ -29,6 +34,12 @@ export mutation log(edit db: State, edit tx: Tx, details: EntryDetails) -> Entry
 
 // The server picks the day, so this is right even from a page that's been open since yesterday.
 export mutation log_today(edit db: State, edit tx: Tx, spot_id: Text, minutes: Minutes) -> Entry {
+  claim succeeds == ((old db).spots.row(spot_id)?.status == :open)
+  claim if succeeds {
+    db.entry(tx.user_id, result.id)
+      == EntryDetails { spot_id, day: date_in(old db.zone, old tx.now), minutes }
+  }
+
   details = EntryDetails { spot_id, day: date_in(db.zone, tx.now), minutes }
   add(edit db, edit tx, details)
 }
