@@ -87,14 +87,8 @@ pub proof fn same_entries_are_same_day(db: State, other: State, owner: Str, day:
   if has_same_entries(db, other, owner) {
     first = db.entries.rows_with(it => it.owner_and_day, (Text(owner), day))
     second = other.entries.rows_with(it => it.owner_and_day, (Text(owner), day))
-    prove every id: Text {
-      first.has((Text(owner), id)) == second.has((Text(owner), id))
-    }
 
-    prove every row in db.rows_of(owner) { first.has(row.0) == second.has(row.0) }
     filter_same(db.rows_of(owner), row => first.has(row.0), row => second.has(row.0))
-    prove identical(db.rows_on(owner, day), db.rows_of(owner).filter(row => first.has(row.0)))
-    prove identical(other.rows_on(owner, day), db.rows_of(owner).filter(row => second.has(row.0)))
   }
 }
 
