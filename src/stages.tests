@@ -31,7 +31,7 @@ fn open_spots(viewer: TestClient) -> List<Text> {
   viewer.send(Server.spots.list()).filter(it => it.is_open).map(it => it.details.name)
 }
 
-fn totals(tab: BrowserTab) -> List<Text> { tab.texts(css(".stats dt + dd")) }
+pub fn totals(tab: BrowserTab) -> List<Text> { tab.texts(css(".stats dt + dd")) }
 
 test "the committed total counts a shared spot once, and a lead can withdraw a cleanup" {
   play(() => {

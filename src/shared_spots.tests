@@ -1,0 +1,102 @@
+// Which of the committed cleanups gets a spot that several of them remove.
+import calls { Seen }
+import test_tabs { BrowserTab, css }
+import server/scenarios { TestClient, kill, start }
+import ../share/details { Hours }
+import ./account { signed_in }
+import ./cleanups { add_cleanup }
+import ./cleanups_screen { names, paybacks, savings }
+import ./entries { log_loss }
+import ./main { play }
+import ./plans { Plan, plan_of }
+import ./spots { add_spot }
+import ./stages { totals }
+
+with scenarios, test_tabs
+
+// Build costs 2h a week, and Tests 1h. Overhaul costs 12h and removes both, and the other proposals
+// only remove Build.
+fn lead_with(proposals: [(Str, Hours)]) -> TestClient {
+  lead = signed_in("admin")
+  (build, tests) = (add_spot(lead, "Build"), add_spot(lead, "Tests"))
+  _ = (log_loss(lead, build, 480), log_loss(lead, tests, 240))
+  _ = add_cleanup(lead, "Overhaul", 12.0, [build, tests])
+  for (name, hours) in proposals { _ = add_cleanup(lead, name, hours, [build]) }
+  lead
+}
+
+// Commits to these as one plan, ticked in this order.
+fn commit(lead: TestClient, ticked: [Str]) {
+  plan = plan_of(lead, ticked).value
+  in_order = plan.ticked.sorted_by(it => ticked.find(it.details.name) else 0)
+  lead.send(Server.plans.commit(Seen.of(Plan { ..plan, ticked: in_order })))
+}
+
+fn committed_tab(lead: TestClient) -> BrowserTab { lead.open_tab("/cleanups?stage=committed") }
+fn badges(tab: BrowserTab) -> List<Text> { tab.texts(css(".targets .badge")) }
+
+test "in one plan, the cheaper cleanup gets a shared spot for as long as it's committed" {
+  ticked: [Str] = each(["Cache", "Overhaul"], ["Overhaul", "Cache"])
+  play(() => {
+    lead = lead_with([("Cache", 4.0)])
+    commit(lead, ticked)
+    tab = committed_tab(lead)
+    expect names(tab) == ["1. Cache", "2. Overhaul"] and savings(tab) == ["2h", "1h"]
+    expect paybacks(tab) == ["2 weeks", "Mar 15, 2027", "12 weeks", "May 24, 2027"]
+    expect badges(tab) == ["Build", "Build (already covered)", "Tests"]
+    expect totals(tab) == ["16h", "3h", "5.4 weeks"]
+
+    tab.click("Manage Cache")
+    tab.click("Move back to proposed")
+    expect savings(tab) == ["3h"] and paybacks(tab) == ["4 weeks", "Mar 29, 2027"]
+  })
+}
+
+test "a dearer cleanup that adds nothing to its plan has no savings and no date" {
+  play(() => {
+    lead = lead_with([("Cache", 20.0)])
+    commit(lead, ["Cache", "Overhaul"])
+    tab = committed_tab(lead)
+    expect names(tab) == ["1. Overhaul", "2. Cache"] and savings(tab) == ["3h", "0m"]
+    expect paybacks(tab) == ["4 weeks", "Mar 29, 2027", "No savings"]
+    expect totals(tab) == ["32h", "3h", "10.7 weeks"]
+  })
+}
+
+test "at the same cost, the name that comes first in any case gets it, through a restart too" {
+  (first, second) = each(("alpha", "Beta"), ("Alpha", "beta"), ("ёж", "Ёлка"))
+  play(() => {
+    lead = lead_with([(second, 4.0), (first, 4.0)])
+    commit(lead, [second, first])
+    for _ in 0..2 {
+      tab = committed_tab(lead)
+      expect names(tab) == ["1. {first}", "2. {second}"] and savings(tab) == ["2h", "0m"]
+      expect paybacks(tab) == ["2 weeks", "Mar 15, 2027", "No savings"]
+      tab.close()
+      kill()
+      start([])
+    }
+  })
+}
+
+test "if the names tie too, it's always the same one that gets it" {
+  ticked: [Str] = each(["cache", "CACHE"], ["CACHE", "cache"])
+  play(() => {
+    lead = lead_with([("cache", 4.0), ("CACHE", 4.0)])
+    commit(lead, ticked)
+    kill()
+    start([])
+    tab = committed_tab(lead)
+    expect names(tab) == ["1. cache", "2. CACHE"] and savings(tab) == ["2h", "0m"]
+  })
+}
+
+test "an earlier commitment keeps a spot, though a later one is cheaper" {
+  play(() => {
+    lead = lead_with([("Cache", 4.0)])
+    for name in ["Overhaul", "Cache"] { commit(lead, [name]) }
+    tab = committed_tab(lead)
+    expect names(tab) == ["1. Overhaul", "2. Cache"] and savings(tab) == ["3h", "0m"]
+    expect paybacks(tab) == ["4 weeks", "Mar 29, 2027", "No savings"]
+  })
+}
