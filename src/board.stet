@@ -36,6 +36,7 @@ pub data Board {
 
 export query show(user: User, db: State, now: Now, weeks: Weeks) -> Board {
   claim succeeds and is_true_board(result, access.team(db, user, now), weeks)
+  claim succeeds and adds_up(result.committed, result.committed_total)
 
   board_for(access.team(db, user, now), weeks)
 }

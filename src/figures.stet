@@ -159,6 +159,11 @@ spec fn is_savable_by(found: Losses, team: Team, cleanup: Cleanup, weeks: Weeks)
 
 // ## The harm that mustn't happen
 
+// No minute of the total's savings is shown in two rows, or in none.
+spec fn adds_up(rows: [Listed], total: Estimate) -> Bool {
+  rows.sum(row => row.estimate.saved) == total.saved
+}
+
 // A proposal has no payback if each of its spots is closed, or is listed by a committed cleanup.
 pub proof fn covered_work_never_repays(shown: Board, team: Team, weeks: Weeks, at: Int) {
   require is_true_board(shown, team, weeks), 0 <= at < shown.proposed.size

@@ -306,6 +306,7 @@ fn Scene.compare(self) {
   }
 
   expect shown.committed_total == model.estimate(model.at_stage(:committed), :committed)
+  expect shown.committed.sum(it => it.estimate.saved) == shown.committed_total.saved
   expect shown.done_total == model.estimate(model.at_stage(:done), :done)
 }
 
