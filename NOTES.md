@@ -7,7 +7,6 @@ The brief is silent on these. Each has the answer that the app gives today.
 - **Does "counts only once" reach cleanups that were committed to earlier?** Yes. A proposal gets no savings from a spot that a committed cleanup will already remove, and nor does a later commitment.
 - **May engineers see the totals and the ranking?** Yes, as the lead does, without names.
 - **Should a total be held back when few people are behind it?** It isn't. So a lead with one engineer can subtract their own entries, and an open screen shows each loss within seconds, to someone who may know who is at work. Totals could instead be rounded, or shown a day late.
-- **Which of two cleanups in one plan gets a spot that they share?** Each one's row shows it, as it did when they were ticked, and only the total counts it once. Giving it to just one would make the rows add up, but would have to pick between them.
 - **How far may an entry on a closed spot be corrected?** Freely, even to a day after the spot closed, and that changes a finished cleanup's savings. Such entries could instead be frozen.
 - **How old may an entry be?** Any age. So a year that's mistyped as 0027 is saved, counts in no period, and hides the notice of a young log for everyone.
 - **Should "Mark as not done" ask first?** It doesn't, and it forgets the day. A cleanup that's finished again goes by the weeks up to the new day, in which its spots may have been closed.
@@ -37,6 +36,7 @@ The brief is silent on these. Each has the answer that the app gives today.
 
 ### The figures
 - When two chosen cleanups remove the same trouble spot, its savings count only once.
+- Exactly one committed cleanup gets each open spot that any of them removes, so their savings add up to the committed total, in minutes before rounding.
 - A cleanup with no savings shows no payback date, and ranks below every one that has savings.
 - A payback is never shown as sooner than it is.
 - A lead commits to the figures that they saw, for all of the ticked cleanups or for none.
@@ -50,6 +50,8 @@ The brief is silent on these. Each has the answer that the app gives today.
 - A cost is from 0.1 to 10,000 hours, in tenths.
 - If the savings change while a lead is confirming a plan, it's refused, and they look again.
 - Finishing a cleanup closes its open trouble spots. Undoing that opens them again, unless a cleanup that was finished later removes them too.
+- A shared spot goes to the earliest commitment. Within one plan it goes to the cheaper cleanup, then to the name that comes first, and then to the one that was proposed first. The others show it as already covered.
+- Names are compared there without regard to case, spacing or invisible characters, and in Unicode's order, so "10" comes before "9", and "z" before "é".
 - A cleanup that's marked as not done counts as the latest commitment.
 - A lead can also close or reopen a spot by hand. A closed spot keeps its history, and its entries can still be corrected, but it gives an unfinished cleanup no savings.
 - A finished cleanup's savings are what the spots that it closed had cost in the period up to the day it was finished. A spot that's reopened no longer counts.

@@ -16,7 +16,7 @@ Open http://127.0.0.1:8081 and sign in as that admin. Under Team, set the time z
     stet accept    # after changing a saved type
 
 ## What's proved and what's tested
-The proofs are about calls that return. They trust Stet's store and sign-in, and take "today" as given. Finding it in the team's zone is only tested.
+The proofs are about calls that return. They trust Stet's store and sign-in, and take "today" as given. Finding it in the team's zone is only tested. They also trust the server's clock to say which commitment was earlier.
 
 **Proved for every mutation** (src/rules.stet), and checked again on every save:
 - Only its owner adds, changes or deletes an entry.
@@ -35,7 +35,8 @@ The last two are also proved of a new server. Rows that another release saved ar
 - A spot's losses are the minutes in everyone's entries for it, on the period's days and no others.
 - Each cleanup is listed once, under its stage, with its cost.
 - A proposal saves the losses at its spots, but nothing from one that's closed or that a committed cleanup removes.
-- A committed cleanup saves the losses at its open spots, but nothing from one that an earlier commitment removes. Two that were in one plan each show a spot that they share.
+- A committed cleanup saves the losses at its open spots, but nothing from one that a commitment ahead of it removes. They go by when they were committed to, then by cost, then by name. That case makes no difference to a name is only tested.
+- The committed cleanups' savings add up to the committed total, to the minute, and no two of them get the same spot.
 - A done cleanup saves what the spots that it removed had cost, in the period up to the day it was done.
 - The committed total and the done total each count every cleanup's cost, and a spot's savings once.
 - The ranking goes by weeks to repay, then days, then the larger savings, with those that save nothing last. Among proposals, and among commitments, a later payback date is never above a sooner one.

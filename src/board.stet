@@ -4,6 +4,7 @@ part figure_lemmas
 
 import time { Date }
 import server/backend { Now, User }
+import ../share/details { name_key }
 import ../share/payback { Estimate, Losses }
 import ../share/period { Weeks }
 import ./access { Team }
@@ -38,7 +39,10 @@ export query show(user: User, db: State, now: Now, weeks: Weeks) -> Board {
   claim succeeds and is_true_board(result, access.team(db, user, now), weeks)
   claim succeeds and adds_up(result.committed, result.committed_total)
 
-  board_for(access.team(db, user, now), weeks)
+  team = access.team(db, user, now)
+  shown = board_for(team, weeks)
+  proof committed_rows_add_up(team, shown.committed, shown.committed_total, weeks)
+  shown
 }
 
 fn board_for(team: Team, weeks: Weeks) -> Board {
@@ -123,32 +127,70 @@ fn at_own_spots(team: Team, proposal: Cleanup, unclaimed: Losses, weeks: Weeks) 
     is_savable_by(result, team, proposal, weeks)
   }
 
-  left_for(proposal, [], unclaimed)
+  only_at(proposal.details.spot_ids, unclaimed)
 }
 
 fn committed_rows(team: Team, recent: Losses, weeks: Weeks) -> List<Listed> {
   claim if is_recent(recent, team, weeks) { lists_truly(result, team, :committed, weeks) }
 
   committed = at_stage(team, :committed)
-  rows = committed.map(it => listed(team, it, left_for(it, committed, recent), weeks))
+  firsts = first_turns(committed)
+  rows = committed.map(it => listed(team, it, left_for(team, it, firsts, recent, weeks), weeks))
   prove identical(rows.map(row => row.cleanup), all_at(team, :committed))
   ranking.rank(rows)
 }
 
-// What's left for a commitment to save: the losses at its spots that no earlier one removes.
-fn left_for(cleanup: Cleanup, committed: [Cleanup], recent: Losses) -> Losses {
+// A commitment's place in the queue for a spot. A plan's cleanups share one `since`, so they go by
+// cost and then by name. The id settles a tie.
+type Turn = (Moment, Int, Text, Text)
+
+fn turn_of(cleanup: Cleanup) -> Turn {
+  (cleanup.since, cleanup.details.hours.units, name_key(cleanup.details.name), cleanup.id)
+}
+
+// The turn of the commitment that gets each spot, by spot id.
+fn first_turns(committed: [Cleanup]) -> Map<Text, Turn> {
+  claim every it in committed { are_true_for(result, it, committed) }
+
+  var firsts = Map<Text, Turn>()
+  for cleanup in committed {
+    turn = turn_of(cleanup)
+    for id in cleanup.details.spot_ids {
+      if firsts.get(id) is not some(first) or turn < first { firsts[id] = turn }
+    }
+  }
+
+  proof first_turn_is_unclaimed(firsts, committed)
+  firsts
+}
+
+// What's left for a commitment to save: the losses at the spots where its turn is first.
+fn left_for(
+  team: Team,
+  cleanup: Cleanup,
+  firsts: Map<Text, Turn>,
+  recent: Losses,
+  weeks: Weeks,
+) -> Losses {
+  proved require cleanup.stage is :committed
+    and are_true_for(firsts, cleanup, all_at(team, :committed))
+  claim if is_recent(recent, team, weeks) { is_savable_by(result, team, cleanup, weeks) }
+
+  turn = turn_of(cleanup)
+  only_at(cleanup.details.spot_ids.filter(id => firsts.get(id) == turn), recent)
+}
+
+fn only_at(ids: [Text], all_losses: Losses) -> Losses {
   claim every id: Text {
-    is_left = cleanup.details.spot_ids.has(id) and not is_claimed_before(cleanup, committed, id)
-    result.get(id) == if is_left { recent.get(id) } else { none }
+    result.get(id) == if ids.has(id) { all_losses.get(id) } else { none }
   }
 
-  var left = Losses()
-  for id in cleanup.details.spot_ids {
-    is_taken = committed.any(it => it.since < cleanup.since and it.details.spot_ids.has(id))
-    if not is_taken and recent.get(id) is some(minutes) { left[id] = minutes }
+  var found = Losses()
+  for id in ids {
+    if all_losses.get(id) is some(minutes) { found[id] = minutes }
   }
 
-  left
+  found
 }
 
 fn done_rows(team: Team, weeks: Weeks) -> List<Listed> {

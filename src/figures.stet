@@ -6,11 +6,18 @@ part of board
 
 spec fn is_claimed(team: Team, spot_id: Text) -> Bool { removes(all_at(team, :committed), spot_id) }
 
-// The cleanups of one plan were committed to at the same moment, so none is before another.
 spec fn is_claimed_before(cleanup: Cleanup, committed: [Cleanup], spot_id: Text) -> Bool {
   any other in committed {
-    other.since < cleanup.since and other.details.spot_ids.has(spot_id)
+    is_ahead(other, cleanup) and other.details.spot_ids.has(spot_id)
   }
+}
+
+// The cleanups of one plan were committed to at the same moment.
+spec fn is_ahead(a: Cleanup, b: Cleanup) -> Bool {
+  if a.since != b.since { return a.since < b.since }
+  if a.details.hours != b.details.hours { return a.details.hours < b.details.hours }
+  (a_name, b_name) = (name_key(a.details.name), name_key(b.details.name))
+  if a_name != b_name { a_name < b_name } else { a.id < b.id }
 }
 
 spec fn removes(chosen: [Cleanup], spot_id: Text) -> Bool {
@@ -20,6 +27,10 @@ spec fn removes(chosen: [Cleanup], spot_id: Text) -> Bool {
 spec fn recent_loss(team: Team, spot_id: Text, weeks: Weeks) -> Int {
   if team.spots.row(spot_id)?.status != :open { return 0 }
   state.lost(team.totals, spot_id, team.today.day_number(), days: 7 * weeks)
+}
+
+spec fn claimed_loss(team: Team, spot_id: Text, weeks: Weeks) -> Int {
+  if is_claimed(team, spot_id) { recent_loss(team, spot_id, weeks) } else { 0 }
 }
 
 spec fn unclaimed_loss(team: Team, spot_id: Text, weeks: Weeks) -> Int {
@@ -123,8 +134,7 @@ spec fn saved_by_plan(team: Team, ticked: [Cleanup], weeks: Weeks) -> Int {
 spec fn is_committed_total(total: Estimate, team: Team, weeks: Weeks) -> Bool {
   total.cost == cost_of(all_at(team, :committed))
     and total.weeks == weeks
-    and total.saved == team.spot_ids()
-      .sum(id => if is_claimed(team, id) { recent_loss(team, id, weeks) } else { 0 })
+    and total.saved == team.spot_ids().sum(id => claimed_loss(team, id, weeks))
 }
 
 spec fn is_done_total(total: Estimate, team: Team, weeks: Weeks) -> Bool {
@@ -157,6 +167,13 @@ spec fn is_savable_by(found: Losses, team: Team, cleanup: Cleanup, weeks: Weeks)
   }
 }
 
+// A commitment has the first turn at just those of its spots that none ahead of it removes.
+spec fn are_true_for(firsts: Map<Text, Turn>, cleanup: Cleanup, committed: [Cleanup]) -> Bool {
+  every id in cleanup.details.spot_ids {
+    (firsts.get(id) == turn_of(cleanup)) == not is_claimed_before(cleanup, committed, id)
+  }
+}
+
 // ## The harm that mustn't happen
 
 // No minute of the total's savings is shown in two rows, or in none.
@@ -181,15 +198,15 @@ pub proof fn covered_work_never_repays(shown: Board, team: Team, weeks: Weeks, a
   sum_bounds(team.spot_ids(), id => saved_at(team, cleanup, id, weeks), 0, 0)
 }
 
-// Two commitments only both show a spot's savings if they were made together, as one plan.
-pub proof fn only_one_plan_gets_a_spot(
+// No two commitments both show a spot's savings.
+pub proof fn only_one_commitment_gets_a_spot(
   team: Team,
   a: Cleanup,
   b: Cleanup,
   spot_id: Text,
   weeks: Weeks,
 ) {
-  require all_at(team, :committed).has(a), all_at(team, :committed).has(b), a.since != b.since
+  require all_at(team, :committed).has(a), all_at(team, :committed).has(b), a.id != b.id
 
   claim saved_at(team, a, spot_id, weeks) == 0 or saved_at(team, b, spot_id, weeks) == 0
 }

@@ -89,8 +89,10 @@ fn Model.estimate(self, chosen: [Int], stage: Stage) -> Estimate {
   var saved = 0
   for spot in Set.of(chosen.flat_map(it => @cleanups[it].spots)) {
     claimants = @at_stage(:committed).filter(it => @cleanups[it].spots.has(spot))
-    first_turn = claimants.map(it => @cleanups[it].turn).min()
-    is_first = claimants.any(it => chosen.has(it) and @cleanups[it].turn == first_turn)
+
+    // A cleanup's name is its number.
+    first = claimants.min_by(it => (@cleanups[it].turn, @cleanups[it].hours, it))
+    is_first = chosen.any(it => it == first)
     saved += match (stage, @spots[spot]) {
       (:proposed, :open) if claimants.is_empty() => @lost(spot, @today)
       (:committed, :open) if is_first => @lost(spot, @today)
@@ -195,11 +197,12 @@ fn Scene.commit(edit self, chosen: [Int]) {
   call = Server.plans.commit(Seen.of(plan))
   if Set.of(chosen).size == chosen.size
       and chosen.all(it => @model.cleanups[it].stage is :proposed) {
-    // Committing changes the figures of neither these cleanups nor the earlier commitments.
-    promised = @model.at_stage(:committed) + chosen
-    quoted = promised.map(it => @listed(it).estimate)
+    // The earlier commitments keep their figures, and these share out what the plan quoted.
+    earlier = @model.at_stage(:committed)
+    quoted = earlier.map(it => @listed(it).estimate)
     @lead.send(call)
-    expect promised.map(it => @listed(it).estimate) == quoted
+    expect earlier.map(it => @listed(it).estimate) == quoted
+    expect chosen.sum(it => @listed(it).estimate.saved) == plan.estimate.saved
     @model.commit(chosen)
   } else {
     expect @lead.send(call) fails e and e.kind is :invalid

@@ -45,6 +45,9 @@ test "in one plan, the cheaper cleanup gets a shared spot for as long as it's co
     expect paybacks(tab) == ["2 weeks", "Mar 15, 2027", "12 weeks", "May 24, 2027"]
     expect badges(tab) == ["Build", "Build (already covered)", "Tests"]
     expect totals(tab) == ["16h", "3h", "5.4 weeks"]
+    expect tab.is_visible(
+      "A shared spot goes to the earlier commitment, or within one plan to the cheaper cleanup, then the first by name."
+    )
 
     tab.click("Manage Cache")
     tab.click("Move back to proposed")

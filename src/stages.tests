@@ -38,7 +38,7 @@ test "the committed total counts a shared spot once, and a lead can withdraw a c
     lead = committed_team().lead
     tab = lead.open_tab("/cleanups")
     tab.click("Committed (2)")
-    expect savings(tab) == ["2h", "3h"] and totals(tab) == ["17h", "3h", "5.7 weeks"]
+    expect savings(tab) == ["2h", "1h"] and totals(tab) == ["17h", "3h", "5.7 weeks"]
     expect ranked(lead) == "Rewrite 0, Deflake 0"
     tab.click("Manage Overhaul")
     tab.click("Move back to proposed")

@@ -36,6 +36,9 @@ pub view Commitments(shown: Board, is_lead: Bool) {
   } else {
     <Together total={shown.committed_total}/>
     <StageTable ranked={shown.committed} is_lead={is_lead}/>
+    <small class="muted">
+      "A shared spot goes to the earlier commitment, or within one plan to the cheaper cleanup, then the first by name."
+    </small>
     <small class="muted">"Payback dates suppose that the work is done today."</small>
   }
 }
