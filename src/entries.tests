@@ -1,6 +1,6 @@
 // These call the server directly, as anyone could.
 import tasks
-import server/scenarios { TestClient, anonymous, kill, start }
+import server/scenarios { TestClient, anonymous, kill, move_clock, start }
 import ./account { joined, signed_in }
 import ./calendar { days_ago }
 import ./main { play }
@@ -53,6 +53,47 @@ test "an impossible entry is refused with a reason, whether it's new or edited" 
     }
 
     expect logged_minutes(ann) == [1_400, 30]
+  })
+}
+
+fn on_day(entry: Entry, day: Str) -> EntryDetails {
+  EntryDetails { ..entry.details, day: Date.parse(day) else panic("not a date") }
+}
+
+test "no entry is given a day over 364 days ago, but one that has grown older can be changed" {
+  play(() => {
+    move_clock(24h * -52)
+    ann = joined("ann")
+    recent = ann.send(Server.entries.log_today(add_spot(ann, "Slow build"), 30))
+    expect "{recent.details.day}" == "2027-01-08"
+    logging = Server.entries.log(on_day(recent, "2026-01-09"))
+    (oldest, to_move, to_delete) = (ann.send(logging), ann.send(logging), ann.send(logging))
+    for day in ["2026-01-08", "0027-01-07"] {
+      expect ann.send(Server.entries.log(on_day(recent, day))) fails e and e.field == "day"
+      expect correct(ann, recent, on_day(recent, day)) fails e and e.field == "day"
+    }
+
+    move_clock(48h)
+    kill()
+    start([])
+    expect correct(ann, oldest, on_day(oldest, "2026-01-10")) fails e and e.field == "day"
+    correct(ann, oldest, EntryDetails { ..oldest.details, minutes: 45 })
+    correct(ann, to_move, on_day(to_move, "2026-01-11"))
+    ann.send(Server.entries.delete(Seen.of(to_delete)))
+    expect ann.send(Server.entries.mine()).entries
+        .map(it => "{it.details.day} {it.details.minutes}")
+      == ["2027-01-08 30", "2026-01-11 30", "2026-01-09 45"]
+  })
+}
+
+test "the oldest day that's allowed goes by the team's today" {
+  play(() => {
+    lead = signed_in("admin")
+    build = add_spot(lead, "Slow build")
+    expect log_loss(lead, build, 5, age: 365) fails e and e.field == "day"
+    lead.send(Server.calendar.set_zone(Seen.of("UTC"), "Pacific/Honolulu"))
+    _ = log_loss(lead, build, 5, age: 365)
+    expect log_loss(lead, build, 5, age: 366) fails e and e.field == "day"
   })
 }
 

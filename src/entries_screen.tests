@@ -13,6 +13,11 @@ pub fn column(tab: BrowserTab, number: Int) -> List<Text> {
   tab.texts(css("tbody tr > :nth-child({number})"))
 }
 
+pub fn is_year_questioned(tab: BrowserTab) -> Bool {
+  tab.attribute("Day", "aria-invalid") == "true"
+    and tab.has_text(css(".field-pair > :last-child"), "Check the year.")
+}
+
 test "an engineer sees their own entries, latest first, and corrects and deletes them" {
   play(() => {
     (ann, bo) = (joined("ann"), joined("bo"))
@@ -33,6 +38,19 @@ test "an engineer sees their own entries, latest first, and corrects and deletes
     tab.click("Delete")
     expect column(tab, 1) == ["Docs", "Docs"] and column(tab, 3) == ["9m", "20m"]
     expect tab.is_visible("A typo")
+  })
+}
+
+test "an entry isn't moved to a mistyped year, and the Day field says so" {
+  day = each("2026-03-01", "0027-03-01")
+  play(() => {
+    ann = joined("ann")
+    entry = log_loss(ann, add_spot(ann, "Build"), 5)
+    tab = ann.open_tab("/entries")
+    tab.click("Edit 5m lost to Build on Mar 1")
+    tab.type("Day", day)
+    tab.click("Save")
+    expect ann.send(Server.entries.mine()).entries == [entry] and is_year_questioned(tab)
   })
 }
 

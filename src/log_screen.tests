@@ -3,6 +3,7 @@ import server/scenarios { wait }
 import ./account { joined }
 import ./calendar { days_ago }
 import ./entries { log_loss, logged_minutes }
+import ./entries_screen { is_year_questioned }
 import ./main { play }
 import ./spots { add_spot }
 
@@ -74,6 +75,23 @@ test "a mistake in an entry is explained, and what was typed stays" {
     tab.type("Day", "2027-02-26")
     tab.click("Log it")
     expect tab.texts(css(".stats dd")) == ["0m", "25m", "25m"]
+  })
+}
+
+test "a mistyped year is refused by the Day field" {
+  day = each("2026-02-26", "0027-02-26")
+  play(() => {
+    ann = joined("ann")
+    _ = add_spot(ann, "Slow build")
+    tab = ann.open_tab("/")
+    tab.click("Log other time to Slow build")
+    tab.type("Minutes", "30")
+    tab.type("Day", day)
+    tab.click("Log it")
+    expect logged_minutes(ann).is_empty() and is_year_questioned(tab)
+    tab.type("Day", "2027-02-26")
+    tab.click("Log it")
+    expect logged_minutes(ann) == [30]
   })
 }
 
