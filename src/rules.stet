@@ -31,6 +31,12 @@ pub State is saved_state.Stored {
     )
     proved require kept_days
 
+    kept_ages = tx.keeps_rule(
+      "no entry is given a day that's more than 364 days ago",
+      logs_only_recent_days(tx.now, before, after),
+    )
+    proved require kept_ages
+
     kept_open =
       tx.keeps_rule("time is only logged to an open spot", logs_only_to_open_spots(before, after))
     proved require kept_open
@@ -151,6 +157,15 @@ fn logs_only_past_days(now: Moment, before: State, after: State) -> Bool {
     before.entries,
     stored => look_inside(stored).day,
     day => day <= date_in(after.zone, now),
+  )
+}
+
+// An entry may grow older than this, so it can't be an invariant.
+fn logs_only_recent_days(now: Moment, before: State, after: State) -> Bool {
+  after.entries.all_new_values(
+    before.entries,
+    stored => look_inside(stored).day,
+    day => date_in(after.zone, now).day_number() - day.day_number() <= 364,
   )
 }
 

@@ -61,6 +61,22 @@ test "nobody logs time for a day that hasn't come" {
     .contains("hasn't come")
 }
 
+test "no entry is given a day that's more than 364 days ago, whether it's new or moved" {
+  (id, age) = (each("1", "2"), each(364, 365))
+  expected = if age == 364 { "" } else { "no entry is given a day that's more than 364 days ago" }
+  expect broken_rule("ann", db => db.put_entry("ann", id, lost(5, age: age))) == expected
+}
+
+test "an entry that was saved with any past day can be corrected, moved and deleted" (day: Date) {
+  saved = EntryDetails { ..lost(30), day: min(day, days_ago(0)) }
+  var before = sample_state()
+  before.put_entry("ann", "1", saved)
+  changed = EntryDetails { ..saved, spot_id: "docs", minutes: 45, note: "Docs after all" }
+  expect broken_rule("ann", db => db.put_entry("ann", "1", changed), before) == ""
+  expect broken_rule("ann", db => db.put_entry("ann", "1", lost(30)), before) == ""
+  expect broken_rule("ann", db => db.remove_entry("ann", "1"), before) == ""
+}
+
 test "time is only logged to an open spot, though an entry on a closed one can be corrected" {
   var before = sample_state()
   close_spot(edit before, "build")
