@@ -8,7 +8,6 @@ The brief is silent on these. Each has the answer that the app gives today.
 - **May engineers see the totals and the ranking?** Yes, as the lead does, without names.
 - **Should a total be held back when few people are behind it?** It isn't. So a lead with one engineer can subtract their own entries, and an open screen shows each loss within seconds, to someone who may know who is at work. Totals could instead be rounded, or shown a day late.
 - **How far may an entry on a closed spot be corrected?** Freely, even to a day after the spot closed, and that changes a finished cleanup's savings. Such entries could instead be frozen.
-- **How old may an entry be?** Any age. So a year that's mistyped as 0027 is saved, counts in no period, and hides the notice of a young log for everyone.
 - **Should "Mark as not done" ask first?** It doesn't, and it forgets the day. A cleanup that's finished again goes by the weeks up to the new day, in which its spots may have been closed.
 - **Should one account have a quota?** It has none, since everyone is invited. A script could add spots or entries until the screens are slow.
 - **Who may join?** Only people who are invited, since a stranger could otherwise read about the team's code and skew its figures. One server is one team.
@@ -25,6 +24,7 @@ The brief is silent on these. Each has the answer that the app gives today.
 - Only I can read my entries and their notes. Everyone else sees totals, without names.
 - The team's totals are exactly the sum of everyone's entries.
 - Nobody logs time for a day that hasn't come, or more than 24 hours for one day.
+- No entry is given a day that's more than 364 days before the team's today, whether it's new or its day is changed. One that's already older stays, and its owner can change its other fields, move it to an allowed day, or delete it.
 - Time is only logged to a trouble spot that's open.
 
 ### Trouble spots and cleanups

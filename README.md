@@ -21,7 +21,7 @@ The proofs are about calls that return. They trust Stet's store and sign-in, and
 **Proved for every mutation** (src/rules.stet), and checked again on every save:
 - Only its owner adds, changes or deletes an entry.
 - Only a lead or an admin changes a trouble spot, a cleanup or the time zone. Anyone may add a spot.
-- Time is only logged to an open spot, and for no day after today. An entry that's already on a closed spot can still be given other minutes or another day.
+- Time is only logged to an open spot, and no entry is given a day after today or more than 364 days before it. An entry that's already on a closed spot can still be given other minutes or another day. That one which has grown older can still be corrected is only tested.
 - A cleanup's spots exist, and a spot that has a total or a cleanup isn't deleted. Finding a spot's cleanups is only tested.
 - No spot is given another's name. Which spellings count as the same name is only tested.
 - A cleanup moves one stage at a time, and only a proposal is edited or deleted.
@@ -49,7 +49,7 @@ The last two are also proved of a new server. Rows that another release saved ar
 - A plan is accepted exactly when it ticks some cleanups, once each, all of them are still the proposals that it quotes, and its figures are today's. It then commits to those and no others, and otherwise changes nothing. That the page sends the figures that it showed is only tested.
 - A plan and the commitments before it never promise more time than the open spots have cost.
 - Finishing a cleanup saves today as its day, which stays fixed while it's done, and closes its open spots and no others. Undoing that only affects spots that it removed. Whether each of those reopens or passes to a later cleanup is only tested.
-- An entry for an open spot and a day that has come is saved as it was sent, unless it overfills the day.
+- An entry for an open spot and a day from 364 days ago to today is saved as it was sent, unless it overfills the day.
 
 **Proved of privacy** (src/anonymity.stet, src/access.stet and src/main.stet):
 - So long as the totals are the same, other people's entries and names make no difference to the reply or the refusal of any query or mutation about entries, spots, cleanups, plans or the calendar, or to what it saves for the team to see. Nor do they to `account.me`, or to whether your day is over 24 hours. The proof lists these calls, so a new one has to be added to it.

@@ -21,6 +21,10 @@ pub const minutes_per_day = 1_440
 
 pub type Minutes = Int where 1 <= it <= minutes_per_day, "Enter from 1 to 1,440 minutes."
 
+// An entry can't be given a day that's more than this many days ago.
+pub const oldest_age = 364
+pub const check_the_year: Text = "That's more than {oldest_age} days ago. Check the year."
+
 pub type Tenths = Decimal(1)
 pub type Hours = Tenths where 0.1 <= it <= 10_000.0, "Enter from 0.1 to 10,000 hours."
 pub type SpotIds = List<Text> where it.size >= 1, "Choose at least one trouble spot."

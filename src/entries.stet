@@ -2,7 +2,7 @@
 import calls { Edit, Seen }
 import time { Date }
 import server/backend { Now, Tx, User }
-import ../share/details { EntryDetails, Minutes }
+import ../share/details { EntryDetails, Minutes, check_the_year, oldest_age }
 import ./access
 import ./state { State, date_in }
 
@@ -21,7 +21,7 @@ export query mine(user: User, db: State, now: Now) -> OwnLog {
 
 export mutation log(edit db: State, edit tx: Tx, details: EntryDetails) -> Entry {
   claim if (old db).spots.row(details.spot_id)?.status == :open
-      and details.day <= date_in(old db.zone, old tx.now) {
+      and is_loggable(details.day, date_in(old db.zone, old tx.now)) {
     succeeds
   }
 
@@ -48,7 +48,7 @@ fn add(edit db: State, edit tx: Tx, details: EntryDetails) -> Entry {
   // A rule may still refuse it afterward, for making the day too long.
   claim succeeds
     == ((old db).spots.row(details.spot_id)?.status == :open
-      and details.day <= date_in(old db.zone, old tx.now))
+      and is_loggable(details.day, date_in(old db.zone, old tx.now)))
   claim if succeeds { db.entry(tx.user_id, result.id) == details }
 
   check_spot(db, details.spot_id)
@@ -91,7 +91,16 @@ fn check_spot(db: State, spot_id: Str) {
 }
 
 fn check_day(db: State, tx: Tx, day: Date) {
-  if day > date_in(db.zone, tx.now) {
+  today = date_in(db.zone, tx.now)
+  if day > today {
     fail calls.invalid("That day hasn't come yet in the team's time zone, {db.zone}.", field: "day")
   }
+
+  if today.day_number() - day.day_number() > oldest_age {
+    fail calls.invalid(check_the_year, field: "day")
+  }
+}
+
+spec fn is_loggable(day: Date, today: Date) -> Bool {
+  0 <= today.day_number() - day.day_number() <= 364
 }

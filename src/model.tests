@@ -21,13 +21,15 @@ type Person = ann | lead
 
 const weeks = 2
 
-// These are at the edges of the period and of its weeks.
+// These are at the edges of the period, of its weeks, and of the days that can be logged.
 table Age   | days: Int {
   tomorrow  | -1
   today     | 0
   last_week | 7
   oldest    | 13
   too_old   | 14
+  earliest  | 364
+  last_year | 365
 }
 
 // Two long ones just fill a day.
@@ -109,7 +111,7 @@ fn Model.allows(self, entry: ModelEntry, was: ModelEntry?) -> Bool {
     @entries.filter(it => it.id != entry.id and it.owner == entry.owner and it.day == entry.day)
   (was is none or was?.owner == entry.owner)
     and (@spots[entry.spot] is :open or was?.spot == entry.spot)
-    and (entry.day <= @today or was?.day == entry.day)
+    and (@today - 364 <= entry.day <= @today or was?.day == entry.day)
     and others.sum(it => it.minutes) + entry.minutes <= 24 * 60
 }
 

@@ -69,7 +69,7 @@ const [full, empty] = [await start(port), await start(port + 1)]
 for (const server of [full, empty]) server.build = await report(server, "Build")
 const expectUnslowed = (title, step) => expectAsFast(title, round => step(full, round), round => step(empty, round))
 
-await repeat(many, number => log(full, 1 + Math.floor(number / 10)))
+await repeat(many, number => log(full, 1 + number % 360))
 await repeat(many, number => report(full, `Spot ${number}`))
 await expectUnslowed("logging", server => log(server, 0))
 await expectUnslowed("one press and Undo", async server => {

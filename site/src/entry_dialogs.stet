@@ -1,7 +1,7 @@
 // The forms for an entry.
 import editing { Draft }
 import time { Date }
-import ../../share/details { EntryDetails }
+import ../../share/details { EntryDetails, check_the_year }
 import ../../src/entries { Entry }
 import ../../src/spots { Spot }
 import ./form_parts { Field, FormButtons, FormDialog }
@@ -55,6 +55,9 @@ pub view EditEntryDialog(entry: Entry, known: List<Spot>, on.close) {
 }
 
 view EntryFields(edit entry: Draft<EntryDetails>) {
+  // The form stops a year such as 0027 itself, so the server never gets to say what's wrong.
+  live has_short_year = @entry.day.value() is none and @entry.day.text().starts_with("0")
+
   <div class="field-pair">
     <Field
       label="Minutes"
@@ -64,7 +67,13 @@ view EntryFields(edit entry: Draft<EntryDetails>) {
       autofocus
       autocomplete="off"
     />
-    <Field label="Day" type="date" value={edit @entry.day} required/>
+    <Field
+      label="Day"
+      type="date"
+      value={edit @entry.day}
+      required
+      form-problem={if @has_short_year { check_the_year }}
+    />
   </div>
   <Field label="Private note (optional)" value={edit @entry.note} autocomplete="off"/>
 }
