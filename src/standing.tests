@@ -80,3 +80,66 @@ test "an invitation that's sent again late doesn't undo a newer change of role" 
     expect ann_as_shown(admin)?.role == :admin
   })
 }
+
+// ## Any request, from a view of any age
+
+type Request = make(Role) | disable | enable | invite(Role) | withdraw
+type Admin = Int where 0 <= it <= 1
+
+// An admin sends a request from their last view of Ann, or looks again first.
+data Step { admin: Admin, looks_first: Bool, request: Request }
+type Steps = List<Step> where it.size <= 16
+
+// Returns the reply's status, or none if the screen wouldn't offer the request.
+fn send(admin: TestClient, shown: Person?, request: Request) -> Int? {
+  if request is :invite(role) {
+    return admin.post_call(Server.people.invite("ann", "ann@example.com", role)).status()
+  }
+
+  ann = try shown
+  match request {
+    :make(role) => admin.post_call(Server.people.set_role(ann.id, role)).status()
+    :withdraw => admin.post_call(Server.people.withdraw(ann.id)).status()
+    else => admin.post_call(Server.people.set_disabled(ann.id, request is :disable)).status()
+  }
+}
+
+// Ann's role and whether she's disabled, if she has an account.
+type Access = (Role, Bool)?
+
+fn granted(before: Access, request: Request) -> Access {
+  (role, is_disabled) = before else (Role.engineer, false)
+  match request {
+    :make(new) | :invite(new) => (new, is_disabled)
+    :disable | :enable => (role, request is :disable)
+    :withdraw => none
+  }
+}
+
+test "a request takes effect just when nothing has changed since its sender looked" (steps: Steps) {
+  set_time_limit(5m)
+  play(() => {
+    admins = [signed_in("admin"), invited("bo", :admin).0]
+    _ = send(admins[0], none, :invite(:engineer))
+
+    // She never accepts, so that every request applies to her.
+    var access: Access = (Role.engineer, false), changes = 0
+    var views = List.filled(2, (ann_as_shown(admins[0]), 0))
+    for Step { admin, looks_first, request } in steps {
+      if looks_first { views[admin] = (ann_as_shown(admins[admin]), changes) }
+      (shown, changes_seen) = views[admin]
+      status = send(admins[admin], shown, request) else continue
+      is_current = changes_seen == changes or (shown is none and access is none)
+      is_shut_out = request is :invite(_) and access is some((_, true))
+      if is_current and not is_shut_out {
+        expect status == 200
+        if granted(access, request) != access { changes += 1 }
+        access = granted(access, request)
+      } else {
+        expect status is 400..=499
+      }
+
+      expect ann_as_shown(admins[0]).map(it => (it.role, it.is_disabled)) == access
+    }
+  })
+}
