@@ -1,6 +1,5 @@
 import test_server { TestRequest, TestResponse }
 import test_tabs { open_tab }
-import ./app
 
 // The real server no longer accepts the year 0027, so this one has an entry from when it did.
 type OldLog { saved: Text = "" }
