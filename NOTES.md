@@ -18,6 +18,7 @@ The brief is silent on these. Each has the answer that the app gives today.
 - An engineer logs lost time, reports trouble spots, and sees the team's totals and cleanups.
 - A lead does all that too. Only a lead changes a trouble spot, proposes, commits to or finishes a cleanup, sets the team's time zone, or invites an engineer.
 - An admin is a lead who also gives out roles.
+- Nobody's role or access is changed from an out-of-date view of them. A request is refused if their role, or whether they're disabled, has changed since the sender's screen showed it, even if it has been changed back. That covers giving a role, Disable, Enable, withdrawing an invitation, and inviting someone again.
 
 ### Entries
 - Only I can add, change or delete my entries. Not even a lead or an admin can.
@@ -57,4 +58,5 @@ The brief is silent on these. Each has the answer that the app gives today.
 - A finished cleanup's savings are what the spots that it closed had cost in the period up to the day it was finished. A spot that's reopened no longer counts.
 - Undo is offered for ten seconds, and only for the latest entry. Any entry can be corrected or deleted later.
 - Names of trouble spots that differ only in case, spacing or invisible characters are the same name.
+- Inviting someone again sets their role too. It goes by the list as it was when the form opened, so it's refused if they've since been invited, withdrawn or changed.
 - When someone's account is disabled, their entries stay in the totals.

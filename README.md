@@ -51,6 +51,10 @@ The last two are also proved of a new server. Rows that another release saved ar
 - Finishing a cleanup saves today as its day, which stays fixed while it's done, and closes its open spots and no others. Undoing that only affects spots that it removed. Whether each of those reopens or passes to a later cleanup is only tested.
 - An entry for an open spot and a day from 364 days ago to today is saved as it was sent, unless it overfills the day.
 
+**Proved of roles and access** (src/standing.stet, src/rules.stet and src/main.stet):
+- Giving a role, disabling, enabling and withdrawing an invitation only succeed if the request quotes that person as they are now, with their count of changes. Each real change adds one to that count, which never goes down.
+- The compiler checks that routes only do those things through that one function. That each route passes on what its sender saw, that a current request is accepted, and the check on inviting someone again, are only tested.
+
 **Proved of privacy** (src/anonymity.stet, src/access.stet and src/main.stet):
 - So long as the totals are the same, other people's entries and names make no difference to the reply or the refusal of any query or mutation about entries, spots, cleanups, plans or the calendar, or to what it saves for the team to see. Nor do they to `account.me`, or to whether your day is over 24 hours. The proof lists these calls, so a new one has to be added to it.
 - Every route, including those for accounts and people, can only look up the entries of the user who called it, and only that user can open them. The compiler checks the first of those. It trusts the few functions in src/entry_table.stet, and the rules.
@@ -58,7 +62,7 @@ The last two are also proved of a new server. Rows that another release saved ar
 
 **Checked on every save, but not proved:** nobody logs over 24 hours for a day. A cleanup's cost and its having a spot are checked as each request is read.
 
-**Only tested:** that other allowed changes get saved, the Spots screen's choice of weeks, the labels on a cleanup's spots, the notice of a young log, what a visitor is refused, accounts and roles, and all that the page shows. src/model.tests compares the real server with a plain model on generated steps, and src/anonymity.tests looks for a leak in what every route really sends. test/scale.mjs times saves and the board on a full server.
+**Only tested:** that other allowed changes get saved, the Spots screen's choice of weeks, the labels on a cleanup's spots, the notice of a young log, what a visitor is refused, the rest of accounts and roles, and all that the page shows. src/model.tests compares the real server with a plain model on generated steps, src/standing.tests sends requests from views of any age, and src/anonymity.tests looks for a leak in what every route really sends. test/scale.mjs times saves and the board on a full server.
 
 Entries are hidden from the app's users, and not from whoever runs the server. Its files and its log say who made each change.
 

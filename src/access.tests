@@ -3,7 +3,7 @@ import server/scenarios { anonymous }
 import server/two_worlds
 import ./account { joined, signed_in }
 import ./main { play }
-import ./people { invited }
+import ./people { invited, invitee, nobody, seen_standing, try_each_change }
 
 // This fails if a user can see or change what's another's, or use what's only for leads. It finds
 // each export by itself. What the team is meant to share is listed here.
@@ -27,9 +27,14 @@ test "only a lead can tell what a member's email address is" with scenarios {
     _ = worlds.secretly_either(
       owner: admin,
       outsiders: [bo, anonymous()],
-      () => admin.post_call(Server.people.invite("Ann", "ann@example.com", :engineer)),
-      () => admin.post_call(Server.people.invite("Ann", "amy@example.com", :engineer)),
+      () => admin.post_call(Server.people.invite("Ann", "ann@example.com", :engineer, nobody())),
+      () => admin.post_call(Server.people.invite("Ann", "amy@example.com", :engineer, nobody())),
     )
+
+    ann = admin.send(Server.people.list()).first_where(it => it.name == "Ann")
+      else panic("not listed")
+    for outsider in [bo, anonymous()] { try_each_change(outsider, admin, ann.id) }
+    try_each_change(admin, admin, invitee(admin, "cy"))
   })
 }
 
@@ -46,6 +51,7 @@ fn set_up_users(name: Str) -> Customer {
   expect signed_out.post("/_calls/sign_out", "").status() == 204
   ((clerk, _), (leaver, leaver_id)) =
     (invited("clerk-{name}", :lead), invited("left-{name}", :lead))
+  _ = invitee(admin, "deputy-{name}", :admin)
   Customer {
     people: [user],
     staff: [copy admin, copy clerk],  // They may see every user's data.
@@ -57,6 +63,8 @@ fn set_up_users(name: Str) -> Customer {
       "/_calls/spots/* except /_calls/spots/list /_calls/spots/overview /_calls/spots/report",
     ],
     refused: [(signed_out, "/_calls/account/me"), (clerk, only_for_admins)],
-    leavers: [(leaver, admin.new_call(Server.people.set_disabled(leaver_id, true)))],
+    leavers: [
+      (leaver, admin.new_call(Server.people.set_disabled(seen_standing(admin, leaver_id), true))),
+    ],
   }
 }

@@ -7,7 +7,7 @@ import ./calendar { days_ago }
 import ./cleanups { add_cleanup }
 import ./entries { correct, log_loss }
 import ./main { play }
-import ./people { invited }
+import ./people { invited, invitee, seen_standing, try_each_change }
 import ./plans { plan_of }
 import ./spots { add_spot, seen_spot }
 import ./stages { seen }
@@ -35,7 +35,10 @@ test "nothing tells a lead or another engineer who logged a loss, or what its no
     lead.send(Server.plans.commit(plan_of(lead, ["Cache"])))
     lead.send(Server.plans.finish(seen(lead, "Cache")))
     lead.send(Server.plans.undo_finish(seen(lead, "Cache")))
-    for outsider in [lead, cy] { correct(outsider, log_loss(outsider, build, 5), loss) }
+    for outsider in [lead, cy] {
+      correct(outsider, log_loss(outsider, build, 5), loss)
+      try_each_change(outsider, lead, invitee(lead, "di"))
+    }
   })
 }
 
@@ -44,7 +47,7 @@ test "someone who has left sees no figures, as a visitor doesn't, but their loss
     (lead, (ann, ann_id)) = (signed_in("admin"), invited("ann"))
     build = add_spot(ann, "Build")
     _ = (log_loss(ann, build, 30), add_cleanup(lead, "Cache", 5.0, [build]))
-    lead.send(Server.people.set_disabled(ann_id, true))
+    lead.send(Server.people.set_disabled(seen_standing(lead, ann_id), true))
     for stranger in [ann, anonymous()] {
       expect ranked(stranger) fails e and e.kind is :signed_out
       expect stranger.send(Server.spots.list()) fails e and e.kind is :signed_out

@@ -10,12 +10,15 @@ import server/compression
 import server/config
 import server/earlier_pages
 import server/http
+import server/members
+import server/password_reset
 import server/private_rows
 import server/saved_state
 import ./access
 import ./anonymity  // so that its claim is proved
 import ./people
 import ./routes
+import ./standing
 import ./state { database }
 
 // Only these functions can look inside a saved entry. The first shows one only to its owner, and
@@ -31,6 +34,14 @@ claim never uses private_rows.read_as except [
 claim never uses state.State.stored_entry except [access.own_entry]
 claim never uses state.State.entries_of except [access.own_entries]
 claim never uses state.State.is_overfull except [state.State.rules]
+
+// No route can change someone's role or access without the check that its view of them is current.
+claim never uses members.set_role except [standing.decide]
+claim never uses members.disable except [standing.decide]
+claim never uses members.enable except [standing.decide]
+claim never uses members.withdraw_invitation except [standing.decide]
+claim never uses members.remove_account except [standing.decide]
+claim never uses password_reset.invite except [standing.invite]
 
 fn main() {
   system.private_file_modes()  // so that this machine's other users can't read what it saves

@@ -9,9 +9,39 @@ import ./roles { Role }
 // Returns someone whom the admin has invited, and their account's id.
 pub fn invited(name: Str, role: Role = :engineer) -> (TestClient, Text) {
   (admin, since) = (signed_in("admin"), checkpoint())
-  admin.send(Server.people.invite(name, "{name}@example.com", role))
+  id = invitee(admin, name, role)
   anonymous().send(Server.reset.set_password(mailed_code(name, since), "a-password"))
-  (signed_in(name), id_of(admin, name))
+  (signed_in(name), id)
+}
+
+// What a screen shows of an address that has no account.
+pub fn nobody() -> Seen<Standing?> { Seen.of(none) }
+
+pub fn seen_standing(staff: TestClient, id: Str) -> Seen<Standing> {
+  Seen.of(
+    staff.send(Server.people.list()).first_where(it => it.id == id)?.standing
+      else panic("not listed")
+  )
+}
+
+// Has `caller` try each change to someone who is invited. A generated test can't make up these
+// calls, since each has to quote what's saved.
+pub fn try_each_change(caller: TestClient, admin: TestClient, id: Str) {
+  for role in [Role.lead, Role.engineer] {
+    _ = caller.post_call(Server.people.set_role(seen_standing(admin, id), role))
+  }
+
+  for is_disabled in [true, false] {
+    _ = caller.post_call(Server.people.set_disabled(seen_standing(admin, id), is_disabled))
+  }
+
+  _ = caller.post_call(Server.people.withdraw(seen_standing(admin, id)))
+}
+
+// Returns the id of someone who has been invited, and hasn't accepted.
+pub fn invitee(admin: TestClient, name: Str, role: Role = :engineer) -> Text {
+  admin.send(Server.people.invite(name, "{name}@example.com", role, nobody()))
+  id_of(admin, name)
 }
 
 fn id_of(staff: TestClient, name: Str) -> Text {
@@ -45,10 +75,11 @@ test "an admin invites someone as a lead, demotes them, and disables them"
 test "a lead can't give a role, or change their equals or an admin" with scenarios {
   play(() => {
     ((ann, _), _) = (invited("ann", :lead), invited("bo", :lead))
-    inviting = Server.people.invite("cy", "cy@example.com", :lead)
+    inviting = Server.people.invite("cy", "cy@example.com", :lead, nobody())
     expect ann.send(inviting) fails e and e.kind is :forbidden
     for person in ann.send(Server.people.list()) {
-      expect ann.send(Server.people.set_disabled(person.id, true)) fails e and e.kind is :forbidden
+      expect ann.send(Server.people.set_disabled(Seen.of(person.standing), true)) fails e
+        and e.kind is :forbidden
     }
   })
 }
@@ -56,8 +87,9 @@ test "a lead can't give a role, or change their equals or an admin" with scenari
 test "an admin can disable another, even the first, but not themselves" with scenarios {
   play(() => {
     ((ann, ann_id), first) = (invited("ann", :admin), signed_in("admin"))
-    ann.send(Server.people.set_disabled(id_of(ann, "admin"), true))
+    ann.send(Server.people.set_disabled(seen_standing(ann, id_of(ann, "admin")), true))
     expect first.send(Server.people.list()) fails e and e.kind is :signed_out
-    expect ann.send(Server.people.set_disabled(ann_id, true)) fails e and e.kind is :forbidden
+    expect ann.send(Server.people.set_disabled(seen_standing(ann, ann_id), true)) fails e
+      and e.kind is :forbidden
   })
 }

@@ -10,11 +10,20 @@ pub State is saved_state.Stored {
 
   fn rules(before: State, after: State, edit tx: saved_state.Tx) {
     // A new table won't compile until it's listed here.
-    State { names, spots, entries: _, totals: _, cleanups, zone } = after
+    State { names, standing_revisions, spots, entries: _, totals: _, cleanups, zone } = after
     is_lead = tx.role >= Role.lead.rank()
 
     only_own_name = names.all_changes(before.names, (member_id, _, _) => member_id == tx.user_id)
     tx.guard_rule("only a lead can set someone else's name", only_own_name or is_lead)
+
+    kept_revisions = tx.keeps_rule(
+      "a person's revision only goes up",
+      standing_revisions.all_changes(
+        before.standing_revisions,
+        (_, was, now) => (now else 0) > (was else 0),
+      ),
+    )
+    proved require kept_revisions
 
     kept_zone = tx.keeps_rule("only a lead sets the time zone", zone == before.zone or is_lead)
     proved require kept_zone

@@ -1,10 +1,11 @@
 // Changes to someone's role or access that were decided on a screen which is out of date.
+import tasks
 import test_tabs { BrowserTab, css }
-import server/scenarios { TestClient, anonymous, wait }
-import ./account { signed_in }
+import server/scenarios { TestClient, anonymous, checkpoint, kill, start, wait }
+import ./account { mailed_code, signed_in }
 import ./main { play }
 import ./people { Person, invited }
-import ./roles { Role }
+import ./reset
 
 with scenarios, test_tabs
 
@@ -76,8 +77,62 @@ test "an invitation that's sent again late doesn't undo a newer change of role" 
     choose(second, "Make lead")
     wait(6s)
     expect ann_as_shown(admin)?.role == :lead and is_refused(first)
-    first.click("Invite")
+    first.click("Cancel")
+    invite_ann(first, :admin, "Ann@Example.com")
     expect ann_as_shown(admin)?.role == :admin
+  })
+}
+
+test "an invitation doesn't undo a change that came while its form covered the list" {
+  play(() => {
+    admin = signed_in("admin")
+    _ = send(admin, none, :invite(:engineer))
+    tab = admin.open_tab("/people")
+    tab.click("Invite someone")
+    tab.type("Their name", "ann")
+    tab.type("Their email", "ann@example.com")
+    _ = send(admin, ann_as_shown(admin), :make(:lead))
+    wait(15s)
+    tab.click("Invite")
+    expect ann_as_shown(admin)?.role == :lead and is_refused(tab)
+  })
+}
+
+test "a view stays out of date through a restart" {
+  play(() => {
+    (admin, _) = (signed_in("admin"), invited("ann"))
+    stale = Seen.of(ann_as_shown(admin)?.standing else panic("not listed"))
+    for request in [Request.disable, Request.enable] {
+      _ = send(admin, ann_as_shown(admin), request)
+    }
+
+    kill()
+    start([])
+    expect admin.send(Server.people.set_role(stale, :admin)) fails e
+      and e.code == "changed_elsewhere"
+    expect ann_as_shown(admin)?.role == :engineer
+  })
+}
+
+test "accepting an invitation doesn't put a view out of date" {
+  play(() => {
+    (admin, since) = (signed_in("admin"), checkpoint())
+    _ = send(admin, none, :invite(:engineer))
+    shown = ann_as_shown(admin)
+    anonymous().send(Server.reset.set_password(mailed_code("ann", since), "a-password"))
+    expect send(admin, shown, :make(:lead)) == 200
+  })
+}
+
+test "of two admins who decide at once from the same view, only one succeeds" {
+  play(() => {
+    (admins, _) = ([signed_in("admin"), invited("bo", :admin).0], invited("ann"))
+    (shown, wishes) = (ann_as_shown(admins[0]), [Role.lead, Role.admin])
+    simulate(only: [], () => {
+      replies = tasks.map_index(2, i => send(admins[i], shown, :make(wishes[i])))
+      expect replies.count(it => it == 200) == 1
+      expect ann_as_shown(admins[0])?.role == wishes[if replies[0] == 200 { 0 } else { 1 }]
+    })
   })
 }
 
@@ -93,14 +148,15 @@ type Steps = List<Step> where it.size <= 16
 // Returns the reply's status, or none if the screen wouldn't offer the request.
 fn send(admin: TestClient, shown: Person?, request: Request) -> Int? {
   if request is :invite(role) {
-    return admin.post_call(Server.people.invite("ann", "ann@example.com", role)).status()
+    inviting = Server.people.invite("ann", "ann@example.com", role, Seen.of(shown?.standing))
+    return admin.post_call(inviting).status()
   }
 
-  ann = try shown
+  seen = Seen.of(try shown?.standing)
   match request {
-    :make(role) => admin.post_call(Server.people.set_role(ann.id, role)).status()
-    :withdraw => admin.post_call(Server.people.withdraw(ann.id)).status()
-    else => admin.post_call(Server.people.set_disabled(ann.id, request is :disable)).status()
+    :make(role) => admin.post_call(Server.people.set_role(seen, role)).status()
+    :withdraw => admin.post_call(Server.people.withdraw(seen)).status()
+    else => admin.post_call(Server.people.set_disabled(seen, request is :disable)).status()
   }
 }
 
@@ -139,7 +195,7 @@ test "a request takes effect just when nothing has changed since its sender look
         expect status is 400..=499
       }
 
-      expect ann_as_shown(admins[0]).map(it => (it.role, it.is_disabled)) == access
+      expect ann_as_shown(admins[0]).map(it => (it.role, it.standing.is_disabled)) == access
     }
   })
 }

@@ -71,6 +71,10 @@ pub type CleanupTable = store.Table<Text, Cleanup>
 pub type State {
   // By user id. Show these to others, and not email addresses.
   pub names: store.Table<Text, UserName> = store.Table(),
+
+  // By user id. It counts the changes to each one's role and access, and has no row until the
+  // first.
+  pub standing_revisions: store.Table<Text, Int> = store.Table(),
   pub spots: SpotTable = store.Table(),  // by id
 
   // By owner and id. It isn't `pub`, since even the keys would say who logs how often.

@@ -36,6 +36,14 @@ test "only a lead can set someone else's name" {
   expect broken_rule("bo", db => db.names.put("ann", "Ann")).contains("someone else's name")
 }
 
+test "a person's revision only goes up" {
+  var before = sample_state()
+  before.standing_revisions.put("ann", 2)
+  expect broken_rule("ada", db => db.standing_revisions.put("ann", 3), before) == ""
+  expect broken_rule("ada", db => db.standing_revisions.put("ann", 1), before).contains("goes up")
+  expect broken_rule("ada", db => db.standing_revisions.remove("ann"), before).contains("goes up")
+}
+
 test "only a lead sets the time zone" {
   expect broken_rule("lee", db => { db.zone = "Asia/Tokyo" }) == ""
   expect broken_rule("ann", db => { db.zone = "Asia/Tokyo" }).contains("time zone")

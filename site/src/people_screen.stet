@@ -1,9 +1,11 @@
 // A lead's list of accounts. For anyone else the query is refused, and they get the error page.
+import calls { Seen }
 import icons { Icon }
+import unicode
 import extra/data_table
 import widgets/menus
 import widgets/toasts
-import ../../src/account
+import ../../src/account { UserName }
 import ../../src/calendar
 import ../../src/people { Person }
 import ../../src/roles { Role }
@@ -30,7 +32,7 @@ view PeopleScreen() at "/people" in Shell {
   <PeopleTable everyone={@everyone} is_admin={@me.is_admin}/>
   <ZoneForm current={@team_calendar}/>
   if @is_inviting {
-    <InviteDialog is_admin={@me.is_admin} on.close={@is_inviting = false}/>
+    <InviteDialog everyone={@everyone} is_admin={@me.is_admin} on.close={@is_inviting = false}/>
   }
 }
 
@@ -59,34 +61,47 @@ view PersonName(person: Person) {
   <span class="row">
     {person.name}
     if person.is_invited { <span class="badge">"Invited"</span> }
-    if person.is_disabled { <span class="badge warning">"Disabled"</span> }
+    if person.standing.is_disabled { <span class="badge warning">"Disabled"</span> }
   </span>
 }
 
 view PersonMenu(person: Person, is_admin: Bool) {
+  live decision = calls.deciding_on(person.standing)
+  live is_disabled = person.standing.is_disabled
+
   <menus.Menu class="ghost icon" aria-label="Manage {person.email}">
     view label() { <Icon name={icons.ellipsis}/> }
     for role in Role.all.filter(it => is_admin and it != person.role) key role {
-      <menus.MenuItem on.click={Server.people.set_role(person.id, role)}>
+      <menus.MenuItem on.click={Server.people.set_role(@decision.seen, role)}>
         "Make {role.name}"
       </menus.MenuItem>
     }
-    <menus.MenuItem on.click={Server.people.set_disabled(person.id, not person.is_disabled)}>
-      if person.is_disabled { "Enable" } else { "Disable" }
+    <menus.MenuItem on.click={Server.people.set_disabled(@decision.seen, not @is_disabled)}>
+      if @is_disabled { "Enable" } else { "Disable" }
     </menus.MenuItem>
     if person.is_invited {
-      <menus.MenuItem on.click={Server.people.withdraw(person.id)}>
+      <menus.MenuItem on.click={Server.people.withdraw(@decision.seen)}>
         "Withdraw the invitation"
       </menus.MenuItem>
     }
   </menus.Menu>
 }
 
-view InviteDialog(is_admin: Bool, on.close) {
+view InviteDialog(everyone: List<Person>, is_admin: Bool, on.close) {
+  // The form covers the list, so whoever fills it in doesn't see a later change.
+  var as_opened = everyone
+
+  fn invite(name: UserName, email: Text, role: Role) {
+    shown = @as_opened.first_where(it => unicode.equals_no_case(it.email, email))
+
+    // allow(unchecked-edit): This comes from `as_opened`, which no refresh changes.
+    await Server.people.invite(name, email, role, Seen.of(shown?.standing))
+  }
+
   <FormDialog title="Invite someone to the team" on.close={on.close()}>
     <form
       on.submit={
-        await Server.people.invite(form)
+        await invite(form)
         toasts.show("The invitation is on its way.", kind: :success)
         on.close()
       }
