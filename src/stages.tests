@@ -123,6 +123,34 @@ test "closing a spot that a cleanup has removed doesn't take it from that cleanu
   })
 }
 
+test "Mark as not done asks first, and cancelling changes nothing" {
+  play(() => {
+    lead = sample_team().lead
+    reprice(lead, plan_of(lead, ["Cache"]).value.ticked[0], 4.0)
+    lead.send(Server.plans.commit(plan_of(lead, ["Cache"])))
+    lead.send(Server.plans.finish(seen(lead, "Cache")))
+    wait(48h)
+    (before, tab) = (lead.send(Server.board.show(4)), lead.open_tab("/cleanups?stage=done"))
+    tab.click("Manage Cache")
+    tab.click("Mark as not done")
+    expect lead.send(Server.board.show(4)) == before
+    expect tab.is_visible("Mark “Cache” as not done?")
+    expect tab.is_visible(
+      "It was done on Mar 1, 2027. That day will be forgotten, and its trouble spots may reopen."
+    )
+
+    tab.click("Cancel")
+    expect lead.send(Server.board.show(4)) == before and tab.is_visible("Done Mar 1, 2027")
+    expect open_spots(lead) == ["Docs", "Tests"]
+
+    tab.click("Manage Cache")
+    tab.click("Mark as not done")
+    tab.click("It's not done")
+    expect seen(lead, "Cache").value.stage is :committed
+    expect open_spots(lead) == ["Build", "Docs", "Tests"]
+  })
+}
+
 test "undoing a finish reopens its spots, unless a later cleanup removed them too" {
   play(() => {
     lead = committed_team().lead
