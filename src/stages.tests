@@ -1,6 +1,6 @@
 // What happens to cleanups after a lead has committed to them.
 import calls { Seen }
-import test_tabs { BrowserTab, css }
+import test_tabs { BrowserTab, css, role }
 import server/scenarios { TestClient, kill, start, wait }
 import ./account { signed_in }
 import ./board { Sample, ranked, sample_team }
@@ -148,6 +148,29 @@ test "Mark as not done asks first, and cancelling changes nothing" {
     tab.click("It's not done")
     expect seen(lead, "Cache").value.stage is :committed
     expect open_spots(lead) == ["Build", "Docs", "Tests"]
+  })
+}
+
+// It finds the items on the screen, so it covers any that are added.
+test "no single press in a cleanup's menu loses the cleanup, or the day that it was done" {
+  stage = each(Stage.all)
+  play(() => {
+    lead = sample_team().lead
+    if stage is not :proposed { lead.send(Server.plans.commit(plan_of(lead, ["Cache"]))) }
+    if stage is :done { lead.send(Server.plans.finish(seen(lead, "Cache"))) }
+    (before, tab) = (lead.send(Server.board.show(4)), lead.open_tab("/cleanups?stage={stage.name}"))
+    tab.click("Manage Cache")
+    items = tab.texts(role(:menuitem))
+    expect not items.is_empty()
+    for item in items {
+      tab.reload()
+      tab.click("Manage Cache")
+      tab.click(item)
+      after = lead.send(Server.board.show(4))
+      expect after.done == before.done
+      expect after.proposed.size + after.committed.size
+        == before.proposed.size + before.committed.size
+    }
   })
 }
 
