@@ -8,7 +8,6 @@ The brief is silent on these. Each has the answer that the app gives today.
 - **May engineers see the totals and the ranking?** Yes, as the lead does, without names.
 - **Should a total be held back when few people are behind it?** It isn't. So a lead with one engineer can subtract their own entries, and an open screen shows each loss within seconds, to someone who may know who is at work. Totals could instead be rounded, or shown a day late.
 - **How far may an entry on a closed spot be corrected?** Freely, even to a day after the spot closed, and that changes a finished cleanup's savings. Such entries could instead be frozen.
-- **Should "Mark as not done" ask first?** It doesn't, and it forgets the day. A cleanup that's finished again goes by the weeks up to the new day, in which its spots may have been closed.
 - **Should one account have a quota?** It has none, since everyone is invited. A script could add spots or entries until the screens are slow.
 - **Who may join?** Only people who are invited, since a stranger could otherwise read about the team's code and skew its figures. One server is one team.
 
@@ -53,7 +52,7 @@ The brief is silent on these. Each has the answer that the app gives today.
 - Finishing a cleanup closes its open trouble spots. Undoing that opens them again, unless a cleanup that was finished later removes them too.
 - A shared spot goes to the earliest commitment. Within one plan it goes to the cheaper cleanup, then to the name that comes first, and then to the one that was proposed first. The others show it as already covered.
 - Names are compared there without regard to case, spacing or invisible characters, and in Unicode's order, so "10" comes before "9", and "z" before "é".
-- A cleanup that's marked as not done counts as the latest commitment.
+- "Mark as not done" asks first, since it forgets the day that the cleanup was done. The cleanup then counts as the latest commitment, and if it's finished again, it goes by the weeks up to the new day.
 - A lead can also close or reopen a spot by hand. A closed spot keeps its history, and its entries can still be corrected, but it gives an unfinished cleanup no savings.
 - A finished cleanup's savings are what the spots that it closed had cost in the period up to the day it was finished. A spot that's reopened no longer counts.
 - Undo is offered for ten seconds, and only for the latest entry. Any entry can be corrected or deleted later.

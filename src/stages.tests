@@ -181,6 +181,7 @@ test "undoing a finish reopens its spots, unless a later cleanup removed them to
     tab = lead.open_tab("/cleanups?stage=done")
     tab.click("Manage Overhaul")
     tab.click("Mark as not done")
+    tab.click("It's not done")
     expect open_spots(lead) == ["Docs", "Tests"] and savings(tab) == ["2h"]
     lead.send(Server.plans.undo_finish(seen(lead, "Cache")))
     expect open_spots(lead) == ["Build", "Docs", "Tests"]

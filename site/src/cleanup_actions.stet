@@ -1,12 +1,14 @@
 // What a lead can do to one cleanup.
 import calls
 import icons { Icon }
+import locale
+import time { Date }
 import widgets/dialog
 import widgets/menus { Menu, MenuItem }
 import ../../src/cleanups { Cleanup }
 import ../../src/plans
 
-pub view CleanupActions(cleanup: Cleanup, on.edit) {
+pub view CleanupActions(cleanup: Cleanup, done_on: Date, on.edit) {
   live name = cleanup.details.name
   live decision = calls.deciding_on(cleanup)
 
@@ -27,6 +29,16 @@ pub view CleanupActions(cleanup: Cleanup, on.edit) {
     }
   }
 
+  action undo_finish() {
+    skip if running
+
+    question = "Mark “{@name}” as not done?"
+    detail = "It was done on {locale.date(done_on)}. That day will be forgotten, and its trouble spots may reopen."
+    if await dialog.confirm(question, detail, accept: "It's not done", is_destructive: true) {
+      await Server.plans.undo_finish(@decision.seen)
+    }
+  }
+
   <Menu class="ghost icon" aria-label="Manage {@name}">
     view label() { <Icon name={icons.ellipsis}/> }
     match cleanup.stage {
@@ -40,9 +52,7 @@ pub view CleanupActions(cleanup: Cleanup, on.edit) {
           "Move back to proposed"
         </MenuItem>
       }
-      :done => <MenuItem on.click={Server.plans.undo_finish(@decision.seen)}>
-        "Mark as not done"
-      </MenuItem>
+      :done => <MenuItem on.click={undo_finish()}>"Mark as not done"</MenuItem>
     }
   </Menu>
 }
