@@ -1,20 +1,10 @@
 # Notes
 
-## Open questions
-The brief is silent on these. Each has the answer that the app gives today.
-
-- **How recent is "recent"?** The last 4 weeks, today included. Whoever is looking can choose 2, 8 or 12 instead.
-- **Does "counts only once" reach cleanups that were committed to earlier?** Yes. A proposal gets no savings from a spot that a committed cleanup will already remove, and nor does a later commitment.
-- **May engineers see the totals and the ranking?** Yes, as the lead does, without names.
-- **Should a total be held back when few people are behind it?** It isn't. So a lead with one engineer can subtract their own entries, and an open screen shows each loss within seconds, to someone who may know who is at work. Totals could instead be rounded, or shown a day late.
-- **How far may an entry on a closed spot be corrected?** Freely, even to a day after the spot closed, and that changes a finished cleanup's savings. Such entries could instead be frozen.
-- **Should one account have a quota?** It has none, since everyone is invited. A script could add spots or entries until the screens are slow.
-- **Who may join?** Only people who are invited, since a stranger could otherwise read about the team's code and skew its figures. One server is one team.
-
 ## Rules that must always hold
 ### Who may see and do what
 - A visitor sees nothing but the forms for signing in.
-- An engineer logs lost time, reports trouble spots, and sees the team's totals and cleanups.
+- Only people who are invited can join. One server is one team.
+- An engineer logs lost time, reports trouble spots, and sees the team's totals and the ranking of cleanups.
 - A lead does all that too. Only a lead changes a trouble spot, proposes, commits to or finishes a cleanup, sets the team's time zone, or invites an engineer.
 - An admin is a lead who also gives out roles.
 - Nobody's role or access is changed from an out-of-date view of them. A request is refused if their role, or whether they're disabled, has changed since the sender's screen showed it, even if it has been changed back. That covers giving a role, Disable, Enable, withdrawing an invitation, and inviting someone again.
@@ -35,7 +25,7 @@ The brief is silent on these. Each has the answer that the app gives today.
 - A trouble spot is only ever removed by one cleanup, which is done and lists it. That cleanup keeps it until it's reopened, or the cleanup is marked as not done.
 
 ### The figures
-- When two chosen cleanups remove the same trouble spot, its savings count only once.
+- When two chosen cleanups remove the same trouble spot, its savings count only once. Earlier commitments count towards that, so neither a proposal nor a later commitment gets savings from a spot that one of them removes.
 - Exactly one committed cleanup gets each open spot that any of them removes, so their savings add up to the committed total, in minutes before rounding.
 - A cleanup with no savings shows no payback date, and ranks below every one that has savings.
 - A payback is never shown as sooner than it is.
@@ -43,6 +33,8 @@ The brief is silent on these. Each has the answer that the app gives today.
 
 ## Other rules that a user would notice
 - Days follow the team's time zone, which is UTC until a lead sets it. Changing it moves neither an entry's day nor the day that a cleanup was done, unless an early release finished that cleanup and saved no day.
+- The period is the last 4 weeks, today included, unless the viewer picks 2, 8 or 12.
+- Totals are exact and live, however few people are behind them.
 - A week's savings are the period's losses divided by all of its weeks, even if the log is younger than that. The cleanups screen says so when it is.
 - Weeks to repay are rounded up to a tenth. A payback date is rounded up to a day, and supposes that the work is done today. One that's over ten years away is shown as just that.
 - Cleanups rank by weeks to repay, and within a tenth of a week by days. Of two that tie on both, the one that saves more ranks first.
@@ -53,9 +45,11 @@ The brief is silent on these. Each has the answer that the app gives today.
 - A shared spot goes to the earliest commitment. Within one plan it goes to the cheaper cleanup, then to the name that comes first, and then to the one that was proposed first. The others show it as already covered.
 - Names are compared there without regard to case, spacing or invisible characters, and in Unicode's order, so "10" comes before "9", and "z" before "é".
 - "Mark as not done" asks first, since it forgets the day that the cleanup was done. The cleanup then counts as the latest commitment, and if it's finished again, it goes by the weeks up to the new day.
-- A lead can also close or reopen a spot by hand. A closed spot keeps its history, and its entries can still be corrected, but it gives an unfinished cleanup no savings.
+- A lead can also close or reopen a spot by hand. A closed spot keeps its history, but it gives an unfinished cleanup no savings.
+- An entry on a closed spot can be corrected freely, within the limits on any entry. It can even be moved to a day after the spot closed, which changes a finished cleanup's savings.
 - A finished cleanup's savings are what the spots that it closed had cost in the period up to the day it was finished. A spot that's reopened no longer counts.
 - Undo is offered for ten seconds, and only for the latest entry. Any entry can be corrected or deleted later.
 - Names of trouble spots that differ only in case, spacing or invisible characters are the same name.
 - Inviting someone again sets their role too. It goes by the list as it was when the form opened, so it's refused if they've since been invited, withdrawn or changed.
+- No account has a quota of spots or entries.
 - When someone's account is disabled, their entries stay in the totals.

@@ -2,7 +2,9 @@
 
 A log of time lost to awkward code, which ranks cleanups by how soon each would pay for itself.
 
-Engineers log the minutes that they lose to a trouble spot, with one press. Everyone sees the team's totals, without names. A lead proposes cleanups, ticks some to see what they cost and save together, commits to them, and marks them done. NOTES.md has the rules, and the questions that the brief left open.
+Engineers log the minutes that they lose to a trouble spot, with one press. Everyone sees the team's totals, without names. A lead proposes cleanups, ticks some to see what they cost and save together, commits to them, and marks them done. NOTES.md has the rules.
+
+**In a very small team, the totals can give away who logged what.** They're exact, and they move within seconds of each entry. A lead with one engineer only has to subtract their own entries, and anyone who watches a total move may know who is at work.
 
 ## Starting it
 It's written in Stet, and its tests and `stet run --watch` need Node 22.15 or later.
