@@ -57,7 +57,11 @@ pub view CleanupTable(table: data_table.table<Row>, is_lead: Bool, on.edit: Text
         "saved" => "{words.per_week(row.saved, row.listed.estimate.weeks)}"
         "rank" => <PaybackCell estimate={row.listed.estimate} done_on={row.listed.done_on}/>
         else => if is_lead {
-          <CleanupActions cleanup={row.listed.cleanup} done_on={row.listed.done_on} on.edit={on.edit(row.listed.cleanup.id)}/>
+          <CleanupActions
+            cleanup={row.listed.cleanup}
+            done_on={row.listed.done_on}
+            on.edit={on.edit(row.listed.cleanup.id)}
+          />
         }
       }
     }
