@@ -119,12 +119,14 @@ pub State is saved_state.Stored {
       are_all_removers_true(after)
     }
 
-    // The proof about a start needs this step.
-    prove if removers_are_true and not has_same_cleanups { after.has_true_removers() }
     checks.guard_rule(
       "a spot is only removed by a cleanup that's done and lists it",
       removers_are_true,
     )
+
+    // The proof about a start needs these steps.
+    prove if checks.have_passed() { removers_are_true }
+    prove if checks.have_passed() and before.spots.size() == 0 { after.has_true_removers() }
     proved require if before.has_true_removers() and checks.have_passed() {
       after.has_true_removers()
     }
