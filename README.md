@@ -23,7 +23,7 @@ The proofs are about calls that return. They trust Stet's store and sign-in, and
 **Proved for every mutation** (src/rules.stet), and checked again on every save:
 - Only its owner adds, changes or deletes an entry.
 - Only a lead or an admin changes a trouble spot, a cleanup or the time zone. Anyone may add a spot.
-- Time is only logged to an open spot, and no entry is given a day after today or more than 364 days before it. An entry that's already on a closed spot can still be given other minutes or another day. That one which has grown older can still be corrected is only tested.
+- Time is only logged to an open spot, and no entry is given a day after today or more than 364 days before it. An entry that's already on a closed spot can still be given other minutes or another day. Correcting an entry that has grown older than that is only tested.
 - A cleanup's spots exist, and a spot that has a total or a cleanup isn't deleted. Finding a spot's cleanups is only tested.
 - No spot is given another's name. Which spellings count as the same name is only tested.
 - A cleanup moves one stage at a time, and only a proposal is edited or deleted.
@@ -37,7 +37,7 @@ The last two are also proved of a new server. Rows that another release saved ar
 - A spot's losses are the minutes in everyone's entries for it, on the period's days and no others.
 - Each cleanup is listed once, under its stage, with its cost.
 - A proposal saves the losses at its spots, but nothing from one that's closed or that a committed cleanup removes.
-- A committed cleanup saves the losses at its open spots, but nothing from one that a commitment ahead of it removes. They go by when they were committed to, then by cost, then by name. That case makes no difference to a name is only tested.
+- A committed cleanup saves the losses at its open spots, but nothing from one that a commitment ahead of it removes. They go by when they were committed to, then by cost, then by name. Ignoring case in those names is only tested.
 - The committed cleanups' savings add up to the committed total, to the minute, and no two of them get the same spot.
 - A done cleanup saves what the spots that it removed had cost, in the period up to the day it was done.
 - The committed total and the done total each count every cleanup's cost, and a spot's savings once.
