@@ -20,13 +20,14 @@
 ### Trouble spots and cleanups
 - No trouble spot is given another's name. Two that an earlier release told apart stay until a lead renames one.
 - A trouble spot isn't deleted while an entry or a cleanup refers to it.
-- A cleanup costs something, and removes at least one trouble spot.
+- A cleanup costs something, and has at least one trouble spot. It removes a whole percentage of each, from 1 to 100. One that an earlier release saved has every spot at 100%.
 - A cleanup goes from proposed to committed to done, or back, one step at a time. It can only be edited or deleted while it's proposed.
-- A trouble spot is only ever removed by one cleanup, which is done and lists it. That cleanup keeps it until it's reopened, or the cleanup is marked as not done.
+- A trouble spot is only ever removed by one cleanup, which is done and lists it at 100%. That cleanup keeps it until it's reopened, or the cleanup is marked as not done.
 
 ### The figures
-- When two chosen cleanups remove the same trouble spot, its savings count only once. Earlier commitments count towards that, so neither a proposal nor a later commitment gets savings from a spot that one of them removes.
-- Exactly one committed cleanup gets each open spot that any of them removes, so their savings add up to the committed total, in minutes before rounding.
+- However many cleanups share a spot, at whatever stages, no lost minute is counted as saved twice.
+- The committed cleanups' savings add up to their total, and committing to a plan raises that by exactly what the plan showed. Both go by the period's minutes, before they're rounded to a week's.
+- A cleanup that's all at 100%, with no partial one ahead, saves all that its spots cost, apart from any where another at 100% is ahead.
 - A cleanup with no savings shows no payback date, and ranks below every one that has savings.
 - A payback is never shown as sooner than it is.
 - A lead commits to the figures that they saw, for all of the ticked cleanups or for none.
@@ -41,13 +42,20 @@
 - Done cleanups rank in that way too. Each one's payback date runs from the day it was done, so their dates needn't be in order.
 - A cost is from 0.1 to 10,000 hours, in tenths.
 - If the savings change while a lead is confirming a plan, it's refused, and they look again.
-- Finishing a cleanup closes its open trouble spots. Undoing that opens them again, unless a cleanup that was finished later removes them too.
-- A shared spot goes to the earliest commitment. Within one plan it goes to the cheaper cleanup, then to the name that comes first, and then to the one that was proposed first. The others show it as already covered.
+- A spot's percentage starts at 100. One that's under 100 shows beside the spot's name.
+- Cleanups take turns at a spot's losses in the period. Each saves its percentage of what those ahead have left, rounded down to a whole minute. Done cleanups go first, then commitments, and then the proposal or the plan in question.
+- Done cleanups go by their day, and then in the order that they were marked. Each takes only from losses on or before its day.
+- Commitments go in the order that they were made. Within one plan the cheaper cleanup goes first, then the name that comes first, and then the one that was proposed first. Ticked proposals go in that order too.
 - Names are compared there without regard to case, spacing or invisible characters, and in Unicode's order, so "10" comes before "9", and "z" before "é".
-- "Mark as not done" asks first, since it forgets the day that the cleanup was done. The cleanup then counts as the latest commitment, and if it's finished again, it goes by the weeks up to the new day.
+- An open spot shows as "already covered" behind a commitment at 100%. Otherwise it shows as "partly covered" if those ahead took at least a minute of it, and that goes for a done cleanup too.
+- Finishing a cleanup closes its open spots that are at 100%. Its question names those, and the ones that stay open, as they were when it was asked.
+- Under 100%, a done cleanup has a turn just if the spot was open when it was marked done, whatever happens to the spot later. At 100%, it has a turn only while it keeps the spot closed.
+- "Mark as not done" asks first, since it forgets the day that the cleanup was done. The cleanup gives up its turns and counts as the latest commitment, and if it's finished again, it goes by the weeks up to the new day. A spot that it had closed reopens, unless a cleanup that was finished later has it at 100%.
 - A lead can also close or reopen a spot by hand. A closed spot keeps its history, but it gives an unfinished cleanup no savings.
 - An entry on a closed spot can be corrected freely, within the limits on any entry. It can even be moved to a day after the spot closed, which changes a finished cleanup's savings.
-- A finished cleanup's savings are what the spots that it closed had cost in the period up to the day it was finished. A spot that's reopened no longer counts.
+- A done cleanup's savings are what it takes in its turns, in the period up to its own day, and the done total adds those up. So time that's logged afterwards, for that day or an earlier one, changes them.
+- Where a done cleanup has a turn under 100% and the spot is open, it shows two weekly figures, which change no savings or rank. "Expected" is what its turn left, in the period up to its day. "Logged since" is the team's average over the first whole weeks after its day, up to as many as the period has. A week counts once its last day is over, and until one does it's too early to tell.
+- On a screen that's too narrow for the plan to be beside the proposals, its cost and weekly savings stay in sight on that tab while anything is ticked.
 - Undo is offered for ten seconds, and only for the latest entry. Any entry can be corrected or deleted later.
 - Names of trouble spots that differ only in case, spacing or invisible characters are the same name.
 - Inviting someone again sets their role too. It goes by the list as it was when the form opened, so it's refused if they've since been invited, withdrawn or changed.
