@@ -27,11 +27,27 @@ pub const check_the_year: Text = "That's more than {oldest_age} days ago. Check 
 
 pub type Tenths = Decimal(1)
 pub type Hours = Tenths where 0.1 <= it <= 10_000.0, "Enter from 0.1 to 10,000 hours."
-pub type SpotIds = List<Text> where it.size >= 1, "Choose at least one trouble spot."
+pub type Percent = Int where 1 <= it <= 100, "Enter a whole percentage from 1 to 100."
+
+// How much of one spot's losses a cleanup removes.
+pub data Removal { key spot_id: Text, percent: Percent }
+pub type Removals = List<Removal> where it.size >= 1, "Choose at least one trouble spot."
 
 pub data SpotDetails { name: Title, kind: Kind = :code, description: Note = "" }
 pub data EntryDetails { spot_id: Text, day: Date, minutes: Minutes, note: Note = "" }
-pub data CleanupDetails { name: Title, hours: Hours, spot_ids: SpotIds, description: Note = "" }
+pub data CleanupDetails { name: Title, hours: Hours, spots: Removals, description: Note = "" }
+
+pub fn CleanupDetails.spot_ids(self) -> List<Text> { @spots.map(it => it.spot_id) }
+
+pub fn CleanupDetails.lists(self, spot_id: Str) -> Bool { @spots.any(it => it.spot_id == spot_id) }
+
+// This is none if the cleanup doesn't list that spot.
+pub fn CleanupDetails.percent_at(self, spot_id: Str) -> Percent? {
+  claim (result is none) == not @lists(spot_id)
+  claim if result is some(percent) { @spots.has(Removal { spot_id, percent }) }
+
+  @spots.first_where(it => it.spot_id == spot_id)?.percent
+}
 
 // Names that differ only in case, spacing or invisible characters look alike on a screen, so they
 // get the same key.

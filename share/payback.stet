@@ -21,7 +21,7 @@ pub fn estimate(chosen: [CleanupDetails], losses: Losses, weeks: Weeks) -> Estim
   // This goes over the spots and not the cleanups, so that each spot counts once.
   var saved = 0
   for id, minutes in losses {
-    if chosen.any(cleanup => cleanup.spot_ids.has(id)) { saved += minutes }
+    if chosen.any(cleanup => cleanup.lists(id)) { saved += minutes }
   }
 
   Estimate { cost: chosen.sum(cleanup => cleanup.hours.units * minutes_per_tenth), saved, weeks }
@@ -30,7 +30,7 @@ pub fn estimate(chosen: [CleanupDetails], losses: Losses, weeks: Weeks) -> Estim
 const minutes_per_tenth = 6
 
 pub spec fn saved_at(id: Text, chosen: [CleanupDetails], losses: Losses) -> Int {
-  if (any cleanup in chosen { cleanup.spot_ids.has(id) }) { losses.get(id) else 0 } else { 0 }
+  if (any cleanup in chosen { cleanup.lists(id) }) { losses.get(id) else 0 } else { 0 }
 }
 
 // The time until the savings cover the cost, in two units. Each is rounded up.

@@ -1,7 +1,8 @@
-import ./details { Hours, SpotIds }
+import ./details { Hours, Removal, Removals }
 
-fn cleanup(hours: Hours, spot_ids: SpotIds) -> CleanupDetails {
-  CleanupDetails { name: "Tidy", hours, spot_ids }
+fn cleanup(hours: Hours, spot_ids: [Text]) -> CleanupDetails {
+  spots = Removals(spot_ids.map(spot_id => Removal { spot_id, percent: 100 }))
+  CleanupDetails { name: "Tidy", hours, spots }
 }
 
 fn sample_losses() -> Losses {
@@ -54,7 +55,8 @@ test "two cleanups save what each would alone, less what they share" (
 }
 
 fn saved_by(removals: [List<SampleSpot>]) -> Int {
-  chosen =
-    removals.filter_map(spots => cleanup(1.0, try SpotIds.of(spots.map(it => Text(it.name)))))
+  chosen = removals
+    .filter(spots => spots.size > 0)
+    .map(spots => cleanup(1.0, spots.map(it => Text(it.name))))
   estimate(chosen, sample_losses(), 4).saved
 }

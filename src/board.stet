@@ -4,7 +4,7 @@ part figure_lemmas
 
 import time { Date }
 import server/backend { Now, User }
-import ../share/details { name_key }
+import ../share/details { Percent, Removal, name_key }
 import ../share/payback { Estimate, Losses }
 import ../share/period { Weeks }
 import ./access { Team }
@@ -17,7 +17,7 @@ import ./state { State }
 pub type Share = counted | taken | closed | reopened
 
 // A spot that a cleanup removes.
-pub data Target { key id: Text, name: Text, share: Share }
+pub data Target { key id: Text, name: Text, percent: Percent, share: Share }
 
 // The payback runs from `done_on`, which is today if the cleanup isn't done yet.
 pub data Listed { cleanup: Cleanup, targets: List<Target>, estimate: Estimate, done_on: Date }
@@ -86,7 +86,7 @@ fn less_commitments(team: Team, recent: Losses) -> Losses {
 
   committed = at_stage(team, :committed)
   var left = copy recent
-  left.retain((id, _) => not committed.any(it => it.details.spot_ids.has(id)))
+  left.retain((id, _) => not committed.any(it => it.details.lists(id)))
   left
 }
 
@@ -127,7 +127,7 @@ fn at_own_spots(team: Team, proposal: Cleanup, unclaimed: Losses, weeks: Weeks) 
     is_savable_by(result, team, proposal, weeks)
   }
 
-  only_at(proposal.details.spot_ids, unclaimed)
+  only_at(proposal.details.spot_ids(), unclaimed)
 }
 
 fn committed_rows(team: Team, recent: Losses, weeks: Weeks) -> List<Listed> {
@@ -155,7 +155,7 @@ fn first_turns(committed: [Cleanup]) -> Map<Text, Turn> {
   var firsts = Map<Text, Turn>()
   for cleanup in committed {
     turn = turn_of(cleanup)
-    for id in cleanup.details.spot_ids {
+    for id in cleanup.details.spot_ids() {
       if firsts.get(id) is not some(first) or turn < first { firsts[id] = turn }
     }
   }
@@ -177,7 +177,7 @@ fn left_for(
   claim if is_recent(recent, team, weeks) { is_savable_by(result, team, cleanup, weeks) }
 
   turn = turn_of(cleanup)
-  only_at(cleanup.details.spot_ids.filter(id => firsts.get(id) == turn), recent)
+  only_at(cleanup.details.spot_ids().filter(id => firsts.get(id) == turn), recent)
 }
 
 fn only_at(ids: [Text], all_losses: Losses) -> Losses {
@@ -220,7 +220,7 @@ fn ended_losses(team: Team, cleanup: Cleanup, weeks: Weeks) -> Losses {
 
   losses.at_spots(
     team,
-    cleanup.details.spot_ids,
+    cleanup.details.spot_ids(),
     :removed_by(cleanup.id),
     done_on(team, cleanup),
     weeks,
@@ -249,16 +249,17 @@ fn listed(team: Team, cleanup: Cleanup, savable: Losses, weeks: Weeks) -> Listed
 
   Listed {
     cleanup,
-    targets: cleanup.details.spot_ids.map(id => target(team, id, cleanup.stage, savable)),
+    targets: cleanup.details.spots.map(it => target(team, it, cleanup.stage, savable)),
     estimate: together(team, [cleanup], savable, weeks),
     done_on: done_on(team, cleanup),
   }
 }
 
-fn target(team: Team, id: Str, stage: Stage, savable: Losses) -> Target {
+fn target(team: Team, removal: Removal, stage: Stage, savable: Losses) -> Target {
+  id = removal.spot_id
   spot = team.spots.get(id) else panic("a rule keeps a cleanup's spots from being deleted")
   share = share_for(is_savable: savable.has(id), is_open: spot.status is :open, stage: stage)
-  Target { id, name: spot.details.name, share }
+  Target { id, name: spot.details.name, percent: removal.percent, share }
 }
 
 table share_for(is_savable: Bool, is_open: Bool, stage: Stage) -> Share {

@@ -52,11 +52,11 @@ pub fn as_seen(
 }
 
 fn check_spots(db: State, details: CleanupDetails) {
-  if not details.spot_ids.all(id => db.spots.has(id)) {
+  if not details.spots.all(it => db.spots.has(it.spot_id)) {
     fail calls.invalid("One of those trouble spots has been deleted.")
   }
 
-  if Set.of(details.spot_ids).size < details.spot_ids.size {
+  if Set.of(details.spot_ids()).size < details.spots.size {
     fail calls.invalid("Choose each trouble spot only once.")
   }
 }

@@ -1,13 +1,18 @@
 import server/scenarios { TestClient }
-import ../share/details { Hours, SpotIds }
+import ../share/details { Hours, Removal, Removals }
 import ./account { joined, signed_in }
 import ./main { play }
 import ./spots { add_spot, seen_spot }
 
 with scenarios
 
-pub fn add_cleanup(lead: TestClient, name: Str, hours: Hours, spot_ids: SpotIds) -> Cleanup {
-  lead.send(Server.cleanups.propose(CleanupDetails { name, hours, spot_ids }))
+// Each of these spots, at 100%.
+pub fn all_of(spot_ids: [Text]) -> Removals {
+  Removals(spot_ids.map(spot_id => Removal { spot_id, percent: 100 }))
+}
+
+pub fn add_cleanup(lead: TestClient, name: Str, hours: Hours, spot_ids: [Text]) -> Cleanup {
+  lead.send(Server.cleanups.propose(CleanupDetails { name, hours, spots: all_of(spot_ids) }))
 }
 
 pub fn reprice(lead: TestClient, cleanup: Cleanup, hours: Hours) {
@@ -54,16 +59,22 @@ test "a screen that's out of date can't overwrite or delete a cleanup" {
   })
 }
 
-test "the server refuses a cleanup that costs nothing or removes nothing, whatever the form does" {
+test "the server refuses a cleanup that has a bad cost, no spot or a bad percentage" {
   play(() => {
     lead = signed_in("admin")
     build = add_spot(lead, "Build")
-    valid = Server.cleanups.propose(CleanupDetails { name: "Cache", hours: 0.1, spot_ids: [build] })
+    valid =
+      Server.cleanups.propose(CleanupDetails { name: "Cache", hours: 0.1, spots: all_of([build]) })
     for hours in ["0", "-1", "10000.1"] {
       expect lead.post(valid.path, valid.body.replace("0.1", hours)).status() == 400
     }
 
-    expect lead.post(valid.path, valid.body.replace("\"{build}\"", "")).status() == 400
+    removal = "\{\"spot_id\":\"{build}\",\"percent\":100}"
+    expect lead.post(valid.path, valid.body.replace(removal, "")).status() == 400
+    for percent in [`,"percent":0`, `,"percent":101`, `,"percent":12.5`, `,"percent":null`, ""] {
+      expect lead.post(valid.path, valid.body.replace(`,"percent":100`, percent)).status() == 400
+    }
+
     expect lead.post(valid.path, valid.body).status() == 200
   })
 }

@@ -106,3 +106,42 @@ test "a cleanup loses a spot's savings when a lead takes that off it" {
     expect names(tab)[2] == "3. Overhaul" and savings(tab)[2] == "1h"
   })
 }
+
+const build_percent = "Percentage of Build that it removes"
+
+test "each spot's percentage starts at 100, is kept as others are chosen, and shows if it's less" {
+  play(() => {
+    tab = sample_team().lead.open_tab("/cleanups")
+    tab.click("Manage Cache")
+    tab.click("Edit")
+    expect tab.value(build_percent) == "100"
+    tab.type(build_percent, "50")
+    pick_spot(tab, "Tests")
+    expect tab.value(build_percent) == "50"
+    expect tab.value("Percentage of Tests that it removes") == "100"
+    tab.click("Save")
+    expect tab.texts(css(".targets .badge"))[..2] == ["Build 50%", "Tests"]
+  })
+}
+
+test "anything but a whole percentage from 1 to 100 is refused, by its field" {
+  play(() => {
+    lead = sample_team().lead
+    (before, tab) = (lead.send(Server.board.show(4)), lead.open_tab("/cleanups"))
+    tab.click("Manage Overhaul")
+    tab.click("Edit")
+    out_of_range = "Enter a whole percentage from 1 to 100."
+    for (typed, message) in [
+      ("0", out_of_range),
+      ("101", out_of_range),
+      ("12.5", "Enter a whole number."),
+      ("", "This is required."),
+    ] {
+      tab.type(build_percent, typed)
+      tab.click("Save")
+      expect tab.attribute(build_percent, "aria-invalid") == "true"
+      expect tab.texts(css("label:has([aria-invalid=true]) + .field-error")) == [message]
+      expect lead.send(Server.board.show(4)) == before
+    }
+  })
+}

@@ -107,7 +107,7 @@ proof fn one_commitment_gets_a_spot(team: Team, spot_id: Text, weeks: Weeks) {
 spec fn first_claimant(committed: [Cleanup], spot_id: Text) -> Cleanup? {
   claim if result is some(first) {
     (any it in committed { identical(it, first) })
-      and first.details.spot_ids.has(spot_id)
+      and first.details.lists(spot_id)
       and not is_claimed_before(first, committed, spot_id)
   } else {
     not removes(committed, spot_id)
@@ -115,18 +115,18 @@ spec fn first_claimant(committed: [Cleanup], spot_id: Text) -> Cleanup? {
 
   last = try committed.last()
   so_far = first_claimant(committed[..committed.size - 1], spot_id)
-  if not last.details.spot_ids.has(spot_id) { return so_far }
+  if not last.details.lists(spot_id) { return so_far }
   if so_far is some(first) and is_ahead(first, last) { so_far } else { some(last) }
 }
 
 proof fn first_turn_is_unclaimed(firsts: Map<Text, Turn>, committed: [Cleanup]) {
   require every it in committed { turn_of(it) returns _ }
   require every id, first in firsts {
-    any it in committed { it.details.spot_ids.has(id) and turn_of(it) == first }
+    any it in committed { it.details.lists(id) and turn_of(it) == first }
   }
 
   require every it in committed {
-    every id in it.details.spot_ids { firsts.get(id) is some(first) and first <= turn_of(it) }
+    every id in it.details.spot_ids() { firsts.get(id) is some(first) and first <= turn_of(it) }
   }
 
   claim every it in committed { are_true_for(firsts, it, committed) }

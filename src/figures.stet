@@ -7,9 +7,7 @@ part of board
 spec fn is_claimed(team: Team, spot_id: Text) -> Bool { removes(all_at(team, :committed), spot_id) }
 
 spec fn is_claimed_before(cleanup: Cleanup, committed: [Cleanup], spot_id: Text) -> Bool {
-  any other in committed {
-    is_ahead(other, cleanup) and other.details.spot_ids.has(spot_id)
-  }
+  any other in committed { is_ahead(other, cleanup) and other.details.lists(spot_id) }
 }
 
 // The cleanups of one plan were committed to at the same moment.
@@ -21,7 +19,7 @@ spec fn is_ahead(a: Cleanup, b: Cleanup) -> Bool {
 }
 
 spec fn removes(chosen: [Cleanup], spot_id: Text) -> Bool {
-  any cleanup in chosen { cleanup.details.spot_ids.has(spot_id) }
+  any cleanup in chosen { cleanup.details.lists(spot_id) }
 }
 
 spec fn recent_loss(team: Team, spot_id: Text, weeks: Weeks) -> Int {
@@ -51,7 +49,7 @@ spec fn day_done(team: Team, cleanup_id: Text, since: Moment) -> Date? {
 spec fn ended_loss(team: Team, spot_id: Text, weeks: Weeks) -> Int {
   cleanup_id = remover(team, spot_id) else return 0
   cleanup = team.cleanups.row(cleanup_id) else return 0
-  if cleanup.stage is not :done or not cleanup.details.spot_ids.has(spot_id) { return 0 }
+  if cleanup.stage is not :done or not cleanup.details.lists(spot_id) { return 0 }
   day = day_done(team, cleanup_id, cleanup.since) else return 0
   state.lost(team.totals, spot_id, day.day_number(), days: 7 * weeks)
 }
@@ -120,7 +118,7 @@ spec fn saved_by(team: Team, cleanup: Cleanup, weeks: Weeks) -> Int {
 }
 
 spec fn saved_at(team: Team, cleanup: Cleanup, spot_id: Text, weeks: Weeks) -> Int {
-  if cleanup.details.spot_ids.has(spot_id) { savable_at(team, cleanup, spot_id, weeks) } else { 0 }
+  if cleanup.details.lists(spot_id) { savable_at(team, cleanup, spot_id, weeks) } else { 0 }
 }
 
 pub spec fn is_plan_total(total: Estimate, team: Team, ticked: [Cleanup]) -> Bool {
@@ -161,7 +159,7 @@ spec fn is_unclaimed(found: Losses, team: Team, weeks: Weeks) -> Bool {
 
 spec fn is_savable_by(found: Losses, team: Team, cleanup: Cleanup, weeks: Weeks) -> Bool {
   is_by_spot(found, team) and every id: Text {
-    if cleanup.details.spot_ids.has(id) {
+    if cleanup.details.lists(id) {
       (found.get(id) else 0) == savable_at(team, cleanup, id, weeks)
     }
   }
@@ -169,7 +167,7 @@ spec fn is_savable_by(found: Losses, team: Team, cleanup: Cleanup, weeks: Weeks)
 
 // A commitment has the first turn at just those of its spots that none ahead of it removes.
 spec fn are_true_for(firsts: Map<Text, Turn>, cleanup: Cleanup, committed: [Cleanup]) -> Bool {
-  every id in cleanup.details.spot_ids {
+  every id in cleanup.details.spot_ids() {
     (firsts.get(id) == turn_of(cleanup)) == not is_claimed_before(cleanup, committed, id)
   }
 }
@@ -184,11 +182,11 @@ spec fn adds_up(rows: [Listed], total: Estimate) -> Bool {
 // A proposal has no payback if each of its spots is closed, or is listed by a committed cleanup.
 pub proof fn covered_work_never_repays(shown: Board, team: Team, weeks: Weeks, at: Int) {
   require is_true_board(shown, team, weeks), 0 <= at < shown.proposed.size
-  require every spot_id in shown.proposed[at].cleanup.details.spot_ids {
+  require every spot_id in shown.proposed[at].cleanup.details.spot_ids() {
     team.spots.row(spot_id)?.status != :open or any id: Text {
       team.cleanups.row(id) is some(other)
         and other.stage is :committed
-        and other.details.spot_ids.has(spot_id)
+        and other.details.lists(spot_id)
     }
   }
 

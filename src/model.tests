@@ -2,7 +2,7 @@
 // accepts and shows. The model shares no logic with the server, and keeps no totals.
 import calls { Edit, Seen }
 import server/scenarios { TestClient, kill, start, wait }
-import ../share/details { CleanupDetails, EntryDetails, Hours, Minutes, SpotIds }
+import ../share/details { CleanupDetails, EntryDetails, Hours, Minutes }
 import ../share/payback { Estimate }
 import ./account { joined, signed_in }
 import ./calendar { days_ago }
@@ -158,7 +158,7 @@ fn Scene.new() -> Scene {
   (lead, model) = (signed_in("admin"), Model {})
   spot_ids = ["A", "B", "C"].map(name => add_spot(lead, name))
   for which, it in model.cleanups {
-    _ = add_cleanup(lead, "{which}", it.hours, SpotIds(it.spots.map(spot => spot_ids[spot])))
+    _ = add_cleanup(lead, "{which}", it.hours, it.spots.map(spot => spot_ids[spot]))
   }
 
   Scene { ann: joined("ann"), lead, spot_ids, model }

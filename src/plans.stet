@@ -102,7 +102,7 @@ export mutation finish(lead: Staff, edit db: State, edit tx: Tx, seen: Seen<Clea
   claim if succeeds {
     every spot_id: Text {
       was = (old db).spots.row(spot_id)?.status
-      is_removed = was == :open and seen.value.details.spot_ids.has(spot_id)
+      is_removed = was == :open and seen.value.details.lists(spot_id)
       db.spots.row(spot_id)?.status
         == if is_removed { some(SpotStatus.removed_by(seen.value.id)) } else { was }
     }
@@ -110,7 +110,7 @@ export mutation finish(lead: Staff, edit db: State, edit tx: Tx, seen: Seen<Clea
 
   (id, saved) = (seen.value.id, cleanups.as_seen(db.cleanups, lead, seen, :committed))
   db.cleanups.put(id, saved.moved_to(:done, tx.now, done_on: state.date_in(db.zone, tx.now)))
-  replace_status(edit db.spots, saved.details.spot_ids, :open, _ => :removed_by(id))
+  replace_status(edit db.spots, saved.details.spot_ids(), :open, _ => :removed_by(id))
 }
 
 export mutation undo_finish(lead: Staff, edit db: State, edit tx: Tx, seen: Seen<Cleanup>) {
@@ -124,7 +124,7 @@ export mutation undo_finish(lead: Staff, edit db: State, edit tx: Tx, seen: Seen
 
   (id, saved) = (seen.value.id, cleanups.as_seen(db.cleanups, lead, seen, :done))
   db.cleanups.put(id, saved.moved_to(:committed, tx.now))
-  replace_status(edit db.spots, saved.details.spot_ids, :removed_by(id), spot_id => {
+  replace_status(edit db.spots, saved.details.spot_ids(), :removed_by(id), spot_id => {
     status_if_left_open(db.cleanups, spot_id, saved.since)
   })
 }
@@ -156,11 +156,11 @@ fn status_if_left_open(all_cleanups: CleanupTable, spot_id: Str, moment: Moment)
   claim if result is :removed_by(id) {
     all_cleanups.row(id) is some(remover)
       and remover.stage is :done
-      and remover.details.spot_ids.has(spot_id)
+      and remover.details.lists(spot_id)
   }
 
   removers = all_cleanups.all().to_list().filter(((_, it)) => {
-    it.stage is :done and it.since >= moment and it.details.spot_ids.has(spot_id)
+    it.stage is :done and it.since >= moment and it.details.lists(spot_id)
   })
 
   (first_id, _) = removers.min_by(((_, it)) => it.since) else return :open

@@ -1,10 +1,10 @@
 import ../share/details { CleanupDetails }
 import ./calendar { days_ago }
-import ./cleanups { Cleanup }
+import ./cleanups { Cleanup, all_of }
 
 // Ranks cleanups that each have a cost and four weeks' savings, in minutes.
 fn in_rank(figures: [(Size, Size)]) -> List<(Size, Size)> {
-  details = CleanupDetails { name: "Tidy", hours: 1.0, spot_ids: ["build"] }
+  details = CleanupDetails { name: "Tidy", hours: 1.0, spots: all_of(["build"]) }
   rows = figures.map(((cost, saved)) => Listed {
     cleanup: Cleanup { id: "", details, stage: :proposed, since: Moment.epoch() },
     targets: [],

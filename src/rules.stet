@@ -234,7 +234,7 @@ spec fn State.is_rightly_removed(self, spot_id: Str) -> Bool {
   if @spots.row(spot_id) is some(spot) and spot.status is :removed_by(cleanup_id) {
     @cleanups.row(cleanup_id) is some(cleanup)
       and cleanup.stage is :done
-      and cleanup.details.spot_ids.has(spot_id)
+      and cleanup.details.lists(spot_id)
   }
 }
 
@@ -249,7 +249,7 @@ fn has_true_remover(db: State, spot_id: Str) -> Bool {
 
   some(:removed_by(cleanup_id)) = db.spots.get(spot_id)?.status else return true
   cleanup = db.cleanups.get(cleanup_id) else return false
-  cleanup.stage is :done and cleanup.details.spot_ids.has(spot_id)
+  cleanup.stage is :done and cleanup.details.lists(spot_id)
 }
 
 // ## Cleanups
@@ -257,8 +257,8 @@ fn has_true_remover(db: State, spot_id: Str) -> Bool {
 fn lists_only_known_spots(before: State, after: State) -> Bool {
   after.cleanups.all_new_values(
     before.cleanups,
-    cleanup => cleanup.details.spot_ids,
-    ids => ids.all(id => after.spots.has(id)),
+    cleanup => cleanup.details.spots,
+    listed => listed.all(it => after.spots.has(it.spot_id)),
   )
 }
 

@@ -1,6 +1,7 @@
 // What the server saves. Rows are held in memory, and each change is synced to a log on disk before
 // the reply is sent. rules.stet has the rules that every change must follow.
 part entry_table
+part old_rows
 part periods
 part rules
 
@@ -10,7 +11,10 @@ import server/members
 import server/private_rows { Private }
 import server/saved_state
 import server/store
-import ../share/details { CleanupDetails, EntryDetails, SpotDetails, minutes_per_day, name_key }
+import ../share/details {
+  CleanupDetails, EntryDetails, Hours, Note, Removal, Removals, SpotDetails, Title, minutes_per_day,
+  name_key,
+}
 import ./roles { Role }
 
 // A form shows the message that follows each `where`.
@@ -110,5 +114,5 @@ pub fn date_if_known(zone: Str, moment: Moment) -> Date? {
 }
 
 pub fn State.has_cleanup_for(self, spot_id: Str) -> Bool {
-  @cleanups.all().values().any(cleanup => cleanup.details.spot_ids.has(spot_id))
+  @cleanups.all().values().any(cleanup => cleanup.details.lists(spot_id))
 }

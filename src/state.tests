@@ -188,7 +188,7 @@ test "a spot that has entries isn't deleted" {
 
 fn rewrite(stage: Stage, name: Str = "Rewrite", spot_id: Str = "docs") -> Cleanup {
   Cleanup {
-    details: CleanupDetails { name, hours: 8.0, spot_ids: [spot_id] },
+    details: CleanupDetails { name, hours: 8.0, spots: [Removal { spot_id, percent: 100 }] },
     stage,
     since: Moment.epoch(),
   }
@@ -270,4 +270,12 @@ test "a cleanup that's done keeps a spot until that's reopened" {
   }
 
   expect broken_rule("lee", db => db.spots.put("docs", docs), before) == expected
+}
+
+test "a cleanup that an earlier release saved has every spot at 100%" (saved: CleanupV1) {
+  Cleanup { details, stage, since, done_on, .. } = Cleanup.upgrade(saved)
+  expect (stage, since, done_on) == (saved.stage, saved.since, saved.done_on)
+  expect (details.name, details.hours, details.description)
+    == (saved.details.name, saved.details.hours, saved.details.description)
+  expect details.spot_ids() == saved.details.spot_ids and details.spots.all(it => it.percent == 100)
 }

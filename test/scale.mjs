@@ -80,7 +80,7 @@ await expectUnslowed("reporting a spot", (server, round) => report(server, `Anot
 // The board has to go through the spots once, as their overview does, and not once for each cleanup.
 const finished = 300
 await repeat(2 * finished, number => {
-  return full("cleanups/propose", { details: { name: `Cleanup ${number}`, hours: 1, spot_ids: [full.build] } })
+  return full("cleanups/propose", { details: { name: `Cleanup ${number}`, hours: 1, spots: [{ spot_id: full.build, percent: 100 }] } })
 })
 const board = () => full("board/show", { weeks: 12 })
 const { proposed } = await board()

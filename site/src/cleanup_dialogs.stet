@@ -2,7 +2,7 @@
 import editing { Draft }
 import text_search
 import widgets/combobox { MultiSelect, Option }
-import ../../share/details { CleanupDetails }
+import ../../share/details { CleanupDetails, Removal }
 import ../../share/payback
 import ../../src/board { Board }
 import ../../src/cleanups { Cleanup }
@@ -47,6 +47,16 @@ pub view EditCleanupDialog(cleanup: Cleanup, known: List<Spot>, shown: Board, on
 }
 
 view CleanupFields(edit cleanup: Draft<CleanupDetails>, known: List<Spot>, shown: Board) {
+  live chosen_ids = @cleanup.spots.filter_map(it => it.spot_id.value())
+
+  // A spot that stays chosen keeps what was typed for it.
+  fn choose(ids: [Text]) {
+    @cleanup.spots.retain(it => ids.has(it.spot_id.text()))
+    for spot_id in ids.filter(id => not @chosen_ids.has(id)) {
+      @cleanup.spots.add().set(Removal { spot_id, percent: 100 })
+    }
+  }
+
   <Field
     label="Name"
     value={edit @cleanup.name}
@@ -62,16 +72,17 @@ view CleanupFields(edit cleanup: Draft<CleanupDetails>, known: List<Spot>, shown
     required
     autocomplete="off"
   />
-  <div class="spot-picker" form-part={edit @cleanup.spot_ids}>
-    <SpotPicker
-      known={known}
-      chosen_ids={@cleanup.spot_ids.filter_map(id => id.value())}
-      on.change={
-        @cleanup.spot_ids.clear()
-        for id in value { @cleanup.spot_ids.add().set(id) }
-      }
-    />
+  <div class="spot-picker" form-part={edit @cleanup.spots}>
+    <SpotPicker known={known} chosen_ids={@chosen_ids} on.change={choose(value)}/>
   </div>
+  for i, removal in @cleanup.spots {
+    <Field
+      label="Percentage of {name_of(removal.spot_id.text(), known)} that it removes"
+      value={edit @cleanup.spots[i].percent}
+      inputmode="numeric"
+      autocomplete="off"
+    />
+  }
   <div>
     <label>
       "What's involved (optional)" <textarea value={edit @cleanup.description}></textarea>
@@ -103,9 +114,8 @@ view SpotPicker(known: List<Spot>, chosen_ids: List<Text>, on.change: List<Text>
   />
 }
 
-fn option_for(id: Text, known: [Spot]) -> Option {
-  Option {
-    value: id,
-    label: known.first_where(it => it.id == id)?.details.name else "A deleted spot",
-  }
+fn option_for(id: Text, known: [Spot]) -> Option { Option { value: id, label: name_of(id, known) } }
+
+fn name_of(id: Str, known: [Spot]) -> Text {
+  known.first_where(it => it.id == id)?.details.name else "A deleted spot"
 }

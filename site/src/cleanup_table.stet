@@ -85,11 +85,13 @@ view CleanupName(row: Row) {
 }
 
 view TargetBadge(target: Target) {
+  live name = if target.percent < 100 { "{target.name} {target.percent}%" } else { target.name }
+
   <span class="badge">
     match target.share {
-      :counted => "{target.name}"
-      :taken => <span><s>{target.name}</s>" (already covered)"</span>
-      :closed | :reopened => <span><s>{target.name}</s>" ({target.share.name})"</span>
+      :counted => "{@name}"
+      :taken => <span><s>{@name}</s>" (already covered)"</span>
+      :closed | :reopened => <span><s>{@name}</s>" ({target.share.name})"</span>
     }
   </span>
 }
