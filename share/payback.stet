@@ -1,7 +1,7 @@
 // What cleanups cost, what they save, and how soon they repay. The page uses this to add up what's
 // ticked, and the server to rank cleanups and to check the figures that a lead commits to.
 import time { Date }
-import ./details { CleanupDetails }
+import ./details { CleanupDetails, Percent }
 import ./period { Weeks }
 
 // The minutes lost in some period, by spot id.
@@ -10,27 +10,45 @@ pub type Losses = Map<Text, Size>
 // Work that costs `cost` minutes once, and then saves `saved` minutes in every `weeks`.
 pub data Estimate { cost: Size, saved: Size, weeks: Weeks }
 
+// The chosen cleanups take turns at each spot, in the order that they're given.
 pub fn estimate(chosen: [CleanupDetails], losses: Losses, weeks: Weeks) -> Estimate {
   claim result.cost == chosen.sum(cleanup => cleanup.hours.units * 6)
-  claim result.saved == losses.keys().sum(id => saved_at(id, chosen, losses))
+  claim result.saved == losses.keys().sum(id => saved_at(id, chosen, losses.get(id) else 0))
   claim result.weeks == weeks
 
   // However the cleanups overlap, they never save more than was lost.
   claim result.saved <= losses.keys().sum(id => losses.get(id) else 0)
 
-  // This goes over the spots and not the cleanups, so that each spot counts once.
   var saved = 0
-  for id, minutes in losses {
-    if chosen.any(cleanup => cleanup.lists(id)) { saved += minutes }
-  }
+  for id, minutes in losses { saved += minutes - left_at(id, chosen, minutes) }
 
   Estimate { cost: chosen.sum(cleanup => cleanup.hours.units * minutes_per_tenth), saved, weeks }
 }
 
 const minutes_per_tenth = 6
 
-pub spec fn saved_at(id: Text, chosen: [CleanupDetails], losses: Losses) -> Int {
-  if (any cleanup in chosen { cleanup.lists(id) }) { losses.get(id) else 0 } else { 0 }
+fn left_at(id: Str, chosen: [CleanupDetails], minutes: Size) -> Size {
+  claim result == minutes - saved_at(id, chosen, minutes)
+
+  var left = minutes
+  for cleanup in chosen {
+    if cleanup.percent_at(id) is some(percent) { left = left_by_turn(left, percent) }
+  }
+
+  left
+}
+
+// A turn takes its percentage, rounded down to a whole minute.
+pub fn left_by_turn(minutes: Size, percent: Percent) -> Size { minutes - minutes * percent / 100 }
+
+// What these cleanups save of the `minutes` lost to one spot. Each takes its percentage of what
+// those ahead have left, rounded down.
+pub spec fn saved_at(id: Str, chosen: [CleanupDetails], minutes: Int) -> Int {
+  claim if minutes >= 0 { 0 <= result <= minutes }
+
+  last = chosen.last() else return 0
+  ahead = saved_at(id, chosen[..chosen.size - 1], minutes)
+  ahead + (minutes - ahead) * (last.percent_at(id) else 0) / 100
 }
 
 // The time until the savings cover the cost, in two units. Each is rounded up.

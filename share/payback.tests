@@ -1,4 +1,4 @@
-import ./details { Hours, Removal, Removals }
+import ./details { Hours, Percent, Removal, Removals }
 
 fn cleanup(hours: Hours, spot_ids: [Text]) -> CleanupDetails {
   spots = Removals(spot_ids.map(spot_id => Removal { spot_id, percent: 100 }))
@@ -21,6 +21,18 @@ test "a spot that two cleanups remove counts once, and both of their costs count
 
 test "a spot that one cleanup lists twice counts once" {
   expect estimate([cleanup(1.0, ["docs", "docs"])], sample_losses(), 4).saved == 60
+}
+
+test "each cleanup takes its percentage of what's left, rounded down, so their order matters" {
+  part = [1, 50].map(percent => CleanupDetails {
+    ..cleanup(1.0, ["build"]),
+    spots: [Removal { spot_id: "build", percent: Percent(percent) }],
+  })
+
+  losses = Map.of(["build"], id => (Text(id), Size(101)))
+  expect estimate([part[1], part[1]], losses, 4).saved == 50 + 25
+  expect estimate([part[0], part[1]], losses, 4).saved == 1 + 50
+  expect estimate([part[1], part[0]], losses, 4).saved == 50 + 0
 }
 
 test "a cleanup with no savings has no payback" (done_on: Date) {

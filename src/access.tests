@@ -2,8 +2,10 @@ import server/access_test { Customer }
 import server/scenarios { anonymous }
 import server/two_worlds
 import ./account { joined, signed_in }
+import ./cleanups { add_cleanup, reprice }
 import ./main { play }
 import ./people { invited, invitee, nobody, seen_standing, try_each_change }
+import ./spots { add_spot }
 
 // This fails if a user can see or change what's another's, or use what's only for leads. It finds
 // each export by itself. What the team is meant to share is listed here.
@@ -52,6 +54,10 @@ fn set_up_users(name: Str) -> Customer {
   ((clerk, _), (leaver, leaver_id)) =
     (invited("clerk-{name}", :lead), invited("left-{name}", :lead))
   _ = invitee(admin, "deputy-{name}", :admin)
+  spot_ids = ["Build", "Tests"].map(it => add_spot(user, "{it} {name}"))
+
+  // The price stays, so that the test can send this edit of two spots again.
+  reprice(admin, add_cleanup(admin, "Tidy", 1.0, spot_ids), 1.0)
   Customer {
     people: [user],
     staff: [copy admin, copy clerk],  // They may see every user's data.

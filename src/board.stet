@@ -4,7 +4,7 @@ part figure_lemmas
 
 import time { Date }
 import server/backend { Now, User }
-import ../share/details { Percent, Removal, name_key }
+import ../share/details { CleanupDetails, Percent, Removal, name_key }
 import ../share/payback { Estimate, Losses }
 import ../share/period { Weeks }
 import ./access { Team }
@@ -13,8 +13,9 @@ import ./losses
 import ./ranking
 import ./state { State }
 
-// Whether a cleanup gets a spot's savings. If it's `taken`, another cleanup gets them.
-pub type Share = counted | taken | closed | reopened
+// How much of a spot's losses a cleanup finds in its turn. If it's `taken`, a commitment that's
+// ahead of it has the spot at 100%.
+pub type Share = counted | partly_taken | taken | closed | reopened
 
 // A spot that a cleanup removes.
 pub data Target { key id: Text, name: Text, percent: Percent, share: Share }
@@ -22,13 +23,15 @@ pub data Target { key id: Text, name: Text, percent: Percent, share: Share }
 // The payback runs from `done_on`, which is today if the cleanup isn't done yet.
 pub data Listed { cleanup: Cleanup, targets: List<Target>, estimate: Estimate, done_on: Date }
 
-// The page works out its own estimates from `unclaimed`, as someone types or ticks.
+// The page works out its own estimates from `unclaimed`, as someone types or ticks. `plan_order`
+// has the proposals' ids, in the order that they'd take turns in one plan.
 pub data Board {
   today: Date,
   weeks: Weeks,
   first_logged: Date?,
   proposed: List<Listed>,
   unclaimed: Losses,
+  plan_order: List<Text>,
   committed: List<Listed>,
   committed_total: Estimate,
   done: List<Listed>,
@@ -49,16 +52,18 @@ fn board_for(team: Team, weeks: Weeks) -> Board {
   claim is_true_board(result, team, weeks)
 
   recent = recent_losses(team, weeks)
-  unclaimed = less_commitments(team, recent)
+  committed = commitments(team)
+  unclaimed = less_commitments(recent, committed)
   done = done_rows(team, weeks)
   Board {
     today: team.today,
     weeks,
     first_logged: losses.first_logged(team),
-    proposed: proposed_rows(team, unclaimed, weeks),
+    proposed: proposed_rows(team, recent, unclaimed, weeks),
     unclaimed,
-    committed: committed_rows(team, recent, weeks),
-    committed_total: committed_total(team, recent, weeks),
+    plan_order: in_plan_order(at_stage(team, :proposed)).map(it => it.id),
+    committed: committed_rows(team, committed, recent, weeks),
+    committed_total: together(team, committed, recent, weeks),
     done,
     done_total: done_total(team, done, weeks),
   }
@@ -69,7 +74,7 @@ pub fn plan_total(team: Team, ticked: [Cleanup], weeks: Weeks) -> Estimate {
   claim result.weeks == weeks and is_plan_total(result, team, ticked)
 
   recent = recent_losses(team, weeks)
-  together(team, ticked, less_commitments(team, recent), weeks)
+  together(team, in_plan_order(ticked), less_commitments(recent, commitments(team)), weeks)
 }
 
 fn recent_losses(team: Team, weeks: Weeks) -> Losses {
@@ -78,106 +83,78 @@ fn recent_losses(team: Team, weeks: Weeks) -> Losses {
   losses.at_spots(team, team.spots.all().keys(), :open, team.today, weeks)
 }
 
-// What's left for a proposal to save: the losses at spots that no committed cleanup removes.
-fn less_commitments(team: Team, recent: Losses) -> Losses {
-  claim every id: Text {
-    result.get(id) == if is_claimed(team, id) { none } else { recent.get(id) }
-  }
+// The committed cleanups, in the order of their turns. Those of one plan share a `since`.
+fn commitments(team: Team) -> List<Cleanup> {
+  claim identical(result, queue(team, :committed))
 
-  committed = at_stage(team, :committed)
-  var left = copy recent
-  left.retain((id, _) => not committed.any(it => it.details.lists(id)))
+  at_stage(team, :committed).sorted_by(it => (it.since, place_in_plan(it)))
+}
+
+fn in_plan_order(proposals: [Cleanup]) -> List<Cleanup> {
+  claim identical(result, plan_queue(proposals))
+
+  proposals.sorted_by(it => place_in_plan(it))
+}
+
+fn place_in_plan(cleanup: Cleanup) -> (Int, Text, Text) {
+  (cleanup.details.hours.units, name_key(cleanup.details.name), cleanup.id)
+}
+
+// What's left for a proposal to save.
+fn less_commitments(savable: Losses, committed: [Cleanup]) -> Losses {
+  claim is_left_by(result, committed, savable)
+
+  var left = copy savable
+  for cleanup in committed { take_turn(edit left, cleanup.details) }
   left
 }
 
-fn committed_total(team: Team, recent: Losses, weeks: Weeks) -> Estimate {
-  claim if is_recent(recent, team, weeks) { is_committed_total(result, team, weeks) }
-
-  together(team, at_stage(team, :committed), recent, weeks)
+// A spot that a commitment has at 100% is left out afterwards, since it's already covered.
+fn take_turn(edit left: Losses, commitment: CleanupDetails) {
+  for id, minutes in only_at(commitment.spot_ids(), left) {
+    percent = commitment.percent_at(id) else panic("it's one of its own spots")
+    if percent == 100 {
+      _ = left.swap_remove(id)
+    } else {
+      left[id] = payback.left_by_turn(minutes, percent)
+    }
+  }
 }
 
 fn together(team: Team, chosen: [Cleanup], savable: Losses, weeks: Weeks) -> Estimate {
   claim result.cost == cost_of(chosen) and result.weeks == weeks
   claim if is_by_spot(savable, team) {
-    result.saved
-      == team.spot_ids().sum(id => if removes(chosen, id) { savable.get(id) else 0 } else { 0 })
+    result.saved == team.spot_ids().sum(id => taken_by(chosen, id, savable.get(id) else 0))
   }
 
   details = chosen.map(it => it.details)
   proof sum_over_more_ids(
     savable.keys(),
     team.spot_ids(),
-    id => payback.saved_at(id, details, savable),
+    id => payback.saved_at(id, details, savable.get(id) else 0),
   )
   payback.estimate(details, savable, weeks)
 }
 
-fn proposed_rows(team: Team, unclaimed: Losses, weeks: Weeks) -> List<Listed> {
+fn proposed_rows(team: Team, recent: Losses, unclaimed: Losses, weeks: Weeks) -> List<Listed> {
   claim if is_unclaimed(unclaimed, team, weeks) { lists_truly(result, team, :proposed, weeks) }
 
-  rows = at_stage(team, :proposed)
-    .map(it => listed(team, it, at_own_spots(team, it, unclaimed, weeks), weeks))
+  rows = at_stage(team, :proposed).map(it => listed(team, it, recent, unclaimed, weeks))
   prove identical(rows.map(row => row.cleanup), all_at(team, :proposed))
   ranking.rank(rows)
 }
 
-// This spares each row a walk through every spot.
-fn at_own_spots(team: Team, proposal: Cleanup, unclaimed: Losses, weeks: Weeks) -> Losses {
-  claim if is_savable_by(unclaimed, team, proposal, weeks) {
-    is_savable_by(result, team, proposal, weeks)
-  }
-
-  only_at(proposal.details.spot_ids(), unclaimed)
-}
-
-fn committed_rows(team: Team, recent: Losses, weeks: Weeks) -> List<Listed> {
+fn committed_rows(team: Team, committed: [Cleanup], recent: Losses, weeks: Weeks) -> List<Listed> {
+  proved require identical(committed, queue(team, :committed))
   claim if is_recent(recent, team, weeks) { lists_truly(result, team, :committed, weeks) }
 
-  committed = at_stage(team, :committed)
-  firsts = first_turns(committed)
-  rows = committed.map(it => listed(team, it, left_for(team, it, firsts, recent, weeks), weeks))
-  prove identical(rows.map(row => row.cleanup), all_at(team, :committed))
-  ranking.rank(rows)
-}
-
-// A commitment's place in the queue for a spot. A plan's cleanups share one `since`, so they go by
-// cost and then by name. The id settles a tie.
-type Turn = (Moment, Int, Text, Text)
-
-fn turn_of(cleanup: Cleanup) -> Turn {
-  (cleanup.since, cleanup.details.hours.units, name_key(cleanup.details.name), cleanup.id)
-}
-
-// The turn of the commitment that gets each spot, by spot id.
-fn first_turns(committed: [Cleanup]) -> Map<Text, Turn> {
-  claim every it in committed { are_true_for(result, it, committed) }
-
-  var firsts = Map<Text, Turn>()
+  var rows = List<Listed>(), left = copy recent
   for cleanup in committed {
-    turn = turn_of(cleanup)
-    for id in cleanup.details.spot_ids() {
-      if firsts.get(id) is not some(first) or turn < first { firsts[id] = turn }
-    }
+    rows.push(listed(team, cleanup, recent, left, weeks))
+    take_turn(edit left, cleanup.details)
   }
 
-  proof first_turn_is_unclaimed(firsts, committed)
-  firsts
-}
-
-// What's left for a commitment to save: the losses at the spots where its turn is first.
-fn left_for(
-  team: Team,
-  cleanup: Cleanup,
-  firsts: Map<Text, Turn>,
-  recent: Losses,
-  weeks: Weeks,
-) -> Losses {
-  proved require cleanup.stage is :committed
-    and are_true_for(firsts, cleanup, all_at(team, :committed))
-  claim if is_recent(recent, team, weeks) { is_savable_by(result, team, cleanup, weeks) }
-
-  turn = turn_of(cleanup)
-  only_at(cleanup.details.spot_ids().filter(id => firsts.get(id) == turn), recent)
+  ranking.rank(rows)
 }
 
 fn only_at(ids: [Text], all_losses: Losses) -> Losses {
@@ -196,7 +173,11 @@ fn only_at(ids: [Text], all_losses: Losses) -> Losses {
 fn done_rows(team: Team, weeks: Weeks) -> List<Listed> {
   claim lists_truly(result, team, :done, weeks)
 
-  rows = at_stage(team, :done).map(it => listed(team, it, ended_losses(team, it, weeks), weeks))
+  rows = at_stage(team, :done).map(it => {
+    ended = ended_losses(team, it, weeks)
+    listed(team, it, ended, ended, weeks)
+  })
+
   prove identical(rows.map(row => row.cleanup), all_at(team, :done))
   ranking.rank(rows)
 }
@@ -243,28 +224,37 @@ fn at_stage(team: Team, stage: Stage) -> List<Cleanup> {
     .filter(it => it.stage == stage)
 }
 
-fn listed(team: Team, cleanup: Cleanup, savable: Losses, weeks: Weeks) -> Listed {
+// `left` is what those ahead of this cleanup have left of the `logged` losses.
+fn listed(team: Team, cleanup: Cleanup, logged: Losses, left: Losses, weeks: Weeks) -> Listed {
   claim identical(result.cleanup, cleanup)
-  claim if is_savable_by(savable, team, cleanup, weeks) { is_true_row(result, team, weeks) }
+  claim if is_savable_by(left, team, cleanup, weeks) { is_true_row(result, team, weeks) }
 
+  // This spares each row a walk through every spot.
+  savable = only_at(cleanup.details.spot_ids(), left)
   Listed {
     cleanup,
-    targets: cleanup.details.spots.map(it => target(team, it, cleanup.stage, savable)),
+    targets: cleanup.details.spots.map(it => target(team, it, cleanup.stage, logged, savable)),
     estimate: together(team, [cleanup], savable, weeks),
     done_on: done_on(team, cleanup),
   }
 }
 
-fn target(team: Team, removal: Removal, stage: Stage, savable: Losses) -> Target {
+fn target(team: Team, removal: Removal, stage: Stage, logged: Losses, left: Losses) -> Target {
   id = removal.spot_id
   spot = team.spots.get(id) else panic("a rule keeps a cleanup's spots from being deleted")
-  share = share_for(is_savable: savable.has(id), is_open: spot.status is :open, stage: stage)
+  share = share_for(
+    has_turn: left.has(id),
+    is_untouched: left.get(id) == logged.get(id),
+    is_open: spot.status is :open,
+    stage: stage,
+  )
   Target { id, name: spot.details.name, percent: removal.percent, share }
 }
 
-table share_for(is_savable: Bool, is_open: Bool, stage: Stage) -> Share {
-  true  | _     | _     => :counted
-  false | false | _     => :closed
-  false | true  | :done => :reopened
-  false | true  | _     => :taken
+table share_for(has_turn: Bool, is_untouched: Bool, is_open: Bool, stage: Stage) -> Share {
+  true  | true  | _     | _     => :counted
+  true  | false | _     | _     => :partly_taken
+  false | _     | false | _     => :closed
+  false | _     | true  | :done => :reopened
+  false | _     | true  | _     => :taken
 }

@@ -1,5 +1,5 @@
 import server/scenarios { TestClient }
-import ../share/details { Hours, Removal, Removals }
+import ../share/details { Hours, Percent, Removal, Removals }
 import ./account { joined, signed_in }
 import ./main { play }
 import ./spots { add_spot, seen_spot }
@@ -13,6 +13,11 @@ pub fn all_of(spot_ids: [Text]) -> Removals {
 
 pub fn add_cleanup(lead: TestClient, name: Str, hours: Hours, spot_ids: [Text]) -> Cleanup {
   lead.send(Server.cleanups.propose(CleanupDetails { name, hours, spots: all_of(spot_ids) }))
+}
+
+pub fn add_partial(lead: TestClient, name: Str, hours: Hours, spot_id: Str, percent: Percent) {
+  spots: Removals = [Removal { spot_id, percent }]
+  _ = lead.send(Server.cleanups.propose(CleanupDetails { name, hours, spots }))
 }
 
 pub fn reprice(lead: TestClient, cleanup: Cleanup, hours: Hours) {

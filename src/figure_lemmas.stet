@@ -72,7 +72,7 @@ proof fn committed_rows_add_up(team: Team, rows: [Listed], total: Estimate, week
   prove every id in team.spot_ids() {
     claimed_loss(team, id, weeks) == committed.sum(it => saved_at(team, it, id, weeks))
   } by {
-    one_commitment_gets_a_spot(team, id, weeks)
+    turns_add_up(team, id, weeks)
   }
 
   sum_by_rows_or_columns(
@@ -87,51 +87,7 @@ proof fn committed_rows_add_up(team: Team, rows: [Listed], total: Estimate, week
     == rows.map(row => row.cleanup).sum(it => saved_by(team, it, weeks))
 }
 
-proof fn one_commitment_gets_a_spot(team: Team, spot_id: Text, weeks: Weeks) {
+proof fn turns_add_up(team: Team, spot_id: Text, weeks: Weeks) {
   claim claimed_loss(team, spot_id, weeks)
     == all_at(team, :committed).sum(it => saved_at(team, it, spot_id, weeks))
-
-  committed = all_at(team, :committed)
-  loss = claimed_loss(team, spot_id, weeks)
-  if first_claimant(committed, spot_id) is some(one) {
-    sum_same(
-      committed,
-      it => saved_at(team, it, spot_id, weeks),
-      it => if it.id == one.id { loss } else { 0 },
-    )
-    sum_of_one(committed.map(it => it.id), one.id, loss)
-  }
-}
-
-// If any commitment removes a spot, there's one that no other is ahead of.
-spec fn first_claimant(committed: [Cleanup], spot_id: Text) -> Cleanup? {
-  claim if result is some(first) {
-    (any it in committed { identical(it, first) })
-      and first.details.lists(spot_id)
-      and not is_claimed_before(first, committed, spot_id)
-  } else {
-    not removes(committed, spot_id)
-  }
-
-  last = try committed.last()
-  so_far = first_claimant(committed[..committed.size - 1], spot_id)
-  if not last.details.lists(spot_id) { return so_far }
-  if so_far is some(first) and is_ahead(first, last) { so_far } else { some(last) }
-}
-
-proof fn first_turn_is_unclaimed(firsts: Map<Text, Turn>, committed: [Cleanup]) {
-  require every it in committed { turn_of(it) returns _ }
-  require every id, first in firsts {
-    any it in committed { it.details.lists(id) and turn_of(it) == first }
-  }
-
-  require every it in committed {
-    every id in it.details.spot_ids() { firsts.get(id) is some(first) and first <= turn_of(it) }
-  }
-
-  claim every it in committed { are_true_for(firsts, it, committed) }
-
-  prove every a in committed {
-    every b in committed { is_ahead(a, b) == (turn_of(a) < turn_of(b)) }
-  }
 }

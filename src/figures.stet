@@ -2,24 +2,43 @@
 // Each saving is a sum over `team.spot_ids()`, which has every spot once, so none can count twice.
 part of board
 
-// ## One spot
+// ## The order of the turns
 
-spec fn is_claimed(team: Team, spot_id: Text) -> Bool { removes(all_at(team, :committed), spot_id) }
+spec fn queue(team: Team, stage: Stage) -> [Cleanup] {
+  in_order(all_at(team, stage), (a, b) => is_ahead(a, b))
+}
 
-spec fn is_claimed_before(cleanup: Cleanup, committed: [Cleanup], spot_id: Text) -> Bool {
-  any other in committed { is_ahead(other, cleanup) and other.details.lists(spot_id) }
+spec fn plan_queue(ticked: [Cleanup]) -> [Cleanup] {
+  in_order(ticked, (a, b) => is_ahead_in_plan(a, b))
+}
+
+spec fn in_order(chosen: [Cleanup], is_before: fn(Cleanup, Cleanup) -> Bool) -> [Cleanup] {
+  last = chosen.last() else return []
+  others = in_order(chosen[..chosen.size - 1], is_before)
+  others.filter(it => is_before(it, last)) + [last] + others.filter(it => not is_before(it, last))
 }
 
 // The cleanups of one plan were committed to at the same moment.
 spec fn is_ahead(a: Cleanup, b: Cleanup) -> Bool {
-  if a.since != b.since { return a.since < b.since }
+  if a.since != b.since { a.since < b.since } else { is_ahead_in_plan(a, b) }
+}
+
+spec fn is_ahead_in_plan(a: Cleanup, b: Cleanup) -> Bool {
   if a.details.hours != b.details.hours { return a.details.hours < b.details.hours }
   (a_name, b_name) = (name_key(a.details.name), name_key(b.details.name))
   if a_name != b_name { a_name < b_name } else { a.id < b.id }
 }
 
-spec fn removes(chosen: [Cleanup], spot_id: Text) -> Bool {
-  any cleanup in chosen { cleanup.details.lists(spot_id) }
+// Those at its own stage whose turns come before this cleanup's.
+spec fn ahead_of(team: Team, cleanup: Cleanup) -> [Cleanup] {
+  all = queue(team, cleanup.stage)
+  all[..all.find_where(it => it.id == cleanup.id) else 0]
+}
+
+// ## One spot
+
+spec fn taken_by(in_turn: [Cleanup], spot_id: Text, minutes: Int) -> Int {
+  payback.saved_at(spot_id, in_turn.map(it => it.details), minutes)
 }
 
 spec fn recent_loss(team: Team, spot_id: Text, weeks: Weeks) -> Int {
@@ -27,12 +46,16 @@ spec fn recent_loss(team: Team, spot_id: Text, weeks: Weeks) -> Int {
   state.lost(team.totals, spot_id, team.today.day_number(), days: 7 * weeks)
 }
 
+spec fn claimed_by(team: Team, committed: [Cleanup], spot_id: Text, weeks: Weeks) -> Int {
+  taken_by(committed, spot_id, recent_loss(team, spot_id, weeks))
+}
+
 spec fn claimed_loss(team: Team, spot_id: Text, weeks: Weeks) -> Int {
-  if is_claimed(team, spot_id) { recent_loss(team, spot_id, weeks) } else { 0 }
+  claimed_by(team, queue(team, :committed), spot_id, weeks)
 }
 
 spec fn unclaimed_loss(team: Team, spot_id: Text, weeks: Weeks) -> Int {
-  if is_claimed(team, spot_id) { 0 } else { recent_loss(team, spot_id, weeks) }
+  recent_loss(team, spot_id, weeks) - claimed_loss(team, spot_id, weeks)
 }
 
 spec fn remover(team: Team, spot_id: Text) -> Text? {
@@ -57,8 +80,8 @@ spec fn ended_loss(team: Team, spot_id: Text, weeks: Weeks) -> Int {
 spec fn savable_at(team: Team, cleanup: Cleanup, spot_id: Text, weeks: Weeks) -> Int {
   match cleanup.stage {
     :proposed => unclaimed_loss(team, spot_id, weeks)
-    :committed if is_claimed_before(cleanup, all_at(team, :committed), spot_id) => 0
-    :committed => recent_loss(team, spot_id, weeks)
+    :committed =>
+      recent_loss(team, spot_id, weeks) - claimed_by(team, ahead_of(team, cleanup), spot_id, weeks)
     :done => if remover(team, spot_id) == cleanup.id { ended_loss(team, spot_id, weeks) } else { 0 }
   }
 }
@@ -70,6 +93,7 @@ pub spec fn is_true_board(shown: Board, team: Team, weeks: Weeks) -> Bool {
     and shown.weeks == weeks
     and lists_truly(shown.proposed, team, :proposed, weeks)
     and is_unclaimed(shown.unclaimed, team, weeks)
+    and shown.plan_order == plan_queue(all_at(team, :proposed)).map(it => it.id)
     and lists_truly(shown.committed, team, :committed, weeks)
     and is_committed_total(shown.committed_total, team, weeks)
     and lists_truly(shown.done, team, :done, weeks)
@@ -118,7 +142,7 @@ spec fn saved_by(team: Team, cleanup: Cleanup, weeks: Weeks) -> Int {
 }
 
 spec fn saved_at(team: Team, cleanup: Cleanup, spot_id: Text, weeks: Weeks) -> Int {
-  if cleanup.details.lists(spot_id) { savable_at(team, cleanup, spot_id, weeks) } else { 0 }
+  savable_at(team, cleanup, spot_id, weeks) * (cleanup.details.percent_at(spot_id) else 0) / 100
 }
 
 pub spec fn is_plan_total(total: Estimate, team: Team, ticked: [Cleanup]) -> Bool {
@@ -126,7 +150,7 @@ pub spec fn is_plan_total(total: Estimate, team: Team, ticked: [Cleanup]) -> Boo
 }
 
 spec fn saved_by_plan(team: Team, ticked: [Cleanup], weeks: Weeks) -> Int {
-  team.spot_ids().sum(id => if removes(ticked, id) { unclaimed_loss(team, id, weeks) } else { 0 })
+  team.spot_ids().sum(id => taken_by(plan_queue(ticked), id, unclaimed_loss(team, id, weeks)))
 }
 
 spec fn is_committed_total(total: Estimate, team: Team, weeks: Weeks) -> Bool {
@@ -165,10 +189,10 @@ spec fn is_savable_by(found: Losses, team: Team, cleanup: Cleanup, weeks: Weeks)
   }
 }
 
-// A commitment has the first turn at just those of its spots that none ahead of it removes.
-spec fn are_true_for(firsts: Map<Text, Turn>, cleanup: Cleanup, committed: [Cleanup]) -> Bool {
-  every id in cleanup.details.spot_ids() {
-    (firsts.get(id) == turn_of(cleanup)) == not is_claimed_before(cleanup, committed, id)
+spec fn is_left_by(left: Losses, ahead: [Cleanup], start: Losses) -> Bool {
+  (every id, _ in left { start.has(id) }) and every id: Text {
+    minutes = start.get(id) else 0
+    (left.get(id) else 0) == minutes - taken_by(ahead, id, minutes)
   }
 }
 
@@ -179,14 +203,14 @@ spec fn adds_up(rows: [Listed], total: Estimate) -> Bool {
   rows.sum(row => row.estimate.saved) == total.saved
 }
 
-// A proposal has no payback if each of its spots is closed, or is listed by a committed cleanup.
+// A proposal has no payback if each of its spots is closed, or a commitment has it at 100%.
 pub proof fn covered_work_never_repays(shown: Board, team: Team, weeks: Weeks, at: Int) {
   require is_true_board(shown, team, weeks), 0 <= at < shown.proposed.size
   require every spot_id in shown.proposed[at].cleanup.details.spot_ids() {
     team.spots.row(spot_id)?.status != :open or any id: Text {
       team.cleanups.row(id) is some(other)
         and other.stage is :committed
-        and other.details.lists(spot_id)
+        and other.details.percent_at(spot_id) == 100
     }
   }
 
@@ -196,17 +220,10 @@ pub proof fn covered_work_never_repays(shown: Board, team: Team, weeks: Weeks, a
   sum_bounds(team.spot_ids(), id => saved_at(team, cleanup, id, weeks), 0, 0)
 }
 
-// No two commitments both show a spot's savings.
-pub proof fn only_one_commitment_gets_a_spot(
-  team: Team,
-  a: Cleanup,
-  b: Cleanup,
-  spot_id: Text,
-  weeks: Weeks,
-) {
-  require all_at(team, :committed).has(a), all_at(team, :committed).has(b), a.id != b.id
-
-  claim saved_at(team, a, spot_id, weeks) == 0 or saved_at(team, b, spot_id, weeks) == 0
+// Between them, the commitments' rows show no more of a spot's minutes than it cost.
+pub proof fn commitments_share_a_spot(team: Team, spot_id: Text, weeks: Weeks) {
+  claim all_at(team, :committed).sum(it => saved_at(team, it, spot_id, weeks))
+    <= recent_loss(team, spot_id, weeks)
 }
 
 // A plan never promises time that's already promised: with the commitments before it, it saves no

@@ -14,17 +14,15 @@ with scenarios, test_tabs
 pub fn plan_of(viewer: TestClient, wanted: [Str]) -> Seen<Plan> {
   shown = viewer.send(Server.board.show(4))
   ticked = shown.proposed.map(it => it.cleanup).filter(it => wanted.has(it.details.name))
-  Seen.of(Plan {
-    ticked,
-    estimate: payback.estimate(ticked.map(it => it.details), shown.unclaimed, 4),
-  })
+  in_turn = ticked.sorted_by(it => shown.plan_order.find(it.id) else 0).map(it => it.details)
+  Seen.of(Plan { ticked, estimate: payback.estimate(in_turn, shown.unclaimed, 4) })
 }
 
 const untouched = "Cache 480, Overhaul 720, Deflake 240, Rewrite 0"
 
 // ## Through the page
 
-fn figures(tab: BrowserTab) -> List<Text> { tab.texts(css(".plan dd")) }
+pub fn figures(tab: BrowserTab) -> List<Text> { tab.texts(css(".plan dd")) }
 
 test "ticked cleanups add up, and a spot that two of them remove counts once" {
   play(() => {

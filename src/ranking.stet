@@ -13,7 +13,8 @@ pub fn rank(unranked: [Listed]) -> List<Listed> {
     weeks_and_days_agree(a.estimate, b.estimate)
   }
 
-  unranked.sorted_by(listed => place(listed))
+  // A tie goes to the one that was proposed first.
+  unranked.sorted_by(listed => (place(listed), listed.cleanup.id[..]))
 }
 
 fn place(listed: Listed) -> (Int, Int, Int, Int) {

@@ -26,14 +26,14 @@ fn lead_with(proposals: [(Str, Hours)]) -> TestClient {
 }
 
 // Commits to these as one plan, ticked in this order.
-fn commit(lead: TestClient, ticked: [Str]) {
+pub fn commit(lead: TestClient, ticked: [Str]) {
   plan = plan_of(lead, ticked).value
   in_order = plan.ticked.sorted_by(it => ticked.find(it.details.name) else 0)
   lead.send(Server.plans.commit(Seen.of(Plan { ..plan, ticked: in_order })))
 }
 
-fn committed_tab(lead: TestClient) -> BrowserTab { lead.open_tab("/cleanups?stage=committed") }
-fn badges(tab: BrowserTab) -> List<Text> { tab.texts(css(".targets .badge")) }
+pub fn committed_tab(lead: TestClient) -> BrowserTab { lead.open_tab("/cleanups?stage=committed") }
+pub fn badges(tab: BrowserTab) -> List<Text> { tab.texts(css(".targets .badge")) }
 
 test "in one plan, the cheaper cleanup gets a shared spot for as long as it's committed" {
   ticked: [Str] = each(["Cache", "Overhaul"], ["Overhaul", "Cache"])
@@ -46,7 +46,7 @@ test "in one plan, the cheaper cleanup gets a shared spot for as long as it's co
     expect badges(tab) == ["Build", "Build (already covered)", "Tests"]
     expect totals(tab) == ["16h", "3h", "5.4 weeks"]
     expect tab.is_visible(
-      "A shared spot goes to the earlier commitment, or within one plan to the cheaper cleanup, then the first by name."
+      "At a shared spot, each cleanup takes its percentage of what's left by those ahead: done ones, then earlier commitments, and within one plan the cheaper, then the first by name."
     )
 
     tab.click("Manage Cache")

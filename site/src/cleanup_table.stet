@@ -90,6 +90,7 @@ view TargetBadge(target: Target) {
   <span class="badge">
     match target.share {
       :counted => "{@name}"
+      :partly_taken => "{@name} (partly covered)"
       :taken => <span><s>{@name}</s>" (already covered)"</span>
       :closed | :reopened => <span><s>{@name}</s>" ({target.share.name})"</span>
     }

@@ -11,14 +11,13 @@ import ./parts { Stat }
 import ./words
 
 pub view PlanPanel(ticked: List<Listed>, shown: Board, is_lead: Bool, on.clear) {
-  live estimate =
-    payback.estimate(ticked.map(it => it.cleanup.details), shown.unclaimed, shown.weeks)
+  live estimate = combined(ticked, shown)
 
   <aside class="card stack plan" aria-label="The ticked cleanups">
     if ticked.is_empty() {
       <h2>"Try a plan"</h2>
       <p class="muted">
-        "Tick some cleanups to see what they cost and save together. A spot that two of them remove counts only once."
+        "Tick some cleanups to see what they cost and save together. If two of them share a spot, each lost minute counts only once."
       </p>
     } else {
       <h2>"A plan of {count(ticked.size)}"</h2>
@@ -51,6 +50,12 @@ pub view PlanPanel(ticked: List<Listed>, shown: Board, is_lead: Bool, on.clear) 
   </aside>
 }
 
+fn combined(ticked: [Listed], shown: Board) -> Estimate {
+  by_id = Map.of(ticked, it => (it.cleanup.id, it.cleanup.details))
+  in_turn = shown.plan_order.filter_map(id => copy by_id.get(id))
+  payback.estimate(in_turn, shown.unclaimed, shown.weeks)
+}
+
 fn count(cleanups: Int) -> Text { cleanups.with_noun("cleanup", "cleanups") }
 
 // Returns whether the lead went ahead.
@@ -80,6 +85,9 @@ view OverlapNotice(ticked: List<Listed>, together: Estimate) {
 }
 
 fn shared_spots(ticked: [Listed]) -> List<Text> {
-  names = ticked.flat_map(it => it.targets).filter(it => it.share is :counted).map(it => it.name)
+  names = ticked
+    .flat_map(it => it.targets)
+    .filter(it => it.share is :counted | :partly_taken)
+    .map(it => it.name)
   Set.of(names.filter(name => names.count(it => it == name) > 1)).into_list()
 }

@@ -37,7 +37,7 @@ pub view Commitments(shown: Board, is_lead: Bool) {
     <Together total={shown.committed_total}/>
     <StageTable ranked={shown.committed} is_lead={is_lead}/>
     <small class="muted">
-      "A shared spot goes to the earlier commitment, or within one plan to the cheaper cleanup, then the first by name."
+      "At a shared spot, each cleanup takes its percentage of what's left by those ahead: done ones, then earlier commitments, and within one plan the cheaper, then the first by name."
     </small>
     <small class="muted">"Payback dates suppose that the work is done today."</small>
   }
@@ -61,7 +61,7 @@ view Together(total: Estimate) {
     <Stat
       label="Saves a week"
       figure={words.per_week(total.saved, total.weeks)}
-      hint="Each spot counts once"
+      hint="Each minute counts once"
     />
     <Stat label="Pays back in" figure={words.payback_time(total)}/>
   </dl>

@@ -1,0 +1,140 @@
+// Proposals and commitments that remove only part of a spot.
+import calls { Edit }
+import test_tabs { css }
+import server/scenarios { TestClient }
+import ../share/details { CleanupDetails, Removal }
+import ./account { joined, signed_in }
+import ./board { Listed }
+import ./cleanups { add_cleanup, add_partial }
+import ./cleanups_screen { names, paybacks, savings }
+import ./entries { log_loss }
+import ./main { play }
+import ./people { invited }
+import ./plans { figures, plan_of }
+import ./shared_spots { badges, commit, committed_tab }
+import ./spots { add_spot }
+import ./stages { totals }
+
+with scenarios, test_tabs
+
+pub data Halves { lead: TestClient, ann: TestClient, build: Text, tests: Text }
+
+// Build costs 2h a week, and Tests 1h. Cache and Shard each halve Build, and Overhaul removes both.
+pub fn halving_team() -> Halves {
+  (lead, ann) = (signed_in("admin"), joined("annika"))
+  (build, tests) = (add_spot(ann, "Build"), add_spot(ann, "Tests"))
+  for age in [21, 14, 7, 0] { _ = log_loss(ann, build, 120, age) }
+  _ = log_loss(ann, tests, 240)
+  add_partial(lead, "Cache", 4.0, build, 50)
+  add_partial(lead, "Shard", 6.0, build, 50)
+  _ = add_cleanup(lead, "Overhaul", 12.0, [build, tests])
+  Halves { lead, ann, build, tests }
+}
+
+// Each row in its rank, with the minutes that it saves in the period.
+pub fn minutes(rows: [Listed]) -> Text {
+  rows.map(it => "{it.cleanup.details.name} {it.estimate.saved}").join(", ")
+}
+
+test "a proposal saves its percentage, and in a plan two halves save three quarters" {
+  play(() => {
+    tab = halving_team().lead.open_tab("/cleanups")
+    expect names(tab) == ["1. Overhaul", "2. Cache", "3. Shard"]
+    expect badges(tab) == ["Build", "Tests", "Build 50%", "Build 50%"]
+    expect savings(tab) == ["3h", "1h", "1h"]
+    expect tab.texts(css(".payback b")) == ["4 weeks", "4 weeks", "6 weeks"]
+
+    tab.click("Select Cache")
+    tab.click("Select Shard")
+    expect figures(tab)[..3] == ["10h", "1h 30m", "6.7 weeks"]
+    expect tab.texts(css(".overlap"))
+      == ["Counted once: Build. Adding up the rows would overstate the savings by 30m a week."]
+    tab.click("Select Overhaul")
+    expect figures(tab)[..3] == ["22h", "3h", "7.4 weeks"]
+  })
+}
+
+test "the dearer half of a plan is partly covered, and a proposal gets what both leave" {
+  ticked: [Str] = each(["Cache", "Shard"], ["Shard", "Cache"])
+  play(() => {
+    lead = halving_team().lead
+    commit(lead, ticked)
+    tab = committed_tab(lead)
+    expect names(tab) == ["1. Cache", "2. Shard"] and savings(tab) == ["1h", "30m"]
+    expect paybacks(tab) == ["4 weeks", "Mar 29, 2027", "12 weeks", "May 24, 2027"]
+    expect badges(tab) == ["Build 50%", "Build 50% (partly covered)"]
+    expect totals(tab) == ["10h", "1h 30m", "6.7 weeks"]
+
+    tab.click("Proposed (1)")
+    expect savings(tab) == ["1h 30m"] and badges(tab) == ["Build (partly covered)", "Tests"]
+    tab.click("Manage Overhaul")
+    tab.click("Edit")
+    tab.type("Percentage of Build that it removes", "50")
+    expect tab.is_visible("It would save 1h 15m a week, and pay back in 9.6 weeks.")
+    tab.click("Cancel")
+
+    commit(lead, ["Overhaul"])
+    expect totals(committed_tab(lead)) == ["22h", "3h", "7.4 weeks"]
+  })
+}
+
+test "behind a commitment at 100%, a half is already covered" {
+  play(() => {
+    lead = halving_team().lead
+    commit(lead, ["Overhaul"])
+    tab = lead.open_tab("/cleanups")
+    expect names(tab) == ["1. Cache", "2. Shard"] and paybacks(tab) == ["No savings", "No savings"]
+    expect badges(tab) == ["Build 50% (already covered)", "Build 50% (already covered)"]
+  })
+}
+
+test "each turn is rounded down to a whole minute" {
+  play(() => {
+    lead = signed_in("admin")
+    docs = add_spot(lead, "Docs")
+    _ = log_loss(lead, docs, 99)
+    add_partial(lead, "Tiny", 1.0, docs, 1)
+    expect paybacks(lead.open_tab("/cleanups")) == ["No savings"]
+
+    _ = log_loss(lead, docs, 2)
+    add_partial(lead, "B", 2.0, docs, 33)
+    add_partial(lead, "A", 1.0, docs, 33)
+    commit(lead, ["B", "A"])
+    shown = lead.send(Server.board.show(4))
+    expect minutes(shown.committed) == "A 33, B 22" and shown.committed_total.saved == 55
+  })
+}
+
+test "the page adds up a plan in the order of its turns, and not of its ranks or its ticks" {
+  play(() => {
+    lead = signed_in("admin")
+    docs = add_spot(lead, "Docs")
+    _ = log_loss(lead, docs, 101)
+
+    // The other way round, they'd save 50 minutes, and the server would refuse the plan.
+    add_partial(lead, "Half", 2.0, docs, 50)
+    add_partial(lead, "Tiny", 1.0, docs, 1)
+    tab = lead.open_tab("/cleanups")
+    for press in ["Select Half", "Select Tiny", "Commit to this plan", "Commit"] {
+      tab.click(press)
+    }
+
+    expect minutes(lead.send(Server.board.show(4)).committed) == "Half 50, Tiny 1"
+  })
+}
+
+test "a plan is refused if another lead changes one of its percentages during the question" {
+  play(() => {
+    (team, (lee, _)) = (halving_team(), invited("lee", :lead))
+    tab = team.lead.open_tab("/cleanups")
+    tab.click("Select Cache")
+    tab.click("Commit to this plan")
+    cache = copy plan_of(lee, ["Cache"]).value.ticked[0]
+    more = CleanupDetails { ..cache.details, spots: [Removal { spot_id: team.build, percent: 60 }] }
+    _ = lee.send(Server.cleanups.update(cache.id, Edit.of(cache.details, more)))
+    tab.click("Commit")
+    expect tab.has_text(css("#notices"), "changed")
+    expect lee.send(Server.board.show(4)).committed.is_empty()
+    expect figures(tab)[..2] == ["4h", "1h 12m"]
+  })
+}
