@@ -45,7 +45,7 @@
 - A spot's percentage starts at 100. One that's under 100 shows beside the spot's name.
 - Cleanups take turns at a spot's losses in the period. Each saves its percentage of what those ahead have left, rounded down to a whole minute. Done cleanups go first, then commitments, and then the proposal or the plan in question.
 - Done cleanups go by their day, and then in the order that they were marked. Each takes only from losses on or before its day.
-- Commitments go in the order that they were made. Within one plan the cheaper cleanup goes first, then the name that comes first, and then the one that was proposed first. Ticked proposals go in that order too.
+- Commitments go in the order that they were made, whatever the server's clock has done. Within one plan the cheaper cleanup goes first, then the name that comes first, and then the one that was proposed first. Ticked proposals go in that order too.
 - Names are compared there without regard to case, spacing or invisible characters, and in Unicode's order, so "10" comes before "9", and "z" before "é".
 - An open spot shows as "already covered" behind a commitment at 100%. Otherwise it shows as "partly covered" if those ahead took at least a minute of it, and that goes for a done cleanup too.
 - Finishing a cleanup closes its open spots that are at 100%. Its question names those, and the ones that stay open, as they were when it was asked.

@@ -1,7 +1,7 @@
 // Proposals and commitments that remove only part of a spot.
 import calls { Edit }
 import test_tabs { css }
-import server/scenarios { TestClient }
+import server/scenarios { TestClient, move_clock }
 import ../share/details { CleanupDetails, Removal }
 import ./account { joined, signed_in }
 import ./board { Listed }
@@ -120,6 +120,22 @@ test "the page adds up a plan in the order of its turns, and not of its ranks or
     }
 
     expect minutes(lead.send(Server.board.show(4)).committed) == "Half 50, Tiny 1"
+  })
+}
+
+test "a plan goes behind the earlier commitments, even if the server's clock is set back" {
+  step = each(30s, 1h)
+  play(() => {
+    lead = signed_in("admin")
+    docs = add_spot(lead, "Docs")
+    _ = log_loss(lead, docs, 101)
+    add_partial(lead, "Half", 2.0, docs, 50)
+    add_partial(lead, "Tiny", 1.0, docs, 1)
+    commit(lead, ["Half"])
+    move_clock(-step)
+    expect plan_of(lead, ["Tiny"]).value.estimate.saved == 0
+    commit(lead, ["Tiny"])
+    expect minutes(lead.send(Server.board.show(4)).committed) == "Half 50, Tiny 0"
   })
 }
 

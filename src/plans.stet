@@ -4,7 +4,7 @@ import server/backend { Staff, Tx, User }
 import ../share/payback { Estimate }
 import ./access { Team }
 import ./board
-import ./cleanups { Cleanup }
+import ./cleanups { Cleanup, Stage }
 import ./state { CleanupTable, SpotStatus, SpotTable, State }
 
 // The cleanups that a lead has ticked, and the combined figures that they were shown.
@@ -22,7 +22,25 @@ export mutation commit(lead: Staff, edit db: State, edit tx: Tx, seen: Seen<Plan
   }
 
   check_plan(access.team(db, User.of_staff(lead), tx.now), lead, seen)
-  mark_committed(edit db.cleanups, seen.value.ticked, tx.now)
+  since = latest_moment(db.cleanups, :committed, tx.now)
+  mark_committed(edit db.cleanups, seen.value.ticked, since)
+}
+
+// When a cleanup reaches `stage`. That's now, unless the clock has stood still or been set back,
+// which mustn't put its turn ahead of those that are there already.
+fn latest_moment(all_cleanups: CleanupTable, stage: Stage, now: Moment) -> Moment {
+  claim every id: Text {
+    if all_cleanups.row(id) is some(other) and other.stage == stage { other.since < result }
+  }
+
+  var moment = now
+  for (_, other) in all_cleanups.all().to_list() {
+    if other.stage == stage and other.since >= moment {
+      moment = Moment.checked_from_micros(other.since.micros() + 1_000) else panic("time has ended")
+    }
+  }
+
+  moment
 }
 
 fn mark_committed(edit all_cleanups: CleanupTable, ticked: [Cleanup], now: Moment) {
@@ -109,7 +127,8 @@ export mutation finish(lead: Staff, edit db: State, edit tx: Tx, seen: Seen<Clea
   }
 
   (id, saved) = (seen.value.id, cleanups.as_seen(db.cleanups, lead, seen, :committed))
-  db.cleanups.put(id, saved.moved_to(:done, tx.now, done_on: state.date_in(db.zone, tx.now)))
+  since = latest_moment(db.cleanups, :done, tx.now)
+  db.cleanups.put(id, saved.moved_to(:done, since, done_on: state.date_in(db.zone, tx.now)))
   replace_status(edit db.spots, saved.details.spot_ids(), :open, _ => :removed_by(id))
 }
 
@@ -123,7 +142,8 @@ export mutation undo_finish(lead: Staff, edit db: State, edit tx: Tx, seen: Seen
   }
 
   (id, saved) = (seen.value.id, cleanups.as_seen(db.cleanups, lead, seen, :done))
-  db.cleanups.put(id, saved.moved_to(:committed, tx.now))
+  since = latest_moment(db.cleanups, :committed, tx.now)
+  db.cleanups.put(id, saved.moved_to(:committed, since))
   replace_status(edit db.spots, saved.details.spot_ids(), :removed_by(id), spot_id => {
     status_if_left_open(db.cleanups, spot_id, saved.since)
   })

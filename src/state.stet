@@ -62,8 +62,8 @@ pub type Totals = store.Table<(Text, Date), Size>
 
 pub type Stage = proposed | committed | done
 
-// `since` is when it reached its stage. Once it's done, `done_on` is the team's day at that moment,
-// which is saved so that a change of zone can't move it away from the entries' days.
+// `since` is when it reached its stage, and orders the turns there. Once it's done, `done_on` is the
+// team's day then, which is saved so that a change of zone can't move it away from the entries' days.
 pub data Cleanup { details: CleanupDetails, stage: Stage, since: Moment, done_on: Date? = none }
 
 pub fn Cleanup.moved_to(self, stage: Stage, now: Moment, done_on: Date? = none) -> Cleanup {
