@@ -41,6 +41,8 @@ pub fn CleanupDetails.spot_ids(self) -> List<Text> { @spots.map(it => it.spot_id
 
 pub fn CleanupDetails.lists(self, spot_id: Str) -> Bool { @spots.any(it => it.spot_id == spot_id) }
 
+pub fn CleanupDetails.removes_all_of(self, spot_id: Str) -> Bool { @percent_at(spot_id) == 100 }
+
 // This is none if the cleanup doesn't list that spot.
 pub fn CleanupDetails.percent_at(self, spot_id: Str) -> Percent? {
   claim (result is none) == not @lists(spot_id)

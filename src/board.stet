@@ -1,4 +1,5 @@
 // The cleanups, each with what it would save and how soon it would repay.
+part done_rows
 part figures
 part figure_lemmas
 
@@ -12,6 +13,7 @@ import ./cleanups { Cleanup, Stage }
 import ./losses
 import ./ranking
 import ./state { State }
+import ./turns { Turn }
 
 // How much of a spot's losses a cleanup finds in its turn. If it's `taken`, a commitment that's
 // ahead of it has the spot at 100%.
@@ -52,9 +54,10 @@ fn board_for(team: Team, weeks: Weeks) -> Board {
   claim is_true_board(result, team, weeks)
 
   recent = recent_losses(team, weeks)
-  committed = commitments(team)
-  unclaimed = less_commitments(recent, committed)
-  done = done_rows(team, weeks)
+  (done_queue, committed) = (finished(team), commitments(team))
+  remaining = less_done(team, done_queue, recent, weeks)
+  unclaimed = less_commitments(remaining, committed)
+  done = done_rows(team, done_queue, weeks)
   Board {
     today: team.today,
     weeks,
@@ -62,8 +65,8 @@ fn board_for(team: Team, weeks: Weeks) -> Board {
     proposed: proposed_rows(team, recent, unclaimed, weeks),
     unclaimed,
     plan_order: in_plan_order(at_stage(team, :proposed)).map(it => it.id),
-    committed: committed_rows(team, committed, recent, weeks),
-    committed_total: together(team, committed, recent, weeks),
+    committed: committed_rows(team, committed, recent, remaining, weeks),
+    committed_total: together(team, committed, remaining, weeks),
     done,
     done_total: done_total(team, done, weeks),
   }
@@ -73,14 +76,15 @@ fn board_for(team: Team, weeks: Weeks) -> Board {
 pub fn plan_total(team: Team, ticked: [Cleanup], weeks: Weeks) -> Estimate {
   claim result.weeks == weeks and is_plan_total(result, team, ticked)
 
-  recent = recent_losses(team, weeks)
-  together(team, in_plan_order(ticked), less_commitments(recent, commitments(team)), weeks)
+  remaining = less_done(team, finished(team), recent_losses(team, weeks), weeks)
+  together(team, in_plan_order(ticked), less_commitments(remaining, commitments(team)), weeks)
 }
 
 fn recent_losses(team: Team, weeks: Weeks) -> Losses {
   claim is_recent(result, team, weeks)
 
-  losses.at_spots(team, team.spots.all().keys(), :open, team.today, weeks)
+  open_ids = team.spots.all().keys().filter(id => team.spots.get(id)?.status == :open)
+  losses.at_spots(team.totals, open_ids, team.today, weeks)
 }
 
 // The committed cleanups, in the order of their turns. Those of one plan share a `since`.
@@ -144,11 +148,17 @@ fn proposed_rows(team: Team, recent: Losses, unclaimed: Losses, weeks: Weeks) ->
   ranking.rank(rows)
 }
 
-fn committed_rows(team: Team, committed: [Cleanup], recent: Losses, weeks: Weeks) -> List<Listed> {
+fn committed_rows(
+  team: Team,
+  committed: [Cleanup],
+  recent: Losses,
+  remaining: Losses,
+  weeks: Weeks,
+) -> List<Listed> {
   proved require identical(committed, queue(team, :committed))
-  claim if is_recent(recent, team, weeks) { lists_truly(result, team, :committed, weeks) }
+  claim if is_remaining(remaining, team, weeks) { lists_truly(result, team, :committed, weeks) }
 
-  var rows = List<Listed>(), left = copy recent
+  var rows = List<Listed>(), left = copy remaining
   for cleanup in committed {
     rows.push(listed(team, cleanup, recent, left, weeks))
     take_turn(edit left, cleanup.details)
@@ -168,51 +178,6 @@ fn only_at(ids: [Text], all_losses: Losses) -> Losses {
   }
 
   found
-}
-
-fn done_rows(team: Team, weeks: Weeks) -> List<Listed> {
-  claim lists_truly(result, team, :done, weeks)
-
-  rows = at_stage(team, :done).map(it => {
-    ended = ended_losses(team, it, weeks)
-    listed(team, it, ended, ended, weeks)
-  })
-
-  prove identical(rows.map(row => row.cleanup), all_at(team, :done))
-  ranking.rank(rows)
-}
-
-// A spot is only ever removed by one cleanup, so the rows can just be added up.
-fn done_total(team: Team, done: [Listed], weeks: Weeks) -> Estimate {
-  proved require lists_truly(done, team, :done, weeks)
-  claim is_done_total(result, team, weeks)
-
-  proof done_rows_do_not_overlap(team, done, weeks)
-  Estimate {
-    cost: done.sum(it => it.estimate.cost),
-    saved: done.sum(it => it.estimate.saved),
-    weeks,
-  }
-}
-
-// What the spots that a finished cleanup removed had been costing until then.
-fn ended_losses(team: Team, cleanup: Cleanup, weeks: Weeks) -> Losses {
-  claim if all_at(team, :done).has(cleanup) { is_savable_by(result, team, cleanup, weeks) }
-
-  losses.at_spots(
-    team,
-    cleanup.details.spot_ids(),
-    :removed_by(cleanup.id),
-    done_on(team, cleanup),
-    weeks,
-  )
-}
-
-fn done_on(team: Team, cleanup: Cleanup) -> Date {
-  if cleanup.stage is not :done { return team.today }
-
-  // The first releases didn't save the day.
-  team.cleanups.get(cleanup.id)?.done_on else state.date_in(team.zone, cleanup.since)
 }
 
 fn at_stage(team: Team, stage: Stage) -> List<Cleanup> {
@@ -241,7 +206,7 @@ fn listed(team: Team, cleanup: Cleanup, logged: Losses, left: Losses, weeks: Wee
 
 fn target(team: Team, removal: Removal, stage: Stage, logged: Losses, left: Losses) -> Target {
   id = removal.spot_id
-  spot = team.spots.get(id) else panic("a rule keeps a cleanup's spots from being deleted")
+  spot = listed_spot(team, id)
   share = share_for(
     has_turn: left.has(id),
     is_untouched: left.get(id) == logged.get(id),
@@ -249,6 +214,10 @@ fn target(team: Team, removal: Removal, stage: Stage, logged: Losses, left: Loss
     stage: stage,
   )
   Target { id, name: spot.details.name, percent: removal.percent, share }
+}
+
+fn listed_spot(team: Team, id: Str) -> state.Spot {
+  team.spots.get(id) else panic("a rule keeps a cleanup's spots from being deleted")
 }
 
 table share_for(has_turn: Bool, is_untouched: Bool, is_open: Bool, stage: Stage) -> Share {

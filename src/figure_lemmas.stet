@@ -12,55 +12,18 @@ proof fn sum_over_more_ids(few: [Text], many: [Text], amount: fn(Text) -> Int) {
   }
 }
 
-proof fn sum_of_one(ids: [Text], one: Text, amount: Int) {
-  require ids.all_distinct(id => id)
+proof fn rows_add_up(team: Team, rows: [Listed], stage: Stage, weeks: Weeks) {
+  require lists_truly(rows, team, stage, weeks)
 
-  claim ids.sum(id => if id == one { amount } else { 0 }) == if ids.has(one) { amount } else { 0 }
-
-  if ids.size > 0 { sum_of_one(ids[..ids.size - 1], one, amount) }
-}
-
-proof fn done_rows_do_not_overlap(team: Team, rows: [Listed], weeks: Weeks) {
-  require lists_truly(rows, team, :done, weeks)
-
-  claim rows.sum(row => row.estimate.cost) == cost_of(all_at(team, :done))
+  claim rows.sum(row => row.estimate.cost) == cost_of(all_at(team, stage))
   claim rows.sum(row => row.estimate.saved)
-    == team.spot_ids().sum(id => ended_loss(team, id, weeks))
+    == all_at(team, stage).sum(it => saved_by(team, it, weeks))
 
-  done = all_at(team, :done)
-  prove every id in team.spot_ids() {
-    ended_loss(team, id, weeks) == done.sum(it => saved_at(team, it, id, weeks))
-  } by {
-    one_cleanup_gets_a_spot(team, id, weeks)
-  }
-
-  sum_by_rows_or_columns(
-    done,
-    team.spot_ids(),
-    (it, id) => saved_at(team, it, id, weeks),
-    it => saved_by(team, it, weeks),
-    id => ended_loss(team, id, weeks),
-  )
-  permutation_sum(rows.map(row => row.cleanup), done, it => saved_by(team, it, weeks))
-  permutation_sum(rows.map(row => row.cleanup), done, it => it.details.hours.units * 6)
+  all = all_at(team, stage)
+  permutation_sum(rows.map(row => row.cleanup), all, it => saved_by(team, it, weeks))
+  permutation_sum(rows.map(row => row.cleanup), all, it => it.details.hours.units * 6)
   prove rows.sum(row => row.estimate.saved)
     == rows.map(row => row.cleanup).sum(it => saved_by(team, it, weeks))
-}
-
-proof fn one_cleanup_gets_a_spot(team: Team, spot_id: Text, weeks: Weeks) {
-  claim ended_loss(team, spot_id, weeks)
-    == all_at(team, :done).sum(it => saved_at(team, it, spot_id, weeks))
-
-  done = all_at(team, :done)
-  loss = ended_loss(team, spot_id, weeks)
-  if remover(team, spot_id) is some(one) {
-    sum_same(
-      done,
-      it => saved_at(team, it, spot_id, weeks),
-      it => if it.id == one { loss } else { 0 },
-    )
-    sum_of_one(done.map(it => it.id), one, loss)
-  }
 }
 
 proof fn committed_rows_add_up(team: Team, rows: [Listed], total: Estimate, weeks: Weeks) {
@@ -82,9 +45,7 @@ proof fn committed_rows_add_up(team: Team, rows: [Listed], total: Estimate, week
     it => saved_by(team, it, weeks),
     id => claimed_loss(team, id, weeks),
   )
-  permutation_sum(rows.map(row => row.cleanup), committed, it => saved_by(team, it, weeks))
-  prove rows.sum(row => row.estimate.saved)
-    == rows.map(row => row.cleanup).sum(it => saved_by(team, it, weeks))
+  rows_add_up(team, rows, :committed, weeks)
 }
 
 proof fn turns_add_up(team: Team, spot_id: Text, weeks: Weeks) {

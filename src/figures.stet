@@ -5,7 +5,7 @@ part of board
 // ## The order of the turns
 
 spec fn queue(team: Team, stage: Stage) -> [Cleanup] {
-  in_order(all_at(team, stage), (a, b) => is_ahead(a, b))
+  in_order(all_at(team, stage), (a, b) => is_ahead(team, a, b))
 }
 
 spec fn plan_queue(ticked: [Cleanup]) -> [Cleanup] {
@@ -18,8 +18,17 @@ spec fn in_order(chosen: [Cleanup], is_before: fn(Cleanup, Cleanup) -> Bool) -> 
   others.filter(it => is_before(it, last)) + [last] + others.filter(it => not is_before(it, last))
 }
 
+spec fn is_ahead(team: Team, a: Cleanup, b: Cleanup) -> Bool {
+  if a.stage is :done { is_done_ahead(team, a, b) } else { is_committed_ahead(a, b) }
+}
+
+spec fn is_done_ahead(team: Team, a: Cleanup, b: Cleanup) -> Bool {
+  if day_of(team, a) != day_of(team, b) { return day_of(team, a) < day_of(team, b) }
+  if a.since != b.since { a.since < b.since } else { a.id < b.id }
+}
+
 // The cleanups of one plan were committed to at the same moment.
-spec fn is_ahead(a: Cleanup, b: Cleanup) -> Bool {
+spec fn is_committed_ahead(a: Cleanup, b: Cleanup) -> Bool {
   if a.since != b.since { a.since < b.since } else { is_ahead_in_plan(a, b) }
 }
 
@@ -35,19 +44,62 @@ spec fn ahead_of(team: Team, cleanup: Cleanup) -> [Cleanup] {
   all[..all.find_where(it => it.id == cleanup.id) else 0]
 }
 
-// ## One spot
+// ## Done cleanups at one spot
+
+spec fn day_done(team: Team, cleanup_id: Text, since: Moment) -> Date? {
+  saved = team.cleanups.row(cleanup_id)?.done_on
+  if saved is none { state.date_if_known(team.zone, since) } else { saved }
+}
+
+// The number of that day. The board panics if there's none.
+spec fn day_of(team: Team, cleanup: Cleanup) -> Int {
+  day_done(team, cleanup.id, cleanup.since)?.day_number() else 0
+}
+
+spec fn turn_at(team: Team, cleanup: Cleanup, spot_id: Text) -> Turn? {
+  percent = try cleanup.details.percent_at(spot_id)
+  has_turn = if percent == 100 {
+    team.spots.row(spot_id)?.status == :removed_by(cleanup.id)
+  } else {
+    team.cleanups.row(cleanup.id) is some(saved) and saved.left_open.has(spot_id)
+  }
+
+  if has_turn { Turn { day: day_of(team, cleanup), percent } } else { none }
+}
+
+spec fn turns_at(team: Team, done: [Cleanup], spot_id: Text) -> [Turn] {
+  last = done.last() else return []
+  earlier = turns_at(team, done[..done.size - 1], spot_id)
+  if turn_at(team, last, spot_id) is some(turn) { earlier + [turn] } else { earlier }
+}
+
+// What these done cleanups leave of a spot's losses, in the period that ends with the day `last`.
+spec fn left_by_done(team: Team, done: [Cleanup], spot_id: Text, last: Int, weeks: Weeks) -> Int {
+  state.lost(team.totals, spot_id, last, days: 7 * weeks)
+    - turns.taken(turns_at(team, done, spot_id), team.totals, spot_id, last - 7 * weeks, last)
+}
+
+// ## The others at one spot
+
+spec fn is_open(team: Team, spot_id: Text) -> Bool { team.spots.row(spot_id)?.status == :open }
+
+spec fn recent_loss(team: Team, spot_id: Text, weeks: Weeks) -> Int {
+  if not is_open(team, spot_id) { return 0 }
+  state.lost(team.totals, spot_id, team.today.day_number(), days: 7 * weeks)
+}
+
+// What the done cleanups have left of that.
+spec fn remaining_loss(team: Team, spot_id: Text, weeks: Weeks) -> Int {
+  if not is_open(team, spot_id) { return 0 }
+  left_by_done(team, queue(team, :done), spot_id, team.today.day_number(), weeks)
+}
 
 spec fn taken_by(in_turn: [Cleanup], spot_id: Text, minutes: Int) -> Int {
   payback.saved_at(spot_id, in_turn.map(it => it.details), minutes)
 }
 
-spec fn recent_loss(team: Team, spot_id: Text, weeks: Weeks) -> Int {
-  if team.spots.row(spot_id)?.status != :open { return 0 }
-  state.lost(team.totals, spot_id, team.today.day_number(), days: 7 * weeks)
-}
-
 spec fn claimed_by(team: Team, committed: [Cleanup], spot_id: Text, weeks: Weeks) -> Int {
-  taken_by(committed, spot_id, recent_loss(team, spot_id, weeks))
+  taken_by(committed, spot_id, remaining_loss(team, spot_id, weeks))
 }
 
 spec fn claimed_loss(team: Team, spot_id: Text, weeks: Weeks) -> Int {
@@ -55,34 +107,17 @@ spec fn claimed_loss(team: Team, spot_id: Text, weeks: Weeks) -> Int {
 }
 
 spec fn unclaimed_loss(team: Team, spot_id: Text, weeks: Weeks) -> Int {
-  recent_loss(team, spot_id, weeks) - claimed_loss(team, spot_id, weeks)
+  remaining_loss(team, spot_id, weeks) - claimed_loss(team, spot_id, weeks)
 }
 
-spec fn remover(team: Team, spot_id: Text) -> Text? {
-  if team.spots.row(spot_id)?.status is some(:removed_by(id)) { id } else { none }
-}
-
-spec fn day_done(team: Team, cleanup_id: Text, since: Moment) -> Date? {
-  saved = team.cleanups.row(cleanup_id)?.done_on
-  if saved is none { state.date_if_known(team.zone, since) } else { saved }
-}
-
-// What a spot had cost in the weeks up to the day that a cleanup removed it. A rule about the
-// saved rows says that such a cleanup exists, is done and lists the spot.
-spec fn ended_loss(team: Team, spot_id: Text, weeks: Weeks) -> Int {
-  cleanup_id = remover(team, spot_id) else return 0
-  cleanup = team.cleanups.row(cleanup_id) else return 0
-  if cleanup.stage is not :done or not cleanup.details.lists(spot_id) { return 0 }
-  day = day_done(team, cleanup_id, cleanup.since) else return 0
-  state.lost(team.totals, spot_id, day.day_number(), days: 7 * weeks)
-}
-
+// What those ahead have left when a cleanup's turn comes.
 spec fn savable_at(team: Team, cleanup: Cleanup, spot_id: Text, weeks: Weeks) -> Int {
+  ahead = ahead_of(team, cleanup)
   match cleanup.stage {
     :proposed => unclaimed_loss(team, spot_id, weeks)
-    :committed =>
-      recent_loss(team, spot_id, weeks) - claimed_by(team, ahead_of(team, cleanup), spot_id, weeks)
-    :done => if remover(team, spot_id) == cleanup.id { ended_loss(team, spot_id, weeks) } else { 0 }
+    :committed => remaining_loss(team, spot_id, weeks) - claimed_by(team, ahead, spot_id, weeks)
+    :done if turn_at(team, cleanup, spot_id) is none => 0
+    :done => left_by_done(team, ahead, spot_id, day_of(team, cleanup), weeks)
   }
 }
 
@@ -162,7 +197,7 @@ spec fn is_committed_total(total: Estimate, team: Team, weeks: Weeks) -> Bool {
 spec fn is_done_total(total: Estimate, team: Team, weeks: Weeks) -> Bool {
   total.cost == cost_of(all_at(team, :done))
     and total.weeks == weeks
-    and total.saved == team.spot_ids().sum(id => ended_loss(team, id, weeks))
+    and total.saved == all_at(team, :done).sum(it => saved_by(team, it, weeks))
 }
 
 // ## Losses by spot
@@ -174,6 +209,11 @@ spec fn is_by_spot(found: Losses, team: Team) -> Bool {
 spec fn is_recent(found: Losses, team: Team, weeks: Weeks) -> Bool {
   is_by_spot(found, team)
     and every id: Text { (found.get(id) else 0) == recent_loss(team, id, weeks) }
+}
+
+spec fn is_remaining(found: Losses, team: Team, weeks: Weeks) -> Bool {
+  is_by_spot(found, team)
+    and every id: Text { (found.get(id) else 0) == remaining_loss(team, id, weeks) }
 }
 
 spec fn is_unclaimed(found: Losses, team: Team, weeks: Weeks) -> Bool {

@@ -3,7 +3,7 @@ import time { Date }
 import ../share/payback { Losses }
 import ../share/period { Weeks }
 import ./access { Team }
-import ./state { SpotStatus, Totals, lost }
+import ./state { Totals, lost }
 
 // The minutes lost to a spot in each of the weeks that end with `last_day`, oldest first.
 pub fn by_week(totals: Totals, spot_id: Str, last_day: Date, weeks: Weeks) -> List<Size> {
@@ -18,34 +18,23 @@ pub fn by_week(totals: Totals, spot_id: Str, last_day: Date, weeks: Weeks) -> Li
   })
 }
 
-// The minutes lost in the weeks that end with `last_day`, at each of these spots that has `status`.
-pub fn at_spots(
-  team: Team,
-  ids: [Text],
-  status: SpotStatus,
-  last_day: Date,
-  weeks: Weeks,
-) -> Losses {
-  claim every id: Text {
-    result.has(id) == (ids.has(id) and team.spots.row(id)?.status == status)
-  }
-
+// The minutes lost at each of these spots, in the weeks that end with `last_day`.
+pub fn at_spots(totals: Totals, ids: [Text], last_day: Date, weeks: Weeks) -> Losses {
+  claim every id: Text { result.has(id) == ids.has(id) }
   claim every id, minutes in result {
-    minutes == lost(team.totals, id, last_day.day_number(), days: 7 * weeks)
+    minutes == lost(totals, id, last_day.day_number(), days: 7 * weeks)
   }
 
   var found = Losses()
   for id in ids {
-    if team.spots.get(id)?.status == status {
-      found[id] = in_days(team.totals, id, last_day.day_number(), 7 * weeks)
-    }
+    found[id] = in_days(totals, id, last_day.day_number(), 7 * weeks)
   }
 
   found
 }
 
 // This asks for each day, since a proof can't tell which rows a walk between two dates gives.
-fn in_days(totals: Totals, spot_id: Str, last: Int, days: Size) -> Size {
+pub fn in_days(totals: Totals, spot_id: Str, last: Int, days: Size) -> Size {
   claim result == lost(totals, spot_id, last, days)
 
   var minutes = 0

@@ -116,20 +116,36 @@ export mutation finish(lead: Staff, edit db: State, edit tx: Tx, seen: Seen<Clea
       and finished.done_on == state.date_in(old db.zone, old tx.now)
   }
 
-  // It closes each of the cleanup's spots that was open, and no other.
+  // Under 100%, it gets a turn at just the spots that were open.
+  claim if succeeds {
+    db.cleanups.row(seen.value.id) is some(finished) and every spot_id: Text {
+      is_partial = seen.value.details.percent_at(spot_id) is some(percent) and percent < 100
+      finished.left_open.has(spot_id)
+        == (is_partial and (old db).spots.row(spot_id)?.status == :open)
+    }
+  }
+
+  // It closes each of the cleanup's spots that was open and is at 100%, and no other.
   claim if succeeds {
     every spot_id: Text {
       was = (old db).spots.row(spot_id)?.status
-      is_removed = was == :open and seen.value.details.lists(spot_id)
+      is_removed = was == :open and seen.value.details.percent_at(spot_id) == 100
       db.spots.row(spot_id)?.status
         == if is_removed { some(SpotStatus.removed_by(seen.value.id)) } else { was }
     }
   }
 
   (id, saved) = (seen.value.id, cleanups.as_seen(db.cleanups, lead, seen, :committed))
-  since = latest_moment(db.cleanups, :done, tx.now)
-  db.cleanups.put(id, saved.moved_to(:done, since, done_on: state.date_in(db.zone, tx.now)))
-  replace_status(edit db.spots, saved.details.spot_ids(), :open, _ => :removed_by(id))
+  open_ids = saved.details.spot_ids().filter(it => db.spots.get(it)?.status == :open)
+  done = state.Cleanup {
+    ..saved.moved_to(:done, latest_moment(db.cleanups, :done, tx.now)),
+    done_on: state.date_in(db.zone, tx.now),
+    left_open: open_ids.filter(it => not saved.details.removes_all_of(it)),
+  }
+
+  db.cleanups.put(id, done)
+  closing = open_ids.filter(it => saved.details.removes_all_of(it))
+  replace_status(edit db.spots, closing, :open, _ => :removed_by(id))
 }
 
 export mutation undo_finish(lead: Staff, edit db: State, edit tx: Tx, seen: Seen<Cleanup>) {
@@ -176,11 +192,11 @@ fn status_if_left_open(all_cleanups: CleanupTable, spot_id: Str, moment: Moment)
   claim if result is :removed_by(id) {
     all_cleanups.row(id) is some(remover)
       and remover.stage is :done
-      and remover.details.lists(spot_id)
+      and remover.details.removes_all_of(spot_id)
   }
 
   removers = all_cleanups.all().to_list().filter(((_, it)) => {
-    it.stage is :done and it.since >= moment and it.details.lists(spot_id)
+    it.stage is :done and it.since >= moment and it.details.removes_all_of(spot_id)
   })
 
   (first_id, _) = removers.min_by(((_, it)) => it.since) else return :open

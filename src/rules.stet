@@ -120,7 +120,7 @@ pub State is saved_state.Stored {
     }
 
     checks.guard_rule(
-      "a spot is only removed by a cleanup that's done and lists it",
+      "a spot is only removed by a cleanup that's done and lists it at 100%",
       removers_are_true,
     )
 
@@ -234,7 +234,7 @@ spec fn State.is_rightly_removed(self, spot_id: Str) -> Bool {
   if @spots.row(spot_id) is some(spot) and spot.status is :removed_by(cleanup_id) {
     @cleanups.row(cleanup_id) is some(cleanup)
       and cleanup.stage is :done
-      and cleanup.details.lists(spot_id)
+      and cleanup.details.removes_all_of(spot_id)
   }
 }
 
@@ -249,7 +249,7 @@ fn has_true_remover(db: State, spot_id: Str) -> Bool {
 
   some(:removed_by(cleanup_id)) = db.spots.get(spot_id)?.status else return true
   cleanup = db.cleanups.get(cleanup_id) else return false
-  cleanup.stage is :done and cleanup.details.lists(spot_id)
+  cleanup.stage is :done and cleanup.details.removes_all_of(spot_id)
 }
 
 // ## Cleanups

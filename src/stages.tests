@@ -27,7 +27,7 @@ pub fn seen(viewer: TestClient, name: Str) -> Seen<Cleanup> {
   Seen.of(found[0])
 }
 
-fn open_spots(viewer: TestClient) -> List<Text> {
+pub fn open_spots(viewer: TestClient) -> List<Text> {
   viewer.send(Server.spots.list()).filter(it => it.is_open).map(it => it.details.name)
 }
 

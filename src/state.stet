@@ -62,12 +62,19 @@ pub type Totals = store.Table<(Text, Date), Size>
 
 pub type Stage = proposed | committed | done
 
-// `since` is when it reached its stage, and orders the turns there. Once it's done, `done_on` is the
-// team's day then, which is saved so that a change of zone can't move it away from the entries' days.
-pub data Cleanup { details: CleanupDetails, stage: Stage, since: Moment, done_on: Date? = none }
+// `since` is when it reached its stage, and orders the turns there. Once it's done, `done_on` is
+// the team's day then, which is saved so that a change of zone can't move it away from the entries'
+// days. `left_open` has the ids of its spots under 100% that were open then.
+pub data Cleanup {
+  details: CleanupDetails,
+  stage: Stage,
+  since: Moment,
+  done_on: Date? = none,
+  left_open: List<Text> = [],
+}
 
-pub fn Cleanup.moved_to(self, stage: Stage, now: Moment, done_on: Date? = none) -> Cleanup {
-  Cleanup { ..self, stage, since: now, done_on }
+pub fn Cleanup.moved_to(self, stage: Stage, since: Moment) -> Cleanup {
+  Cleanup { ..self, stage, since, done_on: none, left_open: [] }
 }
 
 pub type CleanupTable = store.Table<Text, Cleanup>

@@ -239,15 +239,21 @@ fn mark_removed(edit db: State, spot_id: Str, cleanup_id: Str = "1") {
   _ = db.spots.update(spot_id, spot => { spot.status = :removed_by(cleanup_id) })
 }
 
-const false_remover = "a spot is only removed by a cleanup that's done and lists it"
+const false_remover = "a spot is only removed by a cleanup that's done and lists it at 100%"
 
-test "a spot is only removed by a cleanup that's done and lists it" {
+test "a spot is only removed by a cleanup that's done and lists it at 100%" {
   stage = each(Stage.all)
   before = with_rewrite(stage)
   expected = if stage is :done { "" } else { false_remover }
   expect broken_rule("lee", db => mark_removed(edit db, "docs"), before) == expected
   expect broken_rule("lee", db => mark_removed(edit db, "build"), before) == false_remover
   expect broken_rule("lee", db => mark_removed(edit db, "docs", "missing"), before) == false_remover
+}
+
+test "a spot isn't removed by a cleanup that only removes part of it" {
+  var before = with_rewrite(:done)
+  _ = before.cleanups.update("1", cleanup => { cleanup.details.spots[0].percent = 99 })
+  expect broken_rule("lee", db => mark_removed(edit db, "docs"), before) == false_remover
 }
 
 test "a cleanup stays done while a spot is removed by it" {

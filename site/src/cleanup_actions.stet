@@ -5,10 +5,11 @@ import locale
 import time { Date }
 import widgets/dialog
 import widgets/menus { Menu, MenuItem }
+import ../../src/board { Target }
 import ../../src/cleanups { Cleanup }
 import ../../src/plans
 
-pub view CleanupActions(cleanup: Cleanup, done_on: Date, on.edit) {
+pub view CleanupActions(cleanup: Cleanup, targets: List<Target>, done_on: Date, on.edit) {
   live name = cleanup.details.name
   live decision = calls.deciding_on(cleanup)
 
@@ -23,8 +24,7 @@ pub view CleanupActions(cleanup: Cleanup, done_on: Date, on.edit) {
   action finish() {
     skip if running
 
-    detail = "Its trouble spots will close, so nobody can log more time to them."
-    if await dialog.confirm("Is “{@name}” done?", detail, accept: "It's done") {
+    if await dialog.confirm("Is “{@name}” done?", what_closes(targets), accept: "It's done") {
       await Server.plans.finish(@decision.seen)
     }
   }
@@ -55,4 +55,31 @@ pub view CleanupActions(cleanup: Cleanup, done_on: Date, on.edit) {
       :done => <MenuItem on.click={undo_finish()}>"Mark as not done"</MenuItem>
     }
   </Menu>
+}
+
+// What finishing a commitment would do to its spots.
+fn what_closes(targets: [Target]) -> Text {
+  open = targets.filter(it => it.share is not :closed)
+  if open.is_empty() { return "Its trouble spots are already closed." }
+  closing = open.filter(it => it.percent == 100).map(it => it.name)
+  staying = open.filter(it => it.percent < 100).map(it => it.name)
+  var sentences = List<Text>()
+  if not closing.is_empty() {
+    sentences.push(
+      "{locale.list(closing)} will close, so nobody can log more time to {pronoun(closing)}."
+    )
+  }
+
+  if not staying.is_empty() {
+    stay = if staying.size == 1 { "stays" } else { "stay" }
+    sentences.push(
+      "{locale.list(staying)} {stay} open, and time can still be logged to {pronoun(staying)}."
+    )
+  }
+
+  sentences.join(" ")
+}
+
+fn pronoun(names: [Text]) -> Str {
+  if names.size == 1 { "it" } else { "them" }
 }

@@ -59,6 +59,7 @@ pub view CleanupTable(table: data_table.table<Row>, is_lead: Bool, on.edit: Text
         else => if is_lead {
           <CleanupActions
             cleanup={row.listed.cleanup}
+            targets={row.listed.targets}
             done_on={row.listed.done_on}
             on.edit={on.edit(row.listed.cleanup.id)}
           />

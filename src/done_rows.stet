@@ -1,0 +1,92 @@
+// The cleanups that are done: the turns that they have, and what they take in them.
+part of board
+
+// By spot id, in their order.
+type Turns = Map<Text, List<Turn>>
+
+// The done cleanups, in the order of their turns.
+fn finished(team: Team) -> List<Cleanup> {
+  claim identical(result, queue(team, :done))
+
+  at_stage(team, :done).sorted_by(it => (done_on(team, it).day_number(), it.since, it.id[..]))
+}
+
+fn done_on(team: Team, cleanup: Cleanup) -> Date {
+  if cleanup.stage is not :done { return team.today }
+
+  // The first releases didn't save the day.
+  team.cleanups.get(cleanup.id)?.done_on else state.date_in(team.zone, cleanup.since)
+}
+
+// The turns that one done cleanup has, by spot id.
+fn own_turns(team: Team, cleanup: Cleanup) -> Map<Text, Turn> {
+  proved require cleanup.stage is :done
+  claim every id: Text { result.get(id) == turn_at(team, cleanup, id) }
+  claim every id, _ in result { team.spots.row(id) is not none }
+
+  saved = team.cleanups.get(cleanup.id) else panic("it has just been listed")
+  day = done_on(team, cleanup).day_number()
+  var own = Map<Text, Turn>()
+  for id in cleanup.details.spot_ids() {
+    percent = cleanup.details.percent_at(id) else panic("it's one of its own spots")
+    is_its_remover = listed_spot(team, id).status == :removed_by(cleanup.id)
+    has_turn = if percent == 100 { is_its_remover } else { saved.left_open.has(id) }
+    if has_turn { own[id] = Turn { day, percent } }
+  }
+
+  own
+}
+
+fn add_turns(edit ahead: Turns, own: Map<Text, Turn>) {
+  for id, turn in own { ahead.get_or_insert(id, []).push(turn) }
+}
+
+// What the done cleanups have left of the `recent` losses.
+fn less_done(team: Team, done: [Cleanup], recent: Losses, weeks: Weeks) -> Losses {
+  proved require identical(done, queue(team, :done)) and is_recent(recent, team, weeks)
+  claim is_remaining(result, team, weeks)
+
+  var ahead = Turns()
+  for cleanup in done { add_turns(edit ahead, own_turns(team, cleanup)) }
+  less_turns(team, ahead, recent, team.today, weeks)
+}
+
+// What's left of the losses that were `logged` in the weeks that end with `last_day`.
+fn less_turns(team: Team, ahead: Turns, logged: Losses, last_day: Date, weeks: Weeks) -> Losses {
+  var left = copy logged
+  for id, _ in logged {
+    if ahead.get(id) is some(at_spot) {
+      left[id] = turns.left_by(at_spot, team.totals, id, last_day.day_number(), 7 * weeks)
+    }
+  }
+
+  left
+}
+
+// Each goes by the period that ends with its own day.
+fn done_rows(team: Team, done: [Cleanup], weeks: Weeks) -> List<Listed> {
+  proved require identical(done, queue(team, :done))
+  claim lists_truly(result, team, :done, weeks)
+
+  var rows = List<Listed>(), ahead = Turns()
+  for cleanup in done {
+    (own, day) = (own_turns(team, cleanup), done_on(team, cleanup))
+    logged = losses.at_spots(team.totals, own.keys(), day, weeks)
+    rows.push(listed(team, cleanup, logged, less_turns(team, ahead, logged, day, weeks), weeks))
+    add_turns(edit ahead, own)
+  }
+
+  ranking.rank(rows)
+}
+
+fn done_total(team: Team, done: [Listed], weeks: Weeks) -> Estimate {
+  proved require lists_truly(done, team, :done, weeks)
+  claim is_done_total(result, team, weeks)
+
+  proof rows_add_up(team, done, :done, weeks)
+  Estimate {
+    cost: done.sum(it => it.estimate.cost),
+    saved: done.sum(it => it.estimate.saved),
+    weeks,
+  }
+}
