@@ -10,6 +10,7 @@ import ../share/payback { Estimate, Losses }
 import ../share/period { Weeks }
 import ./access { Team }
 import ./cleanups { Cleanup, Stage }
+import ./follow_up { FollowUp }
 import ./losses
 import ./ranking
 import ./state { State }
@@ -23,7 +24,13 @@ pub type Share = counted | partly_taken | taken | closed | reopened
 pub data Target { key id: Text, name: Text, percent: Percent, share: Share }
 
 // The payback runs from `done_on`, which is today if the cleanup isn't done yet.
-pub data Listed { cleanup: Cleanup, targets: List<Target>, estimate: Estimate, done_on: Date }
+pub data Listed {
+  cleanup: Cleanup,
+  targets: List<Target>,
+  estimate: Estimate,
+  done_on: Date,
+  follow_ups: List<FollowUp> = [],
+}
 
 // The page works out its own estimates from `unclaimed`, as someone types or ticks. `plan_order`
 // has the proposals' ids, in the order that they'd take turns in one plan.

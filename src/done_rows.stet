@@ -72,11 +72,25 @@ fn done_rows(team: Team, done: [Cleanup], weeks: Weeks) -> List<Listed> {
   for cleanup in done {
     (own, day) = (own_turns(team, cleanup), done_on(team, cleanup))
     logged = losses.at_spots(team.totals, own.keys(), day, weeks)
-    rows.push(listed(team, cleanup, logged, less_turns(team, ahead, logged, day, weeks), weeks))
+    left = less_turns(team, ahead, logged, day, weeks)
+    row = listed(team, cleanup, logged, left, weeks)
+    follow_ups = row.targets.filter_map(it => follow_up_at(team, it, left, day, weeks))
+    rows.push(Listed { ..row, follow_ups })
     add_turns(edit ahead, own)
   }
 
   ranking.rank(rows)
+}
+
+// `found` is what the cleanup found at each spot where it has a turn.
+fn follow_up_at(team: Team, spot: Target, found: Losses, day: Date, weeks: Weeks) -> FollowUp? {
+  if spot.percent == 100 or listed_spot(team, spot.id).status is not :open { return none }
+  FollowUp {
+    spot_id: spot.id,
+    name: spot.name,
+    expected: payback.left_by_turn(try found.get(spot.id), spot.percent),
+    since: follow_up.logged_since(team.totals, spot.id, day, team.today, weeks),
+  }
 }
 
 fn done_total(team: Team, done: [Listed], weeks: Weeks) -> Estimate {

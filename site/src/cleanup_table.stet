@@ -4,7 +4,9 @@ import locale
 import time { Date }
 import extra/data_table { Column }
 import ../../share/payback { Estimate }
+import ../../share/period { Weeks }
 import ../../src/board { Listed, Target }
+import ../../src/follow_up { FollowUp }
 import ./cleanup_actions { CleanupActions }
 import ./words
 
@@ -82,7 +84,16 @@ view CleanupName(row: Row) {
       }
       for target in row.listed.targets { <TargetBadge target={target}/> }
     </div>
+    for it in row.listed.follow_ups {
+      <small class="follow-up">{did_it_work(it, row.listed.estimate.weeks)}</small>
+    }
   </div>
+}
+
+fn did_it_work(spot: FollowUp, period: Weeks) -> Text {
+  expected = "{spot.name}: {words.per_week(spot.expected, period)} a week expected."
+  since = spot.since else return "{expected} It's too early to tell."
+  "{expected} {words.per_week(since.minutes, since.weeks)} a week logged since, over {words.week_count(since.weeks)}."
 }
 
 view TargetBadge(target: Target) {

@@ -52,6 +52,11 @@ pub view Finished(shown: Board, is_lead: Bool) {
     <Together total={shown.done_total}/>
     <StageTable ranked={shown.done} is_lead={is_lead}/>
     <small class="muted">"These savings go by the weeks before each cleanup was done."</small>
+    if shown.done.any(it => not it.follow_ups.is_empty()) {
+      <small class="muted">
+        "Where a spot stays open, the loss that's expected is what the cleanup left. What's logged since goes by the whole weeks that follow its day."
+      </small>
+    }
   }
 }
 
