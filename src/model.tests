@@ -2,16 +2,17 @@
 // accepts and shows. The model shares no logic with the server, and keeps no totals.
 import calls { Edit, Seen }
 import server/scenarios { TestClient, kill, start, wait }
-import ../share/details { CleanupDetails, EntryDetails, Hours, Minutes }
+import ../share/details { CleanupDetails, EntryDetails, Hours, Minutes, Percent, Removal, Removals }
 import ../share/payback { Estimate }
 import ./account { joined, signed_in }
 import ./calendar { days_ago }
-import ./cleanups { Cleanup, Stage, add_cleanup }
+import ./cleanups { Cleanup, Stage }
 import ./entries { Entry }
 import ./main { play }
 import ./plans { Plan }
 import ./spots { add_spot, seen_spot }
-import ./board { Listed }
+import ./board { Listed, Share }
+import ./follow_up { Logged }
 
 with scenarios
 
@@ -39,6 +40,18 @@ table Length | minutes: Minutes {
   long       | 720
 }
 
+// A third and a hundredth are rounded, so the order of the turns shows in the totals.
+table Part | percent: Percent {
+  whole    | 100
+  half     | 50
+  third    | 33
+  least    | 1
+}
+
+// How much of its spots each cleanup removes at the start, in the order that they're listed.
+type Parts = [Part; 6]
+const all_whole: Parts = [:whole; 6]
+
 data Loss { spot: OneOfThree, age: Age, length: Length }
 
 type Step =
@@ -46,11 +59,13 @@ type Step =
   | correct(Person, OneOfThree, Loss)
   | delete(Person, OneOfThree)
   | close_or_reopen(OneOfThree)
+  | revise(OneOfThree, Part)
   | commit_both(OneOfThree, OneOfThree)
   | move_on(OneOfThree)
   | move_back(OneOfThree)
   | change_zone
   | restart_tomorrow
+  | restart_next_week
 
 type Steps = List<Step> where it.size <= 24
 
@@ -60,13 +75,15 @@ type Steps = List<Step> where it.size <= 24
 data ModelEntry { id: Text, owner: Person, spot: Int, day: Int, minutes: Minutes }
 type ModelStatus = open | closed | removed_by(Int)
 
-// `turn` counts the changes of stage up to this one's latest.
+// `turn` counts the changes of stage up to this one's latest. `spots` has its percentage of each,
+// and `were_open` the spots that were open when it was marked done.
 data ModelCleanup {
   hours: Hours,
-  spots: List<Int>,
+  spots: Map<Int, Percent>,
   stage: Stage = :proposed,
   done_day: Int = 0,
   turn: Int = 0,
+  were_open: List<Int> = [],
 }
 
 data Model {
@@ -75,35 +92,108 @@ data Model {
   turns: Int = 0,
   entries: List<ModelEntry> = [],
   spots: List<ModelStatus> = [:open, :open, :open],
-  cleanups: List<ModelCleanup> = [
-    ModelCleanup { hours: 2.0, spots: [0] },
-    ModelCleanup { hours: 4.0, spots: [0, 1] },
-    ModelCleanup { hours: 6.5, spots: [2, 1, 0] },
-  ],
+  cleanups: List<ModelCleanup>,
+}
+
+fn Model.new(parts: Parts) -> Model {
+  var cleanups = List<ModelCleanup>(), used = 0
+  listed: [(Hours, [Int])] = [(2.0, [0]), (4.0, [0, 1]), (6.5, [2, 1, 0])]
+  for (hours, spots) in listed {
+    var percents = Map<Int, Percent>()
+    for spot in spots {
+      percents[spot] = parts[used].percent
+      used += 1
+    }
+
+    cleanups.push(ModelCleanup { hours, spots: percents })
+  }
+
+  Model { cleanups }
 }
 
 fn Model.lost(self, spot: Int, last_day: Int, days: Int = 14) -> Int {
   @entries.filter(it => it.spot == spot and 0 <= last_day - it.day < days).sum(it => it.minutes)
 }
 
-// What some cleanups, which are all at one stage, cost and save together.
-fn Model.estimate(self, chosen: [Int], stage: Stage) -> Estimate {
-  var saved = 0
-  for spot in Set.of(chosen.flat_map(it => @cleanups[it].spots)) {
-    claimants = @at_stage(:committed).filter(it => @cleanups[it].spots.has(spot))
+fn Model.has_turn(self, which: Int, spot: Int) -> Bool {
+  cleanup = @cleanups[which]
+  percent = cleanup.spots.get(spot) else return false
+  if cleanup.stage is not :done { return @spots[spot] is :open }
+  if percent < 100 { cleanup.were_open.has(spot) } else { @spots[spot] == :removed_by(which) }
+}
 
-    // A cleanup's name is its number.
-    first = claimants.min_by(it => (@cleanups[it].turn, @cleanups[it].hours, it))
-    is_first = chosen.any(it => it == first)
-    saved += match (stage, @spots[spot]) {
-      (:proposed, :open) if claimants.is_empty() => @lost(spot, @today)
-      (:committed, :open) if is_first => @lost(spot, @today)
-      (:done, :removed_by(it)) if chosen.has(it) => @lost(spot, @cleanups[it].done_day)
-      else => 0
+// Those that have a turn at a spot, in order, if `plan` is ticked. A cleanup's name is its number.
+fn Model.queue(self, spot: Int, plan: [Int]) -> List<Int> {
+  done = @at_stage(:done).sorted_by(it => (@cleanups[it].done_day, @cleanups[it].turn))
+  committed = @at_stage(:committed).sorted_by(it => (@cleanups[it].turn, @cleanups[it].hours, it))
+  ticked = plan.sorted_by(it => (@cleanups[it].hours, it))
+  (done + committed + ticked).filter(it => @has_turn(it, spot))
+}
+
+fn Model.last_day(self, which: Int) -> Int {
+  if @cleanups[which].stage is :done { @cleanups[which].done_day } else { @today }
+}
+
+data ModelTurn { saved: Int, left: Int, taken_ahead: Int, is_covered: Bool }
+
+// Plays the turns at a spot on each day's minutes, in one cleanup's period, up to its own turn.
+fn Model.turn_at(self, spot: Int, which: Int, plan: [Int]) -> ModelTurn? {
+  days = List.filled_by(14, i => @last_day(which) - 13 + i)
+  var minutes = days.map(day => @lost(spot, day, days: 1)), taken_ahead = 0, is_covered = false
+  for it in @queue(spot, plan) {
+    cleanup = @cleanups[it]
+    in_reach = days.count(day => cleanup.stage is not :done or day <= cleanup.done_day)
+    saved = minutes[..in_reach].sum() * cleanup.spots[spot] / 100
+    var owed = saved
+    for edit left in minutes {
+      paid = min(left, owed)
+      left -= paid
+      owed -= paid
     }
+
+    if it == which {
+      return ModelTurn { saved, left: minutes.sum(), taken_ahead, is_covered }
+    }
+
+    taken_ahead += saved
+    if cleanup.stage is :committed and cleanup.spots[spot] == 100 { is_covered = true }
   }
 
-  Estimate { cost: chosen.sum(it => (@cleanups[it].hours * 60).units / 10), saved, weeks }
+  none
+}
+
+// The plan that's in question, when these cleanups are looked at together.
+fn Model.plan(self, chosen: [Int]) -> List<Int> {
+  chosen.filter(it => @cleanups[it].stage is :proposed)
+}
+
+// What some cleanups, which are all at one stage, cost and save together.
+fn Model.estimate(self, chosen: [Int]) -> Estimate {
+  Estimate {
+    cost: chosen.sum(it => (@cleanups[it].hours * 60).units / 10),
+    saved: chosen.sum(it => [0, 1, 2].sum(spot => @turn_at(spot, it, @plan(chosen))?.saved else 0)),
+    weeks,
+  }
+}
+
+fn Model.share(self, spot: Int, which: Int) -> Share {
+  turn = @turn_at(spot, which, @plan([which]))
+    else return if @spots[spot] is :open { :reopened } else { :closed }
+  if turn.is_covered { return :taken }
+  if turn.taken_ahead > 0 { :partly_taken } else { :counted }
+}
+
+// What was expected at a spot, and what has been logged since.
+fn Model.follow_up(self, spot: Int, which: Int) -> (Int, Logged?)? {
+  cleanup = @cleanups[which]
+  if cleanup.stage is not :done or cleanup.spots[spot] == 100 or @spots[spot] is not :open {
+    return none
+  }
+
+  expected = (try @turn_at(spot, which, [])).left
+  over = [cleanup.done_day + 7, cleanup.done_day + 14].filter(last_day => last_day < @today)
+  if over.is_empty() { return (expected, none) }
+  (expected, Logged { minutes: over.sum(it => @lost(spot, it, days: 7)), weeks: over.size })
 }
 
 fn Model.allows(self, entry: ModelEntry, was: ModelEntry?) -> Bool {
@@ -129,10 +219,11 @@ fn Model.finish(edit self, which: Int) {
     stage: :done,
     done_day: @today,
     turn: @turns,
+    were_open: [0, 1, 2].filter(spot => @spots[spot] is :open),
   }
 
-  for spot in @cleanups[which].spots {
-    if @spots[spot] is :open { @spots[spot] = :removed_by(which) }
+  for spot, percent in @cleanups[which].spots {
+    if @spots[spot] is :open and percent == 100 { @spots[spot] = :removed_by(which) }
   }
 }
 
@@ -141,7 +232,7 @@ fn Model.undo_finish(edit self, which: Int) {
   @commit([which])
   for spot in 0..3 {
     if @spots[spot] != :removed_by(which) { continue }
-    heir = later.filter(it => @cleanups[it].spots.has(spot)).min_by(it => @cleanups[it].turn)
+    heir = later.filter(it => @cleanups[it].spots.get(spot) == 100).min_by(it => @cleanups[it].turn)
     @spots[spot] = if heir is some(it) { :removed_by(it) } else { :open }
   }
 }
@@ -154,14 +245,21 @@ fn Model.at_stage(self, stage: Stage) -> List<Int> {
 
 data Scene { ann: TestClient, lead: TestClient, spot_ids: List<Text>, model: Model }
 
-fn Scene.new() -> Scene {
-  (lead, model) = (signed_in("admin"), Model {})
+fn Scene.new(parts: Parts) -> Scene {
+  (lead, model) = (signed_in("admin"), Model(parts))
   spot_ids = ["A", "B", "C"].map(name => add_spot(lead, name))
-  for which, it in model.cleanups {
-    _ = add_cleanup(lead, "{which}", it.hours, it.spots.map(spot => spot_ids[spot]))
+  scene = Scene { ann: joined("ann"), lead, spot_ids, model }
+  for which in 0..3 {
+    _ = scene.lead.send(Server.cleanups.propose(scene.proposal(which)))
   }
 
-  Scene { ann: joined("ann"), lead, spot_ids, model }
+  scene
+}
+
+fn Scene.proposal(self, which: Int) -> CleanupDetails {
+  cleanup = @model.cleanups[which]
+  spots = cleanup.spots.map((spot, percent) => Removal { spot_id: @spot_ids[spot], percent })
+  CleanupDetails { name: "{which}", hours: cleanup.hours, spots: Removals(spots) }
 }
 
 fn Scene.client(self, person: Person) -> TestClient {
@@ -191,10 +289,7 @@ fn Scene.listed(self, which: Int) -> Listed {
 fn Scene.cleanup(self, which: Int) -> Cleanup { @listed(which).cleanup }
 
 fn Scene.commit(edit self, chosen: [Int]) {
-  plan = Plan {
-    ticked: chosen.map(it => @cleanup(it)),
-    estimate: @model.estimate(chosen, :proposed),
-  }
+  plan = Plan { ticked: chosen.map(it => @cleanup(it)), estimate: @model.estimate(chosen) }
 
   call = Server.plans.commit(Seen.of(plan))
   if Set.of(chosen).size == chosen.size
@@ -202,7 +297,9 @@ fn Scene.commit(edit self, chosen: [Int]) {
     // The earlier commitments keep their figures, and these share out what the plan quoted.
     earlier = @model.at_stage(:committed)
     quoted = earlier.map(it => @listed(it).estimate)
+    total = @lead.send(Server.board.show(weeks)).committed_total.saved
     @lead.send(call)
+    expect @lead.send(Server.board.show(weeks)).committed_total.saved == total + plan.estimate.saved
     expect earlier.map(it => @listed(it).estimate) == quoted
     expect chosen.sum(it => @listed(it).estimate.saved) == plan.estimate.saved
     @model.commit(chosen)
@@ -248,6 +345,17 @@ fn Scene.take_step(edit self, step: Step) {
       @lead.send(Server.spots.set_open(seen_spot(@lead, @spot_ids[spot]), not was_open))
       @model.spots[spot] = if was_open { :closed } else { :open }
     }
+    :revise(which, part) => {
+      (was, before) = (@cleanup(which), copy @model)
+      @model.cleanups[which].spots[0] = part.percent
+      call = Server.cleanups.update(was.id, Edit.of(was.details, @proposal(which)))
+      if before.cleanups[which].stage is :proposed {
+        _ = @lead.send(call)
+      } else {
+        expect @lead.send(call) fails e and e.kind is :invalid
+        @model = before
+      }
+    }
     :commit_both(first, second) => @commit([first, second])
     :move_on(which) => if @model.cleanups[which].stage is :committed {
       @lead.send(Server.plans.finish(Seen.of(@cleanup(which))))
@@ -273,13 +381,19 @@ fn Scene.take_step(edit self, step: Step) {
       @model.zone = zone
       @model.today += shift
     }
-    :restart_tomorrow => {
-      kill()
-      wait(24h)
-      start([])
-      @model.today += 1
-    }
+    :restart_tomorrow => @restart_after(1)
+    :restart_next_week => @restart_after(7)
   }
+}
+
+fn Scene.restart_after(edit self, days: Int) {
+  kill()
+  wait(24h * days)
+  start([])
+  @model.today += days
+
+  // A session doesn't last for ever.
+  if days > 1 { (@ann, @lead) = (signed_in("ann"), signed_in("admin")) }
 }
 
 fn Scene.compare(self) {
@@ -305,17 +419,29 @@ fn Scene.compare(self) {
       :done => shown.done
     }
 
-    expected = model.at_stage(stage).map(it => (Text("{it}"), model.estimate([it], stage)))
+    expected = model.at_stage(stage).map(it => (Text("{it}"), model.estimate([it])))
     expect rows.map(it => (Text(it.cleanup.details.name), it.estimate)).sorted_by(it => it.0)
       == expected
+    for row in rows {
+      which = row.cleanup.details.name.to_int() else panic("its name is its number")
+      spots = model.cleanups[which].spots.keys()
+      expect row.targets.map(it => it.share) == spots.map(spot => model.share(spot, which))
+      expect row.follow_ups.map(it => (Int(it.expected), it.since))
+        == spots.filter_map(spot => model.follow_up(spot, which))
+    }
   }
 
-  expect shown.committed_total == model.estimate(model.at_stage(:committed), :committed)
+  expect shown.committed_total == model.estimate(model.at_stage(:committed))
   expect shown.committed.sum(it => it.estimate.saved) == shown.committed_total.saved
-  expect shown.done_total == model.estimate(model.at_stage(:done), :done)
+  expect shown.done_total == model.estimate(model.at_stage(:done))
+
+  // No lost minute is saved twice, whatever the model says.
+  saved = shown.done_total.saved + shown.committed_total.saved
+  expect saved + (shown.proposed.map(it => it.estimate.saved).max() else 0)
+    <= model.entries.sum(it => it.minutes)
 }
 
-fn check_steps(steps: [Step]) {
+fn check_steps(parts: Parts, steps: [Step]) {
   opening: List<Step> = [
     :log(:ann, Loss { spot: 0, age: :oldest, length: :long }),
     :log(:lead, Loss { spot: 1, age: :last_week, length: :medium }),
@@ -323,7 +449,7 @@ fn check_steps(steps: [Step]) {
   ]
 
   play(() => {
-    var scene = Scene()
+    var scene = Scene(parts)
     for step in opening + steps {
       scene.take_step(step)
       scene.compare()
@@ -333,7 +459,15 @@ fn check_steps(steps: [Step]) {
 
 test "the server agrees with a plain model" (steps: Steps) {
   set_time_limit(5m)
-  check_steps(steps)
+  check_steps(all_whole, steps)
+}
+
+test "the server agrees with the model when cleanups remove parts of spots" (
+  parts: Parts,
+  steps: Steps,
+) {
+  set_time_limit(5m)
+  check_steps(parts, steps)
 }
 
 // Generated steps seldom get all three done.
@@ -343,5 +477,21 @@ test "the server agrees with the model, in whichever order cleanups are finished
   var steps: List<Step> = [:commit_both(0, 1), :move_on(2)]
   for which in order { steps.extend([:move_on(which), :restart_tomorrow]) }
   steps.extend([:change_zone, :move_back(0), :move_back(1), :move_back(2)])
-  check_steps(steps)
+  check_steps(all_whole, steps)
+}
+
+test "the server agrees with the model as time is logged between partial cleanups" {
+  set_time_limit(5m)
+  order: [OneOfThree] = each([0, 1, 2], [0, 2, 1], [1, 0, 2], [1, 2, 0], [2, 0, 1], [2, 1, 0])
+  parts: Parts = [:third, :half, :whole, :least, :third, each(:half, :whole)]
+  var steps: List<Step> = [:commit_both(0, 1), :move_on(2)]
+  for which in order {
+    steps.extend([:move_on(which), :restart_next_week])
+    for age in [Age.today, :oldest] {
+      steps.push(:log(:ann, Loss { spot: 0, age, length: :medium }))
+    }
+  }
+
+  steps.extend([:change_zone, :move_back(2), :move_on(2), :close_or_reopen(0), :move_back(1)])
+  check_steps(parts, steps)
 }
