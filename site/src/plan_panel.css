@@ -10,3 +10,34 @@
   background: color-mix(in oklab, var(--primary) 9%, transparent);
   font-size: .9rem;
 }
+
+.plan-bar {
+  position: fixed;
+  inset: auto 1rem .5rem;
+  z-index: 1;
+  display: flex;
+  flex-wrap: wrap;
+  justify-content: space-evenly;
+  gap: 0 1rem;
+  margin: 0;
+  padding: .5rem .75rem;
+  border: 1px solid var(--primary);
+  border-radius: var(--radius);
+  background: var(--card);
+  box-shadow: 0 2px 12px rgb(0 0 0 / .2);
+}
+.plan-bar :global(div) { display: flex; align-items: baseline; gap: .4rem }
+.plan-bar :global(dt) { color: var(--muted-foreground); font-size: .9rem; font-weight: 400 }
+.plan-bar :global(dd) { margin: 0; font-weight: 700 }
+
+/* The nav is at the bottom on a phone. */
+@media (width < 40rem) { .plan-bar { bottom: 4rem } }
+
+/* The panel is below the list until this width (stages.css). Its buttons, and whatever has the
+   focus, have to scroll clear of the bar. */
+@media (width < 62rem) {
+  .plan:has(+ .plan-bar) { position: static; margin-bottom: 3rem }
+  :global(:root):has(.plan-bar) { scroll-padding-bottom: 8rem }
+}
+
+@media (width >= 62rem), print { .plan-bar { display: none } }

@@ -48,6 +48,14 @@ pub view PlanPanel(ticked: List<Listed>, shown: Board, is_lead: Bool, on.clear) 
       </div>
     }
   </aside>
+
+  // The panel is below the list on a narrow screen. A screen reader already hears its figures.
+  if not ticked.is_empty() {
+    <dl class="plan-bar" aria-hidden="true">
+      <Stat label="Plan costs" figure={words.duration(@estimate.cost)}/>
+      <Stat label="Saves a week" figure={words.per_week(@estimate.saved, shown.weeks)}/>
+    </dl>
+  }
 }
 
 fn combined(ticked: [Listed], shown: Board) -> Estimate {
