@@ -37,7 +37,11 @@ pub data SpotDetails { name: Title, kind: Kind = :code, description: Note = "" }
 pub data EntryDetails { spot_id: Text, day: Date, minutes: Minutes, note: Note = "" }
 pub data CleanupDetails { name: Title, hours: Hours, spots: Removals, description: Note = "" }
 
-pub fn CleanupDetails.spot_ids(self) -> List<Text> { @spots.map(it => it.spot_id) }
+pub fn CleanupDetails.spot_ids(self) -> List<Text> {
+  claim every id: Text { result.has(id) == @lists(id) }
+
+  @spots.map(it => it.spot_id)
+}
 
 pub fn CleanupDetails.lists(self, spot_id: Str) -> Bool { @spots.any(it => it.spot_id == spot_id) }
 

@@ -45,6 +45,7 @@ pub fn left_by_turn(minutes: Size, percent: Percent) -> Size { minutes - minutes
 // those ahead have left, rounded down.
 pub spec fn saved_at(id: Str, chosen: [CleanupDetails], minutes: Int) -> Int {
   claim if minutes >= 0 { 0 <= result <= minutes }
+  claim if (any cleanup in chosen { cleanup.percent_at(id) == 100 }) { result == minutes }
 
   last = chosen.last() else return 0
   ahead = saved_at(id, chosen[..chosen.size - 1], minutes)

@@ -2,6 +2,7 @@
 part done_rows
 part figures
 part figure_lemmas
+part order_lemmas
 
 import time { Date }
 import server/backend { Now, User }
@@ -71,7 +72,7 @@ fn board_for(team: Team, weeks: Weeks) -> Board {
     first_logged: losses.first_logged(team),
     proposed: proposed_rows(team, recent, unclaimed, weeks),
     unclaimed,
-    plan_order: in_plan_order(at_stage(team, :proposed)).map(it => it.id),
+    plan_order: in_plan_order(team, at_stage(team, :proposed)).map(it => it.id),
     committed: committed_rows(team, committed, recent, remaining, weeks),
     committed_total: together(team, committed, remaining, weeks),
     done,
@@ -81,10 +82,11 @@ fn board_for(team: Team, weeks: Weeks) -> Board {
 
 // What these proposals would cost and save together.
 pub fn plan_total(team: Team, ticked: [Cleanup], weeks: Weeks) -> Estimate {
+  proved require ticked.all_distinct(it => it.id)
   claim result.weeks == weeks and is_plan_total(result, team, ticked)
 
   remaining = less_done(team, finished(team), recent_losses(team, weeks), weeks)
-  together(team, in_plan_order(ticked), less_commitments(remaining, commitments(team)), weeks)
+  together(team, in_plan_order(team, ticked), less_commitments(remaining, commitments(team)), weeks)
 }
 
 fn recent_losses(team: Team, weeks: Weeks) -> Losses {
@@ -98,13 +100,24 @@ fn recent_losses(team: Team, weeks: Weeks) -> Losses {
 fn commitments(team: Team) -> List<Cleanup> {
   claim identical(result, queue(team, :committed))
 
-  at_stage(team, :committed).sorted_by(it => (it.since, place_in_plan(it)))
+  sorted = at_stage(team, :committed).sorted_by(it => (it.since, place_in_plan(it)))
+  prove is_permutation(sorted, all_at(team, :committed))
+  prove sorted.all_distinct(it => it.id)
+  prove is_in_order(team, :committed, sorted)
+  proof only_one_order(team, :committed, sorted, all_at(team, :committed))
+  sorted
 }
 
-fn in_plan_order(proposals: [Cleanup]) -> List<Cleanup> {
-  claim identical(result, plan_queue(proposals))
+fn in_plan_order(team: Team, proposals: [Cleanup]) -> List<Cleanup> {
+  proved require proposals.all_distinct(it => it.id)
+  claim identical(result, in_order(team, :proposed, proposals))
 
-  proposals.sorted_by(it => place_in_plan(it))
+  sorted = proposals.sorted_by(it => place_in_plan(it))
+  prove is_permutation(sorted, proposals)
+  prove sorted.all_distinct(it => it.id)
+  prove is_in_order(team, :proposed, sorted)
+  proof only_one_order(team, :proposed, sorted, proposals)
+  sorted
 }
 
 fn place_in_plan(cleanup: Cleanup) -> (Int, Text, Text) {
@@ -116,12 +129,26 @@ fn less_commitments(savable: Losses, committed: [Cleanup]) -> Losses {
   claim is_left_by(result, committed, savable)
 
   var left = copy savable
-  for cleanup in committed { take_turn(edit left, cleanup.details) }
+  for at, cleanup in committed {
+    invariant is_left_by(left, committed[..at], savable)
+
+    take_turn(edit left, cleanup.details)
+    prove every id: Text { is_left_at(id, left, committed[..at + 1], savable) } by {
+      one_more_turn(committed, at, id, savable.get(id) else 0)
+    }
+  }
+
   left
 }
 
 // A spot that a commitment has at 100% is left out afterwards, since it's already covered.
 fn take_turn(edit left: Losses, commitment: CleanupDetails) {
+  claim every id, _ in left { (old left).has(id) }
+  claim every id: Text {
+    minutes = (old left).get(id) else 0
+    (left.get(id) else 0) == minutes - minutes * (commitment.percent_at(id) else 0) / 100
+  }
+
   for id, minutes in only_at(commitment.spot_ids(), left) {
     percent = commitment.percent_at(id) else panic("it's one of its own spots")
     if percent == 100 {
@@ -163,12 +190,22 @@ fn committed_rows(
   weeks: Weeks,
 ) -> List<Listed> {
   proved require identical(committed, queue(team, :committed))
-  claim if is_remaining(remaining, team, weeks) { lists_truly(result, team, :committed, weeks) }
+  proved require is_remaining(remaining, team, weeks)
+  claim lists_truly(result, team, :committed, weeks)
 
   var rows = List<Listed>(), left = copy remaining
-  for cleanup in committed {
+  proof queue_is_sound(team, :committed)
+  for at, cleanup in committed {
+    invariant is_left_by(left, committed[..at], remaining)
+    invariant are_true_rows(rows, team, committed[..at], weeks)
+
+    proof ahead_is_prefix(team, :committed, at)
+    prove is_savable_by(left, team, cleanup, weeks)
     rows.push(listed(team, cleanup, recent, left, weeks))
     take_turn(edit left, cleanup.details)
+    prove every id: Text { is_left_at(id, left, committed[..at + 1], remaining) } by {
+      one_more_turn(committed, at, id, remaining.get(id) else 0)
+    }
   }
 
   ranking.rank(rows)
@@ -203,6 +240,17 @@ fn listed(team: Team, cleanup: Cleanup, logged: Losses, left: Losses, weeks: Wee
 
   // This spares each row a walk through every spot.
   savable = only_at(cleanup.details.spot_ids(), left)
+  prove if is_savable_by(left, team, cleanup, weeks) {
+    every id in team.spot_ids() {
+      taken_by([cleanup], id, savable.get(id) else 0) == saved_at(team, cleanup, id, weeks)
+    }
+  } by {
+    prove every id in team.spot_ids() {
+      taken_by([cleanup], id, savable.get(id) else 0)
+        == (savable.get(id) else 0) * (cleanup.details.percent_at(id) else 0) / 100
+    }
+  }
+
   Listed {
     cleanup,
     targets: cleanup.details.spots.map(it => target(team, it, cleanup.stage, logged, savable)),

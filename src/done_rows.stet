@@ -8,10 +8,23 @@ type Turns = Map<Text, List<Turn>>
 fn finished(team: Team) -> List<Cleanup> {
   claim identical(result, queue(team, :done))
 
-  at_stage(team, :done).sorted_by(it => (done_on(team, it).day_number(), it.since, it.id[..]))
+  sorted =
+    at_stage(team, :done).sorted_by(it => (done_on(team, it).day_number(), it.since, it.id[..]))
+  prove is_permutation(sorted, all_at(team, :done))
+  prove sorted.all_distinct(it => it.id)
+  prove is_in_order(team, :done, sorted)
+  proof only_one_order(team, :done, sorted, all_at(team, :done))
+  sorted
 }
 
 fn done_on(team: Team, cleanup: Cleanup) -> Date {
+  claim some(result)
+    == if cleanup.stage is :done {
+      day_done(team, cleanup.id, cleanup.since)
+    } else {
+      some(team.today)
+    }
+
   if cleanup.stage is not :done { return team.today }
 
   // The first releases didn't save the day.
@@ -27,7 +40,15 @@ fn own_turns(team: Team, cleanup: Cleanup) -> Map<Text, Turn> {
   saved = team.cleanups.get(cleanup.id) else panic("it has just been listed")
   day = done_on(team, cleanup).day_number()
   var own = Map<Text, Turn>()
-  for id in cleanup.details.spot_ids() {
+  ids = cleanup.details.spot_ids()
+  prove day == day_of(team, cleanup)
+  for at, id in ids {
+    invariant every other: Text {
+      own.get(other) == if ids[..at].has(other) { turn_at(team, cleanup, other) } else { none }
+    }
+
+    invariant every other, _ in own { team.spots.row(other) is not none }
+
     percent = cleanup.details.percent_at(id) else panic("it's one of its own spots")
     is_its_remover = listed_spot(team, id).status == :removed_by(cleanup.id)
     has_turn = if percent == 100 { is_its_remover } else { saved.left_open.has(id) }
@@ -38,6 +59,11 @@ fn own_turns(team: Team, cleanup: Cleanup) -> Map<Text, Turn> {
 }
 
 fn add_turns(edit ahead: Turns, own: Map<Text, Turn>) {
+  claim every id: Text {
+    was = turns_in(old ahead, id)
+    identical(turns_in(ahead, id), if own.get(id) is some(turn) { was + [turn] } else { was })
+  }
+
   for id, turn in own { ahead.get_or_insert(id, []).push(turn) }
 }
 
@@ -47,16 +73,45 @@ fn less_done(team: Team, done: [Cleanup], recent: Losses, weeks: Weeks) -> Losse
   claim is_remaining(result, team, weeks)
 
   var ahead = Turns()
-  for cleanup in done { add_turns(edit ahead, own_turns(team, cleanup)) }
+  proof queue_is_sound(team, :done)
+  for at, cleanup in done {
+    invariant are_turns_of(ahead, team, done[..at])
+
+    add_turns(edit ahead, own_turns(team, cleanup))
+  }
+
+  prove every id: Text { turns.are_by_day(turns_at(team, done, id)) } by {
+    turns_go_by_day(team, done, id)
+  }
+
   less_turns(team, ahead, recent, team.today, weeks)
 }
 
 // What's left of the losses that were `logged` in the weeks that end with `last_day`.
 fn less_turns(team: Team, ahead: Turns, logged: Losses, last_day: Date, weeks: Weeks) -> Losses {
-  var left = copy logged
-  for id, _ in logged {
-    if ahead.get(id) is some(at_spot) {
-      left[id] = turns.left_by(at_spot, team.totals, id, last_day.day_number(), 7 * weeks)
+  proved require every id: Text { turns.are_by_day(turns_in(ahead, id)) }
+  proved require every id, minutes in logged {
+    minutes == state.lost(team.totals, id, last_day.day_number(), days: 7 * weeks)
+  }
+
+  claim every id: Text { result.has(id) == logged.has(id) }
+  claim every id, minutes in result {
+    minutes == left_by_turns(team, turns_in(ahead, id), id, last_day.day_number(), weeks)
+  }
+
+  var left = Losses()
+  for id, minutes in logged {
+    invariant every other: Text {
+      left.has(other) == (logged.has(other) and not _rest.has(other))
+    }
+
+    invariant every other, found in left {
+      found == left_by_turns(team, turns_in(ahead, other), other, last_day.day_number(), weeks)
+    }
+
+    left[id] = match ahead.get(id) {
+      some(at_spot) => turns.left_by(at_spot, team.totals, id, last_day.day_number(), 7 * weeks)
+      none => minutes
     }
   }
 
@@ -69,10 +124,28 @@ fn done_rows(team: Team, done: [Cleanup], weeks: Weeks) -> List<Listed> {
   claim lists_truly(result, team, :done, weeks)
 
   var rows = List<Listed>(), ahead = Turns()
-  for cleanup in done {
+  proof queue_is_sound(team, :done)
+  for at, cleanup in done {
+    invariant are_turns_of(ahead, team, done[..at])
+    invariant are_true_rows(rows, team, done[..at], weeks)
+
+    proof ahead_is_prefix(team, :done, at)
+    prove every id: Text { turns.are_by_day(turns_at(team, done[..at], id)) } by {
+      turns_go_by_day(team, done[..at], id)
+    }
+
     (own, day) = (own_turns(team, cleanup), done_on(team, cleanup))
     logged = losses.at_spots(team.totals, own.keys(), day, weeks)
     left = less_turns(team, ahead, logged, day, weeks)
+    prove day.day_number() == day_of(team, cleanup)
+      and identical(ahead_of(team, cleanup), done[..at])
+    prove every id: Text { left.has(id) == (turn_at(team, cleanup, id) is not none) }
+    prove every id, minutes in left {
+      minutes == left_by_done(team, done[..at], id, day_of(team, cleanup), weeks)
+    }
+
+    prove is_by_spot(left, team)
+    prove is_savable_by(left, team, cleanup, weeks)
     row = listed(team, cleanup, logged, left, weeks)
     follow_ups = row.targets.filter_map(it => follow_up_at(team, it, left, day, weeks))
     rows.push(Listed { ..row, follow_ups })

@@ -4,39 +4,38 @@ part of board
 
 // ## The order of the turns
 
-spec fn queue(team: Team, stage: Stage) -> [Cleanup] {
-  in_order(all_at(team, stage), (a, b) => is_ahead(team, a, b))
-}
+// Among proposals, this is the order within one plan. A plan's cleanups are committed to at the
+// same moment, so they keep that order.
+spec fn is_ahead(team: Team, stage: Stage, a: Cleanup, b: Cleanup) -> Bool {
+  if stage is :done and day_of(team, a) != day_of(team, b) {
+    return day_of(team, a) < day_of(team, b)
+  }
 
-spec fn plan_queue(ticked: [Cleanup]) -> [Cleanup] {
-  in_order(ticked, (a, b) => is_ahead_in_plan(a, b))
-}
-
-spec fn in_order(chosen: [Cleanup], is_before: fn(Cleanup, Cleanup) -> Bool) -> [Cleanup] {
-  last = chosen.last() else return []
-  others = in_order(chosen[..chosen.size - 1], is_before)
-  others.filter(it => is_before(it, last)) + [last] + others.filter(it => not is_before(it, last))
-}
-
-spec fn is_ahead(team: Team, a: Cleanup, b: Cleanup) -> Bool {
-  if a.stage is :done { is_done_ahead(team, a, b) } else { is_committed_ahead(a, b) }
-}
-
-spec fn is_done_ahead(team: Team, a: Cleanup, b: Cleanup) -> Bool {
-  if day_of(team, a) != day_of(team, b) { return day_of(team, a) < day_of(team, b) }
-  if a.since != b.since { a.since < b.since } else { a.id < b.id }
-}
-
-// The cleanups of one plan were committed to at the same moment.
-spec fn is_committed_ahead(a: Cleanup, b: Cleanup) -> Bool {
-  if a.since != b.since { a.since < b.since } else { is_ahead_in_plan(a, b) }
-}
-
-spec fn is_ahead_in_plan(a: Cleanup, b: Cleanup) -> Bool {
+  if stage is not :proposed and a.since != b.since { return a.since < b.since }
+  if stage is :done { return a.id < b.id }
   if a.details.hours != b.details.hours { return a.details.hours < b.details.hours }
   (a_name, b_name) = (name_key(a.details.name), name_key(b.details.name))
   if a_name != b_name { a_name < b_name } else { a.id < b.id }
 }
+
+spec fn is_in_order(team: Team, stage: Stage, chosen: [Cleanup]) -> Bool {
+  every later in 0..chosen.size {
+    every earlier in 0..later { is_ahead(team, stage, chosen[earlier], chosen[later]) }
+  }
+}
+
+spec fn in_order(team: Team, stage: Stage, chosen: [Cleanup]) -> [Cleanup] {
+  opaque
+
+  claim is_permutation(result, chosen)
+
+  last = chosen.last() else return []
+  others = in_order(team, stage, chosen[..chosen.size - 1])
+  at = others.find_where(it => is_ahead(team, stage, last, it)) else others.size
+  others[..at] + [last] + others[at..]
+}
+
+spec fn queue(team: Team, stage: Stage) -> [Cleanup] { in_order(team, stage, all_at(team, stage)) }
 
 // Those at its own stage whose turns come before this cleanup's.
 spec fn ahead_of(team: Team, cleanup: Cleanup) -> [Cleanup] {
@@ -73,10 +72,14 @@ spec fn turns_at(team: Team, done: [Cleanup], spot_id: Text) -> [Turn] {
   if turn_at(team, last, spot_id) is some(turn) { earlier + [turn] } else { earlier }
 }
 
-// What these done cleanups leave of a spot's losses, in the period that ends with the day `last`.
-spec fn left_by_done(team: Team, done: [Cleanup], spot_id: Text, last: Int, weeks: Weeks) -> Int {
+// What these turns leave of a spot's losses, in the period that ends with the day `last`.
+spec fn left_by_turns(team: Team, ahead: [Turn], spot_id: Text, last: Int, weeks: Weeks) -> Int {
   state.lost(team.totals, spot_id, last, days: 7 * weeks)
-    - turns.taken(turns_at(team, done, spot_id), team.totals, spot_id, last - 7 * weeks, last)
+    - turns.taken(ahead, team.totals, spot_id, last - 7 * weeks, last)
+}
+
+spec fn left_by_done(team: Team, done: [Cleanup], spot_id: Text, last: Int, weeks: Weeks) -> Int {
+  left_by_turns(team, turns_at(team, done, spot_id), spot_id, last, weeks)
 }
 
 // ## The others at one spot
@@ -128,7 +131,7 @@ pub spec fn is_true_board(shown: Board, team: Team, weeks: Weeks) -> Bool {
     and shown.weeks == weeks
     and lists_truly(shown.proposed, team, :proposed, weeks)
     and is_unclaimed(shown.unclaimed, team, weeks)
-    and shown.plan_order == plan_queue(all_at(team, :proposed)).map(it => it.id)
+    and shown.plan_order == queue(team, :proposed).map(it => it.id)
     and lists_truly(shown.committed, team, :committed, weeks)
     and is_committed_total(shown.committed_total, team, weeks)
     and lists_truly(shown.done, team, :done, weeks)
@@ -160,6 +163,11 @@ spec fn lists_truly(rows: [Listed], team: Team, stage: Stage, weeks: Weeks) -> B
     and every row in rows { row.cleanup.stage == stage and is_true_row(row, team, weeks) }
 }
 
+spec fn are_true_rows(rows: [Listed], team: Team, chosen: [Cleanup], weeks: Weeks) -> Bool {
+  identical(rows.map(row => row.cleanup), chosen)
+    and every row in rows { is_true_row(row, team, weeks) }
+}
+
 spec fn is_true_row(row: Listed, team: Team, weeks: Weeks) -> Bool {
   row.estimate.cost == cost_of([row.cleanup])
     and row.estimate.weeks == weeks
@@ -185,7 +193,8 @@ pub spec fn is_plan_total(total: Estimate, team: Team, ticked: [Cleanup]) -> Boo
 }
 
 spec fn saved_by_plan(team: Team, ticked: [Cleanup], weeks: Weeks) -> Int {
-  team.spot_ids().sum(id => taken_by(plan_queue(ticked), id, unclaimed_loss(team, id, weeks)))
+  team.spot_ids()
+    .sum(id => taken_by(in_order(team, :proposed, ticked), id, unclaimed_loss(team, id, weeks)))
 }
 
 spec fn is_committed_total(total: Estimate, team: Team, weeks: Weeks) -> Bool {
@@ -207,8 +216,9 @@ spec fn is_by_spot(found: Losses, team: Team) -> Bool {
 }
 
 spec fn is_recent(found: Losses, team: Team, weeks: Weeks) -> Bool {
-  is_by_spot(found, team)
-    and every id: Text { (found.get(id) else 0) == recent_loss(team, id, weeks) }
+  every id: Text {
+    found.has(id) == is_open(team, id) and (found.get(id) else 0) == recent_loss(team, id, weeks)
+  }
 }
 
 spec fn is_remaining(found: Losses, team: Team, weeks: Weeks) -> Bool {
@@ -229,11 +239,21 @@ spec fn is_savable_by(found: Losses, team: Team, cleanup: Cleanup, weeks: Weeks)
   }
 }
 
+spec fn are_turns_of(found: Turns, team: Team, done: [Cleanup]) -> Bool {
+  every id: Text { identical(turns_in(found, id), turns_at(team, done, id)) }
+}
+
+spec fn turns_in(found: Turns, spot_id: Text) -> [Turn] {
+  if found.get(spot_id) is some(at_spot) { at_spot } else { [] }
+}
+
 spec fn is_left_by(left: Losses, ahead: [Cleanup], start: Losses) -> Bool {
-  (every id, _ in left { start.has(id) }) and every id: Text {
-    minutes = start.get(id) else 0
-    (left.get(id) else 0) == minutes - taken_by(ahead, id, minutes)
-  }
+  (every id, _ in left { start.has(id) }) and every id: Text { is_left_at(id, left, ahead, start) }
+}
+
+spec fn is_left_at(id: Text, left: Losses, ahead: [Cleanup], start: Losses) -> Bool {
+  minutes = start.get(id) else 0
+  (left.get(id) else 0) == minutes - taken_by(ahead, id, minutes)
 }
 
 // ## The harm that mustn't happen
@@ -257,6 +277,20 @@ pub proof fn covered_work_never_repays(shown: Board, team: Team, weeks: Weeks, a
   claim shown.proposed[at].estimate.payback() is none
 
   cleanup = shown.proposed[at].cleanup
+  prove cleanup.stage is :proposed
+  prove every id in team.spot_ids() { saved_at(team, cleanup, id, weeks) == 0 } by {
+    if cleanup.details.lists(id) {
+      prove cleanup.details.spot_ids().has(id)
+      if is_open(team, id) {
+        prove any it in all_at(team, :committed) { it.details.percent_at(id) == 100 }
+        prove any it in queue(team, :committed) { it.details.percent_at(id) == 100 }
+        prove any it in queue(team, :committed).map(it => it.details) { it.percent_at(id) == 100 }
+      }
+
+      prove unclaimed_loss(team, id, weeks) == 0
+    }
+  }
+
   sum_bounds(team.spot_ids(), id => saved_at(team, cleanup, id, weeks), 0, 0)
 }
 
@@ -264,6 +298,9 @@ pub proof fn covered_work_never_repays(shown: Board, team: Team, weeks: Weeks, a
 pub proof fn commitments_share_a_spot(team: Team, spot_id: Text, weeks: Weeks) {
   claim all_at(team, :committed).sum(it => saved_at(team, it, spot_id, weeks))
     <= recent_loss(team, spot_id, weeks)
+
+  some_loss_remains(team, spot_id, weeks)
+  turns_add_up(team, spot_id, weeks)
 }
 
 // A plan never promises time that's already promised: with the commitments before it, it saves no
@@ -278,4 +315,13 @@ pub proof fn no_time_is_promised_twice(
 
   claim shown.committed_total.saved + plan.saved
     <= team.spot_ids().sum(id => recent_loss(team, id, plan.weeks))
+
+  weeks = plan.weeks
+  prove every id in team.spot_ids() {
+    claimed_loss(team, id, weeks)
+        + taken_by(in_order(team, :proposed, ticked), id, unclaimed_loss(team, id, weeks))
+      <= recent_loss(team, id, weeks)
+  } by {
+    some_loss_remains(team, id, weeks)
+  }
 }
