@@ -99,3 +99,68 @@ proof fn some_loss_remains(team: Team, spot_id: Text, weeks: Weeks) {
     today,
   )
 }
+
+// What the first done cleanups save, each in its own period, is no more than they'd take from one
+// span that has all those periods in it.
+proof fn done_take_from_the_span(
+  team: Team,
+  spot_id: Text,
+  weeks: Weeks,
+  start: Int,
+  last: Int,
+  count: Int,
+) {
+  require 0 <= count <= queue(team, :done).size
+  require every it in all_at(team, :done) {
+    turn_at(team, it, spot_id) is none or is_within(day_of(team, it), weeks, start, last)
+  }
+
+  spec first = queue(team, :done)[..count]
+  claim every turn in turns_at(team, first, spot_id) { turn.day <= last }
+  claim first.sum(it => saved_at(team, it, spot_id, weeks))
+    <= turns.taken(turns_at(team, first, spot_id), team.totals, spot_id, start, last)
+
+  if count > 0 {
+    done = queue(team, :done)
+    (cleanup, ahead) = (done[count - 1], turns_at(team, done[..count - 1], spot_id))
+    done_take_from_the_span(team, spot_id, weeks, start, last, count - 1)
+    queue_is_sound(team, :done)
+    ahead_is_prefix(team, :done, count - 1)
+    prove identical(done[..count][..count - 1], done[..count - 1])
+    prove done[..count].sum(it => saved_at(team, it, spot_id, weeks))
+      == done[..count - 1].sum(it => saved_at(team, it, spot_id, weeks))
+        + saved_at(team, cleanup, spot_id, weeks)
+    if turn_at(team, cleanup, spot_id) is some(turn) {
+      (day, totals) = (turn.day, team.totals)
+      prove is_within(day, weeks, start, last)
+      prove identical(turns_at(team, done[..count], spot_id), ahead + [turn])
+      turns_go_by_day(team, done[..count - 1], spot_id)
+      prove every it in ahead { it.day <= day }
+      turns.take_what_was_lost(ahead, totals, spot_id, day - 7 * weeks, day, day)
+      turns.leave_more_of_a_longer_span(
+        ahead,
+        totals,
+        spot_id,
+        day - 7 * weeks,
+        day,
+        start,
+        last,
+        day,
+      )
+      in_span = state.lost(totals, spot_id, day, day - start)
+        - turns.taken(ahead, totals, spot_id, start, last)
+      turns.more_gives_and_leaves_more(
+        left_by_turns(team, ahead, spot_id, day, weeks),
+        in_span,
+        turn.percent,
+      )
+      prove saved_at(team, cleanup, spot_id, weeks)
+        == left_by_turns(team, ahead, spot_id, day, weeks) * turn.percent / 100
+      prove identical((ahead + [turn])[..ahead.size], ahead)
+      prove turns.taken(ahead + [turn], totals, spot_id, start, last)
+        == turns.taken(ahead, totals, spot_id, start, last) + in_span * turn.percent / 100
+    } else {
+      prove saved_at(team, cleanup, spot_id, weeks) == 0
+    }
+  }
+}

@@ -325,3 +325,50 @@ pub proof fn no_time_is_promised_twice(
     some_loss_remains(team, id, weeks)
   }
 }
+
+// However many cleanups share a spot, no lost minute is saved twice. The done and the committed
+// ones, and any plan, together save no more there than it cost, over any span of days that has
+// their periods in it. A proposal's row is a plan of one.
+pub proof fn no_minute_is_saved_twice(
+  team: Team,
+  spot_id: Text,
+  weeks: Weeks,
+  plan: [Cleanup],
+  start: Int,
+  last: Int,
+) {
+  require is_within(team.today.day_number(), weeks, start, last)
+  require every it in all_at(team, :done) {
+    turn_at(team, it, spot_id) is none or is_within(day_of(team, it), weeks, start, last)
+  }
+
+  claim all_at(team, :done).sum(it => saved_at(team, it, spot_id, weeks))
+      + all_at(team, :committed).sum(it => saved_at(team, it, spot_id, weeks))
+      + taken_by(plan, spot_id, unclaimed_loss(team, spot_id, weeks))
+    <= state.lost(team.totals, spot_id, last, days: last - start)
+
+  (done, today) = (queue(team, :done), team.today.day_number())
+  done_take_from_the_span(team, spot_id, weeks, start, last, done.size)
+  permutation_sum(done, all_at(team, :done), it => saved_at(team, it, spot_id, weeks))
+  turns_add_up(team, spot_id, weeks)
+  some_loss_remains(team, spot_id, weeks)
+  queue_is_sound(team, :done)
+  turns_go_by_day(team, done, spot_id)
+  prove identical(done[..done.size], done)
+  turns.take_what_was_lost(turns_at(team, done, spot_id), team.totals, spot_id, start, last, last)
+  turns.leave_more_of_a_longer_span(
+    turns_at(team, done, spot_id),
+    team.totals,
+    spot_id,
+    today - 7 * weeks,
+    today,
+    start,
+    last,
+    last,
+  )
+}
+
+// Whether the period that ends with `day` is among the days after `start`, through `last`.
+spec fn is_within(day: Int, weeks: Weeks, start: Int, last: Int) -> Bool {
+  start <= day - 7 * weeks and day <= last
+}

@@ -81,3 +81,74 @@ pub proof fn take_what_was_lost(
     if start <= own { losses_split(totals, spot_id, start, own, day) }
   }
 }
+
+// What they leave of some days, up to any `day` that they're all done by, is no more than they
+// leave of a longer span that has those days in it.
+pub proof fn leave_more_of_a_longer_span(
+  turns: [Turn],
+  totals: Totals,
+  spot_id: Str,
+  start: Int,
+  last: Int,
+  span_start: Int,
+  span_last: Int,
+  day: Int,
+) {
+  require are_by_day(turns), every turn in turns { turn.day <= day }
+  require span_start <= start, last <= span_last, day <= span_last
+
+  claim lost(totals, spot_id, min(day, last), min(day, last) - start)
+      - taken(turns, totals, spot_id, start, last)
+    <= lost(totals, spot_id, day, day - span_start)
+      - taken(turns, totals, spot_id, span_start, span_last)
+
+  if turns.last() is some(turn) {
+    (earlier, own) = (turns[..turns.size - 1], min(turn.day, last))
+    leave_more_of_a_longer_span(
+      earlier, totals, spot_id, start, last, span_start, span_last, turn.day,
+    )
+    take_what_was_lost(earlier, totals, spot_id, start, last, own)
+    more_gives_and_leaves_more(
+      lost(totals, spot_id, own, own - start) - taken(earlier, totals, spot_id, start, last),
+      lost(totals, spot_id, turn.day, turn.day - span_start)
+        - taken(earlier, totals, spot_id, span_start, span_last),
+      turn.percent,
+    )
+    longer_span_gains_more(totals, spot_id, start, last, span_start, turn.day, day)
+  } else {
+    longer_span_gains_more(totals, spot_id, start, last, span_start, min(span_start, day), day)
+  }
+}
+
+proof fn longer_span_gains_more(
+  totals: Totals,
+  spot_id: Str,
+  start: Int,
+  last: Int,
+  span_start: Int,
+  from: Int,
+  to: Int,
+) {
+  require span_start <= start, from <= to
+  decreases to - from
+
+  claim lost(totals, spot_id, min(to, last), min(to, last) - start)
+      - lost(totals, spot_id, min(from, last), min(from, last) - start)
+    <= lost(totals, spot_id, to, to - span_start) - lost(totals, spot_id, from, from - span_start)
+
+  if from < to {
+    longer_span_gains_more(totals, spot_id, start, last, span_start, from, to - 1)
+    if span_start < to { losses_split(totals, spot_id, span_start, to - 1, to) }
+    if start < to { losses_split(totals, spot_id, start, to - 1, to) }
+  }
+}
+
+pub proof fn more_gives_and_leaves_more(less: Int, more: Int, percent: Percent) {
+  require 0 <= less <= more
+
+  claim less * percent / 100 <= more * percent / 100
+  claim less - less * percent / 100 <= more - more * percent / 100
+
+  prove 0 <= less * percent <= more * percent
+  prove more * percent - less * percent <= (more - less) * 100
+}
