@@ -1,4 +1,5 @@
 // The cleanups, each with what it would save and how soon it would repay.
+part commit_lemmas
 part done_rows
 part figures
 part figure_lemmas

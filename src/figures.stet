@@ -200,7 +200,11 @@ spec fn saved_by_plan(team: Team, ticked: [Cleanup], weeks: Weeks) -> Int {
 spec fn is_committed_total(total: Estimate, team: Team, weeks: Weeks) -> Bool {
   total.cost == cost_of(all_at(team, :committed))
     and total.weeks == weeks
-    and total.saved == team.spot_ids().sum(id => claimed_loss(team, id, weeks))
+    and total.saved == committed_savings(team, weeks)
+}
+
+pub spec fn committed_savings(team: Team, weeks: Weeks) -> Int {
+  team.spot_ids().sum(id => claimed_loss(team, id, weeks))
 }
 
 spec fn is_done_total(total: Estimate, team: Team, weeks: Weeks) -> Bool {

@@ -21,9 +21,23 @@ export mutation commit(lead: Staff, edit db: State, edit tx: Tx, seen: Seen<Plan
     identical(db, old db)
   }
 
+  // The committed total rises by just what the plan showed.
+  claim if succeeds {
+    Estimate { saved, weeks, .. } = seen.value.estimate
+    board.committed_savings(access.team(db, User.of_staff(lead), old tx.now), weeks)
+      == board.committed_savings(team, weeks) + saved
+  }
+
   check_plan(access.team(db, User.of_staff(lead), tx.now), lead, seen)
   since = latest_moment(db.cleanups, :committed, tx.now)
   mark_committed(edit db.cleanups, seen.value.ticked, since)
+  proof board.committing_adds_the_plan(
+    team,
+    access.team(db, User.of_staff(lead), tx.now),
+    seen.value.ticked,
+    since,
+    seen.value.estimate.weeks,
+  )
 }
 
 // When a cleanup reaches `stage`. That's now, unless the clock has stood still or been set back,
@@ -44,7 +58,11 @@ fn latest_moment(all_cleanups: CleanupTable, stage: Stage, now: Moment) -> Momen
 }
 
 fn mark_committed(edit all_cleanups: CleanupTable, ticked: [Cleanup], now: Moment) {
-  for cleanup in ticked {
+  claim board.are_committed(ticked, old all_cleanups, all_cleanups, now)
+
+  for at, cleanup in ticked {
+    invariant board.are_committed(ticked[..at], old all_cleanups, all_cleanups, now)
+
     saved = all_cleanups.get(cleanup.id) else panic("check_plan has just found it")
     all_cleanups.put(cleanup.id, saved.moved_to(:committed, now))
   }
