@@ -46,6 +46,7 @@ pub fn left_by_turn(minutes: Size, percent: Percent) -> Size { minutes - minutes
 pub spec fn saved_at(id: Str, chosen: [CleanupDetails], minutes: Int) -> Int {
   claim if minutes >= 0 { 0 <= result <= minutes }
   claim if (any cleanup in chosen { cleanup.percent_at(id) == 100 }) { result == minutes }
+  claim if (every cleanup in chosen { cleanup.percent_at(id) is none }) { result == 0 }
 
   last = chosen.last() else return 0
   ahead = saved_at(id, chosen[..chosen.size - 1], minutes)

@@ -376,3 +376,41 @@ pub proof fn no_minute_is_saved_twice(
 spec fn is_within(day: Int, weeks: Weeks, start: Int, last: Int) -> Bool {
   start <= day - 7 * weeks and day <= last
 }
+
+// At 100%, and with no partial one ahead, a cleanup has the figure that it had before there were
+// percentages. A done one saves what a spot that it keeps closed had cost. Any other saves what an
+// open spot costs, unless a commitment ahead of it lists that spot.
+pub proof fn whole_cleanups_keep_their_figures(
+  team: Team,
+  cleanup: Cleanup,
+  spot_id: Text,
+  weeks: Weeks,
+) {
+  spec done = if cleanup.stage is :done { ahead_of(team, cleanup) } else { queue(team, :done) }
+  spec committed = if cleanup.stage is :proposed {
+    queue(team, :committed)
+  } else {
+    ahead_of(team, cleanup)
+  }
+
+  require cleanup.details.percent_at(spot_id) == 100
+  require every it in done { (it.details.percent_at(spot_id) else 100) == 100 }
+  require every it in committed { (it.details.percent_at(spot_id) else 100) == 100 }
+
+  claim saved_at(team, cleanup, spot_id, weeks) == match cleanup.stage {
+    :done if team.spots.row(spot_id)?.status != :removed_by(cleanup.id) => 0
+    :done => state.lost(team.totals, spot_id, day_of(team, cleanup), days: 7 * weeks)
+    else => if (any it in committed { it.details.lists(spot_id) }) {
+      0
+    } else {
+      recent_loss(team, spot_id, weeks)
+    }
+  }
+
+  if every it in done { turn_at(team, it, spot_id) is none } { no_turns(team, done, spot_id) }
+  if any it in committed { it.details.lists(spot_id) } {
+    prove any it in committed.map(it => it.details) { it.percent_at(spot_id) == 100 }
+  } else {
+    prove every it in committed.map(it => it.details) { it.percent_at(spot_id) is none }
+  }
+}

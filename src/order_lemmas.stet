@@ -56,3 +56,11 @@ proof fn turns_go_by_day(team: Team, done: [Cleanup], spot_id: Text) {
 
   if done.size > 0 { turns_go_by_day(team, done[..done.size - 1], spot_id) }
 }
+
+proof fn no_turns(team: Team, done: [Cleanup], spot_id: Text) {
+  require every it in done { turn_at(team, it, spot_id) is none }
+
+  claim turns_at(team, done, spot_id).size == 0
+
+  if done.size > 0 { no_turns(team, done[..done.size - 1], spot_id) }
+}

@@ -134,6 +134,8 @@ export mutation finish(lead: Staff, edit db: State, edit tx: Tx, seen: Seen<Clea
       and finished.done_on == state.date_in(old db.zone, old tx.now)
   }
 
+  claim if succeeds { is_latest(seen.value.id, :done, db.cleanups) }
+
   // Under 100%, it gets a turn at just the spots that were open.
   claim if succeeds {
     db.cleanups.row(seen.value.id) is some(finished) and every spot_id: Text {
@@ -169,6 +171,8 @@ export mutation finish(lead: Staff, edit db: State, edit tx: Tx, seen: Seen<Clea
 export mutation undo_finish(lead: Staff, edit db: State, edit tx: Tx, seen: Seen<Cleanup>) {
   claim if (old db).has_true_removers() { db.has_true_removers() }
 
+  claim if succeeds { is_latest(seen.value.id, :committed, db.cleanups) }
+
   // It never reopens a spot that a lead or another cleanup closed.
   claim every spot_id: Text {
     was = (old db).spots.row(spot_id)?.status
@@ -181,6 +185,14 @@ export mutation undo_finish(lead: Staff, edit db: State, edit tx: Tx, seen: Seen
   replace_status(edit db.spots, saved.details.spot_ids(), :removed_by(id), spot_id => {
     status_if_left_open(db.cleanups, spot_id, saved.since)
   })
+}
+
+spec fn is_latest(id: Text, stage: Stage, all_cleanups: CleanupTable) -> Bool {
+  all_cleanups.row(id) is some(latest) and latest.stage == stage and every other_id: Text {
+    if other_id != id and all_cleanups.row(other_id) is some(other) and other.stage == stage {
+      other.since < latest.since
+    }
+  }
 }
 
 // Gives a new status to each of these spots that has the `expected` one.
