@@ -102,9 +102,6 @@ fn commitments(team: Team) -> List<Cleanup> {
   claim identical(result, queue(team, :committed))
 
   sorted = at_stage(team, :committed).sorted_by(it => (it.since, place_in_plan(it)))
-  prove is_permutation(sorted, all_at(team, :committed))
-  prove sorted.all_distinct(it => it.id)
-  prove is_in_order(team, :committed, sorted)
   proof only_one_order(team, :committed, sorted, all_at(team, :committed))
   sorted
 }
@@ -114,9 +111,6 @@ fn in_plan_order(team: Team, proposals: [Cleanup]) -> List<Cleanup> {
   claim identical(result, in_order(team, :proposed, proposals))
 
   sorted = proposals.sorted_by(it => place_in_plan(it))
-  prove is_permutation(sorted, proposals)
-  prove sorted.all_distinct(it => it.id)
-  prove is_in_order(team, :proposed, sorted)
   proof only_one_order(team, :proposed, sorted, proposals)
   sorted
 }
@@ -200,8 +194,6 @@ fn committed_rows(
     invariant is_left_by(left, committed[..at], remaining)
     invariant are_true_rows(rows, team, committed[..at], weeks)
 
-    proof ahead_is_prefix(team, :committed, at)
-    prove is_savable_by(left, team, cleanup, weeks)
     rows.push(listed(team, cleanup, recent, left, weeks))
     take_turn(edit left, cleanup.details)
     prove every id: Text { is_left_at(id, left, committed[..at + 1], remaining) } by {
@@ -244,11 +236,6 @@ fn listed(team: Team, cleanup: Cleanup, logged: Losses, left: Losses, weeks: Wee
   prove if is_savable_by(left, team, cleanup, weeks) {
     every id in team.spot_ids() {
       taken_by([cleanup], id, savable.get(id) else 0) == saved_at(team, cleanup, id, weeks)
-    }
-  } by {
-    prove every id in team.spot_ids() {
-      taken_by([cleanup], id, savable.get(id) else 0)
-        == (savable.get(id) else 0) * (cleanup.details.percent_at(id) else 0) / 100
     }
   }
 

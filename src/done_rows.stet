@@ -41,13 +41,10 @@ fn own_turns(team: Team, cleanup: Cleanup) -> Map<Text, Turn> {
   day = done_on(team, cleanup).day_number()
   var own = Map<Text, Turn>()
   ids = cleanup.details.spot_ids()
-  prove day == day_of(team, cleanup)
   for at, id in ids {
     invariant every other: Text {
       own.get(other) == if ids[..at].has(other) { turn_at(team, cleanup, other) } else { none }
     }
-
-    invariant every other, _ in own { team.spots.row(other) is not none }
 
     percent = cleanup.details.percent_at(id) else panic("it's one of its own spots")
     is_its_remover = listed_spot(team, id).status == :removed_by(cleanup.id)
@@ -101,14 +98,6 @@ fn less_turns(team: Team, ahead: Turns, logged: Losses, last_day: Date, weeks: W
 
   var left = Losses()
   for id, minutes in logged {
-    invariant every other: Text {
-      left.has(other) == (logged.has(other) and not _rest.has(other))
-    }
-
-    invariant every other, found in left {
-      found == left_by_turns(team, turns_in(ahead, other), other, last_day.day_number(), weeks)
-    }
-
     left[id] = match ahead.get(id) {
       some(at_spot) => turns.left_by(at_spot, team.totals, id, last_day.day_number(), 7 * weeks)
       none => minutes

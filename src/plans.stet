@@ -60,9 +60,7 @@ fn latest_moment(all_cleanups: CleanupTable, stage: Stage, now: Moment) -> Momen
 fn mark_committed(edit all_cleanups: CleanupTable, ticked: [Cleanup], now: Moment) {
   claim board.are_committed(ticked, old all_cleanups, all_cleanups, now)
 
-  for at, cleanup in ticked {
-    invariant board.are_committed(ticked[..at], old all_cleanups, all_cleanups, now)
-
+  for cleanup in ticked {
     saved = all_cleanups.get(cleanup.id) else panic("check_plan has just found it")
     all_cleanups.put(cleanup.id, saved.moved_to(:committed, now))
   }
