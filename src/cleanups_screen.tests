@@ -1,10 +1,14 @@
+import calls { Edit }
 import test_tabs { BrowserTab, css, role }
 import server/scenarios
+import ../share/details { CleanupDetails }
 import ./account { joined }
 import ./board { sample_team }
 import ./entries { log_loss }
 import ./main { play }
+import ./plans { plan_of }
 import ./spots { add_spot }
+import ./cleanups
 
 with scenarios, test_tabs
 
@@ -143,5 +147,43 @@ test "anything but a whole percentage from 1 to 100 is refused, by its field" {
       expect tab.texts(css("label:has([aria-invalid=true]) + .field-error")) == [message]
       expect lead.send(Server.board.show(4)) == before
     }
+  })
+}
+
+test "a spot that's taken off loses its bad percentage, and starts at 100 if it's chosen again" {
+  play(() => {
+    tab = sample_team().lead.open_tab("/cleanups")
+    tab.click("Manage Overhaul")
+    tab.click("Edit")
+    tab.type(build_percent, "0")
+    tab.type("Percentage of Tests that it removes", "25")
+    tab.click(css(".chip:first-of-type .chip-remove"))
+    expect tab.is_visible("It would save 15m a week, and pay back in 48 weeks.")
+    pick_spot(tab, "Build")
+    expect tab.value(build_percent) == "100"
+    tab.click("Save")
+    expect tab.texts(css(".targets .badge")).has("Tests 25%") and savings(tab)[1] == "2h 15m"
+  })
+}
+
+test "two leads who change different percentages of one proposal both keep their change" {
+  play(() => {
+    lead = sample_team().lead
+    tab = lead.open_tab("/cleanups")
+    tab.click("Manage Overhaul")
+    tab.click("Edit")
+    tab.type(build_percent, "50")
+
+    overhaul = copy plan_of(lead, ["Overhaul"]).value.ticked[0]
+    var theirs: CleanupDetails = copy overhaul.details
+    theirs.spots[1].percent = 25
+    _ = lead.send(Server.cleanups.update(overhaul.id, Edit.of(overhaul.details, theirs)))
+    scenarios.wait(5s)
+
+    // The first press is stopped, to show what the other has changed.
+    tab.click("Save")
+    tab.click("Save")
+    expect plan_of(lead, ["Overhaul"]).value.ticked[0].details.spots.map(it => Int(it.percent))
+      == [50, 25]
   })
 }

@@ -89,4 +89,17 @@ await full("plans/commit", { seen: { ticked, estimate: { ...proposed[0].estimate
 for (const row of (await board()).committed) await full("plans/finish", { seen: row.cleanup })
 await expectAsFast("the board", board, () => full("spots/overview"))
 
+// Each of these has a turn behind all the others, which mustn't make it read the days again for each.
+await full("spots/set_open", { seen: (await full("spots/list")).find(spot => spot.id === full.build), is_open: true })
+const partial = []
+await repeat(finished, async number => {
+  const spots = [{ spot_id: full.build, percent: 1 }]
+  partial.push(await full("cleanups/propose", { details: { name: `Part ${number}`, hours: 1, spots } }))
+})
+const lost = (await board()).unclaimed[full.build]
+const saved = lost - partial.reduce(left => left - Math.floor(left / 100), lost)
+await full("plans/commit", { seen: { ticked: partial, estimate: { cost: 60 * finished, saved, weeks: 12 } } })
+for (const row of (await board()).committed) await full("plans/finish", { seen: row.cleanup })
+await expectAsFast("the board with partial cleanups", board, () => full("spots/overview"))
+
 process.exit()
