@@ -27,7 +27,7 @@
 ### The figures
 - However many cleanups share a spot, at whatever stages, no lost minute is counted as saved twice.
 - The committed cleanups' savings add up to their total, and committing to a plan raises that by exactly what the plan showed. Both go by the period's minutes, before they're rounded to a week's.
-- A cleanup that's all at 100%, with no partial one ahead, saves all that its spots cost, apart from any where another at 100% is ahead.
+- A cleanup that's all at 100%, with no partial one ahead, has the figures that it had before there were percentages.
 - A cleanup with no savings shows no payback date, and ranks below every one that has savings.
 - A payback is never shown as sooner than it is.
 - A lead commits to the figures that they saw, for all of the ticked cleanups or for none.

@@ -1,4 +1,4 @@
-// Which of the committed cleanups gets a spot that several of them remove.
+// Which of the committed cleanups gets a spot that several of them have at 100%.
 import calls { Seen }
 import test_tabs { BrowserTab, css }
 import server/scenarios { TestClient, kill, start }
