@@ -1,5 +1,8 @@
 # Notes
 
+## Open questions
+- Should "Every weekday of that week" log just the days that it can? It asks for Monday to Friday, but nobody may log a day that hasn't come or is over 364 days ago. For now such a week is refused whole, so the current week can only be logged from its Friday on. Logging Monday to today would work sooner, but ticking it again on Friday would count those days twice.
+
 ## Rules that must always hold
 ### Who may see and do what
 - A visitor sees nothing but the forms for signing in.
@@ -16,6 +19,8 @@
 - Nobody logs time for a day that hasn't come, or more than 24 hours for one day.
 - No entry is given a day that's more than 364 days before the team's today, whether it's new or its day is changed. One that's already older stays, and its owner can change its other fields, move it to an allowed day, or delete it.
 - Time is only logged to a trouble spot that's open.
+- One press of "Log it" logs each of its days once, even if a poor connection sends it twice, and the message's total is exactly what was logged.
+- Undo deletes all of the entries that that press made, or none, and never another entry.
 
 ### Trouble spots and cleanups
 - No trouble spot is given another's name. Two that an earlier release told apart stay until a lead renames one.
@@ -56,7 +61,9 @@
 - A done cleanup's savings are what it takes in its turns, in the period up to its own day, and the done total adds those up. So time that's logged afterwards, for that day or an earlier one, changes them.
 - Where a done cleanup has a turn under 100% and the spot is open, it shows two weekly figures, which change no savings or rank. "Expected" is what its turn left, in the period up to its day. "Logged since" is the team's average over the first whole weeks after its day, up to as many as the period has. A week counts once its last day is over, and until one does it's too early to tell.
 - On a screen that's too narrow for the plan to be beside the proposals, its cost and weekly savings stay in sight on that tab while anything is ticked.
-- Undo is offered for ten seconds, and only for the latest entry. Any entry can be corrected or deleted later.
+- "Every weekday of that week" adds five ordinary entries, for Monday to Friday of the Monday-to-Sunday week that has the chosen day. Each has the form's full minutes and its note. The box starts unticked each time.
+- If any of those five days hasn't come, is over 364 days ago or would have more than 24 hours, the form says why and none is logged. The chosen day only picks the week, so on a Friday it can be the coming Saturday or Sunday.
+- Undo is offered for ten seconds, and only for the latest press. It's refused if any of that press's entries has been deleted or differs from what was logged, so one that was changed and changed back doesn't stop it. Any entry can be corrected or deleted later, by itself.
 - Names of trouble spots that differ only in case, spacing or invisible characters are the same name.
 - Inviting someone again sets their role too. It goes by the list as it was when the form opened, so it's refused if they've since been invited, withdrawn or changed.
 - No account has a quota of spots or entries.
