@@ -6,6 +6,8 @@ import ../share/details { EntryDetails, Minutes, check_the_year, oldest_age }
 import ./access
 import ./state { State, date_in }
 
+const weekdays = 5
+
 pub data Entry { key id: Text, details: EntryDetails }
 
 // The entries are in order, with the latest first.
@@ -42,6 +44,21 @@ export mutation log_today(edit db: State, edit tx: Tx, spot_id: Text, minutes: M
 
   details = EntryDetails { spot_id, day: date_in(db.zone, tx.now), minutes }
   add(edit db, edit tx, details)
+}
+
+// Logs the same loss for Monday to Friday, in the week that has its day. It's one change, so all
+// five are saved or none is.
+export mutation log_week(edit db: State, edit tx: Tx, details: EntryDetails) -> List<Entry> {
+  check_spot(db, details.spot_id)
+  monday = details.day.monday()
+  check_week(db, tx, monday)
+  var logged = List<Entry>()
+  for offset in 0..weekdays {
+    day = monday.plus_days(offset) else panic("check_week has found that it has come")
+    logged.push(add(edit db, edit tx, EntryDetails { ..details, day }))
+  }
+
+  logged
 }
 
 fn add(edit db: State, edit tx: Tx, details: EntryDetails) -> Entry {
@@ -98,6 +115,24 @@ fn check_day(db: State, tx: Tx, day: Date) {
 
   if today.day_number() - day.day_number() > oldest_age {
     fail calls.invalid(check_the_year, field: "day")
+  }
+}
+
+// The chosen day may be fine when another isn't, so this says which one is at fault.
+fn check_week(db: State, tx: Tx, monday: Date) {
+  age = date_in(db.zone, tx.now).day_number() - monday.day_number()
+  if age < weekdays - 1 {
+    fail calls.invalid(
+      "That week's Friday hasn't come yet in the team's time zone, {db.zone}.",
+      field: "day",
+    )
+  }
+
+  if age > oldest_age {
+    fail calls.invalid(
+      "That week's Monday is more than {oldest_age} days ago. Check the year.",
+      field: "day",
+    )
   }
 }
 

@@ -1,0 +1,157 @@
+// Logging every weekday of a week. These call the server directly, as anyone could.
+import calls { Seen }
+import tasks
+import time { Date }
+import server/scenarios { TestClient, kill, move_clock, start }
+import ../share/details { EntryDetails, Minutes }
+import ./account { joined, signed_in }
+import ./board { ranked }
+import ./cleanups { add_partial }
+import ./entries { Entry, logged_minutes }
+import ./main { play }
+import ./partial_done { carry_out, set_open }
+import ./partial_plans { minutes }
+import ./spots { add_spot, seen_spot }
+import ./calendar
+
+with scenarios
+
+pub data Friday { lead: TestClient, ann: TestClient, build: Text }
+
+// It's Friday 5 March 2027. Build has no entries, and Cache would halve it for 4 hours.
+pub fn friday_team() -> Friday {
+  move_clock(24h * 4)
+  (lead, ann) = (signed_in("admin"), joined("ann"))
+  build = add_spot(ann, "Build")
+  add_partial(lead, "Cache", 4.0, build, 50)
+  Friday { lead, ann, build }
+}
+
+pub fn Friday.loss(self, day: Str, lost: Minutes = 20) -> EntryDetails {
+  date = Date.parse(day) else panic("not a date")
+  EntryDetails { spot_id: @build, day: date, minutes: lost, note: "cold cache" }
+}
+
+pub fn Friday.log_week(self, day: Str, lost: Minutes = 20) -> List<Entry> {
+  @ann.send(Server.entries.log_week(@loss(day, lost)))
+}
+
+// Ann's entries, with the earliest first.
+pub fn Friday.entries(self) -> List<Entry> { @ann.send(Server.entries.mine()).entries.reversed() }
+
+test "any day of a week logs its Monday to Friday, each with the full minutes and the note" {
+  february: [Str] = ["2027-02-22", "2027-02-23", "2027-02-24", "2027-02-25", "2027-02-26"]
+  march: [Str] = ["2027-03-01", "2027-03-02", "2027-03-03", "2027-03-04", "2027-03-05"]
+  new_year: [Str] = ["2026-12-28", "2026-12-29", "2026-12-30", "2026-12-31", "2027-01-01"]
+  (chosen, days) = each(
+    ("2027-02-22", february),
+    ("2027-02-24", february),
+    ("2027-02-27", february),
+    ("2027-02-28", february),
+    ("2027-03-01", march),
+    ("2027-03-05", march),
+    ("2027-03-07", march),
+    ("2026-12-30", new_year),
+  )
+  play(() => {
+    team = friday_team()
+    logged = team.log_week(chosen)
+    expect logged.map(it => it.details) == days.map(day => team.loss(day))
+    expect team.entries() == logged
+  })
+}
+
+test "a week is refused whole until its Friday has come in the team's zone" {
+  play(() => {
+    team = friday_team()
+    for day in ["2027-03-08", "9999-12-31"] {
+      expect team.log_week(day) fails e and e.field == "day"
+    }
+
+    // It's still Thursday there.
+    team.lead.send(Server.calendar.set_zone(Seen.of("UTC"), "Pacific/Honolulu"))
+    expect team.log_week("2027-03-01") fails e
+      and e.message
+        == "That week's Friday hasn't come yet in the team's time zone, Pacific/Honolulu."
+    expect team.entries().is_empty()
+  })
+}
+
+test "a week is refused whole if its Monday is over 364 days ago" {
+  play(() => {
+    team = friday_team()
+
+    // The first of these is 364 days ago itself.
+    for day in ["2026-03-06", "2026-03-08", "0000-01-01"] {
+      expect team.log_week(day) fails e
+        and e.field == "day"
+        and e.message == "That week's Monday is more than 364 days ago. Check the year."
+    }
+
+    expect team.entries().is_empty()
+    move_clock(24h * 3)
+    expect "{team.log_week("2026-03-11")[0].details.day}" == "2026-03-09"
+    move_clock(24h)
+    expect team.log_week("2026-03-11") fails e and e.field == "day"
+  })
+}
+
+test "a week is refused whole if it would overfill any of its days" {
+  full_day = each("2027-02-22", "2027-02-24", "2027-02-26")
+  play(() => {
+    team = friday_team()
+    _ = team.ann.send(Server.entries.log(team.loss(full_day, 1_420)))
+    expect team.log_week("2027-02-23", 21) fails e
+      and e.message == "That would make more than 24 hours in one day."
+    expect logged_minutes(team.ann) == [1_420] and ranked(team.lead) == "Cache 710"
+    expect team.log_week("2027-02-23", 20).size == 5
+  })
+}
+
+test "no week is logged to a spot that's closed or deleted" {
+  play(() => {
+    team = friday_team()
+    set_open(team.lead, team.build, false)
+    expect team.log_week("2027-02-24") fails e and e.message.starts_with("“Build” is closed.")
+    docs = add_spot(team.ann, "Docs")
+    team.lead.send(Server.spots.delete(seen_spot(team.lead, docs)))
+    expect Friday { ..team, build: docs }.log_week("2027-02-24") fails e
+      and e.message == "That trouble spot has been deleted."
+    expect team.entries().is_empty()
+  })
+}
+
+test "a done cleanup gains the days of a week that are on or before its own" {
+  play(() => {
+    team = friday_team()
+    move_clock(24h * -2)
+    carry_out(team.lead, "Cache")
+    move_clock(24h * 2)
+    _ = team.log_week("2027-03-05")
+    expect minutes(team.lead.send(Server.board.show(4)).done) == "Cache 30"
+  })
+}
+
+test "weeks that race are each logged whole or not at all" {
+  play(() => {
+    team = friday_team()
+    logging = Server.entries.log_week(team.loss("2027-02-24", 600))
+    _ = simulate(only: [], () => tasks.map_index(4, _ => team.ann.post_call(logging)))
+    expect team.entries().map(it => Int(it.details.day.day))
+      == [22, 22, 23, 23, 24, 24, 25, 25, 26, 26]
+  })
+}
+
+test "a week is saved once and whole, even if the server crashes or its disk fails" {
+  play(() => {
+    team = friday_team()
+    logging = Server.entries.log_week(team.loss("2027-02-24"))
+    same_call = team.ann.with_header("idempotency-key", "first-week")
+    _ = simulate(() => same_call.post_call(logging))
+    expect team.entries().size is 0 | 5
+    logged = same_call.send(logging)
+    kill()
+    start([])
+    expect logged.size == 5 and team.entries() == logged
+  })
+}
