@@ -1,8 +1,12 @@
+import calls { Seen }
 import server/access_test { Customer }
 import server/scenarios { anonymous }
 import server/two_worlds
+import ../share/details { EntryDetails }
 import ./account { joined, signed_in }
+import ./calendar { days_ago }
 import ./cleanups { add_cleanup, reprice }
+import ./entries
 import ./main { play }
 import ./people { invited, invitee, nobody, seen_standing, try_each_change }
 import ./spots { add_spot }
@@ -58,6 +62,12 @@ fn set_up_users(name: Str) -> Customer {
 
   // The price stays, so that the test can send this edit of two spots again.
   reprice(admin, add_cleanup(admin, "Tidy", 1.0, spot_ids), 1.0)
+
+  // The test can't make up an Undo, which has to quote a list of entries.
+  logging =
+    Server.entries.log_week(EntryDetails { spot_id: spot_ids[0], day: days_ago(7), minutes: 5 })
+  user.send(Server.entries.delete_all(Seen.of(user.send(logging))))
+  _ = user.send(logging)
   Customer {
     people: [user],
     staff: [copy admin, copy clerk],  // They may see every user's data.

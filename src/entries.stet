@@ -100,6 +100,24 @@ export mutation delete(user: User, edit db: State, edit tx: Tx, seen: Seen<Entry
   db.remove_entry(tx.user_id, id)
 }
 
+// Undoes `log_week`. It deletes all of these entries, if each is still as it was logged, or none.
+export mutation delete_all(user: User, edit db: State, edit tx: Tx, seen: Seen<List<Entry>>) {
+  var saved = List<Entry>()
+  for Entry { id, .. } in seen.value {
+    details = access.own_entry(db, user, id) catch _ {
+      fail calls.not_found("One of those entries has been deleted, so nothing was undone.")
+    }
+
+    saved.push(Entry { id, details })
+  }
+
+  seen.check_unchanged(
+    saved,
+    message: "One of those entries has been changed, so nothing was undone.",
+  )
+  for entry in saved { db.remove_entry(tx.user_id, entry.id) }
+}
+
 fn check_spot(db: State, spot_id: Str) {
   spot = db.spots.get(spot_id) else fail calls.invalid("That trouble spot has been deleted.")
   if spot.status is not :open {

@@ -1,18 +1,19 @@
 // Logging every weekday of a week. These call the server directly, as anyone could.
-import calls { Seen }
+import calls { Edit, Seen }
 import tasks
 import time { Date }
 import server/scenarios { TestClient, kill, move_clock, start }
 import ../share/details { EntryDetails, Minutes }
 import ./account { joined, signed_in }
 import ./board { ranked }
+import ./calendar
 import ./cleanups { add_partial }
-import ./entries { Entry, logged_minutes }
+import ./entries { Entry, correct, logged_minutes }
 import ./main { play }
 import ./partial_done { carry_out, set_open }
 import ./partial_plans { minutes }
+import ./people { invited }
 import ./spots { add_spot, seen_spot }
-import ./calendar
 
 with scenarios
 
@@ -153,5 +154,106 @@ test "a week is saved once and whole, even if the server crashes or its disk fai
     kill()
     start([])
     expect logged.size == 5 and team.entries() == logged
+  })
+}
+
+// ## Undo
+
+fn undo(caller: TestClient, logged: List<Entry>) {
+  caller.send(Server.entries.delete_all(Seen.of(logged)))
+}
+
+test "Undo deletes its own press's entries, and not others that look the same" {
+  play(() => {
+    team = friday_team()
+    (first, second) = (team.log_week("2027-02-24"), team.log_week("2027-02-24"))
+    _ = team.lead.send(Server.entries.log_week(team.loss("2027-02-24")))
+    undo(team.ann, second)
+    expect undo(team.ann, second) fails e and e.kind is :not_found
+    expect team.entries() == first and logged_minutes(team.lead).size == 5
+    expect ranked(team.lead) == "Cache 100"
+  })
+}
+
+test "Undo deletes none if any part of any one entry has changed, or one has gone" {
+  at = each(0, 2, 4)
+  play(() => {
+    team = friday_team()
+    logged = team.log_week("2027-02-24")
+    var entry = copy logged[at]
+    for details in [
+      EntryDetails { ..entry.details, minutes: 45 },
+      EntryDetails { ..entry.details, note: "warm cache" },
+      EntryDetails { ..entry.details, spot_id: add_spot(team.ann, "Docs") },
+      team.loss("2027-03-01"),
+    ] {
+      correct(team.ann, entry, details)
+      entry.details = details
+      expect undo(team.ann, logged) fails e and e.code == "changed_elsewhere"
+      expect team.entries().size == 5
+    }
+
+    team.ann.send(Server.entries.delete(Seen.of(entry)))
+    expect undo(team.ann, logged) fails e and e.kind is :not_found
+    expect team.entries() == logged.filter(it => it.id != entry.id)
+  })
+}
+
+test "nobody else can undo a week, even along with an entry of their own" {
+  play(() => {
+    team = friday_team()
+    logged = team.log_week("2027-02-24")
+    for other in [joined("bo"), invited("lee", :lead).0, copy team.lead] {
+      own = other.send(Server.entries.log(team.loss("2027-02-24")))
+      expect undo(other, logged) fails e and e.kind is :not_found
+      expect undo(other, [own, logged[0]]) fails e and e.kind is :not_found
+      expect logged_minutes(other) == [20]
+    }
+
+    expect team.entries() == logged
+  })
+}
+
+test "a week can still be undone after its spot has been closed" {
+  play(() => {
+    team = friday_team()
+    logged = team.log_week("2027-02-24")
+    set_open(team.lead, team.build, false)
+    undo(team.ann, logged)
+    expect team.entries().is_empty()
+  })
+}
+
+test "when Undo races with an edit, just one of them happens" {
+  play(() => {
+    team = friday_team()
+    logged = team.log_week("2027-02-24")
+    change = Edit.of(logged[2].details, team.loss("2027-02-24", 45))
+    statuses = simulate(only: [], () => tasks.map_index(2, which => {
+      if which == 0 {
+        team.ann.post_call(Server.entries.delete_all(Seen.of(logged))).status()
+      } else {
+        team.ann.post_call(Server.entries.update(logged[2].id, change)).status()
+      }
+    }))
+
+    expect statuses.count(it => it < 300) == 1
+    expected: List<Int> = if statuses[0] < 300 { [] } else { [20, 20, 45, 20, 20] }
+    expect logged_minutes(team.ann) == expected
+  })
+}
+
+test "Undo deletes all or none, even if the server crashes or its disk fails" {
+  play(() => {
+    team = friday_team()
+    logged = team.log_week("2027-02-24")
+    undoing = Server.entries.delete_all(Seen.of(logged))
+    same_call = team.ann.with_header("idempotency-key", "first-undo")
+    _ = simulate(() => same_call.post_call(undoing))
+    expect team.entries().is_empty() or team.entries() == logged
+    same_call.send(undoing)
+    kill()
+    start([])
+    expect team.entries().is_empty() and ranked(team.lead) == "Cache 0"
   })
 }
