@@ -6,23 +6,32 @@ import ../../src/entries { Entry }
 import ../../src/spots { Spot }
 import ./form_parts { Field, FormButtons, FormDialog }
 
-pub view NewEntryDialog(spot: Spot, today: Date, on.log: Entry, on.close) {
+pub view NewEntryDialog(spot: Spot, today: Date, on.log: List<Entry>, on.close) {
   var draft = Draft<EntryDetails>.blank().preset((edit new) => {
     new.spot_id.set(spot.id)
     new.day.set(today)
   })
+  var is_whole_week = false
+
+  // If the handler only passed `form` inside an `if`, the browser's bubbles would replace the
+  // messages by the fields.
+  fn log(details: EntryDetails) -> List<Entry> {
+    if @is_whole_week { return await Server.entries.log_week(details) }
+    [await Server.entries.log(details)]
+  }
 
   <FormDialog title="Time lost to {spot.details.name}" on.close={on.close()}>
     <form
       edits={edit @draft}
       key={spot.id}
       on.submit={
-        entry = await Server.entries.log(form)
-        await on.log(entry)
+        made = await log(form)
+        await on.log(made)
         on.close()
       }
     >
       <EntryFields entry={edit @draft}/>
+      <label><input type="checkbox" checked={edit @is_whole_week}/> "Every weekday of that week"</label>
       <FormButtons accept="Log it" on.cancel={on.close()}/>
     </form>
   </FormDialog>

@@ -91,7 +91,7 @@ view SpotCard(spot: Spot, log: OwnLog, on.choose) {
       for minutes in usual_losses {
         <button
           aria-label="Log {words.duration(minutes)} to {@name}"
-          on.click={offer_undo(await Server.entries.log_today(spot.id, minutes), @name)}
+          on.click={offer_undo([await Server.entries.log_today(spot.id, minutes)], @name)}
         >
           "+{words.duration(minutes)}"
         </button>
