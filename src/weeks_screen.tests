@@ -4,7 +4,7 @@ import test_tabs { BrowserTab, css }
 import server/scenarios { kill, start, wait }
 import ./cleanups_screen { paybacks }
 import ./entries { logged_minutes }
-import ./entries_screen { column }
+import ./entries_screen { column, is_year_questioned }
 import ./main { play }
 import ./partial_done { set_open }
 import ./weeks { Friday, friday_team }
@@ -199,6 +199,33 @@ test "a mistake in a week is explained by its field, and the box stays ticked" {
     tab.type("Day", "2027-03-05")
     tab.click("Log it")
     expect tab.is_visible(week_logged)
+  })
+}
+
+test "after a week has been refused, unticking the box logs the one day" {
+  play(() => {
+    team = friday_team()
+    tab = ticked_form(team, "2026-03-06")
+    tab.click("Log it")
+    expect is_year_questioned(tab)
+    tab.click(week_box)
+    tab.click("Log it")
+    expect tab.is_visible("Logged 20m to Build.") and logged_minutes(team.ann) == [20]
+  })
+}
+
+test "the largest week gets its message and its Undo, even if the first reply is lost" {
+  play(() => {
+    team = friday_team()
+    tab = ticked_form(team)
+    tab.type("Minutes", "1440")
+    tab.type("Private note (optional)", "🐢".repeat(500))
+    tab.set_network(:lost_reply(1))
+    tab.click("Log it")
+    wait(6s)
+    expect tab.is_visible("Logged 120h to Build, over 5 days.") and team.entries().size == 5
+    tab.click("Undo")
+    expect team.entries().is_empty()
   })
 }
 
