@@ -20,6 +20,9 @@ with scenarios
 type OneOfThree = Int where 0 <= it <= 2
 type Person = ann | lead
 
+// One of the first three entries, or if it's negative, one of the last three.
+type Position = Int where -3 <= it <= 2
+
 const weeks = 2
 
 // These are at the edges of the period, of its weeks, and of the days that can be logged.
@@ -56,8 +59,10 @@ data Loss { spot: OneOfThree, age: Age, length: Length }
 
 type Step =
   | log(Person, Loss)
-  | correct(Person, OneOfThree, Loss)
-  | delete(Person, OneOfThree)
+  | log_week(Person, Loss)
+  | undo_week(Person)
+  | correct(Person, Position, Loss)
+  | delete(Person, Position)
   | close_or_reopen(OneOfThree)
   | revise(OneOfThree, Part)
   | commit_both(OneOfThree, OneOfThree)
@@ -71,7 +76,7 @@ type Steps = List<Step> where it.size <= 24
 
 // ## The model
 
-// Days are counted from the scene's first.
+// Days are counted from the scene's first, which is a Monday.
 data ModelEntry { id: Text, owner: Person, spot: Int, day: Int, minutes: Minutes }
 type ModelStatus = open | closed | removed_by(Int)
 
@@ -91,6 +96,7 @@ data Model {
   zone: Text = "UTC",
   turns: Int = 0,
   entries: List<ModelEntry> = [],
+  latest_week: List<ModelEntry> = [],  // as it was logged
   spots: List<ModelStatus> = [:open, :open, :open],
   cleanups: List<ModelCleanup>,
 }
@@ -203,6 +209,17 @@ fn Model.allows(self, entry: ModelEntry, was: ModelEntry?) -> Bool {
     and (@spots[entry.spot] is :open or was?.spot == entry.spot)
     and (@today - 364 <= entry.day <= @today or was?.day == entry.day)
     and others.sum(it => it.minutes) + entry.minutes <= 24 * 60
+}
+
+fn Model.index(self, position: Position) -> Int {
+  if position < 0 { @entries.size + position } else { position }
+}
+
+fn on_each_weekday(entry: ModelEntry) -> List<ModelEntry> {
+  nearby = List.filled_by(13, i => entry.day - 6 + i)
+  nearby
+    .filter(day => day.floor_div(7) == entry.day.floor_div(7) and day.floor_mod(7) < 5)
+    .map(day => ModelEntry { ..entry, day })
 }
 
 fn Model.commit(edit self, chosen: [Int]) {
@@ -319,7 +336,31 @@ fn Scene.take_step(edit self, step: Step) {
         expect @client(person).post_call(call).status() is 400..=499
       }
     }
-    :correct(person, at, loss) => {
+    :log_week(person, loss) => {
+      chosen = @entry("", person, loss)
+      (week, call) = (on_each_weekday(chosen), Server.entries.log_week(@details(chosen)))
+      if week.all(it => @model.allows(it, none)) {
+        made = @client(person).send(call)
+        expect made.map(it => it.details) == week.map(it => @details(it))
+        @model.latest_week = List.filled_by(5, i => ModelEntry { ..week[i], id: made[i].id })
+        @model.entries.extend(@model.latest_week)
+      } else {
+        expect @client(person).post_call(call).status() is 400..=499
+      }
+    }
+    :undo_week(person) => {
+      week = copy @model.latest_week
+      made = week.map(it => Entry { id: it.id, details: @details(it) })
+      call = Server.entries.delete_all(Seen.of(made))
+      if week.all(it => it.owner == person and @model.entries.has(it)) {
+        @client(person).send(call)
+        @model.entries.retain(it => not week.has(it))
+      } else {
+        expect @client(person).post_call(call).status() is 400..=499
+      }
+    }
+    :correct(person, position, loss) => {
+      at = @model.index(position)
       was = copy (@model.entries.get(at) else return)
       entry = @entry(was.id, person, loss)
       call = Server.entries.update(was.id, Edit.of(@details(was), @details(entry)))
@@ -330,7 +371,8 @@ fn Scene.take_step(edit self, step: Step) {
         expect @client(person).post_call(call).status() is 400..=499
       }
     }
-    :delete(person, at) => {
+    :delete(person, position) => {
+      at = @model.index(position)
       was = copy (@model.entries.get(at) else return)
       call = Server.entries.delete(Seen.of(Entry { id: was.id, details: @details(was) }))
       if was.owner == person {
@@ -494,4 +536,24 @@ test "the server agrees with the model as time is logged between partial cleanup
 
   steps.extend([:change_zone, :move_back(2), :move_on(2), :close_or_reopen(0), :move_back(1)])
   check_steps(parts, steps)
+}
+
+// Generated steps seldom get far from a Monday.
+test "the server agrees with the model about weeks, on every day of the week" {
+  set_time_limit(5m)
+  loss = Loss { spot: 0, age: each(:tomorrow, :today, :oldest, :earliest), length: :long }
+  var steps = List<Step>()
+  for _ in 0..7 {
+    steps.extend([:log_week(:ann, loss), :undo_week(:ann), :restart_tomorrow])
+  }
+
+  check_steps(all_whole, steps)
+}
+
+test "the server agrees with the model about what stops a week's Undo" {
+  set_time_limit(5m)
+  loss = Loss { spot: 0, age: :last_week, length: :medium }
+  meanwhile: Step =
+    each(:correct(:ann, -2, loss), :delete(:ann, -1), :delete(:ann, 0), :undo_week(:lead))
+  check_steps(all_whole, [:log_week(:ann, loss), meanwhile, :undo_week(:ann)])
 }
