@@ -120,6 +120,20 @@ pub fn Worlds.log_today(self, spot_id: Text, minutes: Minutes) -> Alike fails no
   @agree((db, tx) => entries.log_today(edit db, edit tx, spot_id, minutes))
 }
 
+pub fn Worlds.log_week(self, details: EntryDetails) -> Alike fails nothing {
+  claim result
+
+  is_alike = @agree((db, tx) => entries.log_week(edit db, edit tx, details))
+  var saved = copy @db, saving = copy @tx
+
+  // allow(lost-edit): This run only finds which entries are made.
+  week = entries.log_week(edit saved, edit saving, details) catch _ { return is_alike }
+  swapped = with_people_of(@db, copy @other)
+  prove week.size == 5
+  proof puts_agree(@db, swapped, @tx.user_id, week, 5)
+  is_alike
+}
+
 pub fn Worlds.update_entry(self, id: Text, change: Edit<EntryDetails>) -> Alike fails nothing {
   claim result
 
@@ -130,6 +144,15 @@ pub fn Worlds.delete_entry(self, seen: Seen<Entry>) -> Alike fails nothing {
   claim result
 
   @agree((db, tx) => entries.delete(@user, edit db, edit tx, seen))
+}
+
+pub fn Worlds.delete_entries(self, seen: Seen<List<Entry>>) -> Alike fails nothing {
+  claim result
+
+  is_alike = @agree((db, tx) => entries.delete_all(@user, edit db, edit tx, seen))
+  swapped = with_people_of(@db, copy @other)
+  proof removals_agree(@db, swapped, @tx.user_id, seen.value, seen.value.size)
+  is_alike
 }
 
 pub fn Worlds.report_spot(self, details: SpotDetails) -> Alike fails nothing {
@@ -202,4 +225,39 @@ pub fn Worlds.set_zone(self, seen: Seen<Text>, zone: Text) -> Alike fails nothin
   claim result
 
   @agree((db, _) => calendar.set_zone(@lead, edit db, seen, zone))
+}
+
+// ## Loops over entries
+
+// The lemmas below show that two States which start like this still are after each pass of a loop.
+spec fn are_alike(first: State, second: State, owner: Str) -> Bool {
+  identical(first.totals, second.totals) and has_same_entries(first, second, owner)
+}
+
+proof fn puts_agree(first: State, second: State, owner: Str, made: [Entry], count: Int) {
+  claim if are_alike(first, second, owner)
+      and entries.put_each.given(first, owner, made).reaches(count)
+      and entries.put_each.given(second, owner, made).reaches(count) {
+    are_alike(
+      entries.put_each.given(first, owner, made).after(count).db,
+      entries.put_each.given(second, owner, made).after(count).db,
+      owner,
+    )
+  }
+
+  if count > 0 { puts_agree(first, second, owner, made, count - 1) }
+}
+
+proof fn removals_agree(first: State, second: State, owner: Str, made: [Entry], count: Int) {
+  claim if are_alike(first, second, owner)
+      and entries.remove_each.given(first, owner, made).reaches(count)
+      and entries.remove_each.given(second, owner, made).reaches(count) {
+    are_alike(
+      entries.remove_each.given(first, owner, made).after(count).db,
+      entries.remove_each.given(second, owner, made).after(count).db,
+      owner,
+    )
+  }
+
+  if count > 0 { removals_agree(first, second, owner, made, count - 1) }
 }

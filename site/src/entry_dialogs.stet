@@ -11,6 +11,7 @@ pub view NewEntryDialog(spot: Spot, today: Date, on.log: List<Entry>, on.close) 
     new.spot_id.set(spot.id)
     new.day.set(today)
   })
+
   var is_whole_week = false
 
   // If the handler only passed `form` inside an `if`, the browser's bubbles would replace the
@@ -31,7 +32,9 @@ pub view NewEntryDialog(spot: Spot, today: Date, on.log: List<Entry>, on.close) 
       }
     >
       <EntryFields entry={edit @draft}/>
-      <label><input type="checkbox" checked={edit @is_whole_week}/> "Every weekday of that week"</label>
+      <label>
+        <input type="checkbox" checked={edit @is_whole_week}/> "Every weekday of that week"
+      </label>
       <FormButtons accept="Log it" on.cancel={on.close()}/>
     </form>
   </FormDialog>
