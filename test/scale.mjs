@@ -75,6 +75,10 @@ await expectUnslowed("logging", server => log(server, 0))
 await expectUnslowed("one press and Undo", async server => {
   await server("entries/delete", { seen: await server("entries/log_today", { spot_id: server.build, minutes: 5 }) })
 })
+await expectUnslowed("a week and Undo", async server => {
+  const details = { spot_id: server.build, day: daysAgo(7), minutes: 5, note: longest }
+  await server("entries/delete_all", { seen: await server("entries/log_week", { details }) })
+})
 await expectUnslowed("reporting a spot", (server, round) => report(server, `Another ${round}`))
 
 // The board has to go through the spots once, as their overview does, and not once for each cleanup.
