@@ -2,7 +2,7 @@
 
 A log of time lost to awkward code, which ranks cleanups by how soon each would pay for itself.
 
-Engineers log the minutes that they lose to a trouble spot, with one press. Everyone sees the team's totals, without names. A lead proposes cleanups, each of which removes all or a percentage of some spots, ticks some to see what they cost and save together, commits to them, and marks them done. NOTES.md has the rules.
+Engineers log the minutes that they lose to a trouble spot, with one press, or for every weekday of a week at once. Everyone sees the team's totals, without names. A lead proposes cleanups, each of which removes all or a percentage of some spots, ticks some to see what they cost and save together, commits to them, and marks them done. NOTES.md has the rules.
 
 **In a very small team, the totals can give away who logged what.** They're exact, and they move within seconds of each entry. A lead with one engineer only has to subtract their own entries, and anyone who watches a total move may know who is at work.
 
@@ -56,6 +56,8 @@ The last two are also proved of a new server. Rows that another release saved ar
 - A plan and the commitments before it never promise more time than the open spots have cost.
 - Finishing a cleanup saves today as its day, which stays fixed while it's done, and counts as marked after every other. It closes its open spots at 100% and no others, and gets a turn at just those under 100% that were open. Undoing that makes it the latest commitment, and only affects spots that it removed. Whether each of those reopens or passes to a later cleanup is only tested.
 - An entry for an open spot and a day from 364 days ago to today is saved as it was sent, unless it overfills the day.
+- A week is accepted exactly when its spot is open, its Friday has come and its Monday is at most 364 days ago, unless it overfills a day. Its reply lists one entry for each weekday of the chosen day's week, with the full minutes and the note. Those are saved and no other entry changes, trusting the store to give each a new id.
+- A week's Undo is accepted exactly when every entry that it quotes is the caller's and is still as quoted. It then deletes those and no others, and otherwise changes nothing. That the page quotes just what the press logged is only tested.
 
 **Proved of roles and access** (src/standing.stet, src/rules.stet and src/main.stet):
 - Giving a role, disabling, enabling and withdrawing an invitation only succeed if the request quotes that person as they are now, with their count of changes. Each real change adds one to that count, which never goes down.
@@ -68,7 +70,7 @@ The last two are also proved of a new server. Rows that another release saved ar
 
 **Checked on every save, but not proved:** nobody logs over 24 hours for a day. A cleanup's cost, its percentages and its having a spot are checked as each request is read.
 
-**Only tested:** that other allowed changes get saved, the Spots screen's choice of weeks, the labels on a cleanup's spots, where "Expected" and "Logged since" show, the expected figure, that old cleanups open at 100%, the notice of a young log, what a visitor is refused, the rest of accounts and roles, and all that the page shows. src/model.tests compares the real server with a plain model on generated steps, src/standing.tests sends requests from views of any age, and src/anonymity.tests looks for a leak in what every route really sends. test/scale.mjs times saves and the board on a full server.
+**Only tested:** that other allowed changes get saved, that a press which is sent twice is logged once, the total in its message, the Spots screen's choice of weeks, the labels on a cleanup's spots, where "Expected" and "Logged since" show, the expected figure, that old cleanups open at 100%, the notice of a young log, what a visitor is refused, the rest of accounts and roles, and all that the page shows. src/model.tests compares the real server with a plain model on generated steps, src/standing.tests sends requests from views of any age, and src/anonymity.tests looks for a leak in what every route really sends. test/scale.mjs times saves and the board on a full server.
 
 Entries are hidden from the app's users, and not from whoever runs the server. Its files and its log say who made each change.
 
