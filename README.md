@@ -18,59 +18,69 @@ Open http://127.0.0.1:8081 and sign in as that admin. Under Team, set the time z
     stet accept    # after changing a saved type
 
 ## What's proved and what's tested
-The proofs are about calls that return. They trust Stet's store and sign-in, and take "today" as given. Finding it in the team's zone is only tested.
+The proofs are about the server and the payback sums. **All that the page shows and sends is only tested,** such as the figures that it sends with a plan, and the entries that it asks Undo to delete.
 
-**Proved for every mutation** (src/rules.stet), and checked again on every save:
+They cover calls that finish without a panic. They trust Stet's sign-in and its store, including that each id it gives is new. They take "today" as given, so finding it in the team's zone is only tested. That an allowed change is accepted is only proved where a rule below says so.
+
+**Proved of every change** (src/rules.stet), and checked again on every save:
 - Only its owner adds, changes or deletes an entry.
 - Only a lead or an admin changes a trouble spot, a cleanup or the time zone. Anyone may add a spot.
-- Time is only logged to an open spot, and no entry is given a day after today or more than 364 days before it. An entry that's already on a closed spot can still be given other minutes or another day. Correcting an entry that has grown older than that is only tested.
-- A cleanup's spots exist, and a spot that has a total or a cleanup isn't deleted. Finding a spot's cleanups is only tested.
+- Time is only logged to an open spot, though an entry that's already on a closed one can be given other minutes or another day.
+- No entry is given a day after today, or more than 364 days before it.
+- A cleanup's spots exist, and a spot that has logged time or a cleanup isn't deleted. Finding a spot's cleanups is only tested.
 - No spot is given another's name. Which spellings count as the same name is only tested.
 - A cleanup moves one stage at a time, and only a proposal is edited or deleted.
-- A cleanup that's done keeps each spot that it removed, until a lead reopens that.
-- The totals stay equal to the sum of the entries.
-- A spot is only ever removed by a cleanup that's done and lists it at 100%.
+- A spot that a done cleanup closed stays closed by that cleanup, until a lead reopens the spot or marks the cleanup as not done.
+- A spot only counts as closed by a cleanup if that's done and lists it at 100%.
+- The team's totals equal the sum of the entries.
 
-The last two are also proved of a new server. Rows that another release saved are checked when this one starts.
+The last two are also proved of a new server, and are checked on the saved data when a release starts.
 
-**Proved of the board that the server sends** (src/figures.stet, src/turns.stet, src/periods.stet and src/ranking.stet):
+**Proved of the figures for the Cleanups screen** (src/figures.stet, src/turns.stet, src/periods.stet and src/ranking.stet):
 - A spot's losses are the minutes in everyone's entries for it, on the period's days and no others.
 - Each cleanup is listed once, under its stage, with its cost.
-- At each of its spots, a cleanup saves its percentage of what those ahead have left, rounded down. A closed spot gives a proposal or a commitment nothing.
-- Done cleanups go first, by their day and then as they were marked. Each takes only from losses up to its day, and its row goes by the period that ends then. At 100% it has a turn only while it keeps the spot closed, and under 100% only where it left the spot open.
-- Commitments go next, by when they were committed to, then by cost, then by name. Ignoring case in those names is only tested. A proposal goes last, and a plan's go by cost and then by name.
-- No lost minute is saved twice. At any spot, the done rows, the committed rows and any plan together save no more than was lost there, from the start of the earliest of their periods to the end of the latest.
-- The committed cleanups' savings add up to the committed total, to the minute, and the done ones' to the done total. Each total counts every cleanup's cost.
-- At 100%, with no partial cleanup ahead, a done cleanup saves all that a spot which it keeps closed had cost. Any other saves all that an open spot costs, or nothing if a commitment ahead lists it.
+- Cleanups take turns at a spot. Each saves its percentage of what those ahead have left, rounded down. A closed spot gives a proposal or a commitment nothing.
+- Done cleanups go first, by their day and then as they were marked. Each takes only from losses up to its day, and its figures go by the period that ends then.
+- At 100%, a done cleanup has a turn only while it keeps the spot closed. Under 100%, it has one only if the spot was open when it was marked done.
+- Commitments go next, by when they were committed to, and proposals go last. Within one plan, cleanups go by cost and then by name. Ignoring case in those names is only tested.
+- No lost minute is saved twice. At any spot, the done cleanups, the commitments and any plan together save no more than was lost there, over the days that their periods span.
+- A plan and the commitments before it never promise more time than the open spots have cost.
+- The commitments' savings add up to the committed total, to the minute, and the done cleanups' to the done total. Each total counts the cost of all its cleanups.
+- At 100%, with no partial cleanup ahead, a cleanup saves all of a spot's losses or none. A done one saves them while it keeps the spot closed. Any other saves them if the spot is open and no commitment ahead lists it.
 - The ranking goes by weeks to repay, then days, then the larger savings, with those that save nothing last. Among proposals, and among commitments, a later payback date is never above a sooner one.
 
-**Proved of the sums that the page shares** (share/payback.stet):
-- Cleanups together cost the sum of their hours. At each spot, each saves its percentage of what those before it left, rounded down, so they never save more than was lost. That the page gives them in the board's order is only tested.
+**Proved of the payback sums** (share/payback.stet), which the page also uses as you tick cleanups:
+- Cleanups together cost the sum of their hours. They take turns in the order that they're given, and never save more than was lost.
 - There's a payback just when there are savings, and no payback date without them. A payback is the first day, and the first tenth of a week, by which the savings cover the cost.
 
-**Proved of "Logged since"** (src/follow_up.stet): it adds up the first whole weeks after a given day that are over, up to the period's number, and there's none until one is. That the board gives it the cleanup's day and spot is only tested.
+**Proved of "Logged since"** (src/follow_up.stet): it adds up the first whole weeks after a given day, up to as many as the period has. A week only counts once it's over. That it's given the cleanup's day and spot is only tested.
 
-**Proved of single mutations** (src/plans.stet and src/entries.stet):
-- A plan is accepted exactly when it ticks some cleanups, once each, all of them are still the proposals that it quotes, and its figures are today's. It then commits to those and no others, and otherwise changes nothing. That the page sends the figures that it showed is only tested.
+**Proved of committing and finishing** (src/plans.stet):
+- A lead's plan is accepted exactly when it has at least one cleanup and none twice, each is still the proposal that was sent, and its figures are still right. It then commits to those and no others. A refused plan changes nothing.
 - Committing to a plan raises the committed total by exactly the plan's minutes, whatever the server's clock says.
-- A plan and the commitments before it never promise more time than the open spots have cost.
-- Finishing a cleanup saves today as its day, which stays fixed while it's done, and counts as marked after every other. It closes its open spots at 100% and no others, and gets a turn at just those under 100% that were open. Undoing that makes it the latest commitment, and only affects spots that it removed. Whether each of those reopens or passes to a later cleanup is only tested.
-- An entry for an open spot and a day from 364 days ago to today is saved as it was sent, unless it overfills the day.
-- A week is accepted exactly when its spot is open, its Friday has come and its Monday is at most 364 days ago, unless it overfills a day. Its reply lists one entry for each weekday of the chosen day's week, with the full minutes and the note. Those are saved and no other entry changes, trusting the store to give each a new id.
-- A week's Undo is accepted exactly when every entry that it quotes is the caller's and is still as quoted. It then deletes those and no others, and otherwise changes nothing. That the page quotes just what the press logged is only tested.
+- Finishing a cleanup saves today as its day, which stays fixed while it's done. It closes the cleanup's open spots that are at 100%, and no others.
+- "Mark as not done" makes it the latest commitment, and leaves alone any spot that it hadn't closed. Whether each spot that it had closed reopens or passes to a later cleanup is only tested.
 
-**Proved of roles and access** (src/standing.stet, src/rules.stet and src/main.stet):
-- Giving a role, disabling, enabling and withdrawing an invitation only succeed if the request quotes that person as they are now, with their count of changes. Each real change adds one to that count, which never goes down.
-- The compiler checks that routes only do those things through that one function. That each route passes on what its sender saw, that a current request is accepted, and the check on inviting someone again, are only tested.
+**Proved of logging** (src/entries.stet), unless the 24-hour limit below refuses it:
+- A new entry for an open spot, on a day from 364 days ago to today, is accepted and saved as it was sent. That an edit saves what was typed is only tested, and so is that logging, editing or deleting one entry leaves your others alone.
+- A week is accepted exactly when its spot is open, its Friday has come and its Monday is at most 364 days ago. It saves one entry for each weekday, with the full minutes and the note, and changes no other entry.
+- A week's Undo is accepted exactly when every entry that it's asked to delete is yours, and is still as it was sent. It then deletes those and no others. A refused Undo changes nothing.
+
+**Proved of out-of-date requests about a person** (src/standing.stet, src/rules.stet and src/main.stet):
+- Giving a role, disabling, enabling and withdrawing an invitation are refused if that person's role or access has changed since the view that the request was sent with, even if it has been changed back. The compiler checks that no route has another way to do those things.
+- Who may do them is only tested, including that only an admin gives roles. So is that they take effect, that each route passes on its sender's view, and the check on inviting someone again.
 
 **Proved of privacy** (src/anonymity.stet, src/access.stet and src/main.stet):
-- So long as the totals are the same, other people's entries and names make no difference to the reply or the refusal of any query or mutation about entries, spots, cleanups, plans or the calendar, or to what it saves for the team to see. Nor do they to `account.me`, or to whether your day is over 24 hours. The proof lists these calls, so a new one has to be added to it.
-- Every route, including those for accounts and people, can only look up the entries of the user who called it, and only that user can open them. The compiler checks the first of those. It trusts the few functions in src/entry_table.stet, and the rules.
+- You learn nothing of other people's entries, beyond the totals, from any call about entries, spots, cleanups, plans, the calendar or your own name and role. Their entries and names make no difference to its reply or refusal, or to the spots, totals, cleanups and zone that it saves. The proof lists these calls, so a new one has to be added to it.
+- Every route, including those for accounts and people, can only look up and read the entries of the user who called it. This trusts the rules, and the few functions in src/access.stet and src/entry_table.stet that fetch entries.
+- It's only tested that your own calls don't save your note, or the fact that you logged something, where others can see it.
 - This leaves out timing, and what someone can guess by watching a total move.
 
-**Checked on every save, but not proved:** nobody logs over 24 hours for a day. A cleanup's cost, its percentages and its having a spot are checked as each request is read.
+**Checked on every save, but not proved:** nobody logs over 24 hours for a day. That this refuses only a day that's really full is tested. A cleanup's cost, its percentages and its having a spot are checked as each request is read.
 
-**Only tested:** that other allowed changes get saved, that a press which is sent twice is logged once, the total in its message, the Spots screen's choice of weeks, the labels on a cleanup's spots, where "Expected" and "Logged since" show, the expected figure, that old cleanups open at 100%, the notice of a young log, what a visitor is refused, the rest of accounts and roles, and all that the page shows. src/model.tests compares the real server with a plain model on generated steps, src/standing.tests sends requests from views of any age, and src/anonymity.tests looks for a leak in what every route really sends. test/scale.mjs times saves and the board on a full server.
+**Also only tested:** that a press which is sent twice is logged once, the Spots screen's figures, the labels on a cleanup's spots, the "Expected" figure, where that and "Logged since" show, that old cleanups open at 100%, the notice of a young log, what a visitor is refused, and the rest of accounts.
+
+src/model.tests compares the real server with a plain model on generated steps, src/standing.tests sends requests from views of any age, and src/anonymity.tests looks for a leak in what every route really sends. test/scale.mjs times saves and the Cleanups screen's figures on a full server.
 
 Entries are hidden from the app's users, and not from whoever runs the server. Its files and its log say who made each change.
 
