@@ -11,6 +11,7 @@
 - A lead does all that too. Only a lead changes a trouble spot, proposes, commits to or finishes a cleanup, sets the team's time zone, or invites an engineer.
 - An admin is a lead who also gives out roles.
 - Nobody's role or access is changed from an out-of-date view of them. A request is refused if their role, or whether they're disabled, has changed since the sender's screen showed it, even if it has been changed back. That covers giving a role, Disable, Enable, withdrawing an invitation, and inviting someone again.
+- Once someone is disabled or demoted, nobody can join by an invitation that's known to be theirs from before then. An invitation belongs to whoever sent it last.
 
 ### Entries
 - Only I can add, change or delete my entries. Not even a lead or an admin can.
@@ -66,5 +67,6 @@
 - Undo is offered for ten seconds, and only for the latest press. It's refused if any of that press's entries has been deleted or differs from what was logged, so one that was changed and changed back doesn't stop it. Any entry can be corrected or deleted later, by itself.
 - Names of trouble spots that differ only in case, spacing or invisible characters are the same name.
 - Inviting someone again sets their role too. It goes by the list as it was when the form opened, so it's refused if they've since been invited, withdrawn or changed.
+- Disabling someone, or lowering their role, withdraws each invitation of theirs that's unaccepted at that moment, even one that has expired or whose guest is disabled. A message gives those guests' names and addresses, and stays until it's dismissed. Enabling or promoting the sender brings none back, and people who have joined stay.
 - No account has a quota of spots or entries.
 - When someone's account is disabled, their entries stay in the totals.

@@ -13,6 +13,8 @@ It's written in Stet, and its tests and `stet run --watch` need Node 22.15 or la
 
 Open http://127.0.0.1:8081 and sign in as that admin. Under Team, set the time zone and invite the others, since nobody can join uninvited. Until mail is set up, the server prints each invitation's link. Admins give out roles, and can demote or disable each other.
 
+Disabling or demoting someone withdraws the invitations that they sent. **An invitation from a release that didn't save its sender is the exception, and stays.** So after upgrading, look under Team for anyone who is still invited, and withdraw their invitation or send it again, which makes it yours.
+
     stet prove --thorough
     stet test --thorough --scripts
     stet accept    # after changing a saved type
@@ -24,6 +26,7 @@ They cover calls that finish without a panic. They trust Stet's sign-in and its 
 
 **Proved of every change** (src/rules.stet), and checked again on every save:
 - Only its owner adds, changes or deletes an entry.
+- An invitation is only ever put on record under the person who is making the change.
 - Only a lead or an admin changes a trouble spot, a cleanup or the time zone. Anyone may add a spot.
 - Time is only logged to an open spot, though an entry that's already on a closed one can be given other minutes or another day.
 - No entry is given a day after today, or more than 364 days before it.
@@ -68,6 +71,7 @@ The last two are also proved of a new server, and are checked on the saved data 
 
 **Proved of out-of-date requests about a person** (src/standing.stet, src/rules.stet and src/main.stet):
 - Giving a role, disabling, enabling and withdrawing an invitation are refused if that person's role or access has changed since the view that the request was sent with, even if it has been changed back. The compiler checks that no route has another way to do those things.
+- Disabling or demoting someone leaves no invitation on record as theirs, and leaves everyone else's records alone. That a record only goes once its guest has joined or been removed is checked on every save. It's only tested that each invitation is put on record, that its link stops working, that nobody else is removed, and whom the message names.
 - Who may do them is only tested, including that only an admin gives roles. So is that they take effect, that each route passes on its sender's view, and the check on inviting someone again.
 
 **Proved of privacy** (src/anonymity.stet, src/access.stet and src/main.stet):
@@ -80,7 +84,7 @@ The last two are also proved of a new server, and are checked on the saved data 
 
 **Also only tested:** that a press which is sent twice is logged once, the Spots screen's figures, the labels on a cleanup's spots, the "Expected" figure, where that and "Logged since" show, that old cleanups open at 100%, the notice of a young log, what a visitor is refused, and the rest of accounts.
 
-src/model.tests compares the real server with a plain model on generated steps, src/standing.tests sends requests from views of any age, and src/anonymity.tests looks for a leak in what every route really sends. test/scale.mjs times saves and the Cleanups screen's figures on a full server.
+src/model.tests compares the real server with a plain model on generated steps, src/standing.tests sends requests from views of any age, src/invitations.tests tries every link after generated changes of role and access, and src/anonymity.tests looks for a leak in what every route really sends. test/scale.mjs times saves and the Cleanups screen's figures on a full server.
 
 Entries are hidden from the app's users, and not from whoever runs the server. Its files and its log say who made each change.
 

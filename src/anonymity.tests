@@ -47,7 +47,7 @@ test "someone who has left sees no figures, as a visitor doesn't, but their loss
     (lead, (ann, ann_id)) = (signed_in("admin"), invited("ann"))
     build = add_spot(ann, "Build")
     _ = (log_loss(ann, build, 30), add_cleanup(lead, "Cache", 5.0, [build]))
-    lead.send(Server.people.set_disabled(seen_standing(lead, ann_id), true))
+    _ = lead.send(Server.people.set_disabled(seen_standing(lead, ann_id), true))
     for stranger in [ann, anonymous()] {
       expect ranked(stranger) fails e and e.kind is :signed_out
       expect stranger.send(Server.spots.list()) fails e and e.kind is :signed_out

@@ -32,7 +32,7 @@ fn choose(tab: BrowserTab, name: Str, item: Str) {
   tab.click(item)
 }
 
-fn messages(tab: BrowserTab) -> List<Text> { tab.texts(css(".toast-text")) }
+fn messages(tab: BrowserTab) -> List<Text> { tab.texts(css(".toast > :not(button)")) }
 
 test "disabling or demoting an admin withdraws the invitations that are still theirs" {
   (item, reversal) = each(("Disable", "Enable"), ("Make lead", "Make admin"))
@@ -46,9 +46,9 @@ test "disabling or demoting an admin withdraws the invitations that are still th
     start([])
 
     tab = admin.open_tab("/people")
-    expect tab.is_visible("spare@example.com")
+    expect tab.is_visible("Manage spare@example.com")
     choose(tab, "bea", item)
-    expect not joins_by(spare) and not tab.is_visible("spare@example.com")
+    expect not joins_by(spare) and not tab.is_visible("Manage spare@example.com")
     expect messages(tab) == ["Withdrew their invitation to Spare (spare@example.com)."]
     expect signed_in("cy").send(Server.account.me()).name == "Cy" and joins_by(dee)
 
@@ -68,6 +68,21 @@ test "a promotion keeps someone's invitations, and going back to their old role 
     choose(tab, "leo", "Make lead")
     expect listed(admin, "Eve") is none and not joins_by(eve)
     expect messages(tab) == ["Withdrew their invitation to Eve (eve@example.com)."]
+  })
+}
+
+test "the message names each guest, even an expired one, and outlasts a lost reply" {
+  play(() => {
+    (admin, (leo, _)) = (signed_in("admin"), invited("leo", :lead))
+    _ = send_link(leo, "Eve")
+    wait(24h * 8)
+    _ = send_link(leo, "Fay")
+    tab = admin.open_tab("/people")
+    tab.set_network(:lost_reply(1))
+    choose(tab, "leo", "Disable")
+    wait(1m)
+    expect messages(tab)
+      == ["Withdrew their invitations to Eve (eve@example.com) and Fay (fay@example.com)."]
   })
 }
 

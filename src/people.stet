@@ -13,7 +13,7 @@ import ./account { UserName }
 import ./account_mail
 import ./roles
 import ./roles { Role }
-import ./standing { Standing }
+import ./standing { Invitee, Standing }
 import ./state { database, State }
 
 // If the role went to whoever joined first, a stranger could take over a new server. If no admin
@@ -78,17 +78,17 @@ Invitation is backend.Change {
 
 // Removes someone who hasn't accepted, which ends their link and frees their address.
 export mutation withdraw(staff: Staff, edit db: State, edit tx: Tx, seen: Seen<Standing>) {
-  standing.decide(staff, edit db, edit tx, seen, :withdraw_invitation)
-  db.names.remove(seen.value.id)
+  _ = standing.decide(staff, edit db, edit tx, seen, :withdraw_invitation)
 }
 
+// This and `set_disabled` return the people whose invitations were withdrawn as a result.
 export mutation set_role(
   staff: Staff,
   edit db: State,
   edit tx: Tx,
   seen: Seen<Standing>,
   role: Role,
-) {
+) -> List<Invitee> {
   roles.check_at_least(staff.role, :admin)
   standing.decide(staff, edit db, edit tx, seen, :give_role(role))
 }
@@ -100,6 +100,6 @@ export mutation set_disabled(
   edit tx: Tx,
   seen: Seen<Standing>,
   is_disabled: Bool,
-) {
+) -> List<Invitee> {
   standing.decide(staff, edit db, edit tx, seen, :set_disabled(is_disabled))
 }

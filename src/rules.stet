@@ -10,7 +10,8 @@ pub State is saved_state.Stored {
 
   fn rules(before: State, after: State, edit tx: saved_state.Tx) {
     // A new table won't compile until it's listed here.
-    State { names, standing_revisions, spots, entries: _, totals: _, cleanups, zone } = after
+    State { names, standing_revisions, inviters, spots, entries: _, totals: _, cleanups, zone } =
+      after
     is_lead = tx.role >= Role.lead.rank()
 
     only_own_name = names.all_changes(before.names, (member_id, _, _) => member_id == tx.user_id)
@@ -24,6 +25,18 @@ pub State is saved_state.Stored {
       ),
     )
     proved require kept_revisions
+
+    kept_inviters = tx.keeps_rule(
+      "an invitation belongs to whoever sends it",
+      inviters.all_changes(before.inviters, (_, _, now) => now is none or now == tx.user_id),
+    )
+    proved require kept_inviters
+
+    forgets_no_waiting_guest = inviters.all_changes(before.inviters, (id, _, now) => {
+      now is not none or tx.members.get(id)?.invited != true
+    })
+
+    tx.guard_rule("an invitation's sender isn't forgotten while it waits", forgets_no_waiting_guest)
 
     kept_zone = tx.keeps_rule("only a lead sets the time zone", zone == before.zone or is_lead)
     proved require kept_zone

@@ -86,6 +86,10 @@ pub type State {
   // By user id. It counts the changes to each one's role and access, and has no row until the
   // first.
   pub standing_revisions: store.Table<Text, Int> = store.Table(),
+
+  // By user id, the id of whoever invited them last. It only matters until they've joined, and
+  // earlier releases didn't save it.
+  pub inviters: store.Table<Text, Text> = store.Table(),
   pub spots: SpotTable = store.Table(),  // by id
 
   // By owner and id. It isn't `pub`, since even the keys would say who logs how often.

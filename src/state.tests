@@ -44,6 +44,22 @@ test "a person's revision only goes up" {
   expect broken_rule("ada", db => db.standing_revisions.remove("ann"), before).contains("goes up")
 }
 
+test "an invitation belongs to whoever sends it" {
+  expect broken_rule("lee", db => db.inviters.put("ann", "lee")) == ""
+  expect broken_rule("ada", db => db.inviters.put("ann", "lee")).contains("whoever sends it")
+}
+
+test "an invitation's sender isn't forgotten while it waits" {
+  var tx = saved_state.fake_tx("ada", days_ago(0).start_of_day(), Role.admin.rank())
+  waiting = members.add_account(edit tx, "ann@example.com", members.no_password(), database).id
+  guest: Text = each(waiting, "withdrawn")
+  var before = State {}
+  before.inviters.put(guest, "lee")
+  saved_state.run_rules(before, State {}, edit tx)
+  expect tx.broken_rule.map(it => "{it.text()}".contains("isn't forgotten"))
+    == if guest == waiting { some(true) } else { none }
+}
+
 test "only a lead sets the time zone" {
   expect broken_rule("lee", db => { db.zone = "Asia/Tokyo" }) == ""
   expect broken_rule("ann", db => { db.zone = "Asia/Tokyo" }).contains("time zone")

@@ -1,6 +1,7 @@
 // A lead's list of accounts. For anyone else the query is refused, and they get the error page.
 import calls { Seen }
 import icons { Icon }
+import locale
 import unicode
 import extra/data_table
 import widgets/menus
@@ -9,6 +10,7 @@ import ../../src/account { UserName }
 import ../../src/calendar
 import ../../src/people { Person }
 import ../../src/roles { Role }
+import ../../src/standing { Invitee }
 import ./form_parts { Field, FormButtons, FormDialog }
 import ./layout { Shell }
 import ./zone_form { ZoneForm }
@@ -72,11 +74,13 @@ view PersonMenu(person: Person, is_admin: Bool) {
   <menus.Menu class="ghost icon" aria-label="Manage {person.email}">
     view label() { <Icon name={icons.ellipsis}/> }
     for role in Role.all.filter(it => is_admin and it != person.role) key role {
-      <menus.MenuItem on.click={Server.people.set_role(@decision.seen, role)}>
+      <menus.MenuItem on.click={report(await Server.people.set_role(@decision.seen, role))}>
         "Make {role.name}"
       </menus.MenuItem>
     }
-    <menus.MenuItem on.click={Server.people.set_disabled(@decision.seen, not @is_disabled)}>
+    <menus.MenuItem
+      on.click={report(await Server.people.set_disabled(@decision.seen, not @is_disabled))}
+    >
       if @is_disabled { "Enable" } else { "Disable" }
     </menus.MenuItem>
     if person.is_invited {
@@ -85,6 +89,14 @@ view PersonMenu(person: Person, is_admin: Bool) {
       </menus.MenuItem>
     }
   </menus.Menu>
+}
+
+// This stays until it's dismissed, since the list no longer has these people.
+fn report(withdrawn: [Invitee]) {
+  if withdrawn.is_empty() { return }
+  invitations = if withdrawn.size == 1 { "invitation" } else { "invitations" }
+  guests = locale.list(withdrawn.map(it => "{it.name} ({it.email})"))
+  toasts.show("Withdrew their {invitations} to {guests}.", duration: 0s)
 }
 
 view InviteDialog(everyone: List<Person>, is_admin: Bool, on.close) {
