@@ -29,6 +29,7 @@
 - A cleanup costs something, and has at least one trouble spot. It removes a whole percentage of each, from 1 to 100. One that an earlier release saved has every spot at 100%.
 - A cleanup goes from proposed to committed to done, or back, one step at a time. It can only be edited or deleted while it's proposed.
 - A trouble spot is only ever removed by one cleanup, which is done and lists it at 100%. That cleanup keeps it until it's reopened, or the cleanup is marked as not done.
+- Reopen never takes savings from a done cleanup that its question didn't name, even from an out-of-date screen.
 
 ### The figures
 - However many cleanups share a spot, at whatever stages, no lost minute is counted as saved twice.
@@ -58,6 +59,7 @@
 - Under 100%, a done cleanup has a turn just if the spot was open when it was marked done, whatever happens to the spot later. At 100%, it has a turn only while it keeps the spot closed.
 - "Mark as not done" asks first, since it forgets the day that the cleanup was done. The cleanup gives up its turns and counts as the latest commitment, and if it's finished again, it goes by the weeks up to the new day. A spot that it had closed reopens, unless a cleanup that was finished later has it at 100%.
 - A lead can also close or reopen a spot by hand. A closed spot keeps its history, but it gives an unfinished cleanup no savings.
+- Reopen asks first if a done cleanup keeps the spot closed, since that cleanup loses its savings from the spot, and closing it again doesn't restore them. It's refused if the spot has changed since the question was asked. A spot that was closed by hand reopens with one press.
 - An entry on a closed spot can be corrected freely, within the limits on any entry. It can even be moved to a day after the spot closed, which changes a finished cleanup's savings.
 - A done cleanup's savings are what it takes in its turns, in the period up to its own day, and the done total adds those up. So time that's logged afterwards, for that day or an earlier one, changes them.
 - Where a done cleanup has a turn under 100% and the spot is open, it shows two weekly figures, which change no savings or rank. "Expected" is what its turn left, in the period up to its day. "Logged since" is the team's average over the first whole weeks after its day, up to as many as the period has. A week counts once its last day is over, and until one does it's too early to tell.

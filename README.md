@@ -64,6 +64,8 @@ The last two are also proved of a new server, and are checked on the saved data 
 - Finishing a cleanup saves today as its day, which stays fixed while it's done. It closes the cleanup's open spots that are at 100%, and no others.
 - "Mark as not done" makes it the latest commitment, and leaves alone any spot that it hadn't closed. Whether each spot that it had closed reopens or passes to a later cleanup is only tested.
 
+**Proved of closing and reopening** (src/spots.stet): a done cleanup only loses a spot that it keeps closed if the request quotes that spot and that cleanup's name. That the page has asked about it, and that no other done cleanup's savings fall, is only tested.
+
 **Proved of logging** (src/entries.stet), unless the 24-hour limit below refuses it:
 - A new entry for an open spot, on a day from 364 days ago to today, is accepted and saved as it was sent. That an edit saves what was typed is only tested, and so is that logging, editing or deleting one entry leaves your others alone.
 - A week is accepted exactly when its spot is open, its Friday has come and its Monday is at most 364 days ago. It saves one entry for each weekday, with the full minutes and the note, and changes no other entry.

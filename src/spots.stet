@@ -6,9 +6,10 @@ import ../share/details { SpotDetails, name_key }
 import ../share/period { most_weeks }
 import ./access { Team }
 import ./losses
-import ./state { State }
+import ./state { CleanupTable, State }
 
-pub data Spot { key id: Text, details: SpotDetails, is_open: Bool, revision: Int }
+// `closed_by` is the name of the done cleanup that keeps it closed, if one does.
+pub data Spot { key id: Text, details: SpotDetails, is_open: Bool, closed_by: Text?, revision: Int }
 
 // `by_week` has the minutes that the team lost in each of the last `most_weeks`, oldest first.
 pub data Toll { spot: Spot, by_week: List<Size> }
@@ -32,11 +33,22 @@ fn overview_for(team: Team) -> Overview {
 }
 
 pub fn by_name(team: Team) -> List<Spot> {
-  team.spots.all_by(it => it.name).map(row => shown(row.key(), row.value()))
+  team.spots.all_by(it => it.name).map(row => shown(row.key(), row.value(), team.cleanups))
 }
 
-fn shown(id: Str, saved: state.Spot) -> Spot {
-  Spot { id, details: saved.details, is_open: saved.status is :open, revision: saved.revision }
+fn shown(id: Str, saved: state.Spot, all_cleanups: CleanupTable) -> Spot {
+  Spot {
+    id,
+    details: saved.details,
+    is_open: saved.status is :open,
+    closed_by: remover_name(saved, all_cleanups),
+    revision: saved.revision,
+  }
+}
+
+fn remover_name(saved: state.Spot, all_cleanups: CleanupTable) -> Text? {
+  :removed_by(id) = saved.status else return none
+  all_cleanups.get(id)?.details.name else panic("a rule keeps a spot's remover from being deleted")
 }
 
 // Anyone on the team may report a spot, so that logging never has to wait for a lead.
@@ -61,6 +73,16 @@ export mutation update(
 }
 
 export mutation set_open(lead: Staff, edit db: State, seen: Seen<Spot>, is_open: Bool) {
+  // A done cleanup only loses a spot to a request that names it.
+  claim every spot_id: Text {
+    if (old db).spots.row(spot_id)?.status is some(:removed_by(id)) {
+      db.spots.row(spot_id)?.status == :removed_by(id)
+        or (spot_id == seen.value.id
+          and db.cleanups.row(id) is some(remover)
+          and seen.value.closed_by == remover.details.name)
+    }
+  }
+
   saved = as_seen(db, lead, seen)
   if is_open == (saved.status is :open) { return }
   db.spots.put(seen.value.id, saved.with_status(if is_open { :open } else { :closed }))
@@ -83,7 +105,7 @@ export mutation delete(lead: Staff, edit db: State, seen: Seen<Spot>) {
 // Returns the saved spot, unless it has changed since the lead saw it.
 fn as_seen(db: State, lead: Staff, seen: Seen<Spot>) -> state.Spot {
   saved = access.spot_to_change(db, lead, seen.value.id)
-  seen.check_unchanged(shown(seen.value.id, saved))
+  seen.check_unchanged(shown(seen.value.id, saved, db.cleanups))
   saved
 }
 
