@@ -1,11 +1,15 @@
 // The longest names that are allowed have to fit wherever they're shown, at any width.
-import test_tabs { BrowserTab, css }
-import server/scenarios { TestClient }
+import test_tabs { BrowserTab, css, role }
+import server/scenarios { TestClient, wait }
 import ./account { signed_in }
-import ./cleanups { add_cleanup }
+import ./cleanups { add_cleanup, add_partial }
 import ./entries { log_loss, logged_minutes }
 import ./main { play }
+import ./partial_done { carry_out, set_open }
+import ./shared_spots { commit }
 import ./spots { add_spot }
+import ./stages { seen }
+import ./plans
 
 with scenarios, test_tabs
 
@@ -65,4 +69,114 @@ test "a long name fits in the plan's note, and in the label of its percentage" {
     tab.click("Edit")
     expect_fits(tab, css("dialog label", showing: "Percentage of"), width)
   })
+}
+
+// ## Every place that shows a name
+
+// What spills out of an element shows in those around it too, up to the page or a box that floats.
+// A row's menu hangs into the margin on a phone, so its cell and the tabs' panel are left out.
+const holders = css(
+  "html, dialog, [popover], [role]:not(.sr-only, [role=tabpanel]), h2, p, dd, li, label, td:not(:last-child), button, .badge, .chip, .toast"
+)
+
+data Tour { tab: BrowserTab, width: Int, misfits: List<Text> = [] }
+
+fn Tour.look(edit self, place: Str, name: Str) {
+  expect @tab.has_text(css("body"), name)
+  is_inside =
+    @tab.bounding_boxes(holders).all(it => it.x >= -1.0 and it.x + it.width <= F64(@width + 1))
+  if not is_inside or @tab.overflows_horizontally(holders) { @misfits.push(place) }
+}
+
+fn Tour.choose(self, name: Str, item: Str) {
+  @tab.click("Manage {name}")
+  @tab.click(item)
+}
+
+// Opens a form or a question from a row's menu, and cancels it.
+fn Tour.look_under(edit self, name: Str, item: Str) {
+  @choose(name, item)
+  @look("{item} {name.first_bytes(1)}", name)
+  @tab.click("Cancel")
+}
+
+fn look_everywhere(stem: Str, width: Int) {
+  (spot, cleanup, partial) = (Text("S{stem}"), Text("C{stem}"), Text("P{stem}"))
+  play(() => {
+    lead = signed_in("admin")
+    spot_id = add_spot(lead, spot)
+    _ = add_cleanup(lead, cleanup, 4.0, [spot_id])
+    add_partial(lead, partial, 4.0, spot_id, 50)
+    tab = lead.open_tab("/")
+    tab.resize(width, 700)
+    var tour = Tour { tab, width }
+
+    tab.click("Log 5m to {spot}")
+    tour.look("logged", spot)
+    tab.click("Dismiss")
+    tab.click("Report a spot")
+    tab.type("Name", spot)
+    tab.click("Add spot")
+    tour.look("a name that's taken", "“{spot}” is already")
+    tab.click("Cancel")
+    tab.click("Log other time to {spot}")
+    tab.type("Minutes", "5")
+    set_open(lead, spot_id, false)
+    tab.click("Log it")
+    tour.look("a closed spot's form", "“{spot}” is closed")
+    tab.click("Cancel")
+    set_open(lead, spot_id, true)
+
+    tab.click("My entries")
+    tour.look("entries", spot)
+    for button in ["Edit", "Delete"] {
+      tab.click("{button} 5m lost to {spot} on Mar 1")
+      tour.look("{button} an entry", spot)
+      tab.click("Cancel")
+    }
+
+    tab.click("Filter by Trouble spot")
+    tour.look("the filter", spot)
+    tab.click(css("[popover] input[type=checkbox]"))
+    tab.press("escape")
+    tour.look("a filtered list", spot)
+
+    tab.visit("/cleanups")
+    for name in [cleanup, partial] { tab.click("Select {name}") }
+    tour.look("a plan", "Counted once: {spot}")
+    for item in ["Edit", "Delete"] { tour.look_under(cleanup, item) }
+    tab.click("Propose a cleanup")
+    tab.type("Trouble spots that it removes", "S")
+    tour.look("the spots on offer", spot)
+    tab.click(role(:option, spot))
+    tour.look("a chosen spot", "Percentage of {spot}")
+    tab.click("Cancel")
+
+    tour.choose(cleanup, "Delete")
+    tab.set_network(:late_request(5s))
+    tab.click("Delete it")
+    commit(lead, [cleanup])
+    wait(6s)
+    tour.look("a refusal", "“{cleanup}” is now committed")
+
+    carry_out(lead, partial)
+    tab.visit("/cleanups?stage=committed")
+    tour.look_under(cleanup, "Mark as done")
+    tab.click("Done (1)")
+    tour.look("a follow-up", "{spot}: ")
+    tour.look_under(partial, "Mark as not done")
+
+    lead.send(Server.plans.finish(seen(lead, cleanup)))
+    tab.visit("/spots")
+    tour.look("spots", spot)
+    for item in ["Edit", "Reopen", "Delete"] { tour.look_under(spot, item) }
+    expect tour.misfits == []
+  })
+}
+
+test "the longest names fit on every screen, form, question and message" {
+  set_time_limit(5m)
+  (piece, width) =
+    each(("W", 320), ("W", 640), ("W", 800), ("W", 1_000), ("W", 1_920), ("Wide ", 320))
+  look_everywhere(piece.repeat(79).first_bytes(79), width)
 }
