@@ -39,6 +39,9 @@
 - A payback is never shown as sooner than it is.
 - A lead commits to the figures that they saw, for all of the ticked cleanups or for none.
 
+### The screens
+- Any allowed name of a spot or a cleanup fits wherever it's shown, and pushes nothing out of reach.
+
 ## Other rules that a user would notice
 - Days follow the team's time zone, which is UTC until a lead sets it. Changing it moves neither an entry's day nor the day that a cleanup was done, unless an early release finished that cleanup and saved no day.
 - The period is the last 4 weeks, today included, unless the viewer picks 2, 8 or 12.

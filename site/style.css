@@ -3,6 +3,11 @@
 /* The build works out the page's colors from this one. `stet doc PAGE-PARTS.look` has the other settings, and the classes. */
 @palette { color: #c2410c; gray: warm }
 
+/* A name may be one long word, such as a file's path. Text breaks inside a word if it has to, so
+   that it never widens whatever holds it. */
+body { overflow-wrap: anywhere }
+[role=option], form select { height: auto; white-space: normal }
+
 /* The stripes of a toll barrier. */
 .shell > header {
   border-top: 4px solid;
@@ -16,8 +21,7 @@
 .field-pair { display: grid; grid-template-columns: 1fr 1fr; gap: 1rem }
 
 /* A name with more about it below, in a table's cell. */
-.described { display: grid; gap: .2rem; padding-block: .35rem; font-weight: 400; overflow-wrap: anywhere }
-.stats dd { overflow-wrap: anywhere }
+.described { display: grid; gap: .2rem; padding-block: .35rem; font-weight: 400 }
 
 .entry-buttons { display: flex; justify-content: end }
 .entry-buttons button { margin-inline: 0 }
@@ -30,6 +34,8 @@
   /* This keeps them clear of the nav, which is at the bottom on a phone. */
   .toasts { --toasts-inset: auto 1rem 5rem auto }
 }
+
+@media (width < 22.5rem) { .segmented button { padding-inline: .5rem } }
 
 .welcome {
   display: grid;

@@ -7,7 +7,7 @@ input[type=search] { width: min(100%, 26.3rem); margin-top: 1.75rem }
   padding: 0;
   list-style: none;
 }
-.card { display: flex; flex-direction: column; gap: .4rem; margin: 0; overflow-wrap: anywhere }
+.card { display: flex; flex-direction: column; gap: .4rem; margin: 0 }
 .card p { flex: 1 }
 
 .heading { display: grid; grid-template-columns: 1fr auto; gap: .75rem; align-items: start }

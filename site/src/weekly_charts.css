@@ -2,7 +2,7 @@
 .counted { --bar-color: var(--primary) }
 .bar { min-height: 2px; border-radius: 3px 3px 0 0; background: var(--bar-color) }
 
-.chart { display: flex; gap: clamp(3px, 1.2vw, 1rem); padding: 0; list-style: none; text-align: center }
+.chart { display: flex; gap: clamp(3px, 1.2vw, 1rem); padding: 0; list-style: none; text-align: center; overflow-wrap: normal }
 .chart li { flex: 1; min-width: 0; margin: 0 }
 .chart .bar { flex: none }
 .chart b { font-size: .8rem; font-weight: 600 }
