@@ -1,10 +1,12 @@
 // What has to stay in sight, whatever the window's size: a ticked plan's figures, and Undo.
 import test_tabs { BoundingBox, BrowserTab, css }
-import server/scenarios { TestClient }
+import server/scenarios { TestClient, wait }
 import ./account { signed_in }
 import ./cleanups { add_cleanup }
-import ./entries { log_loss }
+import ./entries { log_loss, logged_minutes }
 import ./main { play }
+import ./partial_done { set_open }
+import ./people { invited, invitee }
 import ./spots { add_spot }
 
 with scenarios, test_tabs
@@ -39,5 +41,100 @@ test "on a tablet or a phone, the plan's figures are in sight and clear of the n
     for other in [css(".shell > header"), css(".shell nav"), "Select Job 0"] {
       expect not bar.overlaps(tab.bounding_box(other))
     }
+  })
+}
+
+// ## Any width
+
+// The ends of the range, and both sides of each width at which the layout changes.
+const widths = [320, 359, 360, 639, 640, 768, 769, 991, 992, 1_280, 1_920]
+
+// Whether all of it is in the window, and clear of the navigation and of each match for `covers`.
+fn is_in_sight(tab: BrowserTab, box: BoundingBox, covers: Str, width: Int, height: Int) -> Bool {
+  others = tab.bounding_boxes(css(".shell > header, .shell nav, {covers}"))
+  is_inside(box, width, height) and not others.any(it => it.overlaps(box))
+}
+
+// The widths at which the plan's cost and savings can't be seen, with the list scrolled to its
+// start, its middle or its end, while a proposal can.
+fn blind_widths(tab: BrowserTab, height: Int) -> List<Int> {
+  figures = css(".plan-bar > div, .plan .figures > div:nth-child(-n + 2)")
+  widths.filter(width => {
+    tab.resize(width, height)
+    [-5_000.0, 400.0, 5_000.0].any(scroll => {
+      tab.scroll_by(css(".shell > header .row"), 0.0, scroll)
+      is_among_rows =
+        tab.bounding_boxes(css("tbody tr")).any(it => it.y < F64(height) and it.y + it.height > 0.0)
+      is_among_rows
+        and tab.bounding_boxes(figures)
+            .count(it => is_in_sight(tab, it, ".toast, #notices", width, height))
+          < 2
+    })
+  })
+}
+
+const widest: Text = "W".repeat(80)
+
+test "a ticked plan's figures are in sight at any width, wherever the list is scrolled to" {
+  set_time_limit(5m)
+  height = each(375, 420, 544, 1_024)
+  play(() => {
+    tab = ten_proposals().open_tab("/cleanups")
+    for number in 0..2 { tab.click("Select Job {number}") }
+    expect blind_widths(tab, height) == []
+  })
+}
+
+test "no message covers the plan's figures, at any width" {
+  set_time_limit(5m)
+  height = each(375, 544)
+  play(() => {
+    lead = ten_proposals()
+    (build, _) = (copy lead.send(Server.spots.list())[0].id, add_spot(lead, widest))
+    tab = lead.open_tab("/")
+    tab.click("Log 5m to {widest}")
+    tab.click("Cleanups")
+    tab.click("Select Job 0")
+    tab.click("Commit to this plan")
+    tab.set_network(:late_request(1s))
+    tab.click("Commit")
+    _ = log_loss(lead, build, 1)
+    wait(2s)
+    expect blind_widths(tab, height) == []
+    expect tab.is_visible("Undo") and tab.has_text(css("#notices"), "The savings have changed")
+  })
+}
+
+test "Undo can be pressed at any width, among other messages" {
+  set_time_limit(5m)
+  (height, senders) = each((375, 0), (375, 2), (600, 2))
+  play(() => {
+    lead = signed_in("admin")
+    (docs, _) = (add_spot(lead, "Docs{widest[4..]}"), add_spot(lead, widest))
+    tab = lead.open_tab("/people")
+    for name in ["bea", "leo"][..senders] {
+      (sender, _) = invited(name, :lead)
+      for number in 0..8 { _ = invitee(sender, "{name}-{number}") }
+      wait(5s)
+      tab.click("Manage {name}@example.com")
+      tab.click("Disable")
+    }
+
+    tab.click("Log time")
+    tab.click("Log 5m to {widest}")
+    tab.set_network(:late_request(1s))
+    tab.click("Log 5m to Docs{widest[4..]}")
+    set_open(lead, docs, false)
+    wait(2s)
+    expect tab.count(css(".toast")) == senders + 1 and tab.has_text(css("#notices"), "is closed")
+    hidden_at = widths.filter(width => {
+      tab.resize(width, height)
+      boxes = [tab.bounding_box("Undo")] + tab.bounding_boxes(css(".toast"))
+      not boxes.all(it => is_in_sight(tab, it, "#notices", width, height))
+    })
+
+    expect hidden_at == []
+    tab.click("Undo")
+    expect logged_minutes(lead).is_empty()
   })
 }
