@@ -41,6 +41,7 @@
 
 ### The screens
 - Any allowed name of a spot or a cleanup fits wherever it's shown, and pushes nothing out of reach.
+- At any width from 320 to 1,920 pixels, Undo can be pressed while it's offered, and a ticked plan's cost and weekly savings are in sight while I'm among the proposals.
 
 ## Other rules that a user would notice
 - Days follow the team's time zone, which is UTC until a lead sets it. Changing it moves neither an entry's day nor the day that a cleanup was done, unless an early release finished that cleanup and saved no day.
@@ -66,7 +67,7 @@
 - An entry on a closed spot can be corrected freely, within the limits on any entry. It can even be moved to a day after the spot closed, which changes a finished cleanup's savings.
 - A done cleanup's savings are what it takes in its turns, in the period up to its own day, and the done total adds those up. So time that's logged afterwards, for that day or an earlier one, changes them.
 - Where a done cleanup has a turn under 100% and the spot is open, it shows two weekly figures, which change no savings or rank. "Expected" is what its turn left, in the period up to its day. "Logged since" is the team's average over the first whole weeks after its day, up to as many as the period has. A week counts once its last day is over, and until one does it's too early to tell.
-- On a screen that's too narrow for the plan to be beside the proposals, its cost and weekly savings stay in sight on that tab while anything is ticked.
+- In a window that's too narrow for the plan to be beside the proposals, or too short, a bar at its foot has the plan's cost and weekly savings while anything is ticked. Messages move out of the way of those figures, and of Undo.
 - "Every weekday of that week" adds five ordinary entries, for Monday to Friday of the Monday-to-Sunday week that has the chosen day. Each has the form's full minutes and its note. The box starts unticked each time.
 - If any of those five days hasn't come, is over 364 days ago or would have more than 24 hours, the form says why and none is logged. The chosen day only picks the week, so on a Friday it can be the coming Saturday or Sunday.
 - Undo is offered for ten seconds, and only for the latest press. It's refused if any of that press's entries has been deleted or differs from what was logged, so one that was changed and changed back doesn't stop it. Any entry can be corrected or deleted later, by itself.

@@ -30,12 +30,30 @@ body { overflow-wrap: anywhere }
   .stats { grid-template-columns: repeat(3, 1fr); column-gap: 1rem }
   .stats dt { font-size: .8rem }
   .stats dt + dd { font-size: 1.25rem }
-
-  /* This keeps them clear of the nav, which is at the bottom on a phone. */
-  .toasts { --toasts-inset: auto 1rem 5rem auto }
 }
 
 @media (width < 22.5rem) { .segmented button { padding-inline: .5rem } }
+
+/* Whatever floats has to clear the nav, which the look moves to the foot of a narrow window. */
+:root { --nav-above: 3.5rem; --nav-below: 0rem }
+@media (width <= 48rem) { :root { --nav-above: 0rem; --nav-below: 3.5rem } }
+
+/* At the foot, a refusal would cover Undo or the plan's figures. So it takes the top of the window,
+   and the toasts share the rest. */
+:root:has(.toast, .plan-bar) #notices {
+  inset: calc(var(--nav-above) + .5rem) 1rem auto;
+  max-height: calc(30dvh - .5rem);
+  margin: 0;
+  overflow-y: auto;
+}
+.toasts {
+  --toasts-gap: 1rem;
+  --toasts-inset: auto 1rem calc(var(--nav-below) + var(--toasts-gap)) auto;
+  max-height: calc(70dvh - 3.5rem - var(--toasts-gap)) !important;
+}
+.toasts:popover-open { display: flex; flex-direction: column }
+.toast { flex: 0 1 auto; min-height: 2.75rem }
+.toast > span { align-self: stretch; align-content: safe center; overflow-y: auto }
 
 .welcome {
   display: grid;

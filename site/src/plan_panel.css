@@ -13,7 +13,7 @@
 
 .plan-bar {
   position: fixed;
-  inset: auto 1rem .5rem;
+  inset: auto 1rem calc(var(--nav-below) + .5rem);
   z-index: 1;
   display: flex;
   flex-wrap: wrap;
@@ -30,14 +30,21 @@
 .plan-bar :global(dt) { color: var(--muted-foreground); font-size: .9rem; font-weight: 400 }
 .plan-bar :global(dd) { margin: 0; font-weight: 700 }
 
-/* The nav is at the bottom on a phone. */
-@media (width < 40rem) { .plan-bar { bottom: 4rem } }
-
-/* The panel is below the list until this width (stages.css). Its buttons, and whatever has the
-   focus, have to scroll clear of the bar. */
-@media (width < 62rem) {
+/* The bar shows where the panel's figures may be out of sight. The panel is below the list until
+   this width (stages.css), and in a short window it may start below the fold. Its buttons, the
+   toasts and whatever has the focus have to stay clear of the bar. */
+@media (width < 62rem), (height < 34rem) {
   .plan:has(+ .plan-bar) { position: static; margin-bottom: 3rem }
   :global(:root):has(.plan-bar) { scroll-padding-bottom: 8rem }
+  :global(:root):has(.plan-bar) :global(.toasts) { --toasts-gap: 5rem }
 }
 
-@media (width >= 62rem), print { .plan-bar { display: none } }
+/* The panel may be taller than the window, so its figures stay below the header as the rest
+   scrolls. Toasts go to the other side. */
+@media (width >= 62rem) and (height >= 34rem) {
+  .plan-bar { display: none }
+  .figures { position: sticky; top: 3.25rem; z-index: 1; background: var(--card) }
+  :global(:root):has(.plan-bar) :global(.toasts) { --toasts-inset: auto auto 1rem 1rem }
+}
+
+@media print { .plan-bar { display: none } }

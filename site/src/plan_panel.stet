@@ -49,7 +49,7 @@ pub view PlanPanel(ticked: List<Listed>, shown: Board, is_lead: Bool, on.clear) 
     }
   </aside>
 
-  // The panel is below the list on a narrow screen. A screen reader already hears its figures.
+  // The panel may be out of sight in a small window. A screen reader already hears its figures.
   if not ticked.is_empty() {
     <dl class="plan-bar" aria-hidden="true">
       <Stat label="Plan costs" figure={words.duration(@estimate.cost)}/>
