@@ -1,10 +1,12 @@
 // A done cleanup's figures go by the weeks up to its own day, which the log may not cover.
 import test_tabs { BrowserTab, css }
 import server/scenarios { TestClient }
-import ../share/details { EntryDetails }
+import ../share/details { EntryDetails, Percent }
+import ../share/period { offered_weeks }
 import ./account { signed_in }
 import ./calendar { days_ago }
-import ./cleanups_screen { paybacks, savings }
+import ./cleanups { add_partial }
+import ./cleanups_screen { names, paybacks, savings }
 import ./entries { correct, log_loss }
 import ./main { play }
 import ./partial_done { after_days, carry_out, done_tab }
@@ -59,5 +61,45 @@ test "a row says how far back the log goes until that's the first day of its per
     expect savings(tab) == ["38m"] and not tab.has_text(css("body"), "The log only goes back")
     tab.click("8 weeks")
     expect log_starts(tab) == ["Feb 6"]
+  })
+}
+
+// ## Any age of the log
+
+// So many weeks and days before 1 March, which is near the edge of some period. It may be after it.
+data Age { weeks: WeeksAgo, days: SpareDays }
+type WeeksAgo = Int where 0 <= it <= 12
+type SpareDays = Int where -4 <= it <= 0
+
+// Cache is done on 1 March and Shard two days later, and it's now 5 March.
+test "a row says how far back the log goes just if it's done, and its period has a day before that" (
+  age: Age?,
+  percent: Percent,
+) {
+  set_time_limit(5m)
+  play(() => {
+    build = add_spot(signed_in("admin"), "Build")
+    for name in ["Cache", "Shard", "Trim"] {
+      add_partial(signed_in("admin"), name, 4.0, build, percent)
+    }
+
+    docs = add_spot(signed_in("admin"), "Docs")
+    carry_out(signed_in("admin"), "Cache")
+    carry_out(after_days(2), "Shard")
+    lead = after_days(2)
+    first = age.map(it => log_loss(lead, docs, 5, age: 7 * it.weeks + it.days).details.day)
+    tab = done_tab(lead)
+    for weeks in offered_weeks {
+      tab.click("{weeks} weeks")
+      for (name, done_age) in [("Cache", 0), ("Shard", -2)] {
+        period = List.filled_by(7 * weeks, i => days_ago(done_age + i))
+        is_short = first is some(day) and period.any(it => it < day)
+        row = tab.texts(css("tbody tr", showing: name))[0]
+        expect row.contains("The log only goes back to") == is_short
+      }
+    }
+
+    tab.click("Proposed (1)")
+    expect names(tab) == ["1. Trim"] and log_starts(tab).is_empty()
   })
 }
