@@ -47,7 +47,7 @@
 - Days follow the team's time zone, which is UTC until a lead sets it. Changing it moves neither an entry's day nor the day that a cleanup was done, unless an early release finished that cleanup and saved no day.
 - The period is the last 4 weeks, today included, unless the viewer picks 2, 8 or 12.
 - Totals are exact and live, however few people are behind them.
-- A week's savings are the period's losses divided by all of its weeks, even if the log is younger than that. The cleanups screen says so when it is.
+- A week's savings are the period's losses divided by all of its weeks, even if the log is younger than that. A notice at the top of the cleanups screen says so when it is, going by today. A done cleanup's own row says how far back the log goes whenever its period starts before the log's first day. That's the earliest day with an entry, for any spot.
 - Weeks to repay are rounded up to a tenth. A payback date is rounded up to a day, and supposes that the work is done today. One that's over ten years away is shown as just that.
 - Cleanups rank by weeks to repay, and within a tenth of a week by days. Of two that tie on both, the one that saves more ranks first.
 - Done cleanups rank in that way too. Each one's payback date runs from the day it was done, so their dates needn't be in order.

@@ -84,7 +84,7 @@ The last two are also proved of a new server, and are checked on the saved data 
 
 **Checked on every save, but not proved:** nobody logs over 24 hours for a day. That this refuses only a day that's really full is tested. A cleanup's cost, its percentages and its having a spot are checked as each request is read.
 
-**Also only tested:** that a press which is sent twice is logged once, the Spots screen's figures, the labels on a cleanup's spots, the "Expected" figure, where that and "Logged since" show, that old cleanups open at 100%, the notice of a young log, what a visitor is refused, and the rest of accounts.
+**Also only tested:** that a press which is sent twice is logged once, the Spots screen's figures, the labels on a cleanup's spots, the "Expected" figure, where that and "Logged since" show, that old cleanups open at 100%, the notice of a young log and a done cleanup's own, that names fit and that Undo and a plan's figures stay in sight, what a visitor is refused, and the rest of accounts.
 
 src/model.tests compares the real server with a plain model on generated steps, src/standing.tests sends requests from views of any age, src/invitations.tests tries every link after generated changes of role and access, and src/anonymity.tests looks for a leak in what every route really sends. test/scale.mjs times saves and the Cleanups screen's figures on a full server.
 

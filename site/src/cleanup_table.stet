@@ -4,22 +4,24 @@ import locale
 import time { Date }
 import extra/data_table { Column }
 import ../../share/payback { Estimate }
+import ../../share/period
 import ../../share/period { Weeks }
 import ../../src/board { Listed, Target }
 import ../../src/follow_up { FollowUp }
 import ./cleanup_actions { CleanupActions }
 import ./words
 
-// The fields after the first are what the columns sort by.
-pub data Row { listed: Listed, rank: Int, name: Text, cost: Int, saved: Int }
+// The fields after the first two are what the columns sort by.
+pub data Row { listed: Listed, first_logged: Date?, rank: Int, name: Text, cost: Int, saved: Int }
 
 pub Row is fields.Fields
 
-pub fn rows_for(ranked: [Listed]) -> List<Row> {
+pub fn rows_for(ranked: [Listed], first_logged: Date?) -> List<Row> {
   List.filled_by(ranked.size, i => {
     listed = ranked[i]
     Row {
       listed,
+      first_logged,
       rank: i + 1,
       name: listed.cleanup.details.name,
       cost: listed.estimate.cost,
@@ -29,9 +31,9 @@ pub fn rows_for(ranked: [Listed]) -> List<Row> {
 }
 
 // The table for the cleanups at one stage. The proposals have their own, since they can be ticked.
-pub view StageTable(ranked: List<Listed>, is_lead: Bool) {
+pub view StageTable(ranked: List<Listed>, first_logged: Date?, is_lead: Bool) {
   live table = data_table.table(
-    rows_for(ranked),
+    rows_for(ranked, first_logged),
     row => row.listed.cleanup.id,
     columns(),
     default_sort: "rank",
@@ -87,7 +89,19 @@ view CleanupName(row: Row) {
     for it in row.listed.follow_ups {
       <small class="follow-up">{did_it_work(it, row.listed.estimate.weeks)}</small>
     }
+    if row.listed.cleanup.stage is :done and row.first_logged is some(first) {
+      <YoungLogNote first={first} done_on={row.listed.done_on} weeks={row.listed.estimate.weeks}/>
+    }
   </div>
+}
+
+// The notice at the top of the screen goes by the weeks up to today, and a done cleanup doesn't.
+view YoungLogNote(first: Date, done_on: Date, weeks: Weeks) {
+  if period.starts_before(first, last_day: done_on, weeks: weeks) {
+    <small class="muted">
+      "The log only goes back to {locale.date(first)}, so the real losses before this cleanup, and its savings, may be higher."
+    </small>
+  }
 }
 
 fn did_it_work(spot: FollowUp, period: Weeks) -> Text {

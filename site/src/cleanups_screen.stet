@@ -3,6 +3,7 @@ import icons { Icon }
 import locale
 import extra/data_table
 import widgets/tabs
+import ../../share/period
 import ../../share/period { Weeks, usual_weeks }
 import ../../src/account
 import ../../src/board { Board }
@@ -27,7 +28,7 @@ view CleanupsScreen(
 
   // This holds the ticks, which have to outlast a look at another stage.
   live proposals = data_table.table(
-    cleanup_table.rows_for(@shown.proposed),
+    cleanup_table.rows_for(@shown.proposed, @shown.first_logged),
     row => row.listed.cleanup.id,
     cleanup_table.columns(),
     default_sort: "rank",
@@ -102,7 +103,7 @@ fn tab_label(stage: Stage, shown: Board) -> Text {
 view YoungLogNotice(shown: Board) {
   first = shown.first_logged else return
 
-  if shown.today.day_number() - first.day_number() + 1 < 7 * shown.weeks {
+  if period.starts_before(first, last_day: shown.today, weeks: shown.weeks) {
     <p class="alert">
       "The log only goes back to {locale.date(first)}, so the real savings may be higher than these."
     </p>

@@ -35,7 +35,7 @@ pub view Commitments(shown: Board, is_lead: Bool) {
     </EmptyState>
   } else {
     <Together total={shown.committed_total}/>
-    <StageTable ranked={shown.committed} is_lead={is_lead}/>
+    <StageTable ranked={shown.committed} first_logged={shown.first_logged} is_lead={is_lead}/>
     <small class="muted">
       "At a shared spot, each cleanup takes its percentage of what's left by those ahead: done ones, then earlier commitments, and within one plan the cheaper, then the first by name."
     </small>
@@ -50,7 +50,7 @@ pub view Finished(shown: Board, is_lead: Bool) {
     </EmptyState>
   } else {
     <Together total={shown.done_total}/>
-    <StageTable ranked={shown.done} is_lead={is_lead}/>
+    <StageTable ranked={shown.done} first_logged={shown.first_logged} is_lead={is_lead}/>
     <small class="muted">"These savings go by the weeks before each cleanup was done."</small>
     if shown.done.any(it => not it.follow_ups.is_empty()) {
       <small class="muted">
