@@ -1,7 +1,7 @@
 # Notes
 
 ## Open questions
-- Should "Every weekday of that week" log just the days that it can? It asks for Monday to Friday, but nobody may log a day that hasn't come or is over 364 days ago. For now such a week is refused whole, so the current week can only be logged from its Friday on. Logging Monday to today would work sooner, but ticking it again on Friday would count those days twice.
+None.
 
 ## Rules that must always hold
 ### Who may see and do what
@@ -9,6 +9,7 @@
 - Only people who are invited can join. One server is one team.
 - An engineer logs lost time, reports trouble spots, and sees the team's totals and the ranking of cleanups.
 - A lead does all that too. Only a lead changes a trouble spot, proposes, commits to or finishes a cleanup, sets the team's time zone, or invites an engineer.
+- A lead may disable or enable any engineer, whoever disabled them.
 - An admin is a lead who also gives out roles.
 - Nobody's role or access is changed from an out-of-date view of them. A request is refused if their role, or whether they're disabled, has changed since the sender's screen showed it, even if it has been changed back. That covers giving a role, Disable, Enable, withdrawing an invitation, and inviting someone again.
 - Once someone is disabled or demoted, nobody can join by an invitation that's known to be theirs from before then. An invitation belongs to whoever sent it last.
@@ -44,7 +45,7 @@
 - At any width from 320 to 1,920 pixels, Undo can be pressed while it's offered, and a ticked plan's cost and weekly savings are in sight while I'm among the proposals.
 
 ## Other rules that a user would notice
-- Days follow the team's time zone, which is UTC until a lead sets it. Changing it moves neither an entry's day nor the day that a cleanup was done, unless an early release finished that cleanup and saved no day.
+- Days follow the team's time zone, which is UTC until a lead sets it. The search for one finds "New York", and not "New_York". Changing it moves neither an entry's day nor the day that a cleanup was done, unless an early release finished that cleanup and saved no day.
 - The period is the last 4 weeks, today included, unless the viewer picks 2, 8 or 12.
 - Totals are exact and live, however few people are behind them.
 - A week's savings are the period's losses divided by all of its weeks, even if the log is younger than that. A notice at the top of the cleanups screen says so when it is, going by today. A done cleanup's own row says how far back the log goes whenever its period starts before the log's first day. That's the earliest day with an entry, for any spot.
@@ -59,17 +60,17 @@
 - Commitments go in the order that they were made, whatever the server's clock has done. Within one plan the cheaper cleanup goes first, then the name that comes first, and then the one that was proposed first. Ticked proposals go in that order too.
 - Names are compared there without regard to case, spacing or invisible characters, and in Unicode's order, so "10" comes before "9", and "z" before "é".
 - An open spot shows as "already covered" behind a commitment at 100%. Otherwise it shows as "partly covered" if those ahead took at least a minute of it, and that goes for a done cleanup too.
-- Finishing a cleanup closes its open spots that are at 100%. Its question names those, and the ones that stay open, as they were when it was asked.
+- Finishing a cleanup closes its open spots that are at 100%. Its question names those, and the ones that stay open, as they were when it was asked, and it isn't refused if a spot has changed since. A spot that was closed by hand before then gives it no savings.
 - Under 100%, a done cleanup has a turn just if the spot was open when it was marked done, whatever happens to the spot later. At 100%, it has a turn only while it keeps the spot closed.
 - "Mark as not done" asks first, since it forgets the day that the cleanup was done. The cleanup gives up its turns and counts as the latest commitment, and if it's finished again, it goes by the weeks up to the new day. A spot that it had closed reopens, unless a cleanup that was finished later has it at 100%.
 - A lead can also close or reopen a spot by hand. A closed spot keeps its history, but it gives an unfinished cleanup no savings.
 - Reopen asks first if a done cleanup keeps the spot closed, since that cleanup loses its savings from the spot, and closing it again doesn't restore them. It's refused if the spot has changed since the question was asked. A spot that was closed by hand reopens with one press.
 - An entry on a closed spot can be corrected freely, within the limits on any entry. It can even be moved to a day after the spot closed, which changes a finished cleanup's savings.
 - A done cleanup's savings are what it takes in its turns, in the period up to its own day, and the done total adds those up. So time that's logged afterwards, for that day or an earlier one, changes them.
-- Where a done cleanup has a turn under 100% and the spot is open, it shows two weekly figures, which change no savings or rank. "Expected" is what its turn left, in the period up to its day. "Logged since" is the team's average over the first whole weeks after its day, up to as many as the period has. A week counts once its last day is over, and until one does it's too early to tell.
+- Where a done cleanup has a turn under 100% and the spot is open, it shows two weekly figures, which change no savings or rank. "Expected" is what its turn left, in the period up to its day. "Logged since" is the team's average over the first whole weeks after its day, up to as many as the period has. A week counts once its last day is over, and until one does it's too early to tell. It counts even if the spot was closed then.
 - In a window that's too narrow for the plan to be beside the proposals, or too short, a bar at its foot has the plan's cost and weekly savings while anything is ticked. Messages move out of the way of those figures, and of Undo.
 - "Every weekday of that week" adds five ordinary entries, for Monday to Friday of the Monday-to-Sunday week that has the chosen day. Each has the form's full minutes and its note. The box starts unticked each time.
-- If any of those five days hasn't come, is over 364 days ago or would have more than 24 hours, the form says why and none is logged. The chosen day only picks the week, so on a Friday it can be the coming Saturday or Sunday.
+- If any of those five days hasn't come, is over 364 days ago or would have more than 24 hours, the form says why and none is logged, since logging part of a week invites counting those days twice. It doesn't name a day that's full. The chosen day only picks the week, so on a Friday it can be the coming Saturday or Sunday.
 - Undo is offered for ten seconds, and only for the latest press. It's refused if any of that press's entries has been deleted or differs from what was logged, so one that was changed and changed back doesn't stop it. Any entry can be corrected or deleted later, by itself.
 - Names of trouble spots that differ only in case, spacing or invisible characters are the same name.
 - Inviting someone again sets their role too. It goes by the list as it was when the form opened, so it's refused if they've since been invited, withdrawn or changed.

@@ -84,6 +84,17 @@ test "a lead can't give a role, or change their equals or an admin" with scenari
   })
 }
 
+test "a lead enables an engineer whom an admin has disabled, and disables them again"
+    with scenarios {
+  play(() => {
+    (admin, (lead, _), (_, ann_id)) = (signed_in("admin"), invited("lee", :lead), invited("ann"))
+    for (staff, is_disabled) in [(admin, true), (lead, false), (lead, true)] {
+      _ = staff.send(Server.people.set_disabled(seen_standing(staff, ann_id), is_disabled))
+      expect seen_standing(admin, ann_id).value.is_disabled == is_disabled
+    }
+  })
+}
+
 test "an admin can disable another, even the first, but not themselves" with scenarios {
   play(() => {
     ((ann, ann_id), first) = (invited("ann", :admin), signed_in("admin"))
