@@ -35,8 +35,7 @@
    toasts and whatever has the focus have to stay clear of the bar. */
 @media (width < 62rem), (height < 34rem) {
   .plan:has(+ .plan-bar) { position: static; margin-bottom: 3rem }
-  :global(:root):has(.plan-bar) { scroll-padding-bottom: 8rem }
-  :global(:root):has(.plan-bar) :global(.toasts) { --toasts-gap: 5rem }
+  :global(:root):has(.plan-bar) { scroll-padding-bottom: 8rem; --toasts-gap: 5rem }
 }
 
 /* The panel may be taller than the window, so its figures stay below the header as the rest
@@ -44,7 +43,7 @@
 @media (width >= 62rem) and (height >= 34rem) {
   .plan-bar { display: none }
   .figures { position: sticky; top: 3.25rem; z-index: 1; background: var(--card) }
-  :global(:root):has(.plan-bar) :global(.toasts) { --toasts-inset: auto auto 1rem 1rem }
+  :global(:root):has(.plan-bar) { --toasts-left: 1rem; --toasts-right: auto }
 }
 
 @media print { .plan-bar { display: none } }
