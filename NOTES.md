@@ -11,7 +11,7 @@ None.
 - A lead does all that too. Only a lead changes a trouble spot, proposes, commits to or finishes a cleanup, sets the team's time zone, or invites an engineer.
 - A lead may disable or enable any engineer, whoever disabled them.
 - An admin is a lead who also gives out roles.
-- Nobody's role or access is changed from an out-of-date view of them. A request is refused if their role, or whether they're disabled, has changed since the sender's screen showed it, even if it has been changed back. That covers giving a role, Disable, Enable, withdrawing an invitation, and inviting someone again.
+- Nobody's role or access is changed from an out-of-date view of them. A request is refused if their role, or whether they're disabled, has changed since the sender's screen showed it, even if it has been changed back. That covers giving a role, Disable, Enable, withdrawing an invitation, and inviting someone again. When invitations go with their sender, it's the view of the sender that counts.
 - Once someone is disabled or demoted, nobody can join by an invitation that's known to be theirs from before then. An invitation belongs to whoever sent it last.
 
 ### Entries
@@ -45,7 +45,7 @@ None.
 - At any width from 320 to 1,920 pixels, Undo can be pressed while it's offered, and a ticked plan's cost and weekly savings are in sight while I'm among the proposals.
 
 ## Other rules that a user would notice
-- Days follow the team's time zone, which is UTC until a lead sets it. The search for one finds "New York", and not "New_York". Changing it moves neither an entry's day nor the day that a cleanup was done, unless an early release finished that cleanup and saved no day.
+- Days follow the team's time zone, which is UTC until a lead sets it. Changing it moves neither an entry's day nor the day that a cleanup was done, unless an early release finished that cleanup and saved no day. The search for a zone finds "New York", and not "New_York".
 - The period is the last 4 weeks, today included, unless the viewer picks 2, 8 or 12.
 - Totals are exact and live, however few people are behind them.
 - A week's savings are the period's losses divided by all of its weeks, even if the log is younger than that. A notice at the top of the cleanups screen says so when it is, going by today. A done cleanup's own row says how far back the log goes whenever its period starts before the log's first day. That's the earliest day with an entry, for any spot.

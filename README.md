@@ -72,7 +72,7 @@ The last two are also proved of a new server, and are checked on the saved data 
 - A week's Undo is accepted exactly when every entry that it's asked to delete is yours, and is still as it was sent. It then deletes those and no others. A refused Undo changes nothing.
 
 **Proved of out-of-date requests about a person** (src/standing.stet, src/rules.stet and src/main.stet):
-- Giving a role, disabling, enabling and withdrawing an invitation are refused if that person's role or access has changed since the view that the request was sent with, even if it has been changed back. The compiler checks that no route has another way to do those things.
+- Giving a role, disabling, enabling and withdrawing an invitation are refused if that person's role or access has changed since the view that the request was sent with, even if it has been changed back. The compiler checks that no route has another way to do those things. When invitations go with their sender, it's the view of the sender that's checked.
 - Disabling or demoting someone leaves no invitation on record as theirs, and leaves everyone else's records alone. That a record only goes once its guest has joined or been removed is checked on every save. It's only tested that each invitation is put on record, that its link stops working, that nobody else is removed, and whom the message names.
 - Who may do them is only tested, including that only an admin gives roles. So is that they take effect, that each route passes on its sender's view, and the check on inviting someone again.
 
@@ -100,7 +100,7 @@ The page uses Stet's look, data_table, dialog, toasts, tabs, menus, combobox, av
 ## Putting it online
 Stet's pages are experimental.
 
-Back up before you upgrade from a release that had no percentages. Its cleanups open with every spot at 100%, but going back to it takes that backup. Pages that were left open have to be reloaded.
+Back up before you upgrade from a release that had no percentages, or that didn't save who sent an invitation, since going back to it takes that backup. Cleanups that had no percentages open with every spot at 100%. Pages that were left open have to be reloaded.
 
 For a hosting service, run `stet release --verify --target x86_64-linux-gnu` and then `stet deploy docker`, which adds a Dockerfile and out/backup. Ship everything in out/, and give it these settings. `stet doc DEPLOY BACKUPS` has the rest.
 - HOST=0.0.0.0 serves other machines, and PORT is 8080 by default. HOSTS lists the names that people call it by, separated by commas, such as notes.example.com or a router's nas.lan or nas.fritz.box. The server refuses any other, apart from an address or a local name such as localhost.
