@@ -8,9 +8,8 @@ import ./cleanups { add_cleanup }
 import ./entries { correct, log_loss }
 import ./main { play }
 import ./people { invited, invitee, seen_standing, try_each_change }
-import ./plans { plan_of }
+import ./plans { commit_to, mark_done, mark_not_done }
 import ./spots { add_spot, seen_spot }
-import ./stages { seen }
 
 with scenarios
 
@@ -32,9 +31,9 @@ test "nothing tells a lead or another engineer who logged a loss, or what its no
 
     // The test can't make up these calls by itself, since each has to quote what's saved.
     expect lead.send(Server.spots.delete(seen_spot(lead, build))) fails e and e.kind is :invalid
-    lead.send(Server.plans.commit(plan_of(lead, ["Cache"])))
-    lead.send(Server.plans.finish(seen(lead, "Cache")))
-    lead.send(Server.plans.undo_finish(seen(lead, "Cache")))
+    commit_to(lead, ["Cache"])
+    mark_done(lead, "Cache")
+    mark_not_done(lead, "Cache")
     for outsider in [lead, cy] {
       correct(outsider, log_loss(outsider, build, 5), loss)
       try_each_change(outsider, lead, invitee(lead, "di"))

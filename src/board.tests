@@ -4,7 +4,7 @@ import ./account { joined, signed_in }
 import ./cleanups { add_cleanup }
 import ./entries { correct, log_loss }
 import ./main { play }
-import ./spots { add_spot, seen_spot }
+import ./spots { add_spot, set_spot_open }
 
 with scenarios
 
@@ -24,10 +24,19 @@ pub fn sample_team() -> Sample {
   Sample { lead, ann, build, tests, docs }
 }
 
-// Each proposal in its order, with the minutes that it would save in four weeks.
-pub fn ranked(viewer: TestClient) -> Text {
-  proposed = viewer.send(Server.board.show(4)).proposed
-  proposed.map(it => "{it.cleanup.details.name} {it.estimate.saved}").join(", ")
+// The figures for the last four weeks.
+pub fn board_of(viewer: TestClient) -> Board { viewer.send(Server.board.show(4)) }
+
+// Each cleanup at that stage in its rank, with the minutes that it saves in four weeks.
+pub fn ranked(viewer: TestClient, stage: Stage = :proposed) -> Text {
+  shown = board_of(viewer)
+  rows = match stage {
+    :proposed => shown.proposed
+    :committed => shown.committed
+    :done => shown.done
+  }
+
+  rows.map(it => "{it.cleanup.details.name} {it.estimate.saved}").join(", ")
 }
 
 test "the ranking follows the losses as they age" {
@@ -45,7 +54,7 @@ test "a corrected entry moves its savings, and a closed spot gives none" {
     entry = copy ann.send(Server.entries.mine()).entries[0]
     correct(ann, entry, EntryDetails { ..entry.details, spot_id: docs, minutes: 100 })
     expect ranked(lead) == "Rewrite 100, Cache 360, Overhaul 600, Deflake 240"
-    lead.send(Server.spots.set_open(seen_spot(lead, build), false))
+    set_spot_open(lead, build, false)
     expect ranked(lead) == "Rewrite 100, Deflake 240, Overhaul 240, Cache 0"
   })
 }

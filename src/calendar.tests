@@ -1,11 +1,23 @@
 import test_tabs
-import server/scenarios { wait }
+import server/scenarios { TestClient, kill, start, wait }
 import ./account { joined, signed_in }
 import ./main { play }
 
 // A scene starts on Monday 1 March 2027, at 09:00 UTC.
 pub fn days_ago(count: Int) -> Date {
   Date.of(2027, 3, 1)?.plus_days(-count) else panic("that's within the calendar")
+}
+
+// Stops the server for that long. Returns the admin, who may have to sign in again by then.
+pub fn after_days(count: Int) -> TestClient {
+  kill()
+  wait(24h * count)
+  start([])
+  signed_in("admin")
+}
+
+pub fn move_team_to(lead: TestClient, zone: Str) {
+  lead.send(Server.calendar.set_zone(Seen.of(lead.send(Server.calendar.current()).zone), zone))
 }
 
 test "the team's day turns at midnight in the zone that a lead has set" with scenarios, test_tabs {
@@ -31,7 +43,7 @@ test "only a lead sets the zone, to one that exists, from a screen that's curren
     expect ann.send(to_tokyo) fails e and e.kind is :forbidden
     expect lead.send(Server.calendar.set_zone(Seen.of("UTC"), "Mars")) fails e
       and e.message == "That isn't a time zone."
-    lead.send(Server.calendar.set_zone(Seen.of("UTC"), "Europe/Oslo"))
+    move_team_to(lead, "Europe/Oslo")
     expect lead.send(to_tokyo) fails e and e.code == "changed_elsewhere"
   })
 }

@@ -1,6 +1,7 @@
 import server/scenarios { TestClient }
 import ../share/details { Hours, Percent, Removal, Removals }
 import ./account { joined, signed_in }
+import ./board { board_of }
 import ./main { play }
 import ./spots { add_spot, seen_spot }
 
@@ -18,6 +19,12 @@ pub fn add_cleanup(lead: TestClient, name: Str, hours: Hours, spot_ids: [Text]) 
 pub fn add_partial(lead: TestClient, name: Str, hours: Hours, spot_id: Str, percent: Percent) {
   spots: Removals = [Removal { spot_id, percent }]
   _ = lead.send(Server.cleanups.propose(CleanupDetails { name, hours, spots }))
+}
+
+pub fn seen_cleanup(viewer: TestClient, name: Str) -> Seen<Cleanup> {
+  board = board_of(viewer)
+  all = (board.proposed + board.committed + board.done).map(it => it.cleanup)
+  Seen.of(all.first_where(it => it.details.name == name) else panic("not listed"))
 }
 
 pub fn reprice(lead: TestClient, cleanup: Cleanup, hours: Hours) {

@@ -3,12 +3,11 @@ import test_tabs { BrowserTab, css, role }
 import server/scenarios
 import ../share/details { CleanupDetails }
 import ./account { joined }
-import ./board { sample_team }
+import ./board { board_of, sample_team }
+import ./cleanups { seen_cleanup }
 import ./entries { log_loss }
 import ./main { play }
-import ./plans { plan_of }
 import ./spots { add_spot }
-import ./cleanups
 
 with scenarios, test_tabs
 
@@ -131,7 +130,7 @@ test "each spot's percentage starts at 100, is kept as others are chosen, and sh
 test "anything but a whole percentage from 1 to 100 is refused, by its field" {
   play(() => {
     lead = sample_team().lead
-    (before, tab) = (lead.send(Server.board.show(4)), lead.open_tab("/cleanups"))
+    (before, tab) = (board_of(lead), lead.open_tab("/cleanups"))
     tab.click("Manage Overhaul")
     tab.click("Edit")
     out_of_range = "Enter a whole percentage from 1 to 100."
@@ -145,7 +144,7 @@ test "anything but a whole percentage from 1 to 100 is refused, by its field" {
       tab.click("Save")
       expect tab.attribute(build_percent, "aria-invalid") == "true"
       expect tab.texts(css("label:has([aria-invalid=true]) + .field-error")) == [message]
-      expect lead.send(Server.board.show(4)) == before
+      expect board_of(lead) == before
     }
   })
 }
@@ -174,7 +173,7 @@ test "two leads who change different percentages of one proposal both keep their
     tab.click("Edit")
     tab.type(build_percent, "50")
 
-    overhaul = copy plan_of(lead, ["Overhaul"]).value.ticked[0]
+    overhaul = seen_cleanup(lead, "Overhaul").value
     var theirs: CleanupDetails = copy overhaul.details
     theirs.spots[1].percent = 25
     _ = lead.send(Server.cleanups.update(overhaul.id, Edit.of(overhaul.details, theirs)))
@@ -183,7 +182,6 @@ test "two leads who change different percentages of one proposal both keep their
     // The first press is stopped, to show what the other has changed.
     tab.click("Save")
     tab.click("Save")
-    expect plan_of(lead, ["Overhaul"]).value.ticked[0].details.spots.map(it => Int(it.percent))
-      == [50, 25]
+    expect seen_cleanup(lead, "Overhaul").value.details.spots.map(it => Int(it.percent)) == [50, 25]
   })
 }

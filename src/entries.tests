@@ -2,7 +2,7 @@
 import tasks
 import server/scenarios { TestClient, anonymous, kill, move_clock, start }
 import ./account { joined, signed_in }
-import ./calendar { days_ago }
+import ./calendar { days_ago, move_team_to }
 import ./main { play }
 import ./people { invited }
 import ./spots { add_spot }
@@ -91,7 +91,7 @@ test "the oldest day that's allowed goes by the team's today" {
     lead = signed_in("admin")
     build = add_spot(lead, "Slow build")
     expect log_loss(lead, build, 5, age: 365) fails e and e.field == "day"
-    lead.send(Server.calendar.set_zone(Seen.of("UTC"), "Pacific/Honolulu"))
+    move_team_to(lead, "Pacific/Honolulu")
     _ = log_loss(lead, build, 5, age: 365)
     expect log_loss(lead, build, 5, age: 366) fails e and e.field == "day"
   })
@@ -113,7 +113,7 @@ test "an entry can still be corrected if a change of zone has put it in tomorrow
   play(() => {
     lead = signed_in("admin")
     entry = log_loss(lead, add_spot(lead, "Slow build"), 30)
-    lead.send(Server.calendar.set_zone(Seen.of("UTC"), "Pacific/Honolulu"))
+    move_team_to(lead, "Pacific/Honolulu")
     correct(lead, entry, EntryDetails { ..entry.details, minutes: 45 })
     expect lead.send(Server.entries.log_today(entry.details.spot_id, 5)).details.day == days_ago(1)
     expect logged_minutes(lead) == [45, 5]

@@ -4,7 +4,7 @@ import ../share/details { EntryDetails }
 import ./account { joined, signed_in }
 import ./entries { correct, log_loss, logged_minutes }
 import ./main { play }
-import ./spots { add_spot, seen_spot }
+import ./spots { add_spot, set_spot_open }
 
 with scenarios, test_tabs
 
@@ -75,7 +75,7 @@ test "an entry on a closed spot can be corrected, and no other closed spot is of
     (lead, ann) = (signed_in("admin"), joined("ann"))
     (build, docs, _) = (add_spot(ann, "Build"), add_spot(ann, "Docs"), add_spot(ann, "Tests"))
     _ = log_loss(ann, build, 5)
-    for id in [build, docs] { lead.send(Server.spots.set_open(seen_spot(lead, id), false)) }
+    for id in [build, docs] { set_spot_open(lead, id, false) }
     tab = ann.open_tab("/entries")
     tab.click("Edit 5m lost to Build on Mar 1")
     expect tab.texts(css("dialog option")) == ["Build", "Tests"]

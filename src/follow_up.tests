@@ -1,11 +1,13 @@
 import test_tabs { css }
 import server/scenarios { TestClient }
 import ./account { joined }
-import ./calendar { days_ago }
+import ./calendar { after_days, days_ago }
 import ./entries { log_loss }
 import ./main { play }
-import ./partial_done { after_days, carry_out, done_tab, set_open }
+import ./partial_done { done_tab }
 import ./partial_plans { halving_team }
+import ./plans { carry_out }
+import ./spots { set_spot_open }
 
 with scenarios, test_tabs
 
@@ -43,7 +45,7 @@ test "the two figures only show while the spot is open, and where the cleanup ha
     team = halving_team()
     for name in ["Cache", "Overhaul", "Shard"] { carry_out(team.lead, name) }
     expect follow_ups(team.lead).is_empty()
-    set_open(team.lead, team.build, true)
+    set_spot_open(team.lead, team.build, true)
     expect follow_ups(team.lead) == [too_early]
   })
 }

@@ -5,9 +5,8 @@ import ./account { signed_in }
 import ./cleanups { add_cleanup }
 import ./entries { log_loss, logged_minutes }
 import ./main { play }
-import ./partial_done { set_open }
 import ./people { invited, invitee }
-import ./spots { add_spot }
+import ./spots { add_spot, set_spot_open }
 
 with scenarios, test_tabs
 
@@ -124,7 +123,7 @@ test "Undo can be pressed at any width, among other messages" {
     tab.click("Log 5m to {widest}")
     tab.set_network(:late_request(1s))
     tab.click("Log 5m to Docs{widest[4..]}")
-    set_open(lead, docs, false)
+    set_spot_open(lead, docs, false)
     wait(2s)
     expect tab.count(css(".toast")) == senders + 1 and tab.has_text(css("#notices"), "is closed")
     hidden_at = widths.filter(width => {

@@ -5,11 +5,8 @@ import ./account { signed_in }
 import ./cleanups { add_cleanup, add_partial }
 import ./entries { log_loss, logged_minutes }
 import ./main { play }
-import ./partial_done { carry_out, set_open }
-import ./shared_spots { commit }
-import ./spots { add_spot }
-import ./stages { seen }
-import ./plans
+import ./plans { carry_out, commit_to, mark_done }
+import ./spots { add_spot, set_spot_open }
 
 with scenarios, test_tabs
 
@@ -121,11 +118,11 @@ fn look_everywhere(stem: Str, width: Int) {
     tab.click("Cancel")
     tab.click("Log other time to {spot}")
     tab.type("Minutes", "5")
-    set_open(lead, spot_id, false)
+    set_spot_open(lead, spot_id, false)
     tab.click("Log it")
     tour.look("a closed spot's form", "“{spot}” is closed")
     tab.click("Cancel")
-    set_open(lead, spot_id, true)
+    set_spot_open(lead, spot_id, true)
 
     tab.click("My entries")
     tour.look("entries", spot)
@@ -155,7 +152,7 @@ fn look_everywhere(stem: Str, width: Int) {
     tour.choose(cleanup, "Delete")
     tab.set_network(:late_request(5s))
     tab.click("Delete it")
-    commit(lead, [cleanup])
+    commit_to(lead, [cleanup])
     wait(6s)
     tour.look("a refusal", "“{cleanup}” is now committed")
 
@@ -166,7 +163,7 @@ fn look_everywhere(stem: Str, width: Int) {
     tour.look("a follow-up", "{spot}: ")
     tour.look_under(partial, "Mark as not done")
 
-    lead.send(Server.plans.finish(seen(lead, cleanup)))
+    mark_done(lead, cleanup)
     tab.visit("/spots")
     tour.look("spots", spot)
     for item in ["Edit", "Reopen", "Delete"] { tour.look_under(spot, item) }

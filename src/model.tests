@@ -5,14 +5,14 @@ import server/scenarios { TestClient, kill, start, wait }
 import ../share/details { CleanupDetails, EntryDetails, Hours, Minutes, Percent, Removal, Removals }
 import ../share/payback { Estimate }
 import ./account { joined, signed_in }
-import ./calendar { days_ago }
+import ./board { Listed, Share }
+import ./calendar { days_ago, move_team_to }
 import ./cleanups { Cleanup, Stage }
-import ./entries { Entry }
+import ./entries { Entry, correct }
+import ./follow_up { Logged }
 import ./main { play }
 import ./plans { Plan }
-import ./spots { add_spot, seen_spot }
-import ./board { Listed, Share }
-import ./follow_up { Logged }
+import ./spots { add_spot, set_spot_open }
 
 with scenarios
 
@@ -384,7 +384,7 @@ fn Scene.take_step(edit self, step: Step) {
     }
     :close_or_reopen(spot) => {
       was_open = @model.spots[spot] is :open
-      @lead.send(Server.spots.set_open(seen_spot(@lead, @spot_ids[spot]), not was_open))
+      set_spot_open(@lead, @spot_ids[spot], not was_open)
       @model.spots[spot] = if was_open { :closed } else { :open }
     }
     :revise(which, part) => {
@@ -419,7 +419,7 @@ fn Scene.take_step(edit self, step: Step) {
     :change_zone => {
       // It's always just after 09:00 UTC, when Honolulu is a day behind.
       (zone, shift) = if @model.zone == "UTC" { ("Pacific/Honolulu", -1) } else { ("UTC", 1) }
-      @lead.send(Server.calendar.set_zone(Seen.of(@model.zone), zone))
+      move_team_to(@lead, zone)
       @model.zone = zone
       @model.today += shift
     }

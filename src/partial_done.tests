@@ -4,46 +4,26 @@ import test_tabs { BrowserTab, css }
 import server/scenarios { TestClient, kill, move_clock, start, wait }
 import ../share/details { CleanupDetails, Removal, Removals }
 import ./account { signed_in }
-import ./board { ranked }
+import ./board { board_of, ranked }
+import ./calendar { after_days, move_team_to }
+import ./cleanups
 import ./cleanups_screen { names, paybacks, savings }
 import ./entries { log_loss }
 import ./main { play }
-import ./partial_plans { halving_team, minutes }
-import ./shared_spots { badges, commit, committed_tab }
-import ./spots { add_spot, seen_spot }
-import ./stages { open_spots, seen, totals }
-import ./plans
-import ./cleanups
-import ./calendar
+import ./partial_plans { halving_team }
+import ./plans { carry_out, commit_to, mark_done, mark_not_done }
+import ./shared_spots { badges, committed_tab }
+import ./spots { add_spot, open_spots, set_spot_open }
+import ./stages { totals }
 
 with scenarios, test_tabs
 
-fn finish(lead: TestClient, name: Str) { lead.send(Server.plans.finish(seen(lead, name))) }
-
-pub fn carry_out(lead: TestClient, name: Str) {
-  commit(lead, [name])
-  finish(lead, name)
-}
-
 pub fn done_tab(viewer: TestClient) -> BrowserTab { viewer.open_tab("/cleanups?stage=done") }
-fn done(viewer: TestClient) -> Text { minutes(viewer.send(Server.board.show(4)).done) }
-
-pub fn set_open(lead: TestClient, spot_id: Str, is_open: Bool) {
-  lead.send(Server.spots.set_open(seen_spot(lead, spot_id), is_open))
-}
-
-// Returns the lead, who may have to sign in again by then.
-pub fn after_days(count: Int) -> TestClient {
-  kill()
-  wait(24h * count)
-  start([])
-  signed_in("admin")
-}
 
 test "finishing a half leaves its spot open, and the others get what it left" {
   play(() => {
     team = halving_team()
-    commit(team.lead, ["Cache"])
+    commit_to(team.lead, ["Cache"])
     asking = committed_tab(team.lead)
     asking.click("Manage Cache")
     asking.click("Mark as done")
@@ -78,8 +58,8 @@ test "the question names the open spots that will close, and those that stay ope
       )
     )
     _ = lead.send(Server.cleanups.propose(CleanupDetails { name: "Tidy", hours: 1.0, spots }))
-    for it in spots[4..] { set_open(lead, it.spot_id, false) }
-    commit(lead, ["Tidy"])
+    for it in spots[4..] { set_spot_open(lead, it.spot_id, false) }
+    commit_to(lead, ["Tidy"])
     tab = committed_tab(lead)
     tab.click("Manage Tidy")
     tab.click("Mark as done")
@@ -97,10 +77,10 @@ test "a done half takes nothing from later entries, and stops covering once its 
     carry_out(team.lead, "Cache")
     lead = after_days(7)
     _ = log_loss(lead, team.build, 70, age: -7)
-    expect ranked(lead) == "Overhaul 490, Shard 125" and done(lead) == "Cache 240"
+    expect ranked(lead) == "Overhaul 490, Shard 125" and ranked(lead, :done) == "Cache 240"
 
     later = after_days(21)
-    expect ranked(later) == "Overhaul 70, Shard 35" and done(later) == "Cache 240"
+    expect ranked(later) == "Overhaul 70, Shard 35" and ranked(later, :done) == "Cache 240"
     expect badges(later.open_tab("/cleanups")) == ["Build", "Tests", "Build 50%"]
   })
 }
@@ -112,21 +92,21 @@ test "a half keeps its turn when its spot is removed, reopened and closed" {
     lead = after_days(7)
     _ = log_loss(lead, team.build, 70, age: -7)
     carry_out(lead, "Overhaul")
-    expect open_spots(lead).is_empty() and done(lead) == "Cache 240, Overhaul 490"
-    expect lead.send(Server.board.show(4)).done_total.saved == 730
+    expect open_spots(lead).is_empty() and ranked(lead, :done) == "Cache 240, Overhaul 490"
+    expect board_of(lead).done_total.saved == 730
 
-    set_open(lead, team.build, true)
-    expect done(lead) == "Cache 240, Overhaul 240" and ranked(lead) == "Shard 125"
-    set_open(lead, team.build, false)
-    expect done(lead) == "Cache 240, Overhaul 240" and ranked(lead) == "Shard 0"
+    set_spot_open(lead, team.build, true)
+    expect ranked(lead, :done) == "Cache 240, Overhaul 240" and ranked(lead) == "Shard 125"
+    set_spot_open(lead, team.build, false)
+    expect ranked(lead, :done) == "Cache 240, Overhaul 240" and ranked(lead) == "Shard 0"
   })
 }
 
 test "a half that's done while its spot is closed has no turn, and doesn't inherit the spot" {
   play(() => {
     lead = halving_team().lead
-    for name in ["Overhaul", "Cache"] { commit(lead, [name]) }
-    for name in ["Overhaul", "Cache"] { finish(lead, name) }
+    for name in ["Overhaul", "Cache"] { commit_to(lead, [name]) }
+    for name in ["Overhaul", "Cache"] { mark_done(lead, name) }
     tab = done_tab(lead)
     expect paybacks(tab) == ["4 weeks", "Mar 29, 2027", "No savings"]
 
@@ -141,18 +121,18 @@ test "halves that are done on one day go in the order that they were marked, unt
   set_back = each(0s, 1h)
   play(() => {
     lead = halving_team().lead
-    commit(lead, ["Cache", "Shard"])
-    finish(lead, "Shard")
-    expect done(lead) == "Shard 240" and savings(committed_tab(lead)) == ["30m"]
+    commit_to(lead, ["Cache", "Shard"])
+    mark_done(lead, "Shard")
+    expect ranked(lead, :done) == "Shard 240" and savings(committed_tab(lead)) == ["30m"]
 
     move_clock(-set_back)
-    finish(lead, "Cache")
+    mark_done(lead, "Cache")
     tab = done_tab(lead)
     expect names(tab) == ["1. Shard", "2. Cache"] and savings(tab) == ["1h", "30m"]
     expect tab.is_visible("Build 50% (partly covered)") and totals(tab)[1] == "1h 30m"
 
-    lead.send(Server.plans.undo_finish(seen(lead, "Shard")))
-    expect done(lead) == "Cache 240" and savings(committed_tab(lead)) == ["30m"]
+    mark_not_done(lead, "Shard")
+    expect ranked(lead, :done) == "Cache 240" and savings(committed_tab(lead)) == ["30m"]
   })
 }
 
@@ -160,10 +140,10 @@ test "done cleanups go by their day, even if a change of zone marks them in anot
   play(() => {
     lead = halving_team().lead
     carry_out(lead, "Cache")
-    lead.send(Server.calendar.set_zone(Seen.of("UTC"), "Pacific/Honolulu"))
+    move_team_to(lead, "Pacific/Honolulu")
     carry_out(lead, "Shard")
 
     // Shard halves the 360 minutes up to 28 February, and Cache the other 180 and 1 March's 120.
-    expect done(lead) == "Cache 150, Shard 180"
+    expect ranked(lead, :done) == "Cache 150, Shard 180"
   })
 }

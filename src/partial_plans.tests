@@ -4,14 +4,14 @@ import test_tabs { css }
 import server/scenarios { TestClient, move_clock }
 import ../share/details { CleanupDetails, Removal }
 import ./account { joined, signed_in }
-import ./board { Listed }
-import ./cleanups { add_cleanup, add_partial }
+import ./board { board_of, ranked }
+import ./cleanups { add_cleanup, add_partial, seen_cleanup }
 import ./cleanups_screen { names, paybacks, savings }
 import ./entries { log_loss }
 import ./main { play }
 import ./people { invited }
-import ./plans { figures, plan_of }
-import ./shared_spots { badges, commit, committed_tab }
+import ./plans { commit_to, figures, plan_of }
+import ./shared_spots { badges, committed_tab }
 import ./spots { add_spot }
 import ./stages { totals }
 
@@ -29,11 +29,6 @@ pub fn halving_team() -> Halves {
   add_partial(lead, "Shard", 6.0, build, 50)
   _ = add_cleanup(lead, "Overhaul", 12.0, [build, tests])
   Halves { lead, ann, build, tests }
-}
-
-// Each row in its rank, with the minutes that it saves in the period.
-pub fn minutes(rows: [Listed]) -> Text {
-  rows.map(it => "{it.cleanup.details.name} {it.estimate.saved}").join(", ")
 }
 
 test "a proposal saves its percentage, and in a plan two halves save three quarters" {
@@ -81,7 +76,7 @@ test "the dearer half of a plan is partly covered, and a proposal gets what both
   ticked: [Str] = each(["Cache", "Shard"], ["Shard", "Cache"])
   play(() => {
     lead = halving_team().lead
-    commit(lead, ticked)
+    commit_to(lead, ticked)
     tab = committed_tab(lead)
     expect names(tab) == ["1. Cache", "2. Shard"] and savings(tab) == ["1h", "30m"]
     expect paybacks(tab) == ["4 weeks", "Mar 29, 2027", "12 weeks", "May 24, 2027"]
@@ -96,7 +91,7 @@ test "the dearer half of a plan is partly covered, and a proposal gets what both
     expect tab.is_visible("It would save 1h 15m a week, and pay back in 9.6 weeks.")
     tab.click("Cancel")
 
-    commit(lead, ["Overhaul"])
+    commit_to(lead, ["Overhaul"])
     expect totals(committed_tab(lead)) == ["22h", "3h", "7.4 weeks"]
   })
 }
@@ -104,7 +99,7 @@ test "the dearer half of a plan is partly covered, and a proposal gets what both
 test "behind a commitment at 100%, a half is already covered" {
   play(() => {
     lead = halving_team().lead
-    commit(lead, ["Overhaul"])
+    commit_to(lead, ["Overhaul"])
     tab = lead.open_tab("/cleanups")
     expect names(tab) == ["1. Cache", "2. Shard"] and paybacks(tab) == ["No savings", "No savings"]
     expect badges(tab) == ["Build 50% (already covered)", "Build 50% (already covered)"]
@@ -122,9 +117,8 @@ test "each turn is rounded down to a whole minute" {
     _ = log_loss(lead, docs, 2)
     add_partial(lead, "B", 2.0, docs, 33)
     add_partial(lead, "A", 1.0, docs, 33)
-    commit(lead, ["B", "A"])
-    shown = lead.send(Server.board.show(4))
-    expect minutes(shown.committed) == "A 33, B 22" and shown.committed_total.saved == 55
+    commit_to(lead, ["B", "A"])
+    expect ranked(lead, :committed) == "A 33, B 22" and board_of(lead).committed_total.saved == 55
   })
 }
 
@@ -142,7 +136,7 @@ test "the page adds up a plan in the order of its turns, and not of its ranks or
       tab.click(press)
     }
 
-    expect minutes(lead.send(Server.board.show(4)).committed) == "Half 50, Tiny 1"
+    expect ranked(lead, :committed) == "Half 50, Tiny 1"
   })
 }
 
@@ -154,11 +148,11 @@ test "a plan goes behind the earlier commitments, even if the server's clock is 
     _ = log_loss(lead, docs, 101)
     add_partial(lead, "Half", 2.0, docs, 50)
     add_partial(lead, "Tiny", 1.0, docs, 1)
-    commit(lead, ["Half"])
+    commit_to(lead, ["Half"])
     move_clock(-step)
     expect plan_of(lead, ["Tiny"]).value.estimate.saved == 0
-    commit(lead, ["Tiny"])
-    expect minutes(lead.send(Server.board.show(4)).committed) == "Half 50, Tiny 0"
+    commit_to(lead, ["Tiny"])
+    expect ranked(lead, :committed) == "Half 50, Tiny 0"
   })
 }
 
@@ -168,12 +162,12 @@ test "a plan is refused if another lead changes one of its percentages during th
     tab = team.lead.open_tab("/cleanups")
     tab.click("Select Cache")
     tab.click("Commit to this plan")
-    cache = copy plan_of(lee, ["Cache"]).value.ticked[0]
+    cache = seen_cleanup(lee, "Cache").value
     more = CleanupDetails { ..cache.details, spots: [Removal { spot_id: team.build, percent: 60 }] }
     _ = lee.send(Server.cleanups.update(cache.id, Edit.of(cache.details, more)))
     tab.click("Commit")
     expect tab.has_text(css("#notices"), "changed")
-    expect lee.send(Server.board.show(4)).committed.is_empty()
+    expect board_of(lee).committed.is_empty()
     expect figures(tab)[..2] == ["4h", "1h 12m"]
   })
 }

@@ -1,8 +1,8 @@
 import tasks
 import test_tabs { BrowserTab, css }
 import server/scenarios { TestClient, becomes_true, wait }
-import ./board { ranked, sample_team }
-import ./cleanups { reprice }
+import ./board { board_of, ranked, sample_team }
+import ./cleanups { reprice, seen_cleanup }
 import ./cleanups_screen { names, savings }
 import ./entries { log_loss }
 import ./main { play }
@@ -12,10 +12,30 @@ with scenarios, test_tabs
 
 // The plan that the page would send if these proposals were ticked.
 pub fn plan_of(viewer: TestClient, wanted: [Str]) -> Seen<Plan> {
-  shown = viewer.send(Server.board.show(4))
+  shown = board_of(viewer)
   ticked = shown.proposed.map(it => it.cleanup).filter(it => wanted.has(it.details.name))
   in_turn = ticked.sorted_by(it => shown.plan_order.find(it.id) else 0).map(it => it.details)
   Seen.of(Plan { ticked, estimate: payback.estimate(in_turn, shown.unclaimed, 4) })
+}
+
+// Commits to these as one plan, ticked in this order.
+pub fn commit_to(lead: TestClient, names: [Str]) {
+  plan = plan_of(lead, names).value
+  ticked = plan.ticked.sorted_by(it => names.find(it.details.name) else 0)
+  lead.send(Server.plans.commit(Seen.of(Plan { ..plan, ticked })))
+}
+
+pub fn mark_done(lead: TestClient, name: Str) {
+  lead.send(Server.plans.finish(seen_cleanup(lead, name)))
+}
+
+pub fn mark_not_done(lead: TestClient, name: Str) {
+  lead.send(Server.plans.undo_finish(seen_cleanup(lead, name)))
+}
+
+pub fn carry_out(lead: TestClient, name: Str) {
+  commit_to(lead, [name])
+  mark_done(lead, name)
 }
 
 const untouched = "Cache 480, Overhaul 720, Deflake 240, Rewrite 0"
@@ -111,8 +131,8 @@ test "a plan follows what another lead does to its cleanups" {
     (tab, (lee, _)) = (sample_team().lead.open_tab("/cleanups"), invited("lee", :lead))
     tab.click("Select Cache")
     tab.click("Select Overhaul")
-    reprice(lee, plan_of(lee, ["Overhaul"]).value.ticked[0], 2.0)
-    lee.send(Server.plans.commit(plan_of(lee, ["Cache"])))
+    reprice(lee, seen_cleanup(lee, "Overhaul").value, 2.0)
+    commit_to(lee, ["Cache"])
     expect becomes_true(15s, () => figures(tab) == ["2h", "1h", "2 weeks", "Mar 15, 2027"])
   })
 }
@@ -152,7 +172,7 @@ test "a plan is refused once one of its losses has aged out of the period" {
     seen = plan_of(lead, ["Cache"])
     wait(15h)
     expect lead.send(Server.plans.commit(seen)) fails e and e.code == "changed_elsewhere"
-    lead.send(Server.plans.commit(plan_of(lead, ["Cache"])))
+    commit_to(lead, ["Cache"])
   })
 }
 
@@ -165,6 +185,6 @@ test "of two leads who commit at once to the same savings, only one succeeds" {
       expect replies.count(reply => reply.status() == 200) == 1
     })
 
-    expect leads[0].send(Server.board.show(4)).proposed.size == 3
+    expect board_of(leads[0]).proposed.size == 3
   })
 }

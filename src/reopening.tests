@@ -2,17 +2,15 @@
 import test_tabs { BrowserTab, css }
 import server/scenarios { TestClient, wait }
 import ./account { signed_in }
-import ./cleanups { add_cleanup, add_partial }
+import ./board { board_of }
+import ./cleanups { add_cleanup, add_partial, seen_cleanup }
 import ./cleanups_screen { paybacks, savings }
 import ./entries { log_loss }
 import ./main { play }
-import ./partial_done { done_tab, set_open }
+import ./partial_done { done_tab }
 import ./people { invited }
-import ./plans
-import ./shared_spots { commit }
-import ./spots { add_spot, seen_spot }
-import ./stages { open_spots, seen }
-import ./board
+import ./plans { commit_to, mark_done, mark_not_done }
+import ./spots { add_spot, open_spots, seen_spot, set_spot_open }
 
 with scenarios, test_tabs
 
@@ -21,11 +19,9 @@ fn committed_cache() -> (TestClient, Text) {
   lead = signed_in("admin")
   build = add_spot(lead, "Build")
   _ = (log_loss(lead, build, 480), add_cleanup(lead, "Cache", 4.0, [build]))
-  commit(lead, ["Cache"])
+  commit_to(lead, ["Cache"])
   (lead, build)
 }
-
-fn finish(lead: TestClient, name: Str) { lead.send(Server.plans.finish(seen(lead, name))) }
 
 fn choose(tab: BrowserTab, item: Str) {
   tab.click("Manage Build")
@@ -37,7 +33,7 @@ const question = css("dialog.confirm")
 test "Reopen asks first if a done cleanup keeps the spot closed, and not if a lead closed it" {
   play(() => {
     (lead, _) = committed_cache()
-    finish(lead, "Cache")
+    mark_done(lead, "Cache")
     tab = lead.open_tab("/spots")
     choose(tab, "Reopen")
     expect open_spots(lead).is_empty() and tab.is_visible("Reopen “Build”?")
@@ -62,12 +58,12 @@ test "Reopen asks first if a done cleanup keeps the spot closed, and not if a le
 test "a Reopen that arrives late doesn't take the savings of a cleanup that was finished since" {
   play(() => {
     ((lead, build), (other, _)) = (committed_cache(), invited("bo", :lead))
-    set_open(lead, build, false)
+    set_spot_open(lead, build, false)
     tab = lead.open_tab("/spots")
     tab.set_network(:late_request(5s))
     choose(tab, "Reopen")
-    set_open(other, build, true)
-    finish(other, "Cache")
+    set_spot_open(other, build, true)
+    mark_done(other, "Cache")
     wait(6s)
     expect tab.has_text(css("body"), "changed")
     expect open_spots(lead).is_empty() and savings(done_tab(lead)) == ["2h"]
@@ -92,19 +88,19 @@ type Delay = reading | sending
 fn take_steps(lead: TestClient, build: Str, steps: [Step]) {
   for step in steps {
     match step {
-      :close_or_reopen => set_open(lead, build, not seen_spot(lead, build).value.is_open)
-      :finish_or_undo(job) if seen(lead, job.title).value.stage is :done =>
-        lead.send(Server.plans.undo_finish(seen(lead, job.title)))
-      :finish_or_undo(job) => finish(lead, job.title)
+      :close_or_reopen => set_spot_open(lead, build, not seen_spot(lead, build).value.is_open)
+      :finish_or_undo(job) if seen_cleanup(lead, job.title).value.stage is :done =>
+        mark_not_done(lead, job.title)
+      :finish_or_undo(job) => mark_done(lead, job.title)
     }
   }
 }
 
 // After `act`, each done cleanup has to save at least as much, unless `warning` names it.
 fn expect_warned(lead: TestClient, warning: Str, act: fn()) {
-  before = lead.send(Server.board.show(4)).done
+  before = board_of(lead).done
   act()
-  after = lead.send(Server.board.show(4)).done
+  after = board_of(lead).done
   for was in before {
     saved = after.first_where(it => it.cleanup.id == was.cleanup.id)?.estimate.saved else 0
     expect saved >= was.estimate.saved or warning.contains(was.cleanup.details.name)
@@ -116,7 +112,7 @@ fn check_press(earlier: [Step], meanwhile: [Step], delay: Delay) {
     (lead, build) = committed_cache()
     _ = add_cleanup(lead, "Shard", 6.0, [build])
     add_partial(lead, "Trim", 1.0, build, 50)
-    commit(lead, ["Shard", "Trim"])
+    commit_to(lead, ["Shard", "Trim"])
     take_steps(lead, build, earlier)
     tab = lead.open_tab("/spots")
     item = if seen_spot(lead, build).value.is_open { "Close" } else { "Reopen" }

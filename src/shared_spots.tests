@@ -1,5 +1,4 @@
 // Which of the committed cleanups gets a spot that several of them have at 100%.
-import calls { Seen }
 import test_tabs { BrowserTab, css }
 import server/scenarios { TestClient, kill, start }
 import ../share/details { Hours }
@@ -8,7 +7,7 @@ import ./cleanups { add_cleanup }
 import ./cleanups_screen { names, paybacks, savings }
 import ./entries { log_loss }
 import ./main { play }
-import ./plans { Plan, plan_of }
+import ./plans { commit_to }
 import ./spots { add_spot }
 import ./stages { totals }
 
@@ -25,13 +24,6 @@ fn lead_with(proposals: [(Str, Hours)]) -> TestClient {
   lead
 }
 
-// Commits to these as one plan, ticked in this order.
-pub fn commit(lead: TestClient, ticked: [Str]) {
-  plan = plan_of(lead, ticked).value
-  in_order = plan.ticked.sorted_by(it => ticked.find(it.details.name) else 0)
-  lead.send(Server.plans.commit(Seen.of(Plan { ..plan, ticked: in_order })))
-}
-
 pub fn committed_tab(lead: TestClient) -> BrowserTab { lead.open_tab("/cleanups?stage=committed") }
 pub fn badges(tab: BrowserTab) -> List<Text> { tab.texts(css(".targets .badge")) }
 
@@ -39,7 +31,7 @@ test "in one plan, the cheaper cleanup gets a shared spot for as long as it's co
   ticked: [Str] = each(["Cache", "Overhaul"], ["Overhaul", "Cache"])
   play(() => {
     lead = lead_with([("Cache", 4.0)])
-    commit(lead, ticked)
+    commit_to(lead, ticked)
     tab = committed_tab(lead)
     expect names(tab) == ["1. Cache", "2. Overhaul"] and savings(tab) == ["2h", "1h"]
     expect paybacks(tab) == ["2 weeks", "Mar 15, 2027", "12 weeks", "May 24, 2027"]
@@ -58,7 +50,7 @@ test "in one plan, the cheaper cleanup gets a shared spot for as long as it's co
 test "a dearer cleanup that adds nothing to its plan has no savings and no date" {
   play(() => {
     lead = lead_with([("Cache", 20.0)])
-    commit(lead, ["Cache", "Overhaul"])
+    commit_to(lead, ["Cache", "Overhaul"])
     tab = committed_tab(lead)
     expect names(tab) == ["1. Overhaul", "2. Cache"] and savings(tab) == ["3h", "0m"]
     expect paybacks(tab) == ["4 weeks", "Mar 29, 2027", "No savings"]
@@ -70,7 +62,7 @@ test "at the same cost, the name that comes first in any case gets it, through a
   (first, second) = each(("alpha", "Beta"), ("Alpha", "beta"), ("ёж", "Ёлка"))
   play(() => {
     lead = lead_with([(second, 4.0), (first, 4.0)])
-    commit(lead, [second, first])
+    commit_to(lead, [second, first])
     for _ in 0..2 {
       tab = committed_tab(lead)
       expect names(tab) == ["1. {first}", "2. {second}"] and savings(tab) == ["2h", "0m"]
@@ -86,7 +78,7 @@ test "if the names tie too, it's always the same one that gets it" {
   ticked: [Str] = each(["cache", "CACHE"], ["CACHE", "cache"])
   play(() => {
     lead = lead_with([("cache", 4.0), ("CACHE", 4.0)])
-    commit(lead, ticked)
+    commit_to(lead, ticked)
     kill()
     start([])
     tab = committed_tab(lead)
@@ -97,7 +89,7 @@ test "if the names tie too, it's always the same one that gets it" {
 test "an earlier commitment keeps a spot, though a later one is cheaper" {
   play(() => {
     lead = lead_with([("Cache", 4.0)])
-    for name in ["Overhaul", "Cache"] { commit(lead, [name]) }
+    for name in ["Overhaul", "Cache"] { commit_to(lead, [name]) }
     tab = committed_tab(lead)
     expect names(tab) == ["1. Overhaul", "2. Cache"] and savings(tab) == ["3h", "0m"]
     expect paybacks(tab) == ["4 weeks", "Mar 29, 2027", "No savings"]

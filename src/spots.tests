@@ -11,6 +11,14 @@ pub fn seen_spot(viewer: TestClient, id: Str) -> Seen<Spot> {
   Seen.of(viewer.send(Server.spots.list()).first_where(it => it.id == id) else panic("not listed"))
 }
 
+pub fn set_spot_open(lead: TestClient, id: Str, is_open: Bool) {
+  lead.send(Server.spots.set_open(seen_spot(lead, id), is_open))
+}
+
+pub fn open_spots(viewer: TestClient) -> List<Text> {
+  viewer.send(Server.spots.list()).filter(it => it.is_open).map(it => it.details.name)
+}
+
 test "a spot can't be reported twice, however its name is written" with scenarios {
   play(() => {
     (ann, bo) = (joined("ann"), joined("bo"))
@@ -54,7 +62,7 @@ test "a Close that arrives late doesn't undo a newer Reopen" with scenarios {
     build = add_spot(lead, "Build")
     closing = Server.spots.set_open(seen_spot(lead, build), false)
     lead.send(closing)
-    lead.send(Server.spots.set_open(seen_spot(lead, build), true))
+    set_spot_open(lead, build, true)
     expect lead.send(closing) fails e and e.code == "changed_elsewhere"
     _ = log_loss(lead, build, 5)
   })

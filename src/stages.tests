@@ -2,33 +2,22 @@
 import calls { Seen }
 import test_tabs { BrowserTab, css, role }
 import server/scenarios { TestClient, kill, start, wait }
-import ./account { signed_in }
-import ./board { Sample, ranked, sample_team }
-import ./cleanups { Cleanup, Stage, reprice }
+import ./board { Sample, board_of, ranked, sample_team }
+import ./calendar { after_days, move_team_to }
+import ./cleanups { Stage, reprice, seen_cleanup }
 import ./cleanups_screen { names, paybacks, savings }
 import ./entries { log_loss }
 import ./main { play }
-import ./plans { plan_of }
-import ./spots { seen_spot }
-import ./calendar
+import ./plans { carry_out, commit_to, mark_done, mark_not_done }
+import ./spots { open_spots, set_spot_open }
 
 with scenarios, test_tabs
 
 // Both Cache and Overhaul remove Build.
 fn committed_team() -> Sample {
   team = sample_team()
-  team.lead.send(Server.plans.commit(plan_of(team.lead, ["Cache", "Overhaul"])))
+  commit_to(team.lead, ["Cache", "Overhaul"])
   team
-}
-
-pub fn seen(viewer: TestClient, name: Str) -> Seen<Cleanup> {
-  shown = viewer.send(Server.board.show(4))
-  found = (shown.committed + shown.done).map(it => it.cleanup).filter(it => it.details.name == name)
-  Seen.of(found[0])
-}
-
-pub fn open_spots(viewer: TestClient) -> List<Text> {
-  viewer.send(Server.spots.list()).filter(it => it.is_open).map(it => it.details.name)
 }
 
 pub fn totals(tab: BrowserTab) -> List<Text> { tab.texts(css(".stats dt + dd")) }
@@ -50,7 +39,7 @@ test "the committed total counts a shared spot once, and a lead can withdraw a c
 test "a cleanup that's already covered gets no savings by being committed to" {
   play(() => {
     lead = sample_team().lead
-    for name in ["Overhaul", "Cache"] { lead.send(Server.plans.commit(plan_of(lead, [name]))) }
+    for name in ["Overhaul", "Cache"] { commit_to(lead, [name]) }
     tab = lead.open_tab("/cleanups?stage=committed")
     expect names(tab) == ["1. Overhaul", "2. Cache"] and savings(tab) == ["3h", "0m"]
     expect paybacks(tab) == ["4 weeks", "Mar 29, 2027", "No savings"]
@@ -83,11 +72,8 @@ test "finishing cleanups closes their spots, and only the first gets a shared sp
 test "a finished cleanup keeps its figures as time passes, and through a restart" {
   play(() => {
     lead = committed_team().lead
-    lead.send(Server.plans.finish(seen(lead, "Cache")))
-    kill()
-    wait(24h * 30)
-    start([])
-    tab = signed_in("admin").open_tab("/cleanups?stage=done")
+    mark_done(lead, "Cache")
+    tab = after_days(30).open_tab("/cleanups?stage=done")
     expect tab.is_visible("Done Mar 1, 2027") and paybacks(tab) == ["2.5 weeks", "Mar 19, 2027"]
     tab.click("Committed (1)")
     expect paybacks(tab) == ["No savings"] and tab.is_visible("Build (closed)")
@@ -97,8 +83,8 @@ test "a finished cleanup keeps its figures as time passes, and through a restart
 test "a finished cleanup keeps its day and its savings when the team's zone changes" {
   play(() => {
     lead = committed_team().lead
-    lead.send(Server.plans.finish(seen(lead, "Cache")))
-    lead.send(Server.calendar.set_zone(Seen.of("UTC"), "Pacific/Honolulu"))
+    mark_done(lead, "Cache")
+    move_team_to(lead, "Pacific/Honolulu")
     tab = lead.open_tab("/cleanups?stage=done")
     expect savings(tab) == ["2h"] and tab.is_visible("Done Mar 1, 2027")
   })
@@ -107,8 +93,8 @@ test "a finished cleanup keeps its day and its savings when the team's zone chan
 test "a spot that comes back no longer counts for the cleanup that removed it" {
   play(() => {
     Sample { lead, build, .. } = committed_team()
-    lead.send(Server.plans.finish(seen(lead, "Overhaul")))
-    lead.send(Server.spots.set_open(seen_spot(lead, build), true))
+    mark_done(lead, "Overhaul")
+    set_spot_open(lead, build, true)
     tab = lead.open_tab("/cleanups?stage=done")
     expect savings(tab) == ["1h"] and tab.is_visible("Build (reopened)")
   })
@@ -117,36 +103,35 @@ test "a spot that comes back no longer counts for the cleanup that removed it" {
 test "closing a spot that a cleanup has removed doesn't take it from that cleanup" {
   play(() => {
     Sample { lead, build, .. } = committed_team()
-    lead.send(Server.plans.finish(seen(lead, "Cache")))
-    lead.send(Server.spots.set_open(seen_spot(lead, build), false))
-    expect lead.send(Server.board.show(4)).done_total.saved == 480
+    mark_done(lead, "Cache")
+    set_spot_open(lead, build, false)
+    expect board_of(lead).done_total.saved == 480
   })
 }
 
 test "Mark as not done asks first, and cancelling changes nothing" {
   play(() => {
     lead = sample_team().lead
-    reprice(lead, plan_of(lead, ["Cache"]).value.ticked[0], 4.0)
-    lead.send(Server.plans.commit(plan_of(lead, ["Cache"])))
-    lead.send(Server.plans.finish(seen(lead, "Cache")))
+    reprice(lead, seen_cleanup(lead, "Cache").value, 4.0)
+    carry_out(lead, "Cache")
     wait(48h)
-    (before, tab) = (lead.send(Server.board.show(4)), lead.open_tab("/cleanups?stage=done"))
+    (before, tab) = (board_of(lead), lead.open_tab("/cleanups?stage=done"))
     tab.click("Manage Cache")
     tab.click("Mark as not done")
-    expect lead.send(Server.board.show(4)) == before
+    expect board_of(lead) == before
     expect tab.is_visible("Mark “Cache” as not done?")
     expect tab.is_visible(
       "It was done on Mar 1, 2027. That day will be forgotten, and its trouble spots may reopen."
     )
 
     tab.click("Cancel")
-    expect lead.send(Server.board.show(4)) == before and tab.is_visible("Done Mar 1, 2027")
+    expect board_of(lead) == before and tab.is_visible("Done Mar 1, 2027")
     expect open_spots(lead) == ["Docs", "Tests"]
 
     tab.click("Manage Cache")
     tab.click("Mark as not done")
     tab.click("It's not done")
-    expect seen(lead, "Cache").value.stage is :committed
+    expect seen_cleanup(lead, "Cache").value.stage is :committed
     expect open_spots(lead) == ["Build", "Docs", "Tests"]
   })
 }
@@ -156,9 +141,9 @@ test "no single press in a cleanup's menu loses the cleanup, or the day that it 
   stage = each(Stage.all)
   play(() => {
     lead = sample_team().lead
-    if stage is not :proposed { lead.send(Server.plans.commit(plan_of(lead, ["Cache"]))) }
-    if stage is :done { lead.send(Server.plans.finish(seen(lead, "Cache"))) }
-    (before, tab) = (lead.send(Server.board.show(4)), lead.open_tab("/cleanups?stage={stage.name}"))
+    if stage is not :proposed { commit_to(lead, ["Cache"]) }
+    if stage is :done { mark_done(lead, "Cache") }
+    (before, tab) = (board_of(lead), lead.open_tab("/cleanups?stage={stage.name}"))
     tab.click("Manage Cache")
     items = tab.texts(role(:menuitem))
     expect not items.is_empty()
@@ -166,7 +151,7 @@ test "no single press in a cleanup's menu loses the cleanup, or the day that it 
       tab.reload()
       tab.click("Manage Cache")
       tab.click(item)
-      after = lead.send(Server.board.show(4))
+      after = board_of(lead)
       expect after.done == before.done
       expect after.proposed.size + after.committed.size
         == before.proposed.size + before.committed.size
@@ -177,13 +162,13 @@ test "no single press in a cleanup's menu loses the cleanup, or the day that it 
 test "undoing a finish reopens its spots, unless a later cleanup removed them too" {
   play(() => {
     lead = committed_team().lead
-    for name in ["Overhaul", "Cache"] { lead.send(Server.plans.finish(seen(lead, name))) }
+    for name in ["Overhaul", "Cache"] { mark_done(lead, name) }
     tab = lead.open_tab("/cleanups?stage=done")
     tab.click("Manage Overhaul")
     tab.click("Mark as not done")
     tab.click("It's not done")
     expect open_spots(lead) == ["Docs", "Tests"] and savings(tab) == ["2h"]
-    lead.send(Server.plans.undo_finish(seen(lead, "Cache")))
+    mark_not_done(lead, "Cache")
     expect open_spots(lead) == ["Build", "Docs", "Tests"]
   })
 }
@@ -191,11 +176,11 @@ test "undoing a finish reopens its spots, unless a later cleanup removed them to
 test "undoing a finish doesn't credit an earlier cleanup, or reopen what a lead closed" {
   play(() => {
     Sample { lead, build, tests, .. } = committed_team()
-    lead.send(Server.plans.finish(seen(lead, "Cache")))
-    lead.send(Server.spots.set_open(seen_spot(lead, build), true))
-    lead.send(Server.spots.set_open(seen_spot(lead, tests), false))
-    lead.send(Server.plans.finish(seen(lead, "Overhaul")))
-    lead.send(Server.plans.undo_finish(seen(lead, "Overhaul")))
+    mark_done(lead, "Cache")
+    set_spot_open(lead, build, true)
+    set_spot_open(lead, tests, false)
+    mark_done(lead, "Overhaul")
+    mark_not_done(lead, "Overhaul")
     expect open_spots(lead) == ["Build", "Docs"]
   })
 }
@@ -203,7 +188,7 @@ test "undoing a finish doesn't credit an earlier cleanup, or reopen what a lead 
 test "an engineer can't move a cleanup, and nobody edits or deletes a committed one" {
   play(() => {
     Sample { lead, ann, .. } = committed_team()
-    cache = seen(ann, "Cache")
+    cache = seen_cleanup(ann, "Cache")
     for call in [
       Server.plans.withdraw(cache),
       Server.plans.finish(cache),
@@ -226,8 +211,8 @@ test "a lead's form keeps its typing, whichever stage the cleanup reaches meanwh
     tab.click("Manage Cache")
     tab.click("Edit")
     tab.type("Cost in hours", "9")
-    lead.send(Server.plans.commit(plan_of(lead, ["Cache"])))
-    if stage is :done { lead.send(Server.plans.finish(seen(lead, "Cache"))) }
+    commit_to(lead, ["Cache"])
+    if stage is :done { mark_done(lead, "Cache") }
     wait(5s)
     tab.click("Save")
     expect tab.is_visible("“Cache” is now {stage.name}, so nothing was changed.")
@@ -238,9 +223,9 @@ test "a lead's form keeps its typing, whichever stage the cleanup reaches meanwh
 test "a Done that arrives late doesn't undo a newer Not done" {
   play(() => {
     lead = committed_team().lead
-    finishing = Server.plans.finish(seen(lead, "Cache"))
+    finishing = Server.plans.finish(seen_cleanup(lead, "Cache"))
     lead.send(finishing)
-    lead.send(Server.plans.undo_finish(seen(lead, "Cache")))
+    mark_not_done(lead, "Cache")
     expect lead.send(finishing) fails e and e.code == "changed_elsewhere"
   })
 }

@@ -6,14 +6,13 @@ import server/scenarios { TestClient, kill, move_clock, start }
 import ../share/details { EntryDetails, Minutes }
 import ./account { joined, signed_in }
 import ./board { ranked }
-import ./calendar
+import ./calendar { move_team_to }
 import ./cleanups { add_partial }
 import ./entries { Entry, correct, logged_minutes }
 import ./main { play }
-import ./partial_done { carry_out, set_open }
-import ./partial_plans { minutes }
 import ./people { invited }
-import ./spots { add_spot, seen_spot }
+import ./plans { carry_out }
+import ./spots { add_spot, seen_spot, set_spot_open }
 
 with scenarios
 
@@ -70,7 +69,7 @@ test "a week is refused whole until its Friday has come in the team's zone" {
     }
 
     // It's still Thursday there.
-    team.lead.send(Server.calendar.set_zone(Seen.of("UTC"), "Pacific/Honolulu"))
+    move_team_to(team.lead, "Pacific/Honolulu")
     expect team.log_week("2027-03-01") fails e
       and e.message
         == "That week's Friday hasn't come yet in the team's time zone, Pacific/Honolulu."
@@ -112,7 +111,7 @@ test "a week is refused whole if it would overfill any of its days" {
 test "no week is logged to a spot that's closed or deleted" {
   play(() => {
     team = friday_team()
-    set_open(team.lead, team.build, false)
+    set_spot_open(team.lead, team.build, false)
     expect team.log_week("2027-02-24") fails e and e.message.starts_with("“Build” is closed.")
     docs = add_spot(team.ann, "Docs")
     team.lead.send(Server.spots.delete(seen_spot(team.lead, docs)))
@@ -129,7 +128,7 @@ test "a done cleanup gains the days of a week that are on or before its own" {
     carry_out(team.lead, "Cache")
     move_clock(24h * 2)
     _ = team.log_week("2027-03-05")
-    expect minutes(team.lead.send(Server.board.show(4)).done) == "Cache 30"
+    expect ranked(team.lead, :done) == "Cache 30"
   })
 }
 
@@ -218,7 +217,7 @@ test "a week can still be undone after its spot has been closed" {
   play(() => {
     team = friday_team()
     logged = team.log_week("2027-02-24")
-    set_open(team.lead, team.build, false)
+    set_spot_open(team.lead, team.build, false)
     undo(team.ann, logged)
     expect team.entries().is_empty()
   })

@@ -6,7 +6,7 @@ import ./cleanups_screen { paybacks }
 import ./entries { logged_minutes }
 import ./entries_screen { column, is_year_questioned }
 import ./main { play }
-import ./partial_done { set_open }
+import ./spots { set_spot_open }
 import ./weeks { Friday, friday_team }
 
 with scenarios, test_tabs
@@ -176,7 +176,7 @@ test "the form says so if the spot was closed while it was open" {
   play(() => {
     team = friday_team()
     tab = ticked_form(team)
-    set_open(team.lead, team.build, false)
+    set_spot_open(team.lead, team.build, false)
     tab.click("Log it")
     expect tab.has_text(css("dialog"), "“Build” is closed.") and team.entries().is_empty()
   })

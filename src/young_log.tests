@@ -4,12 +4,13 @@ import server/scenarios { TestClient }
 import ../share/details { EntryDetails, Percent }
 import ../share/period { offered_weeks }
 import ./account { signed_in }
-import ./calendar { days_ago }
+import ./calendar { after_days, days_ago }
 import ./cleanups { add_partial }
 import ./cleanups_screen { names, paybacks, savings }
 import ./entries { correct, log_loss }
 import ./main { play }
-import ./partial_done { after_days, carry_out, done_tab }
+import ./partial_done { done_tab }
+import ./plans { carry_out }
 import ./spots { add_spot }
 import ./weeks { friday_team }
 
