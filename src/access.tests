@@ -8,7 +8,7 @@ import ./calendar { days_ago }
 import ./cleanups { add_cleanup, reprice }
 import ./entries
 import ./main { play }
-import ./people { invited, invitee, nobody, seen_standing, try_each_change }
+import ./people { listed_person, nobody, seen_standing, send_invitation, try_each_change }
 import ./spots { add_spot }
 
 // This fails if a user can see or change what's another's, or use what's only for leads. It finds
@@ -29,7 +29,7 @@ test "each route keeps users apart" with scenarios {
 test "only a lead can tell what a member's email address is" with scenarios {
   set_time_limit(5m)
   two_worlds.run(play, worlds => {
-    (admin, (bo, _)) = (signed_in("admin"), invited("bo"))
+    (admin, bo) = (signed_in("admin"), joined("bo"))
     _ = worlds.secretly_either(
       owner: admin,
       outsiders: [bo, anonymous()],
@@ -37,10 +37,10 @@ test "only a lead can tell what a member's email address is" with scenarios {
       () => admin.post_call(Server.people.invite("Ann", "amy@example.com", :engineer, nobody())),
     )
 
-    ann = admin.send(Server.people.list()).first_where(it => it.name == "Ann")
-      else panic("not listed")
-    for outsider in [bo, anonymous()] { try_each_change(outsider, admin, ann.id) }
-    try_each_change(admin, admin, invitee(admin, "cy"))
+    guest = if listed_person(admin, "ann") is none { "amy" } else { "ann" }
+    for outsider in [bo, anonymous()] { try_each_change(outsider, admin, guest) }
+    send_invitation(admin, "cy")
+    try_each_change(admin, admin, "cy")
   })
 }
 
@@ -55,9 +55,8 @@ const only_for_admins = """
 fn set_up_users(name: Str) -> Customer {
   (user, signed_out, admin) = (joined(name), joined("old-{name}"), signed_in("admin"))
   expect signed_out.post("/_calls/sign_out", "").status() == 204
-  ((clerk, _), (leaver, leaver_id)) =
-    (invited("clerk-{name}", :lead), invited("left-{name}", :lead))
-  _ = invitee(admin, "deputy-{name}", :admin)
+  (clerk, leaver) = (joined("clerk-{name}", :lead), joined("left-{name}", :lead))
+  send_invitation(admin, "deputy-{name}", :admin)
   spot_ids = ["Build", "Tests"].map(it => add_spot(user, "{it} {name}"))
 
   // The price stays, so that the test can send this edit of two spots again.
@@ -80,7 +79,10 @@ fn set_up_users(name: Str) -> Customer {
     ],
     refused: [(signed_out, "/_calls/account/me"), (clerk, only_for_admins)],
     leavers: [
-      (leaver, admin.new_call(Server.people.set_disabled(seen_standing(admin, leaver_id), true))),
+      (
+        leaver,
+        admin.new_call(Server.people.set_disabled(seen_standing(admin, "left-{name}"), true)),
+      ),
     ],
   }
 }

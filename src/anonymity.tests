@@ -7,7 +7,7 @@ import ./calendar { days_ago }
 import ./cleanups { add_cleanup }
 import ./entries { correct, log_loss }
 import ./main { play }
-import ./people { invited, invitee, seen_standing, try_each_change }
+import ./people { seen_standing, send_invitation, try_each_change }
 import ./plans { commit_to, mark_done, mark_not_done }
 import ./spots { add_spot, seen_spot }
 
@@ -36,17 +36,18 @@ test "nothing tells a lead or another engineer who logged a loss, or what its no
     mark_not_done(lead, "Cache")
     for outsider in [lead, cy] {
       correct(outsider, log_loss(outsider, build, 5), loss)
-      try_each_change(outsider, lead, invitee(lead, "di"))
+      send_invitation(lead, "di")
+      try_each_change(outsider, lead, "di")
     }
   })
 }
 
 test "someone who has left sees no figures, as a visitor doesn't, but their losses still count" {
   play(() => {
-    (lead, (ann, ann_id)) = (signed_in("admin"), invited("ann"))
+    (lead, ann) = (signed_in("admin"), joined("ann"))
     build = add_spot(ann, "Build")
     _ = (log_loss(ann, build, 30), add_cleanup(lead, "Cache", 5.0, [build]))
-    _ = lead.send(Server.people.set_disabled(seen_standing(lead, ann_id), true))
+    _ = lead.send(Server.people.set_disabled(seen_standing(lead, "ann"), true))
     for stranger in [ann, anonymous()] {
       expect ranked(stranger) fails e and e.kind is :signed_out
       expect stranger.send(Server.spots.list()) fails e and e.kind is :signed_out

@@ -4,7 +4,6 @@ import server/scenarios { TestClient, anonymous, kill, move_clock, start }
 import ./account { joined, signed_in }
 import ./calendar { days_ago, move_team_to }
 import ./main { play }
-import ./people { invited }
 import ./spots { add_spot }
 
 with scenarios
@@ -25,7 +24,7 @@ test "nobody else can see, change or delete an entry, whatever their role" {
   play(() => {
     ann = joined("ann")
     entry = log_loss(ann, add_spot(ann, "Slow build"), 30)
-    for other in [joined("bo"), invited("lee", :lead).0, signed_in("admin")] {
+    for other in [joined("bo"), joined("lee", :lead), signed_in("admin")] {
       expect logged_minutes(other).is_empty()
       expect correct(other, entry, EntryDetails { ..entry.details, minutes: 1 }) fails e
         and e.kind is :not_found

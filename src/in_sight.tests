@@ -1,11 +1,11 @@
 // What has to stay in sight, whatever the window's size: a ticked plan's figures, and Undo.
 import test_tabs { BoundingBox, BrowserTab, css }
 import server/scenarios { TestClient, wait }
-import ./account { signed_in }
+import ./account { joined, signed_in }
 import ./cleanups { add_cleanup }
 import ./entries { log_loss, logged_minutes }
 import ./main { play }
-import ./people { invited, invitee }
+import ./people { send_invitation }
 import ./spots { add_spot, set_spot_open }
 
 with scenarios, test_tabs
@@ -112,8 +112,8 @@ test "Undo can be pressed at any width, among other messages" {
     (docs, _) = (add_spot(lead, "Docs{widest[4..]}"), add_spot(lead, widest))
     tab = lead.open_tab("/people")
     for name in ["bea", "leo"][..senders] {
-      (sender, _) = invited(name, :lead)
-      for number in 0..8 { _ = invitee(sender, "{name}-{number}") }
+      sender = joined(name, :lead)
+      for number in 0..8 { send_invitation(sender, "{name}-{number}") }
       wait(5s)
       tab.click("Manage {name}@example.com")
       tab.click("Disable")

@@ -3,25 +3,13 @@ import calls { Seen }
 import tasks
 import test_tabs { BrowserTab, css }
 import server/scenarios { TestClient, anonymous, checkpoint, kill, start, wait }
-import ./account { mailed_code, signed_in }
+import ./account { address_of, joined, signed_in }
 import ./main { play }
-import ./people { Person, invited, seen_standing }
+import ./people { invitation_code, listed_person, seen_standing }
 import ./reset
 import ./roles { Role }
-import ./standing { Standing }
 
 with scenarios, test_tabs
-
-fn listed(staff: TestClient, name: Str) -> Person? {
-  staff.send(Server.people.list()).first_where(it => it.name == name)
-}
-
-// Invites someone, or invites them again, and returns the code in their link.
-fn send_link(sender: TestClient, name: Str, role: Role = :engineer) -> Text {
-  (seen, since) = (Seen.of(listed(sender, name)?.standing), checkpoint())
-  sender.send(Server.people.invite(name, "{name.lower_ascii()}@example.com", role, seen))
-  mailed_code(name, since)
-}
 
 fn joins_by(code: Str) -> Bool {
   anonymous().post_call(Server.reset.set_password(code, "a-password")).status() == 200
@@ -37,11 +25,11 @@ fn messages(tab: BrowserTab) -> List<Text> { tab.texts(css(".toast > :not(button
 test "disabling or demoting an admin withdraws the invitations that are still theirs" {
   (item, reversal) = each(("Disable", "Enable"), ("Make lead", "Make admin"))
   play(() => {
-    (admin, (bea, _)) = (signed_in("admin"), invited("bea", :admin))
-    spare = send_link(bea, "Spare", :admin)
-    expect joins_by(send_link(bea, "Cy"))
-    _ = send_link(bea, "Dee")
-    dee = send_link(admin, "Dee")
+    (admin, bea) = (signed_in("admin"), joined("bea", :admin))
+    spare = invitation_code(bea, "Spare", :admin)
+    expect joins_by(invitation_code(bea, "Cy"))
+    _ = invitation_code(bea, "Dee")
+    dee = invitation_code(admin, "Dee")
     kill()
     start([])
 
@@ -54,29 +42,29 @@ test "disabling or demoting an admin withdraws the invitations that are still th
 
     choose(tab, "bea", reversal)
     expect not joins_by(spare)
-    fresh = send_link(admin, "Spare")
+    fresh = invitation_code(admin, "Spare")
     expect not joins_by(spare) and joins_by(fresh)
   })
 }
 
 test "a promotion keeps someone's invitations, and going back to their old role doesn't" {
   play(() => {
-    (admin, (leo, _)) = (signed_in("admin"), invited("leo", :lead))
-    (eve, tab) = (send_link(leo, "Eve"), admin.open_tab("/people"))
+    (admin, leo) = (signed_in("admin"), joined("leo", :lead))
+    (eve, tab) = (invitation_code(leo, "Eve"), admin.open_tab("/people"))
     choose(tab, "leo", "Make admin")
-    expect listed(admin, "Eve")?.is_invited == true and messages(tab).is_empty()
+    expect listed_person(admin, "Eve")?.is_invited == true and messages(tab).is_empty()
     choose(tab, "leo", "Make lead")
-    expect listed(admin, "Eve") is none and not joins_by(eve)
+    expect listed_person(admin, "Eve") is none and not joins_by(eve)
     expect messages(tab) == ["Withdrew their invitation to Eve (eve@example.com)."]
   })
 }
 
 test "the message names each guest, even an expired one, and outlasts a lost reply" {
   play(() => {
-    (admin, (leo, _)) = (signed_in("admin"), invited("leo", :lead))
-    _ = send_link(leo, "Eve")
+    (admin, leo) = (signed_in("admin"), joined("leo", :lead))
+    _ = invitation_code(leo, "Eve")
     wait(24h * 8)
-    _ = send_link(leo, "Fay")
+    _ = invitation_code(leo, "Fay")
     tab = admin.open_tab("/people")
     tab.set_network(:lost_reply(1))
     choose(tab, "leo", "Disable")
@@ -89,8 +77,8 @@ test "the message names each guest, even an expired one, and outlasts a lost rep
 test "a request that's refused as out of date withdraws nothing" {
   is_disabling = each(true, false)
   play(() => {
-    (admin, (leo, leo_id)) = (signed_in("admin"), invited("leo", :lead))
-    (eve, stale) = (send_link(leo, "Eve"), seen_standing(admin, leo_id))
+    (admin, leo) = (signed_in("admin"), joined("leo", :lead))
+    (eve, stale) = (invitation_code(leo, "Eve"), seen_standing(admin, "leo"))
     _ = admin.post_call(Server.people.set_role(stale, :admin))
     call = if is_disabling {
       Server.people.set_disabled(stale, true)
@@ -106,8 +94,8 @@ test "a request that's refused as out of date withdraws nothing" {
 test "nobody is left invited by someone who is disabled as they invite, or as it's accepted" {
   set_time_limit(2m)
   play(() => {
-    (admin, (bea, bea_id)) = (signed_in("admin"), invited("bea", :admin))
-    (spare, seen) = (send_link(bea, "Spare", :admin), seen_standing(admin, bea_id))
+    (admin, bea) = (signed_in("admin"), joined("bea", :admin))
+    (spare, seen) = (invitation_code(bea, "Spare", :admin), seen_standing(admin, "bea"))
     inviting = Server.people.invite("Cy", "cy@example.com", :admin, Seen.of(none))
     simulate(only: [], () => {
       worked = tasks.map_index(3, i => match i {
@@ -116,8 +104,8 @@ test "nobody is left invited by someone who is disabled as they invite, or as it
         else => joins_by(spare)
       })
 
-      expect worked[0] and listed(admin, "Cy") is none
-      expect listed(admin, "Spare")?.is_invited == if worked[2] { some(false) } else { none }
+      expect worked[0] and listed_person(admin, "Cy") is none
+      expect listed_person(admin, "Spare")?.is_invited == if worked[2] { some(false) } else { none }
     })
   })
 }
@@ -146,7 +134,7 @@ fn Model.take_step(edit self, admin: TestClient, step: Step) {
   match step {
     :invite(sender, guest, role) => {
       if not @may_invite(sender, guest, role) { return }
-      link = send_link(signed_in(sender.name), guest.name, role)
+      link = invitation_code(signed_in(sender.name), guest.name, role)
       @accounts[guest] = Account { role, sender, link }
       @links.push(link)
     }
@@ -157,13 +145,13 @@ fn Model.take_step(edit self, admin: TestClient, step: Step) {
     }
     :make(name, role) => {
       was = copy (@accounts.get(name) else return)
-      _ = admin.send(Server.people.set_role(seen_by(admin, name), role))
+      _ = admin.send(Server.people.set_role(seen_standing(admin, name.name), role))
       @accounts[name] = Account { ..was, role }
       if Int(role) < Int(was.role) { @accounts.retain((_, it) => it.sender != name) }
     }
     :set_disabled(name, is_disabled) => {
       was = copy (@accounts.get(name) else return)
-      _ = admin.send(Server.people.set_disabled(seen_by(admin, name), is_disabled))
+      _ = admin.send(Server.people.set_disabled(seen_standing(admin, name.name), is_disabled))
       @accounts[name] = Account {
         ..was,
         is_disabled,
@@ -190,23 +178,19 @@ fn Model.may_invite(self, sender: Name, guest: Name, role: Role) -> Bool {
     and not to.is_disabled
 }
 
-fn seen_by(admin: TestClient, name: Name) -> Seen<Standing> {
-  Seen.of(listed(admin, name.name)?.standing else panic("not listed"))
-}
-
 fn check_steps(steps: [Step]) {
   opening: List<Step> = [:invite(:bea, :cy, :admin), :invite(:leo, :dee, :engineer)]
   play(() => {
     admin = signed_in("admin")
-    _ = (invited("bea", :admin), invited("leo", :lead))
+    _ = (joined("bea", :admin), joined("leo", :lead))
     founders: [(Name, Role)] = [(:admin, :admin), (:bea, :admin), (:leo, :lead)]
     var model = Model { accounts: Map.of(founders, ((name, role)) => (name, Account { role })) }
     for step in opening + steps {
       model.take_step(admin, step)
-      expect admin.send(Server.people.list()).map(it => (it.email, it.is_invited)).sorted()
-        == model.accounts
-          .map((name, it) => (Text("{name.name}@example.com"), it.sender is not none))
-          .sorted()
+      everyone = admin.send(Server.people.list())
+      expect everyone.all(it => it.email == address_of(it.name))
+      expect everyone.map(it => (it.email, it.is_invited)).sorted()
+        == model.accounts.map((name, it) => (address_of(name.name), it.sender is not none)).sorted()
     }
 
     for link in model.links {

@@ -9,7 +9,6 @@ import ./cleanups { add_cleanup, add_partial, seen_cleanup }
 import ./cleanups_screen { names, paybacks, savings }
 import ./entries { log_loss }
 import ./main { play }
-import ./people { invited }
 import ./plans { commit_to, figures, plan_of }
 import ./shared_spots { badges, committed_tab }
 import ./spots { add_spot }
@@ -158,7 +157,7 @@ test "a plan goes behind the earlier commitments, even if the server's clock is 
 
 test "a plan is refused if another lead changes one of its percentages during the question" {
   play(() => {
-    (team, (lee, _)) = (halving_team(), invited("lee", :lead))
+    (team, lee) = (halving_team(), joined("lee", :lead))
     tab = team.lead.open_tab("/cleanups")
     tab.click("Select Cache")
     tab.click("Commit to this plan")

@@ -1,52 +1,48 @@
 import test_tabs { open_tab }
 import server/scenarios { TestClient, anonymous, checkpoint }
-import ./account { mailed_code, signed_in }
+import ./account { address_of, joined, mailed_code, signed_in }
 import ./main { play }
 import ./people
 import ./reset
 import ./roles { Role }
 
-// Returns someone whom the admin has invited, and their account's id.
-pub fn invited(name: Str, role: Role = :engineer) -> (TestClient, Text) {
-  (admin, since) = (signed_in("admin"), checkpoint())
-  id = invitee(admin, name, role)
-  anonymous().send(Server.reset.set_password(mailed_code(name, since), "a-password"))
-  (signed_in(name), id)
+// What the Team screen has for someone. A test's people have their name as their address.
+pub fn listed_person(staff: TestClient, name: Str) -> Person? {
+  staff.send(Server.people.list()).first_where(it => it.email == address_of(name))
+}
+
+pub fn seen_standing(staff: TestClient, name: Str) -> Seen<Standing> {
+  Seen.of(listed_person(staff, name)?.standing else panic("not listed"))
+}
+
+// Invites someone, or invites them again.
+pub fn send_invitation(sender: TestClient, name: Str, role: Role = :engineer) {
+  seen = Seen.of(listed_person(sender, name)?.standing)
+  sender.send(Server.people.invite(name, address_of(name), role, seen))
+}
+
+// Sends an invitation, and returns the code in its link.
+pub fn invitation_code(sender: TestClient, name: Str, role: Role = :engineer) -> Text {
+  since = checkpoint()
+  send_invitation(sender, name, role)
+  mailed_code(name, since)
 }
 
 // What a screen shows of an address that has no account.
 pub fn nobody() -> Seen<Standing?> { Seen.of(none) }
 
-pub fn seen_standing(staff: TestClient, id: Str) -> Seen<Standing> {
-  Seen.of(
-    staff.send(Server.people.list()).first_where(it => it.id == id)?.standing
-      else panic("not listed")
-  )
-}
-
 // Has `caller` try each change to someone who is invited. A generated test can't make up these
 // calls, since each has to quote what's saved.
-pub fn try_each_change(caller: TestClient, admin: TestClient, id: Str) {
+pub fn try_each_change(caller: TestClient, admin: TestClient, name: Str) {
   for role in [Role.lead, Role.engineer] {
-    _ = caller.post_call(Server.people.set_role(seen_standing(admin, id), role))
+    _ = caller.post_call(Server.people.set_role(seen_standing(admin, name), role))
   }
 
   for is_disabled in [true, false] {
-    _ = caller.post_call(Server.people.set_disabled(seen_standing(admin, id), is_disabled))
+    _ = caller.post_call(Server.people.set_disabled(seen_standing(admin, name), is_disabled))
   }
 
-  _ = caller.post_call(Server.people.withdraw(seen_standing(admin, id)))
-}
-
-// Returns the id of someone who has been invited, and hasn't accepted.
-pub fn invitee(admin: TestClient, name: Str, role: Role = :engineer) -> Text {
-  admin.send(Server.people.invite(name, "{name}@example.com", role, nobody()))
-  id_of(admin, name)
-}
-
-fn id_of(staff: TestClient, name: Str) -> Text {
-  everyone = staff.send(Server.people.list())
-  copy (everyone.first_where(it => it.email == "{name}@example.com") else panic("not listed")).id
+  _ = caller.post_call(Server.people.withdraw(seen_standing(admin, name)))
 }
 
 test "an admin invites someone as a lead, demotes them, and disables them"
@@ -74,7 +70,7 @@ test "an admin invites someone as a lead, demotes them, and disables them"
 
 test "a lead can't give a role, or change their equals or an admin" with scenarios {
   play(() => {
-    ((ann, _), _) = (invited("ann", :lead), invited("bo", :lead))
+    (ann, _) = (joined("ann", :lead), joined("bo", :lead))
     inviting = Server.people.invite("cy", "cy@example.com", :lead, nobody())
     expect ann.send(inviting) fails e and e.kind is :forbidden
     for person in ann.send(Server.people.list()) {
@@ -87,20 +83,20 @@ test "a lead can't give a role, or change their equals or an admin" with scenari
 test "a lead enables an engineer whom an admin has disabled, and disables them again"
     with scenarios {
   play(() => {
-    (admin, (lead, _), (_, ann_id)) = (signed_in("admin"), invited("lee", :lead), invited("ann"))
+    (admin, lead, _) = (signed_in("admin"), joined("lee", :lead), joined("ann"))
     for (staff, is_disabled) in [(admin, true), (lead, false), (lead, true)] {
-      _ = staff.send(Server.people.set_disabled(seen_standing(staff, ann_id), is_disabled))
-      expect seen_standing(admin, ann_id).value.is_disabled == is_disabled
+      _ = staff.send(Server.people.set_disabled(seen_standing(staff, "ann"), is_disabled))
+      expect seen_standing(admin, "ann").value.is_disabled == is_disabled
     }
   })
 }
 
 test "an admin can disable another, even the first, but not themselves" with scenarios {
   play(() => {
-    ((ann, ann_id), first) = (invited("ann", :admin), signed_in("admin"))
-    _ = ann.send(Server.people.set_disabled(seen_standing(ann, id_of(ann, "admin")), true))
+    (ann, first) = (joined("ann", :admin), signed_in("admin"))
+    _ = ann.send(Server.people.set_disabled(seen_standing(ann, "admin"), true))
     expect first.send(Server.people.list()) fails e and e.kind is :signed_out
-    expect ann.send(Server.people.set_disabled(seen_standing(ann, ann_id), true)) fails e
+    expect ann.send(Server.people.set_disabled(seen_standing(ann, "ann"), true)) fails e
       and e.kind is :forbidden
   })
 }

@@ -1,12 +1,12 @@
 import tasks
 import test_tabs { BrowserTab, css }
 import server/scenarios { TestClient, becomes_true, wait }
+import ./account { joined }
 import ./board { board_of, ranked, sample_team }
 import ./cleanups { reprice, seen_cleanup }
 import ./cleanups_screen { names, savings }
 import ./entries { log_loss }
 import ./main { play }
-import ./people { invited }
 
 with scenarios, test_tabs
 
@@ -128,7 +128,7 @@ test "if the savings change while a lead is confirming, they're asked to look ag
 
 test "a plan follows what another lead does to its cleanups" {
   play(() => {
-    (tab, (lee, _)) = (sample_team().lead.open_tab("/cleanups"), invited("lee", :lead))
+    (tab, lee) = (sample_team().lead.open_tab("/cleanups"), joined("lee", :lead))
     tab.click("Select Cache")
     tab.click("Select Overhaul")
     reprice(lee, seen_cleanup(lee, "Overhaul").value, 2.0)
@@ -178,7 +178,7 @@ test "a plan is refused once one of its losses has aged out of the period" {
 
 test "of two leads who commit at once to the same savings, only one succeeds" {
   play(() => {
-    leads = [sample_team().lead, invited("lee", :lead).0]
+    leads = [sample_team().lead, joined("lee", :lead)]
     seen = [plan_of(leads[0], ["Cache"]), plan_of(leads[1], ["Overhaul"])]
     simulate(only: [], () => {
       replies = tasks.map_index(2, i => leads[i].post_call(Server.plans.commit(seen[i])))

@@ -1,14 +1,13 @@
 // Reopening a spot, which takes its savings from a done cleanup that keeps it closed.
 import test_tabs { BrowserTab, css }
 import server/scenarios { TestClient, wait }
-import ./account { signed_in }
+import ./account { joined, signed_in }
 import ./board { board_of }
 import ./cleanups { add_cleanup, add_partial, seen_cleanup }
 import ./cleanups_screen { paybacks, savings }
 import ./entries { log_loss }
 import ./main { play }
 import ./partial_done { done_tab }
-import ./people { invited }
 import ./plans { commit_to, mark_done, mark_not_done }
 import ./spots { add_spot, open_spots, seen_spot, set_spot_open }
 
@@ -57,7 +56,7 @@ test "Reopen asks first if a done cleanup keeps the spot closed, and not if a le
 
 test "a Reopen that arrives late doesn't take the savings of a cleanup that was finished since" {
   play(() => {
-    ((lead, build), (other, _)) = (committed_cache(), invited("bo", :lead))
+    ((lead, build), other) = (committed_cache(), joined("bo", :lead))
     set_spot_open(lead, build, false)
     tab = lead.open_tab("/spots")
     tab.set_network(:late_request(5s))

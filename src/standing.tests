@@ -2,16 +2,12 @@
 import tasks
 import test_tabs { BrowserTab, css }
 import server/scenarios { TestClient, anonymous, checkpoint, kill, start, wait }
-import ./account { mailed_code, signed_in }
+import ./account { joined, mailed_code, signed_in }
 import ./main { play }
-import ./people { Person, invited }
+import ./people { Person, listed_person, seen_standing }
 import ./reset
 
 with scenarios, test_tabs
-
-fn ann_as_shown(staff: TestClient) -> Person? {
-  staff.send(Server.people.list()).first_where(it => it.email == "ann@example.com")
-}
 
 fn choose(tab: BrowserTab, item: Str) {
   tab.click("Manage ann@example.com")
@@ -28,7 +24,7 @@ fn invite_ann(tab: BrowserTab, role: Role, email: Str = "ann@example.com") {
 
 // The first admin's client and screen, and the second admin's screen.
 fn two_admins() -> (TestClient, BrowserTab, BrowserTab) {
-  (admin, (bo, _)) = (signed_in("admin"), invited("bo", :admin))
+  (admin, bo) = (signed_in("admin"), joined("bo", :admin))
   (copy admin, admin.open_tab("/people"), bo.open_tab("/people"))
 }
 
@@ -39,21 +35,21 @@ fn is_refused(tab: BrowserTab) -> Bool {
 test "a late Make admin doesn't undo a newer change of role, even one that was changed back" {
   newer: [Role] = each([:lead], [:lead, :engineer])
   play(() => {
-    _ = invited("ann")
+    _ = joined("ann")
     (admin, first, second) = two_admins()
     first.set_network(:late_request(5s))
     choose(first, "Make admin")
     for role in newer { choose(second, "Make {role.name}") }
     wait(6s)
-    expect ann_as_shown(admin)?.role == newer.last() and is_refused(first)
+    expect listed_person(admin, "ann")?.role == newer.last() and is_refused(first)
     choose(first, "Make admin")
-    expect ann_as_shown(admin)?.role == :admin
+    expect listed_person(admin, "ann")?.role == :admin
   })
 }
 
 test "a late Enable doesn't let in someone who has been enabled and disabled since" {
   play(() => {
-    _ = invited("ann")
+    _ = joined("ann")
     (_, first, second) = two_admins()
     choose(first, "Disable")
     wait(5s)
@@ -76,10 +72,10 @@ test "an invitation that's sent again late doesn't undo a newer change of role" 
     invite_ann(first, :admin, "Ann@Example.com")
     choose(second, "Make lead")
     wait(6s)
-    expect ann_as_shown(admin)?.role == :lead and is_refused(first)
+    expect listed_person(admin, "ann")?.role == :lead and is_refused(first)
     first.click("Cancel")
     invite_ann(first, :admin, "Ann@Example.com")
-    expect ann_as_shown(admin)?.role == :admin
+    expect listed_person(admin, "ann")?.role == :admin
   })
 }
 
@@ -91,26 +87,26 @@ test "an invitation doesn't undo a change that came while its form covered the l
     tab.click("Invite someone")
     tab.type("Their name", "ann")
     tab.type("Their email", "ann@example.com")
-    _ = send(admin, ann_as_shown(admin), :make(:lead))
+    _ = send(admin, listed_person(admin, "ann"), :make(:lead))
     wait(15s)
     tab.click("Invite")
-    expect ann_as_shown(admin)?.role == :lead and is_refused(tab)
+    expect listed_person(admin, "ann")?.role == :lead and is_refused(tab)
   })
 }
 
 test "a view stays out of date through a restart" {
   play(() => {
-    (admin, _) = (signed_in("admin"), invited("ann"))
-    stale = Seen.of(ann_as_shown(admin)?.standing else panic("not listed"))
+    (admin, _) = (signed_in("admin"), joined("ann"))
+    stale = seen_standing(admin, "ann")
     for request in [Request.disable, Request.enable] {
-      _ = send(admin, ann_as_shown(admin), request)
+      _ = send(admin, listed_person(admin, "ann"), request)
     }
 
     kill()
     start([])
     expect admin.send(Server.people.set_role(stale, :admin)) fails e
       and e.code == "changed_elsewhere"
-    expect ann_as_shown(admin)?.role == :engineer
+    expect listed_person(admin, "ann")?.role == :engineer
   })
 }
 
@@ -118,7 +114,7 @@ test "accepting an invitation doesn't put a view out of date" {
   play(() => {
     (admin, since) = (signed_in("admin"), checkpoint())
     _ = send(admin, none, :invite(:engineer))
-    shown = ann_as_shown(admin)
+    shown = listed_person(admin, "ann")
     anonymous().send(Server.reset.set_password(mailed_code("ann", since), "a-password"))
     expect send(admin, shown, :make(:lead)) == 200
   })
@@ -126,12 +122,12 @@ test "accepting an invitation doesn't put a view out of date" {
 
 test "of two admins who decide at once from the same view, only one succeeds" {
   play(() => {
-    (admins, _) = ([signed_in("admin"), invited("bo", :admin).0], invited("ann"))
-    (shown, wishes) = (ann_as_shown(admins[0]), [Role.lead, Role.admin])
+    (admins, _) = ([signed_in("admin"), joined("bo", :admin)], joined("ann"))
+    (shown, wishes) = (listed_person(admins[0], "ann"), [Role.lead, Role.admin])
     simulate(only: [], () => {
       replies = tasks.map_index(2, i => send(admins[i], shown, :make(wishes[i])))
       expect replies.count(it => it == 200) == 1
-      expect ann_as_shown(admins[0])?.role == wishes[if replies[0] == 200 { 0 } else { 1 }]
+      expect listed_person(admins[0], "ann")?.role == wishes[if replies[0] == 200 { 0 } else { 1 }]
     })
   })
 }
@@ -175,14 +171,17 @@ fn granted(before: Access, request: Request) -> Access {
 test "a request takes effect just when nothing has changed since its sender looked" (steps: Steps) {
   set_time_limit(5m)
   play(() => {
-    admins = [signed_in("admin"), invited("bo", :admin).0]
+    admins = [signed_in("admin"), joined("bo", :admin)]
     _ = send(admins[0], none, :invite(:engineer))
 
     // She never accepts, so that every request applies to her.
     var access: Access = (Role.engineer, false), changes = 0
-    var views = List.filled(2, (ann_as_shown(admins[0]), 0))
+    var views = List.filled(2, (listed_person(admins[0], "ann"), 0))
     for Step { admin, looks_first, request } in steps {
-      if looks_first { views[admin] = (ann_as_shown(admins[admin]), changes) }
+      if looks_first {
+        views[admin] = (listed_person(admins[admin], "ann"), changes)
+      }
+
       (shown, changes_seen) = views[admin]
       status = send(admins[admin], shown, request) else continue
       is_current = changes_seen == changes or (shown is none and access is none)
@@ -195,7 +194,7 @@ test "a request takes effect just when nothing has changed since its sender look
         expect status is 400..=499
       }
 
-      expect ann_as_shown(admins[0]).map(it => (it.role, it.standing.is_disabled)) == access
+      expect listed_person(admins[0], "ann").map(it => (it.role, it.standing.is_disabled)) == access
     }
   })
 }

@@ -10,7 +10,6 @@ import ./calendar { move_team_to }
 import ./cleanups { add_partial }
 import ./entries { Entry, correct, logged_minutes }
 import ./main { play }
-import ./people { invited }
 import ./plans { carry_out }
 import ./spots { add_spot, seen_spot, set_spot_open }
 
@@ -202,7 +201,7 @@ test "nobody else can undo a week, even along with an entry of their own" {
   play(() => {
     team = friday_team()
     logged = team.log_week("2027-02-24")
-    for other in [joined("bo"), invited("lee", :lead).0, copy team.lead] {
+    for other in [joined("bo"), joined("lee", :lead), copy team.lead] {
       own = other.send(Server.entries.log(team.loss("2027-02-24")))
       expect undo(other, logged) fails e and e.kind is :not_found
       expect undo(other, [own, logged[0]]) fails e and e.kind is :not_found
