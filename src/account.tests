@@ -6,6 +6,7 @@ import server/scenarios {
 import ./main { play }
 import ./people { invitation_code }
 import ./reset
+import ./screens { sign_in_by_form }
 
 // Someone whom the admin has invited, and who has chosen a password and signed in.
 //
@@ -36,12 +37,6 @@ pub fn mailed_code(name: Str, since: Checkpoint) -> Text {
 pub fn signed_in(name: Str) -> TestClient {
   signing_in = Server.account.sign_in(address_of(name), "a-password")
   as_user(name).with_login(anonymous().post_call(signing_in))
-}
-
-pub fn sign_in_by_form(tab: BrowserTab, name: Str, password: Str) {
-  tab.type("Email", address_of(name))
-  tab.type("Password", password)
-  tab.click("Sign in")
 }
 
 test "signing in takes the right password, which its owner can change" with scenarios, test_tabs {

@@ -1,28 +1,12 @@
 import server/scenarios { TestClient, wait }
 import ../share/details { EntryDetails }
-import ./account { joined, signed_in }
 import ./cleanups { add_cleanup }
-import ./entries { correct, log_loss }
+import ./entries { correct }
 import ./main { play }
-import ./spots { add_spot, set_spot_open }
+import ./sample_teams { Sample, sample_team }
+import ./spots { set_spot_open }
 
 with scenarios
-
-pub data Sample { lead: TestClient, ann: TestClient, build: Text, tests: Text, docs: Text }
-
-// In the last four weeks, the team has lost 2h a week to Build, 1h to Tests and nothing to Docs.
-// So Cache repays in 2.5 weeks, Overhaul in 4 and Deflake in 6, and Rewrite never does.
-pub fn sample_team() -> Sample {
-  (lead, ann, bo) = (signed_in("admin"), joined("annika"), joined("boris"))
-  (build, tests, docs) = (add_spot(ann, "Build"), add_spot(ann, "Tests"), add_spot(bo, "Docs"))
-  _ = (log_loss(ann, build, 120), log_loss(bo, build, 360, age: 27))
-  _ = (log_loss(bo, tests, 240, age: 13), log_loss(ann, docs, 600, age: 28))
-  _ = add_cleanup(lead, "Rewrite", 0.5, [docs])
-  _ = add_cleanup(lead, "Overhaul", 12.0, [build, tests])
-  _ = add_cleanup(lead, "Deflake", 6.0, [tests])
-  _ = add_cleanup(lead, "Cache", 5.0, [build])
-  Sample { lead, ann, build, tests, docs }
-}
 
 // The figures for the last four weeks.
 pub fn board_of(viewer: TestClient) -> Board { viewer.send(Server.board.show(4)) }

@@ -3,24 +3,21 @@ import test_tabs { BrowserTab, css, role }
 import server/scenarios
 import ../share/details { CleanupDetails }
 import ./account { joined }
-import ./board { board_of, sample_team }
+import ./board { board_of }
 import ./cleanups { seen_cleanup }
 import ./entries { log_loss }
 import ./main { play }
+import ./sample_teams { sample_team }
+import ./screens { badges, choose, costs, names, paybacks, savings }
 import ./spots { add_spot }
 
 with scenarios, test_tabs
-
-pub fn names(tab: BrowserTab) -> List<Text> { tab.texts(css(".cleanup-name")) }
-fn costs(tab: BrowserTab) -> List<Text> { tab.texts(css("tbody tr > :nth-last-child(4)")) }
-pub fn savings(tab: BrowserTab) -> List<Text> { tab.texts(css("tbody tr > :nth-last-child(3)")) }
-pub fn paybacks(tab: BrowserTab) -> List<Text> { tab.texts(css(".payback > *")) }
 
 test "cleanups are ranked by payback, and one with no savings is last and has no date" {
   play(() => {
     tab = sample_team().lead.open_tab("/cleanups")
     expect names(tab) == ["1. Cache", "2. Overhaul", "3. Deflake", "4. Rewrite"]
-    expect tab.texts(css(".targets .badge")) == ["Build", "Build", "Tests", "Tests", "Docs"]
+    expect badges(tab) == ["Build", "Build", "Tests", "Tests", "Docs"]
     expect costs(tab) == ["5h", "12h", "6h", "30m"] and savings(tab) == ["2h", "3h", "1h", "0m"]
     expect paybacks(tab) == [
       "2.5 weeks", "Mar 19, 2027", "4 weeks", "Mar 29, 2027", "6 weeks", "Apr 12, 2027",
@@ -83,12 +80,10 @@ test "a lead edits and deletes proposals, and an engineer isn't offered that" {
   play(() => {
     team = sample_team()
     tab = team.lead.open_tab("/cleanups")
-    tab.click("Manage Cache")
-    tab.click("Edit")
+    choose(tab, "Cache", "Edit")
     tab.type("Cost in hours", "10000")
     tab.click("Save")
-    tab.click("Manage Overhaul")
-    tab.click("Delete")
+    choose(tab, "Overhaul", "Delete")
     tab.click("Delete it")
     expect names(tab) == ["1. Deflake", "2. Cache", "3. Rewrite"]
     expect paybacks(tab)[2..4] == ["5,000 weeks", "Over ten years away"]
@@ -102,8 +97,7 @@ test "a lead edits and deletes proposals, and an engineer isn't offered that" {
 test "a cleanup loses a spot's savings when a lead takes that off it" {
   play(() => {
     tab = sample_team().lead.open_tab("/cleanups")
-    tab.click("Manage Overhaul")
-    tab.click("Edit")
+    choose(tab, "Overhaul", "Edit")
     tab.click(css(".chip:first-of-type .chip-remove"))
     tab.click("Save")
     expect names(tab)[2] == "3. Overhaul" and savings(tab)[2] == "1h"
@@ -115,15 +109,14 @@ const build_percent = "Percentage of Build that it removes"
 test "each spot's percentage starts at 100, is kept as others are chosen, and shows if it's less" {
   play(() => {
     tab = sample_team().lead.open_tab("/cleanups")
-    tab.click("Manage Cache")
-    tab.click("Edit")
+    choose(tab, "Cache", "Edit")
     expect tab.value(build_percent) == "100"
     tab.type(build_percent, "50")
     pick_spot(tab, "Tests")
     expect tab.value(build_percent) == "50"
     expect tab.value("Percentage of Tests that it removes") == "100"
     tab.click("Save")
-    expect tab.texts(css(".targets .badge"))[..2] == ["Build 50%", "Tests"]
+    expect badges(tab)[..2] == ["Build 50%", "Tests"]
   })
 }
 
@@ -131,8 +124,7 @@ test "anything but a whole percentage from 1 to 100 is refused, by its field" {
   play(() => {
     lead = sample_team().lead
     (before, tab) = (board_of(lead), lead.open_tab("/cleanups"))
-    tab.click("Manage Overhaul")
-    tab.click("Edit")
+    choose(tab, "Overhaul", "Edit")
     out_of_range = "Enter a whole percentage from 1 to 100."
     for (typed, message) in [
       ("0", out_of_range),
@@ -152,8 +144,7 @@ test "anything but a whole percentage from 1 to 100 is refused, by its field" {
 test "a spot that's taken off loses its bad percentage, and starts at 100 if it's chosen again" {
   play(() => {
     tab = sample_team().lead.open_tab("/cleanups")
-    tab.click("Manage Overhaul")
-    tab.click("Edit")
+    choose(tab, "Overhaul", "Edit")
     tab.type(build_percent, "0")
     tab.type("Percentage of Tests that it removes", "25")
     tab.click(css(".chip:first-of-type .chip-remove"))
@@ -161,7 +152,7 @@ test "a spot that's taken off loses its bad percentage, and starts at 100 if it'
     pick_spot(tab, "Build")
     expect tab.value(build_percent) == "100"
     tab.click("Save")
-    expect tab.texts(css(".targets .badge")).has("Tests 25%") and savings(tab)[1] == "2h 15m"
+    expect badges(tab).has("Tests 25%") and savings(tab)[1] == "2h 15m"
   })
 }
 
@@ -169,8 +160,7 @@ test "two leads who change different percentages of one proposal both keep their
   play(() => {
     lead = sample_team().lead
     tab = lead.open_tab("/cleanups")
-    tab.click("Manage Overhaul")
-    tab.click("Edit")
+    choose(tab, "Overhaul", "Edit")
     tab.type(build_percent, "50")
 
     overhaul = seen_cleanup(lead, "Overhaul").value

@@ -4,19 +4,10 @@ import ../share/details { EntryDetails }
 import ./account { joined, signed_in }
 import ./entries { correct, log_loss, logged_minutes }
 import ./main { play }
+import ./screens { column, is_year_questioned }
 import ./spots { add_spot, set_spot_open }
 
 with scenarios, test_tabs
-
-// The texts in one column of the table, counting from 1.
-pub fn column(tab: BrowserTab, number: Int) -> List<Text> {
-  tab.texts(css("tbody tr > :nth-child({number})"))
-}
-
-pub fn is_year_questioned(tab: BrowserTab) -> Bool {
-  tab.attribute("Day", "aria-invalid") == "true"
-    and tab.has_text(css(".field-pair > :last-child"), "Check the year.")
-}
 
 test "an engineer sees their own entries, latest first, and corrects and deletes them" {
   play(() => {

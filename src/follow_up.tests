@@ -4,9 +4,9 @@ import ./account { joined }
 import ./calendar { after_days, days_ago }
 import ./entries { log_loss }
 import ./main { play }
-import ./partial_done { done_tab }
-import ./partial_plans { halving_team }
 import ./plans { carry_out }
+import ./sample_teams { halving_team }
+import ./screens { done_tab }
 import ./spots { set_spot_open }
 
 with scenarios, test_tabs

@@ -6,6 +6,7 @@ import ./cleanups { add_cleanup }
 import ./entries { log_loss, logged_minutes }
 import ./main { play }
 import ./people { send_invitation }
+import ./screens { choose, widest_name }
 import ./spots { add_spot, set_spot_open }
 
 with scenarios, test_tabs
@@ -72,8 +73,6 @@ fn blind_widths(tab: BrowserTab, height: Int) -> List<Int> {
   })
 }
 
-const widest: Text = "W".repeat(80)
-
 test "a ticked plan's figures are in sight at any width, wherever the list is scrolled to" {
   set_time_limit(5m)
   height = each(375, 420, 544, 1_024)
@@ -89,9 +88,9 @@ test "no message covers the plan's figures, at any width" {
   height = each(375, 544)
   play(() => {
     lead = ten_proposals()
-    (build, _) = (copy lead.send(Server.spots.list())[0].id, add_spot(lead, widest))
+    (build, _) = (copy lead.send(Server.spots.list())[0].id, add_spot(lead, widest_name))
     tab = lead.open_tab("/")
-    tab.click("Log 5m to {widest}")
+    tab.click("Log 5m to {widest_name}")
     tab.click("Cleanups")
     tab.click("Select Job 0")
     tab.click("Commit to this plan")
@@ -109,20 +108,19 @@ test "Undo can be pressed at any width, among other messages" {
   (height, senders) = each((375, 0), (375, 2), (600, 2))
   play(() => {
     lead = signed_in("admin")
-    (docs, _) = (add_spot(lead, "Docs{widest[4..]}"), add_spot(lead, widest))
+    (docs, _) = (add_spot(lead, "Docs{widest_name[4..]}"), add_spot(lead, widest_name))
     tab = lead.open_tab("/people")
     for name in ["bea", "leo"][..senders] {
       sender = joined(name, :lead)
       for number in 0..8 { send_invitation(sender, "{name}-{number}") }
       wait(5s)
-      tab.click("Manage {name}@example.com")
-      tab.click("Disable")
+      choose(tab, "{name}@example.com", "Disable")
     }
 
     tab.click("Log time")
-    tab.click("Log 5m to {widest}")
+    tab.click("Log 5m to {widest_name}")
     tab.set_network(:late_request(1s))
-    tab.click("Log 5m to Docs{widest[4..]}")
+    tab.click("Log 5m to Docs{widest_name[4..]}")
     set_spot_open(lead, docs, false)
     wait(2s)
     expect tab.count(css(".toast")) == senders + 1 and tab.has_text(css("#notices"), "is closed")

@@ -8,16 +8,12 @@ import ./main { play }
 import ./people { invitation_code, listed_person, seen_standing }
 import ./reset
 import ./roles { Role }
+import ./screens { choose }
 
 with scenarios, test_tabs
 
 fn joins_by(code: Str) -> Bool {
   anonymous().post_call(Server.reset.set_password(code, "a-password")).status() == 200
-}
-
-fn choose(tab: BrowserTab, name: Str, item: Str) {
-  tab.click("Manage {name}@example.com")
-  tab.click(item)
 }
 
 fn messages(tab: BrowserTab) -> List<Text> { tab.texts(css(".toast > :not(button)")) }
@@ -35,12 +31,12 @@ test "disabling or demoting an admin withdraws the invitations that are still th
 
     tab = admin.open_tab("/people")
     expect tab.is_visible("Manage spare@example.com")
-    choose(tab, "bea", item)
+    choose(tab, "bea@example.com", item)
     expect not joins_by(spare) and not tab.is_visible("Manage spare@example.com")
     expect messages(tab) == ["Withdrew their invitation to Spare (spare@example.com)."]
     expect signed_in("cy").send(Server.account.me()).name == "Cy" and joins_by(dee)
 
-    choose(tab, "bea", reversal)
+    choose(tab, "bea@example.com", reversal)
     expect not joins_by(spare)
     fresh = invitation_code(admin, "Spare")
     expect not joins_by(spare) and joins_by(fresh)
@@ -51,9 +47,9 @@ test "a promotion keeps someone's invitations, and going back to their old role 
   play(() => {
     (admin, leo) = (signed_in("admin"), joined("leo", :lead))
     (eve, tab) = (invitation_code(leo, "Eve"), admin.open_tab("/people"))
-    choose(tab, "leo", "Make admin")
+    choose(tab, "leo@example.com", "Make admin")
     expect listed_person(admin, "Eve")?.is_invited == true and messages(tab).is_empty()
-    choose(tab, "leo", "Make lead")
+    choose(tab, "leo@example.com", "Make lead")
     expect listed_person(admin, "Eve") is none and not joins_by(eve)
     expect messages(tab) == ["Withdrew their invitation to Eve (eve@example.com)."]
   })
@@ -67,7 +63,7 @@ test "the message names each guest, even an expired one, and outlasts a lost rep
     _ = invitation_code(leo, "Fay")
     tab = admin.open_tab("/people")
     tab.set_network(:lost_reply(1))
-    choose(tab, "leo", "Disable")
+    choose(tab, "leo@example.com", "Disable")
     wait(1m)
     expect messages(tab)
       == ["Withdrew their invitations to Eve (eve@example.com) and Fay (fay@example.com)."]

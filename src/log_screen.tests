@@ -3,8 +3,8 @@ import server/scenarios { wait }
 import ./account { joined }
 import ./calendar { days_ago }
 import ./entries { log_loss, logged_minutes }
-import ./entries_screen { is_year_questioned }
 import ./main { play }
+import ./screens { is_year_questioned, stats }
 import ./spots { add_spot }
 
 with scenarios, test_tabs
@@ -21,7 +21,7 @@ test "an engineer reports a spot, logs to it with one press, and undoes that" {
     expect tab.is_visible("You lost 15m here today") and logged_minutes(ann) == [15]
     tab.click("Undo")
     expect logged_minutes(ann).is_empty()
-    expect tab.texts(css(".stats dd")) == ["0m", "0m", "0m"]
+    expect stats(tab) == ["0m", "0m", "0m"]
   })
 }
 
@@ -51,7 +51,7 @@ test "the figures count only one's own entries, up to the edge of each period" {
 
     _ = (log_loss(ann, docs, 60), log_loss(bo, build, 500))
     tab = ann.open_tab("/")
-    expect tab.texts(css(".stats dd")) == ["1h 1m", "1h 7m", "1h 31m"]
+    expect stats(tab) == ["1h 1m", "1h 7m", "1h 31m"]
     expect tab.texts(css(".lost-today")) == ["You lost 1m here today", "You lost 1h here today"]
     tab.type("Find a spot", "doc")
     expect tab.texts(css(".spot-cards h2")) == ["Docs"]
@@ -74,7 +74,7 @@ test "a mistake in an entry is explained, and what was typed stays" {
     expect tab.is_visible("That day hasn't come yet in the team's time zone, UTC.")
     tab.type("Day", "2027-02-26")
     tab.click("Log it")
-    expect tab.texts(css(".stats dd")) == ["0m", "25m", "25m"]
+    expect stats(tab) == ["0m", "25m", "25m"]
   })
 }
 

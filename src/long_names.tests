@@ -6,12 +6,12 @@ import ./cleanups { add_cleanup, add_partial }
 import ./entries { log_loss, logged_minutes }
 import ./main { play }
 import ./plans { carry_out, commit_to, mark_done }
+import ./screens { choose, widest_name }
 import ./spots { add_spot, set_spot_open }
 
 with scenarios, test_tabs
 
 const path = "src/main/java/com/acme/billing/legacy/InvoiceReconciler.java"
-const widest: Text = "W".repeat(80)
 
 // The lead's tab at that address and width, where Cache and Shard are proposed for the one spot.
 fn shared_spot(name: Str, address: Str, width: Int) -> (TestClient, BrowserTab) {
@@ -32,7 +32,7 @@ fn expect_fits(tab: BrowserTab, target: Str, width: Int) {
 
 test "Undo is on the screen after logging to a long name, for a day or for a week" {
   set_time_limit(2m)
-  (name, width) = (each(path, widest[..]), each(320, 390, 1_280, 1_920))
+  (name, width) = (each(path, widest_name[..]), each(320, 390, 1_280, 1_920))
   play(() => {
     (lead, tab) = shared_spot(name, "/", width)
     for is_week in [false, true] {
@@ -57,13 +57,12 @@ test "Undo is on the screen after logging to a long name, for a day or for a wee
 
 test "a long name fits in the plan's note, and in the label of its percentage" {
   set_time_limit(2m)
-  (name, width) = (each(path, widest[..]), each(320, 390, 1_280, 1_920))
+  (name, width) = (each(path, widest_name[..]), each(320, 390, 1_280, 1_920))
   play(() => {
     (_, tab) = shared_spot(name, "/cleanups", width)
     for cleanup in ["Cache", "Shard"] { tab.click("Select {cleanup}") }
     for target in [css("html"), css(".overlap")] { expect_fits(tab, target, width) }
-    tab.click("Manage Cache")
-    tab.click("Edit")
+    choose(tab, "Cache", "Edit")
     expect_fits(tab, css("dialog label", showing: "Percentage of"), width)
   })
 }
@@ -85,14 +84,9 @@ fn Tour.look(edit self, place: Str, name: Str) {
   if not is_inside or @tab.overflows_horizontally(holders) { @misfits.push(place) }
 }
 
-fn Tour.choose(self, name: Str, item: Str) {
-  @tab.click("Manage {name}")
-  @tab.click(item)
-}
-
 // Opens a form or a question from a row's menu, and cancels it.
 fn Tour.look_under(edit self, name: Str, item: Str) {
-  @choose(name, item)
+  choose(@tab, name, item)
   @look("{item} {name.first_bytes(1)}", name)
   @tab.click("Cancel")
 }
@@ -149,7 +143,7 @@ fn look_everywhere(stem: Str, width: Int) {
     tour.look("a chosen spot", "Percentage of {spot}")
     tab.click("Cancel")
 
-    tour.choose(cleanup, "Delete")
+    choose(tab, cleanup, "Delete")
     tab.set_network(:late_request(5s))
     tab.click("Delete it")
     commit_to(lead, [cleanup])

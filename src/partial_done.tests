@@ -7,26 +7,21 @@ import ./account { signed_in }
 import ./board { board_of, ranked }
 import ./calendar { after_days, move_team_to }
 import ./cleanups
-import ./cleanups_screen { names, paybacks, savings }
 import ./entries { log_loss }
 import ./main { play }
-import ./partial_plans { halving_team }
 import ./plans { carry_out, commit_to, mark_done, mark_not_done }
-import ./shared_spots { badges, committed_tab }
+import ./sample_teams { halving_team }
+import ./screens { badges, choose, committed_tab, done_tab, names, paybacks, savings, totals }
 import ./spots { add_spot, open_spots, set_spot_open }
-import ./stages { totals }
 
 with scenarios, test_tabs
-
-pub fn done_tab(viewer: TestClient) -> BrowserTab { viewer.open_tab("/cleanups?stage=done") }
 
 test "finishing a half leaves its spot open, and the others get what it left" {
   play(() => {
     team = halving_team()
     commit_to(team.lead, ["Cache"])
     asking = committed_tab(team.lead)
-    asking.click("Manage Cache")
-    asking.click("Mark as done")
+    choose(asking, "Cache", "Mark as done")
     expect asking.is_visible("Build stays open, and time can still be logged to it.")
     asking.click("It's done")
     asking.close()
@@ -61,8 +56,7 @@ test "the question names the open spots that will close, and those that stay ope
     for it in spots[4..] { set_spot_open(lead, it.spot_id, false) }
     commit_to(lead, ["Tidy"])
     tab = committed_tab(lead)
-    tab.click("Manage Tidy")
-    tab.click("Mark as done")
+    choose(tab, "Tidy", "Mark as done")
     expect tab.is_visible(
       "A and B will close, so nobody can log more time to them. C and D stay open, and time can still be logged to them."
     )
@@ -110,7 +104,8 @@ test "a half that's done while its spot is closed has no turn, and doesn't inher
     tab = done_tab(lead)
     expect paybacks(tab) == ["4 weeks", "Mar 29, 2027", "No savings"]
 
-    for press in ["Manage Overhaul", "Mark as not done", "It's not done"] { tab.click(press) }
+    choose(tab, "Overhaul", "Mark as not done")
+    tab.click("It's not done")
     expect open_spots(lead) == ["Build", "Tests"]
     expect names(tab) == ["1. Cache"] and paybacks(tab) == ["No savings"]
     expect savings(committed_tab(lead)) == ["3h"]

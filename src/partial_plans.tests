@@ -5,30 +5,15 @@ import server/scenarios { TestClient, move_clock }
 import ../share/details { CleanupDetails, Removal }
 import ./account { joined, signed_in }
 import ./board { board_of, ranked }
-import ./cleanups { add_cleanup, add_partial, seen_cleanup }
-import ./cleanups_screen { names, paybacks, savings }
+import ./cleanups { add_partial, seen_cleanup }
 import ./entries { log_loss }
 import ./main { play }
-import ./plans { commit_to, figures, plan_of }
-import ./shared_spots { badges, committed_tab }
+import ./plans { commit_to, plan_of }
+import ./sample_teams { halving_team }
+import ./screens { badges, choose, committed_tab, names, paybacks, plan_figures, savings, totals }
 import ./spots { add_spot }
-import ./stages { totals }
 
 with scenarios, test_tabs
-
-pub data Halves { lead: TestClient, ann: TestClient, build: Text, tests: Text }
-
-// Build costs 2h a week, and Tests 1h. Cache and Shard each halve Build, and Overhaul removes both.
-pub fn halving_team() -> Halves {
-  (lead, ann) = (signed_in("admin"), joined("annika"))
-  (build, tests) = (add_spot(ann, "Build"), add_spot(ann, "Tests"))
-  for age in [21, 14, 7, 0] { _ = log_loss(ann, build, 120, age) }
-  _ = log_loss(ann, tests, 240)
-  add_partial(lead, "Cache", 4.0, build, 50)
-  add_partial(lead, "Shard", 6.0, build, 50)
-  _ = add_cleanup(lead, "Overhaul", 12.0, [build, tests])
-  Halves { lead, ann, build, tests }
-}
 
 test "a proposal saves its percentage, and in a plan two halves save three quarters" {
   play(() => {
@@ -40,11 +25,11 @@ test "a proposal saves its percentage, and in a plan two halves save three quart
 
     tab.click("Select Cache")
     tab.click("Select Shard")
-    expect figures(tab)[..3] == ["10h", "1h 30m", "6.7 weeks"]
+    expect plan_figures(tab)[..3] == ["10h", "1h 30m", "6.7 weeks"]
     expect tab.texts(css(".overlap"))
       == ["Counted once: Build. Adding up the rows would overstate the savings by 30m a week."]
     tab.click("Select Overhaul")
-    expect figures(tab)[..3] == ["22h", "3h", "7.4 weeks"]
+    expect plan_figures(tab)[..3] == ["22h", "3h", "7.4 weeks"]
   })
 }
 
@@ -84,8 +69,7 @@ test "the dearer half of a plan is partly covered, and a proposal gets what both
 
     tab.click("Proposed (1)")
     expect savings(tab) == ["1h 30m"] and badges(tab) == ["Build (partly covered)", "Tests"]
-    tab.click("Manage Overhaul")
-    tab.click("Edit")
+    choose(tab, "Overhaul", "Edit")
     tab.type("Percentage of Build that it removes", "50")
     expect tab.is_visible("It would save 1h 15m a week, and pay back in 9.6 weeks.")
     tab.click("Cancel")
@@ -167,6 +151,6 @@ test "a plan is refused if another lead changes one of its percentages during th
     tab.click("Commit")
     expect tab.has_text(css("#notices"), "changed")
     expect board_of(lee).committed.is_empty()
-    expect figures(tab)[..2] == ["4h", "1h 12m"]
+    expect plan_figures(tab)[..2] == ["4h", "1h 12m"]
   })
 }

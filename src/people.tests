@@ -5,6 +5,7 @@ import ./main { play }
 import ./people
 import ./reset
 import ./roles { Role }
+import ./screens { choose }
 
 // What the Team screen has for someone. A test's people have their name as their address.
 pub fn listed_person(staff: TestClient, name: Str) -> Person? {
@@ -59,11 +60,9 @@ test "an admin invites someone as a lead, demotes them, and disables them"
 
     ann = signed_in("ann")
     expect ann.send(Server.people.list()).size == 2
-    office.click("Manage ann@example.com")
-    office.click("Make engineer")
+    choose(office, "ann@example.com", "Make engineer")
     expect ann.send(Server.people.list()) fails e and e.kind is :forbidden
-    office.click("Manage ann@example.com")
-    office.click("Disable")
+    choose(office, "ann@example.com", "Disable")
     expect ann.send(Server.people.list()) fails e and e.kind is :signed_out
   })
 }

@@ -2,11 +2,12 @@ import tasks
 import test_tabs { BrowserTab, css }
 import server/scenarios { TestClient, becomes_true, wait }
 import ./account { joined }
-import ./board { board_of, ranked, sample_team }
+import ./board { board_of, ranked }
 import ./cleanups { reprice, seen_cleanup }
-import ./cleanups_screen { names, savings }
 import ./entries { log_loss }
 import ./main { play }
+import ./sample_teams { sample_team }
+import ./screens { names, plan_figures, savings }
 
 with scenarios, test_tabs
 
@@ -42,19 +43,17 @@ const untouched = "Cache 480, Overhaul 720, Deflake 240, Rewrite 0"
 
 // ## Through the page
 
-pub fn figures(tab: BrowserTab) -> List<Text> { tab.texts(css(".plan dd")) }
-
 test "ticked cleanups add up, and a spot that two of them remove counts once" {
   play(() => {
     tab = sample_team().lead.open_tab("/cleanups")
     tab.click("Select Cache")
     tab.click("Select Deflake")
-    expect figures(tab) == ["11h", "3h", "3.7 weeks", "Mar 27, 2027"]
+    expect plan_figures(tab) == ["11h", "3h", "3.7 weeks", "Mar 27, 2027"]
     expect tab.count(css(".overlap")) == 0
 
     tab.click("Select Deflake")
     tab.click("Select Overhaul")
-    expect figures(tab) == ["17h", "3h", "5.7 weeks", "Apr 10, 2027"]
+    expect plan_figures(tab) == ["17h", "3h", "5.7 weeks", "Apr 10, 2027"]
     expect tab.texts(css(".overlap"))
       == ["Counted once: Build. Adding up the rows would overstate the savings by 2h a week."]
 
@@ -64,7 +63,7 @@ test "ticked cleanups add up, and a spot that two of them remove counts once" {
     expect tab.attribute(css(".plan circle"), "cy") == "56"
 
     tab.click("8 weeks")
-    expect figures(tab) == ["17h", "1h 30m", "11.4 weeks", "May 20, 2027"]
+    expect plan_figures(tab) == ["17h", "1h 30m", "11.4 weeks", "May 20, 2027"]
   })
 }
 
@@ -85,7 +84,7 @@ test "a plan stays ticked whatever else a lead looks at on the screen" {
     tab.click("Select Deflake")
     tab.click(detour.away)
     tab.click(detour.back)
-    expect figures(tab) == ["11h", "3h", "3.7 weeks", "Mar 27, 2027"]
+    expect plan_figures(tab) == ["11h", "3h", "3.7 weeks", "Mar 27, 2027"]
   })
 }
 
@@ -93,7 +92,7 @@ test "a plan with no savings has no payback date, and an engineer can only try o
   play(() => {
     tab = sample_team().ann.open_tab("/cleanups")
     tab.click("Select Rewrite")
-    expect figures(tab) == ["30m", "0m", "No savings"] and tab.count(css(".plan svg")) == 0
+    expect plan_figures(tab) == ["30m", "0m", "No savings"] and tab.count(css(".plan svg")) == 0
     expect not tab.is_visible("Commit to this plan")
   })
 }
@@ -105,7 +104,8 @@ test "once a cleanup is committed to, no proposal gets its savings again" {
     tab.click("Commit to this plan")
     expect tab.is_visible("That costs 5h, and saves 2h a week.")
     tab.click("Commit")
-    expect names(tab) == ["1. Deflake", "2. Overhaul", "3. Rewrite"] and figures(tab).is_empty()
+    expect names(tab) == ["1. Deflake", "2. Overhaul", "3. Rewrite"]
+      and plan_figures(tab).is_empty()
     expect savings(tab) == ["1h", "1h", "0m"] and tab.is_visible("Build (already covered)")
   })
 }
@@ -119,7 +119,7 @@ test "if the savings change while a lead is confirming, they're asked to look ag
     _ = log_loss(team.ann, team.build, 120)
     tab.click("Commit")
     expect tab.has_text(css("body"), "The savings have changed since you saw them.")
-    expect figures(tab) == ["5h", "2h 30m", "2 weeks", "Mar 15, 2027"]
+    expect plan_figures(tab) == ["5h", "2h 30m", "2 weeks", "Mar 15, 2027"]
     tab.click("Commit to this plan")
     tab.click("Commit")
     expect tab.is_visible("Committed to 1 cleanup.")
@@ -133,7 +133,7 @@ test "a plan follows what another lead does to its cleanups" {
     tab.click("Select Overhaul")
     reprice(lee, seen_cleanup(lee, "Overhaul").value, 2.0)
     commit_to(lee, ["Cache"])
-    expect becomes_true(15s, () => figures(tab) == ["2h", "1h", "2 weeks", "Mar 15, 2027"])
+    expect becomes_true(15s, () => plan_figures(tab) == ["2h", "1h", "2 weeks", "Mar 15, 2027"])
   })
 }
 

@@ -4,11 +4,10 @@ import server/scenarios { TestClient, wait }
 import ./account { joined, signed_in }
 import ./board { board_of }
 import ./cleanups { add_cleanup, add_partial, seen_cleanup }
-import ./cleanups_screen { paybacks, savings }
 import ./entries { log_loss }
 import ./main { play }
-import ./partial_done { done_tab }
 import ./plans { commit_to, mark_done, mark_not_done }
+import ./screens { choose, done_tab, paybacks, savings }
 import ./spots { add_spot, open_spots, seen_spot, set_spot_open }
 
 with scenarios, test_tabs
@@ -22,11 +21,6 @@ fn committed_cache() -> (TestClient, Text) {
   (lead, build)
 }
 
-fn choose(tab: BrowserTab, item: Str) {
-  tab.click("Manage Build")
-  tab.click(item)
-}
-
 const question = css("dialog.confirm")
 
 test "Reopen asks first if a done cleanup keeps the spot closed, and not if a lead closed it" {
@@ -34,7 +28,7 @@ test "Reopen asks first if a done cleanup keeps the spot closed, and not if a le
     (lead, _) = committed_cache()
     mark_done(lead, "Cache")
     tab = lead.open_tab("/spots")
-    choose(tab, "Reopen")
+    choose(tab, "Build", "Reopen")
     expect open_spots(lead).is_empty() and tab.is_visible("Reopen “Build”?")
     expect tab.is_visible(
       "“Cache” will lose its savings from this spot. Closing the spot again won't restore them."
@@ -43,13 +37,13 @@ test "Reopen asks first if a done cleanup keeps the spot closed, and not if a le
     tab.click("Cancel")
     expect open_spots(lead).is_empty() and savings(done_tab(lead)) == ["2h"]
 
-    choose(tab, "Reopen")
+    choose(tab, "Build", "Reopen")
     tab.click("Reopen it")
     expect open_spots(lead) == ["Build"] and paybacks(done_tab(lead)) == ["No savings"]
 
-    choose(tab, "Close")
+    choose(tab, "Build", "Close")
     expect open_spots(lead).is_empty() and paybacks(done_tab(lead)) == ["No savings"]
-    choose(tab, "Reopen")
+    choose(tab, "Build", "Reopen")
     expect open_spots(lead) == ["Build"] and tab.count(question) == 0
   })
 }
@@ -60,7 +54,7 @@ test "a Reopen that arrives late doesn't take the savings of a cleanup that was 
     set_spot_open(lead, build, false)
     tab = lead.open_tab("/spots")
     tab.set_network(:late_request(5s))
-    choose(tab, "Reopen")
+    choose(tab, "Build", "Reopen")
     set_spot_open(other, build, true)
     mark_done(other, "Cache")
     wait(6s)
@@ -116,7 +110,7 @@ fn check_press(earlier: [Step], meanwhile: [Step], delay: Delay) {
     tab = lead.open_tab("/spots")
     item = if seen_spot(lead, build).value.is_open { "Close" } else { "Reopen" }
     if delay is :sending { tab.set_network(:late_request(20s)) }
-    expect_warned(lead, "", () => choose(tab, item))
+    expect_warned(lead, "", () => choose(tab, "Build", item))
 
     warning = tab.texts(question).join(" ")
     if delay is :sending and not warning.is_empty() { tab.click("Reopen it") }

@@ -4,12 +4,11 @@ import server/scenarios { TestClient, kill, start }
 import ../share/details { Hours }
 import ./account { signed_in }
 import ./cleanups { add_cleanup }
-import ./cleanups_screen { names, paybacks, savings }
 import ./entries { log_loss }
 import ./main { play }
 import ./plans { commit_to }
+import ./screens { badges, choose, committed_tab, names, paybacks, savings, totals }
 import ./spots { add_spot }
-import ./stages { totals }
 
 with scenarios, test_tabs
 
@@ -23,9 +22,6 @@ fn lead_with(proposals: [(Str, Hours)]) -> TestClient {
   for (name, hours) in proposals { _ = add_cleanup(lead, name, hours, [build]) }
   lead
 }
-
-pub fn committed_tab(lead: TestClient) -> BrowserTab { lead.open_tab("/cleanups?stage=committed") }
-pub fn badges(tab: BrowserTab) -> List<Text> { tab.texts(css(".targets .badge")) }
 
 test "in one plan, the cheaper cleanup gets a shared spot for as long as it's committed" {
   ticked: [Str] = each(["Cache", "Overhaul"], ["Overhaul", "Cache"])
@@ -41,8 +37,7 @@ test "in one plan, the cheaper cleanup gets a shared spot for as long as it's co
       "At a shared spot, each cleanup takes its percentage of what's left by those ahead: done ones, then earlier commitments, and within one plan the cheaper, then the first by name."
     )
 
-    tab.click("Manage Cache")
-    tab.click("Move back to proposed")
+    choose(tab, "Cache", "Move back to proposed")
     expect savings(tab) == ["3h"] and paybacks(tab) == ["4 weeks", "Mar 29, 2027"]
   })
 }

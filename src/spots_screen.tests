@@ -3,8 +3,8 @@ import test_tabs { css }
 import server/scenarios { becomes_true }
 import ./account { joined, signed_in }
 import ./entries { log_loss }
-import ./entries_screen { column }
 import ./main { play }
+import ./screens { choose, column, stats }
 import ./spots { add_spot }
 
 with scenarios, test_tabs
@@ -19,7 +19,7 @@ test "the totals add up everyone's entries, to the edge of the chosen period" {
 
     _ = (log_loss(bo, build, 60), log_loss(bo, docs, 200, age: 14))
     tab = signed_in("admin").open_tab("/spots")
-    expect tab.texts(css(".stats dd")) == ["6h 20m", "1h 35m", "53%", "Docs"]
+    expect stats(tab) == ["6h 20m", "1h 35m", "53%", "Docs"]
     expect column(tab, 1) == ["Docs", "Build"]
     expect column(tab, 4) == ["50m", "45m"] and column(tab, 5) == ["3h 20m", "3h"]
 
@@ -31,7 +31,7 @@ test "the totals add up everyone's entries, to the edge of the chosen period" {
       == "0m, ".repeat(9) + "3h 20m, 0m, 0m"
 
     tab.click("12 weeks")
-    expect tab.texts(css(".stats dd")) == ["14h 20m", "1h 12m", "77%", "Build"]
+    expect stats(tab) == ["14h 20m", "1h 12m", "77%", "Build"]
     expect column(tab, 1) == ["Build", "Docs"] and column(tab, 4) == ["55m", "17m"]
     expect not tab.received_text().contains("annika") and not tab.received_text().contains("boris")
   })
@@ -42,7 +42,7 @@ test "when several people log at once, an open screen comes to show all of it" {
     engineers = ["ann", "bo", "cy"].map(name => joined(name))
     build = add_spot(engineers[0], "Build")
     tab = signed_in("admin").open_tab("/spots")
-    expect tab.texts(css(".stats dd")) == ["0m", "0m"]
+    expect stats(tab) == ["0m", "0m"]
     _ = tasks.map_index(engineers.size, i => log_loss(engineers[i], build, 20))
     expect becomes_true(15s, () => column(tab, 5) == ["1h"])
   })
@@ -54,16 +54,14 @@ test "a lead renames a spot and deletes an unused one, but not one with entries"
     _ = (log_loss(ann, add_spot(ann, "Build"), 5), add_spot(ann, "Docs"))
     expect not ann.open_tab("/spots").is_visible("Manage Build")
     tab = signed_in("admin").open_tab("/spots")
-    tab.click("Manage Docs")
-    tab.click("Edit")
+    choose(tab, "Docs", "Edit")
     tab.type("Name", "build")
     tab.click("Save")
     expect tab.is_visible("“Build” is already a trouble spot.")
     tab.type("Name", "DOCS")
     tab.click("Save")
     for name in ["DOCS", "Build"] {
-      tab.click("Manage {name}")
-      tab.click("Delete")
+      choose(tab, name, "Delete")
       tab.click("Delete it")
     }
 
@@ -79,14 +77,12 @@ test "someone who is logging to a spot as a lead closes it is told so" {
     (engineer, lead) = (ann.open_tab("/"), signed_in("admin").open_tab("/spots"))
     engineer.click("Log other time to Build")
     engineer.type("Minutes", "10")
-    lead.click("Manage Build")
-    lead.click("Close")
+    choose(lead, "Build", "Close")
     engineer.click("Log it")
     expect engineer.is_visible("“Build” is closed. If it's back, ask a lead to reopen it.")
     expect engineer.count(css(".spot-cards li")) == 0 and lead.is_visible("Closed")
 
-    lead.click("Manage Build")
-    lead.click("Reopen")
+    choose(lead, "Build", "Reopen")
     engineer.click("Log it")
     expect engineer.is_visible("You lost 10m here today")
   })

@@ -2,13 +2,14 @@
 import calls { Seen }
 import test_tabs { BrowserTab, css, role }
 import server/scenarios { TestClient, kill, start, wait }
-import ./board { Sample, board_of, ranked, sample_team }
+import ./board { board_of, ranked }
 import ./calendar { after_days, move_team_to }
 import ./cleanups { Stage, reprice, seen_cleanup }
-import ./cleanups_screen { names, paybacks, savings }
 import ./entries { log_loss }
 import ./main { play }
 import ./plans { carry_out, commit_to, mark_done, mark_not_done }
+import ./sample_teams { Sample, sample_team }
+import ./screens { choose, committed_tab, done_tab, names, paybacks, savings, totals }
 import ./spots { open_spots, set_spot_open }
 
 with scenarios, test_tabs
@@ -20,8 +21,6 @@ fn committed_team() -> Sample {
   team
 }
 
-pub fn totals(tab: BrowserTab) -> List<Text> { tab.texts(css(".stats dt + dd")) }
-
 test "the committed total counts a shared spot once, and a lead can withdraw a cleanup" {
   play(() => {
     lead = committed_team().lead
@@ -29,8 +28,7 @@ test "the committed total counts a shared spot once, and a lead can withdraw a c
     tab.click("Committed (2)")
     expect savings(tab) == ["2h", "1h"] and totals(tab) == ["17h", "3h", "5.7 weeks"]
     expect ranked(lead) == "Rewrite 0, Deflake 0"
-    tab.click("Manage Overhaul")
-    tab.click("Move back to proposed")
+    choose(tab, "Overhaul", "Move back to proposed")
     expect totals(tab) == ["5h", "2h", "2.5 weeks"]
     expect ranked(lead) == "Deflake 240, Overhaul 240, Rewrite 0"
   })
@@ -40,13 +38,12 @@ test "a cleanup that's already covered gets no savings by being committed to" {
   play(() => {
     lead = sample_team().lead
     for name in ["Overhaul", "Cache"] { commit_to(lead, [name]) }
-    tab = lead.open_tab("/cleanups?stage=committed")
+    tab = committed_tab(lead)
     expect names(tab) == ["1. Overhaul", "2. Cache"] and savings(tab) == ["3h", "0m"]
     expect paybacks(tab) == ["4 weeks", "Mar 29, 2027", "No savings"]
     expect tab.is_visible("Build (already covered)") and totals(tab) == ["17h", "3h", "5.7 weeks"]
 
-    tab.click("Manage Overhaul")
-    tab.click("Move back to proposed")
+    choose(tab, "Overhaul", "Move back to proposed")
     expect savings(tab) == ["2h"]
   })
 }
@@ -54,10 +51,9 @@ test "a cleanup that's already covered gets no savings by being committed to" {
 test "finishing cleanups closes their spots, and only the first gets a shared spot's savings" {
   play(() => {
     team = committed_team()
-    tab = team.lead.open_tab("/cleanups?stage=committed")
+    tab = committed_tab(team.lead)
     for name in ["Cache", "Overhaul"] {
-      tab.click("Manage {name}")
-      tab.click("Mark as done")
+      choose(tab, name, "Mark as done")
       tab.click("It's done")
     }
 
@@ -73,7 +69,7 @@ test "a finished cleanup keeps its figures as time passes, and through a restart
   play(() => {
     lead = committed_team().lead
     mark_done(lead, "Cache")
-    tab = after_days(30).open_tab("/cleanups?stage=done")
+    tab = done_tab(after_days(30))
     expect tab.is_visible("Done Mar 1, 2027") and paybacks(tab) == ["2.5 weeks", "Mar 19, 2027"]
     tab.click("Committed (1)")
     expect paybacks(tab) == ["No savings"] and tab.is_visible("Build (closed)")
@@ -85,7 +81,7 @@ test "a finished cleanup keeps its day and its savings when the team's zone chan
     lead = committed_team().lead
     mark_done(lead, "Cache")
     move_team_to(lead, "Pacific/Honolulu")
-    tab = lead.open_tab("/cleanups?stage=done")
+    tab = done_tab(lead)
     expect savings(tab) == ["2h"] and tab.is_visible("Done Mar 1, 2027")
   })
 }
@@ -95,7 +91,7 @@ test "a spot that comes back no longer counts for the cleanup that removed it" {
     Sample { lead, build, .. } = committed_team()
     mark_done(lead, "Overhaul")
     set_spot_open(lead, build, true)
-    tab = lead.open_tab("/cleanups?stage=done")
+    tab = done_tab(lead)
     expect savings(tab) == ["1h"] and tab.is_visible("Build (reopened)")
   })
 }
@@ -115,9 +111,8 @@ test "Mark as not done asks first, and cancelling changes nothing" {
     reprice(lead, seen_cleanup(lead, "Cache").value, 4.0)
     carry_out(lead, "Cache")
     wait(48h)
-    (before, tab) = (board_of(lead), lead.open_tab("/cleanups?stage=done"))
-    tab.click("Manage Cache")
-    tab.click("Mark as not done")
+    (before, tab) = (board_of(lead), done_tab(lead))
+    choose(tab, "Cache", "Mark as not done")
     expect board_of(lead) == before
     expect tab.is_visible("Mark “Cache” as not done?")
     expect tab.is_visible(
@@ -128,8 +123,7 @@ test "Mark as not done asks first, and cancelling changes nothing" {
     expect board_of(lead) == before and tab.is_visible("Done Mar 1, 2027")
     expect open_spots(lead) == ["Docs", "Tests"]
 
-    tab.click("Manage Cache")
-    tab.click("Mark as not done")
+    choose(tab, "Cache", "Mark as not done")
     tab.click("It's not done")
     expect seen_cleanup(lead, "Cache").value.stage is :committed
     expect open_spots(lead) == ["Build", "Docs", "Tests"]
@@ -149,8 +143,7 @@ test "no single press in a cleanup's menu loses the cleanup, or the day that it 
     expect not items.is_empty()
     for item in items {
       tab.reload()
-      tab.click("Manage Cache")
-      tab.click(item)
+      choose(tab, "Cache", item)
       after = board_of(lead)
       expect after.done == before.done
       expect after.proposed.size + after.committed.size
@@ -163,9 +156,8 @@ test "undoing a finish reopens its spots, unless a later cleanup removed them to
   play(() => {
     lead = committed_team().lead
     for name in ["Overhaul", "Cache"] { mark_done(lead, name) }
-    tab = lead.open_tab("/cleanups?stage=done")
-    tab.click("Manage Overhaul")
-    tab.click("Mark as not done")
+    tab = done_tab(lead)
+    choose(tab, "Overhaul", "Mark as not done")
     tab.click("It's not done")
     expect open_spots(lead) == ["Docs", "Tests"] and savings(tab) == ["2h"]
     mark_not_done(lead, "Cache")
@@ -208,8 +200,7 @@ test "a lead's form keeps its typing, whichever stage the cleanup reaches meanwh
   play(() => {
     lead = sample_team().lead
     tab = lead.open_tab("/cleanups")
-    tab.click("Manage Cache")
-    tab.click("Edit")
+    choose(tab, "Cache", "Edit")
     tab.type("Cost in hours", "9")
     commit_to(lead, ["Cache"])
     if stage is :done { mark_done(lead, "Cache") }

@@ -6,13 +6,9 @@ import ./account { joined, mailed_code, signed_in }
 import ./main { play }
 import ./people { Person, listed_person, seen_standing }
 import ./reset
+import ./screens { choose }
 
 with scenarios, test_tabs
-
-fn choose(tab: BrowserTab, item: Str) {
-  tab.click("Manage ann@example.com")
-  tab.click(item)
-}
 
 fn invite_ann(tab: BrowserTab, role: Role, email: Str = "ann@example.com") {
   tab.click("Invite someone")
@@ -38,11 +34,11 @@ test "a late Make admin doesn't undo a newer change of role, even one that was c
     _ = joined("ann")
     (admin, first, second) = two_admins()
     first.set_network(:late_request(5s))
-    choose(first, "Make admin")
-    for role in newer { choose(second, "Make {role.name}") }
+    choose(first, "ann@example.com", "Make admin")
+    for role in newer { choose(second, "ann@example.com", "Make {role.name}") }
     wait(6s)
     expect listed_person(admin, "ann")?.role == newer.last() and is_refused(first)
-    choose(first, "Make admin")
+    choose(first, "ann@example.com", "Make admin")
     expect listed_person(admin, "ann")?.role == :admin
   })
 }
@@ -51,12 +47,12 @@ test "a late Enable doesn't let in someone who has been enabled and disabled sin
   play(() => {
     _ = joined("ann")
     (_, first, second) = two_admins()
-    choose(first, "Disable")
+    choose(first, "ann@example.com", "Disable")
     wait(5s)
     second.reload()
     first.set_network(:late_request(5s))
-    choose(first, "Enable")
-    for item in ["Enable", "Disable"] { choose(second, item) }
+    choose(first, "ann@example.com", "Enable")
+    for item in ["Enable", "Disable"] { choose(second, "ann@example.com", item) }
     wait(6s)
     signing_in = Server.account.sign_in("ann@example.com", "a-password")
     expect anonymous().post_call(signing_in).status() == 403 and is_refused(first)
@@ -70,7 +66,7 @@ test "an invitation that's sent again late doesn't undo a newer change of role" 
     wait(5s)
     first.set_network(:late_request(5s))
     invite_ann(first, :admin, "Ann@Example.com")
-    choose(second, "Make lead")
+    choose(second, "ann@example.com", "Make lead")
     wait(6s)
     expect listed_person(admin, "ann")?.role == :lead and is_refused(first)
     first.click("Cancel")

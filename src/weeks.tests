@@ -1,42 +1,18 @@
 // Logging every weekday of a week. These call the server directly, as anyone could.
 import calls { Edit, Seen }
 import tasks
-import time { Date }
 import server/scenarios { TestClient, kill, move_clock, start }
 import ../share/details { EntryDetails, Minutes }
-import ./account { joined, signed_in }
+import ./account { joined }
 import ./board { ranked }
 import ./calendar { move_team_to }
-import ./cleanups { add_partial }
 import ./entries { Entry, correct, logged_minutes }
 import ./main { play }
 import ./plans { carry_out }
+import ./sample_teams { Friday, friday_team }
 import ./spots { add_spot, seen_spot, set_spot_open }
 
 with scenarios
-
-pub data Friday { lead: TestClient, ann: TestClient, build: Text }
-
-// It's Friday 5 March 2027. Build has no entries, and Cache would halve it for 4 hours.
-pub fn friday_team() -> Friday {
-  move_clock(24h * 4)
-  (lead, ann) = (signed_in("admin"), joined("ann"))
-  build = add_spot(ann, "Build")
-  add_partial(lead, "Cache", 4.0, build, 50)
-  Friday { lead, ann, build }
-}
-
-pub fn Friday.loss(self, day: Str, lost: Minutes = 20) -> EntryDetails {
-  date = Date.parse(day) else panic("not a date")
-  EntryDetails { spot_id: @build, day: date, minutes: lost, note: "cold cache" }
-}
-
-pub fn Friday.log_week(self, day: Str, lost: Minutes = 20) -> List<Entry> {
-  @ann.send(Server.entries.log_week(@loss(day, lost)))
-}
-
-// Ann's entries, with the earliest first.
-pub fn Friday.entries(self) -> List<Entry> { @ann.send(Server.entries.mine()).entries.reversed() }
 
 test "any day of a week logs its Monday to Friday, each with the full minutes and the note" {
   february: [Str] = ["2027-02-22", "2027-02-23", "2027-02-24", "2027-02-25", "2027-02-26"]

@@ -2,12 +2,11 @@
 import test_server
 import test_tabs { BrowserTab, css }
 import server/scenarios { kill, start, wait }
-import ./cleanups_screen { paybacks }
 import ./entries { logged_minutes }
-import ./entries_screen { column, is_year_questioned }
 import ./main { play }
+import ./sample_teams { Friday, friday_team }
+import ./screens { column, is_year_questioned, paybacks }
 import ./spots { set_spot_open }
-import ./weeks { Friday, friday_team }
 
 with scenarios, test_tabs
 

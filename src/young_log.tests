@@ -6,13 +6,12 @@ import ../share/period { offered_weeks }
 import ./account { signed_in }
 import ./calendar { after_days, days_ago }
 import ./cleanups { add_partial }
-import ./cleanups_screen { names, paybacks, savings }
 import ./entries { correct, log_loss }
 import ./main { play }
-import ./partial_done { done_tab }
 import ./plans { carry_out }
+import ./sample_teams { friday_team }
+import ./screens { done_tab, names, paybacks, savings }
 import ./spots { add_spot }
-import ./weeks { friday_team }
 
 with scenarios, test_tabs
 
