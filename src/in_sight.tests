@@ -6,6 +6,7 @@ import ./cleanups { add_cleanup }
 import ./entries { log_loss, logged_minutes }
 import ./main { play }
 import ./people { send_invitation }
+import ./sample_teams { halving_team }
 import ./screens { choose, widest_name }
 import ./spots { add_spot, set_spot_open }
 
@@ -27,7 +28,31 @@ fn is_inside(box: BoundingBox, width: Int, height: Int) -> Bool {
     and box.y + box.height <= F64(height)
 }
 
-test "on a tablet or a phone, the plan's figures are in sight and clear of the navigation" {
+// Whether all of it is in the window, and clear of the navigation and of each match for `covers`.
+fn is_in_sight(tab: BrowserTab, box: BoundingBox, covers: Str, width: Int, height: Int) -> Bool {
+  others = tab.bounding_boxes(css(".shell > header, .shell nav, {covers}"))
+  is_inside(box, width, height) and not others.any(it => it.overlaps(box))
+}
+
+// ## The plan's bar
+
+test "the bar has the plan's cost and savings, for as long as anything is ticked" {
+  (width, height) = each((390, 700), (800, 360))
+  play(() => {
+    tab = halving_team().lead.open_tab("/cleanups")
+    tab.resize(width, height)
+    expect tab.count(css(".plan-bar")) == 0
+    tab.click("Select Overhaul")
+    expect tab.texts(css(".plan-bar dd")) == ["12h", "3h"]
+    expect_clear_bar(tab, width, height)
+    for name in ["Cache", "Shard", "Overhaul"] { tab.click("Select {name}") }
+    expect tab.texts(css(".plan-bar dd")) == ["10h", "1h 30m"]
+    tab.click("Clear")
+    expect tab.count(css(".plan-bar")) == 0
+  })
+}
+
+test "on a tablet or a phone, the bar is in sight and clear of the navigation, over a long list" {
   set_time_limit(2m)
   (width, height) = each((390, 700), (639, 900), (640, 900), (667, 375), (768, 1_024), (769, 1_024))
   play(() => {
@@ -35,25 +60,29 @@ test "on a tablet or a phone, the plan's figures are in sight and clear of the n
     tab.resize(width, height)
     tab.click("Select Job 0")
     expect tab.texts(css(".plan-bar dd")) == ["4h", "2h"]
-    bar = tab.bounding_box(css(".plan-bar"))
-    expect is_inside(bar, width, height)
-      and is_inside(tab.bounding_box("Select Job 0"), width, height)
-    for other in [css(".shell > header"), css(".shell nav"), "Select Job 0"] {
-      expect not bar.overlaps(tab.bounding_box(other))
-    }
+    ticked = tab.bounding_box("Select Job 0")
+    expect is_in_sight(tab, ticked, ".plan-bar", width, height)
+    expect_clear_bar(tab, width, height)
   })
+}
+
+// The bar stays in sight as the page is scrolled, and at the end it doesn't cover the plan's
+// buttons.
+fn expect_clear_bar(tab: BrowserTab, width: Int, height: Int) {
+  bar = css(".plan-bar")
+  for scroll in [0.0, -5_000.0, 5_000.0] {
+    tab.scroll_by(css("main"), 0.0, scroll)
+    box = tab.bounding_box(bar)
+    expect box.height > 0.0 and is_in_sight(tab, box, ".toast", width, height)
+  }
+
+  expect not tab.bounding_box(bar).overlaps(tab.bounding_box("Commit to this plan"))
 }
 
 // ## Any width
 
 // The ends of the range, and both sides of each width at which the layout changes.
 const widths = [320, 359, 360, 639, 640, 768, 769, 991, 992, 1_280, 1_920]
-
-// Whether all of it is in the window, and clear of the navigation and of each match for `covers`.
-fn is_in_sight(tab: BrowserTab, box: BoundingBox, covers: Str, width: Int, height: Int) -> Bool {
-  others = tab.bounding_boxes(css(".shell > header, .shell nav, {covers}"))
-  is_inside(box, width, height) and not others.any(it => it.overlaps(box))
-}
 
 // The widths at which the plan's cost and savings can't be seen, with the list scrolled to its
 // start, its middle or its end, while a proposal can.

@@ -33,29 +33,6 @@ test "a proposal saves its percentage, and in a plan two halves save three quart
   })
 }
 
-test "on a narrow screen, the plan's cost and savings stay in sight while anything is ticked" {
-  (width, height) = each((390, 700), (800, 360))
-  play(() => {
-    (tab, bar) = (halving_team().lead.open_tab("/cleanups"), css(".plan-bar"))
-    tab.resize(width, height)
-    expect tab.count(bar) == 0
-    tab.click("Select Overhaul")
-    expect tab.texts(css(".plan-bar dd")) == ["12h", "3h"]
-    for scroll in [0.0, -5_000.0, 5_000.0] {
-      tab.scroll_by(css("main"), 0.0, scroll)
-      box = tab.bounding_box(bar)
-      expect box.height > 0.0 and box.y >= 0.0 and box.y + box.height <= F64(height)
-      expect not box.overlaps(tab.bounding_box(css("nav")))
-    }
-
-    expect not tab.bounding_box(bar).overlaps(tab.bounding_box("Commit to this plan"))
-    for name in ["Cache", "Shard", "Overhaul"] { tab.click("Select {name}") }
-    expect tab.texts(css(".plan-bar dd")) == ["10h", "1h 30m"]
-    tab.click("Clear")
-    expect tab.count(bar) == 0
-  })
-}
-
 test "the dearer half of a plan is partly covered, and a proposal gets what both leave" {
   ticked: [Str] = each(["Cache", "Shard"], ["Shard", "Cache"])
   play(() => {

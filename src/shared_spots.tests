@@ -3,10 +3,12 @@ import test_tabs { BrowserTab, css }
 import server/scenarios { TestClient, kill, start }
 import ../share/details { Hours }
 import ./account { signed_in }
+import ./board { ranked }
 import ./cleanups { add_cleanup }
 import ./entries { log_loss }
 import ./main { play }
 import ./plans { commit_to }
+import ./sample_teams { sample_team }
 import ./screens { badges, choose, committed_tab, names, paybacks, savings, totals }
 import ./spots { add_spot }
 
@@ -88,5 +90,23 @@ test "an earlier commitment keeps a spot, though a later one is cheaper" {
     tab = committed_tab(lead)
     expect names(tab) == ["1. Overhaul", "2. Cache"] and savings(tab) == ["3h", "0m"]
     expect paybacks(tab) == ["4 weeks", "Mar 29, 2027", "No savings"]
+    expect tab.is_visible("Build (already covered)") and totals(tab) == ["16h", "3h", "5.4 weeks"]
+
+    choose(tab, "Overhaul", "Move back to proposed")
+    expect savings(tab) == ["2h"]
+  })
+}
+
+test "the committed total counts a shared spot once, and a lead can withdraw a cleanup" {
+  play(() => {
+    lead = sample_team().lead
+    commit_to(lead, ["Cache", "Overhaul"])
+    tab = lead.open_tab("/cleanups")
+    tab.click("Committed (2)")
+    expect savings(tab) == ["2h", "1h"] and totals(tab) == ["17h", "3h", "5.7 weeks"]
+    expect ranked(lead) == "Rewrite 0, Deflake 0"
+    choose(tab, "Overhaul", "Move back to proposed")
+    expect totals(tab) == ["5h", "2h", "2.5 weeks"]
+    expect ranked(lead) == "Deflake 240, Overhaul 240, Rewrite 0"
   })
 }

@@ -1,8 +1,8 @@
-// What happens to cleanups after a lead has committed to them.
+// Finishing a commitment, going back on that, and who may move a cleanup between its stages.
 import calls { Seen }
 import test_tabs { BrowserTab, css, role }
 import server/scenarios { TestClient, kill, start, wait }
-import ./board { board_of, ranked }
+import ./board { board_of }
 import ./calendar { after_days, move_team_to }
 import ./cleanups { Stage, reprice, seen_cleanup }
 import ./entries { log_loss }
@@ -19,33 +19,6 @@ fn committed_team() -> Sample {
   team = sample_team()
   commit_to(team.lead, ["Cache", "Overhaul"])
   team
-}
-
-test "the committed total counts a shared spot once, and a lead can withdraw a cleanup" {
-  play(() => {
-    lead = committed_team().lead
-    tab = lead.open_tab("/cleanups")
-    tab.click("Committed (2)")
-    expect savings(tab) == ["2h", "1h"] and totals(tab) == ["17h", "3h", "5.7 weeks"]
-    expect ranked(lead) == "Rewrite 0, Deflake 0"
-    choose(tab, "Overhaul", "Move back to proposed")
-    expect totals(tab) == ["5h", "2h", "2.5 weeks"]
-    expect ranked(lead) == "Deflake 240, Overhaul 240, Rewrite 0"
-  })
-}
-
-test "a cleanup that's already covered gets no savings by being committed to" {
-  play(() => {
-    lead = sample_team().lead
-    for name in ["Overhaul", "Cache"] { commit_to(lead, [name]) }
-    tab = committed_tab(lead)
-    expect names(tab) == ["1. Overhaul", "2. Cache"] and savings(tab) == ["3h", "0m"]
-    expect paybacks(tab) == ["4 weeks", "Mar 29, 2027", "No savings"]
-    expect tab.is_visible("Build (already covered)") and totals(tab) == ["17h", "3h", "5.7 weeks"]
-
-    choose(tab, "Overhaul", "Move back to proposed")
-    expect savings(tab) == ["2h"]
-  })
 }
 
 test "finishing cleanups closes their spots, and only the first gets a shared spot's savings" {
