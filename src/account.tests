@@ -1,7 +1,7 @@
 // Scenes get their users from `joined` and `signed_in`.
-import test_tabs { BrowserTab, open_tab }
+import test_tabs { css, open_tab }
 import server/scenarios {
-  Checkpoint, Reply, TestClient, anonymous, as_user, becomes_true, checkpoint, last_as_reply,
+  Checkpoint, TestClient, anonymous, as_user, becomes_true, checkpoint, last_as_reply, wait,
 }
 import ./main { play }
 import ./people { invitation_code }
@@ -19,10 +19,6 @@ pub fn joined(name: Str, role: Role = :engineer) -> TestClient {
 }
 
 pub fn address_of(name: Str) -> Text { "{name.lower_ascii()}@example.com" }
-
-fn post_join(name: Str, code: Text?) -> Reply {
-  anonymous().post_call(Server.account.join(name, "{name}@example.com", "a-password", code))
-}
 
 // Returns the code in the newest mail to them, which starts with that or with a link that ends in
 // it.
@@ -53,13 +49,19 @@ test "signing in takes the right password, which its owner can change" with scen
   })
 }
 
-test "nobody joins without the code that was mailed to their address" with scenarios {
+test "nobody joins without an invitation, and no mail is sent to them" with scenarios, test_tabs {
+  code: Text? = each(none, "", "123456")
   play(() => {
     since = checkpoint()
-    _ = post_join("ann", none)
-    code = if anyone_may_join { mailed_code("ann", since) } else { "" }
-    refusal = if anyone_may_join { "That code is wrong" } else { "You need an invitation" }
-    expect post_join("bo", code).contains(refusal)
-    expect anonymous().send(Server.account.sign_in("bo@example.com", "a-password")) fails _
+    joining = Server.account.join("bo", address_of("bo"), "a-password", code)
+    expect anonymous().post_call(joining).status() == 403
+    expect anonymous().send(joining) fails e and e.message == "You need an invitation to join."
+    wait(1m)
+    expect since.outgoing_calls("MAIL {address_of("bo")}").is_empty()
+    expect anonymous().send(Server.account.sign_in(address_of("bo"), "a-password")) fails _
+
+    tab = open_tab("/")
+    expect tab.is_visible("New here? Ask your lead for an invitation.")
+    expect tab.texts(css("button, a")) == ["Sign in", "Forgot your password?"]
   })
 }

@@ -1,4 +1,4 @@
-import test_tabs
+import test_tabs { role }
 import server/scenarios { TestClient, kill, start, wait }
 import ./account { joined, signed_in }
 import ./main { play }
@@ -33,6 +33,16 @@ test "the team's day turns at midnight in the zone that a lead has set" with sce
     tab.close()
     wait(1h)
     expect lead.send(Server.calendar.current()).today == days_ago(0)
+  })
+}
+
+test "the search finds a zone by its name as it's shown, with spaces" with scenarios, test_tabs {
+  play(() => {
+    tab = signed_in("admin").open_tab("/people")
+    tab.type("The team's time zone", "New York")
+    expect tab.texts(role(:option)) == ["America/New York"]
+    tab.type("The team's time zone", "New_York")
+    expect tab.texts(role(:option)).is_empty()
   })
 }
 

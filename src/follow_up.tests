@@ -1,13 +1,14 @@
 import test_tabs { css }
 import server/scenarios { TestClient }
-import ./account { joined }
+import ./account { joined, signed_in }
 import ./calendar { after_days, days_ago }
+import ./cleanups { add_partial }
 import ./entries { log_loss }
 import ./main { play }
 import ./plans { carry_out }
 import ./sample_teams { halving_team }
 import ./screens { done_tab }
-import ./spots { set_spot_open }
+import ./spots { add_spot, set_spot_open }
 
 with scenarios, test_tabs
 
@@ -47,6 +48,21 @@ test "the two figures only show while the spot is open, and where the cleanup ha
     expect follow_ups(team.lead).is_empty()
     set_spot_open(team.lead, team.build, true)
     expect follow_ups(team.lead) == [too_early]
+  })
+}
+
+test "weeks in which the spot was closed count, once it has been reopened" {
+  play(() => {
+    admin = signed_in("admin")
+    build = add_spot(admin, "Build")
+    _ = log_loss(admin, build, 480)
+    add_partial(admin, "Cache", 4.0, build, 50)
+    carry_out(admin, "Cache")
+    set_spot_open(admin, build, false)
+    lead = after_days(15)
+    expect follow_ups(lead).is_empty()
+    set_spot_open(lead, build, true)
+    expect follow_ups(lead) == ["Build: 1h a week expected. 0m a week logged since, over 2 weeks."]
   })
 }
 

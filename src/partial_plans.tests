@@ -56,6 +56,19 @@ test "the dearer half of a plan is partly covered, and a proposal gets what both
   })
 }
 
+test "at the same cost, names take their turns in Unicode's order" {
+  (second, first) = each(("9", "10"), ("é", "z"))
+  play(() => {
+    lead = signed_in("admin")
+    build = add_spot(lead, "Build")
+    _ = log_loss(lead, build, 480)
+    for name in [second, first] { add_partial(lead, name, 4.0, build, 50) }
+    commit_to(lead, [second, first])
+    tab = committed_tab(lead)
+    expect names(tab) == ["1. {first}", "2. {second}"] and savings(tab) == ["1h", "30m"]
+  })
+}
+
 test "behind a commitment at 100%, a half is already covered" {
   play(() => {
     lead = halving_team().lead

@@ -67,7 +67,23 @@ test "an admin invites someone as a lead, demotes them, and disables them"
   })
 }
 
-test "a lead can't give a role, or change their equals or an admin" with scenarios {
+test "a lead can't give an engineer any role, and an admin can" with scenarios {
+  play(() => {
+    (admin, leo, _) = (signed_in("admin"), joined("leo", :lead), joined("ann"))
+    seen = seen_standing(leo, "ann")
+    for role in Role.all {
+      expect leo.send(Server.people.set_role(seen, role)) fails e
+        and e.kind is :forbidden
+        and e.message == "You aren't allowed to do that."
+      expect listed_person(admin, "ann")?.role == :engineer
+    }
+
+    _ = admin.send(Server.people.set_role(seen, :lead))
+    expect listed_person(admin, "ann")?.role == :lead
+  })
+}
+
+test "a lead can't invite a lead, or disable their equals or an admin" with scenarios {
   play(() => {
     (ann, _) = (joined("ann", :lead), joined("bo", :lead))
     inviting = Server.people.invite("cy", "cy@example.com", :lead, nobody())

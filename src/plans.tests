@@ -1,13 +1,14 @@
 import tasks
 import test_tabs { BrowserTab, css }
 import server/scenarios { TestClient, becomes_true, wait }
-import ./account { joined }
+import ./account { joined, signed_in }
 import ./board { board_of, ranked }
-import ./cleanups { reprice, seen_cleanup }
+import ./cleanups { add_cleanup, add_partial, reprice, seen_cleanup }
 import ./entries { log_loss }
 import ./main { play }
 import ./sample_teams { sample_team }
-import ./screens { names, plan_figures, savings }
+import ./screens { names, paybacks, plan_figures, savings }
+import ./spots { add_spot }
 
 with scenarios, test_tabs
 
@@ -64,6 +65,24 @@ test "ticked cleanups add up, and a spot that two of them remove counts once" {
 
     tab.click("8 weeks")
     expect plan_figures(tab) == ["17h", "1h 30m", "11.4 weeks", "May 20, 2027"]
+  })
+}
+
+test "the example in README.md gives the figures that it says" {
+  play(() => {
+    lead = signed_in("admin")
+    (build, tests) = (add_spot(lead, "Build"), add_spot(lead, "Tests"))
+    _ = (log_loss(lead, build, 480), log_loss(lead, tests, 240))
+    add_partial(lead, "Cache", 4.0, build, 50)
+    _ = add_cleanup(lead, "Overhaul", 15.0, [build, tests])
+    tab = lead.open_tab("/cleanups")
+    expect names(tab) == ["1. Cache", "2. Overhaul"] and savings(tab) == ["1h", "3h"]
+    expect paybacks(tab) == ["4 weeks", "Mar 29, 2027", "5 weeks", "Apr 5, 2027"]
+
+    for name in ["Cache", "Overhaul"] { tab.click("Select {name}") }
+    expect plan_figures(tab) == ["19h", "3h", "6.4 weeks", "Apr 15, 2027"]
+    expect tab.texts(css(".overlap"))
+      == ["Counted once: Build. Adding up the rows would overstate the savings by 1h a week."]
   })
 }
 

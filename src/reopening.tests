@@ -1,25 +1,16 @@
 // Reopening a spot, which takes its savings from a done cleanup that keeps it closed.
 import test_tabs { BrowserTab, css }
 import server/scenarios { TestClient, wait }
-import ./account { joined, signed_in }
+import ./account { joined }
 import ./board { board_of }
 import ./cleanups { add_cleanup, add_partial, seen_cleanup }
-import ./entries { log_loss }
 import ./main { play }
 import ./plans { commit_to, mark_done, mark_not_done }
+import ./sample_teams { committed_cache }
 import ./screens { choose, done_tab, paybacks, savings }
-import ./spots { add_spot, open_spots, seen_spot, set_spot_open }
+import ./spots { open_spots, seen_spot, set_spot_open }
 
 with scenarios, test_tabs
-
-// Build costs 2h a week, and Cache is committed to removing it. Returns the lead and Build's id.
-fn committed_cache() -> (TestClient, Text) {
-  lead = signed_in("admin")
-  build = add_spot(lead, "Build")
-  _ = (log_loss(lead, build, 480), add_cleanup(lead, "Cache", 4.0, [build]))
-  commit_to(lead, ["Cache"])
-  (lead, build)
-}
 
 const question = css("dialog.confirm")
 

@@ -5,6 +5,7 @@ import ../share/details { EntryDetails, Minutes }
 import ./account { joined, signed_in }
 import ./cleanups { add_cleanup, add_partial }
 import ./entries { Entry, log_loss }
+import ./plans { commit_to }
 import ./spots { add_spot }
 
 pub data Sample { lead: TestClient, ann: TestClient, build: Text, tests: Text, docs: Text }
@@ -35,6 +36,15 @@ pub fn halving_team() -> Halves {
   add_partial(lead, "Shard", 6.0, build, 50)
   _ = add_cleanup(lead, "Overhaul", 12.0, [build, tests])
   Halves { lead, ann, build, tests }
+}
+
+// Build costs 2h a week, and Cache is committed to removing it. Returns the lead and Build's id.
+pub fn committed_cache() -> (TestClient, Text) {
+  lead = signed_in("admin")
+  build = add_spot(lead, "Build")
+  _ = (log_loss(lead, build, 480), add_cleanup(lead, "Cache", 4.0, [build]))
+  commit_to(lead, ["Cache"])
+  (lead, build)
 }
 
 pub data Friday { lead: TestClient, ann: TestClient, build: Text }

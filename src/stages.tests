@@ -8,8 +8,8 @@ import ./cleanups { Stage, reprice, seen_cleanup }
 import ./entries { log_loss }
 import ./main { play }
 import ./plans { carry_out, commit_to, mark_done, mark_not_done }
-import ./sample_teams { Sample, sample_team }
-import ./screens { choose, committed_tab, done_tab, names, paybacks, savings, totals }
+import ./sample_teams { Sample, committed_cache, sample_team }
+import ./screens { badges, choose, committed_tab, done_tab, names, paybacks, savings, totals }
 import ./spots { open_spots, set_spot_open }
 
 with scenarios, test_tabs
@@ -35,6 +35,28 @@ test "finishing cleanups closes their spots, and only the first gets a shared sp
     tab.click("Done (2)")
     expect names(tab) == ["1. Cache", "2. Overhaul"] and savings(tab) == ["2h", "1h"]
     expect totals(tab) == ["17h", "3h", "5.7 weeks"]
+  })
+}
+
+test "finishing goes by a spot as it is then, though its question said that it was closed" {
+  is_reopened = each(false, true)
+  play(() => {
+    (lead, build) = committed_cache()
+    set_spot_open(lead, build, false)
+    tab = committed_tab(lead)
+    choose(tab, "Cache", "Mark as done")
+    if is_reopened { set_spot_open(lead, build, true) }
+    wait(15s)
+    expect tab.is_visible("Its trouble spots are already closed.")
+    tab.click("It's done")
+    tab.click("Done (1)")
+    expect open_spots(lead).is_empty()
+    if is_reopened {
+      expect savings(tab) == ["2h"] and badges(tab) == ["Done Mar 1, 2027", "Build"]
+    } else {
+      expect paybacks(tab) == ["No savings"]
+        and badges(tab) == ["Done Mar 1, 2027", "Build (closed)"]
+    }
   })
 }
 

@@ -158,6 +158,20 @@ test "Undo is refused with a message if another tab has changed an entry" {
   })
 }
 
+test "Undo isn't stopped by an entry that another tab has changed and changed back" {
+  play(() => {
+    team = friday_team()
+    tab = logged_week(team)
+    other = team.ann.open_tab("/entries")
+    lengthen_wednesday(other)
+    other.click("Edit 45m lost to Build on Feb 24")
+    other.type("Minutes", "20")
+    other.click("Save")
+    tab.click("Undo")
+    expect team.entries().is_empty()
+  })
+}
+
 test "Undo is refused with a message if another tab has deleted an entry" {
   play(() => {
     team = friday_team()
