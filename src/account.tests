@@ -50,12 +50,12 @@ test "signing in takes the right password, which its owner can change" with scen
 }
 
 test "nobody joins without an invitation, and no mail is sent to them" with scenarios, test_tabs {
-  code: Text? = each(none, "", "123456")
+  code = each("null", `""`, `"123456"`)
   play(() => {
     since = checkpoint()
-    joining = Server.account.join("bo", address_of("bo"), "a-password", code)
-    expect anonymous().post_call(joining).status() == 403
-    expect anonymous().send(joining) fails e and e.message == "You need an invitation to join."
+    body = `{"name":"bo","email":"bo@example.com","password":"a-password","code":` + code + "}"
+    reply = anonymous().post("/_calls/account/join", body)
+    expect reply.status() == 403 and reply.text_at("message") == "You need an invitation to join."
     wait(1m)
     expect since.outgoing_calls("MAIL {address_of("bo")}").is_empty()
     expect anonymous().send(Server.account.sign_in(address_of("bo"), "a-password")) fails _
