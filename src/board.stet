@@ -5,6 +5,7 @@ part figures
 part figure_lemmas
 part order_lemmas
 
+import json { Json }
 import time { Date }
 import server/backend { Now, User }
 import ../share/details { CleanupDetails, Percent, Removal, name_key }
@@ -18,36 +19,45 @@ import ./ranking
 import ./state { State }
 import ./turns { Turn }
 
-// How much of a spot's losses a cleanup finds in its turn. If it's `taken`, a commitment that's
-// ahead of it has the spot at 100%.
-pub type Share = counted | partly_taken | taken | closed | reopened
+// How much of a spot's losses is left for a cleanup. If it's `covered`, a commitment that's ahead
+// of it has the spot at 100%.
+pub type Share = counted | partly_covered | covered | closed | reopened
 
 // A spot that a cleanup removes.
 pub data Target { key id: Text, name: Text, percent: Percent, share: Share }
 
-// The payback runs from `done_on`, which is today if the cleanup isn't done yet.
+// `as_of` is the day that it was done, or else today. Its period ends then, and its payback starts.
 pub data Listed {
   cleanup: Cleanup,
   targets: List<Target>,
   estimate: Estimate,
-  done_on: Date,
+  as_of: Date,
   follow_ups: List<FollowUp> = [],
 }
 
-// The page works out its own estimates from `unclaimed`, as someone types or ticks. `plan_order`
-// has the proposals' ids, in the order that they'd take turns in one plan.
+// The page works out its own estimates from `left_for_proposals`, as someone types or ticks.
+// `plan_order` has the proposals' ids, in the order that they'd take turns in one plan.
 pub data Board {
   today: Date,
   weeks: Weeks,
   first_logged: Date?,
   proposed: List<Listed>,
-  unclaimed: Losses,
+  left_for_proposals: Losses,
   plan_order: List<Text>,
   committed: List<Listed>,
   committed_total: Estimate,
   done: List<Listed>,
   done_total: Estimate,
 }
+
+// A page that's left open through an upgrade goes on reading the names that it was built with.
+pub Share is Json {
+  partly_covered as "partly_taken"
+  covered as "taken"
+}
+
+pub Listed is Json { as_of as "done_on" }
+pub Board is Json { left_for_proposals as "unclaimed" }
 
 export query show(user: User, db: State, now: Now, weeks: Weeks) -> Board {
   claim succeeds and is_true_board(result, access.team(db, user, now), weeks)
@@ -72,7 +82,7 @@ fn board_for(team: Team, weeks: Weeks) -> Board {
     weeks,
     first_logged: losses.first_logged(team),
     proposed: proposed_rows(team, recent, unclaimed, weeks),
-    unclaimed,
+    left_for_proposals: unclaimed,
     plan_order: in_plan_order(team, at_stage(team, :proposed)).map(it => it.id),
     committed: committed_rows(team, committed, recent, remaining, weeks),
     committed_total: together(team, committed, remaining, weeks),
@@ -243,7 +253,7 @@ fn listed(team: Team, cleanup: Cleanup, logged: Losses, left: Losses, weeks: Wee
     cleanup,
     targets: cleanup.details.spots.map(it => target(team, it, cleanup.stage, logged, savable)),
     estimate: together(team, [cleanup], savable, weeks),
-    done_on: done_on(team, cleanup),
+    as_of: as_of(team, cleanup),
   }
 }
 
@@ -265,8 +275,8 @@ fn listed_spot(team: Team, id: Str) -> state.Spot {
 
 table share_for(has_turn: Bool, is_untouched: Bool, is_open: Bool, stage: Stage) -> Share {
   true  | true  | _     | _     => :counted
-  true  | false | _     | _     => :partly_taken
+  true  | false | _     | _     => :partly_covered
   false | _     | false | _     => :closed
   false | _     | true  | :done => :reopened
-  false | _     | true  | _     => :taken
+  false | _     | true  | _     => :covered
 }

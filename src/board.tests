@@ -3,7 +3,8 @@ import ../share/details { EntryDetails }
 import ./cleanups { add_cleanup }
 import ./entries { correct }
 import ./main { play }
-import ./sample_teams { Sample, sample_team }
+import ./plans { commit_to }
+import ./sample_teams { Sample, halving_team, sample_team }
 import ./spots { set_spot_open }
 
 with scenarios
@@ -48,5 +49,16 @@ test "of two that repay equally soon, the one that saves more ranks first" {
     team = sample_team()
     _ = add_cleanup(team.lead, "Shard", 12.0, [team.build])
     expect ranked(team.lead) == "Cache 480, Overhaul 720, Shard 480, Deflake 240, Rewrite 0"
+  })
+}
+
+test "the board is sent with the names that a page from an earlier release reads" {
+  play(() => {
+    lead = halving_team().lead
+    for name in ["Cache", "Overhaul"] { commit_to(lead, [name]) }
+    reply = lead.post_call(Server.board.show(4))
+    for name in [`"unclaimed":`, `"done_on":`, `"share":"partly_taken"`, `"share":"taken"`] {
+      expect reply.contains(name)
+    }
   })
 }

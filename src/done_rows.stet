@@ -9,7 +9,7 @@ fn finished(team: Team) -> List<Cleanup> {
   claim identical(result, queue(team, :done))
 
   sorted =
-    at_stage(team, :done).sorted_by(it => (done_on(team, it).day_number(), it.since, it.id[..]))
+    at_stage(team, :done).sorted_by(it => (as_of(team, it).day_number(), it.since, it.id[..]))
   prove is_permutation(sorted, all_at(team, :done))
   prove sorted.all_distinct(it => it.id)
   prove is_in_order(team, :done, sorted)
@@ -17,7 +17,7 @@ fn finished(team: Team) -> List<Cleanup> {
   sorted
 }
 
-fn done_on(team: Team, cleanup: Cleanup) -> Date {
+fn as_of(team: Team, cleanup: Cleanup) -> Date {
   claim some(result)
     == if cleanup.stage is :done {
       day_done(team, cleanup.id, cleanup.since)
@@ -38,7 +38,7 @@ fn own_turns(team: Team, cleanup: Cleanup) -> Map<Text, Turn> {
   claim every id, _ in result { team.spots.row(id) is not none }
 
   saved = team.cleanups.get(cleanup.id) else panic("it has just been listed")
-  day = done_on(team, cleanup).day_number()
+  day = as_of(team, cleanup).day_number()
   var own = Map<Text, Turn>()
   ids = cleanup.details.spot_ids()
   for at, id in ids {
@@ -123,7 +123,7 @@ fn done_rows(team: Team, done: [Cleanup], weeks: Weeks) -> List<Listed> {
       turns_go_by_day(team, done[..at], id)
     }
 
-    (own, day) = (own_turns(team, cleanup), done_on(team, cleanup))
+    (own, day) = (own_turns(team, cleanup), as_of(team, cleanup))
     logged = losses.at_spots(team.totals, own.keys(), day, weeks)
     left = less_turns(team, ahead, logged, day, weeks)
     prove day.day_number() == day_of(team, cleanup)

@@ -130,7 +130,7 @@ pub spec fn is_true_board(shown: Board, team: Team, weeks: Weeks) -> Bool {
   shown.today == team.today
     and shown.weeks == weeks
     and lists_truly(shown.proposed, team, :proposed, weeks)
-    and is_unclaimed(shown.unclaimed, team, weeks)
+    and is_unclaimed(shown.left_for_proposals, team, weeks)
     and shown.plan_order == queue(team, :proposed).map(it => it.id)
     and lists_truly(shown.committed, team, :committed, weeks)
     and is_committed_total(shown.committed_total, team, weeks)
@@ -172,7 +172,7 @@ spec fn is_true_row(row: Listed, team: Team, weeks: Weeks) -> Bool {
   row.estimate.cost == cost_of([row.cleanup])
     and row.estimate.weeks == weeks
     and row.estimate.saved == saved_by(team, row.cleanup, weeks)
-    and some(row.done_on)
+    and some(row.as_of)
       == if row.cleanup.stage is :done {
         day_done(team, row.cleanup.id, row.cleanup.since)
       } else {

@@ -185,8 +185,8 @@ fn Model.estimate(self, chosen: [Int]) -> Estimate {
 fn Model.share(self, spot: Int, which: Int) -> Share {
   turn = @turn_at(spot, which, @plan([which]))
     else return if @spots[spot] is :open { :reopened } else { :closed }
-  if turn.is_covered { return :taken }
-  if turn.taken_ahead > 0 { :partly_taken } else { :counted }
+  if turn.is_covered { return :covered }
+  if turn.taken_ahead > 0 { :partly_covered } else { :counted }
 }
 
 // What was expected at a spot, and what has been logged since.

@@ -17,7 +17,7 @@ pub fn plan_of(viewer: TestClient, wanted: [Str]) -> Seen<Plan> {
   shown = board_of(viewer)
   ticked = shown.proposed.map(it => it.cleanup).filter(it => wanted.has(it.details.name))
   in_turn = ticked.sorted_by(it => shown.plan_order.find(it.id) else 0).map(it => it.details)
-  Seen.of(Plan { ticked, estimate: payback.estimate(in_turn, shown.unclaimed, 4) })
+  Seen.of(Plan { ticked, estimate: payback.estimate(in_turn, shown.left_for_proposals, 4) })
 }
 
 // Commits to these as one plan, ticked in this order.

@@ -40,13 +40,13 @@ spec fn may_rank_above(above: Estimate, below: Estimate) -> Bool {
     and (sooner != later or above.saved >= below.saved)
 }
 
-// Of cleanups that are done on the same day, none is above one with an earlier payback date.
+// Of cleanups whose paybacks start on the same day, none is above one with an earlier payback date.
 pub proof fn dates_are_in_order(rows: [Listed], above: Int, below: Int) {
   require is_ranked(rows), 0 <= above < below < rows.size
-  require rows[above].done_on == rows[below].done_on
+  require rows[above].as_of == rows[below].as_of
 
-  claim if rows[below].estimate.payback_date(rows[below].done_on) is some(later) {
-    rows[above].estimate.payback_date(rows[above].done_on) is some(sooner) and sooner <= later
+  claim if rows[below].estimate.payback_date(rows[below].as_of) is some(later) {
+    rows[above].estimate.payback_date(rows[above].as_of) is some(sooner) and sooner <= later
   }
 }
 

@@ -9,7 +9,7 @@ fn in_rank(figures: [(Size, Size)]) -> List<(Size, Size)> {
     cleanup: Cleanup { id: "", details, stage: :proposed, since: Moment.epoch() },
     targets: [],
     estimate: Estimate { cost, saved, weeks: 4 },
-    done_on: days_ago(0),
+    as_of: days_ago(0),
   })
 
   rank(rows).map(it => (it.estimate.cost, it.estimate.saved))

@@ -2,16 +2,15 @@
 import calls
 import icons { Icon }
 import locale
-import time { Date }
 import widgets/dialog
 import widgets/menus { Menu, MenuItem }
-import ../../src/board { Target }
-import ../../src/cleanups { Cleanup }
+import ../../src/board { Listed, Target }
+import ../../src/cleanups
 import ../../src/plans
 
-pub view CleanupActions(cleanup: Cleanup, targets: List<Target>, done_on: Date, on.edit) {
-  live name = cleanup.details.name
-  live decision = calls.deciding_on(cleanup)
+pub view CleanupActions(listed: Listed, on.edit) {
+  live name = listed.cleanup.details.name
+  live decision = calls.deciding_on(listed.cleanup)
 
   action delete() {
     skip if running
@@ -24,7 +23,11 @@ pub view CleanupActions(cleanup: Cleanup, targets: List<Target>, done_on: Date, 
   action finish() {
     skip if running
 
-    if await dialog.confirm("Is “{@name}” done?", what_closes(targets), accept: "It's done") {
+    if await dialog.confirm(
+      "Is “{@name}” done?",
+      what_closes(listed.targets),
+      accept: "It's done",
+    ) {
       await Server.plans.finish(@decision.seen)
     }
   }
@@ -33,7 +36,7 @@ pub view CleanupActions(cleanup: Cleanup, targets: List<Target>, done_on: Date, 
     skip if running
 
     question = "Mark “{@name}” as not done?"
-    detail = "It was done on {locale.date(done_on)}. That day will be forgotten, and its trouble spots may reopen."
+    detail = "It was done on {locale.date(listed.as_of)}. That day will be forgotten, and its trouble spots may reopen."
     if await dialog.confirm(question, detail, accept: "It's not done", is_destructive: true) {
       await Server.plans.undo_finish(@decision.seen)
     }
@@ -41,7 +44,7 @@ pub view CleanupActions(cleanup: Cleanup, targets: List<Target>, done_on: Date, 
 
   <Menu class="ghost icon" aria-label="Manage {@name}">
     view label() { <Icon name={icons.ellipsis}/> }
-    match cleanup.stage {
+    match listed.cleanup.stage {
       :proposed => {
         <MenuItem on.click={on.edit()}>"Edit"</MenuItem>
         <MenuItem on.click={delete()}>"Delete"</MenuItem>

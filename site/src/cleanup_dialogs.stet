@@ -94,7 +94,7 @@ view CleanupFields(edit cleanup: Draft<CleanupDetails>, known: List<Spot>, shown
 }
 
 fn preview(details: CleanupDetails, shown: Board) -> Text {
-  estimate = payback.estimate([details], shown.unclaimed, shown.weeks)
+  estimate = payback.estimate([details], shown.left_for_proposals, shown.weeks)
   if estimate.saved == 0 { return "For now, it would save nothing." }
   "It would save {words.per_week(estimate.saved, estimate.weeks)} a week, and pay back in {words.payback_time(estimate)}."
 }

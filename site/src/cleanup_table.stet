@@ -3,7 +3,6 @@ import fields
 import locale
 import time { Date }
 import extra/data_table { Column }
-import ../../share/payback { Estimate }
 import ../../share/period
 import ../../share/period { Weeks }
 import ../../src/board { Listed, Target }
@@ -59,14 +58,9 @@ pub view CleanupTable(table: data_table.table<Row>, is_lead: Bool, on.edit: Text
         "name" => <CleanupName row={row}/>
         "cost" => "{words.duration(row.cost)}"
         "saved" => "{words.per_week(row.saved, row.listed.estimate.weeks)}"
-        "rank" => <PaybackCell estimate={row.listed.estimate} done_on={row.listed.done_on}/>
+        "rank" => <PaybackCell listed={row.listed}/>
         else => if is_lead {
-          <CleanupActions
-            cleanup={row.listed.cleanup}
-            targets={row.listed.targets}
-            done_on={row.listed.done_on}
-            on.edit={on.edit(row.listed.cleanup.id)}
-          />
+          <CleanupActions listed={row.listed} on.edit={on.edit(row.listed.cleanup.id)}/>
         }
       }
     }
@@ -82,7 +76,7 @@ view CleanupName(row: Row) {
     if not @description.is_blank() { <small class="muted">{@description}</small> }
     <div class="targets">
       if row.listed.cleanup.stage is :done {
-        <span class="badge success">"Done {locale.date(row.listed.done_on)}"</span>
+        <span class="badge success">"Done {locale.date(row.listed.as_of)}"</span>
       }
       for target in row.listed.targets { <TargetBadge target={target}/> }
     </div>
@@ -90,7 +84,7 @@ view CleanupName(row: Row) {
       <small class="follow-up">{did_it_work(it, row.listed.estimate.weeks)}</small>
     }
     if row.listed.cleanup.stage is :done and row.first_logged is some(first) {
-      <YoungLogNote first={first} done_on={row.listed.done_on} weeks={row.listed.estimate.weeks}/>
+      <YoungLogNote first={first} done_on={row.listed.as_of} weeks={row.listed.estimate.weeks}/>
     }
   </div>
 }
@@ -116,16 +110,20 @@ view TargetBadge(target: Target) {
   <span class="badge">
     match target.share {
       :counted => "{@name}"
-      :partly_taken => "{@name} (partly covered)"
-      :taken => <span><s>{@name}</s>" (already covered)"</span>
+      :partly_covered => "{@name} (partly covered)"
+      :covered => <span><s>{@name}</s>" (already covered)"</span>
       :closed | :reopened => <span><s>{@name}</s>" ({target.share.name})"</span>
     }
   </span>
 }
 
-view PaybackCell(estimate: Estimate, done_on: Date) {
+view PaybackCell(listed: Listed) {
+  live estimate = listed.estimate
+
   <div class="described payback">
-    <b class.muted={estimate.payback() is none}>{words.payback_time(estimate)}</b>
-    if words.payback_date(estimate, done_on) is some(date) { <small class="muted">{date}</small> }
+    <b class.muted={@estimate.payback() is none}>{words.payback_time(@estimate)}</b>
+    if words.payback_date(@estimate, listed.as_of) is some(date) {
+      <small class="muted">{date}</small>
+    }
   </div>
 }

@@ -61,7 +61,7 @@ pub view PlanPanel(ticked: List<Listed>, shown: Board, is_lead: Bool, on.clear) 
 fn combined(ticked: [Listed], shown: Board) -> Estimate {
   by_id = Map.of(ticked, it => (it.cleanup.id, it.cleanup.details))
   in_turn = shown.plan_order.filter_map(id => copy by_id.get(id))
-  payback.estimate(in_turn, shown.unclaimed, shown.weeks)
+  payback.estimate(in_turn, shown.left_for_proposals, shown.weeks)
 }
 
 fn count(cleanups: Int) -> Text { cleanups.with_noun("cleanup", "cleanups") }
@@ -95,7 +95,7 @@ view OverlapNotice(ticked: List<Listed>, together: Estimate) {
 fn shared_spots(ticked: [Listed]) -> List<Text> {
   names = ticked
     .flat_map(it => it.targets)
-    .filter(it => it.share is :counted | :partly_taken)
+    .filter(it => it.share is :counted | :partly_covered)
     .map(it => it.name)
   Set.of(names.filter(name => names.count(it => it == name) > 1)).into_list()
 }
