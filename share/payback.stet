@@ -10,47 +10,49 @@ pub type Losses = Map<Text, Size>
 // Work that costs `cost` minutes once, and then saves `saved` minutes in every `weeks`.
 pub data Estimate { cost: Size, saved: Size, weeks: Weeks }
 
-// The chosen cleanups take turns at each spot, in the order that they're given.
-pub fn estimate(chosen: [CleanupDetails], losses: Losses, weeks: Weeks) -> Estimate {
+// The chosen cleanups take turns at what's `left` of each spot's losses, in the order that they're
+// given.
+pub fn estimate(chosen: [CleanupDetails], left: Losses, weeks: Weeks) -> Estimate {
   claim result.cost == chosen.sum(cleanup => cleanup.hours.units * 6)
-  claim result.saved == losses.keys().sum(id => saved_at(id, chosen, losses.get(id) else 0))
+  claim result.saved == left.keys().sum(id => saved_together(id, chosen, left.get(id) else 0))
   claim result.weeks == weeks
 
-  // However the cleanups overlap, they never save more than was lost.
-  claim result.saved <= losses.keys().sum(id => losses.get(id) else 0)
+  // However the cleanups overlap, they never save more than was left.
+  claim result.saved <= left.keys().sum(id => left.get(id) else 0)
 
   var saved = 0
-  for id, minutes in losses { saved += minutes - left_at(id, chosen, minutes) }
+  for id, minutes in left { saved += take_turns(id, chosen, minutes) }
 
   Estimate { cost: chosen.sum(cleanup => cleanup.hours.units * minutes_per_tenth), saved, weeks }
 }
 
 const minutes_per_tenth = 6
 
-fn left_at(id: Str, chosen: [CleanupDetails], minutes: Size) -> Size {
-  claim result == minutes - saved_at(id, chosen, minutes)
+// Returns what they save at that spot.
+fn take_turns(id: Str, chosen: [CleanupDetails], left: Size) -> Size {
+  claim result == saved_together(id, chosen, left)
 
-  var left = minutes
+  var saved = 0
   for cleanup in chosen {
-    if cleanup.percent_at(id) is some(percent) { left = left_by_turn(left, percent) }
+    if cleanup.percent_at(id) is some(percent) { saved += saved_in_turn(left - saved, percent) }
   }
 
-  left
+  saved
 }
 
-// A turn takes its percentage, rounded down to a whole minute.
-pub fn left_by_turn(minutes: Size, percent: Percent) -> Size { minutes - minutes * percent / 100 }
+// A turn saves its percentage of what's left, rounded down to a whole minute.
+pub fn saved_in_turn(left: Size, percent: Percent) -> Size { left * percent / 100 }
 
-// What these cleanups save of the `minutes` lost to one spot. Each takes its percentage of what
-// those ahead have left, rounded down.
-pub spec fn saved_at(id: Str, chosen: [CleanupDetails], minutes: Int) -> Int {
-  claim if minutes >= 0 { 0 <= result <= minutes }
-  claim if (any cleanup in chosen { cleanup.percent_at(id) == 100 }) { result == minutes }
+// What these cleanups save of the minutes that are `left` at one spot. Each saves its percentage of
+// what those ahead have left, rounded down.
+pub spec fn saved_together(id: Str, chosen: [CleanupDetails], left: Int) -> Int {
+  claim if left >= 0 { 0 <= result <= left }
+  claim if (any cleanup in chosen { cleanup.percent_at(id) == 100 }) { result == left }
   claim if (every cleanup in chosen { cleanup.percent_at(id) is none }) { result == 0 }
 
   last = chosen.last() else return 0
-  ahead = saved_at(id, chosen[..chosen.size - 1], minutes)
-  ahead + (minutes - ahead) * (last.percent_at(id) else 0) / 100
+  ahead = saved_together(id, chosen[..chosen.size - 1], left)
+  ahead + (left - ahead) * (last.percent_at(id) else 0) / 100
 }
 
 // The time until the savings cover the cost, in two units. Each is rounded up.

@@ -159,7 +159,7 @@ fn take_turn(edit left: Losses, commitment: CleanupDetails) {
     if percent == 100 {
       _ = left.swap_remove(id)
     } else {
-      left[id] = payback.left_by_turn(minutes, percent)
+      left[id] = minutes - payback.saved_in_turn(minutes, percent)
     }
   }
 }
@@ -167,14 +167,14 @@ fn take_turn(edit left: Losses, commitment: CleanupDetails) {
 fn together(team: Team, chosen: [Cleanup], savable: Losses, weeks: Weeks) -> Estimate {
   claim result.cost == cost_of(chosen) and result.weeks == weeks
   claim if is_by_spot(savable, team) {
-    result.saved == team.spot_ids().sum(id => taken_by(chosen, id, savable.get(id) else 0))
+    result.saved == team.spot_ids().sum(id => saved_by_queue(chosen, id, savable.get(id) else 0))
   }
 
   details = chosen.map(it => it.details)
   proof sum_over_more_ids(
     savable.keys(),
     team.spot_ids(),
-    id => payback.saved_at(id, details, savable.get(id) else 0),
+    id => payback.saved_together(id, details, savable.get(id) else 0),
   )
   payback.estimate(details, savable, weeks)
 }
@@ -245,7 +245,7 @@ fn listed(team: Team, cleanup: Cleanup, logged: Losses, left: Losses, weeks: Wee
   savable = only_at(cleanup.details.spot_ids(), left)
   prove if is_savable_by(left, team, cleanup, weeks) {
     every id in team.spot_ids() {
-      taken_by([cleanup], id, savable.get(id) else 0) == saved_at(team, cleanup, id, weeks)
+      saved_by_queue([cleanup], id, savable.get(id) else 0) == saved_at(team, cleanup, id, weeks)
     }
   }
 

@@ -61,16 +61,17 @@ pub proof fn committing_adds_the_plan(
     earlier.map(it => it.details) + plan.map(it => it.details),
   )
   prove every id in before.spot_ids() {
-    claimed_loss(after, id, weeks)
-      == claimed_loss(before, id, weeks) + taken_by(plan, id, unclaimed_loss(before, id, weeks))
+    saved_by_commitments(after, id, weeks)
+      == saved_by_commitments(before, id, weeks)
+        + saved_by_queue(plan, id, left_for_proposals(before, id, weeks))
   } by {
     turns_stay(before, after, queue(before, :done), id)
-    prove remaining_loss(after, id, weeks) == remaining_loss(before, id, weeks)
-    later_turns_take_from_the_rest(
+    prove left_for_commitments(after, id, weeks) == left_for_commitments(before, id, weeks)
+    later_turns_get_the_rest(
       id,
       earlier.map(it => it.details),
       plan.map(it => it.details),
-      remaining_loss(before, id, weeks),
+      left_for_commitments(before, id, weeks),
     )
   }
 
@@ -200,18 +201,18 @@ proof fn turns_stay(before: Team, after: Team, done: [Cleanup], spot_id: Text) {
   if done.size > 0 { turns_stay(before, after, done[..done.size - 1], spot_id) }
 }
 
-proof fn later_turns_take_from_the_rest(
+proof fn later_turns_get_the_rest(
   id: Text,
   earlier: [CleanupDetails],
   later: [CleanupDetails],
-  minutes: Int,
+  left: Int,
 ) {
-  spec taken = payback.saved_at(id, earlier, minutes)
-  claim payback.saved_at(id, earlier + later, minutes)
-    == taken + payback.saved_at(id, later, minutes - taken)
+  spec saved = payback.saved_together(id, earlier, left)
+  claim payback.saved_together(id, earlier + later, left)
+    == saved + payback.saved_together(id, later, left - saved)
 
   if later.size > 0 {
-    later_turns_take_from_the_rest(id, earlier, later[..later.size - 1], minutes)
+    later_turns_get_the_rest(id, earlier, later[..later.size - 1], left)
     prove identical(
       (earlier + later)[..earlier.size + later.size - 1],
       earlier + later[..later.size - 1],

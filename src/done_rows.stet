@@ -93,13 +93,16 @@ fn less_turns(team: Team, ahead: Turns, logged: Losses, last_day: Date, weeks: W
 
   claim every id: Text { result.has(id) == logged.has(id) }
   claim every id, minutes in result {
-    minutes == left_by_turns(team, turns_in(ahead, id), id, last_day.day_number(), weeks)
+    last = last_day.day_number()
+    minutes
+      == state.lost(team.totals, id, last, days: 7 * weeks)
+        - turns.saved(turns_in(ahead, id), team.totals, id, last - 7 * weeks, last)
   }
 
   var left = Losses()
   for id, minutes in logged {
     left[id] = match ahead.get(id) {
-      some(at_spot) => turns.left_by(at_spot, team.totals, id, last_day.day_number(), 7 * weeks)
+      some(at_spot) => turns.left_after(at_spot, team.totals, id, last_day.day_number(), 7 * weeks)
       none => minutes
     }
   }
@@ -130,7 +133,7 @@ fn done_rows(team: Team, done: [Cleanup], weeks: Weeks) -> List<Listed> {
       and identical(ahead_of(team, cleanup), done[..at])
     prove every id: Text { left.has(id) == (turn_at(team, cleanup, id) is not none) }
     prove every id, minutes in left {
-      minutes == left_by_done(team, done[..at], id, day_of(team, cleanup), weeks)
+      minutes == left_after_done(team, done[..at], id, day_of(team, cleanup), weeks)
     }
 
     prove is_by_spot(left, team)
@@ -147,10 +150,11 @@ fn done_rows(team: Team, done: [Cleanup], weeks: Weeks) -> List<Listed> {
 // `found` is what the cleanup found at each spot where it has a turn.
 fn follow_up_at(team: Team, spot: Target, found: Losses, day: Date, weeks: Weeks) -> FollowUp? {
   if spot.percent == 100 or listed_spot(team, spot.id).status is not :open { return none }
+  left = try found.get(spot.id)
   FollowUp {
     spot_id: spot.id,
     name: spot.name,
-    expected: payback.left_by_turn(try found.get(spot.id), spot.percent),
+    expected: left - payback.saved_in_turn(left, spot.percent),
     since: follow_up.logged_since(team.totals, spot.id, day, team.today, weeks),
   }
 }

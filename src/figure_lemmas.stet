@@ -33,7 +33,7 @@ proof fn committed_rows_add_up(team: Team, rows: [Listed], total: Estimate, week
 
   committed = all_at(team, :committed)
   prove every id in team.spot_ids() {
-    claimed_loss(team, id, weeks) == committed.sum(it => saved_at(team, it, id, weeks))
+    saved_by_commitments(team, id, weeks) == committed.sum(it => saved_at(team, it, id, weeks))
   } by {
     turns_add_up(team, id, weeks)
   }
@@ -43,13 +43,13 @@ proof fn committed_rows_add_up(team: Team, rows: [Listed], total: Estimate, week
     team.spot_ids(),
     (it, id) => saved_at(team, it, id, weeks),
     it => saved_by(team, it, weeks),
-    id => claimed_loss(team, id, weeks),
+    id => saved_by_commitments(team, id, weeks),
   )
   rows_add_up(team, rows, :committed, weeks)
 }
 
 proof fn turns_add_up(team: Team, spot_id: Text, weeks: Weeks) {
-  claim claimed_loss(team, spot_id, weeks)
+  claim saved_by_commitments(team, spot_id, weeks)
     == all_at(team, :committed).sum(it => saved_at(team, it, spot_id, weeks))
 
   committed = queue(team, :committed)
@@ -60,23 +60,31 @@ proof fn turns_add_up(team: Team, spot_id: Text, weeks: Weeks) {
 proof fn first_turns_add_up(team: Team, spot_id: Text, weeks: Weeks, count: Int) {
   require 0 <= count <= queue(team, :committed).size
 
-  claim claimed_by(team, queue(team, :committed)[..count], spot_id, weeks)
-    == queue(team, :committed)[..count].sum(it => saved_at(team, it, spot_id, weeks))
+  claim saved_by_queue(
+    queue(team, :committed)[..count],
+    spot_id,
+    left_for_commitments(team, spot_id, weeks),
+  ) == queue(team, :committed)[..count].sum(it => saved_at(team, it, spot_id, weeks))
 
   if count > 0 {
     first_turns_add_up(team, spot_id, weeks, count - 1)
     queue_is_sound(team, :committed)
     ahead_is_prefix(team, :committed, count - 1)
-    one_more_turn(queue(team, :committed), count - 1, spot_id, remaining_loss(team, spot_id, weeks))
+    one_more_turn(
+      queue(team, :committed),
+      count - 1,
+      spot_id,
+      left_for_commitments(team, spot_id, weeks),
+    )
   }
 }
 
-proof fn one_more_turn(in_turn: [Cleanup], at: Int, id: Text, minutes: Int) {
+proof fn one_more_turn(in_turn: [Cleanup], at: Int, id: Text, left: Int) {
   require 0 <= at < in_turn.size
 
-  spec ahead = taken_by(in_turn[..at], id, minutes)
-  claim taken_by(in_turn[..at + 1], id, minutes)
-    == ahead + (minutes - ahead) * (in_turn[at].details.percent_at(id) else 0) / 100
+  spec ahead = saved_by_queue(in_turn[..at], id, left)
+  claim saved_by_queue(in_turn[..at + 1], id, left)
+    == ahead + (left - ahead) * (in_turn[at].details.percent_at(id) else 0) / 100
 
   prove identical(
     in_turn[..at + 1].map(it => it.details)[..at],
@@ -84,13 +92,13 @@ proof fn one_more_turn(in_turn: [Cleanup], at: Int, id: Text, minutes: Int) {
   )
 }
 
-proof fn some_loss_remains(team: Team, spot_id: Text, weeks: Weeks) {
-  claim 0 <= remaining_loss(team, spot_id, weeks) <= recent_loss(team, spot_id, weeks)
+proof fn no_more_is_left_than_was_lost(team: Team, spot_id: Text, weeks: Weeks) {
+  claim 0 <= left_for_commitments(team, spot_id, weeks) <= lost_if_open(team, spot_id, weeks)
 
   (done, today) = (queue(team, :done), team.today.day_number())
   queue_is_sound(team, :done)
   turns_go_by_day(team, done, spot_id)
-  turns.take_what_was_lost(
+  turns.save_at_most_what_was_lost(
     turns_at(team, done, spot_id),
     team.totals,
     spot_id,
@@ -100,9 +108,9 @@ proof fn some_loss_remains(team: Team, spot_id: Text, weeks: Weeks) {
   )
 }
 
-// What the first done cleanups save, each in its own period, is no more than they'd take from one
+// What the first done cleanups save, each in its own period, is no more than they'd save of one
 // span that has all those periods in it.
-proof fn done_take_from_the_span(
+proof fn done_fit_in_the_span(
   team: Team,
   spot_id: Text,
   weeks: Weeks,
@@ -118,12 +126,12 @@ proof fn done_take_from_the_span(
   spec first = queue(team, :done)[..count]
   claim every turn in turns_at(team, first, spot_id) { turn.day <= last }
   claim first.sum(it => saved_at(team, it, spot_id, weeks))
-    <= turns.taken(turns_at(team, first, spot_id), team.totals, spot_id, start, last)
+    <= turns.saved(turns_at(team, first, spot_id), team.totals, spot_id, start, last)
 
   if count > 0 {
     done = queue(team, :done)
     (cleanup, ahead) = (done[count - 1], turns_at(team, done[..count - 1], spot_id))
-    done_take_from_the_span(team, spot_id, weeks, start, last, count - 1)
+    done_fit_in_the_span(team, spot_id, weeks, start, last, count - 1)
     queue_is_sound(team, :done)
     ahead_is_prefix(team, :done, count - 1)
     prove identical(done[..count][..count - 1], done[..count - 1])
@@ -136,7 +144,7 @@ proof fn done_take_from_the_span(
       prove identical(turns_at(team, done[..count], spot_id), ahead + [turn])
       turns_go_by_day(team, done[..count - 1], spot_id)
       prove every it in ahead { it.day <= day }
-      turns.take_what_was_lost(ahead, totals, spot_id, day - 7 * weeks, day, day)
+      turns.save_at_most_what_was_lost(ahead, totals, spot_id, day - 7 * weeks, day, day)
       turns.leave_more_of_a_longer_span(
         ahead,
         totals,
@@ -148,17 +156,17 @@ proof fn done_take_from_the_span(
         day,
       )
       in_span = state.lost(totals, spot_id, day, day - start)
-        - turns.taken(ahead, totals, spot_id, start, last)
-      turns.more_gives_and_leaves_more(
-        left_by_turns(team, ahead, spot_id, day, weeks),
+        - turns.saved(ahead, totals, spot_id, start, last)
+      turns.more_saves_and_leaves_more(
+        left_after_done(team, done[..count - 1], spot_id, day, weeks),
         in_span,
         turn.percent,
       )
       prove saved_at(team, cleanup, spot_id, weeks)
-        == left_by_turns(team, ahead, spot_id, day, weeks) * turn.percent / 100
+        == left_after_done(team, done[..count - 1], spot_id, day, weeks) * turn.percent / 100
       prove identical((ahead + [turn])[..ahead.size], ahead)
-      prove turns.taken(ahead + [turn], totals, spot_id, start, last)
-        == turns.taken(ahead, totals, spot_id, start, last) + in_span * turn.percent / 100
+      prove turns.saved(ahead + [turn], totals, spot_id, start, last)
+        == turns.saved(ahead, totals, spot_id, start, last) + in_span * turn.percent / 100
     } else {
       prove saved_at(team, cleanup, spot_id, weeks) == 0
     }

@@ -72,55 +72,56 @@ spec fn turns_at(team: Team, done: [Cleanup], spot_id: Text) -> [Turn] {
   if turn_at(team, last, spot_id) is some(turn) { earlier + [turn] } else { earlier }
 }
 
-// What these turns leave of a spot's losses, in the period that ends with the day `last`.
-spec fn left_by_turns(team: Team, ahead: [Turn], spot_id: Text, last: Int, weeks: Weeks) -> Int {
+// What these cleanups leave of a spot's losses, in the period that ends with the day `last`.
+spec fn left_after_done(
+  team: Team,
+  done: [Cleanup],
+  spot_id: Text,
+  last: Int,
+  weeks: Weeks,
+) -> Int {
   state.lost(team.totals, spot_id, last, days: 7 * weeks)
-    - turns.taken(ahead, team.totals, spot_id, last - 7 * weeks, last)
-}
-
-spec fn left_by_done(team: Team, done: [Cleanup], spot_id: Text, last: Int, weeks: Weeks) -> Int {
-  left_by_turns(team, turns_at(team, done, spot_id), spot_id, last, weeks)
+    - turns.saved(turns_at(team, done, spot_id), team.totals, spot_id, last - 7 * weeks, last)
 }
 
 // ## The others at one spot
 
 spec fn is_open(team: Team, spot_id: Text) -> Bool { team.spots.row(spot_id)?.status == :open }
 
-spec fn recent_loss(team: Team, spot_id: Text, weeks: Weeks) -> Int {
+// In the period that ends today.
+spec fn lost_if_open(team: Team, spot_id: Text, weeks: Weeks) -> Int {
   if not is_open(team, spot_id) { return 0 }
   state.lost(team.totals, spot_id, team.today.day_number(), days: 7 * weeks)
 }
 
-// What the done cleanups have left of that.
-spec fn remaining_loss(team: Team, spot_id: Text, weeks: Weeks) -> Int {
+spec fn left_for_commitments(team: Team, spot_id: Text, weeks: Weeks) -> Int {
   if not is_open(team, spot_id) { return 0 }
-  left_by_done(team, queue(team, :done), spot_id, team.today.day_number(), weeks)
+  left_after_done(team, queue(team, :done), spot_id, team.today.day_number(), weeks)
 }
 
-spec fn taken_by(in_turn: [Cleanup], spot_id: Text, minutes: Int) -> Int {
-  payback.saved_at(spot_id, in_turn.map(it => it.details), minutes)
+spec fn saved_by_queue(in_turn: [Cleanup], spot_id: Text, left: Int) -> Int {
+  payback.saved_together(spot_id, in_turn.map(it => it.details), left)
 }
 
-spec fn claimed_by(team: Team, committed: [Cleanup], spot_id: Text, weeks: Weeks) -> Int {
-  taken_by(committed, spot_id, remaining_loss(team, spot_id, weeks))
+spec fn saved_by_commitments(team: Team, spot_id: Text, weeks: Weeks) -> Int {
+  saved_by_queue(queue(team, :committed), spot_id, left_for_commitments(team, spot_id, weeks))
 }
 
-spec fn claimed_loss(team: Team, spot_id: Text, weeks: Weeks) -> Int {
-  claimed_by(team, queue(team, :committed), spot_id, weeks)
-}
-
-spec fn unclaimed_loss(team: Team, spot_id: Text, weeks: Weeks) -> Int {
-  remaining_loss(team, spot_id, weeks) - claimed_loss(team, spot_id, weeks)
+spec fn left_for_proposals(team: Team, spot_id: Text, weeks: Weeks) -> Int {
+  left_for_commitments(team, spot_id, weeks) - saved_by_commitments(team, spot_id, weeks)
 }
 
 // What those ahead have left when a cleanup's turn comes.
-spec fn savable_at(team: Team, cleanup: Cleanup, spot_id: Text, weeks: Weeks) -> Int {
+spec fn left_for(team: Team, cleanup: Cleanup, spot_id: Text, weeks: Weeks) -> Int {
   ahead = ahead_of(team, cleanup)
   match cleanup.stage {
-    :proposed => unclaimed_loss(team, spot_id, weeks)
-    :committed => remaining_loss(team, spot_id, weeks) - claimed_by(team, ahead, spot_id, weeks)
+    :proposed => left_for_proposals(team, spot_id, weeks)
+    :committed => {
+      left = left_for_commitments(team, spot_id, weeks)
+      left - saved_by_queue(ahead, spot_id, left)
+    }
     :done if turn_at(team, cleanup, spot_id) is none => 0
-    :done => left_by_done(team, ahead, spot_id, day_of(team, cleanup), weeks)
+    :done => left_after_done(team, ahead, spot_id, day_of(team, cleanup), weeks)
   }
 }
 
@@ -185,7 +186,7 @@ spec fn saved_by(team: Team, cleanup: Cleanup, weeks: Weeks) -> Int {
 }
 
 spec fn saved_at(team: Team, cleanup: Cleanup, spot_id: Text, weeks: Weeks) -> Int {
-  savable_at(team, cleanup, spot_id, weeks) * (cleanup.details.percent_at(spot_id) else 0) / 100
+  left_for(team, cleanup, spot_id, weeks) * (cleanup.details.percent_at(spot_id) else 0) / 100
 }
 
 pub spec fn is_plan_total(total: Estimate, team: Team, ticked: [Cleanup]) -> Bool {
@@ -193,8 +194,9 @@ pub spec fn is_plan_total(total: Estimate, team: Team, ticked: [Cleanup]) -> Boo
 }
 
 spec fn saved_by_plan(team: Team, ticked: [Cleanup], weeks: Weeks) -> Int {
-  team.spot_ids()
-    .sum(id => taken_by(in_order(team, :proposed, ticked), id, unclaimed_loss(team, id, weeks)))
+  team.spot_ids().sum(
+    id => saved_by_queue(in_order(team, :proposed, ticked), id, left_for_proposals(team, id, weeks))
+  )
 }
 
 spec fn is_committed_total(total: Estimate, team: Team, weeks: Weeks) -> Bool {
@@ -204,7 +206,7 @@ spec fn is_committed_total(total: Estimate, team: Team, weeks: Weeks) -> Bool {
 }
 
 pub spec fn committed_savings(team: Team, weeks: Weeks) -> Int {
-  team.spot_ids().sum(id => claimed_loss(team, id, weeks))
+  team.spot_ids().sum(id => saved_by_commitments(team, id, weeks))
 }
 
 spec fn is_done_total(total: Estimate, team: Team, weeks: Weeks) -> Bool {
@@ -221,25 +223,25 @@ spec fn is_by_spot(found: Losses, team: Team) -> Bool {
 
 spec fn is_recent(found: Losses, team: Team, weeks: Weeks) -> Bool {
   every id: Text {
-    found.has(id) == is_open(team, id) and (found.get(id) else 0) == recent_loss(team, id, weeks)
+    found.has(id) == is_open(team, id) and (found.get(id) else 0) == lost_if_open(team, id, weeks)
   }
 }
 
 spec fn is_remaining(found: Losses, team: Team, weeks: Weeks) -> Bool {
-  is_by_spot(found, team)
-    and every id: Text { (found.get(id) else 0) == remaining_loss(team, id, weeks) }
+  is_by_spot(found, team) and every id: Text {
+    (found.get(id) else 0) == left_for_commitments(team, id, weeks)
+  }
 }
 
 spec fn is_unclaimed(found: Losses, team: Team, weeks: Weeks) -> Bool {
-  is_by_spot(found, team)
-    and every id: Text { (found.get(id) else 0) == unclaimed_loss(team, id, weeks) }
+  is_by_spot(found, team) and every id: Text {
+    (found.get(id) else 0) == left_for_proposals(team, id, weeks)
+  }
 }
 
 spec fn is_savable_by(found: Losses, team: Team, cleanup: Cleanup, weeks: Weeks) -> Bool {
   is_by_spot(found, team) and every id: Text {
-    if cleanup.details.lists(id) {
-      (found.get(id) else 0) == savable_at(team, cleanup, id, weeks)
-    }
+    if cleanup.details.lists(id) { (found.get(id) else 0) == left_for(team, cleanup, id, weeks) }
   }
 }
 
@@ -257,7 +259,7 @@ spec fn is_left_by(left: Losses, ahead: [Cleanup], start: Losses) -> Bool {
 
 spec fn is_left_at(id: Text, left: Losses, ahead: [Cleanup], start: Losses) -> Bool {
   minutes = start.get(id) else 0
-  (left.get(id) else 0) == minutes - taken_by(ahead, id, minutes)
+  (left.get(id) else 0) == minutes - saved_by_queue(ahead, id, minutes)
 }
 
 // ## The harm that mustn't happen
@@ -291,7 +293,7 @@ pub proof fn covered_work_never_repays(shown: Board, team: Team, weeks: Weeks, a
         prove any it in queue(team, :committed).map(it => it.details) { it.percent_at(id) == 100 }
       }
 
-      prove unclaimed_loss(team, id, weeks) == 0
+      prove left_for_proposals(team, id, weeks) == 0
     }
   }
 
@@ -301,9 +303,9 @@ pub proof fn covered_work_never_repays(shown: Board, team: Team, weeks: Weeks, a
 // Between them, the commitments' rows show no more of a spot's minutes than it cost.
 pub proof fn commitments_share_a_spot(team: Team, spot_id: Text, weeks: Weeks) {
   claim all_at(team, :committed).sum(it => saved_at(team, it, spot_id, weeks))
-    <= recent_loss(team, spot_id, weeks)
+    <= lost_if_open(team, spot_id, weeks)
 
-  some_loss_remains(team, spot_id, weeks)
+  no_more_is_left_than_was_lost(team, spot_id, weeks)
   turns_add_up(team, spot_id, weeks)
 }
 
@@ -318,15 +320,15 @@ pub proof fn no_time_is_promised_twice(
   require is_true_board(shown, team, plan.weeks), is_plan_total(plan, team, ticked)
 
   claim shown.committed_total.saved + plan.saved
-    <= team.spot_ids().sum(id => recent_loss(team, id, plan.weeks))
+    <= team.spot_ids().sum(id => lost_if_open(team, id, plan.weeks))
 
   weeks = plan.weeks
   prove every id in team.spot_ids() {
-    claimed_loss(team, id, weeks)
-        + taken_by(in_order(team, :proposed, ticked), id, unclaimed_loss(team, id, weeks))
-      <= recent_loss(team, id, weeks)
+    saved_by_commitments(team, id, weeks)
+        + saved_by_queue(in_order(team, :proposed, ticked), id, left_for_proposals(team, id, weeks))
+      <= lost_if_open(team, id, weeks)
   } by {
-    some_loss_remains(team, id, weeks)
+    no_more_is_left_than_was_lost(team, id, weeks)
   }
 }
 
@@ -348,18 +350,25 @@ pub proof fn no_minute_is_saved_twice(
 
   claim all_at(team, :done).sum(it => saved_at(team, it, spot_id, weeks))
       + all_at(team, :committed).sum(it => saved_at(team, it, spot_id, weeks))
-      + taken_by(plan, spot_id, unclaimed_loss(team, spot_id, weeks))
+      + saved_by_queue(plan, spot_id, left_for_proposals(team, spot_id, weeks))
     <= state.lost(team.totals, spot_id, last, days: last - start)
 
   (done, today) = (queue(team, :done), team.today.day_number())
-  done_take_from_the_span(team, spot_id, weeks, start, last, done.size)
+  done_fit_in_the_span(team, spot_id, weeks, start, last, done.size)
   permutation_sum(done, all_at(team, :done), it => saved_at(team, it, spot_id, weeks))
   turns_add_up(team, spot_id, weeks)
-  some_loss_remains(team, spot_id, weeks)
+  no_more_is_left_than_was_lost(team, spot_id, weeks)
   queue_is_sound(team, :done)
   turns_go_by_day(team, done, spot_id)
   prove identical(done[..done.size], done)
-  turns.take_what_was_lost(turns_at(team, done, spot_id), team.totals, spot_id, start, last, last)
+  turns.save_at_most_what_was_lost(
+    turns_at(team, done, spot_id),
+    team.totals,
+    spot_id,
+    start,
+    last,
+    last,
+  )
   turns.leave_more_of_a_longer_span(
     turns_at(team, done, spot_id),
     team.totals,
@@ -403,7 +412,7 @@ pub proof fn whole_cleanups_keep_their_figures(
     else => if (any it in committed { it.details.lists(spot_id) }) {
       0
     } else {
-      recent_loss(team, spot_id, weeks)
+      lost_if_open(team, spot_id, weeks)
     }
   }
 

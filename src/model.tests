@@ -140,12 +140,12 @@ fn Model.last_day(self, which: Int) -> Int {
   if @cleanups[which].stage is :done { @cleanups[which].done_day } else { @today }
 }
 
-data ModelTurn { saved: Int, left: Int, taken_ahead: Int, is_covered: Bool }
+data ModelTurn { saved: Int, left: Int, saved_ahead: Int, is_covered: Bool }
 
 // Plays the turns at a spot on each day's minutes, in one cleanup's period, up to its own turn.
 fn Model.turn_at(self, spot: Int, which: Int, plan: [Int]) -> ModelTurn? {
   days = List.filled_by(14, i => @last_day(which) - 13 + i)
-  var minutes = days.map(day => @lost(spot, day, days: 1)), taken_ahead = 0, is_covered = false
+  var minutes = days.map(day => @lost(spot, day, days: 1)), saved_ahead = 0, is_covered = false
   for it in @queue(spot, plan) {
     cleanup = @cleanups[it]
     in_reach = days.count(day => cleanup.stage is not :done or day <= cleanup.done_day)
@@ -158,10 +158,10 @@ fn Model.turn_at(self, spot: Int, which: Int, plan: [Int]) -> ModelTurn? {
     }
 
     if it == which {
-      return ModelTurn { saved, left: minutes.sum(), taken_ahead, is_covered }
+      return ModelTurn { saved, left: minutes.sum(), saved_ahead, is_covered }
     }
 
-    taken_ahead += saved
+    saved_ahead += saved
     if cleanup.stage is :committed and cleanup.spots[spot] == 100 { is_covered = true }
   }
 
@@ -186,7 +186,7 @@ fn Model.share(self, spot: Int, which: Int) -> Share {
   turn = @turn_at(spot, which, @plan([which]))
     else return if @spots[spot] is :open { :reopened } else { :closed }
   if turn.is_covered { return :covered }
-  if turn.taken_ahead > 0 { :partly_covered } else { :counted }
+  if turn.saved_ahead > 0 { :partly_covered } else { :counted }
 }
 
 // What was expected at a spot, and what has been logged since.

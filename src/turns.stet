@@ -4,14 +4,14 @@ import ../share/payback
 import ./losses
 import ./state { Totals, lost }
 
-// Entries after `day` already reflect the work, so a turn only takes from those up to it.
+// Entries after `day` already reflect the work, so a turn only saves from those up to it.
 pub data Turn { day: Int, percent: Percent }
 
 // What these turns leave of a spot's losses, in so many days up to `last`.
-pub fn left_by(turns: [Turn], totals: Totals, spot_id: Str, last: Int, days: Size) -> Size {
+pub fn left_after(turns: [Turn], totals: Totals, spot_id: Str, last: Int, days: Size) -> Size {
   proved require are_by_day(turns)
   claim result
-    == lost(totals, spot_id, last, days) - taken(turns, totals, spot_id, last - days, last)
+    == lost(totals, spot_id, last, days) - saved(turns, totals, spot_id, last - days, last)
 
   // `left` is what remains of the losses up to `through`, so each day is only read once.
   var left = 0, through = last - days
@@ -20,7 +20,7 @@ pub fn left_by(turns: [Turn], totals: Totals, spot_id: Str, last: Int, days: Siz
     invariant through == if at == 0 { start } else { max(start, min(turns[at - 1].day, last)) }
     invariant left
       == lost(totals, spot_id, through, through - start)
-        - taken(turns[..at], totals, spot_id, start, last)
+        - saved(turns[..at], totals, spot_id, start, last)
     invariant 0 <= left and if through == start { left == 0 }
 
     day = min(turn.day, last)
@@ -30,18 +30,18 @@ pub fn left_by(turns: [Turn], totals: Totals, spot_id: Str, last: Int, days: Siz
       through = day
     }
 
-    left = payback.left_by_turn(left, turn.percent)
+    left -= payback.saved_in_turn(left, turn.percent)
   }
 
   proof losses_split(totals, spot_id, start, through, last)
   left + losses.in_days(totals, spot_id, last, last - through)
 }
 
-// What they take from the days after `start`, through `last`. Each takes its percentage of what
+// What they save of the days after `start`, through `last`. Each saves its percentage of what
 // those ahead have left of the losses on or before its day, rounded down.
-pub spec fn taken(turns: [Turn], totals: Totals, spot_id: Str, start: Int, last: Int) -> Int {
+pub spec fn saved(turns: [Turn], totals: Totals, spot_id: Str, start: Int, last: Int) -> Int {
   turn = turns.last() else return 0
-  ahead = taken(turns[..turns.size - 1], totals, spot_id, start, last)
+  ahead = saved(turns[..turns.size - 1], totals, spot_id, start, last)
   day = min(turn.day, last)
   ahead + (lost(totals, spot_id, day, days: day - start) - ahead) * turn.percent / 100
 }
@@ -62,8 +62,8 @@ proof fn losses_split(totals: Totals, spot_id: Str, start: Int, middle: Int, las
   if start < middle { losses_split(totals, spot_id, start + 1, middle, last) }
 }
 
-// They take no more than was lost up to any `day` that none of them reaches past.
-pub proof fn take_what_was_lost(
+// They save no more than was lost up to any `day` that none of them reaches past.
+pub proof fn save_at_most_what_was_lost(
   turns: [Turn],
   totals: Totals,
   spot_id: Str,
@@ -73,11 +73,11 @@ pub proof fn take_what_was_lost(
 ) {
   require are_by_day(turns), every turn in turns { min(turn.day, last) <= day }
 
-  claim 0 <= taken(turns, totals, spot_id, start, last) <= lost(totals, spot_id, day, day - start)
+  claim 0 <= saved(turns, totals, spot_id, start, last) <= lost(totals, spot_id, day, day - start)
 
   if turns.last() is some(turn) {
     own = min(turn.day, last)
-    take_what_was_lost(turns[..turns.size - 1], totals, spot_id, start, last, own)
+    save_at_most_what_was_lost(turns[..turns.size - 1], totals, spot_id, start, last, own)
     if start <= own { losses_split(totals, spot_id, start, own, day) }
   }
 }
@@ -98,20 +98,20 @@ pub proof fn leave_more_of_a_longer_span(
   require span_start <= start, last <= span_last, day <= span_last
 
   claim lost(totals, spot_id, min(day, last), min(day, last) - start)
-      - taken(turns, totals, spot_id, start, last)
+      - saved(turns, totals, spot_id, start, last)
     <= lost(totals, spot_id, day, day - span_start)
-      - taken(turns, totals, spot_id, span_start, span_last)
+      - saved(turns, totals, spot_id, span_start, span_last)
 
   if turns.last() is some(turn) {
     (earlier, own) = (turns[..turns.size - 1], min(turn.day, last))
     leave_more_of_a_longer_span(
       earlier, totals, spot_id, start, last, span_start, span_last, turn.day,
     )
-    take_what_was_lost(earlier, totals, spot_id, start, last, own)
-    more_gives_and_leaves_more(
-      lost(totals, spot_id, own, own - start) - taken(earlier, totals, spot_id, start, last),
+    save_at_most_what_was_lost(earlier, totals, spot_id, start, last, own)
+    more_saves_and_leaves_more(
+      lost(totals, spot_id, own, own - start) - saved(earlier, totals, spot_id, start, last),
       lost(totals, spot_id, turn.day, turn.day - span_start)
-        - taken(earlier, totals, spot_id, span_start, span_last),
+        - saved(earlier, totals, spot_id, span_start, span_last),
       turn.percent,
     )
     longer_span_gains_more(totals, spot_id, start, last, span_start, turn.day, day)
@@ -143,7 +143,7 @@ proof fn longer_span_gains_more(
   }
 }
 
-pub proof fn more_gives_and_leaves_more(less: Int, more: Int, percent: Percent) {
+pub proof fn more_saves_and_leaves_more(less: Int, more: Int, percent: Percent) {
   require 0 <= less <= more
 
   claim less * percent / 100 <= more * percent / 100
