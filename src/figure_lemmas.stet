@@ -26,10 +26,9 @@ proof fn rows_add_up(team: Team, rows: [Listed], stage: Stage, weeks: Weeks) {
     == rows.map(row => row.cleanup).sum(it => saved_by(team, it, weeks))
 }
 
-proof fn committed_rows_add_up(team: Team, rows: [Listed], total: Estimate, weeks: Weeks) {
-  require lists_truly(rows, team, :committed, weeks), is_committed_total(total, team, weeks)
-
-  claim adds_up(rows, total)
+proof fn commitments_add_up(team: Team, weeks: Weeks) {
+  claim committed_savings(team, weeks)
+    == all_at(team, :committed).sum(it => saved_by(team, it, weeks))
 
   committed = all_at(team, :committed)
   prove every id in team.spot_ids() {
@@ -45,7 +44,6 @@ proof fn committed_rows_add_up(team: Team, rows: [Listed], total: Estimate, week
     it => saved_by(team, it, weeks),
     id => saved_by_commitments(team, id, weeks),
   )
-  rows_add_up(team, rows, :committed, weeks)
 }
 
 proof fn turns_add_up(team: Team, spot_id: Text, weeks: Weeks) {

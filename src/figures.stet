@@ -1,4 +1,5 @@
-// What the board's figures have to be, in terms of the saved rows. None of this runs.
+// What the board's figures have to be, in terms of the saved rows. None of this runs, and
+// ledger.stet explains its words.
 // Each saving is a sum over `team.spot_ids()`, which has every spot once, so none can count twice.
 part of board
 
@@ -103,12 +104,23 @@ spec fn saved_by_queue(in_turn: [Cleanup], spot_id: Text, left: Int) -> Int {
   payback.saved_together(spot_id, in_turn.map(it => it.details), left)
 }
 
+// What these commitments leave of a spot's losses, in the period that ends today.
+spec fn left_after_commitments(
+  team: Team,
+  committed: [Cleanup],
+  spot_id: Text,
+  weeks: Weeks,
+) -> Int {
+  left = left_for_commitments(team, spot_id, weeks)
+  left - saved_by_queue(committed, spot_id, left)
+}
+
 spec fn saved_by_commitments(team: Team, spot_id: Text, weeks: Weeks) -> Int {
   saved_by_queue(queue(team, :committed), spot_id, left_for_commitments(team, spot_id, weeks))
 }
 
 spec fn left_for_proposals(team: Team, spot_id: Text, weeks: Weeks) -> Int {
-  left_for_commitments(team, spot_id, weeks) - saved_by_commitments(team, spot_id, weeks)
+  left_after_commitments(team, queue(team, :committed), spot_id, weeks)
 }
 
 // What those ahead have left when a cleanup's turn comes.
@@ -116,10 +128,7 @@ spec fn left_for(team: Team, cleanup: Cleanup, spot_id: Text, weeks: Weeks) -> I
   ahead = ahead_of(team, cleanup)
   match cleanup.stage {
     :proposed => left_for_proposals(team, spot_id, weeks)
-    :committed => {
-      left = left_for_commitments(team, spot_id, weeks)
-      left - saved_by_queue(ahead, spot_id, left)
-    }
+    :committed => left_after_commitments(team, ahead, spot_id, weeks)
     :done if turn_at(team, cleanup, spot_id) is none => 0
     :done => left_after_done(team, ahead, spot_id, day_of(team, cleanup), weeks)
   }
@@ -131,7 +140,7 @@ pub spec fn is_true_board(shown: Board, team: Team, weeks: Weeks) -> Bool {
   shown.today == team.today
     and shown.weeks == weeks
     and lists_truly(shown.proposed, team, :proposed, weeks)
-    and is_unclaimed(shown.left_for_proposals, team, weeks)
+    and is_left_for_proposals(shown.left_for_proposals, team, weeks)
     and shown.plan_order == queue(team, :proposed).map(it => it.id)
     and lists_truly(shown.committed, team, :committed, weeks)
     and is_committed_total(shown.committed_total, team, weeks)
@@ -215,51 +224,39 @@ spec fn is_done_total(total: Estimate, team: Team, weeks: Weeks) -> Bool {
     and total.saved == all_at(team, :done).sum(it => saved_by(team, it, weeks))
 }
 
-// ## Losses by spot
+// ## What the code keeps by spot
 
-spec fn is_by_spot(found: Losses, team: Team) -> Bool {
-  every id, _ in found { team.spots.row(id) is not none }
+spec fn has_only_spots<T>(by_spot: Map<Text, T>, team: Team) -> Bool {
+  every id, _ in by_spot { team.spots.row(id) is not none }
 }
 
-spec fn is_recent(found: Losses, team: Team, weeks: Weeks) -> Bool {
-  every id: Text {
-    found.has(id) == is_open(team, id) and (found.get(id) else 0) == lost_if_open(team, id, weeks)
+spec fn is_left_for_proposals(left: Losses, team: Team, weeks: Weeks) -> Bool {
+  has_only_spots(left, team)
+    and every id: Text { (left.get(id) else 0) == left_for_proposals(team, id, weeks) }
+}
+
+spec fn left_in(ledger: Ledger, spot_id: Text) -> Int { ledger.get(spot_id)?.left else 0 }
+
+// It has what these commitments leave, at every spot.
+spec fn is_ledger_behind(ledger: Ledger, team: Team, committed: [Cleanup], weeks: Weeks) -> Bool {
+  has_only_spots(ledger, team) and every id: Text {
+    left_in(ledger, id) == left_after_commitments(team, committed, id, weeks)
   }
 }
 
-spec fn is_remaining(found: Losses, team: Team, weeks: Weeks) -> Bool {
-  is_by_spot(found, team) and every id: Text {
-    (found.get(id) else 0) == left_for_commitments(team, id, weeks)
+// It has what's left for this cleanup, at each of its spots.
+spec fn is_ledger_for(ledger: Ledger, team: Team, cleanup: Cleanup, weeks: Weeks) -> Bool {
+  has_only_spots(ledger, team) and every id: Text {
+    if cleanup.details.lists(id) { left_in(ledger, id) == left_for(team, cleanup, id, weeks) }
   }
 }
 
-spec fn is_unclaimed(found: Losses, team: Team, weeks: Weeks) -> Bool {
-  is_by_spot(found, team) and every id: Text {
-    (found.get(id) else 0) == left_for_proposals(team, id, weeks)
-  }
+spec fn are_turns_of(by_spot: Turns, team: Team, done: [Cleanup]) -> Bool {
+  every id: Text { identical(turns_in(by_spot, id), turns_at(team, done, id)) }
 }
 
-spec fn is_savable_by(found: Losses, team: Team, cleanup: Cleanup, weeks: Weeks) -> Bool {
-  is_by_spot(found, team) and every id: Text {
-    if cleanup.details.lists(id) { (found.get(id) else 0) == left_for(team, cleanup, id, weeks) }
-  }
-}
-
-spec fn are_turns_of(found: Turns, team: Team, done: [Cleanup]) -> Bool {
-  every id: Text { identical(turns_in(found, id), turns_at(team, done, id)) }
-}
-
-spec fn turns_in(found: Turns, spot_id: Text) -> [Turn] {
-  if found.get(spot_id) is some(at_spot) { at_spot } else { [] }
-}
-
-spec fn is_left_by(left: Losses, ahead: [Cleanup], start: Losses) -> Bool {
-  (every id, _ in left { start.has(id) }) and every id: Text { is_left_at(id, left, ahead, start) }
-}
-
-spec fn is_left_at(id: Text, left: Losses, ahead: [Cleanup], start: Losses) -> Bool {
-  minutes = start.get(id) else 0
-  (left.get(id) else 0) == minutes - saved_by_queue(ahead, id, minutes)
+spec fn turns_in(by_spot: Turns, spot_id: Text) -> [Turn] {
+  if by_spot.get(spot_id) is some(at_spot) { at_spot } else { [] }
 }
 
 // ## The harm that mustn't happen

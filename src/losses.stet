@@ -25,12 +25,12 @@ pub fn at_spots(totals: Totals, ids: [Text], last_day: Date, weeks: Weeks) -> Lo
     minutes == lost(totals, id, last_day.day_number(), days: 7 * weeks)
   }
 
-  var found = Losses()
+  var by_spot = Losses()
   for id in ids {
-    found[id] = in_days(totals, id, last_day.day_number(), 7 * weeks)
+    by_spot[id] = in_days(totals, id, last_day.day_number(), 7 * weeks)
   }
 
-  found
+  by_spot
 }
 
 // This asks for each day, since a proof can't tell which rows a walk between two dates gives.

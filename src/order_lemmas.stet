@@ -57,6 +57,16 @@ proof fn turns_go_by_day(team: Team, done: [Cleanup], spot_id: Text) {
   if done.size > 0 { turns_go_by_day(team, done[..done.size - 1], spot_id) }
 }
 
+proof fn all_turns_go_by_day(team: Team, done: [Cleanup], by_spot: Turns) {
+  require is_in_order(team, :done, done), are_turns_of(by_spot, team, done)
+
+  claim every id: Text { turns.are_by_day(turns_in(by_spot, id)) }
+
+  prove every id: Text { turns.are_by_day(turns_at(team, done, id)) } by {
+    turns_go_by_day(team, done, id)
+  }
+}
+
 proof fn no_turns(team: Team, done: [Cleanup], spot_id: Text) {
   require every it in done { turn_at(team, it, spot_id) is none }
 
