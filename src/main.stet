@@ -36,11 +36,16 @@ claim never uses state.State.entries_of except [access.own_entries]
 claim never uses state.State.is_overfull except [state.State.rules]
 
 // No route can change someone's role or access without the check that its view of them is current.
-claim never uses members.set_role except [standing.decide]
-claim never uses members.disable except [standing.decide]
-claim never uses members.enable except [standing.decide]
-claim never uses members.withdraw_invitation except [standing.decide]
-claim never uses members.remove_account except [standing.decide]
+claim never uses members.set_role except [standing.set_role, standing.invite]
+claim never uses members.disable except [standing.set_disabled]
+claim never uses members.enable except [standing.set_disabled]
+claim never uses members.withdraw_invitation except [
+  standing.set_role,
+  standing.set_disabled,
+  standing.withdraw_invitation,
+  standing.invite,
+]
+claim never uses members.remove_account except [members.withdraw_invitation]
 claim never uses password_reset.invite except [standing.invite]
 
 fn main() {

@@ -78,7 +78,7 @@ Invitation is backend.Change {
 
 // Removes someone who hasn't accepted, which ends their link and frees their address.
 export mutation withdraw(staff: Staff, edit db: State, edit tx: Tx, seen: Seen<Standing>) {
-  _ = standing.decide(staff, edit db, edit tx, seen, :withdraw_invitation)
+  standing.withdraw_invitation(staff, edit db, edit tx, seen)
 }
 
 // This and `set_disabled` return the people whose invitations were withdrawn as a result.
@@ -90,7 +90,7 @@ export mutation set_role(
   role: Role,
 ) -> List<Invitee> {
   roles.check_at_least(staff.role, :admin)
-  standing.decide(staff, edit db, edit tx, seen, :give_role(role))
+  standing.set_role(staff, edit db, edit tx, seen, role)
 }
 
 // For someone who has left. They're signed out and can't sign in, and their rows stay.
@@ -101,5 +101,5 @@ export mutation set_disabled(
   seen: Seen<Standing>,
   is_disabled: Bool,
 ) -> List<Invitee> {
-  standing.decide(staff, edit db, edit tx, seen, :set_disabled(is_disabled))
+  standing.set_disabled(staff, edit db, edit tx, seen, is_disabled)
 }
