@@ -97,7 +97,9 @@ pub fn plan_total(team: Team, ticked: [Cleanup], weeks: Weeks) -> Estimate {
   claim result.weeks == weeks and is_plan_total(result, team, ticked)
 
   ledger = pass_losses(team, done_queue(team), committed_queue(team), weeks).for_proposals
-  together(team, in_plan_order(team, ticked), minutes_left(ledger, ledger.keys()), weeks)
+  left = minutes_left(ledger, ledger.keys())
+  prove is_left_for_proposals(left, team, weeks)
+  together(team, in_plan_order(team, ticked), left, weeks)
 }
 
 fn together(team: Team, chosen: [Cleanup], left: Losses, weeks: Weeks) -> Estimate {

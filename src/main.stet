@@ -39,12 +39,14 @@ claim never uses state.State.is_overfull except [state.State.rules]
 claim never uses members.set_role except [standing.set_role, standing.invite]
 claim never uses members.disable except [standing.set_disabled]
 claim never uses members.enable except [standing.set_disabled]
+
 claim never uses members.withdraw_invitation except [
   standing.set_role,
   standing.set_disabled,
   standing.withdraw_invitation,
   standing.invite,
 ]
+
 claim never uses members.remove_account except [members.withdraw_invitation]
 claim never uses password_reset.invite except [standing.invite]
 
