@@ -11,18 +11,7 @@ pub fn State.entries_of(self, owner: Str) -> List<EntryRow> {
   claim identical(result, @rows_of(owner))
 
   rows = @entries.all().under(owner).to_list()
-  spec wanted = @rows_of(owner)
-  prove every i in 1..rows.size { rows[i - 1].0 < rows[i].0 }
-  prove every i in 1..wanted.size { wanted[i - 1].0 < wanted[i].0 }
-  prove every row in rows {
-    row.0.0 == owner and identical(@entries.row(row.0), some(row.1))
-  }
-
-  prove every row in wanted {
-    any it in rows { it.0 == row.0 }
-  }
-
-  proof same_members_sorted(rows, wanted, (a, b) => a.0 < b.0)
+  proof walk_finds_just(@entries, rows, @rows_of(owner))
   rows
 }
 
@@ -31,19 +20,29 @@ fn State.entries_on(self, owner: Str, day: Date) -> List<EntryRow> {
   claim identical(result, @rows_on(owner, day))
 
   rows = @entries.all_with_key(it => it.owner_and_day, (Text(owner), day)).to_list()
-  spec wanted = @rows_on(owner, day)
-  prove every i in 1..rows.size { rows[i - 1].0 < rows[i].0 }
-  prove every i in 1..wanted.size { wanted[i - 1].0 < wanted[i].0 }
-  prove every row in rows {
-    row.0.0 == owner and identical(@entries.row(row.0), some(row.1))
-  }
-
-  prove every row in wanted {
-    any it in rows { it.0 == row.0 }
-  }
-
-  proof same_members_sorted(rows, wanted, (a, b) => a.0 < b.0)
+  proof walk_finds_just(@entries, rows, @rows_on(owner, day))
   rows
+}
+
+// A walk through the table gives the `wanted` rows, if it has the same keys and both are in order.
+proof fn walk_finds_just(entries: EntryTable, walked: [EntryRow], wanted: [EntryRow]) {
+  require are_in_table_order(entries, walked), are_in_table_order(entries, wanted)
+  require every row in walked {
+    any it in wanted { it.0 == row.0 }
+  }
+
+  require every row in wanted {
+    any it in walked { it.0 == row.0 }
+  }
+
+  claim identical(walked, wanted)
+
+  same_members_sorted(walked, wanted, (a, b) => a.0 < b.0)
+}
+
+spec fn are_in_table_order(entries: EntryTable, rows: [EntryRow]) -> Bool {
+  (every i in 1..rows.size { rows[i - 1].0 < rows[i].0 })
+    and every row in rows { identical(entries.row(row.0), some(row.1)) }
 }
 
 pub spec fn State.rows_on(self, owner: Str, day: Date) -> [EntryRow] {
