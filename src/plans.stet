@@ -29,7 +29,7 @@ export mutation commit(lead: Staff, edit db: State, edit tx: Tx, seen: Seen<Plan
   }
 
   check_plan(access.team(db, User.of_staff(lead), tx.now), lead, seen)
-  since = latest_moment(db.cleanups, :committed, tx.now)
+  since = moment_after_others(db.cleanups, :committed, tx.now)
   mark_committed(edit db.cleanups, seen.value.ticked, since)
   proof board.committing_adds_the_plan(
     team,
@@ -42,7 +42,7 @@ export mutation commit(lead: Staff, edit db: State, edit tx: Tx, seen: Seen<Plan
 
 // When a cleanup reaches `stage`. That's now, unless the clock has stood still or been set back,
 // which mustn't put its turn ahead of those that are there already.
-fn latest_moment(all_cleanups: CleanupTable, stage: Stage, now: Moment) -> Moment {
+fn moment_after_others(all_cleanups: CleanupTable, stage: Stage, now: Moment) -> Moment {
   claim every id: Text {
     if all_cleanups.row(id) is some(other) and other.stage == stage { other.since < result }
   }
@@ -57,12 +57,12 @@ fn latest_moment(all_cleanups: CleanupTable, stage: Stage, now: Moment) -> Momen
   moment
 }
 
-fn mark_committed(edit all_cleanups: CleanupTable, ticked: [Cleanup], now: Moment) {
-  claim board.are_committed(ticked, old all_cleanups, all_cleanups, now)
+fn mark_committed(edit all_cleanups: CleanupTable, ticked: [Cleanup], since: Moment) {
+  claim board.are_committed(ticked, old all_cleanups, all_cleanups, since)
 
   for cleanup in ticked {
     saved = all_cleanups.get(cleanup.id) else panic("check_plan has just found it")
-    all_cleanups.put(cleanup.id, saved.moved_to(:committed, now))
+    all_cleanups.put(cleanup.id, saved.moved_to(:committed, since))
   }
 }
 
@@ -156,7 +156,7 @@ export mutation finish(lead: Staff, edit db: State, edit tx: Tx, seen: Seen<Clea
   (id, saved) = (seen.value.id, cleanups.as_seen(db.cleanups, lead, seen, :committed))
   open_ids = saved.details.spot_ids().filter(it => db.spots.get(it)?.status == :open)
   done = state.Cleanup {
-    ..saved.moved_to(:done, latest_moment(db.cleanups, :done, tx.now)),
+    ..saved.moved_to(:done, moment_after_others(db.cleanups, :done, tx.now)),
     done_on: state.date_in(db.zone, tx.now),
     left_open: open_ids.filter(it => not saved.details.removes_all_of(it)),
   }
@@ -178,7 +178,7 @@ export mutation undo_finish(lead: Staff, edit db: State, edit tx: Tx, seen: Seen
   }
 
   (id, saved) = (seen.value.id, cleanups.as_seen(db.cleanups, lead, seen, :done))
-  since = latest_moment(db.cleanups, :committed, tx.now)
+  since = moment_after_others(db.cleanups, :committed, tx.now)
   db.cleanups.put(id, saved.moved_to(:committed, since))
   replace_status(edit db.spots, saved.details.spot_ids(), :removed_by(id), spot_id => {
     status_if_left_open(db.cleanups, spot_id, saved.since)
