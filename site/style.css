@@ -1,4 +1,5 @@
 @import "stet/look";
+@import "./floating.css";
 
 /* The build works out the page's colors from this one. `stet doc PAGE-PARTS.look` has the other settings, and the classes. */
 @palette { color: #c2410c; gray: warm }
@@ -33,32 +34,6 @@ body { overflow-wrap: anywhere }
 }
 
 @media (width < 22.5rem) { .segmented button { padding-inline: .5rem } }
-
-/* Whatever floats has to clear the nav, which the look moves to the foot of a narrow window.
-   plan_panel.css moves the toasts clear of the plan too. */
-:root { --nav-above: 3.5rem; --nav-below: 0rem; --toasts-gap: 1rem; --toasts-left: auto; --toasts-right: 1rem }
-@media (width <= 48rem) { :root { --nav-above: 0rem; --nav-below: 3.5rem } }
-
-/* At the foot, a refusal would cover Undo or the plan's figures. So beside those it takes the top
-   of the window, and the toasts share the rest. */
-:root:has(.toast, .plan-bar) {
-  --notices-inset: calc(var(--nav-above) + .5rem) 1rem auto;
-  --notices-margin: 0;
-  --notices-height: calc(30dvh - .5rem);
-}
-#notices {
-  inset: var(--notices-inset, auto 1rem 1rem);
-  max-height: var(--notices-height, 80dvh);
-  margin: var(--notices-margin, 0 auto);
-  overflow-y: auto;
-}
-.toasts {
-  --toasts-inset: auto var(--toasts-right) calc(var(--nav-below) + var(--toasts-gap)) var(--toasts-left);
-  max-height: calc(70dvh - 3.5rem - var(--toasts-gap)) !important;
-}
-.toasts:popover-open { display: flex; flex-direction: column }
-.toast { flex: 0 1 auto; min-height: 2.75rem }
-.toast > span { align-self: stretch; align-content: safe center; overflow-y: auto }
 
 .welcome {
   display: grid;

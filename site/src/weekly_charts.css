@@ -11,6 +11,8 @@
 .sparkline { display: flex; align-items: end; gap: 2px; width: 8rem; height: 1.6rem }
 .sparkline .bar { flex: 1; border-radius: 1px }
 
+/* A phone's columns are narrow. The huge word-spacing puts each word of "1h 20m" or "Feb 8" on its
+   own line, so that labels all break alike, and not just those that don't fit. */
 @media (width < 40rem) {
   .chart b, .chart small { display: block; font-size: .68rem; line-height: 1.2; word-spacing: 100vw }
 }
