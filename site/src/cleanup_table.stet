@@ -1,7 +1,6 @@
 // A table of cleanups, each with its own figures.
 import fields
 import locale
-import time { Date }
 import extra/data_table { Column }
 import ../../share/period
 import ../../share/period { Weeks }
@@ -10,17 +9,16 @@ import ../../src/follow_up { FollowUp }
 import ./cleanup_actions { CleanupActions }
 import ./words
 
-// The fields after the first two are what the columns sort by.
-pub data Row { listed: Listed, first_logged: Date?, rank: Int, name: Text, cost: Int, saved: Int }
+// The columns sort by `rank`, `name`, `cost` and `saved`. A `caveat` is shown below the name.
+pub data Row { listed: Listed, rank: Int, name: Text, cost: Int, saved: Int, caveat: Text? = none }
 
 pub Row is fields.Fields
 
-pub fn rows_for(ranked: [Listed], first_logged: Date?) -> List<Row> {
+pub fn rows_for(ranked: [Listed]) -> List<Row> {
   List.filled_by(ranked.size, i => {
     listed = ranked[i]
     Row {
       listed,
-      first_logged,
       rank: i + 1,
       name: listed.cleanup.details.name,
       cost: listed.estimate.cost,
@@ -30,13 +28,8 @@ pub fn rows_for(ranked: [Listed], first_logged: Date?) -> List<Row> {
 }
 
 // The table for the cleanups at one stage. The proposals have their own, since they can be ticked.
-pub view StageTable(ranked: List<Listed>, first_logged: Date?, is_lead: Bool) {
-  live table = data_table.table(
-    rows_for(ranked, first_logged),
-    row => row.listed.cleanup.id,
-    columns(),
-    default_sort: "rank",
-  )
+pub view StageTable(rows: List<Row>, is_lead: Bool) {
+  live table = data_table.table(rows, row => row.listed.cleanup.id, columns(), default_sort: "rank")
 
   <CleanupTable table={@table} is_lead={is_lead}/>
 }
@@ -83,19 +76,8 @@ view CleanupName(row: Row) {
     for it in row.listed.follow_ups {
       <small class="follow-up">{did_it_work(it, row.listed.estimate.weeks)}</small>
     }
-    if row.listed.cleanup.stage is :done and row.first_logged is some(first) {
-      <YoungLogNote first={first} done_on={row.listed.as_of} weeks={row.listed.estimate.weeks}/>
-    }
+    if row.caveat is some(caveat) { <small class="muted">{caveat}</small> }
   </div>
-}
-
-// The notice at the top of the screen goes by the weeks up to today, and a done cleanup doesn't.
-view YoungLogNote(first: Date, done_on: Date, weeks: Weeks) {
-  if period.starts_before(first, last_day: done_on, weeks: weeks) {
-    <small class="muted">
-      "The log only goes back to {locale.date(first)}, so the real losses before this cleanup, and its savings, may be higher."
-    </small>
-  }
 }
 
 fn did_it_work(spot: FollowUp, period: Weeks) -> Text {

@@ -28,7 +28,7 @@ view CleanupsScreen(
 
   // This holds the ticks, which have to outlast a look at another stage.
   live proposals = data_table.table(
-    cleanup_table.rows_for(@shown.proposed, @shown.first_logged),
+    cleanup_table.rows_for(@shown.proposed),
     row => row.listed.cleanup.id,
     cleanup_table.columns(),
     default_sort: "rank",

@@ -1,8 +1,10 @@
 // What the cleanups screen shows for each stage.
+import locale
 import extra/data_table
 import ../../share/payback { Estimate }
-import ../../src/board { Board }
-import ./cleanup_table { CleanupTable, Row, StageTable }
+import ../../share/period
+import ../../src/board { Board, Listed }
+import ./cleanup_table { CleanupTable, Row, StageTable, rows_for }
 import ./parts { EmptyState, Stat }
 import ./plan_panel { PlanPanel }
 import ./words
@@ -35,7 +37,7 @@ pub view Commitments(shown: Board, is_lead: Bool) {
     </EmptyState>
   } else {
     <Together total={shown.committed_total}/>
-    <StageTable ranked={shown.committed} first_logged={shown.first_logged} is_lead={is_lead}/>
+    <StageTable rows={rows_for(shown.committed)} is_lead={is_lead}/>
     <small class="muted">
       "At a shared spot, each cleanup takes its percentage of what's left by those ahead: done ones, then earlier commitments, and within one plan the cheaper, then the first by name."
     </small>
@@ -50,7 +52,7 @@ pub view Finished(shown: Board, is_lead: Bool) {
     </EmptyState>
   } else {
     <Together total={shown.done_total}/>
-    <StageTable ranked={shown.done} first_logged={shown.first_logged} is_lead={is_lead}/>
+    <StageTable rows={rows_with_caveats(shown)} is_lead={is_lead}/>
     <small class="muted">"These savings go by the weeks before each cleanup was done."</small>
     if shown.done.any(it => not it.follow_ups.is_empty()) {
       <small class="muted">
@@ -58,6 +60,17 @@ pub view Finished(shown: Board, is_lead: Bool) {
       </small>
     }
   }
+}
+
+fn rows_with_caveats(shown: Board) -> List<Row> {
+  rows_for(shown.done).map(row => Row { ..row, caveat: young_log_caveat(row.listed, shown) })
+}
+
+// The notice at the top of the screen goes by the weeks up to today, and a done cleanup doesn't.
+fn young_log_caveat(done: Listed, shown: Board) -> Text? {
+  first = try shown.first_logged
+  if not period.starts_before(first, last_day: done.as_of, weeks: shown.weeks) { return none }
+  "The log only goes back to {locale.date(first)}, so the real losses before this cleanup, and its savings, may be higher."
 }
 
 view Together(total: Estimate) {
