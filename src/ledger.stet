@@ -97,7 +97,7 @@ fn take_turn(edit ledger: Ledger, commitment: CleanupDetails) -> Ledger {
     left_in(ledger, id) == left - left * (commitment.percent_at(id) else 0) / 100
   }
 
-  own = only_at(commitment.spot_ids(), ledger)
+  own = at_own_spots(commitment, ledger)
   for id, was in own {
     percent = commitment.percent_at(id) else panic("it's one of its own spots")
     ledger[id] = Balance {
@@ -110,14 +110,14 @@ fn take_turn(edit ledger: Ledger, commitment: CleanupDetails) -> Ledger {
   own
 }
 
-fn only_at(spot_ids: [Text], ledger: Ledger) -> Ledger {
+fn at_own_spots(cleanup: CleanupDetails, ledger: Ledger) -> Ledger {
   claim every id: Text {
-    result.get(id) == if spot_ids.has(id) { ledger.get(id) } else { none }
+    result.get(id) == if cleanup.lists(id) { ledger.get(id) } else { none }
   }
 
   var own = Ledger()
-  for id in spot_ids {
-    if ledger.get(id) is some(balance) { own[id] = balance }
+  for removal in cleanup.spots {
+    if ledger.get(removal.spot_id) is some(balance) { own[removal.spot_id] = balance }
   }
 
   own
