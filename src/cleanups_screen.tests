@@ -1,5 +1,5 @@
 import calls { Edit }
-import test_tabs { BrowserTab, css, role }
+import test_tabs { css }
 import server/scenarios
 import ../share/details { CleanupDetails }
 import ./account { joined }
@@ -8,7 +8,7 @@ import ./cleanups { seen_cleanup }
 import ./entries { log_loss }
 import ./main { play }
 import ./sample_teams { sample_team }
-import ./screens { badges, choose, costs, names, paybacks, savings }
+import ./screens { badges, choose, costs, names, paybacks, pick_spot, savings }
 import ./spots { add_spot }
 
 with scenarios, test_tabs
@@ -51,11 +51,6 @@ test "a new team's screen says what's missing, until the log covers the whole pe
       expect tab.count(css(".alert")) == notices
     }
   })
-}
-
-fn pick_spot(tab: BrowserTab, name: Str) {
-  tab.type("Trouble spots that it removes", name)
-  tab.click(role(:option, name))
 }
 
 test "a lead proposes a cleanup, is told what's wrong with it, and previews its payback" {

@@ -3,12 +3,11 @@ import test_tabs { BrowserTab, css }
 import server/scenarios { TestClient, becomes_true, wait }
 import ./account { joined, signed_in }
 import ./board { board_of, ranked }
-import ./cleanups { add_cleanup, add_partial, reprice, seen_cleanup }
+import ./cleanups { reprice, seen_cleanup }
 import ./entries { log_loss }
 import ./main { play }
 import ./sample_teams { sample_team }
-import ./screens { names, paybacks, plan_figures, savings }
-import ./spots { add_spot }
+import ./screens { names, paybacks, pick_spot, plan_figures, savings }
 
 with scenarios, test_tabs
 
@@ -70,12 +69,31 @@ test "ticked cleanups add up, and a spot that two of them remove counts once" {
 
 test "the example in README.md gives the figures that it says" {
   play(() => {
-    lead = signed_in("admin")
-    (build, tests) = (add_spot(lead, "Build"), add_spot(lead, "Tests"))
-    _ = (log_loss(lead, build, 480), log_loss(lead, tests, 240))
-    add_partial(lead, "Cache", 4.0, build, 50)
-    _ = add_cleanup(lead, "Overhaul", 15.0, [build, tests])
-    tab = lead.open_tab("/cleanups")
+    tab = signed_in("admin").open_tab("/")
+    for (spot, minutes) in [("Build", "480"), ("Tests", "240")] {
+      tab.click("Report a spot")
+      tab.type("Name", spot)
+      tab.click("Add spot")
+      tab.click("Log other time to {spot}")
+      tab.type("Minutes", minutes)
+      tab.click("Log it")
+    }
+
+    tab.click("Cleanups")
+    for (name, hours) in [("Cache", "4"), ("Overhaul", "15")] {
+      tab.click("Propose a cleanup")
+      tab.type("Name", name)
+      tab.type("Cost in hours", hours)
+      pick_spot(tab, "Build")
+      if name == "Cache" {
+        tab.type("Percentage of Build that it removes", "50")
+      } else {
+        pick_spot(tab, "Tests")
+      }
+
+      tab.click("Propose it")
+    }
+
     expect names(tab) == ["1. Cache", "2. Overhaul"] and savings(tab) == ["1h", "3h"]
     expect paybacks(tab) == ["4 weeks", "Mar 29, 2027", "5 weeks", "Apr 5, 2027"]
 

@@ -1,5 +1,5 @@
 // Helpers that press things on a page, or read what it shows.
-import test_tabs { BrowserTab, css }
+import test_tabs { BrowserTab, css, role }
 import server/scenarios { TestClient }
 import ./account { address_of }
 
@@ -38,6 +38,12 @@ pub fn committed_tab(viewer: TestClient) -> BrowserTab {
 }
 
 pub fn done_tab(viewer: TestClient) -> BrowserTab { viewer.open_tab("/cleanups?stage=done") }
+
+// Adds a spot to the cleanup whose form is open.
+pub fn pick_spot(tab: BrowserTab, name: Str) {
+  tab.type("Trouble spots that it removes", name)
+  tab.click(role(:option, name))
+}
 
 pub fn names(tab: BrowserTab) -> List<Text> { tab.texts(css(".cleanup-name")) }
 pub fn badges(tab: BrowserTab) -> List<Text> { tab.texts(css(".targets .badge")) }
