@@ -1,5 +1,6 @@
 // What the board's figures have to be, in terms of the saved rows. None of this runs, and
 // ledger.stet explains its words.
+//
 // Each saving is a sum over `team.spot_ids()`, which has every spot once, so none can count twice.
 part of board
 
